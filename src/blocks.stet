@@ -16,28 +16,36 @@ pub const window_size = before + lane_count + after
 // `pack` stores 16 bytes for each group of four lanes, of which it keeps at most 12.
 pub const output_room = 7 * 12 + 16
 
-// How much output is zeroed at a time. It's little enough to stay in the cache until it's written.
-const output_step = 4096
+// The most blocks that room is made for at a time. That room is zeroed, so it should be little
+// enough to stay in the cache until it's written.
+const max_run = 64
 
 // Calls `write_block` with each window of the text, and collects what it writes. It has to return
 // how many bytes it wrote, and to keep zero bytes, which stand for what's outside the text.
 // `growth` is the most that it multiplies a text's size by.
 pub inline fn rewrite(text: [u8], growth: Int, write_block: fn([u8], edit [u8]) -> Size) -> Text {
-  var out = List<u8>(), written: Size = 0, edge = [u8(0); window_size]
-  out.reserve(growth * text.size + lane_count + output_room)
+  var out = List<u8>(), written: Size = 0, at: Size = 0, edge = [u8(0); window_size]
+  out.reserve(growth * (text.size + lane_count) + output_room)
 
-  for at in 0..text.size by lane_count {
-    if out.size < written + output_room {
-      out.grow_to(written + output_room + min(text.size - at, output_step), 0)
+  while at < text.size {
+    // A run is some blocks whose windows are inside the text, or one block that has to be padded.
+    inside = if at == 0 { 0 } else { min((text.size - at - after) / lane_count, max_run) }
+    if inside <= 0 { edge = padded_window(text, at) }
+    run = if inside > 0 { text[at - before..] } else { edge[..] }
+    block_count = max(inside, 1)
+
+    // A block may write a character that ends in the next block, so the output can run ahead of the
+    // input by a little. Counting the last block twice allows for that.
+    out.grow_to(written + growth * lane_count * block_count + output_room, 0)
+    for block in 0..block_count {
+      start = block * lane_count
+      written += write_block(run[start..start + window_size], edit out[written..][..output_room])
     }
 
-    is_inside = at >= before and at + lane_count + after <= text.size
-    if not is_inside { edge = padded_window(text, at) }
-    window = if is_inside { text[at - before..at + lane_count + after] } else { edge[..] }
-    written += write_block(window, edit out[written..written + output_room])
+    at += block_count * lane_count
   }
 
-  padding = text.size.round_up(lane_count) - text.size
+  padding = at - text.size
   out.truncate(written - padding)
   out.into_text() else panic("whole characters were replaced by whole characters")
 }

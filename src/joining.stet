@@ -53,7 +53,8 @@ inline fn join_block(window: [u8], edit progress: Progress, edit out: [u8]) -> S
   var lead = [u8(0); lane_count], middle = [u8(0); lane_count], last = [u8(0); lane_count]
   for k in 0..lane_count {
     code = syllable.compose(own[k], vowel[k], ending[k])
-    lead[k] = if is_start[k] != 0 { 0xe0 | u8(code >> 12) } else { window[before + k] }
+    byte = window[before + k]
+    lead[k] = if is_start[k] != 0 { 0xe0 | u8(code >> 12) } else { byte }
     middle[k] = 0x80 | u8((code >> 6) & 0x3f)
     last[k] = 0x80 | u8(code & 0x3f)
   }
@@ -78,7 +79,8 @@ inline fn letter_at(window: [u8], at: Size) -> u8 {
   require at + 3 <= window.size
 
   is_letter = (window[at] == 0xe1) & ((window[at + 1] & 0xfc) == 0x84)
-  if is_letter { (window[at + 1] <<% 6) | (window[at + 2] & 0x3f) } else { 0xff }
+  low_byte = (window[at + 1] <<% 6) | (window[at + 2] & 0x3f)
+  if is_letter { low_byte } else { 0xff }
 }
 
 inline fn is_ending(letter: u8) -> Bool {

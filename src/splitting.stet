@@ -17,20 +17,14 @@ inline fn split_block(window: [u8], edit out: [u8]) -> Size {
   var place = [u8(0); lane_count], lead = [u8(0); lane_count]
   var middle = [u8(0); lane_count], last = [u8(0); lane_count]
   for k in 0..lane_count {
-    at = before + k
-    is_later = is_continuation(window[at])
-    is_third = is_later & is_continuation(window[at - 1])
+    (two_back, one_back, own) = (window[before + k - 2], window[before + k - 1], window[before + k])
+    (one_on, two_on) = (window[before + k + 1], window[before + k + 2])
+    is_later = is_continuation(own)
+    is_third = is_later & is_continuation(one_back)
     place[k] = if is_third { 2 } else if is_later { 1 } else { 0 }
-    lead[k] = if is_third { window[at - 2] } else if is_later { window[at - 1] } else { window[at] }
-    middle[k] = if is_third {
-      window[at - 1]
-    } else if is_later {
-      window[at]
-    } else {
-      window[at + 1]
-    }
-
-    last[k] = if is_third { window[at] } else if is_later { window[at + 1] } else { window[at + 2] }
+    lead[k] = if is_third { two_back } else if is_later { one_back } else { own }
+    middle[k] = if is_third { one_back } else if is_later { own } else { one_on }
+    last[k] = if is_third { own } else if is_later { one_on } else { two_on }
   }
 
   if masks.bitmask_x32(k => may_lead_syllable(lead[k])) == 0 {
@@ -51,7 +45,8 @@ inline fn split_block(window: [u8], edit out: [u8]) -> Size {
 
   var first = [u8(0); lane_count], second = [u8(0); lane_count], third = [u8(0); lane_count]
   for k in 0..lane_count {
-    first[k] = if in_syllable[k] != 0 { 0xe1 } else { window[before + k] }
+    byte = window[before + k]
+    first[k] = if in_syllable[k] != 0 { 0xe1 } else { byte }
     second[k] = 0x84 | (letter[k] >> 6)
     third[k] = 0x80 | (letter[k] & 0x3f)
   }
