@@ -1,0 +1,79 @@
+// Works out what a query that's still being typed may stand for.
+//
+// Unicode keeps together the syllables that begin with the same keys, so whatever a character may
+// become is one range of codes, and a search can test a vector of characters against it at once.
+
+import ./keyboard { Letters }
+import ./reading
+
+// What one UTF-16 unit of a title may be: what was typed, or anything from `first` to `last`.
+pub data Slot { typed: u16, first: u16, last: u16 } where first <= last
+
+pub inline fn Slot.accepts(self, unit: u16) -> Bool {
+  claim result == (unit == @typed or @first <= unit <= @last)
+
+  (unit == @typed) | (unit -% @first <= @last - @first)
+}
+
+// A title matches wherever it has a unit for each of the slots, in a row.
+pub type Pattern = List<Slot> where it.size > 0
+
+// Returns no pattern for a blank query, two if its last consonant could either end a syllable or
+// open the next, and otherwise one.
+pub fn patterns_for(query: Str) -> List<Pattern> {
+  var typed = List<Char>()
+  reading.each_char(query, (c, _) => typed.push(c))
+  last = typed.pop() else return []
+
+  var patterns: List<Pattern> = [pattern(typed, last)]
+  if keyboard.remove_consonant(last) is some((rest, consonant)) {
+    patterns.push(pattern(typed + [rest], consonant))  // 간 may be the start of 가나.
+  } else if typed.pop() is some(previous)
+      and keyboard.add_consonant(previous, last) is some(closed) {
+    patterns.push(pattern(typed, closed))  // 가ㄴ may be 간.
+  }
+
+  patterns
+}
+
+// Only the last character can still be changed by the next key.
+fn pattern(finished: [Char], last: Char) -> Pattern {
+  var slots = List<Slot>()
+  for c in finished { slots.append(slots_for(c, syllables_opening_with(c))) }
+  slots + slots_for(last, syllables_opening_with(last) else completions(last))
+}
+
+// A character takes two slots if it's two units of UTF-16. None of those has a range.
+fn slots_for(c: Char, range: (Char, Char)?) -> List<Slot> {
+  if range is some((first, last)) {
+    return [Slot { typed: u16(Int(c)), first: u16(Int(first)), last: u16(Int(last)) }]
+  }
+
+  "{c}".to_utf16().map(unit => Slot { typed: unit, first: unit, last: unit })
+}
+
+// Returns none if `c` isn't a consonant that can open a syllable.
+fn syllables_opening_with(c: Char) -> (Char, Char)? {
+  between(Letters { opening: c, vowel: 'ㅏ' }, Letters { opening: c, vowel: 'ㅣ', ending: 'ㅎ' })
+}
+
+// The first and last of the characters that more keys can turn a syllable or a vowel into.
+fn completions(c: Char) -> (Char, Char)? {
+  letters = keyboard.letters_of(c) else return keyboard.longer_letters(c)
+  if letters.ending is some(ending) {
+    (first, last) = try keyboard.longer_letters(ending)
+    return between(Letters { ..letters, ending: first }, Letters { ..letters, ending: last })
+  }
+
+  vowel = if keyboard.longer_letters(letters.vowel) is some((_, last)) {
+    last
+  } else {
+    letters.vowel
+  }
+
+  between(letters, Letters { ..letters, vowel, ending: 'ㅎ' })
+}
+
+fn between(first: Letters, last: Letters) -> (Char, Char)? {
+  (try first.syllable(), try last.syllable())
+}
