@@ -1,8 +1,11 @@
-// Splits Korean syllables into their letters and joins them again.
+// Splits Korean syllables into their letters and joins them again, and searches titles for a query
+// that's still being typed.
 
 pub module
 
+import ./src/index
 import ./src/joining
+import ./src/reading
 import ./src/splitting
 
 // Replaces each Hangul syllable with its opening consonant, its vowel and its ending, if it has
@@ -12,3 +15,12 @@ pub fn split(text: Str) -> Text { splitting.split(text) }
 // Undoes `split`: replaces each opening consonant and vowel, and any ending after them, with their
 // syllable, as NFC does. Everything else stays as it is, including a keyboard's letters such as ㄱ.
 pub fn join(text: Str) -> Text { joining.join(text) }
+
+// The titles to search. Make one with `Index(titles)`, and call `search` after each keystroke.
+pub type Index = index.Index
+
+// A title that matched, by its position, with the spans to highlight in it.
+pub type Hit = index.Hit
+
+// A part of a title, in bytes of UTF-8, so `title[span.start..span.end]` is its text.
+pub type Span = reading.Span

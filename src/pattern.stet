@@ -18,22 +18,27 @@ pub inline fn Slot.accepts(self, unit: u16) -> Bool {
 // A title matches wherever it has a unit for each of the slots, in a row.
 pub type Pattern = List<Slot> where it.size > 0
 
-// Returns no pattern for a blank query, two if its last consonant could either end a syllable or
-// open the next, and otherwise one.
-pub fn patterns_for(query: Str) -> List<Pattern> {
-  var typed = List<Char>()
-  reading.each_char(query, (c, _) => typed.push(c))
-  last = typed.pop() else return []
+// A query has a second pattern if its last consonant could either end a syllable or open the next.
+// The two never match at the same place, since only one has that consonant in that syllable.
+pub data Query { as_typed: Pattern, alternative: Pattern? }
 
-  var patterns: List<Pattern> = [pattern(typed, last)]
+// Returns none if the text is blank.
+pub fn parse(text: Str) -> Query? {
+  var typed = List<Char>()
+  reading.each_char(text, (c, _) => typed.push(c))
+  last = try typed.pop()
+  Query { as_typed: pattern(typed, last), alternative: with_consonant_moved(typed, last) }
+}
+
+fn with_consonant_moved(finished: [Char], last: Char) -> Pattern? {
+  // 간 may be the start of 가나.
   if keyboard.remove_consonant(last) is some((rest, consonant)) {
-    patterns.push(pattern(typed + [rest], consonant))  // 간 may be the start of 가나.
-  } else if typed.pop() is some(previous)
-      and keyboard.add_consonant(previous, last) is some(closed) {
-    patterns.push(pattern(typed, closed))  // 가ㄴ may be 간.
+    return pattern(finished + [rest], consonant)
   }
 
-  patterns
+  // 가ㄴ may be 간.
+  closed = try keyboard.add_consonant(try finished.last(), last)
+  pattern(finished[..finished.size - 1], closed)
 }
 
 // Only the last character can still be changed by the next key.

@@ -7,8 +7,12 @@ fn unit_text(unit: u16) -> Text {
   if Char.of(unit) is some(c) { "{c}" } else { "<{unit.hex(4)}>" }
 }
 
-fn described(query: Str) -> Text {
-  patterns_for(query).map(slots => slots.map(slot => described_slot(slot)).join("")).join(" or ")
+fn described_pattern(slots: Pattern) -> Text { slots.map(slot => described_slot(slot)).join("") }
+
+fn described(text: Str) -> Text {
+  query = parse(text) else return ""
+  alternative = query.alternative else return described_pattern(query.as_typed)
+  "{described_pattern(query.as_typed)} or {described_pattern(alternative)}"
 }
 
 test described {

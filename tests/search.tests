@@ -1,0 +1,92 @@
+import hangul { Hit, Index, Span, split }
+
+// Returns the title with brackets around its highlights, or none if it doesn't match.
+fn marked(title: Str, query: Str) -> Text? {
+  hits = Index([title]).search(query)
+  var text: Text = title
+  for span in reverse (try hits.first()).spans {
+    text.insert(span.end, "]")
+    text.insert(span.start, "[")
+  }
+
+  text
+}
+
+// A syllable that's still being typed.
+test marked {
+  "화산귀환", "ㅎ"     => "[화]산귀[환]"
+  "화산귀환", "호"     => "[화]산귀[환]"
+  "화산귀환", "화산구" => "[화산귀]환"
+  "화산귀환", "호산"   => none
+  "화산귀환", "화사귀" => none
+  "화산귀환", "하"     => none
+  "닭강정", "달"       => "[닭]강정"
+  "밖", "박"           => none
+  "ㅘ", "ㅗ"           => "[ㅘ]"
+}
+
+// The last consonant.
+test marked {
+  "간 가나", "간"   => "[간] [가나]"
+  "간 가나", "가ㄴ" => "[간] [가나]"
+  "달걀 닭", "닭"   => "[달걀] [닭]"
+  "도깨비", "돆"    => "[도깨]비"
+  "아ㅋㅋ", "앜"    => "[아ㅋ]ㅋ"
+  "가나다", "간다"  => none
+  "다리가", "닭"    => none
+  "간", "ㄴ"        => none
+  "간", "ㄱㄴ"      => none
+}
+
+// Opening consonants.
+test marked {
+  "나 혼자만 레벨업", "ㄴㅎㅈㅁ" => "[나 혼자만] 레벨업"
+  "나 혼자만 레벨업", "ㄹ벨ㅇ"   => "나 혼자만 [레벨업]"
+  "마법사", "ㅁㅄ"               => "[마법사]"
+  "마법사", "ㅁㅅ"               => none
+  "까치", "ㄱㅊ"                 => none
+  "ㅋㅋㅋ", "ㅋㅋ"               => "[ㅋㅋㅋ]"
+}
+
+// Spaces and other scripts.
+test marked {
+  "신의 탑", " 신 의탑 " => "[신의 탑]"
+  "신의 탑", " "         => none
+  "SSS급 헌터", "ssㄱ"   => "S[SS급] 헌터"
+  "鬼😀😁", "😁"         => "鬼😀[😁]"
+  "cafe\u{301}", "e"     => "caf[e\u{301}]"
+}
+
+test "a highlight covers all the letters of a syllable that the title has in parts" {
+  expect marked(split("한글날"), "그") == split("한[글]날")
+  expect marked(split("한글날"), "ㅎㄱ") == split("[한글]날")
+  expect marked("한글날", split("한그")) == "[한글]날"
+  expect marked("\u{1112}\u{119e}\u{11ab}글", "ㅎ") == "[\u{1112}\u{119e}\u{11ab}]글"
+  expect marked("하\u{11eb}글", "하") == "[하\u{11eb}]글"
+}
+
+test "hits come in the order that titles were added, up to the limit" {
+  var index = Index(["탑", "", "신의 탑", "미생"])
+  index.add("탑과 탑")
+  expect index.search("타").map(hit => hit.title) == [0, 2, 4]
+  expect index.search("타", limit: 2).map(hit => hit.title) == [0, 2]
+  expect index.search("타", limit: 0) == []
+
+  both: List<Span> = [Span { start: 0, end: 3 }, Span { start: 7, end: 10 }]
+  expect index.search("타", limit: 3).last() == Hit { title: 4, spans: both }
+}
+
+test "a match never runs from one title into the next" {
+  index = Index(["가", "나"])
+  expect index.search("가나") == [] and index.search("가 나") == [] and index.search("간") == []
+  expect Index().search("가") == []
+}
+
+test "a match is found wherever it is in a block, even if it's longer than one" {
+  long = "가나다".repeat(50)
+  for offset in 0..130 {
+    index = Index(["x".repeat(offset), long])
+    expect index.search(long) == [Hit { title: 1, spans: [Span { start: 0, end: long.size }] }]
+    expect index.search(long + "ㄱ") == []
+  }
+}
