@@ -1,0 +1,117 @@
+import hangul { Index, join, split }
+import random
+import ./plain { char }
+import ./samples
+import ./typing { screens }
+
+test screens {
+  "달걀"   => ["ㄷ", "다", "달", "닭", "달갸", "달걀"]
+  "화 a"   => ["ㅎ", "호", "화", "화 ", "화 a"]
+  "ㅁㅂㅅ" => ["ㅁ", "ㅁㅂ", "ㅁㅄ"]
+}
+
+// Types `text`, and returns the first screen that doesn't highlight the title's byte at `start`.
+fn first_miss(index: Index, start: Int, text: Str) -> Text? {
+  screens(text).first_where(screen => {
+    not index.search(screen).any(hit => hit.spans.any(span => span.start <= start < span.end))
+  })
+}
+
+test "no syllable vanishes while it's typed" {
+  set_time_limit(120s)
+  for c in samples.every_char(0xac00, 0xd7a3).chars {
+    expect first_miss(Index(["{c}"]), 0, "{c}") is none
+  }
+}
+
+test "no title vanishes between any ending and any opening" {
+  for first in samples.every_char(Int('과'), Int('괗')).chars {
+    for opening in 0..19 {
+      title = "{first}{char(0xac00 + opening * 588 + 19 * 28 + 9)}"
+      expect first_miss(Index([title]), 0, title) is none
+    }
+  }
+}
+
+test "no title vanishes while any two of its openings are typed" {
+  for a, first in typing.openings {
+    for b, second in typing.openings {
+      title = "{char(0xac00 + a * 588 + 587)} {char(0xac00 + b * 588)}"
+      expect first_miss(Index([title]), 0, first + second) is none
+    }
+  }
+}
+
+test "no title vanishes while it's typed from any syllable on" (seed: u32, is_split: Bool) {
+  var rng = random.new(seed)
+  chars = List.filled_by(1 + rng.below(8), _ => match rng.below(6) {
+    0 => [' ', 'S', '2', '!', '鬼', '😀'][rng.below(6)]
+    1 | 2 => char(0xac00 + 28 * rng.below(399))
+    else => char(0xac00 + rng.below(11_172))
+  })
+
+  title = Text.from_chars(chars)
+  index = Index([if is_split { split(title) } else { title }])
+  for at, c in chars {
+    if c == ' ' { continue }
+    skipped = Text.from_chars(chars[..at])
+    start = if is_split { split(skipped).size } else { skipped.size }
+    expect first_miss(index, start, Text.from_chars(chars[at..])) is none
+    expect first_miss(index, start, Text.from_chars(chars[at..]).replace(" ", "")) is none
+  }
+}
+
+fn expect_model_hits(index: Index, titles: [Text], query: Str) {
+  var expected = List<(Int, List<(Int, Int)>)>()
+  for at, title in titles {
+    runs = typing.highlights(title, query)
+    if not runs.is_empty() { expected.push((at, runs)) }
+  }
+
+  hits = index.search(query)
+  expect hits.map(hit => (hit.title, hit.spans.map(span => (Int(span.start), Int(span.end)))))
+    == expected
+  expect index.search(query, limit: 2) == hits.first_items(2)
+}
+
+// Few characters, which are close to each other, so that there are many matches and near misses.
+const close: List<Char> = "가각갂갃간갈갉고곡과괅교까나라사ㄱㄲㄳㄴㄹㄺㅅㅏㅗㅘ aA😀\u{1100}\u{1161}\u{11a8}\u{301}".char_list()
+
+fn close_text(edit rng: random.Rng, max_size: Int) -> Text {
+  Text.from_chars(List.filled_by(rng.below(max_size + 1), _ => close[rng.below(close.size)]))
+}
+
+test "a search agrees with the model of keystrokes" (seed: u32) {
+  var rng = random.new(seed)
+  titles = List.filled_by(20, _ => close_text(edit rng, 12))
+  index = Index(titles)
+  for _ in 0..5 { expect_model_hits(index, titles, close_text(edit rng, 3)) }
+  for screen in screens(titles[0]).first_items(6) { expect_model_hits(index, titles, screen) }
+}
+
+test "each letter, vowel and ending finds just what the model does" {
+  set_time_limit(120s)
+  letters = samples.every_char(0x3130, 0x3164)
+  endings = samples.every_char(Int('가') - 1, Int('개'))
+  vowels = Text.from_chars(List.filled_by(21, v => char(0xac00 + 28 * v)))
+  pairs = List.filled_by(19, o => "가{char(0xac00 + 588 * o)}갈{char(0xac00 + 588 * o + 587)}")
+  titles: List<Text> = [letters, endings, vowels, "곻괗굏궇귛긯", pairs.join("")]
+  index = Index(titles)
+  for c in (letters + endings + vowels).chars {
+    for lead in ["", "가", "갈"] { expect_model_hits(index, titles, "{lead}{c}") }
+  }
+}
+
+// This doesn't use the model, or Unicode's graphemes, which the model shares with the package.
+test "cutting a title at a highlight never breaks a syllable" (seed: u32, size: u8) {
+  title = samples.mixed_text(seed, size)
+  index = Index([title])
+  for c in (title.first_chars(8) + "ㄱㅎ").chars {
+    for hit in index.search("{c}") {
+      for span in hit.spans {
+        parts = [title[..span.start], title[span.start..span.end], title[span.end..]]
+        expect parts.map(part => join(part)).join("") == join(title)
+      }
+    }
+  }
+}

@@ -1,0 +1,148 @@
+// Models of a person typing and of a search, in terms of keystrokes. They share nothing with the
+// package, which works in ranges of codes.
+
+import unicode
+import ./plain { char }
+
+// The keys for each opening, vowel and ending, in Unicode's order.
+pub const openings: List<Str> =
+  "ㄱ ㄲ ㄴ ㄷ ㄸ ㄹ ㅁ ㅂ ㅃ ㅅ ㅆ ㅇ ㅈ ㅉ ㅊ ㅋ ㅌ ㅍ ㅎ".words().list()
+
+const vowels: List<Str> = """
+  ㅏ ㅐ ㅑ ㅒ ㅓ ㅔ ㅕ ㅖ ㅗ ㅗㅏ ㅗㅐ ㅗㅣ ㅛ ㅜ ㅜㅓ ㅜㅔ ㅜㅣ ㅠ ㅡ ㅡㅣ ㅣ
+  """.words()
+  .list()
+
+const endings: List<Str> = """
+  ㄱ ㄲ ㄱㅅ ㄴ ㄴㅈ ㄴㅎ ㄷ ㄹ ㄹㄱ ㄹㅁ ㄹㅂ ㄹㅅ ㄹㅌ ㄹㅍ ㄹㅎ
+  ㅁ ㅂ ㅂㅅ ㅅ ㅆ ㅇ ㅈ ㅊ ㅋ ㅌ ㅍ ㅎ
+  """.words()
+  .list()
+
+// The keys for each letter from U+3131 to U+314E.
+const consonants: List<Str> = """
+  ㄱ ㄲ ㄱㅅ ㄴ ㄴㅈ ㄴㅎ ㄷ ㄸ ㄹ ㄹㄱ ㄹㅁ ㄹㅂ ㄹㅅ ㄹㅌ ㄹㅍ ㄹㅎ
+  ㅁ ㅂ ㅃ ㅂㅅ ㅅ ㅆ ㅇ ㅈ ㅉ ㅊ ㅋ ㅌ ㅍ ㅎ
+  """.words()
+  .list()
+
+pub fn keys_of(c: Char) -> Text {
+  if c is 'ㄱ'..='ㅎ' { return consonants[Int(c) - 0x3131] }
+  if c is 'ㅏ'..='ㅣ' { return vowels[Int(c) - 0x314f] }
+  if c is not '가'..='힣' { return "{c}" }
+
+  number = Int(c) - 0xac00
+  ending = if number % 28 == 0 { "" } else { endings[number % 28 - 1] }
+  "{openings[number / 588]}{vowels[number % 588 / 28]}{ending}"
+}
+
+const typed_by: Map<Text, Char> = all_by_keys()
+
+fn all_by_keys() -> Map<Text, Char> {
+  var all = Map<Text, Char>()
+  for code in 0x3131..=0x3163 { all[keys_of(char(code))] = char(code) }
+  for code in 0xac00..=0xd7a3 { all[keys_of(char(code))] = char(code) }
+  all
+}
+
+// Returns what a text field shows after each key that it takes to type `text`.
+pub fn screens(text: Str) -> List<Text> {
+  var shown = List<Text>(), screen = ""
+  for c in text.chars {
+    for key in keys_of(c).chars {
+      press(edit screen, key)
+      shown.push(screen)
+    }
+  }
+
+  shown
+}
+
+// A key joins the last character if it can. If it can't, a vowel takes that character's last
+// consonant to start a syllable.
+fn press(edit screen: Text, key: Char) {
+  last = screen.pop() else return screen.push_char(key)
+  if typed_by.get("{keys_of(last)}{key}") is some(longer) { return screen.push_char(longer) }
+
+  var kept = keys_of(last)
+  taken = kept.pop() else panic("every character takes a key")
+  if key is 'ㅏ'..='ㅣ' and typed_by.get("{taken}{key}") is some(next) {
+    screen.push_char(typed_by.get(kept) else panic("what's left was on the screen before"))
+    screen.push_char(next)
+  } else {
+    screen.add("{last}{key}")
+  }
+}
+
+// One character of a title or a query, and the bytes of the grapheme that it's in.
+data Typed { keys: Text, start: Int, end: Int }
+
+fn read_keys(text: Str) -> List<Typed> {
+  var all = List<Typed>(), start = 0
+  for grapheme in unicode.graphemes(text) {
+    end = start + grapheme.size
+    for c in plain.join(grapheme.lower_ascii()).chars {
+      if c.is_space() { continue }
+      if c is 'ㄱ'..='ㅎ' {
+        for key in keys_of(c).chars { all.push(Typed { keys: "{key}", start, end }) }
+      } else if c is '\u{1100}'..='\u{1112}' {
+        all.push(Typed { keys: openings[Int(c) - 0x1100], start, end })
+      } else {
+        all.push(Typed { keys: keys_of(c), start, end })
+      }
+    }
+
+    start = end
+  }
+
+  all
+}
+
+// Each way to read a query, as the keys of each character.
+fn readings(query: Str) -> List<List<Text>> {
+  typed = read_keys(query).map(each => each.keys)
+  var last = typed.last() else return []
+  var all: List<List<Text>> = [typed]
+  count = typed.size
+  key = "{last.pop() else panic("every character takes a key")}"
+  if not openings.has(key) { return all }
+
+  if not last.is_empty() {
+    all.push(typed[..count - 1] + [last, key])
+  } else if count > 1
+      and typed[count - 2].char_count() > 1
+      and typed_by.has(typed[count - 2] + key) {
+    all.push(typed[..count - 2] + [typed[count - 2] + key])
+  }
+
+  all
+}
+
+// Returns each run of the title's bytes that a match covers.
+pub fn highlights(title: Str, query: Str) -> List<(Int, Int)> {
+  chars = read_keys(title)
+  var is_lit = List.filled(title.size + 1, false)
+  for wanted in readings(query) {
+    for at in 0..=chars.size - wanted.size {
+      var matches = true
+      for i, keys in wanted {
+        may_go_on = i == wanted.size - 1 or openings.has(keys)
+        found = chars[at + i].keys
+        if not (found == keys or (may_go_on and found.starts_with(keys))) { matches = false }
+      }
+
+      if matches {
+        is_lit[chars[at].start..chars[at + wanted.size - 1].end].fill(true)
+      }
+    }
+  }
+
+  var runs = List<(Int, Int)>(), start = 0
+  for at, lit in is_lit {
+    if lit { continue }
+    if start < at { runs.push((start, at)) }
+    start = at + 1
+  }
+
+  runs
+}
