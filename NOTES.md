@@ -12,3 +12,14 @@
 3. A highlight covers whole syllables of the original title, and they're the ones that I matched.
 4. The title that I'm typing never vanishes from the results between two keystrokes.
 5. I get every title that matches, and none that doesn't.
+
+## Other rules
+- A blank query matches nothing.
+- Every match in a title is highlighted, and those that overlap or touch are merged. A space inside a match is highlighted with it.
+- A highlight takes in the whole of what a reader sees as one character, such as a syllable with archaic letters, a letter with its accents, or a joined emoji.
+- A doubled consonant is a letter of its own, so ㄱ doesn't find 까, and 박 doesn't find 밖.
+- A pair such as ㄳ that stands by itself counts as its two consonants, since a keyboard runs them together. So ㅁㅄ finds 마법사.
+- A space doesn't finish a syllable, so 간 still finds 가나 after one is typed.
+- Punctuation and other scripts have to match exactly, with no folding of accents or of full-width forms.
+- Joining also puts an ending onto a composed syllable that has none, as NFC does. Text that has such a pair isn't composed, so it doesn't come back from splitting as it was.
+- Only the last consonant may move. If a keyboard runs 나ㅎㅈ together as 낳ㅈ, that doesn't find 나 혼자만, though 나 ㅎㅈ does.
