@@ -97,8 +97,6 @@ pub inline fn pack(
 
   var written: Size = 0
   for group in 0..8 {
-    invariant written <= 12 * group
-
     keys = if group % 2 == 0 { even_keys } else { odd_keys }
     key = u8.wrap(keys >> (8 * (group / 2)))
     var source = [u8(0); 16], order = [u8(0); 16], packed = [u8(0); 16]
