@@ -1,7 +1,7 @@
-// Joins letters into syllables, 32 bytes at a time.
+// Joins letters into syllables, 64 bytes at a time.
 
 import masks
-import ./blocks { before, lane_count }
+import ./blocks { Row, lane_count }
 import ./splitting
 import ./syllable
 
@@ -14,73 +14,100 @@ pub fn join(text: Str) -> Text {
   join_letters(splitting.split(text)).0
 }
 
-// What a block passes on to the next.
-type Progress {
-  // The next block's bytes that are part of a syllable that has been written.
-  consumed: u32 = 0,
-  // Whether any ending so far had no opening and vowel before it.
-  has_loose_ending: Bool = false,
-}
-
 // Joins each opening that's followed by a vowel, and says whether any ending was left over.
-simd fn join_letters(text: Str) -> (Text, Bool) {
-  var progress = Progress {}
-  joined =
-    blocks.rewrite(text, 1, (window, edit out) => join_block(window, edit progress, edit out))
-  (joined, progress.has_loose_ending)
+fn join_letters(text: Str) -> (Text, Bool) {
+  var has_loose_ending = false
+  joined = blocks.collect(text.size + blocks.compact_room, (edit out) => {
+    (written, is_loose) = write_joined(text, edit out)
+    has_loose_ending = is_loose
+    written
+  })
+
+  (joined, has_loose_ending)
 }
 
-// The lane of an opening's first byte writes the whole syllable, and the lanes of the five or eight
-// bytes after it write nothing.
-inline fn join_block(window: [u8], edit progress: Progress, edit out: [u8]) -> Size {
-  require window.size == blocks.window_size, out.size == blocks.output_room
+// A syllable's letters take up to nine bytes.
+const lookahead = 8
 
-  if progress.consumed == 0 and masks.bitmask_x32(k => window[before + k] == 0xe1) == 0 {
-    return blocks.keep(window, edit out)
-  }
+simd fn write_joined(text: [u8], edit out: [u8]) -> (Size, Bool) {
+  // `carried` has the lanes of a syllable that the block before has written.
+  var written: Size = 0, carried: u64 = 0, loose_endings: u64 = 0
+  blocks.each(text, lookahead, (row, owned) => {
+    edit room = out[written..][..blocks.compact_room]
+    if carried == 0 and masks.bitmask_x64(k => row[k] == 0xe1) == 0 {
+      written += blocks.keep(row, owned, edit room)
+      return
+    }
 
-  var own = [u8(0); lane_count], vowel = [u8(0); lane_count], ending = [u8(0); lane_count]
-  var is_start = [u8(0); lane_count]
-  for k in 0..lane_count {
-    own[k] = letter_at(window, before + k)
-    vowel[k] = letter_at(window, before + k + 3) -% u8.wrap(syllable.vowel_base)
-    third = letter_at(window, before + k + 6)
-    ending[k] = if is_ending(third) { third -% u8.wrap(syllable.ending_base) } else { 0 }
-    is_pair = (own[k] < syllable.opening_count) & (vowel[k] < syllable.vowel_count)
-    is_start[k] = if is_pair { 0xff } else { 0 }
-  }
+    block = join_block(row)
+
+    // Syllables don't overlap, so these products carry no bits, and each is several shifts at once.
+    starts = block.starts & owned
+    covered = (starts *% 0b11_1111) | ((starts & block.with_ending) *% 0b1_1100_0000) | carried
+    kept = (owned & ~covered) | (starts *% 0b111)
+
+    blocks.compact(block.bytes, kept, edit room)
+    written += kept.count_ones()
+    carried = covered >> (lane_count - lookahead)
+    loose_endings |= block.endings & kept
+  })
+
+  (written, loose_endings != 0)
+}
+
+type Block {
+  // The text, with each syllable in the place of its opening.
+  bytes: Row,
+  // The first lane of each opening that's followed by a vowel.
+  starts: u64,
+  // The lanes that are two letters before an ending.
+  with_ending: u64,
+  // The first lane of each ending.
+  endings: u64,
+}
+
+inline fn join_block(row: Row) -> Block {
+  own = letters_in(row)
+  (second, third) = (blocks.ahead(own, 3), blocks.ahead(own, 6))
 
   var lead = [u8(0); lane_count], middle = [u8(0); lane_count], last = [u8(0); lane_count]
   for k in 0..lane_count {
-    code = syllable.compose(own[k], vowel[k], ending[k])
-    byte = window[before + k]
-    lead[k] = if is_start[k] != 0 { 0xe0 | u8(code >> 12) } else { byte }
-    middle[k] = 0x80 | u8((code >> 6) & 0x3f)
-    last[k] = 0x80 | u8(code & 0x3f)
+    vowel = second[k] -% u8.wrap(syllable.vowel_base)
+    ending = if is_ending(third[k]) { third[k] -% u8.wrap(syllable.ending_base) } else { 0 }
+    utf8 = syllable.compose_utf8(own[k], vowel, ending)
+    lead[k] = if is_pair(own[k], second[k]) { utf8.0 } else { 0 }
+    middle[k] = if is_pair(own[k], second[k]) { utf8.1 } else { 0 }
+    last[k] = if is_pair(own[k], second[k]) { utf8.2 } else { 0 }
   }
 
-  // Syllables don't overlap, so these products carry no bits, and each is several shifts at once.
-  starts = masks.bitmask_x32(k => is_start[k] != 0)
-  with_ending = starts & masks.bitmask_x32(k => ending[k] != syllable.no_ending)
-  consumed = (u64(starts) * 0b11_1110) | (u64(with_ending) * 0b1_1100_0000) | progress.consumed
-  dropped = u32.wrap(consumed)
-
-  progress.consumed = u32(consumed >> lane_count)
-  if (masks.bitmask_x32(k => is_ending(own[k])) & ~dropped) != 0 {
-    progress.has_loose_ending = true
+  var bytes = blocks.lay_out(lead, middle, last)
+  for k in 0..lane_count {
+    bytes[k] = if bytes[k] == 0 { row[k] } else { bytes[k] }
   }
 
-  blocks.pack(lead, middle, last, starts, dropped, edit out)
+  Block {
+    bytes,
+    starts: masks.bitmask_x64(k => is_pair(own[k], second[k])),
+    with_ending: masks.bitmask_x64(k => is_ending(third[k])),
+    endings: masks.bitmask_x64(k => is_ending(own[k])),
+  }
 }
 
-// Returns the low byte of the character that starts at `at`, if it's in U+1100 to U+11FF. Otherwise
-// returns 0xff, which is an archaic letter that joins nothing.
-inline fn letter_at(window: [u8], at: Size) -> u8 {
-  require at + 3 <= window.size
+// Gives each lane the low byte of the character that starts there, if it's in U+1100 to U+11FF.
+// The others get 0xff, which is an archaic letter that joins nothing.
+inline fn letters_in(row: Row) -> Row {
+  (middle, last) = (blocks.ahead(row, 1), blocks.ahead(row, 2))
+  var letters = [u8(0); lane_count]
+  for k in 0..lane_count {
+    is_letter = (row[k] == 0xe1) & ((middle[k] & 0xfc) == 0x84)
+    letters[k] = if is_letter { (middle[k] <<% 6) | (last[k] & 0x3f) } else { 0xff }
+  }
 
-  is_letter = (window[at] == 0xe1) & ((window[at + 1] & 0xfc) == 0x84)
-  low_byte = (window[at + 1] <<% 6) | (window[at + 2] & 0x3f)
-  if is_letter { low_byte } else { 0xff }
+  letters
+}
+
+inline fn is_pair(first: u8, second: u8) -> Bool {
+  (first < syllable.opening_count) & (second -% u8.wrap(syllable.vowel_base) < syllable.vowel_count)
 }
 
 inline fn is_ending(letter: u8) -> Bool {

@@ -1,61 +1,64 @@
-// Splits the syllables of a text into their letters, 32 bytes at a time.
+// Splits the syllables of a text into their letters, 64 bytes at a time.
 
 import masks
-import ./blocks { before, lane_count }
+import ./blocks { Row, lane_count }
 import ./syllable
 
-pub simd fn split(text: Str) -> Text {
-  blocks.rewrite(text, 3, (window, edit out) => split_block(window, edit out))
+pub fn split(text: Str) -> Text {
+  blocks.collect(3 * text.size + blocks.interleave_room, (edit out) => write_split(text, edit out))
 }
 
-// A syllable is three bytes of UTF-8. The lane of its first byte writes its opening, the second's
-// its vowel, and the third's its ending. Each works alone, so a syllable may straddle two blocks.
-inline fn split_block(window: [u8], edit out: [u8]) -> Size {
-  require window.size == blocks.window_size, out.size == blocks.output_room
+// A syllable takes three bytes.
+const lookahead = 2
 
-  // Each lane finds its place in its character, and that character's first three bytes.
-  var place = [u8(0); lane_count], lead = [u8(0); lane_count]
-  var middle = [u8(0); lane_count], last = [u8(0); lane_count]
-  for k in 0..lane_count {
-    (two_back, one_back, own) = (window[before + k - 2], window[before + k - 1], window[before + k])
-    (one_on, two_on) = (window[before + k + 1], window[before + k + 2])
-    is_later = is_continuation(own)
-    is_third = is_later & is_continuation(one_back)
-    place[k] = if is_third { 2 } else if is_later { 1 } else { 0 }
-    lead[k] = if is_third { two_back } else if is_later { one_back } else { own }
-    middle[k] = if is_third { one_back } else if is_later { own } else { one_on }
-    last[k] = if is_third { own } else if is_later { one_on } else { two_on }
-  }
+// The lane of a syllable's first byte writes its opening, the second's its vowel, and the third's
+// its ending.
+simd fn write_split(text: [u8], edit out: [u8]) -> Size {
+  // `carried` has the lanes of a syllable that the block before has written.
+  var written: Size = 0, carried: u64 = 0
+  blocks.each(text, lookahead, (row, owned) => {
+    edit room = out[written..][..blocks.interleave_room]
+    if carried == 0 and masks.bitmask_x64(k => may_lead_syllable(row[k])) == 0 {
+      written += blocks.keep(row, owned, edit room)
+      return
+    }
 
-  if masks.bitmask_x32(k => may_lead_syllable(lead[k])) == 0 {
-    return blocks.keep(window, edit out)
-  }
+    letters = letters_for(row)
+    var first = [u8(0); lane_count], second = [u8(0); lane_count], third = [u8(0); lane_count]
+    for k in 0..lane_count {
+      first[k] = if letters[k] != 0 { 0xe1 } else { row[k] }
+      second[k] = 0x84 | ((letters[k] -% 1) >> 6)
+      third[k] = 0x80 | ((letters[k] -% 1) & 0x3f)
+    }
 
-  // Every letter is in U+1100 to U+11FF, so its low byte is enough.
-  var letter = [u8(0); lane_count], in_syllable = [u8(0); lane_count]
-  for k in 0..lane_count {
-    code = (u16(lead[k]) <<% 12) | (u16(middle[k] & 0x3f) << 6) | u16(last[k] & 0x3f)
-    opening = syllable.opening_of(code) +% syllable.opening_base
-    vowel = syllable.vowel_of(code) +% syllable.vowel_base
-    ending = syllable.ending_of(code) +% syllable.ending_base
-    letter[k] =
-      u8.wrap(if place[k] == 0 { opening } else if place[k] == 1 { vowel } else { ending })
-    in_syllable[k] = if may_lead_syllable(lead[k]) & syllable.is_syllable(code) { 0xff } else { 0 }
-  }
+    wide = masks.bitmask_x64(k => letters[k] != 0)
+    absent = masks.bitmask_x64(k => letters[k] == stored(syllable.ending_base + syllable.no_ending))
+    kept = (owned | wide) & ~absent & ~carried
+    blocks.interleave(first, second, third, kept, wide, edit room)
+    written += kept.count_ones() + 2 * (kept & wide).count_ones()
+    carried = wide >> (lane_count - lookahead)
+  })
 
-  var first = [u8(0); lane_count], second = [u8(0); lane_count], third = [u8(0); lane_count]
-  for k in 0..lane_count {
-    byte = window[before + k]
-    first[k] = if in_syllable[k] != 0 { 0xe1 } else { byte }
-    second[k] = 0x84 | (letter[k] >> 6)
-    third[k] = 0x80 | (letter[k] & 0x3f)
-  }
-
-  wide = masks.bitmask_x32(k => in_syllable[k] != 0)
-  absent = masks.bitmask_x32(k => letter[k] == u8.wrap(syllable.ending_base + syllable.no_ending))
-  blocks.pack(first, second, third, wide, wide & absent, edit out)
+  written
 }
 
-inline fn is_continuation(byte: u8) -> Bool { (byte & 0xc0) == 0x80 }
+// Gives each of a syllable's lanes its letter, and all other lanes 0. A syllable that runs past the
+// end of the row is left for the next block.
+inline fn letters_for(row: Row) -> Row {
+  (middle, last) = (blocks.ahead(row, 1), blocks.ahead(row, 2))
+  var opening = [u8(0); lane_count], vowel = [u8(0); lane_count], ending = [u8(0); lane_count]
+  for k in 0..lane_count {
+    is_start = syllable.is_syllable_utf8(row[k], middle[k], last[k])
+    parts = syllable.parts_of_utf8(row[k], middle[k], last[k])
+    opening[k] = if is_start { parts.0 +% stored(syllable.opening_base) } else { 0 }
+    vowel[k] = if is_start { parts.1 +% stored(syllable.vowel_base) } else { 0 }
+    ending[k] = if is_start { parts.2 +% stored(syllable.ending_base) } else { 0 }
+  }
+
+  blocks.lay_out(opening, vowel, ending)
+}
+
+// Every letter is in U+1100 to U+11C2, so its low byte is enough. Adding 1 keeps that from being 0.
+inline fn stored(letter: u16) -> u8 { u8.wrap(letter) +% 1 }
 
 inline fn may_lead_syllable(byte: u8) -> Bool { byte -% 0xea <= 0xed - 0xea }

@@ -37,7 +37,7 @@ test "any three edge cases in a row join as in Unicode's NFC" {
 
 test "letters join the same way wherever they are in a block" {
   for letters in [split("가"), split("힣"), "가\u{11a8}", "\u{1100}", "\u{1161}\u{11a8}"] {
-    for offset in 0..76 {
+    for offset in 0..130 {
       text = "{"x".repeat(offset)}{letters}"
       expect join(text) == plain.join(text)
       expect join(text + "y".repeat(40)) == plain.join(text + "y".repeat(40))

@@ -24,7 +24,7 @@ test "splitting leaves every other character alone" {
 
 test "a character splits the same way wherever it is in a block" {
   for code in samples.edge_codes {
-    for offset in 0..76 {
+    for offset in 0..130 {
       text = "{"x".repeat(offset)}{char(code)}"
       expect split(text) == plain.split(text)
       expect split("{text}힣{text}") == plain.split("{text}힣{text}")
