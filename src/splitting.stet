@@ -2,9 +2,12 @@
 
 import masks
 import ./blocks { Row, lane_count }
+import ./short
 import ./syllable
 
-pub fn split(text: Str) -> Text {
+pub simd fn split(text: Str) -> Text { short.split(text) else split_blocks(text) }
+
+fn split_blocks(text: Str) -> Text {
   blocks.collect(3 * text.size + blocks.interleave_room, (edit out) => write_split(text, edit out))
 }
 

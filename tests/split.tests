@@ -36,3 +36,17 @@ test "splitting mixed text agrees with the plain version" (seed: u32, size: u8) 
   text = samples.mixed_text(seed, size)
   expect split(text) == plain.split(text)
 }
+
+test "every syllable and every ASCII character splits the same way in a short text" {
+  for c in (samples.every_char(0, 0x7f) + samples.every_char(0xac00, 0xd7a3)).chars {
+    text = "{c} 가{c}  {c}"
+    expect split(text) == plain.split(text)
+  }
+}
+
+test "a short title splits as in the plain version" (picks: List<u8>) {
+  title = Text.from_chars(picks.map(pick => [' ', '가', '힣', 'a', '\0', '닭'][pick % 6]))
+  for size in 0..=66 {
+    expect split(title.first_bytes(size)) == plain.split(title.first_bytes(size))
+  }
+}
