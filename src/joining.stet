@@ -2,10 +2,16 @@
 
 import masks
 import ./blocks { Row, lane_count }
+import ./pieces
 import ./splitting
 import ./syllable
 
 pub fn join(text: Str) -> Text {
+  if text.size < pieces.min_size { return join_piece(text) }
+  pieces.rewrite(text, pieces.piece_size, 1, piece => join_piece(piece))
+}
+
+fn join_piece(text: Str) -> Text {
   (joined, has_loose_ending) = join_letters(text)
   if not has_loose_ending { return joined }
 

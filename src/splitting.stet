@@ -2,12 +2,18 @@
 
 import masks
 import ./blocks { Row, lane_count }
+import ./pieces
 import ./short
 import ./syllable
 
-pub simd fn split(text: Str) -> Text { short.split(text) else split_blocks(text) }
+pub simd fn split(text: Str) -> Text { short.split(text) else split_long(text) }
 
-fn split_blocks(text: Str) -> Text {
+fn split_long(text: Str) -> Text {
+  if text.size < pieces.min_size { return split_piece(text) }
+  pieces.rewrite(text, pieces.piece_size, 3, piece => split_piece(piece))
+}
+
+fn split_piece(text: Str) -> Text {
   blocks.collect(3 * text.size + blocks.interleave_room, (edit out) => write_split(text, edit out))
 }
 
