@@ -20,7 +20,7 @@ pub inline fn split(text: Str) -> Text? {
 
   var entries = [u16(0); lane_count]
   for k in 0..lane_count {
-    code = (u16(row[k]) <<% 12) | (u16(middle[k] & 0x3f) << 6) | u16(last[k] & 0x3f)
+    code = syllable.decode(row[k], middle[k], last[k])
     entries[k] = if row[k] < 0x80 { u16(row[k]) } else { code -% syllable.first_syllable +% 0x80 }
   }
 

@@ -38,8 +38,13 @@ pub inline fn compose(opening: u16, vowel: u16, ending: u16) -> u16 {
   opening *% per_opening +% vowel *% ending_count +% ending +% first_syllable
 }
 
-// The next three do the same straight on a syllable's three bytes of UTF-8. They work in bytes as
-// far as they can, so that a vector holds twice as many.
+// Returns the code of a character that takes three bytes of UTF-8.
+pub inline fn decode(lead: u8, middle: u8, last: u8) -> u16 {
+  (u16(lead) <<% 12) | (u16(middle & 0x3f) << 6) | u16(last & 0x3f)
+}
+
+// The next three apply the formula straight to a syllable's three bytes of UTF-8. They work in
+// bytes as far as they can, so that a vector holds twice as many.
 
 spec fn code_of(lead: u8, middle: u8, last: u8) -> Int {
   (Int(lead) - 0xe0) * 4096 + (Int(middle) - 0x80) * 64 + (Int(last) - 0x80)

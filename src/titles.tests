@@ -1,0 +1,52 @@
+import /tests/samples
+
+// Each unit, with its title and its span, as `reading` gives them.
+fn read_plainly(texts: [Text]) -> List<(u16, Int, Span)> {
+  var all = List<(u16, Int, Span)>()
+  for title, text in texts {
+    reading.each_char(text, (c, span) => {
+      for unit in "{c}".to_utf16() { all.push((unit, title, span)) }
+    })
+  }
+
+  all
+}
+
+fn Titles.contents(self) -> List<(u16, Int, Span)> {
+  var all = List<(u16, Int, Span)>()
+  for at in 0..@size() {
+    if @units[at] != separator { all.push((@units[at], @title_at(at), @span_at(at, 1))) }
+  }
+
+  all
+}
+
+fn expect_kept(texts: [Text]) {
+  var together = Titles(), singly = Titles()
+  together.extend(texts)
+  for text in texts { singly.add(text) }
+  expect together.contents() == read_plainly(texts)
+  expect singly.contents() == read_plainly(texts)
+  expect together.count == texts.size and singly.count == texts.size
+}
+
+test "every ASCII character and every edge case is kept with its span" {
+  chars = samples.every_char(0, 0x80).char_list().map(c => Int(c)) + samples.edge_codes
+  expect_kept(
+    chars.map(code => "{samples.every_char(code, code)}가 Z{samples.every_char(code, code)}")
+  )
+}
+
+test "every syllable is kept with its span" {
+  expect_kept(samples.every_char(0xac00, 0xd7a3).char_list().chunks(19).map(Text.from_chars))
+}
+
+test "titles of every size up to 300 bytes are kept with their spans" {
+  for word in ["a", "가", "한 ", " é"] {
+    expect_kept(List.filled_by(300 / word.size + 1, count => word.repeat(count)))
+  }
+}
+
+test "mixed titles are kept with their spans" (seed: u32, sizes: List<u8>) {
+  expect_kept(List.filled_by(sizes.size, i => samples.mixed_text(seed +% u32(i), sizes[i] % 12)))
+}
