@@ -18,12 +18,12 @@ pub const vowel_base = 0x1161
 pub const ending_base = 0x11a7
 
 const per_opening = vowel_count * ending_count
-const syllable_count = opening_count * per_opening
+pub const count = opening_count * per_opening
 
 pub inline fn is_syllable(code: u16) -> Bool {
   claim result == (0xac00 <= code <= 0xd7a3)
 
-  code -% first_syllable < syllable_count
+  code -% first_syllable < count
 }
 
 pub inline fn opening_of(syllable: u16) -> u16 { (syllable -% first_syllable) / per_opening }

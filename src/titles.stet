@@ -70,6 +70,13 @@ inline fn Titles.update_tallies(edit self) {
   }
 }
 
+// Starts to load all that a match at this unit will need.
+pub inline fn Titles.prefetch(self, at: Size) {
+  @units.prefetch(at)
+  @starts.prefetch(at)
+  @tallies.prefetch(at / block_size)
+}
+
 // Returns the position of the title that a unit is in.
 pub inline fn Titles.title_at(self, at: Size) -> Int {
   tally = @tallies[at / block_size]

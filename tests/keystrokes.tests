@@ -1,7 +1,7 @@
 import hangul { Index, join, split }
 import random
 import ./plain { char }
-import ./samples
+import ./samples { close_text }
 import ./typing { screens }
 
 test screens {
@@ -62,23 +62,10 @@ test "no title vanishes while it's typed from any syllable on" (seed: u32, is_sp
 }
 
 fn expect_model_hits(index: Index, titles: [Text], query: Str) {
-  var expected = List<(Int, List<(Int, Int)>)>()
-  for at, title in titles {
-    runs = typing.highlights(title, query)
-    if not runs.is_empty() { expected.push((at, runs)) }
-  }
-
   hits = index.search(query)
   expect hits.map(hit => (hit.title, hit.spans.map(span => (Int(span.start), Int(span.end)))))
-    == expected
+    == typing.hits(titles, query)
   expect index.search(query, limit: 2) == hits.first_items(2)
-}
-
-// Few characters, which are close to each other, so that there are many matches and near misses.
-const close: List<Char> = "가각갂갃간갈갉고곡과괅교까나라사ㄱㄲㄳㄴㄹㄺㅅㅏㅗㅘ aA😀\u{1100}\u{1161}\u{11a8}\u{301}".char_list()
-
-fn close_text(edit rng: random.Rng, max_size: Int) -> Text {
-  Text.from_chars(List.filled_by(rng.below(max_size + 1), _ => close[rng.below(close.size)]))
 }
 
 test "a search agrees with the model of keystrokes" (seed: u32) {

@@ -119,7 +119,7 @@ fn readings(query: Str) -> List<List<Text>> {
 }
 
 // Returns each run of the title's bytes that a match covers.
-pub fn highlights(title: Str, query: Str) -> List<(Int, Int)> {
+fn highlights(title: Str, query: Str) -> List<(Int, Int)> {
   chars = read_keys(title)
   var is_lit = List.filled(title.size + 1, false)
   for wanted in readings(query) {
@@ -145,4 +145,15 @@ pub fn highlights(title: Str, query: Str) -> List<(Int, Int)> {
   }
 
   runs
+}
+
+// Returns the position of each title that matches, with its highlights.
+pub fn hits(titles: [Text], query: Str) -> List<(Int, List<(Int, Int)>)> {
+  var found = List<(Int, List<(Int, Int)>)>()
+  for at, title in titles {
+    runs = highlights(title, query)
+    if not runs.is_empty() { found.push((at, runs)) }
+  }
+
+  found
 }

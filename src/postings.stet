@@ -1,0 +1,197 @@
+// Finds a query's matches by looking up the few places where they could be.
+
+import masks
+import ./keys { Probe, key_count }
+import ./pattern { Pattern, Query, Slot }
+import ./titles { Titles }
+
+// A posting list for each key, with the places that are filed under it, in order.
+pub type Postings {
+  // Where each key's list starts in `entries`, and then where the last one ends.
+  bounds: List<u32>,
+  // An entry has a place in the bits of `place_mask`, and the top of its signature in the rest.
+  entries: List<u32>,
+  place_mask: u32,
+} where bounds.size == key_count + 1
+
+// Returns none if there are more places than an entry can count. Those titles are scanned instead.
+pub fn Postings.of(all: Titles) -> Postings? {
+  if all.size() >= 1 << 31 { return none }
+
+  units = all.units[..all.size()]
+  var bounds = List.filled(key_count + 1, u32(0))
+  count_places(units, edit bounds)
+
+  // The first entry is in no list, and takes the writes of what isn't filed.
+  var total: u32 = 1
+  for edit bound in bounds {
+    total += bound
+    bound = total
+  }
+
+  place_mask = u32((1 << u64(units.size).bit_width()) - 1)
+  var entries = List.filled(total, u32(0))
+  file_places(units, place_mask, edit bounds, edit entries)
+  Postings { bounds, entries, place_mask }
+}
+
+simd fn count_places(units: [u16], edit counts: [u32]) {
+  require counts.size == key_count + 1
+
+  keys.each_in_titles(units, (_, key, _, is_filed) => { counts[key] += u32(is_filed) })
+}
+
+// Fills each list from its end, and so leaves its bound at its start.
+simd fn file_places(units: [u16], place_mask: u32, edit bounds: [u32], edit entries: [u32]) {
+  require bounds.size == key_count + 1
+
+  keys.each_in_titles(units, (at, key, signature, is_filed) => {
+    bound = bounds[key] - u32(is_filed)
+    bounds[key] = bound
+    entries[bound * u32(is_filed)] = (signature & ~place_mask) | u32(at)
+  })
+}
+
+inline fn Postings.list(self, key: keys.Key) -> [u32] { @entries[@bounds[key]..@bounds[key + 1]] }
+
+// The probe to use for each of a query's patterns.
+pub data Plan { as_typed: Probe, alternative: Probe? }
+
+// Picks the probes that should take the least work. They're right for any titles, and not only for
+// these. Returns none if a pattern has no probe.
+pub simd fn Postings.plan(self, query: Query) -> Plan? {
+  as_typed = try @best_probe(query.as_typed)
+  other = query.alternative else return Plan { as_typed, alternative: none }
+  Plan { as_typed, alternative: try @best_probe(other) }
+}
+
+inline fn Postings.best_probe(self, slots: Pattern) -> Probe? {
+  var best: Probe? = none, least = Int.max_value()
+  keys.each_probe(slots, probe => {
+    // A place that passes the signature costs far more than an entry that doesn't.
+    known_bits = (probe.known & ~@place_mask).count_ones()
+    work = (@list(probe.key).size + 1) * (4 + (256 >> (known_bits / 2)))
+    if work < least { (best, least) = (probe, work) }
+  })
+
+  best
+}
+
+// Starts to load where a plan's lists are.
+pub inline fn Postings.prefetch_bounds(self, plan: Plan) {
+  @bounds.prefetch(plan.as_typed.key)
+  if plan.alternative is some(probe) { @bounds.prefetch(probe.key) }
+}
+
+// Starts to load a plan's lists.
+pub inline fn Postings.prefetch_lists(self, plan: Plan) {
+  @entries.prefetch(@bounds[plan.as_typed.key])
+  if plan.alternative is some(probe) { @entries.prefetch(@bounds[probe.key]) }
+}
+
+// Visits the first unit and the size of each match, in order, until `visit` returns false.
+pub inline fn Postings.each_match(
+  self,
+  all: Titles,
+  query: Query,
+  plan: Plan,
+  visit: fn(Size, Size) -> Bool,
+) {
+  var as_typed = @finder(query.as_typed, plan.as_typed)
+  var moved = if query.alternative is some(slots) and plan.alternative is some(probe) {
+    @finder(slots, probe)
+  } else {
+    Finder { slots: [], entries: [] }
+  }
+
+  loop {
+    (first, second) = (as_typed.peek(all), moved.peek(all))
+    if min(first, second) == no_match { return }
+
+    size = if first < second { as_typed.slots.size } else { moved.slots.size }
+    as_typed.next += Int(first < second)
+    moved.next += Int(first >= second)
+    if not visit(min(first, second), size) { return }
+  }
+}
+
+inline fn Postings.finder(self, slots: [Slot], probe: Probe) -> Finder {
+  Finder {
+    slots,
+    entries: @list(probe.key),
+    offset: probe.offset,
+    signature: probe.signature,
+    known: probe.known & ~@place_mask,
+    place_mask: @place_mask,
+  }
+}
+
+const lane_count = 16
+const no_match = 1 << 32
+
+// Goes through one pattern's matches. It finds several at a time, so that their cache misses
+// overlap.
+type Finder {
+  slots: [Slot],
+  // What's left of the list.
+  entries: [u32],
+  offset: Size = 0,
+  signature: u32 = 0,
+  known: u32 = 0,
+  place_mask: u32 = 0,
+  // The matches in `found[next..count]` are waiting.
+  found: [u32; 2 * lane_count] = [0; 2 * lane_count],
+  next: Size = 0,
+  count: Size = 0,
+}
+
+// Returns the next match, or `no_match`.
+inline fn Finder.peek(edit self, all: Titles) -> Size {
+  while @next == @count {
+    if @entries.is_empty() { return no_match }
+    @find_more(all)
+  }
+
+  @found[@next]
+}
+
+simd fn Finder.find_more(edit self, all: Titles) {
+  var rest = @entries, candidates: Size = 0
+  while candidates < lane_count and not rest.is_empty() {
+    size = min(rest.size, lane_count)
+    var row = [u32(0); lane_count]
+    row[..size].copy_from(rest[..size])
+
+    fitting = masks.bitmask_x16(k => ((row[k] ^ @signature) & @known) == 0)
+    var lanes = u64(fitting) & ((u64(1) << size) - 1)
+    while lanes != 0 {
+      start = Int(rest[masks.first_set_bit(lanes)] & @place_mask) - @offset
+      lanes = masks.clear_first_set_bit(lanes)
+      if start < 0 { continue }
+
+      all.prefetch(start)
+      @found[candidates] = u32(start)
+      candidates += 1
+    }
+
+    rest = rest[size..]
+  }
+
+  var count: Size = 0
+  for k in 0..candidates {
+    start = @found[k]
+    @found[count] = start
+    count += Int(is_match(all.units[start..], @slots))
+  }
+
+  (@entries, @next, @count) = (rest, 0, count)
+}
+
+// No slot accepts a separator, so this never reads past the end of the title.
+inline fn is_match(units: [u16], slots: [Slot]) -> Bool {
+  for offset, slot in slots {
+    if not slot.accepts(units[offset]) { return false }
+  }
+
+  true
+}
