@@ -1,9 +1,9 @@
 // Says which posting lists a place in a title is filed in, and which ones a pattern can look in.
 //
 // A place is filed under its character, and under the openings of that and the next two. It also
-// has a signature for each, which tells a little about the characters from there on. All of that is
-// made from traits that a title's character shares with any slot that accepts it. So a list has
-// every match, along with some places that only look like one.
+// has a signature for each, which tells a little about the characters around it. A pattern only
+// asks for traits that are shared by every character that its slot accepts. So a list has every
+// match, along with some places that only look like one.
 
 import ./keyboard { Letters }
 import ./pattern { Slot }
@@ -78,11 +78,10 @@ table kind_of_vowel(vowel: u16) -> u8 {
 }
 
 // The traits of the units from some place on, with the nearest in the highest bits.
-data Following { tags: u32 = 0, groups: u32 = 0, vowels: u32 = 0 }
+data Following { groups: u32 = 0, vowels: u32 = 0 }
 
 inline fn Following.after(self, tag: u8) -> Following {
   Following {
-    tags: (u32(tag) << 24) | (@tags >> 8),
     groups: (u32(tag >> 3) << 27) | (@groups >> 5),
     vowels: (u32(tag & vowel_bits) << 29) | (@vowels >> 3),
   }
@@ -91,12 +90,18 @@ inline fn Following.after(self, tag: u8) -> Following {
 inline fn Following.openings_key(self) -> Key { character_keys + Int(@groups >> 17) }
 
 // A signature has what the key doesn't tell. The most telling bits are the highest, since a posting
-// list only has room for some.
-inline fn Following.character_signature(self) -> u32 { @tags <<% 8 }
-
-inline fn Following.openings_signature(self) -> u32 {
-  ((@groups <<% 15) & 0xf000_0000) | (@vowels >> 4)
+// list only has room for some. This one has the next unit's group and vowel, and then `previous`,
+// which is a hash of the unit before the place.
+inline fn Following.character_signature(self, previous: u32) -> u32 {
+  ((@groups <<% 5) & 0xf000_0000) | ((@vowels >> 1) & 0x0e00_0000) | (previous >> 7)
 }
+
+// This one has the fourth unit's group and the third's vowel, and then the vowels from the first.
+inline fn Following.openings_signature(self) -> u32 {
+  ((@groups <<% 15) & 0xf000_0000) | ((@vowels <<% 2) & 0x0e00_0000) | (@vowels >> 7)
+}
+
+inline fn hash_of(unit: u16) -> u32 { u32(unit) *% 0x9e37_79b1 }
 
 pub type Key = Int where 0 <= it < key_count
 
@@ -108,7 +113,8 @@ pub inline fn each_in_titles(units: [u16], visit: fn(Size, Key, u32, Bool)) {
     Traits { key, tag } = traits[units[at]]
     following = following.after(tag)
     separators = (separators <<% 1) | u8(units[at] == titles.separator)
-    visit(at, key, following.character_signature(), (separators & 1) == 0)
+    previous = hash_of(units[max(at - 1, 0)])
+    visit(at, key, following.character_signature(previous), (separators & 1) == 0)
     visit(at, following.openings_key(), following.openings_signature(), (separators & 0b111) == 0)
   }
 }
@@ -126,11 +132,13 @@ pub inline fn each_probe(slots: [Slot], visit: fn(Probe)) {
     known = known.after(if first.tag == last.tag { 0xff } else { ~vowel_bits })
 
     if typed.key == first.key and typed.key == last.key {
+      previous = slots[max(offset - 1, 0)]
+      is_previous_known = offset > 0 and previous.first == previous.typed == previous.last
       visit(Probe {
         offset,
         key: typed.key,
-        signature: following.character_signature(),
-        known: known.character_signature(),
+        signature: following.character_signature(hash_of(previous.typed)),
+        known: known.character_signature(if is_previous_known { u32.max_value() } else { 0 }),
       })
     }
 

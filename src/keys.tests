@@ -1,5 +1,8 @@
+import random
 import ./pattern
+import /tests/plain
 import /tests/samples
+import /tests/typing
 
 // Whether a title of just these units is filed wherever the slots' probes look for it.
 fn is_found(units: [u16], slots: [Slot]) -> Bool {
@@ -38,4 +41,18 @@ test "nothing is filed under a separator" {
   })
 
   expect filed == [5, 4, 3, 3, 1, 0]
+}
+
+test "every probe finds a title whose syllables are typed in full or by their openings" (
+  seed: u32,
+) {
+  var rng = random.new(seed), title = "", typed = ""
+  for _ in 0..6 {
+    opening = rng.below(19)
+    c = plain.char(0xac00 + 588 * opening + rng.below(588))
+    title.push_char(c)
+    typed.add(if rng.below(3) == 0 { typing.openings[opening] } else { "{c}" })
+  }
+
+  expect is_found(title.to_utf16(), (pattern.parse(typed) else panic("it isn't blank")).as_typed)
 }

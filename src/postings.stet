@@ -10,6 +10,7 @@ pub type Postings {
   // Where each key's list starts in `entries`, and then where the last one ends.
   bounds: List<u32>,
   // An entry has a place in the bits of `place_mask`, and the top of its signature in the rest.
+  // Some padding follows, so that a reader can always load a whole row.
   entries: List<u32>,
   place_mask: u32,
 } where bounds.size == key_count + 1
@@ -30,7 +31,7 @@ pub fn Postings.of(all: Titles) -> Postings? {
   }
 
   place_mask = u32((1 << u64(units.size).bit_width()) - 1)
-  var entries = List.filled(total, u32(0))
+  var entries = List.filled(Int(total) + lane_count, u32(0))
   file_places(units, place_mask, edit bounds, edit entries)
   Postings { bounds, entries, place_mask }
 }
@@ -52,7 +53,29 @@ simd fn file_places(units: [u16], place_mask: u32, edit bounds: [u32], edit entr
   })
 }
 
-inline fn Postings.list(self, key: keys.Key) -> [u32] { @entries[@bounds[key]..@bounds[key + 1]] }
+inline fn Postings.list(self, probe: Probe) -> Reader {
+  Reader {
+    entries: @entries,
+    at: @bounds[probe.key],
+    end: @bounds[probe.key + 1],
+    signature: probe.signature,
+    known: probe.known & ~@place_mask,
+  }
+}
+
+const lane_count = 32
+
+// What's left of one list, and the signature to look for in it.
+data Reader { entries: [u32] = [], at: Size = 0, end: Size = 0, signature: u32 = 0, known: u32 = 0 }
+
+inline fn Reader.size(self) -> Int { @end - @at }
+
+// Returns a bit for each of the next entries that has the signature.
+inline fn Reader.fitting(self) -> u64 {
+  row = @entries[@at..@at + lane_count]
+  fits = masks.bitmask_x32(k => ((row[k] ^ @signature) & @known) == 0)
+  u64(fits) & ((u64(1) << min(@size(), lane_count)) - 1)
+}
 
 // The probe to use for each of a query's patterns.
 pub data Plan { as_typed: Probe, alternative: Probe? }
@@ -68,13 +91,26 @@ pub simd fn Postings.plan(self, query: Query) -> Plan? {
 inline fn Postings.best_probe(self, slots: Pattern) -> Probe? {
   var best: Probe? = none, least = Int.max_value()
   keys.each_probe(slots, probe => {
-    // A place that passes the signature costs far more than an entry that doesn't.
-    known_bits = (probe.known & ~@place_mask).count_ones()
-    work = (@list(probe.key).size + 1) * (4 + (256 >> (known_bits / 2)))
+    list = @list(probe)
+    if list.size() * entry_cost >= least { return }
+
+    work = list.size() * (entry_cost + list.fitting_cost())
     if work < least { (best, least) = (probe, work) }
   })
 
   best
+}
+
+// It takes about 64 times as long to check a place that has the signature as to pass over an entry.
+const entry_cost = 16
+const place_cost = 64 * entry_cost
+
+// Guesses what an entry costs on average in checking places. The bits of a signature tell nothing
+// inside a common word, so a long list is judged mostly by its first entries.
+inline fn Reader.fitting_cost(self) -> Int {
+  by_bits = place_cost >> (@known.count_ones() / 2)
+  if @size() < lane_count / 2 { return by_bits }
+  (@fitting().count_ones() * place_cost + by_bits) / lane_count
 }
 
 // Starts to load where a plan's lists are.
@@ -101,7 +137,7 @@ pub inline fn Postings.each_match(
   var moved = if query.alternative is some(slots) and plan.alternative is some(probe) {
     @finder(slots, probe)
   } else {
-    Finder { slots: [], entries: [] }
+    Finder { slots: [], list: Reader {} }
   }
 
   loop {
@@ -116,31 +152,21 @@ pub inline fn Postings.each_match(
 }
 
 inline fn Postings.finder(self, slots: [Slot], probe: Probe) -> Finder {
-  Finder {
-    slots,
-    entries: @list(probe.key),
-    offset: probe.offset,
-    signature: probe.signature,
-    known: probe.known & ~@place_mask,
-    place_mask: @place_mask,
-  }
+  Finder { slots, list: @list(probe), offset: probe.offset, place_mask: @place_mask }
 }
 
-const lane_count = 16
+const batch_size = 16
 const no_match = 1 << 32
 
 // Goes through one pattern's matches. It finds several at a time, so that their cache misses
 // overlap.
 type Finder {
   slots: [Slot],
-  // What's left of the list.
-  entries: [u32],
+  list: Reader,
   offset: Size = 0,
-  signature: u32 = 0,
-  known: u32 = 0,
   place_mask: u32 = 0,
   // The matches in `found[next..count]` are waiting.
-  found: [u32; 2 * lane_count] = [0; 2 * lane_count],
+  found: [u32; batch_size + lane_count] = [0; batch_size + lane_count],
   next: Size = 0,
   count: Size = 0,
 }
@@ -148,7 +174,7 @@ type Finder {
 // Returns the next match, or `no_match`.
 inline fn Finder.peek(edit self, all: Titles) -> Size {
   while @next == @count {
-    if @entries.is_empty() { return no_match }
+    if @list.size() <= 0 { return no_match }
     @find_more(all)
   }
 
@@ -156,25 +182,22 @@ inline fn Finder.peek(edit self, all: Titles) -> Size {
 }
 
 simd fn Finder.find_more(edit self, all: Titles) {
-  var rest = @entries, candidates: Size = 0
-  while candidates < lane_count and not rest.is_empty() {
-    size = min(rest.size, lane_count)
-    var row = [u32(0); lane_count]
-    row[..size].copy_from(rest[..size])
-
-    fitting = masks.bitmask_x16(k => ((row[k] ^ @signature) & @known) == 0)
-    var lanes = u64(fitting) & ((u64(1) << size) - 1)
+  var list = copy @list, candidates: Size = 0
+  while candidates < batch_size and list.size() > 0 {
+    list.entries.prefetch(list.at + 4 * lane_count)
+    list.entries.prefetch(list.at + 4 * lane_count + lane_count / 2)
+    var lanes = list.fitting()
     while lanes != 0 {
-      start = Int(rest[masks.first_set_bit(lanes)] & @place_mask) - @offset
+      start = Int(list.entries[list.at + masks.first_set_bit(lanes)] & @place_mask) - @offset
       lanes = masks.clear_first_set_bit(lanes)
       if start < 0 { continue }
 
-      all.prefetch(start)
+      all.units.prefetch(start)
       @found[candidates] = u32(start)
       candidates += 1
     }
 
-    rest = rest[size..]
+    list.at += lane_count
   }
 
   var count: Size = 0
@@ -184,7 +207,8 @@ simd fn Finder.find_more(edit self, all: Titles) {
     count += Int(is_match(all.units[start..], @slots))
   }
 
-  (@entries, @next, @count) = (rest, 0, count)
+  for start in @found[..count] { all.prefetch_span(start) }
+  (@list.at, @next, @count) = (list.at, 0, count)
 }
 
 // No slot accepts a separator, so this never reads past the end of the title.

@@ -70,9 +70,8 @@ inline fn Titles.update_tallies(edit self) {
   }
 }
 
-// Starts to load all that a match at this unit will need.
-pub inline fn Titles.prefetch(self, at: Size) {
-  @units.prefetch(at)
+// Starts to load what `title_at` and `span_at` will need.
+pub inline fn Titles.prefetch_span(self, at: Size) {
   @starts.prefetch(at)
   @tallies.prefetch(at / block_size)
 }
