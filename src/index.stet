@@ -27,6 +27,9 @@ const min_units_to_file = 1 << 15
 // Titles that are added one by one are scanned, until they have this many units.
 const max_units_to_scan = 1 << 18
 
+// A search whose lists are shorter than this, in one segment, isn't worth waking other cores for.
+const min_entries_to_share = 512
+
 pub fn Index.new(titles: [Text] = []) -> Index {
   build(titles, titles.size.ceil_div(titles_per_segment), min_units_to_file)
 }
@@ -48,8 +51,7 @@ pub fn Index.add(edit self, title: Str) { @add_and_file(title, max_units_to_scan
 
 inline fn Index.add_and_file(edit self, title: Str, max_units: Size) {
   if @segments.last() is not some(Segment { postings: none, .. }) {
-    count = @segments.sum(segment => segment.titles.count)
-    @segments.push(Segment { first_title: count, titles: Titles() })
+    @segments.push(Segment { first_title: @title_count(), titles: Titles() })
   }
 
   edit segment = @segments[@segments.size - 1]
@@ -62,14 +64,42 @@ inline fn Index.add_and_file(edit self, title: Str, max_units: Size) {
 pub fn Index.search(self, query: Str, limit: Size? = none) -> List<Hit> {
   parsed = pattern.parse(query) else return []
   plan = @plan(parsed)
+  is_unlimited = limit is not some(most) or most >= @title_count()
+  is_long = plan is not some(chosen) or chosen.size >= min_entries_to_share
+  if is_unlimited and is_long and @segments.size > 1 { return @search_together(parsed, plan) }
+  @search_in_order(parsed, plan, limit)
+}
+
+fn Index.title_count(self) -> Size {
+  last = @segments.last() else return 0
+  last.first_title + last.titles.count
+}
+
+fn Index.search_in_order(self, query: Query, plan: Plan?, limit: Size?) -> List<Hit> {
   var hits = List<Hit>()
   for number, segment in @segments {
     if hits.size == limit { break }
 
     // A search that goes past its first segment is likely to need them all.
     if number == 1 and plan is some(chosen) { prefetch(@segments[1..], chosen) }
-    segment.add_hits(parsed, plan, limit, edit hits)
+    segment.add_hits(query, plan, limit, edit hits)
   }
+
+  hits
+}
+
+// Searches the segments on all cores. Counting their hits first costs less than growing a list for
+// each and then moving those into one.
+fn Index.search_together(self, query: Query, plan: Plan?) -> List<Hit> {
+  var bounds: List<Int> = [0]
+  for count in parallel.map(@segments, segment => segment.count_hits(query, plan)) {
+    bounds.push(bounds[bounds.size - 1] + count)
+  }
+
+  var hits = parallel.filled_by(bounds[bounds.size - 1], _ => Hit { title: 0, spans: [] })
+  parallel.parts(edit hits, bounds, (number, edit part) => {
+    if not part.is_empty() { @segments[number].fill_hits(query, plan, edit part) }
+  })
 
   hits
 }
@@ -102,6 +132,9 @@ inline fn Segment.each_match(self, query: Query, plan: Plan?, visit: fn(Size, Si
   }
 }
 
+// Room for a page of hits is made at once.
+const first_room = 32
+
 simd fn Segment.add_hits(self, query: Query, plan: Plan?, limit: Size?, edit hits: List<Hit>) {
   @each_match(query, plan, (at, size) => {
     title = @first_title + @titles.title_at(at)
@@ -111,7 +144,39 @@ simd fn Segment.add_hits(self, query: Query, plan: Plan?, limit: Size?, edit hit
     } else if hits.size == limit {
       return false
     } else {
+      if hits.is_empty() { hits.reserve(min(limit else first_room, first_room)) }
       hits.push(Hit { title, spans: [span] })
+    }
+
+    true
+  })
+}
+
+simd fn Segment.count_hits(self, query: Query, plan: Plan?) -> Size {
+  if @postings is none or plan is none { return scanning.count_titles(@titles, query) }
+
+  var count: Size = 0, previous = -1
+  @each_match(query, plan, (at, _) => {
+    title = @titles.title_at(at)
+    count += Int(title != previous)
+    previous = title
+    true
+  })
+
+  count
+}
+
+// `hits` has to have as many items as `count_hits` returned.
+simd fn Segment.fill_hits(self, query: Query, plan: Plan?, edit hits: [Hit]) {
+  var count: Size = 0
+  @each_match(query, plan, (at, size) => {
+    title = @first_title + @titles.title_at(at)
+    span = @titles.span_at(at, size)
+    if count > 0 and hits[count - 1].title == title {
+      highlights.add(edit hits[count - 1].spans, span)
+    } else {
+      hits[count] = Hit { title, spans: [span] }
+      count += 1
     }
 
     true

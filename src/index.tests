@@ -14,6 +14,10 @@ fn scanned_index(all: [Text]) -> Index { build(all, 1, Size.largest()) }
 fn expect_same_hits(filed: Index, scanned: Index, query: Str) {
   expected = scanned.search(query)
   expect filed.search(query) == expected
+  if pattern.parse(query) is some(parsed) {
+    expect filed.search_together(parsed, filed.plan(parsed)) == expected
+  }
+
   for limit in [0, 1, 3, 20] {
     expect filed.search(query, limit) == expected.first_items(limit)
   }

@@ -77,15 +77,17 @@ inline fn Reader.fitting(self) -> u64 {
   u64(fits) & ((u64(1) << min(@size(), lane_count)) - 1)
 }
 
-// The probe to use for each of a query's patterns.
-pub data Plan { as_typed: Probe, alternative: Probe? }
+// The probe to use for each of a query's patterns, and the size of their lists where it was made.
+pub data Plan { as_typed: Probe, alternative: Probe?, size: Int }
 
 // Picks the probes that should take the least work. They're right for any titles, and not only for
 // these. Returns none if a pattern has no probe.
 pub simd fn Postings.plan(self, query: Query) -> Plan? {
   as_typed = try @best_probe(query.as_typed)
-  other = query.alternative else return Plan { as_typed, alternative: none }
-  Plan { as_typed, alternative: try @best_probe(other) }
+  size = @list(as_typed).size()
+  other = query.alternative else return Plan { as_typed, alternative: none, size }
+  alternative = try @best_probe(other)
+  Plan { as_typed, alternative, size: size + @list(alternative).size() }
 }
 
 inline fn Postings.best_probe(self, slots: Pattern) -> Probe? {
