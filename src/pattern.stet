@@ -25,6 +25,7 @@ pub data Query { as_typed: Pattern, alternative: Pattern? }
 // Returns none if the text is blank.
 pub fn parse(text: Str) -> Query? {
   var typed = List<Char>()
+  typed.reserve(text.size)
   reading.each_char(text, (c, _) => typed.push(c))
   last = try typed.pop()
   Query { as_typed: pattern(typed, last), alternative: with_consonant_moved(typed, last) }
@@ -44,21 +45,25 @@ fn with_consonant_moved(finished: [Char], last: Char) -> Pattern? {
 // Only the last character can still be changed by the next key.
 fn pattern(finished: [Char], last: Char) -> Pattern {
   var slots = List<Slot>()
-  for c in finished { slots.append(slots_for(c, syllables_opening_with(c))) }
-  slots + slots_for(last, syllables_opening_with(last) else completions(last))
+  slots.reserve(finished.size + 1)
+  for c in finished { add_slots(edit slots, c, syllables_opening_with(c)) }
+  add_slots(edit slots, last, syllables_opening_with(last) else completions(last))
+  slots
 }
 
 // A character takes two slots if it's two units of UTF-16. None of those has a range.
-fn slots_for(c: Char, range: (Char, Char)?) -> List<Slot> {
-  if range is some((first, last)) {
-    return [Slot { typed: u16(Int(c)), first: u16(Int(first)), last: u16(Int(last)) }]
+inline fn add_slots(edit slots: List<Slot>, c: Char, range: (Char, Char)?) {
+  if u16.of(Int(c)) is some(typed) {
+    (first, last) = range else (c, c)
+    slots.push(Slot { typed, first: u16(Int(first)), last: u16(Int(last)) })
+  } else {
+    for unit in "{c}".to_utf16() { slots.push(Slot { typed: unit, first: unit, last: unit }) }
   }
-
-  "{c}".to_utf16().map(unit => Slot { typed: unit, first: unit, last: unit })
 }
 
 // Returns none if `c` isn't a consonant that can open a syllable.
-fn syllables_opening_with(c: Char) -> (Char, Char)? {
+inline fn syllables_opening_with(c: Char) -> (Char, Char)? {
+  if c is not 'ㄱ'..='ㅎ' { return none }
   between(Letters { opening: c, vowel: 'ㅏ' }, Letters { opening: c, vowel: 'ㅣ', ending: 'ㅎ' })
 }
 
