@@ -4,16 +4,22 @@ import /tests/plain
 import /tests/samples
 import /tests/typing
 
-// Whether a title of just these units is filed wherever the slots' probes look for it.
-fn is_found(units: [u16], slots: [Slot]) -> Bool {
-  var filed = List<(Int, Int, u32)>(), is_everywhere = true
-  each_in_titles(units, (at, key, signature, is_filed) => {
-    if is_filed { filed.push((at, key, signature)) }
-  })
+fn filings(title: Str) -> List<(Int, Int, u32)> {
+  var all = Titles(), filed = List<(Int, Int, u32)>()
+  all.add(title)
+  each_in_titles(all, (at, key, signature) => filed.push((at, key, signature)))
+  filed
+}
 
+// Whether the title is filed wherever the slots' probes look for it, `start` units in.
+fn is_found(title: Str, slots: [Slot], start: Int = 0) -> Bool {
+  filed = filings(title)
+  var is_everywhere = true
   each_probe(slots, probe => {
     is_here = filed.any(((at, key, signature)) => {
-      at == probe.offset and key == probe.key and ((signature ^ probe.signature) & probe.known) == 0
+      at == start + probe.offset
+        and key == probe.key
+        and ((signature ^ probe.signature) & probe.known) == 0
     })
 
     if not is_here { is_everywhere = false }
@@ -29,18 +35,13 @@ test "every probe finds everything that a query's last character may become" {
     slot = query.as_typed[query.as_typed.size - 1]
     for unit in List.filled_by(slot.last - slot.first + 1, k => slot.first + u16(k))
         + [slot.typed] {
-      expect is_found([unit, unit, unit, unit], [slot, slot, slot, slot])
+      expect is_found(Text.from_utf16([unit, unit, unit, unit]), [slot, slot, slot, slot])
     }
   }
 }
 
 test "nothing is filed under a separator" {
-  var filed = List<Int>()
-  each_in_titles("ab cde ".to_utf16(), (at, _, _, is_filed) => {
-    if is_filed { filed.push(at) }
-  })
-
-  expect filed == [5, 4, 3, 3, 1, 0]
+  expect filings("cdef").map(((at, _, _)) => at) == [0, 1, 2, 3, 0, 1]
 }
 
 test "every probe finds a title whose syllables are typed in full or by their openings" (
@@ -54,5 +55,7 @@ test "every probe finds a title whose syllables are typed in full or by their op
     typed.add(if rng.below(3) == 0 { typing.openings[opening] } else { "{c}" })
   }
 
-  expect is_found(title.to_utf16(), (pattern.parse(typed) else panic("it isn't blank")).as_typed)
+  slots = (pattern.parse(typed) else panic("it isn't blank")).as_typed
+  start = rng.below(130)
+  expect is_found("x".repeat(start) + title, slots, start)
 }

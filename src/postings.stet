@@ -19,37 +19,32 @@ pub type Postings {
 pub fn Postings.of(all: Titles) -> Postings? {
   if all.size() >= 1 << 31 { return none }
 
-  units = all.units[..all.size()]
-  var bounds = List.filled(key_count + 1, u32(0))
-  count_places(units, edit bounds)
+  // Each list's count, and then its start, is kept in the place where its end belongs.
+  var bounds = List.filled(key_count + 1, u32(0)), total: u32 = 0
+  count_places(all, edit bounds[1..])
+  for edit bound in bounds { (bound, total) = (total, total + bound) }
 
-  // The first entry is in no list, and takes the writes of what isn't filed.
-  var total: u32 = 1
-  for edit bound in bounds {
-    total += bound
-    bound = total
-  }
-
-  place_mask = u32((1 << u64(units.size).bit_width()) - 1)
+  place_mask = u32((1 << u64(all.size()).bit_width()) - 1)
   var entries = List.filled(Int(total) + lane_count, u32(0))
-  file_places(units, place_mask, edit bounds, edit entries)
+  file_places(all, place_mask, edit bounds[1..], edit entries)
   Postings { bounds, entries, place_mask }
 }
 
-simd fn count_places(units: [u16], edit counts: [u32]) {
-  require counts.size == key_count + 1
+simd fn count_places(all: Titles, edit counts: [u32]) {
+  require counts.size == key_count
 
-  keys.each_in_titles(units, (_, key, _, is_filed) => { counts[key] += u32(is_filed) })
+  keys.each_in_titles(all, (_, key, _) => { counts[key] += 1 })
 }
 
-// Fills each list from its end, and so leaves its bound at its start.
-simd fn file_places(units: [u16], place_mask: u32, edit bounds: [u32], edit entries: [u32]) {
-  require bounds.size == key_count + 1
+// Moves each list's cursor from its start to its end.
+simd fn file_places(all: Titles, place_mask: u32, edit cursors: [u32], edit entries: [u32]) {
+  require cursors.size == key_count
 
-  keys.each_in_titles(units, (at, key, signature, is_filed) => {
-    bound = bounds[key] - u32(is_filed)
-    bounds[key] = bound
-    entries[bound * u32(is_filed)] = (signature & ~place_mask) | u32(at)
+  keys.each_in_titles(all, (at, key, signature) => {
+    cursor = cursors[key]
+    cursors[key] = cursor + 1
+    entries[cursor] = (signature & ~place_mask) | u32(at)
+    entries.prefetch(Int(cursor) + 16)
   })
 }
 
