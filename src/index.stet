@@ -18,8 +18,10 @@ pub type Index { segments: List<Segment> }
 // A segment with no postings is scanned, and titles can still be added to it.
 type Segment { first_title: Size, titles: Titles, postings: Postings? = none }
 
-// Segments are made side by side, each by one core.
-const titles_per_segment = 1 << 17
+// Segments are made side by side, each by one core. Small ones have longer signatures, but every
+// search has to visit each of them.
+const bytes_per_segment = 4 << 20
+const min_bytes_to_share = 1 << 20
 
 // With fewer units than this, a scan is about as quick as a lookup.
 const min_units_to_file = 1 << 15
@@ -31,7 +33,11 @@ const max_units_to_scan = 1 << 18
 const min_entries_to_share = 512
 
 pub fn Index.new(titles: [Text] = []) -> Index {
-  build(titles, titles.size.ceil_div(titles_per_segment), min_units_to_file)
+  bytes = parallel.reduce(titles, 0, (sum, title) => sum + title.size + 1, (a, b) => a + b)
+
+  // A multiple of four keeps two or four cores busy to the end.
+  count = if bytes < min_bytes_to_share { 1 } else { bytes.ceil_div(bytes_per_segment).round_up(4) }
+  build(titles, min(count, titles.size), min_units_to_file)
 }
 
 fn build(all: [Text], segment_count: Size, min_units: Size) -> Index {
