@@ -54,7 +54,7 @@ spec fn is_continuation(byte: u8) -> Bool { 0x80 <= byte <= 0xbf }
 
 // A `last` of 0 stands for a byte that hasn't been read yet.
 pub inline fn is_syllable_utf8(lead: u8, middle: u8, last: u8) -> Bool {
-  tested claim if is_continuation(middle) and is_continuation(last) {
+  claim if is_continuation(middle) and is_continuation(last) {
     result == (0xac00 <= code_of(lead, middle, last) <= 0xd7a3)
   }
 
@@ -64,7 +64,7 @@ pub inline fn is_syllable_utf8(lead: u8, middle: u8, last: u8) -> Bool {
 
 pub inline fn parts_of_utf8(lead: u8, middle: u8, last: u8) -> (u8, u8, u8) {
   spec code = code_of(lead, middle, last)
-  tested claim if is_continuation(middle) and is_continuation(last) and 0xac00 <= code <= 0xd7a3 {
+  claim if is_continuation(middle) and is_continuation(last) and 0xac00 <= code <= 0xd7a3 {
     result.1 < 21
       and result.2 < 28
       and code == 0xac00 + 588 * Int(result.0) + 28 * Int(result.1) + Int(result.2)
@@ -83,7 +83,7 @@ pub inline fn parts_of_utf8(lead: u8, middle: u8, last: u8) -> (u8, u8, u8) {
 
 pub inline fn compose_utf8(opening: u8, vowel: u8, ending: u8) -> (u8, u8, u8) {
   spec code = 0xac00 + 588 * Int(opening) + 28 * Int(vowel) + Int(ending)
-  tested claim if opening < 19 and vowel < 21 and ending < 28 {
+  claim if opening < 19 and vowel < 21 and ending < 28 {
     is_continuation(result.1)
       and is_continuation(result.2)
       and code_of(result.0, result.1, result.2) == code
