@@ -1,0 +1,46 @@
+// Runs a million titles through the built package. The other tests have no threads and no real
+// vectors, and are too small for a full segment. Answers are compared with Unicode's normal form,
+// and with searches of indexes so small that they're scanned.
+import hangul { Hit, Index }
+import unicode
+import /bench/catalog { Author }
+
+const titles_per_scan = 2000
+
+fn scan(small: [Index], query: Str) -> List<Hit> {
+  var hits = List<Hit>()
+  for number, index in small {
+    for hit in index.search(query) {
+      hits.push(Hit { title: number * titles_per_scan + hit.title, spans: hit.spans })
+    }
+  }
+
+  hits
+}
+
+fn check(is_right: Bool, what: Str) {
+  if not is_right { panic("{what} is wrong") }
+}
+
+fn main() {
+  var author = Author(false)
+  titles = List.filled_by(1_000_000, _ => author.title())
+
+  text = titles.join("\n")
+  letters = hangul.split(text)
+  check(letters == unicode.nfd(text), "splitting one text")
+  check(hangul.join(letters) == text, "joining one text")
+  check(titles.map(title => hangul.split(title)).join("\n") == letters, "splitting each title")
+  check(letters.lines().map(line => hangul.join(line)) == titles, "joining each title")
+
+  var index = Index(titles[..900_000])
+  for title in titles[900_000..] { index.add(title) }
+  small = titles.chunks(titles_per_scan).map(part => Index(part))
+  for title in [titles[0], titles[450_000], titles[910_000], titles[999_999], author.title()] {
+    for query in catalog.typed_in_full(title) + catalog.typed_by_openings(title) {
+      expected = scan(small, query)
+      check(index.search(query) == expected, "the search for {query}")
+      check(index.search(query, limit: 20) == expected.first_items(20), "the first page of {query}")
+    }
+  }
+}
