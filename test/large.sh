@@ -1,5 +1,5 @@
 #!/bin/sh
 # Builds with optimization, so that the check runs the vector code that a caller gets.
 set -e
-stet build test/large/main.stet -o tmp/large
+stet build bench/check.stet -o tmp/large
 tmp/large

@@ -3,7 +3,7 @@
 // and with searches of indexes so small that they're scanned.
 import hangul { Hit, Index }
 import unicode
-import /bench/catalog { Author }
+import ./catalog { Author }
 
 const titles_per_scan = 2000
 
