@@ -137,14 +137,19 @@ pub inline fn Postings.each_match(
     Finder { slots: [], list: Reader {} }
   }
 
+  // Only the finder that's behind does any work, so a pattern with no matches isn't looked for far
+  // past the other's.
   loop {
-    (first, second) = (as_typed.peek(all), moved.peek(all))
+    (first, second) = (as_typed.earliest(), moved.earliest())
     if min(first, second) == no_match { return }
 
-    size = if first < second { as_typed.slots.size } else { moved.slots.size }
-    as_typed.next += Int(first < second)
-    moved.next += Int(first >= second)
-    if not visit(min(first, second), size) { return }
+    edit behind = if first < second { as_typed } else { moved }
+    if behind.next == behind.count {
+      behind.find_more(all)
+    } else {
+      behind.next += 1
+      if not visit(min(first, second), behind.slots.size) { return }
+    }
   }
 }
 
@@ -152,7 +157,10 @@ inline fn Postings.finder(self, slots: [Slot], probe: Probe) -> Finder {
   Finder { slots, list: @list(probe), offset: probe.offset, place_mask: @place_mask }
 }
 
+// A batch ends when it has this many places to check, or has gone through this many rows.
 const batch_size = 16
+const max_rows = 32
+
 const no_match = 1 << 32
 
 // Goes through one pattern's matches. It finds several at a time, so that their cache misses
@@ -168,19 +176,19 @@ type Finder {
   count: Size = 0,
 }
 
-// Returns the next match, or `no_match`.
-inline fn Finder.peek(edit self, all: Titles) -> Size {
-  while @next == @count {
-    if @list.size() <= 0 { return no_match }
-    @find_more(all)
-  }
-
-  @found[@next]
+// Returns the match that's waiting, or else a place that the next one can't come before.
+inline fn Finder.earliest(self) -> Int {
+  if @next < @count { return @found[@next] }
+  if @list.size() <= 0 { return no_match }
+  Int(@list.entries[@list.at] & @place_mask) - @offset
 }
 
+// Checks the next batch of places, which may all turn out not to match.
 simd fn Finder.find_more(edit self, all: Titles) {
   var list = copy @list, candidates: Size = 0
-  while candidates < batch_size and list.size() > 0 {
+  for _ in 0..max_rows {
+    if candidates >= batch_size or list.size() <= 0 { break }
+
     list.entries.prefetch(list.at + 4 * lane_count)
     list.entries.prefetch(list.at + 4 * lane_count + lane_count / 2)
     var lanes = list.fitting()
