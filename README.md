@@ -43,25 +43,34 @@ A query may match anywhere in a title. Spaces and the case of A to Z don't count
 | An earlier syllable | Only itself | 간다 doesn't find 가나다 |
 
 ## Speed
-Splitting and joining work straight on UTF-8, 32 bytes at a time, and a search tests 64 characters at a time. These times are for a million titles (22 MB), on one core of an AMD EPYC. To measure your own, run `stet build bench/main.stet -o tmp/bench && tmp/bench`.
+Splitting and joining work straight on UTF-8, 64 bytes at a time, and a short title is split by a table. An index files each place in a title under its character and under the openings of three in a row, so a search only checks the few places that could match. A query too short for that, such as ㄱ or 가, scans the titles instead.
 
-| Job | Time |
-|-|-|
-| Split them as one text | 18 ms, where `unicode.nfd` takes 133 |
-| Join them again | 28 ms, where `unicode.nfc` takes 219 |
-| Index them | 170 ms, and 18 bytes for each character |
-| Search, and find nothing | 0.5 ms, or 1 ms without AVX-512 |
-| Search for ㅇ, and return all 655,000 hits | 30 ms, or under 1 µs for the first 20 |
+These times are for a million titles (25 MB) on four cores of an Intel Xeon. To measure your own, run `stet build bench/load.stet -o tmp/load && tmp/load`. bench/main.stet times single calls.
+
+| Job | Time | On one core |
+|-|-|-|
+| Split and join each title | 104 ms | The same |
+| Split them as one text | 14 ms | 46 ms |
+| Join that again | 12 ms | 47 ms |
+| Index them, in 82 MB | 25 ms | 92 ms |
+| 17,490 searches as readers type, for the first 20 hits | 32 ms, or 2 µs each | The same |
+| 177 searches for all hits, and reading and freeing those 6.7 million | 180 ms | 350 ms |
+
+- Long texts, `Index(titles)` and searches for a great many hits use all cores. `STET_CORES` limits that, and the answers are the same.
+- If you have all the titles, pass them to `Index(titles)`. Adding a million one by one takes four times as long, and the last 30,000 or so are scanned in each search.
+- Without AVX-512, splitting and joining each title and indexing take about a third longer.
 
 ## What's proved, and what's tested
 **Proved:**
 - The formula that takes a syllable's number apart and the one that puts it together undo each other.
-- The shortcuts for testing whether a number is a syllable's, or in a query's range, give the same answers as plain comparisons.
+- The arithmetic that the vector code does on one syllable's bytes of UTF-8 gives that syllable's opening, vowel and ending, and gives its bytes back from those.
+- The shortcuts for testing whether a number or three bytes are a syllable, or a character is in a query's range, give the same answers as plain comparisons.
 - Merging a title's highlights keeps them in order and apart, and neither loses a byte nor adds one. That they arrive in order is checked on every call.
 
 **Only tested:**
-- The vector code that splits and joins, and so the round trip of a whole text. It's compared with plain versions and with Unicode's normal forms, for every character, and for the edge cases at every position in a block.
+- The rest of splitting and joining, and so the round trip of a whole text. It's compared with plain versions and with Unicode's normal forms, for every character, for the edge cases at every position in a block, and for a text that's cut into pieces.
 - Which titles match, and that highlights cover whole syllables. Searches are compared with a model that works in keystrokes.
+- That the index's lists miss no match. Looking up is compared with that model and with scanning, and test/large.sh compares it with scanning on a million titles.
 - That results don't vanish. A simulated keyboard types every syllable, every ending before every opening, every pair of openings, and random titles.
 
-**Checked at run time:** that the output is valid UTF-8, and any index or sum that the compiler couldn't prove safe.
+**Checked at run time:** that the vector code's output is valid UTF-8, and any index or sum that the compiler couldn't prove safe.
