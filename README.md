@@ -64,7 +64,7 @@ These times are for a million titles (25 MB) on four cores of an Intel Xeon. To 
 **Proved:**
 - The formula that takes a syllable's number apart and the one that puts it together undo each other.
 - The arithmetic that the vector code does on one syllable's bytes of UTF-8 gives that syllable's opening, vowel and ending, and gives its bytes back from those.
-- The shortcuts for testing whether a number or three bytes are a syllable, or a character is in a query's range, give the same answers as plain comparisons.
+- The shortcuts for testing whether a number or a three-byte character is a syllable, and whether a character is in a query's range, give the same answers as plain comparisons.
 - Merging a title's highlights keeps them in order and apart, and neither loses a byte nor adds one. That they arrive in order is checked on every call.
 
 **Only tested:**
