@@ -40,23 +40,33 @@ pub inline fn compose(opening: u16, vowel: u16, ending: u16) -> u16 {
 
 // Returns the code of a character that takes three bytes of UTF-8.
 pub inline fn decode(lead: u8, middle: u8, last: u8) -> u16 {
+  claim if 0xe0 <= lead <= 0xef and is_continuation(middle) and is_continuation(last) {
+    result == code_of(lead, middle, last)
+  }
+
   (u16(lead) <<% 12) | (u16(middle & 0x3f) << 6) | u16(last & 0x3f)
 }
 
-// The next three apply the formula straight to a syllable's three bytes of UTF-8. They work in
-// bytes as far as they can, so that a vector holds twice as many.
-
-spec fn code_of(lead: u8, middle: u8, last: u8) -> Int {
+pub spec fn code_of(lead: u8, middle: u8, last: u8) -> Int {
   (Int(lead) - 0xe0) * 4096 + (Int(middle) - 0x80) * 64 + (Int(last) - 0x80)
 }
 
-spec fn is_continuation(byte: u8) -> Bool { 0x80 <= byte <= 0xbf }
+pub spec fn is_continuation(byte: u8) -> Bool { 0x80 <= byte <= 0xbf }
+
+// The next three apply the formula straight to a syllable's three bytes of UTF-8. They work in
+// bytes as far as they can, so that a vector holds twice as many.
 
 // A `last` of 0 stands for a byte that hasn't been read yet.
 pub inline fn is_syllable_utf8(lead: u8, middle: u8, last: u8) -> Bool {
   claim if is_continuation(middle) and is_continuation(last) {
     result == (0xac00 <= code_of(lead, middle, last) <= 0xd7a3)
   }
+
+  // A syllable that a block's edge cuts off isn't taken for one, so it's never split twice.
+  claim if last == 0 { not result }
+
+  // Nor is any other character, whatever follows its first byte.
+  claim if result { 0xea <= lead <= 0xed }
 
   high = high_of(lead, middle)
   (lead -% 0xea < 4) & (last != 0) & (high < 175) & ((high < 174) | (last < 0xa4))
