@@ -4,6 +4,8 @@
 // compact away the lanes that aren't wanted. So neither has to decode the text or branch on a
 // character, and spaces and other scripts don't slow a block down.
 
+part proofs/blocks
+
 pub const lane_count = 64
 pub type Row = [u8; lane_count]
 
@@ -11,9 +13,21 @@ pub type Row = [u8; lane_count]
 pub const compact_room = 7 * 8 + 16
 pub const interleave_room = 15 * 12 + 16
 
+// A byte, or 0 if it's out of range.
+pub spec fn byte_at(bytes: [u8], at: Int) -> u8 {
+  if 0 <= at < bytes.size { bytes[at] } else { 0 }
+}
+
+// Whether the row has the text's bytes from `at` on, and zeros past its end.
+pub spec fn is_row_at(row: Row, text: [u8], at: Int) -> Bool {
+  every k in 0..lane_count { row[k] == byte_at(text, at + k) }
+}
+
 // Returns a row that starts with `bytes`, and has zeros after them.
 pub inline fn load(bytes: [u8]) -> Row {
   require bytes.size <= lane_count
+
+  claim every k in 0..lane_count { result[k] == byte_at(bytes, k) }
 
   var row = [u8(0); lane_count]
   row[..bytes.size].copy_from(bytes)
@@ -24,11 +38,16 @@ pub inline fn load(bytes: [u8]) -> Row {
 pub inline fn first_lanes(count: Int) -> u64 {
   require 1 <= count <= lane_count
 
+  claim every k in 0..lane_count { has_bit(result, k) == (k < count) }
+  claim result.count_ones() == count
+
   u64.max_value() >> (lane_count - count)
 }
 
 // Gives each lane the byte that's `distance` lanes after it, or 0 if there's none.
-pub inline fn ahead(row: Row, distance: Int) -> Row {
+pub inline fn ahead(row: Row, distance: u8) -> Row {
+  claim every k in 0..lane_count { result[k] == byte_at(row, k + distance) }
+
   var moved = [u8(0); lane_count]
   for k in 0..lane_count {
     moved[k] = if k + distance < lane_count { row[k + distance] } else { 0 }
@@ -37,7 +56,9 @@ pub inline fn ahead(row: Row, distance: Int) -> Row {
   moved
 }
 
-inline fn behind(row: Row, distance: Int) -> Row {
+inline fn behind(row: Row, distance: u8) -> Row {
+  claim every k in 0..lane_count { result[k] == byte_at(row, k - distance) }
+
   var moved = [u8(0); lane_count]
   for k in 0..lane_count {
     moved[k] = if k >= distance { row[k - distance] } else { 0 }
@@ -49,20 +70,27 @@ inline fn behind(row: Row, distance: Int) -> Row {
 // A syllable's first lane works out three bytes. This lays them out in that lane and the next two.
 // All other lanes have to hold 0.
 pub inline fn lay_out(first: Row, second: Row, third: Row) -> Row {
+  claim every k in 0..lane_count {
+    result[k] == (first[k] | byte_at(second, k - 1) | byte_at(third, k - 2))
+  }
+
   (one_on, two_on) = (behind(second, 1), behind(third, 2))
   var row = [u8(0); lane_count]
   for k in 0..lane_count { row[k] = first[k] | one_on[k] | two_on[k] }
   row
 }
 
-// Visits each block of the text, with a bit for each lane that's its own. Blocks overlap by
-// `lookahead` bytes, so that a block can read all of a syllable that starts in one of those lanes.
-pub inline fn each(text: [u8], lookahead: Int, visit: fn(Row, u64)) {
+// Visits each block of the text, with where it starts and how many of its lanes are its own. Blocks
+// overlap by `lookahead` bytes, so that a block can read all of a syllable that starts in one of
+// those lanes.
+pub inline fn each(text: [u8], lookahead: Int, visit: fn(Int, Row, Int)) {
+  require 0 <= lookahead < lane_count
+
   var at: Size = 0
   while at < text.size {
     left = text.size - at
     owned = if left <= lane_count { left } else { lane_count - lookahead }
-    visit(load(text[at..at + min(left, lane_count)]), first_lanes(owned))
+    visit(at, load(text[at..at + min(left, lane_count)]), owned)
     at += owned
   }
 }
@@ -85,20 +113,62 @@ pub inline fn collect(size: Size, write: fn(edit [u8]) -> Size) -> Text {
 pub inline fn keep(row: Row, owned: u64, edit out: [u8]) -> Size {
   require out.size >= lane_count
 
+  claim out[..lane_count] == row and result == owned.count_ones()
+
   for k in 0..lane_count { out[k] = row[k] }
   owned.count_ones()
+}
+
+// Those of the first `count` lanes whose bits are set in `kept`.
+pub spec fn compacted(row: Row, kept: u64, count: Int) -> [u8] {
+  require 0 <= count <= lane_count
+
+  if count == 0 { return [] }
+  compacted(row, kept, count - 1) + if has_bit(kept, count - 1) { [row[count - 1]] } else { [] }
 }
 
 // Writes the lanes whose bits are set in `kept`.
 pub inline fn compact(row: Row, kept: u64, edit out: [u8]) {
   require out.size == compact_room
 
+  claim out[..kept.count_ones()] == compacted(row, kept, lane_count)
+
   var written: Size = 0
   for group in 0..8 {
+    invariant written <= 8 * group
+    invariant written == rank(kept, 8 * group) and out[..written] == compacted(row, kept, 8 * group)
+
     key = u8.wrap(kept >> (8 * group))
     shuffle(row[group / 2 * 16..][..16], compacting[group % 2][key], edit out[written..][..16])
+    proof compacting_is_right(group % 2, key)
+    proof compacts_group(row, kept, group, compacting[group % 2][key], out[written..][..16])
     written += key.count_ones()
   }
+
+  proof rank_counts_ones(kept)
+}
+
+// What `interleave` writes for one lane, and for the first `count`.
+pub spec fn cell(first: Row, second: Row, third: Row, kept: u64, wide: u64, k: Int) -> [u8] {
+  require 0 <= k < lane_count
+
+  if not has_bit(kept, k) { return [] }
+  if has_bit(wide, k) { [first[k], second[k], third[k]] } else { [first[k]] }
+}
+
+pub spec fn interleaved(
+  first: Row,
+  second: Row,
+  third: Row,
+  kept: u64,
+  wide: u64,
+  count: Int,
+) -> [u8] {
+  require 0 <= count <= lane_count
+
+  if count == 0 { return [] }
+  interleaved(first, second, third, kept, wide, count - 1)
+    + cell(first, second, third, kept, wide, count - 1)
 }
 
 // Interleaves three rows, and compacts away the bytes that aren't wanted. A lane whose bit is set
@@ -113,8 +183,13 @@ pub inline fn interleave(
 ) {
   require out.size == interleave_room
 
+  spec size = kept.count_ones() + 2 * (kept & wide).count_ones()
+  claim out[..size] == interleaved(first, second, third, kept, wide, lane_count)
+
   var cells = [u8(0); 4 * lane_count]
   for k in 0..lane_count {
+    invariant are_cells(cells, first, second, third, k)
+
     cells[4 * k] = first[k]
     cells[4 * k + 1] = second[k]
     cells[4 * k + 2] = third[k]
@@ -128,11 +203,38 @@ pub inline fn interleave(
 
   var written: Size = 0
   for group in 0..16 {
+    invariant written <= 12 * group
+    invariant written == cells_size(kept, wide, 4 * group)
+    invariant out[..written] == interleaved(first, second, third, kept, wide, 4 * group)
+
     keys = if group % 2 == 0 { even_keys } else { odd_keys }
     key = u8.wrap(keys >> (8 * (group / 2)))
     shuffle(cells[16 * group..][..16], interleaving[key], edit out[written..][..16])
+    prove every k in 0..4 {
+      has_bit(u64(key) >> 4, k) == has_bit(kept, 4 * group + k)
+        and has_bit(key, k) == has_bit(wide, 4 * group + k)
+    }
+
+    proof {
+      interleaving_is_right(key)
+      interleaves_group(
+        first,
+        second,
+        third,
+        cells,
+        kept,
+        wide,
+        group,
+        key,
+        interleaving[key],
+        out[written..][..16],
+      )
+    }
+
     written += interleaved_sizes[key]
   }
+
+  proof cells_size_counts_ones(kept, wide)
 }
 
 // Which of 16 bytes to put in each place.
@@ -142,6 +244,8 @@ type Place = u8 where it < 16
 inline fn shuffle(bytes: [u8], order: Order, edit out: [u8]) {
   require bytes.size == 16, out.size == 16
 
+  claim every k in 0..16 { out[k] == bytes[order[k]] }
+
   var source = [u8(0); 16], places: Order = [0; 16], shuffled = [u8(0); 16]
   for k in 0..16 { source[k] = bytes[k] }
   for k in 0..16 { places[k] = order[k] }
@@ -150,39 +254,72 @@ inline fn shuffle(bytes: [u8], order: Order, edit out: [u8]) {
 }
 
 // For each half of 16 lanes, and each set of that half's lanes, the order that keeps just those.
-const compacting: [[Order; 256]; 2] = [
-  orders_by(key => set_bits(key)),
-  orders_by(key => set_bits(key).map(lane => 8 + lane)),
-]
+const compacting = compacting_orders()
+
+fn compacting_orders() -> [[Order; 256]; 2] {
+  claim every key in 0..256 {
+    is_compacting(result[0][key], u64(key), 0, 8) and is_compacting(result[1][key], u64(key), 8, 8)
+  }
+
+  var low: [Order; 256] = [[0; 16]; 256], high: [Order; 256] = [[0; 16]; 256]
+  for key in 0..256 { low[key] = compacting_order(u8(key), 0) }
+  for key in 0..256 { high[key] = compacting_order(u8(key), 8) }
+  [low, high]
+}
+
+fn compacting_order(kept: u8, first_lane: Int) -> Order {
+  require 0 <= first_lane <= 8
+
+  claim is_compacting(result, kept, first_lane, 8)
+
+  var order: Order = [0; 16], size: Size = 0
+  for lane in 0..8 {
+    invariant size <= lane
+    invariant size == rank(kept, lane) and is_compacting(order, kept, first_lane, lane)
+
+    if ((kept >> lane) & 1) == 1 {
+      order[size] = Place(first_lane + lane)
+      size += 1
+    }
+  }
+
+  order
+}
 
 // For each key, the bytes to keep from a group's four cells, and how many they are. A key has the
 // group's `wide` bits in its low half, and its `kept` bits in its high half.
-const interleaving = orders_by(key => cell_bytes(key))
-const interleaved_sizes = count_cell_bytes()
+const interleaving = interleaving_tables().0
+const interleaved_sizes = interleaving_tables().1
 
 type GroupSize = u8 where it <= 12
 
-fn count_cell_bytes() -> [GroupSize; 256] {
-  var sizes: [GroupSize; 256] = [0; 256]
-  for key in 0..256 { sizes[key] = GroupSize(cell_bytes(key).size) }
-  sizes
-}
-
-fn cell_bytes(key: Int) -> List<Int> {
-  set_bits(key >> 4).flat_map(lane => {
-    List.filled_by(if set_bits(key).has(lane) { 3 } else { 1 }, byte => 4 * lane + byte)
-  })
-}
-
-fn set_bits(key: Int) -> List<Int> {
-  List.filled_by(8, bit => bit).filter(bit => ((key >> bit) & 1) == 1)
-}
-
-fn orders_by(places_for: fn(Int) -> List<Int>) -> [Order; 256] {
-  var orders: [Order; 256] = [[0; 16]; 256]
-  for key in 0..256 {
-    for k, place in places_for(key) { orders[key][k] = Place(place) }
+fn interleaving_tables() -> ([Order; 256], [GroupSize; 256]) {
+  claim every key in 0..256 {
+    is_interleaving(result.0[key], u64(key) >> 4, u64(key), 4)
+      and result.1[key] == cells_size(u64(key) >> 4, u64(key), 4)
   }
 
-  orders
+  var orders: [Order; 256] = [[0; 16]; 256], sizes: [GroupSize; 256] = [0; 256]
+  for key in 0..256 {
+    (orders[key], sizes[key]) = interleaving_order(u64(key) >> 4, u64(key))
+  }
+
+  (orders, sizes)
+}
+
+fn interleaving_order(kept: u64, wide: u64) -> (Order, GroupSize) {
+  claim is_interleaving(result.0, kept, wide, 4) and result.1 == cells_size(kept, wide, 4)
+
+  var order: Order = [0; 16], size: Size = 0
+  for lane in 0..4 {
+    invariant size <= 3 * lane
+    invariant size == cells_size(kept, wide, lane) and is_interleaving(order, kept, wide, lane)
+
+    for byte in 0..3 { order[size + byte] = Place(4 * lane + byte) }
+    if ((kept >> lane) & 1) == 1 {
+      size += if ((wide >> lane) & 1) == 1 { 3 } else { 1 }
+    }
+  }
+
+  (order, GroupSize(size))
 }

@@ -38,7 +38,8 @@ const lookahead = 8
 simd fn write_joined(text: [u8], edit out: [u8]) -> (Size, Bool) {
   // `carried` has the lanes of a syllable that the block before has written.
   var written: Size = 0, carried: u64 = 0, loose_endings: u64 = 0
-  blocks.each(text, lookahead, (row, owned) => {
+  blocks.each(text, lookahead, (_at, row, size) => {
+    owned = blocks.first_lanes(size)
     edit room = out[written..][..blocks.compact_room]
     if carried == 0 and masks.bitmask_x64(k => row[k] == 0xe1) == 0 {
       written += blocks.keep(row, owned, edit room)

@@ -25,7 +25,8 @@ const lookahead = 2
 simd fn write_split(text: [u8], edit out: [u8]) -> Size {
   // `carried` has the lanes of a syllable that the block before has written.
   var written: Size = 0, carried: u64 = 0
-  blocks.each(text, lookahead, (row, owned) => {
+  blocks.each(text, lookahead, (_at, row, size) => {
+    owned = blocks.first_lanes(size)
     edit room = out[written..][..blocks.interleave_room]
     if carried == 0 and masks.bitmask_x64(k => may_lead_syllable(row[k])) == 0 {
       written += blocks.keep(row, owned, edit room)
