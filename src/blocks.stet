@@ -80,6 +80,13 @@ pub inline fn lay_out(first: Row, second: Row, third: Row) -> Row {
   row
 }
 
+// Whether `each` may visit this block, with `size` lanes of its own.
+pub spec fn is_block(text: [u8], at: Int, row: Row, size: Int, lookahead: Int) -> Bool {
+  0 <= at < text.size
+    and is_row_at(row, text, at)
+    and size == if text.size - at <= lane_count { text.size - at } else { lane_count - lookahead }
+}
+
 // Visits each block of the text, with where it starts and how many of its lanes are its own. Blocks
 // overlap by `lookahead` bytes, so that a block can read all of a syllable that starts in one of
 // those lanes.

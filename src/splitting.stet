@@ -11,9 +11,16 @@ import ./syllable
 
 part proofs/splitting
 
-pub simd fn split(text: Str) -> Text { short.split(text) else split_long(text) }
+pub simd fn split(text: Str) -> Text {
+  claim utf8_chars(result) == forms.split(utf8_chars(text))
+
+  proof split_bytes.spells_split(text, 0)
+  short.split(text) else split_long(text)
+}
 
 fn split_long(text: Str) -> Text {
+  claim utf8_chars(result) == forms.split(utf8_chars(text))
+
   if text.size < pieces.min_size { return split_piece(text) }
   pieces.rewrite(text, pieces.piece_size, 3, piece => split_piece(piece))
 }
@@ -42,7 +49,7 @@ simd fn write_split(text: Str, edit out: [u8]) -> Size {
     invariant out[..written] + split_from(text, _at + overhang(text, _at)) == split_from(text, 0)
     invariant _at >= text.size or carried == (1 << overhang(text, _at)) - 1
 
-    prove is_block(text, _at, row, size)
+    prove blocks.is_block(text, _at, row, size, lookahead)
     spec done = out[..written]
     owned = blocks.first_lanes(size)
     edit room = out[written..][..blocks.interleave_room]

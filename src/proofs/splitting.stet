@@ -7,13 +7,6 @@ spec fn overhang(text: [u8], at: Int) -> Int {
   if starts_syllable(text, at - 1) { 2 } else if starts_syllable(text, at - 2) { 1 } else { 0 }
 }
 
-// Whether `blocks.each` may visit this block, with `size` lanes of its own.
-spec fn is_block(text: [u8], at: Int, row: Row, size: Int) -> Bool {
-  0 <= at < text.size
-    and blocks.is_row_at(row, text, at)
-    and size == if text.size - at <= lane_count { text.size - at } else { lane_count - lookahead }
-}
-
 // What `stored` gives, with 0 for no letter.
 spec fn as_stored(letter: Int) -> Int {
   if letter == 0 { 0 } else { letter - 0x1100 + 1 }
@@ -76,7 +69,7 @@ spec fn is_encoded(row: Row, letters: Row, first: Row, second: Row, third: Row) 
 }
 
 proof fn keeps_block(text: [u8], at: Int, row: Row, size: Int) {
-  require is_block(text, at, row, size), overhang(text, at) == 0
+  require blocks.is_block(text, at, row, size, lookahead), overhang(text, at) == 0
   require every k in 0..lane_count { not 0xea <= row[k] <= 0xed }
 
   claim overhang(text, at + size) == 0
@@ -90,7 +83,7 @@ proof fn keeps_block(text: [u8], at: Int, row: Row, size: Int) {
 
 // The row has the letters of the syllables that start in its own lanes, and no others.
 proof fn row_has_letter(text: [u8], at: Int, row: Row, size: Int, k: Int) {
-  require is_block(text, at, row, size), 0 <= k < lane_count
+  require blocks.is_block(text, at, row, size, lookahead), 0 <= k < lane_count
 
   spec end = size + overhang(text, at + size)
   claim letter_at(row, k) == if overhang(text, at) <= k < end { letter_at(text, at + k) } else { 0 }
@@ -114,7 +107,7 @@ proof fn splits_block(
   kept: u64,
   wide: u64,
 ) {
-  require is_block(text, at, row, size),
+  require blocks.is_block(text, at, row, size, lookahead),
     has_letters(row, letters),
     is_encoded(row, letters, first, second, third)
 

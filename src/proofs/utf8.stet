@@ -31,6 +31,15 @@ pub spec fn bytes_of(code: Int) -> [u8] {
   ]
 }
 
+pub proof fn code_has_bytes(lead: u8, middle: u8, last: u8, code: Int) {
+  require is_continuation(middle),
+    is_continuation(last),
+    code == code_of(lead, middle, last),
+    0 <= code <= 0xffff
+
+  claim bytes_of(code) == [lead, middle, last]
+}
+
 pub proof fn spell_one(code: Int) {
   require 0x800 <= code < 0xd800
 
