@@ -3,6 +3,7 @@
 
 pub module
 
+import ./src/forms
 import ./src/index
 import ./src/joining
 import ./src/reading
@@ -11,14 +12,18 @@ import ./src/splitting
 // Replaces each Hangul syllable with its opening consonant, its vowel and its ending, if it has
 // one. The letters are Unicode's conjoining jamo, as in NFD. Everything else stays as it is.
 pub fn split(text: Str) -> Text {
-  tested claim join(result) == join(text)
+  claim utf8_chars(result) == forms.split(utf8_chars(text))
 
   splitting.split(text)
 }
 
 // Undoes `split`: replaces each opening consonant and vowel, and any ending after them, with their
 // syllable, as NFC does. Everything else stays as it is, including a keyboard's letters such as ㄱ.
-pub fn join(text: Str) -> Text { joining.join(text) }
+pub fn join(text: Str) -> Text {
+  claim utf8_chars(result) == forms.join(utf8_chars(text))
+
+  joining.join(text)
+}
 
 // The titles to search. Make one with `Index(titles)`, and call `search` after each keystroke.
 pub type Index = index.Index

@@ -12,8 +12,26 @@ import ./syllable
 part proofs/joining
 
 pub fn join(text: Str) -> Text {
+  claim utf8_chars(result) == forms.join(utf8_chars(text))
+
   if text.size < pieces.min_size { return join_piece(text) }
-  pieces.rewrite(text, pieces.piece_size, 1, piece => join_piece(piece))
+  join_in_pieces(text, pieces.piece_size)
+}
+
+fn join_in_pieces(text: Str, size: Size) -> Text {
+  require size > 0
+
+  claim utf8_chars(result) == forms.join(utf8_chars(text))
+
+  all = pieces.cut(text, size)
+  spec expected = all.map(piece => forms.join(utf8_chars(piece)))
+  proof joins_pieces(all, expected, all.size)
+  pieces.rewrite(
+    all,
+    text.size,
+    proof_only(pieces.Expected { parts: expected }),
+    piece => join_piece(piece),
+  )
 }
 
 fn join_piece(text: Str) -> Text {

@@ -22,7 +22,23 @@ fn split_long(text: Str) -> Text {
   claim utf8_chars(result) == forms.split(utf8_chars(text))
 
   if text.size < pieces.min_size { return split_piece(text) }
-  pieces.rewrite(text, pieces.piece_size, 3, piece => split_piece(piece))
+  split_in_pieces(text, pieces.piece_size)
+}
+
+fn split_in_pieces(text: Str, size: Size) -> Text {
+  require size > 0
+
+  claim utf8_chars(result) == forms.split(utf8_chars(text))
+
+  all = pieces.cut(text, size)
+  spec expected = all.map(piece => forms.split(utf8_chars(piece)))
+  proof splits_pieces(all, expected, all.size)
+  pieces.rewrite(
+    all,
+    3 * text.size,
+    proof_only(pieces.Expected { parts: expected }),
+    piece => split_piece(piece),
+  )
 }
 
 fn split_piece(text: Str) -> Text {

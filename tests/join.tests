@@ -55,3 +55,8 @@ test "composed text comes back exactly" (seed: u32, size: u8, other: Text) {
   composed = unicode.nfc(samples.mixed_text(seed, size) + other)
   expect join(split(composed)) == composed
 }
+
+test "splitting any text doesn't change what it joins into" (text: Text, seed: u32, size: u8) {
+  mixed = text + samples.mixed_text(seed, size)
+  expect join(split(mixed)) == join(mixed)
+}

@@ -431,3 +431,20 @@ proof fn joins_block(
   drops_lanes(block.bytes, kept, 0, skipped)
   joins_lanes(text, at, row, size, skipped, block, covered, kept, skipped)
 }
+
+proof fn joins_pieces(all: [Str], expected: [List<Int>], count: Int) {
+  require 0 <= count <= all.size, expected == all.map(piece => forms.join(utf8_chars(piece)))
+  require every i in 1..all.size { pieces.starts_afresh(all[i]) }
+  decreases count
+
+  claim pieces.concatenated(expected, count)
+    == forms.join(pieces.concatenated(pieces.chars_of(all), count))
+
+  if count > 0 {
+    joins_pieces(all, expected, count - 1)
+    forms.joins_in_pieces(
+      pieces.concatenated(pieces.chars_of(all), count - 1),
+      utf8_chars(all[count - 1]),
+    )
+  }
+}

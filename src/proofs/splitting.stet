@@ -141,3 +141,19 @@ proof fn splits_block(
   row_has_letter(text, at, row, size, 63)
   prove wide >> 62 == Int(has_bit(wide, 62)) + 2 * Int(has_bit(wide, 63))
 }
+
+proof fn splits_pieces(all: [Str], expected: [List<Int>], count: Int) {
+  require 0 <= count <= all.size, expected == all.map(piece => forms.split(utf8_chars(piece)))
+  decreases count
+
+  claim pieces.concatenated(expected, count)
+    == forms.split(pieces.concatenated(pieces.chars_of(all), count))
+
+  if count > 0 {
+    splits_pieces(all, expected, count - 1)
+    forms.splits_in_pieces(
+      pieces.concatenated(pieces.chars_of(all), count - 1),
+      utf8_chars(all[count - 1]),
+    )
+  }
+}
