@@ -1,0 +1,176 @@
+// Says what a query matches, in terms of the keys that type it, and proves that a title doesn't
+// vanish between two of them. It shares nothing with the code that it judges, which works in
+// ranges.
+//
+// Queries and titles are UTF-16 units here, as `reading` gives them.
+
+import ./forms { is_syllable }
+
+part proofs/keystrokes
+
+pub spec fn opening_of(code: Int) -> Int { (code - 0xac00) / 588 }
+pub spec fn vowel_of(code: Int) -> Int { (code - 0xac00) % 588 / 28 }
+pub spec fn ending_of(code: Int) -> Int { (code - 0xac00) % 28 }
+pub spec fn has_ending(code: Int) -> Bool { is_syllable(code) and ending_of(code) != 0 }
+pub spec fn is_vowel_key(code: Int) -> Bool { 0x314f <= code <= 0x3163 }
+
+// Stands for no character.
+const nothing = -1
+
+const opening_keys: List<Char> = "ㄱㄲㄴㄷㄸㄹㅁㅂㅃㅅㅆㅇㅈㅉㅊㅋㅌㅍㅎ".char_list()
+
+// The last key of each ending, from the first.
+const ending_keys: List<Char> = "ㄱㄲㅅㄴㅈㅎㄷㄹㄱㅁㅂㅅㅌㅍㅎㅁㅂㅅㅅㅆㅇㅈㅊㅋㅌㅍㅎ".char_list()
+
+pub spec fn first_key(code: Int) -> Int {
+  if is_syllable(code) { Int(opening_keys[opening_of(code)]) } else { code }
+}
+
+pub spec fn ending_key(code: Int) -> Int {
+  if has_ending(code) { Int(ending_keys[ending_of(code) - 1]) } else { nothing }
+}
+
+// The ending or the vowel that was there before the last key, as ㄹ was before ㄺ.
+pub spec fn shorter_ending(ending: Int) -> Int {
+  match ending {
+    3 => 1
+    5..=6 => 4
+    9..=15 => 8
+    18 => 17
+    else => 0
+  }
+}
+
+pub spec fn shorter_vowel(vowel: Int) -> Int {
+  match vowel {
+    9..=11 => 8
+    14..=16 => 13
+    19 => 18
+    else => nothing
+  }
+}
+
+// What a character was before its last key: 닭, 달, 다, ㄷ, and then nothing.
+pub spec fn shorter(code: Int) -> Int {
+  if is_vowel_key(code) and shorter_vowel(code - 0x314f) != nothing {
+    return 0x314f + shorter_vowel(code - 0x314f)
+  }
+
+  if not is_syllable(code) { return nothing }
+  if has_ending(code) {
+    return code - ending_of(code) + shorter_ending(ending_of(code))
+  }
+
+  vowel = shorter_vowel(vowel_of(code))
+  if vowel == nothing { first_key(code) } else { code - 28 * (vowel_of(code) - vowel) }
+}
+
+// Whether `unit` is `typed`, or what more keys would turn that into. No character takes over five.
+pub spec fn leads_to(typed: Int, unit: Int) -> Bool {
+  typed == unit
+    or typed == shorter(unit)
+    or typed == shorter(shorter(unit))
+    or typed == shorter(shorter(shorter(unit)))
+    or typed == shorter(shorter(shorter(shorter(unit))))
+}
+
+// A query's last character may still grow. An earlier one stands for itself, or if it's a consonant
+// for any syllable that it opens.
+pub spec fn stands_for(typed: Int, is_last: Bool, unit: Int) -> Bool {
+  if is_last { leads_to(typed, unit) } else { typed == unit or typed == first_key(unit) }
+}
+
+pub spec fn fits(typed: [Int], title: [u16], at: Int) -> Bool {
+  0 <= at <= title.size - typed.size
+    and typed.size > 0
+    and every i in 0..typed.size { stands_for(typed[i], i == typed.size - 1, title[at + i]) }
+}
+
+// Whether typing `key` into the ending of `open` gives `closed`.
+pub spec fn closes(open: Int, key: Int, closed: Int) -> Bool {
+  has_ending(closed) and shorter(closed) == open and ending_key(closed) == key
+}
+
+pub spec fn closed_by(open: Int, key: Int) -> Int {
+  opaque
+
+  claim result == nothing or closes(open, key, result)
+
+  base = open - ending_of(open)
+  ending = range_list(1, 28).first_where(each => closes(open, key, base + each)) else return nothing
+  base + ending
+}
+
+// The query with its last consonant on the other side of a syllable's edge, as 가ㄴ is for 간, and
+// 간 for 가ㄴ. It's empty if there's no such consonant.
+pub spec fn with_consonant_moved(typed: [Int]) -> [Int] {
+  last = typed.last() else return []
+  if has_ending(last) {
+    return typed[..typed.size - 1] + [shorter(last), ending_key(last)]
+  }
+
+  if typed.size < 2 or closed_by(typed[typed.size - 2], last) == nothing { return [] }
+  typed[..typed.size - 2] + [closed_by(typed[typed.size - 2], last)]
+}
+
+pub spec fn matches(typed: [Int], title: [u16], at: Int) -> Bool {
+  fits(typed, title, at) or fits(with_consonant_moved(typed), title, at)
+}
+
+// Whether one more key can turn the first query into the second.
+pub spec fn is_next(before: [Int], after: [Int]) -> Bool {
+  last = before.last() else return false
+  front = before[..before.size - 1]
+  newest = after.last() else return false
+
+  // The key starts a character, or it joins the last one, as in 다 and 달.
+  if after == before + [newest] or after == front + [newest] and shorter(newest) == last {
+    return true
+  }
+
+  // Or it's a vowel, which takes the last consonant for a new syllable, as in 닭 and 달가.
+  has_ending(last)
+    and after == front + [shorter(last), newest]
+    and is_syllable(newest)
+    and shorter(newest) == ending_key(last)
+}
+
+// Wherever a query matches, it also matched before its last key. So a title that's found once it's
+// typed in full was found after every key on the way.
+pub proof fn one_key_never_finds_more(before: [Int], after: [Int], title: [u16], at: Int) {
+  require is_next(before, after), every typed in before { typed >= 0 }
+
+  claim if matches(after, title, at) { matches(before, title, at) }
+
+  size = before.size
+  (last, newest) = (before[size - 1], after[after.size - 1])
+  if fits(after, title, at) {
+    prove every i in 0..size - 1 { before[i] == after[i] }
+    unit = title[at + size - 1]
+    prove stands_for(after[size - 1], after.size == size, unit)
+    if after == before + [newest] {
+      a_finished_character_leads_there(last, unit)
+    } else if after.size == size {
+      leads_on(last, newest, unit)
+    } else {
+      prove stands_for(newest, true, title[at + size])
+      leads_on(ending_key(last), newest, title[at + size])
+      prove fits(with_consonant_moved(before), title, at)
+    }
+  } else if fits(with_consonant_moved(after), title, at) {
+    moved_fits_before(before, after, title, at)
+  }
+}
+
+// Any run of a title's units matches there, and so does that run with any syllables cut down to
+// their openings.
+pub proof fn a_title_matches_itself(typed: [Int], title: [u16], at: Int) {
+  require 0 <= at <= title.size - typed.size, typed.size > 0
+  require every i in 0..typed.size {
+    typed[i] == title[at + i] or typed[i] == first_key(title[at + i])
+  }
+
+  claim matches(typed, title, at)
+
+  a_finished_character_leads_there(typed[typed.size - 1], title[at + typed.size - 1])
+}

@@ -1,0 +1,85 @@
+// Lemmas about how characters grow, a key at a time.
+
+part of keystrokes
+
+// The number of keys that a character takes.
+spec fn key_count(code: Int) -> Int {
+  if is_vowel_key(code) and shorter_vowel(code - 0x314f) != nothing { return 2 }
+  if not is_syllable(code) { return Int(code != nothing) }
+  2
+    + Int(shorter_vowel(vowel_of(code)) != nothing)
+    + Int(has_ending(code))
+    + Int(shorter_ending(ending_of(code)) != 0)
+}
+
+// Says what `shorter` does to a syllable's parts, so that a proof needn't divide again.
+proof fn takes_back_a_key(code: Int) {
+  spec less = shorter(code)
+  claim key_count(less) == max(key_count(code) - 1, 0)
+  claim if is_syllable(code) {
+    first_key(less) == first_key(code) and less >= 0 and 0x3131 <= first_key(code) <= 0x314e
+  }
+
+  claim if not is_syllable(code) { not is_syllable(less) }
+  claim if has_ending(code) { is_syllable(less) and less < code }
+
+  if has_ending(code) {
+    prove ending_of(less) == shorter_ending(ending_of(code))
+    prove vowel_of(less) == vowel_of(code) and opening_of(less) == opening_of(code)
+  } else if is_syllable(code) and shorter_vowel(vowel_of(code)) != nothing {
+    prove ending_of(less) == 0 and opening_of(less) == opening_of(code)
+    prove vowel_of(less) == shorter_vowel(vowel_of(code))
+  }
+}
+
+proof fn takes_back_every_key(code: Int) {
+  spec fourth = shorter(shorter(shorter(shorter(code))))
+  claim shorter(fourth) == nothing
+  claim leads_to(first_key(code), code)
+
+  takes_back_a_key(code)
+  takes_back_a_key(shorter(code))
+  takes_back_a_key(shorter(shorter(code)))
+  takes_back_a_key(shorter(shorter(shorter(code))))
+  takes_back_a_key(fourth)
+}
+
+proof fn a_finished_character_leads_there(typed: Int, unit: Int) {
+  require stands_for(typed, false, unit)
+
+  claim leads_to(typed, unit)
+
+  takes_back_every_key(unit)
+}
+
+proof fn leads_on(typed: Int, longer: Int, unit: Int) {
+  require typed >= 0, shorter(longer) == typed, leads_to(longer, unit)
+
+  claim leads_to(typed, unit)
+
+  takes_back_every_key(unit)
+}
+
+// The second reading of a query matches only where the query before it did.
+proof fn moved_fits_before(before: [Int], after: [Int], title: [u16], at: Int) {
+  require is_next(before, after), every typed in before { typed >= 0 }
+  require fits(with_consonant_moved(after), title, at)
+
+  claim fits(before, title, at)
+
+  (size, moved) = (before.size, with_consonant_moved(after))
+  (last, newest) = (before[size - 1], after[after.size - 1])
+  takes_back_a_key(newest)
+  takes_back_a_key(last)
+  prove moved.size >= size
+    and (moved[size - 1] == last and moved.size > size
+      or closes(last, newest, moved[size - 1]) and moved.size == size)
+  prove every i in 0..size - 1 { moved[i] == before[i] }
+  unit = title[at + size - 1]
+  prove stands_for(moved[size - 1], moved.size == size, unit)
+  if moved.size > size {
+    a_finished_character_leads_there(last, unit)
+  } else {
+    leads_on(last, moved[size - 1], unit)
+  }
+}
