@@ -4,7 +4,11 @@
 // make a syllable. Unlike in split text, a consonant is the same letter at either end of a
 // syllable.
 
+import ./forms
+import ./keystrokes { ending_of, opening_of, vowel_of }
 import ./syllable
+
+part proofs/keyboard
 
 // Each of these is in the order of the syllable formula.
 const openings: List<Char> = "ㄱㄲㄴㄷㄸㄹㅁㅂㅃㅅㅆㅇㅈㅉㅊㅋㅌㅍㅎ".char_list()
@@ -13,8 +17,27 @@ const endings: List<Char> = "ㄱㄲㄳㄴㄵㄶㄷㄹㄺㄻㄼㄽㄾㄿㅀㅁㅂ
 
 pub data Letters { opening: Char, vowel: Char, ending: Char? = none }
 
+// Whether these are the letters that have those numbers in the syllable formula.
+pub spec fn Letters.are(self, opening: Int, vowel: Int, ending: Int) -> Bool {
+  0 <= opening < 19
+    and 0 <= vowel < 21
+    and 0 <= ending < 28
+    and @opening == openings[opening]
+    and Int(@vowel) == 0x314f + vowel
+    and if @ending is some(letter) {
+      ending > 0 and letter == endings[ending - 1]
+    } else {
+      ending == 0
+    }
+}
+
 // Returns none if `c` isn't a syllable.
 pub fn letters_of(c: Char) -> Letters? {
+  claim (result is not none) == forms.is_syllable(Int(c))
+  claim if result is some(letters) {
+    letters.are(opening_of(Int(c)), vowel_of(Int(c)), ending_of(Int(c)))
+  }
+
   code = try u16.of(Int(c))
   if not syllable.is_syllable(code) { return none }
 
@@ -28,10 +51,22 @@ pub fn letters_of(c: Char) -> Letters? {
 
 // Returns none if a letter can't stand in its place, as ㄸ can't end a syllable.
 pub fn Letters.syllable(self) -> Char? {
+  claim if result is some(c) {
+    forms.is_syllable(Int(c)) and @are(opening_of(Int(c)), vowel_of(Int(c)), ending_of(Int(c)))
+  }
+
+  claim (result is not none)
+    == (openings.has(@opening)
+      and 'ㅏ' <= @vowel <= 'ㅣ'
+      and (@ending is not some(letter) or endings.has(letter)))
+
   opening = try openings.find(@opening)
   vowel = try vowels.find(@vowel)
   ending = if @ending is some(letter) { (try endings.find(letter)) + 1 } else { syllable.no_ending }
-  Char.of(syllable.compose(u16(opening), u16(vowel), u16(ending)))
+  code = syllable.compose(u16(opening), u16(vowel), u16(ending))
+  prove code == 0xac00 + 588 * opening + 28 * vowel + ending
+  prove opening_of(code) == opening and vowel_of(code) == vowel and ending_of(code) == ending
+  Char.of(code)
 }
 
 // Returns the keyboard's letter for an opening consonant of split text, or none for anything else.
@@ -68,6 +103,17 @@ pub table longer_letters(letter: Char) -> (Char, Char)? {
 // Returns the syllable that `c` becomes if `consonant` is typed into its ending, or none if the
 // consonant doesn't fit there. So 다 and ㄹ make 달, and 달 and ㄱ make 닭.
 pub fn add_consonant(c: Char, consonant: Char) -> Char? {
+  claim if result is some(closed) { keystrokes.closes(Int(c), Int(consonant), Int(closed)) }
+  claim every closed in 0xac00..=0xd7a3 {
+    if keystrokes.closes(Int(c), Int(consonant), closed) {
+      result is some(found) and Int(found) == closed
+    }
+  } by {
+    if keystrokes.closes(Int(c), Int(consonant), closed) { has_the_same_start(closed) }
+  }
+
+  if keys_of_pair(consonant) is not none { return none }
+
   letters = try letters_of(c)
   first = letters.ending else return Letters { ..letters, ending: consonant }.syllable()
   pair = try endings.first_where(ending => keys_of_pair(ending) == (first, consonant))
@@ -76,6 +122,10 @@ pub fn add_consonant(c: Char, consonant: Char) -> Char? {
 
 // Undoes `add_consonant`. Returns none if `c` isn't a syllable with an ending.
 pub fn remove_consonant(c: Char) -> (Char, Char)? {
+  claim (result is not none) == keystrokes.has_ending(Int(c))
+  claim if result is some((rest, key)) { keystrokes.closes(Int(rest), Int(key), Int(c)) }
+
+  proof if keystrokes.has_ending(Int(c)) { has_the_same_start(Int(c)) }
   letters = try letters_of(c)
   ending = try letters.ending
   if keys_of_pair(ending) is some((first, second)) {

@@ -22,6 +22,10 @@ const opening_keys: List<Char> = "ㄱㄲㄴㄷㄸㄹㅁㅂㅃㅅㅆㅇㅈㅉㅊ�
 // The last key of each ending, from the first.
 const ending_keys: List<Char> = "ㄱㄲㅅㄴㅈㅎㄷㄹㄱㅁㅂㅅㅌㅍㅎㅁㅂㅅㅅㅆㅇㅈㅊㅋㅌㅍㅎ".char_list()
 
+pub spec fn is_opening_key(code: Int) -> Bool {
+  any key in opening_keys { Int(key) == code }
+}
+
 pub spec fn first_key(code: Int) -> Int {
   if is_syllable(code) { Int(opening_keys[opening_of(code)]) } else { code }
 }

@@ -3,72 +3,173 @@
 // Unicode keeps together the syllables that begin with the same keys, so whatever a character may
 // become is one range of codes, and a search can test a vector of characters against it at once.
 
+import ./forms
 import ./keyboard { Letters }
+import ./keystrokes { ending_of, opening_of, vowel_of }
 import ./reading
 
+part proofs/pattern
+
 // What one UTF-16 unit of a title may be: what was typed, or anything from `first` to `last`.
-pub data Slot { typed: u16, first: u16, last: u16 } where first <= last
+pub type Slot { pub readonly typed: u16, pub readonly first: u16, pub readonly last: u16 }
+  where first <= last
+  // The posting lists are made for just these ranges.
+  claim is_range(@typed, @first, @last, false) or is_range(@typed, @first, @last, true)
 
 pub inline fn Slot.accepts(self, unit: u16) -> Bool {
-  claim result == (unit == @typed or @first <= unit <= @last)
+  claim result == @has(unit)
 
   (unit == @typed) | (unit -% @first <= @last - @first)
 }
 
+pub spec fn Slot.has(self, unit: Int) -> Bool { unit == @typed or @first <= unit <= @last }
+
 // A title matches wherever it has a unit for each of the slots, in a row.
 pub type Pattern = List<Slot> where it.size > 0
 
+pub spec fn fits(slots: [Slot], units: [u16], at: Int) -> Bool {
+  0 <= at <= units.size - slots.size and every i in 0..slots.size { slots[i].has(units[at + i]) }
+}
+
 // A query has a second pattern if its last consonant could either end a syllable or open the next.
-// The two never match at the same place, since only one has that consonant in that syllable.
-pub data Query { as_typed: Pattern, alternative: Pattern? }
+pub type Query { pub readonly as_typed: Pattern, pub readonly alternative: Pattern? }
+  // The two never match at the same place, since only one has that consonant in that syllable.
+  claim if @alternative is some(other) { exclude_each_other(@as_typed, other) }
+  // Neither matches a space, so no match runs from one title into the next.
+  claim has_no_space(@as_typed) and (@alternative is not some(other) or has_no_space(other))
+
+pub spec fn exclude_each_other(first: [Slot], second: [Slot]) -> Bool {
+  at = min(first.size, second.size) - 1
+  at >= 0 and every unit in 0..1 << 16 { not (first[at].has(unit) and second[at].has(unit)) }
+}
+
+pub spec fn has_no_space(slots: [Slot]) -> Bool {
+  every slot in slots { not slot.has(0x20) }
+}
+
+// The number of units in the match that starts at `at`, or 0 if none does.
+pub spec fn Query.size_at(self, units: [u16], at: Int) -> Int {
+  if fits(@as_typed, units, at) { return @as_typed.size }
+  if @alternative is some(other) and fits(other, units, at) { other.size } else { 0 }
+}
+
+// Whether each slot accepts just what its character stands for.
+pub spec fn is_pattern_for(slots: [Slot], typed: [Int]) -> Bool {
+  slots.size == typed.size
+    and every i in 0..slots.size { is_slot_for(slots[i], typed[i], i == slots.size - 1) }
+}
+
+pub spec fn is_slot_for(slot: Slot, typed: Int, is_last: Bool) -> Bool {
+  slot.typed == typed and is_range(typed, slot.first, slot.last, is_last)
+}
+
+pub spec fn Query.is_for(self, typed: [Int]) -> Bool {
+  moved = keystrokes.with_consonant_moved(typed)
+  is_pattern_for(@as_typed, typed)
+    and if @alternative is some(other) { is_pattern_for(other, moved) } else { moved.size == 0 }
+}
+
+// A query's patterns match just where `keystrokes` says that it does.
+pub proof fn matches_as_typed(query: Query, typed: [Int], units: [u16], at: Int) {
+  require query.is_for(typed)
+
+  claim (query.size_at(units, at) > 0) == keystrokes.matches(typed, units, at)
+
+  fits_as_typed(query.as_typed, typed, units, at)
+  if query.alternative is some(other) {
+    fits_as_typed(other, keystrokes.with_consonant_moved(typed), units, at)
+  }
+}
 
 // Returns none if the text is blank.
 pub fn parse(text: Str) -> Query? {
-  var typed = List<Char>()
-  typed.reserve(text.size)
-  reading.each_char(text, (c, _) => typed.push(c))
-  last = try typed.pop()
-  Query { as_typed: pattern(typed, last), alternative: with_consonant_moved(typed, last) }
+  spec typed = codes_of(reading.units_of(text))
+  claim if result is some(query) { query.is_for(typed) } else { typed.size == 0 }
+
+  units = reading.units_of(text)
+  if units.is_empty() { none } else { Query.of(units) }
 }
 
-fn with_consonant_moved(finished: [Char], last: Char) -> Pattern? {
+pub spec fn codes_of(units: [u16]) -> [Int] { units.map(unit => Int(unit)) }
+
+fn Query.of(typed: [u16]) -> Query {
+  require typed.size > 0
+  proved require not typed.has(0x20)
+
+  claim result.is_for(codes_of(typed))
+
+  (finished, last) = (typed[..typed.size - 1], typed[typed.size - 1])
+  (as_typed, alternative) = (pattern(finished, last), with_consonant_moved(finished, last))
+  prove finished + [last] == typed
+  proof {
+    spaces_stay_out(as_typed, codes_of(typed))
+    if alternative is some(other) {
+      readings_exclude_each_other(as_typed, other, codes_of(typed))
+      spaces_stay_out(other, keystrokes.with_consonant_moved(codes_of(typed)))
+    }
+  }
+
+  Query { as_typed, alternative }
+}
+
+fn with_consonant_moved(finished: [u16], last: u16) -> Pattern? {
+  spec moved = keystrokes.with_consonant_moved(codes_of(finished + [last]))
+  claim if result is some(slots) { is_pattern_for(slots, moved) } else { moved.size == 0 }
+
   // 간 may be the start of 가나.
-  if keyboard.remove_consonant(last) is some((rest, consonant)) {
-    return pattern(finished + [rest], consonant)
+  c = try Char.of(last)
+  if keyboard.remove_consonant(c) is some((rest, consonant)) {
+    return pattern(finished + [u16(Int(rest))], u16(Int(consonant)))
   }
 
   // 가ㄴ may be 간.
-  closed = try keyboard.add_consonant(try finished.last(), last)
-  pattern(finished[..finished.size - 1], closed)
+  closed = try keyboard.add_consonant(try Char.of(try finished.last()), c)
+  proof keystrokes.one_syllable_is_closed(finished[finished.size - 1], last, Int(closed))
+  pattern(finished[..finished.size - 1], u16(Int(closed)))
 }
 
 // Only the last character can still be changed by the next key.
-fn pattern(finished: [Char], last: Char) -> Pattern {
+fn pattern(finished: [u16], last: u16) -> Pattern {
+  claim is_pattern_for(result, codes_of(finished + [last]))
+
   var slots = List<Slot>()
   slots.reserve(finished.size + 1)
-  for c in finished { add_slots(edit slots, c, syllables_opening_with(c)) }
-  add_slots(edit slots, last, syllables_opening_with(last) else completions(last))
+  for _at, typed in finished {
+    invariant slots.size == _at and every i in 0.._at { is_slot_for(slots[i], finished[i], false) }
+
+    slots.push(slot_for(typed, false))
+  }
+
+  slots.push(slot_for(last, true))
   slots
 }
 
-// A character takes two slots if it's two units of UTF-16. None of those has a range.
-inline fn add_slots(edit slots: List<Slot>, c: Char, range: (Char, Char)?) {
-  if u16.of(Int(c)) is some(typed) {
-    (first, last) = range else (c, c)
-    slots.push(Slot { typed, first: u16(Int(first)), last: u16(Int(last)) })
-  } else {
-    for unit in "{c}".to_utf16() { slots.push(Slot { typed: unit, first: unit, last: unit }) }
-  }
+// A character takes two slots if it's two units of UTF-16. Neither of those has a range.
+inline fn slot_for(typed: u16, is_last: Bool) -> Slot {
+  claim is_slot_for(result, typed, is_last)
+
+  c = Char.of(typed) else return Slot { typed, first: typed, last: typed }
+  (first, last) =
+    syllables_opening_with(c) else (if is_last { completions(c) } else { none }) else (c, c)
+  Slot { typed, first: u16(Int(first)), last: u16(Int(last)) }
 }
 
 // Returns none if `c` isn't a consonant that can open a syllable.
 inline fn syllables_opening_with(c: Char) -> (Char, Char)? {
+  claim (result is not none) == keystrokes.is_opening_key(Int(c))
+  claim if result is some((first, last)) { is_opening_range(Int(c), Int(first), Int(last)) }
+
   if c is not 'ㄱ'..='ㅎ' { return none }
   between(Letters { opening: c, vowel: 'ㅏ' }, Letters { opening: c, vowel: 'ㅣ', ending: 'ㅎ' })
 }
 
 // The first and last of the characters that more keys can turn a syllable or a vowel into.
 fn completions(c: Char) -> (Char, Char)? {
+  claim if not keystrokes.is_opening_key(Int(c)) {
+    (first, last) = result else (c, c)
+    (Int(first), Int(last)) == growth_of(Int(c))
+  }
+
   letters = keyboard.letters_of(c) else return keyboard.longer_letters(c)
   if letters.ending is some(ending) {
     (first, last) = try keyboard.longer_letters(ending)

@@ -25,6 +25,33 @@ pub fn each_char(text: Str, visit: fn(Char, Span)) {
   }
 }
 
+// Returns the characters that count in a search, as UTF-16.
+pub fn units_of(text: Str) -> List<u16> {
+  claim not result.has(0x20)
+
+  var units = List<u16>()
+  units.reserve(text.size)
+  each_unit(text, (unit, _) => {
+    invariant not units.has(0x20)
+
+    units.push(unit)
+  })
+
+  units
+}
+
+// Like `each_char`, but a character that's two units of UTF-16 is visited once for each.
+pub inline fn each_unit(text: Str, visit: fn(u16, Span)) {
+  each_char(text, (c, span) => {
+    if u16.of(Int(c)) is some(unit) {
+      visit(unit, span)
+    } else {
+      visit(u16(0xd7c0 + Int(c) / 0x400), span)
+      visit(u16(0xdc00 + Int(c) % 0x400), span)
+    }
+  })
+}
+
 // Visits what `c` counts as in a search, which is nothing for a space. A keyboard runs the openings
 // ㄱ and ㅅ together as ㄳ, so such a pair is taken apart again.
 inline fn simplify(c: Char, visit: fn(Char)) {

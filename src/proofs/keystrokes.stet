@@ -13,7 +13,7 @@ spec fn key_count(code: Int) -> Int {
 }
 
 // Says what `shorter` does to a syllable's parts, so that a proof needn't divide again.
-proof fn takes_back_a_key(code: Int) {
+pub proof fn takes_back_a_key(code: Int) {
   spec less = shorter(code)
   claim key_count(less) == max(key_count(code) - 1, 0)
   claim if is_syllable(code) {
@@ -32,7 +32,7 @@ proof fn takes_back_a_key(code: Int) {
   }
 }
 
-proof fn takes_back_every_key(code: Int) {
+pub proof fn takes_back_every_key(code: Int) {
   spec fourth = shorter(shorter(shorter(shorter(code))))
   claim shorter(fourth) == nothing
   claim leads_to(first_key(code), code)
@@ -82,4 +82,19 @@ proof fn moved_fits_before(before: [Int], after: [Int], title: [u16], at: Int) {
   } else {
     leads_on(last, moved[size - 1], unit)
   }
+}
+
+pub proof fn one_syllable_is_closed(open: Int, key: Int, closed: Int) {
+  require closes(open, key, closed)
+
+  claim closed_by(open, key) == closed
+
+  base = open - ending_of(open)
+  prove base == closed - ending_of(closed) by { cases ending_of(closed) }
+  prove closes(open, key, base + range_list(1, 28)[ending_of(closed) - 1])
+  unfold closed_by(open, key)
+  prove closed_by(open, key) != nothing
+  other = closed_by(open, key)
+  prove base == other - ending_of(other) by { cases ending_of(other) }
+  prove ending_of(other) == ending_of(closed) by { cases ending_of(other) }
 }

@@ -1,0 +1,133 @@
+// Why a slot's range has just the characters that `keystrokes` says that it stands for.
+
+part of pattern
+
+pub spec fn is_range(typed: Int, first: Int, last: Int, is_last: Bool) -> Bool {
+  if keystrokes.is_opening_key(typed) { return is_opening_range(typed, first, last) }
+  (first, last) == if is_last { growth_of(typed) } else { (typed, typed) }
+}
+
+pub spec fn is_opening_range(typed: Int, first: Int, last: Int) -> Bool {
+  forms.is_syllable(first)
+    and (first - 0xac00) % 588 == 0
+    and last == first + 587
+    and keystrokes.first_key(first) == typed
+}
+
+// The range that more keys can turn a character into, or just that character if they can't.
+pub spec fn growth_of(typed: Int) -> (Int, Int) {
+  if keystrokes.is_vowel_key(typed) and longer_vowels(typed - 0x314f) > 0 {
+    return (typed + 1, typed + longer_vowels(typed - 0x314f))
+  }
+
+  if not forms.is_syllable(typed) { return (typed, typed) }
+  match ending_of(typed) {
+    0 => (typed, typed + 28 * longer_vowels(vowel_of(typed)) + 27)
+    1 => (typed + 2, typed + 2)
+    4 => (typed + 1, typed + 2)
+    8 => (typed + 1, typed + 7)
+    17 => (typed + 1, typed + 1)
+    else => (typed, typed)
+  }
+}
+
+pub spec fn longer_vowels(vowel: Int) -> Int {
+  if vowel == 8 or vowel == 13 { 3 } else if vowel == 18 { 1 } else { 0 }
+}
+
+// Whether `unit` is in the range that the last character of a query gets.
+spec fn may_become(typed: Int, unit: Int) -> Bool {
+  unit == typed
+    or if keystrokes.is_opening_key(typed) {
+      keystrokes.first_key(unit) == typed
+    } else {
+      growth_of(typed).0 <= unit <= growth_of(typed).1
+    }
+}
+
+proof fn becomes_by_one_key(typed: Int, unit: Int) {
+  require typed >= 0
+
+  claim may_become(typed, unit) == (unit == typed or may_become(typed, keystrokes.shorter(unit)))
+
+  keystrokes.takes_back_a_key(unit)
+  less = keystrokes.shorter(unit)
+  if forms.is_syllable(unit) and forms.is_syllable(typed) {
+    prove not keystrokes.is_opening_key(typed)
+    prove unit == 0xac00 + 588 * opening_of(unit) + 28 * vowel_of(unit) + ending_of(unit)
+    prove typed == 0xac00 + 588 * opening_of(typed) + 28 * vowel_of(typed) + ending_of(typed)
+  }
+
+  if forms.is_syllable(unit) { prove keystrokes.is_opening_key(keystrokes.first_key(unit)) }
+}
+
+proof fn accepts_what_it_stands_for(slot: Slot, typed: Int, is_last: Bool, unit: Int) {
+  require is_slot_for(slot, typed, is_last)
+
+  claim slot.has(unit) == keystrokes.stands_for(typed, is_last, unit)
+
+  if keystrokes.is_opening_key(typed) {
+    prove (slot.first <= unit <= slot.last)
+      == (forms.is_syllable(unit) and opening_of(unit) == opening_of(slot.first))
+    prove slot.has(unit) == (unit == typed or keystrokes.first_key(unit) == typed) by {
+      cases opening_of(slot.first)
+    }
+  } else if forms.is_syllable(unit) {
+    prove keystrokes.is_opening_key(keystrokes.first_key(unit))
+  }
+
+  if is_last {
+    second = keystrokes.shorter(keystrokes.shorter(unit))
+    keystrokes.takes_back_every_key(unit)
+    becomes_by_one_key(typed, unit)
+    becomes_by_one_key(typed, keystrokes.shorter(unit))
+    becomes_by_one_key(typed, second)
+    becomes_by_one_key(typed, keystrokes.shorter(second))
+    becomes_by_one_key(typed, keystrokes.shorter(keystrokes.shorter(second)))
+    prove not may_become(typed, -1)
+    prove slot.has(unit) == may_become(typed, unit)
+  }
+}
+
+proof fn fits_as_typed(slots: [Slot], typed: [Int], units: [u16], at: Int) {
+  require is_pattern_for(slots, typed), slots.size > 0
+
+  claim fits(slots, units, at) == keystrokes.fits(typed, units, at)
+
+  if 0 <= at <= units.size - slots.size {
+    prove every i in 0..slots.size {
+      slots[i].has(units[at + i])
+        == keystrokes.stands_for(typed[i], i == slots.size - 1, units[at + i])
+    } by {
+      accepts_what_it_stands_for(slots[i], typed[i], i == slots.size - 1, units[at + i])
+    }
+  }
+}
+
+proof fn spaces_stay_out(slots: [Slot], typed: [Int]) {
+  require is_pattern_for(slots, typed), not typed.has(0x20)
+
+  claim has_no_space(slots)
+}
+
+proof fn readings_exclude_each_other(as_typed: [Slot], other: [Slot], typed: [Int]) {
+  spec moved = keystrokes.with_consonant_moved(typed)
+
+  require is_pattern_for(as_typed, typed), is_pattern_for(other, moved), other.size > 0
+
+  claim exclude_each_other(as_typed, other)
+  claim if not typed.has(0x20) { not moved.has(0x20) }
+
+  at = min(as_typed.size, other.size) - 1
+  (closed, open) = if moved.size > typed.size {
+    (as_typed[at], other[at])
+  } else {
+    (other[at], as_typed[at])
+  }
+
+  keystrokes.takes_back_a_key(closed.typed)
+  prove keystrokes.has_ending(closed.typed) and open.typed == keystrokes.shorter(closed.typed)
+  prove is_slot_for(closed, closed.typed, true) and is_slot_for(open, open.typed, false)
+  prove open.first == open.last == open.typed and open.typed < closed.typed <= closed.first
+  prove every code in moved { typed.has(code) or code > 0x20 }
+}
