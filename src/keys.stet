@@ -6,10 +6,14 @@
 // match, along with some places that only look like one.
 
 import masks
+import ./forms
 import ./keyboard { Letters }
+import ./keystrokes { ending_of, opening_of, vowel_of }
 import ./pattern { Slot }
 import ./syllable
-import ./titles { Titles, block_size }
+import ./titles { block_size }
+
+part proofs/keys
 
 const character_keys = 12_288
 pub const key_count = character_keys + (1 << 15)
@@ -26,15 +30,25 @@ const vowel_group = syllable.opening_count
 const first_other_group = vowel_group + 1
 const separator_group = 31
 
-const traits: [Traits; 1 << 16] = all_traits()
+const traits = all_traits()
 
-fn all_traits() -> [Traits; 1 << 16] {
+type TraitsTable { of: [Traits; 1 << 16] }
+  claim every unit in 0..1 << 16 { are_traits_of(@of[unit], unit) }
+
+fn all_traits() -> TraitsTable {
   var all: [Traits; 1 << 16] = [0; 1 << 16]
-  for unit in 0..1 << 16 { all[unit] = traits_of(u16(unit)) }
-  all
+  for unit in 0..1 << 16 {
+    invariant every earlier in 0..unit { are_traits_of(all[earlier], earlier) }
+
+    all[unit] = traits_of(u16(unit))
+  }
+
+  TraitsTable { of: all }
 }
 
 fn traits_of(unit: u16) -> Traits {
+  claim are_traits_of(result, unit)
+
   if syllable.is_syllable(unit) {
     ending = syllable.ending_of(unit)
     key = unit - syllable.first_syllable - ending + first_key_of_ending(ending)
@@ -82,6 +96,8 @@ pub type Key = Int where 0 <= it < key_count
 inline fn group_of(tag: u32) -> u32 { (tag >> 3) & 31 }
 
 inline fn openings_key(first: u32, second: u32, third: u32) -> u32 {
+  claim character_keys <= result < key_count
+
   character_keys + ((group_of(first) << 10) | (group_of(second) << 5) | group_of(third))
 }
 
@@ -102,43 +118,60 @@ inline fn hash_of(unit: u16) -> u32 { u32(unit) *% 0x9e37_79b1 }
 
 // A place's signatures reach three units past it.
 const reach = 3
-const step = block_size - reach
+pub const step = block_size - reach
 
-// Visits each place with each key that it's filed under, and its signature there. A key's places
-// come in order. No key takes in a separator.
-pub inline fn each_in_titles(all: Titles, visit: fn(Size, Key, u32)) {
-  var tags = [u32(0); block_size + reach], hashes = [u32(0); block_size + 1]
-  var own_keys = [u32(0); block_size], run_keys = [u32(0); block_size]
-  var own_signatures = [u32(0); block_size], run_signatures = [u32(0); block_size]
-  for at in 0..all.size() by step {
-    units = all.units[at..at + block_size]
-    for k in 0..block_size { tags[k] = traits[units[k]] }
+// Where `step` places in a row are filed, under one of the two kinds of key. A place is only filed
+// if its bit is set in `lanes`.
+pub data Filings { lanes: u64, keys: [LaneKey; block_size], signatures: [u32; block_size] }
 
-    hashes[0] = hashes[step]
-    for k in 0..block_size { hashes[k + 1] = hash_of(units[k]) }
-    for k in 0..block_size {
-      own_keys[k] = tags[k] >> 8
-      own_signatures[k] = character_signature(hashes[k], tags[k + 1])
-      run_keys[k] = openings_key(tags[k], tags[k + 1], tags[k + 2])
-      run_signatures[k] = openings_signature(tags[k], tags[k + 1], tags[k + 2], tags[k + 3])
+type LaneKey = u32 where it < key_count
+
+// Returns where the places from `at` on are filed by their characters, and by their openings. No
+// key takes in a separator.
+pub inline fn filings(units: [u16], at: Size) -> (Filings, Filings) {
+  require at + block_size <= units.size
+
+  claim result.0.are_for(units, at, false) and result.1.are_for(units, at, true)
+
+  block = units[at..at + block_size]
+  var tags: [Traits; block_size + reach] = [0; block_size + reach]
+  var hashes = [u32(0); block_size + 1]
+  for k in 0..block_size { tags[k] = traits.of[block[k]] }
+
+  hashes[0] = if at == 0 { 0 } else { hash_of(units[at - 1]) }
+  for k in 0..block_size { hashes[k + 1] = hash_of(block[k]) }
+  prove every k in 0..block_size { tags[k] == traits_at(units, at + k) }
+  prove every k in 0..block_size { hashes[k] == hash_before(units, at + k) }
+
+  var own_keys: [LaneKey; block_size] = [0; block_size], own_signatures = [u32(0); block_size]
+  var run_keys: [LaneKey; block_size] = [0; block_size], run_signatures = [u32(0); block_size]
+  for k in 0..block_size {
+    invariant every i in 0..min(k, step) {
+      own_keys[i] == key_for(units, at + i, false)
+        and own_signatures[i] == signature_at(units, at + i, false)
+        and run_keys[i] == key_for(units, at + i, true)
+        and run_signatures[i] == signature_at(units, at + i, true)
     }
 
-    inside = masks.bitmask_x64(k => units[k] != titles.separator)
-    owned = inside & (u64.max_value() >> reach)
-    each_lane(owned, k => visit(at + k, own_keys[k], own_signatures[k]))
-    each_lane(
-      owned & (inside >> 1) & (inside >> 2),
-      k => visit(at + k, run_keys[k], run_signatures[k]),
-    )
+    own_keys[k] = tags[k] >> 8
+    own_signatures[k] = character_signature(hashes[k], tags[k + 1])
+    run_keys[k] = openings_key(tags[k], tags[k + 1], tags[k + 2])
+    run_signatures[k] = openings_signature(tags[k], tags[k + 1], tags[k + 2], tags[k + 3])
   }
-}
 
-inline fn each_lane(mask: u64, visit: fn(Int)) {
-  var lanes = mask
-  while lanes != 0 {
-    visit(masks.first_set_bit(lanes))
-    lanes = masks.clear_first_set_bit(lanes)
+  inside = masks.bitmask_x64(k => block[k] != titles.separator)
+  owned = inside & (u64.max_value() >> reach)
+  runs = owned & (inside >> 1) & (inside >> 2)
+  prove every k in 0..block_size { has_bit(inside, k) == is_inside(units, at + k) }
+  prove every k in 0..block_size { has_bit(owned, k) == (k < step and has_bit(inside, k)) }
+  prove every k in 0..block_size {
+    has_bit(runs, k) == (has_bit(owned, k) and has_bit(inside, k + 1) and has_bit(inside, k + 2))
   }
+
+  (
+    Filings { lanes: owned, keys: own_keys, signatures: own_signatures },
+    Filings { lanes: runs, keys: run_keys, signatures: run_signatures },
+  )
 }
 
 // Wherever a pattern matches, the place `offset` units on is filed under `key`, and has the bits of
@@ -152,29 +185,76 @@ data Tag { bits: u32 = 0, known: u32 = 0 }
 pub inline fn each_probe(slots: [Slot], visit: fn(Probe)) {
   var second = Tag {}, third = Tag {}, fourth = Tag {}
   for offset, slot in reverse slots {
-    (typed, low, high) = (traits[slot.typed], traits[slot.first], traits[slot.last])
-    first = Tag { bits: typed, known: if ((low ^ high) & vowel_bits) == 0 { 0xff } else { 0xf8 } }
+    invariant second == tag_at(slots, offset)
+      and third == tag_at(slots, offset + 1)
+      and fourth == tag_at(slots, offset + 2)
 
-    if typed == low and typed == high {
-      previous = slots[max(offset - 1, 0)]
-      is_previous_known = offset > 0 and previous.first == previous.typed == previous.last
-      visit(Probe {
-        offset,
-        key: typed >> 8,
-        signature: character_signature(hash_of(previous.typed), second.bits),
-        known: character_signature(if is_previous_known { 0xffff_ffff } else { 0 }, second.known),
-      })
+    first = tag_of(slot)
+    if has_one_key(slot) {
+      probe = character_probe(slots, offset, second)
+      prove probe.is_for(slots)
+      visit(probe)
     }
 
     if offset + 3 <= slots.size {
-      visit(Probe {
-        offset,
-        key: openings_key(first.bits, second.bits, third.bits),
-        signature: openings_signature(first.bits, second.bits, third.bits, fourth.bits),
-        known: openings_signature(first.known, second.known, third.known, fourth.known),
-      })
+      probe = openings_probe(offset, first, second, third, fourth)
+      prove probe.is_for(slots)
+      visit(probe)
     }
 
     (second, third, fourth) = (first, second, third)
+  }
+}
+
+inline fn tag_of(slot: Slot) -> Tag {
+  has_one_kind = ((traits.of[slot.first] ^ traits.of[slot.last]) & vowel_bits) == 0
+  Tag { bits: traits.of[slot.typed], known: if has_one_kind { 0xff } else { 0xf8 } }
+}
+
+inline fn has_one_key(slot: Slot) -> Bool {
+  traits.of[slot.first] == traits.of[slot.typed] == traits.of[slot.last]
+}
+
+inline fn character_probe(slots: [Slot], offset: Size, next: Tag) -> Probe {
+  require offset < slots.size
+
+  previous = slots[max(offset - 1, 0)]
+  is_previous_known = offset > 0 and previous.first == previous.typed == previous.last
+  Probe {
+    offset,
+    key: traits.of[slots[offset].typed] >> 8,
+    signature: character_signature(hash_of(previous.typed), next.bits),
+    known: character_signature(if is_previous_known { 0xffff_ffff } else { 0 }, next.known),
+  }
+}
+
+inline fn openings_probe(offset: Size, first: Tag, second: Tag, third: Tag, fourth: Tag) -> Probe {
+  Probe {
+    offset,
+    key: openings_key(first.bits, second.bits, third.bits),
+    signature: openings_signature(first.bits, second.bits, third.bits, fourth.bits),
+    known: openings_signature(first.known, second.known, third.known, fourth.known),
+  }
+}
+
+// Whether a pattern that matches at `at` is found by the probe.
+pub spec fn Probe.finds(self, units: [u16], at: Int) -> Bool {
+  place = at + @offset
+  is_filed(units, place, @key)
+    and ((signature_at(units, place, is_run(@key)) ^ @signature) & @known) == 0
+}
+
+// Every character that a slot accepts has the traits that its probe asks for, so a probe misses no
+// match.
+pub proof fn a_probe_finds_every_match(probe: Probe, slots: [Slot], units: [u16], at: Int) {
+  require probe.is_for(slots), pattern.has_no_space(slots), pattern.fits(slots, units, at)
+
+  claim probe.finds(units, at)
+
+  unfold probe.is_for(slots)
+  if is_run(probe.key) {
+    openings_probe_finds(slots, probe.offset, units, at)
+  } else {
+    character_probe_finds(slots, probe.offset, units, at)
   }
 }

@@ -1,19 +1,27 @@
 import random
-import ./pattern
+import ./titles { Titles }
 import /tests/plain
 import /tests/samples
 import /tests/typing
 
-fn filings(title: Str) -> List<(Int, Int, u32)> {
+fn filed_places(title: Str) -> List<(Int, Int, u32)> {
   var all = Titles(), filed = List<(Int, Int, u32)>()
   all.add(title)
-  each_in_titles(all, (at, key, signature) => filed.push((at, key, signature)))
+  for at in 0..all.size() by step {
+    (own, runs) = filings(all.units, at)
+    for kind in [own, runs] {
+      for k in 0..block_size {
+        if ((kind.lanes >> k) & 1) == 1 { filed.push((at + k, kind.keys[k], kind.signatures[k])) }
+      }
+    }
+  }
+
   filed
 }
 
 // Whether the title is filed wherever the slots' probes look for it, `start` units in.
 fn is_found(title: Str, slots: [Slot], start: Int = 0) -> Bool {
-  filed = filings(title)
+  filed = filed_places(title)
   var is_everywhere = true
   each_probe(slots, probe => {
     is_here = filed.any(((at, key, signature)) => {
@@ -41,7 +49,7 @@ test "every probe finds everything that a query's last character may become" {
 }
 
 test "nothing is filed under a separator" {
-  expect filings("cdef").map(((at, _, _)) => at) == [0, 1, 2, 3, 0, 1]
+  expect filed_places("cdef").map(((at, _, _)) => at) == [0, 1, 2, 3, 0, 1]
 }
 
 test "every probe finds a title whose syllables are typed in full or by their openings" (

@@ -28,7 +28,9 @@ pub spec fn Slot.has(self, unit: Int) -> Bool { unit == @typed or @first <= unit
 pub type Pattern = List<Slot> where it.size > 0
 
 pub spec fn fits(slots: [Slot], units: [u16], at: Int) -> Bool {
-  0 <= at <= units.size - slots.size and every i in 0..slots.size { slots[i].has(units[at + i]) }
+  slots.size > 0
+    and 0 <= at <= units.size - slots.size
+    and every i in 0..slots.size { slots[i].has(units[at + i]) }
 }
 
 // A query has a second pattern if its last consonant could either end a syllable or open the next.

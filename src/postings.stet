@@ -1,7 +1,7 @@
 // Finds a query's matches by looking up the few places where they could be.
 
 import masks
-import ./keys { Probe, key_count }
+import ./keys { Filings, Probe, key_count }
 import ./pattern { Pattern, Query, Slot }
 import ./titles { Titles }
 
@@ -33,19 +33,53 @@ pub fn Postings.of(all: Titles) -> Postings? {
 simd fn count_places(all: Titles, edit counts: [u32]) {
   require counts.size == key_count
 
-  keys.each_in_titles(all, (_, key, _) => { counts[key] += 1 })
+  for at in 0..all.size() by keys.step {
+    (own, runs) = keys.filings(all.units, at)
+    count_lanes(own, edit counts)
+    count_lanes(runs, edit counts)
+  }
+}
+
+inline fn count_lanes(filings: Filings, edit counts: [u32]) {
+  require counts.size == key_count
+
+  var lanes = filings.lanes
+  while lanes != 0 {
+    counts[filings.keys[masks.first_set_bit(lanes)]] += 1
+    lanes = masks.clear_first_set_bit(lanes)
+  }
 }
 
 // Moves each list's cursor from its start to its end.
 simd fn file_places(all: Titles, place_mask: u32, edit cursors: [u32], edit entries: [u32]) {
   require cursors.size == key_count
 
-  keys.each_in_titles(all, (at, key, signature) => {
+  for at in 0..all.size() by keys.step {
+    (own, runs) = keys.filings(all.units, at)
+    file_lanes(own, at, place_mask, edit cursors, edit entries)
+    file_lanes(runs, at, place_mask, edit cursors, edit entries)
+  }
+}
+
+inline fn file_lanes(
+  filings: Filings,
+  at: Size,
+  place_mask: u32,
+  edit cursors: [u32],
+  edit entries: [u32],
+) {
+  require cursors.size == key_count
+
+  var lanes = filings.lanes
+  while lanes != 0 {
+    lane = masks.first_set_bit(lanes)
+    lanes = masks.clear_first_set_bit(lanes)
+    key = filings.keys[lane]
     cursor = cursors[key]
     cursors[key] = cursor + 1
-    entries[cursor] = (signature & ~place_mask) | u32(at)
+    entries[cursor] = (filings.signatures[lane] & ~place_mask) | u32(at + lane)
     entries.prefetch(Int(cursor) + 16)
-  })
+  }
 }
 
 inline fn Postings.list(self, probe: Probe) -> Reader {

@@ -1,0 +1,244 @@
+// Says where each place is filed, and why a probe looks there.
+
+part of keys
+
+pub spec fn is_inside(units: [u16], at: Int) -> Bool {
+  0 <= at < units.size and units[at] != titles.separator
+}
+
+// Whether a key is for the openings of three units, and not for one character.
+pub spec fn is_run(key: Int) -> Bool { key >= character_keys }
+
+spec fn traits_at(units: [u16], at: Int) -> u32 {
+  if 0 <= at < units.size { traits.of[units[at]] } else { 0 }
+}
+
+spec fn hash_before(units: [u16], at: Int) -> u32 {
+  if 0 < at <= units.size { hash_of(units[at - 1]) } else { 0 }
+}
+
+pub spec fn has_key(units: [u16], at: Int, by_run: Bool) -> Bool {
+  is_inside(units, at) and (not by_run or is_inside(units, at + 1) and is_inside(units, at + 2))
+}
+
+pub spec fn key_for(units: [u16], at: Int, by_run: Bool) -> Int {
+  opaque
+
+  claim 0 <= result < key_count and is_run(result) == by_run
+
+  if not by_run { return traits_at(units, at) >> 8 }
+  openings_key(traits_at(units, at), traits_at(units, at + 1), traits_at(units, at + 2))
+}
+
+pub spec fn signature_at(units: [u16], at: Int, by_run: Bool) -> u32 {
+  opaque
+
+  if not by_run {
+    return character_signature(hash_before(units, at), traits_at(units, at + 1))
+  }
+
+  openings_signature(
+    traits_at(units, at),
+    traits_at(units, at + 1),
+    traits_at(units, at + 2),
+    traits_at(units, at + 3),
+  )
+}
+
+pub spec fn is_filed(units: [u16], at: Int, key: Int) -> Bool {
+  has_key(units, at, is_run(key)) and key_for(units, at, is_run(key)) == key
+}
+
+pub spec fn Filings.are_for(self, units: [u16], at: Int, by_run: Bool) -> Bool {
+  every k in 0..block_size {
+    has_bit(@lanes, k) == (k < step and has_key(units, at + k, by_run))
+      and (k >= step
+        or @keys[k] == key_for(units, at + k, by_run)
+          and @signatures[k] == signature_at(units, at + k, by_run))
+  }
+}
+
+// What the proof needs of a unit's traits: its key, its group and its kind of vowel.
+spec fn are_traits_of(bits: Int, unit: Int) -> Bool {
+  (key, group, kind) = (bits / 256, bits % 256 / 8, bits % 8)
+  if forms.is_syllable(unit) {
+    return key == unit - 0xac00 - ending_of(unit) + first_key_of_ending(u16(ending_of(unit)))
+      and group == opening_of(unit)
+      and kind == kind_of_vowel(u16(vowel_of(unit)))
+  }
+
+  if keystrokes.is_vowel_key(unit) {
+    return key == syllable.count + unit % (character_keys - syllable.count)
+      and group == vowel_group
+      and kind == 0
+  }
+
+  not keystrokes.is_opening_key(unit)
+    or 0 <= group < 19 and keystrokes.first_key(0xac00 + 588 * group) == unit
+}
+
+spec fn tag_at(slots: [Slot], at: Int) -> Tag {
+  if 0 <= at < slots.size { tag_of(slots[at]) } else { Tag {} }
+}
+
+// Whether it's one of the probes that `each_probe` visits.
+pub spec fn Probe.is_for(self, slots: [Slot]) -> Bool {
+  opaque
+
+  claim if result { @offset < slots.size }
+
+  if @offset >= slots.size { return false }
+  if not is_run(@key) {
+    return has_one_key(slots[@offset])
+      and self == character_probe(slots, @offset, tag_at(slots, @offset + 1))
+  }
+
+  @offset + 3 <= slots.size
+    and self == openings_probe(
+      @offset,
+      tag_at(slots, @offset),
+      tag_at(slots, @offset + 1),
+      tag_at(slots, @offset + 2),
+      tag_at(slots, @offset + 3),
+    )
+}
+
+spec fn Tag.describes(self, bits: u32) -> Bool { ((@bits ^ bits) & @known) == 0 }
+
+proof fn shares_parts(slot: Slot, unit: u16) {
+  require slot.has(unit)
+
+  spec (typed, found) = (Int(traits.of[slot.typed]), Int(traits.of[unit]))
+  spec (low, high) = (Int(traits.of[slot.first]), Int(traits.of[slot.last]))
+  claim found % 256 / 8 == typed % 256 / 8
+  claim if low % 8 == high % 8 { found % 8 == typed % 8 }
+  claim if low == typed == high { found / 256 == typed / 256 }
+
+  prove are_traits_of(typed, slot.typed) and are_traits_of(found, unit)
+  prove are_traits_of(low, slot.first) and are_traits_of(high, slot.last)
+  if keystrokes.is_opening_key(slot.typed) {
+    prove vowel_of(slot.first) == 0 and vowel_of(slot.last) == 20
+    prove low % 8 == 0 and high % 8 == 5
+    prove typed % 256 / 8 == opening_of(slot.first) by { cases opening_of(slot.first) }
+    prove unit == slot.typed or opening_of(unit) == opening_of(slot.first)
+  } else if forms.is_syllable(slot.typed) {
+    prove forms.is_syllable(unit) and forms.is_syllable(slot.last)
+    prove opening_of(unit) == opening_of(slot.typed)
+    if ending_of(slot.typed) == 0 {
+      prove vowel_of(slot.typed)
+        <= vowel_of(unit)
+        <= vowel_of(slot.typed) + pattern.longer_vowels(vowel_of(slot.typed))
+      prove slot.last == slot.typed or ending_of(slot.last) == 27
+    } else {
+      prove vowel_of(unit) == vowel_of(slot.typed)
+        and ending_of(unit) - ending_of(slot.typed) == Int(unit) - slot.typed
+    }
+  }
+}
+
+proof fn shares_traits(slot: Slot, unit: u16) {
+  require slot.has(unit)
+
+  claim tag_of(slot).describes(traits.of[unit])
+  claim if has_one_key(slot) { traits.of[unit] >> 8 == traits.of[slot.typed] >> 8 }
+
+  shares_parts(slot, unit)
+  parts_are_bits(traits.of[slot.typed], traits.of[unit])
+  parts_are_bits(traits.of[slot.first], traits.of[slot.last])
+}
+
+proof fn parts_are_bits(a: u32, b: u32) {
+  claim (a % 8 == b % 8) == (((a ^ b) & 7) == 0)
+  claim (a % 256 / 8 == b % 256 / 8) == (((a ^ b) & 0xf8) == 0)
+  claim (((a ^ b) & 0xff) == 0) == (((a ^ b) & 7) == 0 and ((a ^ b) & 0xf8) == 0)
+}
+
+proof fn tag_describes(slots: [Slot], offset: Int, units: [u16], at: Int) {
+  require pattern.fits(slots, units, at), pattern.has_no_space(slots), offset >= 0
+
+  claim tag_at(slots, offset).describes(traits_at(units, at + offset))
+  claim if offset < slots.size {
+    is_inside(units, at + offset) and (tag_at(slots, offset).known & 0xf8) == 0xf8
+  }
+
+  if offset < slots.size { shares_traits(slots[offset], units[at + offset]) }
+}
+
+proof fn character_signatures_agree(hash: u32, known: u32, found: u32, next: Tag, bits: u32) {
+  require next.describes(bits), known == 0 or hash == found
+
+  claim ((character_signature(found, bits) ^ character_signature(hash, next.bits))
+      & character_signature(known, next.known))
+    == 0
+}
+
+proof fn character_probe_finds(slots: [Slot], offset: Size, units: [u16], at: Int) {
+  require pattern.fits(slots, units, at),
+    pattern.has_no_space(slots),
+    offset < slots.size,
+    has_one_key(slots[offset])
+
+  claim character_probe(slots, offset, tag_at(slots, offset + 1)).finds(units, at)
+
+  tag_describes(slots, offset, units, at)
+  tag_describes(slots, offset + 1, units, at)
+  shares_traits(slots[offset], units[at + offset])
+  unfold key_for(units, at + offset, false)
+  unfold signature_at(units, at + offset, false)
+  previous = slots[max(offset - 1, 0)]
+  is_known = offset > 0 and previous.first == previous.typed == previous.last
+  prove if is_known { units[at + offset - 1] == previous.typed }
+  character_signatures_agree(
+    hash_of(previous.typed),
+    if is_known { 0xffff_ffff } else { 0 },
+    hash_before(units, at + offset),
+    tag_at(slots, offset + 1),
+    traits_at(units, at + offset + 1),
+  )
+}
+
+proof fn openings_agree(
+  first: Tag,
+  second: Tag,
+  third: Tag,
+  fourth: Tag,
+  a: u32,
+  b: u32,
+  c: u32,
+  d: u32,
+) {
+  require first.describes(a), second.describes(b), third.describes(c), fourth.describes(d)
+  require (first.known & 0xf8) == 0xf8, (second.known & 0xf8) == 0xf8, (third.known & 0xf8) == 0xf8
+
+  claim openings_key(a, b, c) == openings_key(first.bits, second.bits, third.bits)
+  claim ((openings_signature(a, b, c, d)
+        ^ openings_signature(first.bits, second.bits, third.bits, fourth.bits))
+      & openings_signature(first.known, second.known, third.known, fourth.known))
+    == 0
+}
+
+proof fn openings_probe_finds(slots: [Slot], offset: Size, units: [u16], at: Int) {
+  require pattern.fits(slots, units, at), pattern.has_no_space(slots), offset + 3 <= slots.size
+
+  spec (first, second) = (tag_at(slots, offset), tag_at(slots, offset + 1))
+  spec (third, fourth) = (tag_at(slots, offset + 2), tag_at(slots, offset + 3))
+  claim openings_probe(offset, first, second, third, fourth).finds(units, at)
+
+  tag_describes(slots, offset, units, at)
+  tag_describes(slots, offset + 1, units, at)
+  tag_describes(slots, offset + 2, units, at)
+  tag_describes(slots, offset + 3, units, at)
+  place = at + offset
+  unfold key_for(units, place, true)
+  unfold signature_at(units, place, true)
+  openings_agree(
+    first,
+    second,
+    third,
+    fourth,
+    traits_at(units, place),
+    traits_at(units, place + 1),
+    traits_at(units, place + 2),
+    traits_at(units, place + 3),
+  )
+}
