@@ -129,11 +129,11 @@ inline fn lanes_of(starts: u64, with_ending: u64) -> (u64, u64) {
     has_bit(result.0, k) == is_in_letters(starts, with_ending, k)
   }
 
-  claim every k in 0..64 { has_bit(result.1, k) == is_in_three(starts, k) }
+  claim every k in 0..64 { has_bit(result.1, k) == blocks.is_in_three(starts, k) }
 
   proof {
     spreads_over_six(starts)
-    spreads_over_three(starts)
+    blocks.spreads_over_three(starts)
     spreads_past_six(starts & with_ending)
   }
 

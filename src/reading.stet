@@ -1,28 +1,30 @@
 // Reads titles and queries as the characters that a search compares.
 
 import unicode
+import ./forms
 import ./joining
 import ./keyboard
+import ./proofs/utf8 { code_at }
 
 // A part of a title, in bytes of UTF-8, so `title[span.start..span.end]` is its text.
 pub data Span { start: Size, end: Size }
 
-// Visits each character that counts in a search, with the span to highlight if it matches. That's
-// all of what a reader sees as one character, so it's a whole syllable even if the text has it as
-// separate letters, or with archaic ones.
-pub fn each_char(text: Str, visit: fn(Char, Span)) {
-  var start: Size = 0
-  for grapheme in unicode.graphemes(text) {
-    span = Span { start, end: start + grapheme.size }
-    start = span.end
+// Whether the text can be cut at `at` without breaking a character, or a syllable that's in
+// letters.
+pub spec fn is_edge(text: [u8], at: Int) -> Bool {
+  (before, after) = (code_at(text, at - 3), code_at(text, at))
+  text.is_boundary(at)
+    and not (forms.is_opening(before) and forms.is_vowel(after))
+    and not ((forms.is_vowel(before) or forms.is_syllable(before)) and forms.is_ending(after))
+}
 
-    // It takes two Korean letters, of three bytes each, to have anything to join.
-    if grapheme.size < 6 {
-      for c in grapheme.chars { simplify(c, simple => visit(simple, span)) }
-    } else {
-      for c in joining.join(grapheme).chars { simplify(c, simple => visit(simple, span)) }
-    }
-  }
+// Whether there's something from `start` to `end`, and it's all whole characters and syllables.
+pub spec fn is_whole(text: [u8], start: Int, end: Int) -> Bool {
+  opaque
+
+  claim if result { 0 <= start < end <= text.size }
+
+  start < end and is_edge(text, start) and is_edge(text, end)
 }
 
 // Returns the characters that count in a search, as UTF-16.
@@ -31,25 +33,80 @@ pub fn units_of(text: Str) -> List<u16> {
 
   var units = List<u16>()
   units.reserve(text.size)
-  each_unit(text, (unit, _) => {
+  for grapheme in unicode.graphemes(text) {
     invariant not units.has(0x20)
 
-    units.push(unit)
-  })
+    add_units(grapheme, edit units)
+  }
 
   units
 }
 
-// Like `each_char`, but a character that's two units of UTF-16 is visited once for each.
-pub inline fn each_unit(text: Str, visit: fn(u16, Span)) {
-  each_char(text, (c, span) => {
-    if u16.of(Int(c)) is some(unit) {
-      visit(unit, span)
-    } else {
-      visit(u16(0xd7c0 + Int(c) / 0x400), span)
-      visit(u16(0xdc00 + Int(c) % 0x400), span)
-    }
-  })
+// Adds the characters that count in a search, for what a reader sees as one character.
+pub inline fn add_units(grapheme: Str, edit units: List<u16>) {
+  claim has_grown(old units, units)
+
+  // It takes two Korean letters, of three bytes each, to have anything to join.
+  if grapheme.size < 6 {
+    add_simplified(grapheme, edit units)
+  } else {
+    add_simplified(joining.join(grapheme), edit units)
+  }
+}
+
+// Whether units were only added, and none of those is a space.
+pub spec fn has_grown(before: [u16], after: [u16]) -> Bool {
+  before.is_prefix_of(after) and every at in before.size..after.size { after[at] != 0x20 }
+}
+
+// Returns the span to highlight if any of a grapheme matches. That's all of it, so it's a whole
+// syllable even if the text has that as separate letters, or with archaic ones.
+pub inline fn span_of(text: Str, start: Size, grapheme: Str) -> Span {
+  proved require is_edge(text, start)
+
+  claim result.start == start and is_whole(text, start, result.end) and is_edge(text, result.end)
+
+  // The unicode package has no claims about where its graphemes end.
+  end = start + grapheme.size
+  if end == start or not can_cut(text, end) { panic("a grapheme ends between syllables") }
+  Span { start, end }
+}
+
+inline fn can_cut(text: Str, at: Int) -> Bool {
+  claim result == is_edge(text, at)
+
+  if not text.is_boundary(at) { return false }
+  if at < 3 or text.get(at) != 0xe1 { return true }
+
+  (before, after) = (three_byte_code(text, at - 3), three_byte_code(text, at))
+  if after is 0x1161..=0x1175 { return before is not 0x1100..=0x1112 }
+  after is not 0x11a8..=0x11c2 or before is not (0x1161..=0x1175 | 0xac00..=0xd7a3)
+}
+
+inline fn three_byte_code(text: Str, at: Int) -> Int {
+  claim result == code_at(text, at)
+
+  proof utf8.starts_are_whole(text)
+  if text.bytes.decode_char(at) is some((c, 3)) { Int(c) } else { -1 }
+}
+
+inline fn add_simplified(text: Str, edit units: List<u16>) {
+  claim has_grown(old units, units)
+
+  for c in text.chars {
+    invariant has_grown(old units, units)
+
+    simplify(c, simple => add_char(simple, edit units))
+  }
+}
+
+inline fn add_char(c: Char, edit units: List<u16>) {
+  if u16.of(Int(c)) is some(unit) {
+    units.push(unit)
+  } else {
+    units.push(u16(0xd7c0 + Int(c) / 0x400))
+    units.push(u16(0xdc00 + Int(c) % 0x400))
+  }
 }
 
 // Visits what `c` counts as in a search, which is nothing for a space. A keyboard runs the openings

@@ -1,9 +1,14 @@
 // Holds a run of titles as the characters that a search compares, and says where each came from.
 
 import masks
+import unicode
 import ./blocks { lane_count }
+import ./proofs/split_bytes { starts_syllable }
+import ./proofs/utf8
 import ./reading { Span }
 import ./syllable
+
+part proofs/titles
 
 pub const block_size = 64
 
@@ -24,49 +29,93 @@ pub type Titles {
   unusual_spans: List<Span> = [],
   // One for each block of units.
   tallies: List<Tally> = [],
+  // The titles as they were given, which only proofs can read.
+  pub readonly texts: ProofOnly<List<List<u8>>> = proof_only([]),
 } where units.size == starts.size + block_size
+  claim @count == @texts.size and is_stored(@units, @starts, @unusual_spans, @texts)
+  claim every at in @starts.size..@units.size { @units[at] == separator }
+  claim are_tallies(@tallies, @units, @starts)
 
 type Tally { separators: u64, titles_before: Size, unusual_before: Size }
 
-pub fn Titles.new() -> Titles { Titles { units: List.filled(block_size, separator) } }
+pub fn Titles.new() -> Titles {
+  claim result.count == 0
+
+  Titles { units: List.filled(block_size, separator) }
+}
 
 // The number of units, not counting the block that follows them.
 pub inline fn Titles.size(self) -> Size { @starts.size }
 
 pub simd fn Titles.extend(edit self, more: [Text]) {
+  claim @texts == old @texts + more.map(title => title.bytes)
+
   // A title has no more units than bytes.
-  most = more.sum(title => title.size + 1) + block_size
+  var most: Size = block_size
+  for title in more {
+    most = Size.of(most + title.size + 1) else panic("the titles fit in memory")
+  }
+
   @units.reserve(most)
   @starts.reserve(most)
 
   @units.truncate(@starts.size)
-  for title in more {
-    append(title, edit @units, edit @starts, edit @unusual_spans)
+  proof stays_stored(old @units, @units, @starts, @unusual_spans, @texts)
+  for _number, title in more {
+    invariant @units.size == @starts.size and is_stored(@units, @starts, @unusual_spans, @texts)
+    invariant @texts == old @texts + more[.._number].map(each => each.bytes)
+    invariant (old @units)[..old @starts.size].is_prefix_of(@units)
+      and (old @starts).is_prefix_of(@starts)
+
+    append(title, edit @units, edit @starts, edit @unusual_spans, edit @texts)
   }
 
+  spec stored = @units
   @units.grow_by(block_size, separator)
+  proof stays_stored(stored, @units, @starts, @unusual_spans, @texts)
   @count += more.size
-  @update_tallies()
+  proof keeps_tallies(@tallies, old @units, old @starts, @units, @starts)
+  update_tallies(edit @tallies, @units, @starts)
 }
 
 pub simd fn Titles.add(edit self, title: Str) {
+  claim @texts == old @texts + [title.bytes]
+
   @units.truncate(@starts.size)
-  append(title, edit @units, edit @starts, edit @unusual_spans)
+  proof stays_stored(old @units, @units, @starts, @unusual_spans, @texts)
+  append(title, edit @units, edit @starts, edit @unusual_spans, edit @texts)
+  spec stored = @units
   @units.grow_by(block_size, separator)
+  proof stays_stored(stored, @units, @starts, @unusual_spans, @texts)
   @count += 1
-  @update_tallies()
+  proof keeps_tallies(@tallies, old @units, old @starts, @units, @starts)
+  update_tallies(edit @tallies, @units, @starts)
 }
 
 // Counts the last block again, and those that have been added after it.
-inline fn Titles.update_tallies(edit self) {
-  var tally = @tallies.pop() else Tally { separators: 0, titles_before: 0, unusual_before: 0 }
-  for at in @tallies.size * block_size..@size() by block_size {
-    units = @units[at..at + block_size]
-    starts = blocks.load(@starts[at..min(at + block_size, @size())])
-    tally.separators = masks.bitmask_x64(k => units[k] == separator)
-    @tallies.push(tally)
+inline fn update_tallies(edit tallies: List<Tally>, units: [u16], starts: [u8]) {
+  require units.size == starts.size + block_size
+  proved require can_resume(tallies, units, starts)
+
+  claim are_tallies(tallies, units, starts)
+
+  var tally = tallies.pop() else Tally { separators: 0, titles_before: 0, unusual_before: 0 }
+  while tallies.size * block_size < starts.size {
+    invariant (tallies.size - 1) * block_size < starts.size
+    invariant every number, each in tallies { each.is_for(units, starts, number * block_size) }
+    invariant tally.starts_at(units, starts, tallies.size * block_size)
+    decreases starts.size + block_size - tallies.size * block_size
+
+    at = tallies.size * block_size
+    block = units[at..at + block_size]
+    row = blocks.load(starts[at..min(at + block_size, starts.size)])
+    tally.separators = masks.bitmask_x64(k => block[k] == separator)
+    unusual_lanes = masks.bitmask_x64(k => row[k] == unusual)
+    proof counts_separators(units, at, tally.separators, block_size)
+    proof counts_unusual(starts, at, unusual_lanes, block_size)
+    tallies.push(tally)
     tally.titles_before += tally.separators.count_ones()
-    tally.unusual_before += masks.bitmask_x64(k => starts[k] == unusual).count_ones()
+    tally.unusual_before += unusual_lanes.count_ones()
   }
 }
 
@@ -78,27 +127,68 @@ pub inline fn Titles.prefetch_span(self, at: Size) {
 
 // Returns the position of the title that a unit is in.
 pub inline fn Titles.title_at(self, at: Size) -> Int {
+  require at < @size()
+
+  claim result == title_of(@units, at)
+
   tally = @tallies[at / block_size]
-  tally.titles_before + (tally.separators & ((u64(1) << (at % block_size)) - 1)).count_ones()
+  earlier = tally.separators & ((u64(1) << (at % block_size)) - 1)
+  prove tally.is_for(@units, @starts, at - at % block_size)
+  prove every k in 0..64 {
+    has_bit(earlier, k) == (k < at % block_size and has_bit(tally.separators, k))
+  }
+
+  proof counts_separators(@units, at - at % block_size, earlier, at % block_size)
+  tally.titles_before + earlier.count_ones()
+}
+
+// The position of the title that a unit is in, which is the number of separators before it.
+pub spec fn title_of(units: [u16], at: Int) -> Int {
+  claim 0 <= result <= max(at, 0)
+
+  if at <= 0 {
+    0
+  } else {
+    title_of(units, at - 1) + Int(units.get(at - 1) == separator)
+  }
+}
+
+// The bytes of its title that a unit came from.
+pub spec fn Titles.origin(self, at: Int) -> (Int, Int) {
+  span_of(@units, @starts, @unusual_spans, at)
 }
 
 // Returns the part of their title that `size` units came from.
 pub inline fn Titles.span_at(self, at: Size, size: Size) -> Span {
-  require size > 0
+  require size > 0, at + size <= @size()
+
+  claim result.start == @origin(at).0 and result.end == @origin(at + size - 1).1
 
   Span { start: @unit_span(at).start, end: @unit_span(at + size - 1).end }
 }
 
 inline fn Titles.unit_span(self, at: Size) -> Span {
+  require at < @size()
+
+  claim (result.start, result.end) == @origin(at)
+
+  proof unfold span_of(@units, @starts, @unusual_spans, at)
   start = @starts[at]
   if start == unusual { return @unusual_span(at) }
   Span { start, end: Int(start) + utf8_size(@units[at]) }
 }
 
 simd fn Titles.unusual_span(self, at: Size) -> Span {
-  earlier = blocks.load(@starts[at - at % block_size..at])
-  in_block = masks.bitmask_x64(k => earlier[k] == unusual).count_ones()
-  @unusual_spans[@tallies[at / block_size].unusual_before + in_block]
+  require at < @size(), @starts[at] == unusual
+
+  claim @unusual_spans.get(unusual_before(@starts, at)) == result
+
+  row = blocks.load(@starts[at - at % block_size..at])
+  earlier = masks.bitmask_x64(k => row[k] == unusual)
+  prove @tallies[at / block_size].is_for(@units, @starts, at - at % block_size)
+  proof counts_unusual(@starts, at - at % block_size, earlier, at % block_size)
+  proof unusual_only_grows(@starts, at + 1, @starts.size)
+  @unusual_spans[@tallies[at / block_size].unusual_before + earlier.count_ones()]
 }
 
 inline fn utf8_size(unit: u16) -> Size { 1 + Int(unit >= 0x80) + Int(unit >= 0x800) }
@@ -108,33 +198,112 @@ inline fn append(
   edit units: List<u16>,
   edit starts: List<u8>,
   edit unusual_spans: List<Span>,
+  edit texts: ProofOnly<List<List<u8>>>,
 ) {
-  if not append_simple(title, edit units, edit starts) {
+  proved require units.size == starts.size and is_stored(units, starts, unusual_spans, texts)
+
+  claim units.size == starts.size and is_stored(units, starts, unusual_spans, texts)
+  claim texts == old texts + [title.bytes]
+  claim (old units).is_prefix_of(units) and (old starts).is_prefix_of(starts)
+
+  proof unfold is_stored(units, starts, unusual_spans, texts)
+  if append_simple(title, edit units, edit starts) {
+    proof adds_simple_title(old units, old starts, units, starts, unusual_spans, title)
+  } else {
     append_any(title, edit units, edit starts, edit unusual_spans)
   }
 
+  proof stores_title(
+    old units,
+    old starts,
+    old unusual_spans,
+    units,
+    starts,
+    unusual_spans,
+    texts,
+    title,
+  )
   units.push(separator)
   starts.push(0)
+  texts = proof_only(texts + [title.bytes])
 }
 
 fn append_any(title: Str, edit units: List<u16>, edit starts: List<u8>, edit spans: List<Span>) {
-  reading.each_char(title, (c, span) => {
-    if u16.of(Int(c)) is some(unit) {
-      is_usual = span.start < unusual and span.end - span.start == utf8_size(unit)
-      units.push(unit)
-      starts.push(if is_usual { u8(span.start) } else { unusual })
-      if not is_usual { spans.push(span) }
-    } else {
-      units.extend_utf16("{c}")
-      starts.grow_by(2, unusual)
-      spans.grow_by(2, span)
+  require units.size == starts.size
+  proved require spans.size == unusual_before(starts, starts.size)
+
+  claim units.size == starts.size
+  claim are_prefixes(old units, old starts, old spans, units, starts, spans)
+  claim is_title(units, starts, spans, old starts.size, title, title.size)
+
+  spec first = starts.size
+  var start: Size = 0
+  proof utf8.starts_are_whole(title)
+  for grapheme in unicode.graphemes(title) {
+    invariant units.size == starts.size and reading.is_edge(title, start)
+    invariant are_prefixes(old units, old starts, old spans, units, starts, spans)
+    invariant is_title(units, starts, spans, first, title, start)
+
+    span = reading.span_of(title, start, grapheme)
+    spec (earlier_units, earlier_starts, earlier_spans) = (units, starts, spans)
+    reading.add_units(grapheme, edit units)
+    add_span(span, units, edit starts, edit spans)
+    proof adds_grapheme(
+      earlier_units, earlier_starts, earlier_spans, units, starts, spans, first, title, span,
+    )
+    start = span.end
+  }
+}
+
+// Gives the span to each unit that doesn't have one yet.
+inline fn add_span(span: Span, units: [u16], edit starts: List<u8>, edit spans: List<Span>) {
+  require starts.size <= units.size
+  proved require spans.size == unusual_before(starts, starts.size)
+
+  claim starts.size == units.size
+    and (old starts).is_prefix_of(starts)
+    and (old spans).is_prefix_of(spans)
+  claim spans.size == unusual_before(starts, starts.size)
+  claim every at in old starts.size..starts.size {
+    span_of(units, starts, spans, at) == (span.start, span.end)
+  }
+
+  for at in starts.size..units.size {
+    invariant starts.size == at
+      and (old starts).is_prefix_of(starts)
+      and (old spans).is_prefix_of(spans)
+    invariant spans.size == unusual_before(starts, at)
+    invariant every done in old starts.size..at {
+      span_of(units, starts, spans, done) == (span.start, span.end)
     }
-  })
+
+    spec (earlier_starts, earlier_spans) = (starts, spans)
+    is_usual = span.start < unusual and span.end - span.start == utf8_size(units[at])
+    starts.push(if is_usual { u8(span.start) } else { unusual })
+    if not is_usual { spans.push(span) }
+    proof keeps_earlier(units[..at], earlier_starts, earlier_spans, units, starts, spans)
+    proof keeps_earlier(
+      units[..at],
+      earlier_starts,
+      earlier_spans,
+      units,
+      earlier_starts,
+      earlier_spans,
+    )
+    proof unfold span_of(units, starts, spans, at)
+  }
 }
 
 // Most titles are short, and have only syllables and printable ASCII. Each of those is a grapheme
 // by itself, so vectors can read the whole title at once. Returns false for any other title.
-inline fn append_simple(title: [u8], edit units: List<u16>, edit starts: List<u8>) -> Bool {
+inline fn append_simple(title: Str, edit units: List<u16>, edit starts: List<u8>) -> Bool {
+  require units.size == starts.size
+
+  spec kept = simple_starts(title, title.size)
+  claim starts == if result { old starts + kept } else { old starts }
+  claim units == if result { old units + kept.map(at => simple_unit(title, at)) } else { old units }
+  claim if result { is_simple(title) }
+
   if not 1 <= title.size <= lane_count { return false }
 
   row = blocks.load(title)
@@ -142,12 +311,22 @@ inline fn append_simple(title: [u8], edit units: List<u16>, edit starts: List<u8
   syllables = masks.bitmask_x64(k => syllable.is_syllable_utf8(row[k], middle[k], last[k]))
   visible = masks.bitmask_x64(k => row[k] -% '!' <= '~' - '!')
   spaces = masks.bitmask_x64(k => row[k] == ' ')
+  proof utf8.row_is_whole(title, 0, row)
+  prove every k in 0..lane_count { has_bit(syllables, k) == starts_syllable(title, k) }
+  proof blocks.spreads_over_three(syllables)
   if ((syllables *% 0b111) | visible | spaces) != blocks.first_lanes(title.size) { return false }
 
+  prove every k in 0..title.size {
+    has_bit(syllables *% 0b111, k) or has_bit(visible, k) or has_bit(spaces, k)
+  }
+
+  prove is_simple(title)
+  prove every k in 0..lane_count { has_bit(syllables | visible, k) == is_kept(title, k) }
   var lanes = [u8(0); lane_count], packed = [u8(0); blocks.compact_room]
   for k in 0..lane_count { lanes[k] = u8(k) }
   blocks.compact(lanes, syllables | visible, edit packed)
 
+  proof compacts_starts(title, lanes, syllables | visible)
   var places = [u8(0); lane_count], found = [u16(0); lane_count]
   var leads = [u8(0); lane_count], middles = [u8(0); lane_count]
   var lasts = [u8(0); lane_count]
@@ -155,10 +334,19 @@ inline fn append_simple(title: [u8], edit units: List<u16>, edit starts: List<u8
   for k in 0..lane_count { leads[k] = row[Int(places[k] & 63)] }
   for k in 0..lane_count { middles[k] = middle[Int(places[k] & 63)] }
   for k in 0..lane_count { lasts[k] = last[Int(places[k] & 63)] }
+  prove every k in 0..kept.size {
+    places[k] == kept[k] and is_kept(title, kept[k]) and kept[k] < 64
+  }
+
+  prove every k in 0..kept.size {
+    leads[k] == row[kept[k]] and middles[k] == middle[kept[k]] and lasts[k] == last[kept[k]]
+  }
+
   for k in 0..lane_count {
-    lower = if leads[k] -% 'A' <= 'Z' - 'A' { leads[k] | 0x20 } else { leads[k] }
-    code = syllable.decode(leads[k], middles[k], lasts[k])
-    found[k] = if leads[k] < 0x80 { u16(lower) } else { code }
+    invariant every i in 0..min(k, kept.size) { found[i] == simple_unit(title, kept[i]) }
+
+    found[k] = unit_of(leads[k], middles[k], lasts[k])
+    proof if k < kept.size { reads_unit(title, kept[k], leads[k], middles[k], lasts[k]) }
   }
 
   size = starts.size + (syllables | visible).count_ones()
@@ -167,4 +355,11 @@ inline fn append_simple(title: [u8], edit units: List<u16>, edit starts: List<u8
   starts.extend(places)
   starts.truncate(size)
   true
+}
+
+// What a syllable or an ASCII character counts as in a search.
+inline fn unit_of(lead: u8, middle: u8, last: u8) -> u16 {
+  lower = if lead -% 'A' <= 'Z' - 'A' { lead | 0x20 } else { lead }
+  code = syllable.decode(lead, middle, last)
+  if lead < 0x80 { u16(lower) } else { code }
 }

@@ -4,9 +4,12 @@ import /tests/samples
 fn read_plainly(texts: [Text]) -> List<(u16, Int, Span)> {
   var all = List<(u16, Int, Span)>()
   for title, text in texts {
-    reading.each_char(text, (c, span) => {
-      for unit in "{c}".to_utf16() { all.push((unit, title, span)) }
-    })
+    var start: Size = 0
+    for grapheme in unicode.graphemes(text) {
+      span = Span { start, end: start + grapheme.size }
+      for unit in reading.units_of(grapheme) { all.push((unit, title, span)) }
+      start = span.end
+    }
   }
 
   all

@@ -161,3 +161,16 @@ proof fn interleaving_is_right(key: u8) {
   claim is_interleaving(interleaving[key], u64(key) >> 4, key, 4)
   claim interleaved_sizes[key] == cells_size(u64(key) >> 4, key, 4)
 }
+
+// Whether lane `k` is one of the three from a start on.
+pub spec fn is_in_three(starts: u64, k: Int) -> Bool {
+  has_bit(starts, k) or has_bit(starts, k - 1) or has_bit(starts, k - 2)
+}
+
+pub proof fn spreads_over_three(starts: u64) {
+  require every k in 0..64 {
+    not has_bit(starts, k) or not has_bit(starts, k - 1) and not has_bit(starts, k - 2)
+  }
+
+  claim every k in 0..64 { has_bit(starts *% 0b111, k) == is_in_three(starts, k) } by bits
+}

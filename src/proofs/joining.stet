@@ -122,31 +122,25 @@ proof fn keeps_block(text: [u8], at: Int, row: Row, size: Int) {
 
 // Last, which lanes the masks keep.
 
-spec fn is_in_three(starts: u64, k: Int) -> Bool {
-  has_bit(starts, k) or has_bit(starts, k - 1) or has_bit(starts, k - 2)
-}
-
 spec fn are_apart(starts: u64) -> Bool {
   every k in 0..64 {
-    not has_bit(starts, k) or not (is_in_three(starts, k - 1) or is_in_three(starts, k - 3))
+    not has_bit(starts, k)
+      or not (blocks.is_in_three(starts, k - 1) or blocks.is_in_three(starts, k - 3))
   }
 }
 
 spec fn is_in_letters(starts: u64, with_ending: u64, k: Int) -> Bool {
-  is_in_three(starts, k) or is_in_three(starts, k - 3) or is_in_three(starts & with_ending, k - 6)
-}
-
-proof fn spreads_over_three(starts: u64) {
-  require are_apart(starts)
-
-  claim every k in 0..64 { has_bit(starts *% 0b111, k) == is_in_three(starts, k) } by bits
+  blocks.is_in_three(starts, k)
+    or blocks.is_in_three(starts, k - 3)
+    or blocks.is_in_three(starts & with_ending, k - 6)
 }
 
 proof fn spreads_over_six(starts: u64) {
   require are_apart(starts)
 
   claim every k in 0..64 {
-    has_bit(starts *% 0b11_1111, k) == (is_in_three(starts, k) or is_in_three(starts, k - 3))
+    has_bit(starts *% 0b11_1111, k)
+      == (blocks.is_in_three(starts, k) or blocks.is_in_three(starts, k - 3))
   } by bits
 }
 
@@ -154,7 +148,7 @@ proof fn spreads_past_six(starts: u64) {
   require are_apart(starts)
 
   claim every k in 0..64 {
-    has_bit(starts *% 0b1_1100_0000, k) == is_in_three(starts, k - 6)
+    has_bit(starts *% 0b1_1100_0000, k) == blocks.is_in_three(starts, k - 6)
   } by bits
 }
 
@@ -406,7 +400,7 @@ proof fn joins_block(
   }
 
   require every k in 0..lane_count {
-    has_bit(kept, k) == (k < size and not has_bit(covered, k) or is_in_three(starts, k))
+    has_bit(kept, k) == (k < size and not has_bit(covered, k) or blocks.is_in_three(starts, k))
   }
 
   spec end = stop(text, at, size, skipped)
