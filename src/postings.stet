@@ -5,6 +5,8 @@ import ./keys { Filings, Probe, key_count }
 import ./pattern { Pattern, Query, Slot }
 import ./titles { Titles }
 
+part proofs/postings
+
 // A posting list for each key, with the places that are filed under it, in order.
 pub type Postings {
   // Where each key's list starts in `entries`, and then where the last one ends.
@@ -15,71 +17,173 @@ pub type Postings {
   place_mask: u32,
 } where bounds.size == key_count + 1
 
+// Whether each key's list has just the places that are filed under it, in order.
+pub spec fn Postings.are_for(self, units: [u16]) -> Bool {
+  has_room(units, @place_mask, @entries)
+    and (every key in 0..=key_count { @bounds[key] == list_start(units, key) })
+    and has_lists(@entries, units, @place_mask, units.size, units.size)
+}
+
 // Returns none if there are more places than an entry can count. Those titles are scanned instead.
 pub fn Postings.of(all: Titles) -> Postings? {
+  claim (result is none) == (all.size() >= 1 << 31)
+  claim if result is some(filed) { filed.are_for(all.units) }
+
   if all.size() >= 1 << 31 { return none }
 
   // Each list's count, and then its start, is kept in the place where its end belongs.
   var bounds = List.filled(key_count + 1, u32(0)), total: u32 = 0
   count_places(all, edit bounds[1..])
-  for edit bound in bounds { (bound, total) = (total, total + bound) }
+  spec counts = bounds[1..]
+  prove every key in 0..key_count { counts[key] == list_size(all.units, key) }
+  proof adds_up_lists(all.units, counts)
+  for _number, edit bound in bounds {
+    invariant total == list_start(all.units, _number - 1)
+    invariant every k in 0.._number { bounds[k] == list_start(all.units, k - 1) }
+    invariant every k in _number..bounds.size {
+      bounds[k] == if k == 0 { 0 } else { list_size(all.units, k - 1) }
+    }
+
+    proof lists_are_in_order(all.units, _number, key_count)
+    (bound, total) = (total, total + bound)
+  }
 
   place_mask = u32((1 << u64(all.size()).bit_width()) - 1)
+  proof mask_keeps_places(all.size(), place_mask)
   var entries = List.filled(Int(total) + lane_count, u32(0))
   file_places(all, place_mask, edit bounds[1..], edit entries)
+  prove every key in 0..=key_count { bounds[key] == list_start(all.units, key) } by {
+    prove key == 0 or bounds[key] == bounds[1..][key - 1]
+  }
+
   Postings { bounds, entries, place_mask }
 }
 
 simd fn count_places(all: Titles, edit counts: [u32]) {
-  require counts.size == key_count
+  require counts.size == key_count, all.size() < 1 << 31
+  proved require every count in counts { count == 0 }
 
-  for at in 0..all.size() by keys.step {
+  claim every key in 0..key_count { counts[key] == list_size(all.units, key) }
+  claim counts.sum() <= 2 * all.size()
+
+  proof all.is_padded()
+  var at: Size = 0
+  while at < all.size() {
+    invariant are_counts(counts, all.units, at, at)
+    invariant counts.sum() <= 2 * min(at, all.size())
+
     (own, runs) = keys.filings(all.units, at)
-    count_lanes(own, edit counts)
-    count_lanes(runs, edit counts)
+    count_lanes(own, proof_only(Block { units: all.units, at, by_run: false }), edit counts)
+    count_lanes(runs, proof_only(Block { units: all.units, at, by_run: true }), edit counts)
+    at += keys.step
   }
+
+  proof files_nothing_more(all.units, at)
 }
 
-inline fn count_lanes(filings: Filings, edit counts: [u32]) {
+inline fn count_lanes(filings: Filings, block: ProofOnly<Block>, edit counts: [u32]) {
   require counts.size == key_count
+  proved require block.has(filings)
+    and are_counts(counts, block.units, block.own_done(0), block.runs_done(0))
 
+  claim are_counts(counts, block.units, block.own_done(keys.step), block.runs_done(keys.step))
+  claim counts.sum() <= (old counts).sum() + min(keys.step, block.size() - block.at)
+
+  spec var from = 0
   var lanes = filings.lanes
   while lanes != 0 {
-    counts[filings.keys[masks.first_set_bit(lanes)]] += 1
+    invariant 0 <= from <= min(keys.step, block.size() - block.at)
+      and counts.sum() <= (old counts).sum() + from
+    invariant every k in 0..64 {
+      has_bit(lanes, k) == (k >= from and has_bit(filings.lanes, k))
+    }
+
+    invariant are_counts(counts, block.units, block.own_done(from), block.runs_done(from))
+
+    lane = masks.first_set_bit(lanes)
+    proof files_lane(block, filings, from, lane)
     lanes = masks.clear_first_set_bit(lanes)
+    counts[filings.keys[lane]] += 1
+    spec from = lane + 1
   }
+
+  proof skips_lanes(block, filings, from, keys.step)
 }
 
 // Moves each list's cursor from its start to its end.
 simd fn file_places(all: Titles, place_mask: u32, edit cursors: [u32], edit entries: [u32]) {
-  require cursors.size == key_count
+  require cursors.size == key_count, all.size() < 1 << 31
+  proved require has_room(all.units, place_mask, entries)
+  proved require every key in 0..key_count { cursors[key] == list_start(all.units, key) }
 
-  for at in 0..all.size() by keys.step {
+  claim every key in 0..key_count { cursors[key] == list_start(all.units, key + 1) }
+  claim has_lists(entries, all.units, place_mask, all.units.size, all.units.size)
+
+  proof all.is_padded()
+  var at: Size = 0
+  while at < all.size() {
+    invariant are_cursors(cursors, all.units, at, at)
+      and has_lists(entries, all.units, place_mask, at, at)
+
     (own, runs) = keys.filings(all.units, at)
-    file_lanes(own, at, place_mask, edit cursors, edit entries)
-    file_lanes(runs, at, place_mask, edit cursors, edit entries)
+    file_lanes(
+      own,
+      at,
+      place_mask,
+      proof_only(Block { units: all.units, at, by_run: false }),
+      edit cursors,
+      edit entries,
+    )
+    file_lanes(
+      runs,
+      at,
+      place_mask,
+      proof_only(Block { units: all.units, at, by_run: true }),
+      edit cursors,
+      edit entries,
+    )
+    at += keys.step
   }
+
+  proof files_nothing_more(all.units, at)
 }
 
 inline fn file_lanes(
   filings: Filings,
   at: Size,
   place_mask: u32,
+  block: ProofOnly<Block>,
   edit cursors: [u32],
   edit entries: [u32],
 ) {
   require cursors.size == key_count
+  proved require block.has(filings)
+    and block.at == at
+    and has_room(block.units, place_mask, entries)
+  proved require block.is_filed_to(0, place_mask, cursors, entries)
 
+  claim block.is_filed_to(keys.step, place_mask, cursors, entries)
+
+  spec var from = 0
   var lanes = filings.lanes
   while lanes != 0 {
+    invariant 0 <= from <= keys.step and block.is_filed_to(from, place_mask, cursors, entries)
+    invariant every k in 0..64 {
+      has_bit(lanes, k) == (k >= from and has_bit(filings.lanes, k))
+    }
+
     lane = masks.first_set_bit(lanes)
+    proof files_entry(block, filings, from, lane, place_mask, cursors, entries)
     lanes = masks.clear_first_set_bit(lanes)
     key = filings.keys[lane]
     cursor = cursors[key]
     cursors[key] = cursor + 1
     entries[cursor] = (filings.signatures[lane] & ~place_mask) | u32(at + lane)
     entries.prefetch(Int(cursor) + 16)
+    spec from = lane + 1
   }
+
+  proof skips_lanes(block, filings, from, keys.step)
 }
 
 inline fn Postings.list(self, probe: Probe) -> Reader {
