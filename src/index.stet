@@ -17,6 +17,11 @@ pub type Index { segments: List<Segment> }
 
 // A segment with no postings is scanned, and titles can still be added to it.
 type Segment { first_title: Size, titles: Titles, postings: Postings? = none }
+  claim if @postings is some(filed) { filed.are_for(@titles.units) }
+
+spec fn suits(plan: Plan?, query: Query) -> Bool {
+  plan is not some(chosen) or chosen.is_for(query)
+}
 
 // Segments are made side by side, each by one core. Small ones have longer signatures, but every
 // search has to visit each of them.
@@ -82,6 +87,8 @@ fn Index.title_count(self) -> Size {
 }
 
 fn Index.search_in_order(self, query: Query, plan: Plan?, limit: Size?) -> List<Hit> {
+  proved require suits(plan, query)
+
   var hits = List<Hit>()
   for number, segment in @segments {
     if hits.size == limit { break }
@@ -97,6 +104,8 @@ fn Index.search_in_order(self, query: Query, plan: Plan?, limit: Size?) -> List<
 // Searches the segments on all cores. Counting their hits first costs less than growing a list for
 // each and then moving those into one.
 fn Index.search_together(self, query: Query, plan: Plan?) -> List<Hit> {
+  proved require suits(plan, query)
+
   var bounds: List<Int> = [0]
   for count in parallel.map(@segments, segment => segment.count_hits(query, plan)) {
     bounds.push(bounds[bounds.size - 1] + count)
@@ -112,6 +121,8 @@ fn Index.search_together(self, query: Query, plan: Plan?) -> List<Hit> {
 
 // The first segment with postings stands for them all.
 fn Index.plan(self, query: Query) -> Plan? {
+  claim suits(result, query)
+
   for segment in @segments {
     if segment.postings is some(filed) { return filed.plan(query) }
   }
@@ -130,7 +141,9 @@ fn prefetch(segments: [Segment], plan: Plan) {
 }
 
 // Visits the first unit and the size of each match, in order, until `visit` returns false.
-inline fn Segment.each_match(self, query: Query, plan: Plan?, visit: fn(Size, Size) -> Bool) {
+inline fn Segment.each_match(self, query: Query, plan: Plan?, visit: fn(Int, Size, Size) -> Bool) {
+  proved require suits(plan, query)
+
   if @postings is some(filed) and plan is some(chosen) {
     filed.each_match(@titles, query, chosen, visit)
   } else {
@@ -142,7 +155,9 @@ inline fn Segment.each_match(self, query: Query, plan: Plan?, visit: fn(Size, Si
 const first_room = 32
 
 simd fn Segment.add_hits(self, query: Query, plan: Plan?, limit: Size?, edit hits: List<Hit>) {
-  @each_match(query, plan, (at, size) => {
+  proved require suits(plan, query)
+
+  @each_match(query, plan, (_from, at, size) => {
     title = @first_title + @titles.title_at(at)
     span = @titles.span_at(at, size)
     if edit hits.last() is some(hit) and hit.title == title {
@@ -159,10 +174,12 @@ simd fn Segment.add_hits(self, query: Query, plan: Plan?, limit: Size?, edit hit
 }
 
 simd fn Segment.count_hits(self, query: Query, plan: Plan?) -> Size {
+  proved require suits(plan, query)
+
   if @postings is none or plan is none { return scanning.count_titles(@titles, query) }
 
   var count: Size = 0, previous = -1
-  @each_match(query, plan, (at, _) => {
+  @each_match(query, plan, (_from, at, _) => {
     title = @titles.title_at(at)
     count += Int(title != previous)
     previous = title
@@ -174,8 +191,10 @@ simd fn Segment.count_hits(self, query: Query, plan: Plan?) -> Size {
 
 // `hits` has to have as many items as `count_hits` returned.
 simd fn Segment.fill_hits(self, query: Query, plan: Plan?, edit hits: [Hit]) {
+  proved require suits(plan, query)
+
   var count: Size = 0
-  @each_match(query, plan, (at, size) => {
+  @each_match(query, plan, (_from, at, size) => {
     title = @first_title + @titles.title_at(at)
     span = @titles.span_at(at, size)
     if count > 0 and hits[count - 1].title == title {

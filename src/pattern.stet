@@ -55,6 +55,10 @@ pub spec fn Query.size_at(self, units: [u16], at: Int) -> Int {
   if @alternative is some(other) and fits(other, units, at) { other.size } else { 0 }
 }
 
+pub spec fn Query.finds_nothing(self, units: [u16], from: Int, to: Int) -> Bool {
+  every at in from..to { @size_at(units, at) == 0 }
+}
+
 // Whether each slot accepts just what its character stands for.
 pub spec fn is_pattern_for(slots: [Slot], typed: [Int]) -> Bool {
   slots.size == typed.size

@@ -5,7 +5,7 @@ import ./keys { Filings, Probe, key_count }
 import ./pattern { Pattern, Query, Slot }
 import ./titles { Titles }
 
-part proofs/postings
+part proofs/finders, proofs/postings
 
 // A posting list for each key, with the places that are filed under it, in order.
 pub type Postings {
@@ -16,6 +16,7 @@ pub type Postings {
   entries: List<u32>,
   place_mask: u32,
 } where bounds.size == key_count + 1
+  claim every bound in @bounds { bound + lane_count <= @entries.size }
 
 // Whether each key's list has just the places that are filed under it, in order.
 pub spec fn Postings.are_for(self, units: [u16]) -> Bool {
@@ -54,6 +55,10 @@ pub fn Postings.of(all: Titles) -> Postings? {
   file_places(all, place_mask, edit bounds[1..], edit entries)
   prove every key in 0..=key_count { bounds[key] == list_start(all.units, key) } by {
     prove key == 0 or bounds[key] == bounds[1..][key - 1]
+  }
+
+  prove every key in 0..=key_count { bounds[key] <= total } by {
+    lists_are_in_order(all.units, key, key_count)
   }
 
   Postings { bounds, entries, place_mask }
@@ -200,11 +205,19 @@ const lane_count = 32
 
 // What's left of one list, and the signature to look for in it.
 data Reader { entries: [u32] = [], at: Size = 0, end: Size = 0, signature: u32 = 0, known: u32 = 0 }
+  where end == 0 or end + lane_count <= entries.size
 
 inline fn Reader.size(self) -> Int { @end - @at }
 
 // Returns a bit for each of the next entries that has the signature.
 inline fn Reader.fitting(self) -> u64 {
+  require @at < @end
+
+  claim every k in 0..64 {
+    has_bit(result, k)
+      == (k < min(@size(), lane_count) and ((@entries[@at + k] ^ @signature) & @known) == 0)
+  }
+
   row = @entries[@at..@at + lane_count]
   fits = masks.bitmask_x32(k => ((row[k] ^ @signature) & @known) == 0)
   u64(fits) & ((u64(1) << min(@size(), lane_count)) - 1)
@@ -213,9 +226,17 @@ inline fn Reader.fitting(self) -> u64 {
 // The probe to use for each of a query's patterns, and the size of their lists where it was made.
 pub data Plan { as_typed: Probe, alternative: Probe?, size: Int }
 
+pub spec fn Plan.is_for(self, query: Query) -> Bool {
+  @as_typed.is_for(query.as_typed)
+    and (query.alternative is not some(slots)
+      or @alternative is some(probe) and probe.is_for(slots))
+}
+
 // Picks the probes that should take the least work. They're right for any titles, and not only for
 // these. Returns none if a pattern has no probe.
 pub simd fn Postings.plan(self, query: Query) -> Plan? {
+  claim if result is some(plan) { plan.is_for(query) }
+
   as_typed = try @best_probe(query.as_typed)
   size = @list(as_typed).size()
   other = query.alternative else return Plan { as_typed, alternative: none, size }
@@ -224,8 +245,12 @@ pub simd fn Postings.plan(self, query: Query) -> Plan? {
 }
 
 inline fn Postings.best_probe(self, slots: Pattern) -> Probe? {
+  claim if result is some(probe) { probe.is_for(slots) }
+
   var best: Probe? = none, least = Int.max_value()
   keys.each_probe(slots, probe => {
+    invariant best is not some(chosen) or chosen.is_for(slots)
+
     list = @list(probe)
     if list.size() * entry_cost >= least { return }
 
@@ -260,39 +285,57 @@ pub inline fn Postings.prefetch_lists(self, plan: Plan) {
   if plan.alternative is some(probe) { @entries.prefetch(@bounds[probe.key]) }
 }
 
-// Visits the first unit and the size of each match, in order, until `visit` returns false.
+// Visits the first unit and the size of each match, in order, until `visit` returns false. For the
+// caller's proof, it also passes the place after the match before, and no match is in between.
 pub inline fn Postings.each_match(
   self,
   all: Titles,
   query: Query,
   plan: Plan,
-  visit: fn(Size, Size) -> Bool,
+  visit: fn(Int, Size, Size) -> Bool,
 ) {
-  var as_typed = @finder(query.as_typed, plan.as_typed)
+  proved require @are_for(all.units) and plan.is_for(query)
+
+  var as_typed = @finder(all, query.as_typed, plan.as_typed)
   var moved = if query.alternative is some(slots) and plan.alternative is some(probe) {
-    @finder(slots, probe)
+    @finder(all, slots, probe)
   } else {
     Finder { slots: [], list: Reader {} }
   }
 
   // Only the finder that's behind does any work, so a pattern with no matches isn't looked for far
   // past the other's.
+  var from = 0
   loop {
+    invariant 0 <= from <= all.size() and are_for(query, as_typed.slots, moved.slots)
+    invariant as_typed.is_at(all.units, from) and moved.is_at(all.units, from)
+    decreases as_typed.steps_left() + moved.steps_left()
+
     (first, second) = (as_typed.earliest(), moved.earliest())
-    if min(first, second) == no_match { return }
+    at = min(first, second)
+    proof neither_matches_before(query, as_typed, moved, all.units, from)
+    if at == no_match { return }
 
     edit behind = if first < second { as_typed } else { moved }
     if behind.next == behind.count {
-      behind.find_more(all)
+      behind.find_more(all, proof_only(from))
     } else {
-      behind.next += 1
-      if not visit(min(first, second), behind.slots.size) { return }
+      prove from <= at and query.size_at(all.units, at) == behind.slots.size > 0
+      behind.pass_match(all, proof_only(from))
+      if not visit(from, at, behind.slots.size) { return }
+      from = at + 1
     }
   }
 }
 
-inline fn Postings.finder(self, slots: [Slot], probe: Probe) -> Finder {
-  Finder { slots, list: @list(probe), offset: probe.offset, place_mask: @place_mask }
+inline fn Postings.finder(self, all: Titles, slots: [Slot], probe: Probe) -> Finder {
+  proved require @are_for(all.units) and probe.is_for(slots) and pattern.has_no_space(slots)
+
+  claim result.slots == slots and result.is_at(all.units, 0)
+
+  finder = Finder { slots, list: @list(probe), offset: probe.offset, place_mask: @place_mask }
+  proof misses_no_match(self, probe, finder.lookup(all.units))
+  finder
 }
 
 // A batch ends when it has this many places to check, or has gone through this many rows.
@@ -309,54 +352,160 @@ type Finder {
   offset: Size = 0,
   place_mask: u32 = 0,
   // The matches in `found[next..count]` are waiting.
-  found: [u32; batch_size + lane_count] = [0; batch_size + lane_count],
+  found: Batch = [0; batch_size + lane_count],
   next: Size = 0,
   count: Size = 0,
-}
+} where next <= count <= batch_size + lane_count
+
+type Batch = [u32; batch_size + lane_count]
 
 // Returns the match that's waiting, or else a place that the next one can't come before.
 inline fn Finder.earliest(self) -> Int {
+  claim result == @first_place()
+
   if @next < @count { return @found[@next] }
   if @list.size() <= 0 { return no_match }
   Int(@list.entries[@list.at] & @place_mask) - @offset
 }
 
+inline fn Finder.pass_match(edit self, _all: Titles, from: ProofOnly<Int>) {
+  require @next < @count
+  proved require @is_at(_all.units, from)
+
+  claim @slots == old @slots and @steps_left() < (old self).steps_left()
+  claim @is_at(_all.units, (old self).first_place() + 1)
+
+  proof drops_first(
+    @slots,
+    _all.units,
+    @found[@next..@count],
+    @lookup(_all.units).start_at(@list.at),
+  )
+  @next += 1
+  prove @found[@next..@count] == (old @found)[old @next..@count][1..]
+}
+
 // Checks the next batch of places, which may all turn out not to match.
-simd fn Finder.find_more(edit self, all: Titles) {
+simd fn Finder.find_more(edit self, all: Titles, from: ProofOnly<Int>) {
+  require @next == @count, @list.size() > 0
+  proved require @is_at(all.units, from)
+
+  claim @slots == old @slots and @steps_left() < (old self).steps_left()
+  claim @is_at(all.units, from)
+
+  spec lookup = @lookup(all.units)
+  spec first = @first_place()
   var list = copy @list, candidates: Size = 0
-  for _ in 0..max_rows {
+  for row in 0..max_rows {
+    invariant identical(list, Reader { ..@list, at: list.at })
+      and list.at == @list.at + row * lane_count
+    invariant candidates < batch_size + lane_count
+    invariant lookup.has_candidates(@found[..candidates], first, list.at)
+
     if candidates >= batch_size or list.size() <= 0 { break }
 
     list.entries.prefetch(list.at + 4 * lane_count)
     list.entries.prefetch(list.at + 4 * lane_count + lane_count / 2)
+    spec var lanes_done = 0
     var lanes = list.fitting()
     while lanes != 0 {
-      start = Int(list.entries[list.at + masks.first_set_bit(lanes)] & @place_mask) - @offset
+      invariant 0 <= lanes_done <= lane_count and candidates < batch_size + lanes_done
+      invariant every k in 0..64 {
+        has_bit(lanes, k) == (lanes_done <= k < lane_count and lookup.is_fitting(list.at + k))
+      }
+
+      invariant lookup.has_candidates(@found[..candidates], first, list.at + lanes_done)
+
+      lane = masks.first_set_bit(lanes)
+      proof passes_lanes(lookup, @found[..candidates], first, list.at, lanes, lanes_done, lane)
+      proof takes_entry(lookup, @found[..candidates], first, list.at + lane)
+      start = Int(list.entries[list.at + lane] & @place_mask) - @offset
       lanes = masks.clear_first_set_bit(lanes)
+      spec lanes_done = lane + 1
       if start < 0 { continue }
 
       all.units.prefetch(start)
+      spec earlier = @found[..candidates]
       @found[candidates] = u32(start)
       candidates += 1
+      prove @found[..candidates] == earlier + [u32(start)]
     }
 
+    proof passes_lanes(lookup, @found[..candidates], first, list.at, lanes, lanes_done, lane_count)
     list.at += lane_count
+  }
+
+  count = keep_matches(
+    edit @found,
+    candidates,
+    all,
+    @slots,
+    proof_only(first),
+    proof_only(lookup.start_at(list.at)),
+  )
+  for start in @found[..count] { all.prefetch_span(start) }
+  proof resumes(lookup, @found[..count], first, list.at, from)
+  (@list.at, @next, @count) = (list.at, 0, count)
+}
+
+// Moves the places that match to the front, and returns how many they are.
+inline fn keep_matches(
+  edit found: Batch,
+  candidates: Size,
+  all: Titles,
+  slots: [Slot],
+  from: ProofOnly<Int>,
+  to: ProofOnly<Int>,
+) -> Size {
+  require candidates <= found.size
+  proved require pattern.has_no_space(slots)
+    and slots.size > 0
+    and (every start in found[..candidates] { start < all.size() })
+  proved require leave_out_no_match(slots, all.units, found[..candidates], from, to)
+
+  claim result <= candidates and leave_out_no_match(slots, all.units, found[..result], from, to)
+  claim every start in found[..result] { pattern.fits(slots, all.units, start) }
+
+  spec given = found[..candidates]
+  proof {
+    reads_link(slots, all.units, given, from, to, 0)
+    starts_chain(slots, all.units, from, until(given, 0, to))
   }
 
   var count: Size = 0
   for k in 0..candidates {
-    start = @found[k]
-    @found[count] = start
-    count += Int(is_match(all.units[start..], @slots))
+    invariant count <= k and every i in k..candidates { found[i] == given[i] }
+    invariant leave_out_no_match(slots, all.units, found[..count], from, until(given, k, to))
+    invariant every start in found[..count] { pattern.fits(slots, all.units, start) }
+
+    spec kept = found[..count]
+    start = found[k]
+    proof {
+      reads_link(slots, all.units, given, from, to, k + 1)
+      checks_place(slots, all.units, kept, from, start, until(given, k + 1, to))
+    }
+
+    found[count] = start
+    count += Int(is_match(all, start, slots))
+    prove found[..count]
+      == if pattern.fits(slots, all.units, start) { kept + [start] } else { kept }
   }
 
-  for start in @found[..count] { all.prefetch_span(start) }
-  (@list.at, @next, @count) = (list.at, 0, count)
+  count
 }
 
 // No slot accepts a separator, so this never reads past the end of the title.
-inline fn is_match(units: [u16], slots: [Slot]) -> Bool {
+inline fn is_match(all: Titles, start: Size, slots: [Slot]) -> Bool {
+  proved require start < all.size() and slots.size > 0 and pattern.has_no_space(slots)
+
+  claim result == pattern.fits(slots, all.units, start)
+
+  proof all.is_padded()
+  units = all.units[start..]
   for offset, slot in slots {
+    invariant start + offset < all.size()
+      and every i in 0..offset { slots[i].has(all.units[start + i]) }
+
     if not slot.accepts(units[offset]) { return false }
   }
 

@@ -4,8 +4,9 @@ import masks
 import ./pattern { Pattern, Query }
 import ./titles { Titles, block_size }
 
-// Visits the first unit and the size of each match, in order, until `visit` returns false.
-pub inline fn each_match(all: Titles, query: Query, visit: fn(Size, Size) -> Bool) {
+// Visits each match, just as `Postings.each_match` does.
+pub inline fn each_match(all: Titles, query: Query, visit: fn(Int, Size, Size) -> Bool) {
+  var from = 0
   for at in 0..all.size() by block_size {
     units = all.units[at..]
     prefetch(units)
@@ -23,7 +24,8 @@ pub inline fn each_match(all: Titles, query: Query, visit: fn(Size, Size) -> Boo
         query.as_typed.size
       }
 
-      if not visit(at + lane, size) { return }
+      if not visit(from, at + lane, size) { return }
+      from = at + lane + 1
     }
   }
 }

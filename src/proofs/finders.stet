@@ -1,0 +1,423 @@
+// Why a finder comes to each of its pattern's matches, in order.
+
+part of postings
+
+spec fn has_no_match(slots: [Slot], units: [u16], from: Int, to: Int) -> Bool {
+  every at in from..to { not pattern.fits(slots, units, at) }
+}
+
+// The two ends of the gap before each of some places, and of the one after the last.
+spec fn since(places: [u32], i: Int, from: Int) -> Int {
+  if 0 < i <= places.size { places[i - 1] + 1 } else { from }
+}
+
+spec fn until(places: [u32], i: Int, to: Int) -> Int {
+  if 0 <= i < places.size { places[i] } else { to }
+}
+
+spec fn is_gap(slots: [Slot], units: [u16], from: Int, to: Int) -> Bool {
+  from <= to and has_no_match(slots, units, from, to)
+}
+
+// Whether the places are in order, and every match in `from..to` is one of them.
+spec fn leave_out_no_match(slots: [Slot], units: [u16], places: [u32], from: Int, to: Int) -> Bool {
+  opaque
+
+  every i in 0..=places.size {
+    is_gap(slots, units, since(places, i, from), until(places, i, to))
+  }
+}
+
+proof fn reads_link(slots: [Slot], units: [u16], places: [u32], from: Int, to: Int, i: Int) {
+  require leave_out_no_match(slots, units, places, from, to), 0 <= i <= places.size
+
+  claim is_gap(slots, units, since(places, i, from), until(places, i, to))
+
+  unfold leave_out_no_match(slots, units, places, from, to)
+}
+
+proof fn starts_chain(slots: [Slot], units: [u16], from: Int, to: Int) {
+  require is_gap(slots, units, from, to)
+
+  claim leave_out_no_match(slots, units, [], from, to)
+
+  unfold leave_out_no_match(slots, units, [], from, to)
+}
+
+proof fn widens_chain(
+  slots: [Slot],
+  units: [u16],
+  places: [u32],
+  from: Int,
+  to: Int,
+  further: Int,
+) {
+  require leave_out_no_match(slots, units, places, from, to), is_gap(slots, units, to, further)
+
+  claim leave_out_no_match(slots, units, places, from, further)
+
+  unfold leave_out_no_match(slots, units, places, from, to)
+  unfold leave_out_no_match(slots, units, places, from, further)
+}
+
+// A place may always be added, and may be passed over if it doesn't match.
+proof fn checks_place(slots: [Slot], units: [u16], places: [u32], from: Int, at: Int, to: Int) {
+  require leave_out_no_match(slots, units, places, from, at),
+    is_gap(slots, units, at + 1, to),
+    at < no_match
+
+  claim if at >= 0 {
+    leave_out_no_match(slots, units, places + [u32(at)], from, to)
+  }
+
+  claim if not pattern.fits(slots, units, at) { leave_out_no_match(slots, units, places, from, to) }
+
+  if not pattern.fits(slots, units, at) { widens_chain(slots, units, places, from, at, to) }
+  if at >= 0 {
+    more = places + [u32(at)]
+    prove every i in 0..=more.size {
+      is_gap(slots, units, since(more, i, from), until(more, i, to))
+    } by {
+      if i < more.size { reads_link(slots, units, places, from, at, i) }
+    }
+
+    unfold leave_out_no_match(slots, units, more, from, to)
+  }
+}
+
+// Narrows a chain to start at its first place.
+proof fn trims_chain(slots: [Slot], units: [u16], places: [u32], from: Int, to: Int) {
+  require leave_out_no_match(slots, units, places, from, to)
+
+  spec first = until(places, 0, to)
+  claim is_gap(slots, units, from, first) and leave_out_no_match(slots, units, places, first, to)
+
+  reads_link(slots, units, places, from, to, 0)
+  prove every i in 0..=places.size {
+    is_gap(slots, units, since(places, i, first), until(places, i, to))
+  } by {
+    reads_link(slots, units, places, from, to, i)
+  }
+
+  unfold leave_out_no_match(slots, units, places, first, to)
+}
+
+proof fn drops_first(slots: [Slot], units: [u16], places: [u32], to: Int) {
+  require places.size > 0, leave_out_no_match(slots, units, places, places[0], to)
+
+  spec rest = places[1..]
+  claim is_gap(slots, units, places[0] + 1, until(rest, 0, to))
+  claim leave_out_no_match(slots, units, rest, until(rest, 0, to), to)
+
+  prove every i in 0..=rest.size {
+    is_gap(slots, units, since(rest, i, places[0] + 1), until(rest, i, to))
+  } by {
+    reads_link(slots, units, places, places[0], to, i + 1)
+  }
+
+  unfold leave_out_no_match(slots, units, rest, places[0] + 1, to)
+  trims_chain(slots, units, rest, places[0] + 1, to)
+}
+
+// What doesn't change as a finder goes through its list.
+spec data Lookup {
+  slots: List<Slot>,
+  units: List<u16>,
+  entries: List<u32>,
+  end: Int,
+  signature: u32,
+  known: u32,
+  offset: Int,
+  place_mask: u32,
+}
+
+spec fn Finder.lookup(self, units: [u16]) -> Lookup {
+  Lookup {
+    slots: @slots,
+    units,
+    entries: @list.entries,
+    end: @list.end,
+    signature: @list.signature,
+    known: @list.known,
+    offset: @offset,
+    place_mask: @place_mask,
+  }
+}
+
+// Where the match would start that an entry stands for.
+spec fn Lookup.start_at(self, i: Int) -> Int {
+  if 0 <= i < min(@end, @entries.size) { (@entries[i] & @place_mask) - @offset } else { no_match }
+}
+
+spec fn Lookup.is_fitting(self, i: Int) -> Bool {
+  0 <= i < min(@end, @entries.size) and ((@entries[i] ^ @signature) & @known) == 0
+}
+
+// Whether a match at this entry would have the signature, and there's no other before the next.
+spec fn Lookup.is_complete_at(self, i: Int) -> Bool {
+  opaque
+
+  start = @start_at(i)
+  start < min(@units.size - titles.block_size, no_match)
+    and is_gap(@slots, @units, start + 1, @start_at(i + 1))
+    and (@is_fitting(i) or not pattern.fits(@slots, @units, start))
+}
+
+spec fn Lookup.is_complete_from(self, first: Int) -> Bool {
+  first >= 0 and every i in first..@end { @is_complete_at(i) }
+}
+
+// Whether the places stand for the entries before `next`, and the rest of the list is complete.
+spec fn Lookup.has_candidates(self, places: [u32], from: Int, next: Int) -> Bool {
+  @is_complete_from(next)
+    and leave_out_no_match(@slots, @units, places, from, @start_at(next))
+    and every start in places { start < @units.size - titles.block_size }
+}
+
+proof fn takes_entry(lookup: Lookup, places: [u32], from: Int, i: Int) {
+  require lookup.has_candidates(places, from, i), i < lookup.end
+
+  spec start = lookup.start_at(i)
+  claim start < no_match
+  claim if start >= 0 { lookup.has_candidates(places + [u32(start)], from, i + 1) }
+  claim if start < 0 or not lookup.is_fitting(i) { lookup.has_candidates(places, from, i + 1) }
+
+  prove lookup.is_complete_at(i)
+  unfold lookup.is_complete_at(i)
+  checks_place(lookup.slots, lookup.units, places, from, start, lookup.start_at(i + 1))
+}
+
+proof fn passes_lanes(
+  lookup: Lookup,
+  places: [u32],
+  from: Int,
+  at: Int,
+  lanes: u64,
+  first: Int,
+  last: Int,
+) {
+  require lookup.has_candidates(places, from, at + first), 0 <= first <= last <= lane_count
+  require every k in first..last {
+    not has_bit(lanes, k) and has_bit(lanes, k) == lookup.is_fitting(at + k)
+  }
+
+  decreases last - first
+
+  claim lookup.has_candidates(places, from, at + last)
+
+  if first < last {
+    if at + first < lookup.end { takes_entry(lookup, places, from, at + first) }
+    passes_lanes(lookup, places, from, at, lanes, first + 1, last)
+  }
+}
+
+spec fn Finder.first_place(self) -> Int {
+  until(@found[@next..@count], 0, @lookup([]).start_at(@list.at))
+}
+
+// A batch of entries outweighs all the matches that it can leave waiting.
+spec fn Finder.steps_left(self) -> Int {
+  (batch_size + lane_count + 1) * max(@list.size(), 0) + @count - @next
+}
+
+// Whether the matches that the finder has still to give are just those from `from` on.
+spec fn Finder.is_at(self, units: [u16], from: Int) -> Bool {
+  (lookup, waiting, first) = (@lookup(units), @found[@next..@count], @first_place())
+  pattern.has_no_space(@slots)
+    and (@slots.size > 0 or @list.size() <= 0)
+    and lookup.is_complete_from(@list.at)
+    and leave_out_no_match(@slots, units, waiting, first, lookup.start_at(@list.at))
+    and (every start in waiting { pattern.fits(@slots, units, start) })
+    and has_no_match(@slots, units, from, first)
+    and has_no_match(@slots, units, first, from)
+}
+
+proof fn resumes(lookup: Lookup, places: [u32], first: Int, next: Int, from: Int) {
+  require leave_out_no_match(lookup.slots, lookup.units, places, first, lookup.start_at(next))
+  require has_no_match(lookup.slots, lookup.units, from, first),
+    has_no_match(lookup.slots, lookup.units, first, from)
+
+  spec later = until(places, 0, lookup.start_at(next))
+  claim leave_out_no_match(lookup.slots, lookup.units, places, later, lookup.start_at(next))
+  claim has_no_match(lookup.slots, lookup.units, from, later)
+    and has_no_match(lookup.slots, lookup.units, later, from)
+
+  trims_chain(lookup.slots, lookup.units, places, first, lookup.start_at(next))
+}
+
+// Whether these are the query's patterns. An empty one stands for none.
+spec fn are_for(query: Query, as_typed: [Slot], moved: [Slot]) -> Bool {
+  as_typed == query.as_typed and moved == (query.alternative else [])
+}
+
+// If one finder's match is the earliest, the other finder is still right once that has been passed.
+proof fn neither_matches_before(
+  query: Query,
+  as_typed: Finder,
+  moved: Finder,
+  units: [u16],
+  from: Int,
+) {
+  require are_for(query, as_typed.slots, moved.slots),
+    as_typed.is_at(units, from),
+    moved.is_at(units, from)
+
+  spec at = min(as_typed.first_place(), moved.first_place())
+  claim query.finds_nothing(units, from, at)
+  claim not (pattern.fits(as_typed.slots, units, at) and pattern.fits(moved.slots, units, at))
+
+  if pattern.fits(as_typed.slots, units, at) and pattern.fits(moved.slots, units, at) {
+    i = min(as_typed.slots.size, moved.slots.size) - 1
+    prove as_typed.slots[i].has(units[at + i]) and moved.slots[i].has(units[at + i])
+  }
+}
+
+// A key's list has the place of every match that its probe finds.
+proof fn misses_no_match(filed: Postings, probe: Probe, lookup: Lookup) {
+  require lookup.is_in(filed, probe)
+
+  spec first = filed.bounds[probe.key]
+  claim lookup.is_complete_from(first)
+  claim has_no_match(
+    lookup.slots,
+    lookup.units,
+    min(lookup.start_at(first), 0),
+    lookup.start_at(first),
+  )
+  claim leave_out_no_match(
+    lookup.slots,
+    lookup.units,
+    [],
+    lookup.start_at(first),
+    lookup.start_at(first),
+  )
+
+  starts_chain(lookup.slots, lookup.units, lookup.start_at(first), lookup.start_at(first))
+  prove every i in first..lookup.end { lookup.is_complete_at(i) } by {
+    entry_is_complete(filed, probe, lookup, i)
+  }
+
+  prove every at in 0..lookup.start_at(first) {
+    not pattern.fits(lookup.slots, lookup.units, at)
+  } by {
+    if pattern.fits(lookup.slots, lookup.units, at) {
+      compares_with_entry(filed, probe, lookup, first, at)
+    }
+  }
+}
+
+spec fn Lookup.is_in(self, filed: Postings, probe: Probe) -> Bool {
+  filed.are_for(@units)
+    and @slots.size <= Size.max_items()
+    and probe.is_for(@slots)
+    and pattern.has_no_space(@slots)
+    and @entries == filed.entries
+    and @end == filed.bounds[probe.key + 1]
+    and @signature == probe.signature
+    and @known == (probe.known & ~filed.place_mask)
+    and @offset == probe.offset
+    and @place_mask == filed.place_mask
+}
+
+proof fn reads_entry(filed: Postings, probe: Probe, lookup: Lookup, i: Int) {
+  require lookup.is_in(filed, probe), filed.bounds[probe.key] <= i < lookup.end
+
+  spec place = lookup.start_at(i) + probe.offset
+  claim i < filed.entries.size and keys.is_filed(lookup.units, place, probe.key)
+  claim filed_before(lookup.units, probe.key, place) == i - filed.bounds[probe.key]
+  claim ((filed.entries[i] ^ keys.signature_at(lookup.units, place, keys.is_run(probe.key)))
+      & ~filed.place_mask)
+    == 0
+
+  prove has_list(
+    filed.entries,
+    lookup.units,
+    filed.place_mask,
+    probe.key,
+    list_size(lookup.units, probe.key),
+  )
+  prove is_entry(
+    filed.entries[i],
+    lookup.units,
+    filed.place_mask,
+    probe.key,
+    i - filed.bounds[probe.key],
+  )
+  unfold is_entry(
+    filed.entries[i],
+    lookup.units,
+    filed.place_mask,
+    probe.key,
+    i - filed.bounds[probe.key],
+  )
+}
+
+// A match comes before an entry just if fewer places are filed before it.
+proof fn compares_with_entry(filed: Postings, probe: Probe, lookup: Lookup, i: Int, at: Int) {
+  require lookup.is_in(filed, probe),
+    filed.bounds[probe.key] <= i <= lookup.end,
+    pattern.fits(lookup.slots, lookup.units, at)
+
+  claim probe.finds(lookup.units, at)
+  claim (at < lookup.start_at(i))
+    == (filed_before(lookup.units, probe.key, at + probe.offset) < i - filed.bounds[probe.key])
+
+  keys.a_probe_finds_every_match(probe, lookup.slots, lookup.units, at)
+  place = at + probe.offset
+  if i == lookup.end {
+    places_only_grow(lookup.units, probe.key, place + 1, lookup.units.size)
+  } else {
+    reads_entry(filed, probe, lookup, i)
+    listed = lookup.start_at(i) + probe.offset
+    if place < listed {
+      places_only_grow(lookup.units, probe.key, place + 1, listed)
+    } else {
+      places_only_grow(lookup.units, probe.key, listed, place)
+    }
+  }
+}
+
+proof fn signature_fits(entry: u32, filed: u32, asked: u32, known: u32, place_mask: u32) {
+  require ((entry ^ filed) & ~place_mask) == 0, ((filed ^ asked) & known) == 0
+
+  claim ((entry ^ asked) & (known & ~place_mask)) == 0
+}
+
+proof fn entry_is_complete(filed: Postings, probe: Probe, lookup: Lookup, i: Int) {
+  require lookup.is_in(filed, probe), filed.bounds[probe.key] <= i < lookup.end
+
+  claim lookup.is_complete_at(i)
+
+  (units, start, next) = (lookup.units, lookup.start_at(i), lookup.start_at(i + 1))
+  place = start + probe.offset
+  reads_entry(filed, probe, lookup, i)
+  prove place < units.size - titles.block_size
+  if i + 1 < lookup.end {
+    reads_entry(filed, probe, lookup, i + 1)
+    if next <= start {
+      places_only_grow(units, probe.key, next + probe.offset, place)
+    }
+  }
+
+  prove start < next
+  prove every at in start + 1..next { not pattern.fits(lookup.slots, units, at) } by {
+    if pattern.fits(lookup.slots, units, at) {
+      compares_with_entry(filed, probe, lookup, i + 1, at)
+    }
+
+    places_only_grow(units, probe.key, place + 1, at + probe.offset)
+  }
+
+  if pattern.fits(lookup.slots, units, start) {
+    keys.a_probe_finds_every_match(probe, lookup.slots, units, start)
+    signature_fits(
+      filed.entries[i],
+      keys.signature_at(units, place, keys.is_run(probe.key)),
+      probe.signature,
+      probe.known,
+      filed.place_mask,
+    )
+  }
+
+  unfold lookup.is_complete_at(i)
+}
