@@ -75,6 +75,17 @@ pub spec fn Query.is_for(self, typed: [Int]) -> Bool {
     and if @alternative is some(other) { is_pattern_for(other, moved) } else { moved.size == 0 }
 }
 
+pub proof fn never_both(query: Query, units: [u16], at: Int) {
+  claim not (fits(query.as_typed, units, at) and fits(query.alternative else [], units, at))
+
+  if query.alternative is some(other)
+      and fits(query.as_typed, units, at)
+      and fits(other, units, at) {
+    i = min(query.as_typed.size, other.size) - 1
+    prove query.as_typed[i].has(units[at + i]) and other[i].has(units[at + i])
+  }
+}
+
 // A query's patterns match just where `keystrokes` says that it does.
 pub proof fn matches_as_typed(query: Query, typed: [Int], units: [u16], at: Int) {
   require query.is_for(typed)

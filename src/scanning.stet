@@ -1,22 +1,32 @@
 // Finds a query's matches by reading every title, 64 characters at a time.
 
 import masks
+import ./blocks
 import ./pattern { Pattern, Query }
+import ./results { found, has_matched, is_match }
 import ./titles { Titles, block_size }
+
+part proofs/scanning
 
 // Visits each match, just as `Postings.each_match` does.
 pub inline fn each_match(all: Titles, query: Query, visit: fn(Int, Size, Size) -> Bool) {
-  var from = 0
-  for at in 0..all.size() by block_size {
-    units = all.units[at..]
-    prefetch(units)
-    as_typed = match_starts(units, query.as_typed)
-    moved = if query.alternative is some(other) { match_starts(units, other) } else { 0 }
+  var from = 0, at: Size = 0
+  while at < all.size() {
+    invariant 0 <= from <= min(at, all.size()) and query.finds_nothing(all.units, from, at)
 
+    (as_typed, moved) = block_starts(all, at, query)
     var starts = as_typed | moved
     if starts != 0 { all.prefetch_span(at + prefetch_distance) }
     while starts != 0 {
+      invariant 0 <= from <= min(at + block_size, all.size())
+        and query.finds_nothing(all.units, from, at)
+      invariant every k in 0..64 {
+        has_bit(starts, k) == (at + k >= from and is_match(all.units, query, at + k))
+      }
+
       lane = masks.first_set_bit(starts)
+      proof passes_lanes(all.units, query, from, at, starts, lane)
+      proof results.a_match_is_whole(all, query, at + lane)
       starts = masks.clear_first_set_bit(starts)
       size = if ((moved >> lane) & 1) != 0 and query.alternative is some(other) {
         other.size
@@ -24,39 +34,89 @@ pub inline fn each_match(all: Titles, query: Query, visit: fn(Int, Size, Size) -
         query.as_typed.size
       }
 
+      prove has_bit(moved, lane) == (((moved >> lane) & 1) != 0)
+      prove size == query.size_at(all.units, at + lane)
       if not visit(from, at + lane, size) { return }
       from = at + lane + 1
     }
+
+    proof passes_lanes(all.units, query, from, at, starts, block_size)
+    at += block_size
   }
 }
 
 // Counts the titles that match, with no step for each match.
 pub inline fn count_titles(all: Titles, query: Query) -> Size {
-  var count: Size = 0, carry: u64 = 0
-  for at in 0..all.size() by block_size {
-    units = all.units[at..]
-    prefetch(units)
-    moved = if query.alternative is some(other) { match_starts(units, other) } else { 0 }
-    starts = match_starts(units, query.as_typed) | moved
+  claim result == found(all.units, query, all.size()).size
 
-    // Adding any start to a title's run of ones carries into the separator that ends it.
-    separators = masks.bitmask_x64(k => units[k] == titles.separator)
-    sum = ~separators +% starts +% carry
-    count += (sum & separators).count_ones()
-    carry = (starts | (~separators & ~sum)) >> 63
+  var count: Size = 0, carry: u64 = 0, at: Size = 0
+  while at < all.size() {
+    invariant count <= at and carry == Int(has_matched(all.units, query, at))
+    invariant count + carry == found(all.units, query, at).size
+
+    (as_typed, moved) = block_starts(all, at, query)
+    block = all.units[at..at + block_size]
+    separators = masks.bitmask_x64(k => block[k] == titles.separator)
+    proof counts_block(all.units, query, at, as_typed | moved, separators, carry)
+    (ends, carried) = ends_of_matches(as_typed | moved, separators, carry)
+    (count, carry, at) = (count + ends.count_ones(), carried, at + block_size)
   }
 
+  proof ends_at_separator(all, query, at)
   count
 }
 
-// Returns a bit for each of the first 64 units at which the pattern starts. It only goes on to the
-// next slot while some lane is inside a title, so it never reads past the separators at the end.
-inline fn match_starts(units: [u16], slots: Pattern) -> u64 {
+// Returns the separators that end a title with a match, and 1 if the title that's left has one.
+inline fn ends_of_matches(starts: u64, separators: u64, carry: u64) -> (u64, u64) {
+  // Adding any start to a title's run of ones carries into the separator that ends it.
+  sum = ~separators +% starts +% carry
+  (sum & separators, (starts | (~separators & ~sum)) >> 63)
+}
+
+// Returns where each of the query's patterns starts, in the block at `at`.
+inline fn block_starts(all: Titles, at: Size, query: Query) -> (u64, u64) {
+  require at < all.size()
+
+  claim every k in 0..64 {
+    has_bit(result.0 | result.1, k) == is_match(all.units, query, at + k)
+  }
+
+  claim every k in 0..64 {
+    has_bit(result.1, k)
+      == (is_match(all.units, query, at + k)
+        and not pattern.fits(query.as_typed, all.units, at + k))
+  }
+
+  prefetch(all.units[at..])
+  as_typed = match_starts(all, at, query.as_typed)
+  moved = if query.alternative is some(other) { match_starts(all, at, other) } else { 0 }
+  prove every k in 0..64 { not (has_bit(as_typed, k) and has_bit(moved, k)) } by {
+    pattern.never_both(query, all.units, at + k)
+  }
+
+  (as_typed, moved)
+}
+
+// Returns a bit for each of 64 units at which the pattern starts. It only goes on to the next slot
+// while some lane is inside a title, so it never reads past the separators at the end.
+inline fn match_starts(all: Titles, at: Size, slots: Pattern) -> u64 {
+  proved require at < all.size() and pattern.has_no_space(slots)
+
+  claim every k in 0..64 { has_bit(result, k) == pattern.fits(slots, all.units, at + k) }
+
+  proof all.is_padded()
+  units = all.units[at..]
   var starts = u64.max_value()
   for offset, slot in slots {
+    invariant at + offset < all.size()
+    invariant every k in 0..64 {
+      has_bit(starts, k) == every i in 0..offset { slots[i].has(all.units[at + k + i]) }
+    }
+
     block = units[offset..offset + block_size]
     starts &= masks.bitmask_x64(k => slot.accepts(block[k]))
     if starts == 0 { break }
+    prove slot.has(block[masks.first_set_bit(starts)])
   }
 
   starts

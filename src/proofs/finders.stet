@@ -266,10 +266,7 @@ proof fn neither_matches_before(
   claim query.finds_nothing(units, from, at)
   claim not (pattern.fits(as_typed.slots, units, at) and pattern.fits(moved.slots, units, at))
 
-  if pattern.fits(as_typed.slots, units, at) and pattern.fits(moved.slots, units, at) {
-    i = min(as_typed.slots.size, moved.slots.size) - 1
-    prove as_typed.slots[i].has(units[at + i]) and moved.slots[i].has(units[at + i])
-  }
+  pattern.never_both(query, units, at)
 }
 
 // A key's list has the place of every match that its probe finds.

@@ -1,0 +1,103 @@
+// Why a scan passes over no match, and why one addition counts a block's titles.
+
+part of scanning
+
+proof fn passes_lanes(units: [u16], query: Query, from: Int, at: Int, starts: u64, lane: Int) {
+  require query.finds_nothing(units, from, at),
+    lane <= 64,
+    every k in 0..lane { not has_bit(starts, k) }
+  require every k in 0..64 {
+    has_bit(starts, k) == (at + k >= from and is_match(units, query, at + k))
+  }
+
+  claim every place in from..at + lane { query.size_at(units, place) == 0 } by {
+    prove place < at or not has_bit(starts, place - at)
+  }
+}
+
+// The carry into each lane of that addition.
+spec fn carries_of(starts: u64, separators: u64, carry: u64) -> u64 {
+  (~separators +% starts +% carry) ^ ~separators ^ starts
+}
+
+proof fn carries_on(starts: u64, separators: u64, carry: u64) {
+  require (starts & separators) == 0, carry <= 1
+
+  spec carries = carries_of(starts, separators, carry)
+  spec ends = ends_of_matches(starts, separators, carry).0
+  spec carried = ends_of_matches(starts, separators, carry).1
+  spec passed = ~separators & (starts | carries)
+  claim carries == ((passed <<% 1) | carry)
+    and carried == passed >> 63
+    and ends == (carries & separators) by bits
+}
+
+proof fn counts_block(
+  units: [u16],
+  query: Query,
+  at: Int,
+  starts: u64,
+  separators: u64,
+  carry: u64,
+) {
+  require at >= 0, carry == Int(has_matched(units, query, at))
+  require every k in 0..64 { has_bit(starts, k) == is_match(units, query, at + k) }
+  require every k in 0..64 {
+    has_bit(separators, k) == (units.get(at + k) == titles.separator)
+  }
+
+  spec ends = ends_of_matches(starts, separators, carry).0
+  spec carried = ends_of_matches(starts, separators, carry).1
+  claim carried == Int(has_matched(units, query, at + 64))
+  claim found(units, query, at + 64).size + carry
+    == found(units, query, at).size + ends.count_ones() + carried
+
+  prove every k in 0..64 { not (has_bit(starts, k) and has_bit(separators, k)) } by {
+    results.starts_inside(units, query, at + k)
+  }
+
+  prove (starts & separators) == 0 by {
+    prove not has_bit(starts & separators, masks.first_set_bit(starts & separators))
+  }
+
+  carries_on(starts, separators, carry)
+  carries = carries_of(starts, separators, carry)
+  passed = ~separators & (starts | carries)
+  prove every k in 0..64 {
+    has_bit(passed, k)
+      == (not has_bit(separators, k) and (has_bit(starts, k) or has_bit(carries, k)))
+  }
+
+  prove every k in 0..64 {
+    has_bit(carries, k) == if k == 0 { carry == 1 } else { has_bit(passed, k - 1) }
+  }
+
+  prove every k in 0..64 { has_bit(carries, k) == has_matched(units, query, at + k) }
+  prove every k in 0..64 {
+    has_bit(ends, k) == (has_bit(carries, k) and has_bit(separators, k))
+  }
+
+  prove every k in 0..=64 {
+    found(units, query, at + k).size + carry
+      == found(units, query, at).size
+        + blocks.rank(ends, k)
+        + Int(has_matched(units, query, at + k))
+  }
+
+  prove carried == Int(has_bit(passed, 63))
+  blocks.rank_counts_ones(ends)
+}
+
+proof fn ends_at_separator(all: Titles, query: Query, at: Int) {
+  require all.size() <= at <= all.size() + block_size
+
+  claim not has_matched(all.units, query, at)
+    and found(all.units, query, at) == found(all.units, query, all.size())
+
+  all.is_padded()
+  prove every place in all.size()..at { not is_match(all.units, query, place) } by {
+    results.starts_inside(all.units, query, place)
+  }
+
+  results.skips(all.units, query, all.size(), at)
+}

@@ -1,0 +1,144 @@
+// Says which of a run of titles a search has to find, and which of their bytes it has to highlight.
+
+import ./pattern { Query }
+import ./reading
+import ./titles { Titles, separator, title_of }
+
+pub spec fn is_match(units: [u16], query: Query, at: Int) -> Bool { query.size_at(units, at) > 0 }
+
+// Whether the title that `at` is in has a match before it.
+pub spec fn has_matched(units: [u16], query: Query, at: Int) -> Bool {
+  at > 0
+    and units.get(at - 1) != separator
+    and (is_match(units, query, at - 1) or has_matched(units, query, at - 1))
+}
+
+// The titles that have a match before `end`, in order.
+pub spec fn found(units: [u16], query: Query, end: Int) -> [Int] {
+  if end <= 0 { return [] }
+
+  is_first = is_match(units, query, end - 1) and not has_matched(units, query, end - 1)
+  found(units, query, end - 1) + if is_first { [title_of(units, end - 1)] } else { [] }
+}
+
+// The bytes of its title that the match at `at` covers.
+pub spec fn span_at(all: Titles, query: Query, at: Int) -> (Int, Int) {
+  (all.origin(at).0, all.origin(at + query.size_at(all.units, at) - 1).1)
+}
+
+// Whether a match before `end` covers a byte of a title.
+pub spec fn is_lit(all: Titles, query: Query, title: Int, byte: Int, end: Int) -> Bool {
+  if end <= 0 { return false }
+
+  (start, stop) = span_at(all, query, end - 1)
+  is_match(all.units, query, end - 1)
+      and title_of(all.units, end - 1) == title
+      and start <= byte < stop
+    or is_lit(all, query, title, byte, end - 1)
+}
+
+// `found` has every title that matches and no other, each of them once.
+pub proof fn finds_just_the_matches(units: [u16], query: Query, end: Int, title: Int) {
+  require end >= 0
+  decreases end
+
+  claim found(units, query, end).has(title)
+    == any at in 0..end { is_match(units, query, at) and title_of(units, at) == title }
+
+  if end > 0 {
+    finds_just_the_matches(units, query, end - 1, title)
+    finds_in_order(units, query, end - 1)
+  }
+}
+
+pub proof fn finds_in_order(units: [u16], query: Query, end: Int) {
+  require end >= 0
+  decreases end
+
+  spec list = found(units, query, end)
+  spec limit = title_of(units, end) + Int(has_matched(units, query, end))
+  claim every i in 1..list.size { list[i - 1] < list[i] }
+  claim list.size <= limit and every title in list { 0 <= title < limit }
+  claim if has_matched(units, query, end) { list.last() == title_of(units, end) }
+
+  if end > 0 {
+    finds_in_order(units, query, end - 1)
+    starts_inside(units, query, end - 1)
+  }
+}
+
+pub proof fn starts_inside(units: [u16], query: Query, at: Int) {
+  claim every place in at..at + query.size_at(units, at) {
+    0 <= place < units.size and units[place] != separator
+  } by {
+    slots = if pattern.fits(query.as_typed, units, at) {
+      query.as_typed
+    } else {
+      query.alternative else []
+    }
+
+    prove slots[place - at].has(units[place])
+  }
+}
+
+// A match is within one title, and covers whole syllables of it.
+pub proof fn a_match_is_whole(all: Titles, query: Query, at: Int) {
+  require is_match(all.units, query, at)
+
+  spec title = title_of(all.units, at)
+  claim 0 <= at
+    and at + query.size_at(all.units, at) <= all.size()
+    and title < all.count
+    and all.units[at] != separator
+  claim title < all.texts.size
+    and reading.is_whole(all.texts[title], span_at(all, query, at).0, span_at(all, query, at).1)
+
+  starts_inside(all.units, query, at)
+  all.run_is_whole(at, at + query.size_at(all.units, at) - 1)
+}
+
+pub proof fn skips(units: [u16], query: Query, from: Int, to: Int) {
+  require 0 <= from <= to, query.finds_nothing(units, from, to)
+  decreases to - from
+
+  claim found(units, query, to) == found(units, query, from)
+
+  if from < to { skips(units, query, from, to - 1) }
+}
+
+pub proof fn only_adds(units: [u16], query: Query, from: Int, to: Int) {
+  require from <= to
+  decreases to - from
+
+  claim found(units, query, from).is_prefix_of(found(units, query, to))
+
+  if from < to { only_adds(units, query, from, to - 1) }
+}
+
+// What the next match adds, if there's none in `from..at`.
+pub proof fn takes_match(units: [u16], query: Query, from: Int, at: Int) {
+  require 0 <= from <= at, query.finds_nothing(units, from, at), is_match(units, query, at)
+
+  spec (before, title) = (found(units, query, from), title_of(units, at))
+  claim found(units, query, at + 1)
+    == if before.last() == title { before } else { before + [title] }
+  claim every earlier in before { earlier <= title }
+
+  skips(units, query, from, at)
+  finds_in_order(units, query, at)
+}
+
+pub proof fn lights_no_more(all: Titles, query: Query, title: Int, from: Int, to: Int) {
+  require 0 <= from <= to,
+    every at in from..to {
+      not is_match(all.units, query, at) or title_of(all.units, at) != title
+    }
+
+  decreases to - from
+
+  claim every byte: Int {
+    is_lit(all, query, title, byte, to) == is_lit(all, query, title, byte, from)
+  }
+
+  if from < to { lights_no_more(all, query, title, from, to - 1) }
+}
