@@ -4,14 +4,31 @@ import ./reading { Span }
 
 // Whether a caller can draw the spans from left to right: none is empty, and each ends before the
 // next starts.
-spec fn are_apart(spans: [Span]) -> Bool {
+pub spec fn are_apart(spans: [Span]) -> Bool {
   every i in 0..spans.size {
     spans[i].start < spans[i].end and (i == 0 or spans[i - 1].end < spans[i].start)
   }
 }
 
-spec fn covers(spans: [Span], byte: Int) -> Bool {
+pub spec fn covers(spans: [Span], byte: Int) -> Bool {
   any span in spans { span.start <= byte < span.end }
+}
+
+pub spec fn is_added(before: [Span], span: Span, after: [Span]) -> Bool {
+  // Merging loses no byte and adds none, and makes no new edge, so it can't put one in a syllable.
+  is_exact = every byte: Int {
+    covers(after, byte) == (covers(before, byte) or span.start <= byte < span.end)
+  }
+
+  has_old_edges = every each in after {
+    (each.start == span.start or any earlier in before { earlier.start == each.start })
+      and (each.end == span.end or any earlier in before { earlier.end == each.end })
+  }
+
+  is_in_order = (are_apart(after) or not are_apart(before))
+    and after.size > 0
+    and after[after.size - 1].start <= span.start
+  is_exact and has_old_edges and is_in_order
 }
 
 // Adds a span that starts no earlier than any before it. If it touches the last, they're merged.
@@ -19,12 +36,7 @@ pub fn add(edit spans: List<Span>, span: Span) {
   require span.start < span.end
   require spans.is_empty() or spans[spans.size - 1].start <= span.start
 
-  claim if are_apart(old spans) { are_apart(spans) }
-
-  // Merging loses no byte and adds none, so it can't move an edge into a syllable.
-  claim every byte: Int {
-    covers(spans, byte) == (covers(old spans, byte) or span.start <= byte < span.end)
-  }
+  claim is_added(old spans, span, spans)
 
   if edit spans.last() is some(last) and span.start <= last.end {
     last.end = max(last.end, span.end)

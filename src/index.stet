@@ -2,18 +2,40 @@
 
 import parallel
 import ./highlights
+import ./keystrokes
 import ./pattern { Query }
 import ./postings { Plan, Postings }
 import ./reading { Span }
+import ./results
 import ./scanning
-import ./titles { Titles }
+import ./titles { Titles, title_of }
+
+part proofs/index, proofs/segments
 
 // A title that matched. `title` is its position in the order that the titles were added, from 0.
 // There's at least one span, and they're in order and don't touch.
 pub data Hit { title: Int, spans: List<Span> }
 
+// Whether there's at least one span, and they're in order, apart, and all whole syllables of the
+// text.
+pub spec fn are_highlights(spans: [Span], text: [u8]) -> Bool {
+  spans.size > 0
+    and highlights.are_apart(spans)
+    and every span in spans { reading.is_whole(text, span.start, span.end) }
+}
+
+spec fn up_to(count: Int, limit: Size?) -> Int {
+  if limit is some(most) { min(count, most) } else { count }
+}
+
 // The titles, ready to be searched. It doesn't keep their text.
-pub type Index { segments: List<Segment> }
+pub type Index {
+  segments: List<Segment>,
+  count: Size,
+  // The titles as they were given, which only proofs can read.
+  pub readonly texts: ProofOnly<List<List<u8>>>,
+}
+  claim @count == @texts.size and are_segments(@segments, @texts)
 
 // A segment with no postings is scanned, and titles can still be added to it.
 type Segment { first_title: Size, titles: Titles, postings: Postings? = none }
@@ -38,7 +60,14 @@ const max_units_to_scan = 1 << 18
 const min_entries_to_share = 512
 
 pub fn Index.new(titles: [Text] = []) -> Index {
-  bytes = parallel.reduce(titles, 0, (sum, title) => sum + title.size + 1, (a, b) => a + b)
+  claim result.texts == titles.map(title => title.bytes)
+
+  bytes = parallel.reduce(
+    titles,
+    0,
+    (sum, title) => sum.saturating_add(title.size + 1),
+    (a, b) => a.saturating_add(b),
+  )
 
   // A multiple of four keeps two or four cores busy to the end.
   count = if bytes < min_bytes_to_share { 1 } else { bytes.ceil_div(bytes_per_segment).round_up(4) }
@@ -46,56 +75,172 @@ pub fn Index.new(titles: [Text] = []) -> Index {
 }
 
 fn build(all: [Text], segment_count: Size, min_units: Size) -> Index {
-  Index {
-    segments: parallel.filled_by(segment_count, number => {
-      first = number * all.size / segment_count
-      var titles = Titles()
-      titles.extend(all[first..(number + 1) * all.size / segment_count])
-      filed = if titles.size() >= min_units { Postings.of(titles) } else { none }
-      Segment { first_title: first, titles, postings: filed }
-    }),
+  require segment_count > 0 or all.is_empty()
+
+  claim result.texts == all.map(title => title.bytes)
+
+  spec texts = all.map(title => title.bytes)
+  bounds = even_bounds(all.size, segment_count)
+  segments = parallel.filled_by(
+    segment_count,
+    number => Segment.of(all, bounds[number], bounds[number + 1], min_units),
+  )
+  prove every number, segment in segments {
+    segment.first_title == bounds[number]
+      and segment.end() == bounds[number + 1]
+      and segment.is_part_of(texts)
   }
+
+  Index { segments, count: all.size, texts: proof_only(texts) }
+}
+
+// Returns where each of `count` even parts starts, and then where the last one ends.
+fn even_bounds(size: Size, count: Size) -> List<Size> {
+  require count > 0 or size == 0
+
+  claim result.size == count + 1 and result[0] == 0 and result[count] == size
+  claim every number in 0..count { result[number] <= result[number + 1] <= size }
+
+  var bounds: List<Size> = [0]
+  for number in 0..count {
+    invariant bounds.size == number + 1 and bounds[0] == 0 and bounds[number] <= size
+    invariant every earlier in 0..number { bounds[earlier] <= bounds[earlier + 1] <= size }
+    invariant number < count or bounds[number] == size
+
+    start = bounds[number]
+    bounds.push(start + (size - start) / (count - number))
+  }
+
+  bounds
+}
+
+fn Segment.of(all: [Text], first: Size, end: Size, min_units: Size) -> Segment {
+  require first <= end <= all.size
+
+  claim result.first_title == first
+    and result.end() == end
+    and result.is_part_of(all.map(title => title.bytes))
+
+  var titles = Titles()
+  titles.extend(all[first..end])
+  filed = if titles.size() >= min_units { Postings.of(titles) } else { none }
+  Segment { first_title: first, titles, postings: filed }
 }
 
 // Adds a title after the others.
-pub fn Index.add(edit self, title: Str) { @add_and_file(title, max_units_to_scan) }
+pub fn Index.add(edit self, title: Str) {
+  claim @texts == old @texts + [title.bytes]
+
+  @add_and_file(title, max_units_to_scan)
+}
 
 inline fn Index.add_and_file(edit self, title: Str, max_units: Size) {
+  claim @texts == old @texts + [title.bytes]
+
   if @segments.last() is not some(Segment { postings: none, .. }) {
-    @segments.push(Segment { first_title: @title_count(), titles: Titles() })
+    @segments.push(Segment { first_title: @count, titles: Titles() })
   }
 
-  edit segment = @segments[@segments.size - 1]
-  segment.titles.add(title)
-  if segment.titles.size() >= max_units { segment.postings = Postings.of(segment.titles) }
+  spec before = @segments
+  prove are_segments(before, @texts)
+  @segments[@segments.size - 1].add(title, max_units)
+  proof adds_to_last(before, @segments, @texts, title)
+  @count += 1
+  @texts = proof_only(@texts + [title.bytes])
+}
+
+inline fn Segment.add(edit self, title: Str, max_units: Size) {
+  require @postings is none
+
+  claim @first_title == old @first_title and @titles.texts == old @titles.texts + [title.bytes]
+
+  @titles.add(title)
+  if @titles.size() >= max_units { @postings = Postings.of(@titles) }
 }
 
 // Returns the titles that match a query that may still be half typed, in the order that they were
 // added. With a `limit`, it stops after that many. A blank query matches nothing.
 pub fn Index.search(self, query: Str, limit: Size? = none) -> List<Hit> {
+  // It has every title that matches and none that doesn't, in order and up to the limit.
+  claim @are_the_matches(result, pattern.codes_of(reading.units_of(query)), limit)
+
+  // A highlight is whole syllables of the title as it was given.
+  claim every hit in result {
+    0 <= hit.title < @texts.size and are_highlights(hit.spans, @texts[hit.title])
+  }
+
+  // The highlights cover each match in their title, and nothing else.
+  claim if pattern.parse(query) is some(parsed) {
+    every hit in result { @is_hit(hit, parsed) }
+  }
+
+  spec typed = pattern.codes_of(reading.units_of(query))
   parsed = pattern.parse(query) else return []
   plan = @plan(parsed)
-  is_unlimited = limit is not some(most) or most >= @title_count()
+  is_unlimited = limit is not some(most) or most >= @count
   is_long = plan is not some(chosen) or chosen.size >= min_entries_to_share
-  if is_unlimited and is_long and @segments.size > 1 { return @search_together(parsed, plan) }
-  @search_in_order(parsed, plan, limit)
+  proof @matches_in_order(parsed, @segments.size)
+  hits = if is_unlimited and is_long and @segments.size > 1 {
+    @search_together(parsed, plan)
+  } else {
+    @search_in_order(parsed, plan, limit)
+  }
+
+  proof @answers(hits, parsed, typed, limit)
+  hits
 }
 
-fn Index.title_count(self) -> Size {
-  last = @segments.last() else return 0
-  last.first_title + last.titles.count
+// Whether a title matches somewhere, by the rules in `keystrokes`.
+pub spec fn Index.has_match(self, title: Int, typed: [Int]) -> Bool {
+  any segment in @segments { segment.has_match(title, typed) }
+}
+
+spec fn Segment.has_match(self, title: Int, typed: [Int]) -> Bool {
+  units = @titles.units
+  any at in 0..@titles.size() {
+    keystrokes.matches(typed, units, at) and @first_title + title_of(units, at) == title
+  }
+}
+
+pub spec fn Index.are_the_matches(self, hits: [Hit], typed: [Int], limit: Size?) -> Bool {
+  is_in_order = every i in 1..hits.size { hits[i - 1].title < hits[i].title }
+  misses_none = every title in 0..@count {
+    not @has_match(title, typed)
+      or (any hit in hits { hit.title == title })
+      or hits.size == limit and every hit in hits { hit.title < title }
+  }
+
+  is_in_order
+    and misses_none
+    and hits.size == up_to(hits.size, limit)
+    and every hit in hits { @has_match(hit.title, typed) }
+}
+
+spec fn Index.is_hit(self, hit: Hit, query: Query) -> Bool {
+  any segment in @segments { segment.is_hit(hit, query, segment.titles.size()) }
 }
 
 fn Index.search_in_order(self, query: Query, plan: Plan?, limit: Size?) -> List<Hit> {
   proved require suits(plan, query)
 
+  claim @are_first_hits(result, query, @segments.size)
+    and result.size == up_to(@matching(query, @segments.size).size, limit)
+
   var hits = List<Hit>()
   for number, segment in @segments {
+    invariant @are_first_hits(hits, query, number)
+      and hits.size == up_to(@matching(query, number).size, limit)
+
+    proof @keeps_first_hits(hits, query, number, @segments.size)
     if hits.size == limit { break }
 
     // A search that goes past its first segment is likely to need them all.
     if number == 1 and plan is some(chosen) { prefetch(@segments[1..], chosen) }
+    proof @matches_in_order(query, number)
+    spec before = hits
     segment.add_hits(query, plan, limit, edit hits)
+    proof @adds_segment(before, hits[before.size..], query, number)
+    prove hits == before + hits[before.size..]
   }
 
   hits
@@ -106,13 +251,30 @@ fn Index.search_in_order(self, query: Query, plan: Plan?, limit: Size?) -> List<
 fn Index.search_together(self, query: Query, plan: Plan?) -> List<Hit> {
   proved require suits(plan, query)
 
+  claim @are_first_hits(result, query, @segments.size)
+    and result.size == @matching(query, @segments.size).size
+
+  counts = parallel.map(@segments, segment => segment.count_hits(query, plan))
+  prove every number, count in counts { count == @segments[number].matching(query).size }
   var bounds: List<Int> = [0]
-  for count in parallel.map(@segments, segment => segment.count_hits(query, plan)) {
-    bounds.push(bounds[bounds.size - 1] + count)
+  for number, count in counts {
+    invariant bounds.size == number + 1
+      and every k, bound in bounds { bound == @matching(query, k).size }
+
+    proof @matches_in_order(query, number + 1)
+    bounds.push(bounds[number] + count)
   }
 
-  var hits = parallel.filled_by(bounds[bounds.size - 1], _ => Hit { title: 0, spans: [] })
+  total = bounds[bounds.size - 1]
+  prove every k in 0..bounds.size { 0 <= bounds[k] <= total } by {
+    @only_adds(query, k, @segments.size)
+  }
+
+  prove every k, segment in @segments { bounds[k + 1] == bounds[k] + segment.matching(query).size }
+  var hits = parallel.filled_by(total, _ => Hit { title: 0, spans: [] })
   parallel.parts(edit hits, bounds, (number, edit part) => {
+    invariant hits.size == total and @are_first_hits(hits[..bounds[number]], query, number)
+
     if not part.is_empty() { @segments[number].fill_hits(query, plan, edit part) }
   })
 
@@ -155,55 +317,106 @@ inline fn Segment.each_match(self, query: Query, plan: Plan?, visit: fn(Int, Siz
 const first_room = 32
 
 simd fn Segment.add_hits(self, query: Query, plan: Plan?, limit: Size?, edit hits: List<Hit>) {
-  proved require suits(plan, query)
+  proved require suits(plan, query) and every hit in hits { hit.title < @first_title }
+  proved require limit is not some(most) or hits.size <= most
 
+  spec base = old hits.size
+  claim base <= hits.size and hits[..base] == old hits and @are_first_hits(hits[base..], query)
+  claim hits.size == up_to(base + @matching(query).size, limit)
+
+  spec var done = 0, stop = @titles.size()
   @each_match(query, plan, (_from, at, size) => {
+    invariant done == _from
+      and stop == @titles.size()
+      and (limit is not some(most) or hits.size <= most)
+    invariant base <= hits.size
+      and hits[..base] == old hits
+      and @has_hits(hits[base..], query, done)
+
+    spec before = hits[base..]
+    proof @comes_to_match(before, query, done, at)
     title = @first_title + @titles.title_at(at)
     span = @titles.span_at(at, size)
     if edit hits.last() is some(hit) and hit.title == title {
+      prove before.size > 0 and hit == before[before.size - 1]
       highlights.add(edit hit.spans, span)
+      proof @extends_hit(before, hit, span, query, done, at)
+      prove hits[base..] == before.with_item_at(before.size - 1, hits[hits.size - 1])
     } else if hits.size == limit {
+      spec stop = at
       return false
     } else {
       if hits.is_empty() { hits.reserve(min(limit else first_room, first_room)) }
       hits.push(Hit { title, spans: [span] })
+      proof @starts_hit(before, hits[hits.size - 1], query, done, at)
+      prove hits[base..] == before + [hits[hits.size - 1]]
     }
 
+    spec done = at + 1
     true
   })
+
+  proof @finishes(hits[base..], query, done, stop)
 }
 
 simd fn Segment.count_hits(self, query: Query, plan: Plan?) -> Size {
   proved require suits(plan, query)
 
+  claim result == @matching(query).size
+
   if @postings is none or plan is none { return scanning.count_titles(@titles, query) }
 
+  spec var done = 0
   var count: Size = 0, previous = -1
   @each_match(query, plan, (_from, at, _) => {
+    spec found = results.found(@titles.units, query, done)
+
+    invariant done == _from
+      and count <= done
+      and count == found.size
+      and previous == (found.last() else -1)
+
+    proof results.takes_match(@titles.units, query, done, at)
+    proof results.a_match_is_whole(@titles, query, at)
     title = @titles.title_at(at)
     count += Int(title != previous)
     previous = title
+    spec done = at + 1
     true
   })
 
+  proof results.skips(@titles.units, query, done, @titles.size())
   count
 }
 
-// `hits` has to have as many items as `count_hits` returned.
 simd fn Segment.fill_hits(self, query: Query, plan: Plan?, edit hits: [Hit]) {
-  proved require suits(plan, query)
+  proved require suits(plan, query) and hits.size == @matching(query).size
 
+  claim @are_first_hits(hits, query)
+
+  spec var done = 0
   var count: Size = 0
   @each_match(query, plan, (_from, at, size) => {
+    invariant done == _from and count <= hits.size and @has_hits(hits[..count], query, done)
+
+    spec before = hits[..count]
+    proof @comes_to_match(before, query, done, at)
     title = @first_title + @titles.title_at(at)
     span = @titles.span_at(at, size)
     if count > 0 and hits[count - 1].title == title {
       highlights.add(edit hits[count - 1].spans, span)
+      proof @extends_hit(before, hits[count - 1], span, query, done, at)
+      prove hits[..count] == before.with_item_at(count - 1, hits[count - 1])
     } else {
       hits[count] = Hit { title, spans: [span] }
+      proof @starts_hit(before, hits[count], query, done, at)
       count += 1
+      prove hits[..count] == before + [hits[count - 1]]
     }
 
+    spec done = at + 1
     true
   })
+
+  proof @finishes(hits[..count], query, done, @titles.size())
 }

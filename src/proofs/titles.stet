@@ -254,7 +254,9 @@ pub proof fn Titles.run_is_whole(self, first: Int, last: Int) {
 
 // The last title ends with a separator, and a block of them follows.
 pub proof fn Titles.is_padded(self) {
-  claim @units.size == @size() + block_size and @count == @texts.size
+  claim @units.size == @size() + block_size
+    and @count == @texts.size
+    and @count == title_of(@units, @size())
   claim every at in max(@size() - 1, 0)..@units.size { @units[at] == separator }
 
   unfold is_stored(@units, @starts, @unusual_spans, @texts)
