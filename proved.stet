@@ -1,5 +1,9 @@
 // Rules about several calls of the package, proved on the real functions. No caller imports this.
 
+// This covers the whole package. It would also be true in hangul.stet, but there every caller would
+// have to prove it again, which takes minutes.
+must only panic explicitly
+
 import ./hangul { Hit, Index }
 import ./src/forms
 import ./src/keystrokes

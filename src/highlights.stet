@@ -33,10 +33,8 @@ pub spec fn is_added(before: [Span], span: Span, after: [Span]) -> Bool {
 
 // Adds a span that starts no earlier than any before it. If it touches the last, they're merged.
 pub fn add(edit spans: List<Span>, span: Span) {
-  require span.start < span.end
-  require spans.is_empty() or spans[spans.size - 1].start <= span.start
-
-  claim is_added(old spans, span, spans)
+  spec is_in_order = (old spans).last() is not some(latest) or latest.start <= span.start
+  claim if span.start < span.end and is_in_order { is_added(old spans, span, spans) }
 
   if edit spans.last() is some(last) and span.start <= last.end {
     last.end = max(last.end, span.end)

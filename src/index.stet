@@ -259,7 +259,7 @@ fn Index.search_together(self, query: Query, plan: Plan?) -> List<Hit> {
   var bounds: List<Int> = [0]
   for number, count in counts {
     invariant bounds.size == number + 1
-      and every k, bound in bounds { bound == @matching(query, k).size }
+    invariant every k, bound in bounds { bound == @matching(query, k).size }
 
     proof @matches_in_order(query, number + 1)
     bounds.push(bounds[number] + count)

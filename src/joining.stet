@@ -74,7 +74,8 @@ const lookahead = 8
 simd fn write_joined(text: Str, edit out: [u8]) -> (Size, Bool) {
   require out.size >= text.size + blocks.compact_room
 
-  claim result.0 <= out.size and out[..result.0] == join_from(text, 0)
+  claim result.0 <= out.size
+  claim out[..result.0] == join_from(text, 0)
   claim result.1 or not is_loose_from(text, 0)
 
   spec var skipped = 0
@@ -82,7 +83,7 @@ simd fn write_joined(text: Str, edit out: [u8]) -> (Size, Bool) {
   // `carried` has the lanes of a syllable that the block before has written.
   var written: Size = 0, carried: u64 = 0, loose_endings: u64 = 0
   blocks.each(text, lookahead, (_at, row, size) => {
-    invariant written <= text.size
+    invariant written <= out.size
     invariant can_skip(text, _at, skipped)
     invariant _at >= text.size or every k in 0..lane_count { has_bit(carried, k) == (k < skipped) }
     invariant out[..written] + join_from(text, _at + skipped) == join_from(text, 0)

@@ -51,6 +51,7 @@ pub fn letters_of(c: Char) -> Letters? {
 
 // Returns none if a letter can't stand in its place, as ㄸ can't end a syllable.
 pub fn Letters.syllable(self) -> Char? {
+  claim if result is some(c) { Int(c) <= 0xffff }
   claim if result is some(c) {
     forms.is_syllable(Int(c)) and @are(opening_of(Int(c)), vowel_of(Int(c)), ending_of(Int(c)))
   }
@@ -122,6 +123,7 @@ pub fn add_consonant(c: Char, consonant: Char) -> Char? {
 
 // Undoes `add_consonant`. Returns none if `c` isn't a syllable with an ending.
 pub fn remove_consonant(c: Char) -> (Char, Char)? {
+  claim if result is some((rest, key)) { Int(rest) <= 0xffff and Int(key) <= 0xffff }
   claim (result is not none) == keystrokes.has_ending(Int(c))
   claim if result is some((rest, key)) { keystrokes.closes(Int(rest), Int(key), Int(c)) }
 

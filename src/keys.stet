@@ -191,7 +191,7 @@ pub inline fn each_probe(slots: [Slot], visit: fn(Probe)) {
 
     first = tag_of(slot)
     if has_one_key(slot) {
-      probe = character_probe(slots, offset, second)
+      probe = character_probe(offset, slots[max(offset - 1, 0)], slot, second)
       prove probe.is_for(slots)
       visit(probe)
     }
@@ -215,14 +215,12 @@ inline fn has_one_key(slot: Slot) -> Bool {
   traits.of[slot.first] == traits.of[slot.typed] == traits.of[slot.last]
 }
 
-inline fn character_probe(slots: [Slot], offset: Size, next: Tag) -> Probe {
-  require offset < slots.size
-
-  previous = slots[max(offset - 1, 0)]
+// At an offset of 0, `previous` is ignored.
+inline fn character_probe(offset: Size, previous: Slot, slot: Slot, next: Tag) -> Probe {
   is_previous_known = offset > 0 and previous.first == previous.typed == previous.last
   Probe {
     offset,
-    key: traits.of[slots[offset].typed] >> 8,
+    key: traits.of[slot.typed] >> 8,
     signature: character_signature(hash_of(previous.typed), next.bits),
     known: character_signature(if is_previous_known { 0xffff_ffff } else { 0 }, next.known),
   }

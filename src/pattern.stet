@@ -166,13 +166,14 @@ inline fn slot_for(typed: u16, is_last: Bool) -> Slot {
   claim is_slot_for(result, typed, is_last)
 
   c = Char.of(typed) else return Slot { typed, first: typed, last: typed }
-  (first, last) =
-    syllables_opening_with(c) else (if is_last { completions(c) } else { none }) else (c, c)
+  range = syllables_opening_with(c) else if is_last { completions(c) } else { none }
+  (first, last) = range else return Slot { typed, first: typed, last: typed }
   Slot { typed, first: u16(Int(first)), last: u16(Int(last)) }
 }
 
 // Returns none if `c` isn't a consonant that can open a syllable.
 inline fn syllables_opening_with(c: Char) -> (Char, Char)? {
+  claim if result is some((first, last)) { Int(first) <= 0xffff and Int(last) <= 0xffff }
   claim (result is not none) == keystrokes.is_opening_key(Int(c))
   claim if result is some((first, last)) { is_opening_range(Int(c), Int(first), Int(last)) }
 
@@ -182,6 +183,7 @@ inline fn syllables_opening_with(c: Char) -> (Char, Char)? {
 
 // The first and last of the characters that more keys can turn a syllable or a vowel into.
 fn completions(c: Char) -> (Char, Char)? {
+  claim if result is some((first, last)) { Int(first) <= 0xffff and Int(last) <= 0xffff }
   claim if not keystrokes.is_opening_key(Int(c)) {
     (first, last) = result else (c, c)
     (Int(first), Int(last)) == growth_of(Int(c))

@@ -15,7 +15,7 @@ const batch_size = 24
 pub spec data Expected { parts: List<List<Int>> }
 
 // Rewrites each piece, and returns the results as one text, which should fit in `room` bytes.
-pub fn rewrite<E>(
+internal fn rewrite<E>(
   all: [Str],
   room: Size,
   expected: ProofOnly<Expected>,

@@ -287,7 +287,7 @@ pub inline fn Postings.prefetch_lists(self, plan: Plan) {
 
 // Visits the first unit and the size of each match, in order, until `visit` returns false. For the
 // caller's proof, it also passes the place after the match before, and no match is in between.
-pub inline fn Postings.each_match(
+internal inline fn Postings.each_match(
   self,
   all: Titles,
   query: Query,
@@ -309,7 +309,10 @@ pub inline fn Postings.each_match(
   loop {
     invariant 0 <= from <= all.size() and are_for(query, as_typed.slots, moved.slots)
     invariant as_typed.is_at(all.units, from) and moved.is_at(all.units, from)
-    decreases as_typed.steps_left() + moved.steps_left()
+    decreases (
+      max(as_typed.list.size(), 0) + max(moved.list.size(), 0),
+      as_typed.count - as_typed.next + moved.count - moved.next,
+    )
 
     (first, second) = (as_typed.earliest(), moved.earliest())
     at = min(first, second)
@@ -372,8 +375,9 @@ inline fn Finder.pass_match(edit self, _all: Titles, from: ProofOnly<Int>) {
   require @next < @count
   proved require @is_at(_all.units, from)
 
-  claim @slots == old @slots and @steps_left() < (old self).steps_left()
-  claim @is_at(_all.units, (old self).first_place() + 1)
+  claim @next == old @next + 1 and @count == old @count
+  claim @list.at == old @list.at and @list.end == old @list.end
+  claim @slots == old @slots and @is_at(_all.units, (old self).first_place() + 1)
 
   proof drops_first(
     @slots,
@@ -390,15 +394,15 @@ simd fn Finder.find_more(edit self, all: Titles, from: ProofOnly<Int>) {
   require @next == @count, @list.size() > 0
   proved require @is_at(all.units, from)
 
-  claim @slots == old @slots and @steps_left() < (old self).steps_left()
-  claim @is_at(all.units, from)
+  claim @list.at > old @list.at and @list.end == old @list.end
+  claim @slots == old @slots and @is_at(all.units, from)
 
   spec lookup = @lookup(all.units)
   spec first = @first_place()
   var list = copy @list, candidates: Size = 0
   for row in 0..max_rows {
     invariant identical(list, Reader { ..@list, at: list.at })
-      and list.at == @list.at + row * lane_count
+    invariant list.end == @list.end and list.at == @list.at + row * lane_count
     invariant candidates < batch_size + lane_count
     invariant lookup.has_candidates(@found[..candidates], first, list.at)
 

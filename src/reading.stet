@@ -61,7 +61,7 @@ pub spec fn has_grown(before: [u16], after: [u16]) -> Bool {
 
 // Returns the span to highlight if any of a grapheme matches. That's all of it, so it's a whole
 // syllable even if the text has that as separate letters, or with archaic ones.
-pub inline fn span_of(text: Str, start: Size, grapheme: Str) -> Span {
+internal inline fn span_of(text: Str, start: Size, grapheme: Str) -> Span {
   proved require is_edge(text, start)
 
   claim result.start == start and is_whole(text, start, result.end) and is_edge(text, result.end)

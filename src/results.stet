@@ -88,7 +88,7 @@ pub proof fn a_match_is_whole(all: Titles, query: Query, at: Int) {
   spec title = title_of(all.units, at)
   claim 0 <= at
     and at + query.size_at(all.units, at) <= all.size()
-    and title < all.count
+    and title < all.texts.size
     and all.units[at] != separator
   claim title < all.texts.size
     and reading.is_whole(all.texts[title], span_at(all, query, at).0, span_at(all, query, at).1)

@@ -61,7 +61,8 @@ pub inline fn split(text: Str) -> Text? {
     proof table_has_entry(entries[lane])
 
     // Adding a whole entry and cutting it back takes no branch on its size.
-    entry = table.entries[Int(entries[lane]) * entry_size..][..entry_size]
+    at = Int(entries[lane]) * entry_size
+    entry = table.entries[at..at + entry_size]
     size = out.size + entry[entry_size - 1] + Int((spaced >> lane) & 1)
     proof takes_entry(text, lane, entry)
     spec before = out.bytes
@@ -133,6 +134,7 @@ fn entry_for(number: Int) -> Text {
 fn add_letter(edit entry: Text, letter: u16) {
   require 0x1100 <= letter <= 0x11ff
 
+  claim entry.size <= old entry.size + 4
   claim entry.bytes == old entry.bytes + utf8.bytes_of(letter)
 
   entry.push_char(Char(u32(letter)))

@@ -56,12 +56,13 @@ const lookahead = 2
 simd fn write_split(text: Str, edit out: [u8]) -> Size {
   require out.size >= 3 * text.size + blocks.interleave_room
 
-  claim result <= out.size and out[..result] == split_from(text, 0)
+  claim result <= out.size
+  claim out[..result] == split_from(text, 0)
 
   // `carried` has the lanes of a syllable that the block before has written.
   var written: Size = 0, carried: u64 = 0
   blocks.each(text, lookahead, (_at, row, size) => {
-    invariant written <= 3 * text.size
+    invariant written <= out.size
     invariant out[..written] + split_from(text, _at + overhang(text, _at)) == split_from(text, 0)
     invariant _at >= text.size or carried == (1 << overhang(text, _at)) - 1
 

@@ -19,7 +19,6 @@ pub const separator: u16 = 0x20
 const unusual: u8 = 255
 
 pub type Titles {
-  pub readonly count: Size = 0,
   // The characters of every title as UTF-16, with a separator after each title. A block of
   // separators follows, so that a search can always read a whole block.
   pub readonly units: List<u16>,
@@ -31,15 +30,15 @@ pub type Titles {
   tallies: List<Tally> = [],
   // The titles as they were given, which only proofs can read.
   pub readonly texts: ProofOnly<List<List<u8>>> = proof_only([]),
-} where units.size == starts.size + block_size
-  claim @count == @texts.size and is_stored(@units, @starts, @unusual_spans, @texts)
+} where units.size == starts.size + block_size, starts.size <= tallies.size * block_size
+  claim is_stored(@units, @starts, @unusual_spans, @texts)
   claim every at in @starts.size..@units.size { @units[at] == separator }
   claim are_tallies(@tallies, @units, @starts)
 
 type Tally { separators: u64, titles_before: Size, unusual_before: Size }
 
 pub fn Titles.new() -> Titles {
-  claim result.count == 0
+  claim result.texts.size == 0
 
   Titles { units: List.filled(block_size, separator) }
 }
@@ -62,7 +61,8 @@ pub simd fn Titles.extend(edit self, more: [Text]) {
   @units.truncate(@starts.size)
   proof stays_stored(old @units, @units, @starts, @unusual_spans, @texts)
   for _number, title in more {
-    invariant @units.size == @starts.size and is_stored(@units, @starts, @unusual_spans, @texts)
+    invariant @units.size == @starts.size
+    invariant is_stored(@units, @starts, @unusual_spans, @texts)
     invariant @texts == old @texts + more[.._number].map(each => each.bytes)
     invariant (old @units)[..old @starts.size].is_prefix_of(@units)
       and (old @starts).is_prefix_of(@starts)
@@ -73,7 +73,6 @@ pub simd fn Titles.extend(edit self, more: [Text]) {
   spec stored = @units
   @units.grow_by(block_size, separator)
   proof stays_stored(stored, @units, @starts, @unusual_spans, @texts)
-  @count += more.size
   proof keeps_tallies(@tallies, old @units, old @starts, @units, @starts)
   update_tallies(edit @tallies, @units, @starts)
 }
@@ -87,7 +86,6 @@ pub simd fn Titles.add(edit self, title: Str) {
   spec stored = @units
   @units.grow_by(block_size, separator)
   proof stays_stored(stored, @units, @starts, @unusual_spans, @texts)
-  @count += 1
   proof keeps_tallies(@tallies, old @units, old @starts, @units, @starts)
   update_tallies(edit @tallies, @units, @starts)
 }
@@ -97,6 +95,7 @@ inline fn update_tallies(edit tallies: List<Tally>, units: [u16], starts: [u8]) 
   require units.size == starts.size + block_size
   proved require can_resume(tallies, units, starts)
 
+  claim starts.size <= tallies.size * block_size
   claim are_tallies(tallies, units, starts)
 
   var tally = tallies.pop() else Tally { separators: 0, titles_before: 0, unusual_before: 0 }
@@ -200,9 +199,11 @@ inline fn append(
   edit unusual_spans: List<Span>,
   edit texts: ProofOnly<List<List<u8>>>,
 ) {
-  proved require units.size == starts.size and is_stored(units, starts, unusual_spans, texts)
+  require units.size == starts.size
+  proved require is_stored(units, starts, unusual_spans, texts)
 
-  claim units.size == starts.size and is_stored(units, starts, unusual_spans, texts)
+  claim units.size == starts.size
+  claim is_stored(units, starts, unusual_spans, texts)
   claim texts == old texts + [title.bytes]
   claim (old units).is_prefix_of(units) and (old starts).is_prefix_of(starts)
 
@@ -240,7 +241,8 @@ fn append_any(title: Str, edit units: List<u16>, edit starts: List<u8>, edit spa
   var start: Size = 0
   proof utf8.starts_are_whole(title)
   for grapheme in unicode.graphemes(title) {
-    invariant units.size == starts.size and reading.is_edge(title, start)
+    invariant units.size == starts.size
+    invariant reading.is_edge(title, start)
     invariant are_prefixes(old units, old starts, old spans, units, starts, spans)
     invariant is_title(units, starts, spans, first, title, start)
 

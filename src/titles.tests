@@ -30,7 +30,9 @@ fn expect_kept(texts: [Text]) {
   for text in texts { singly.add(text) }
   expect together.contents() == read_plainly(texts)
   expect singly.contents() == read_plainly(texts)
-  expect together.count == texts.size and singly.count == texts.size
+  for all in [together, singly] {
+    expect all.units[..all.size()].count(unit => unit == separator) == texts.size
+  }
 }
 
 test "every ASCII character and every edge case is kept with its span" {

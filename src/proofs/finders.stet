@@ -215,11 +215,6 @@ spec fn Finder.first_place(self) -> Int {
   until(@found[@next..@count], 0, @lookup([]).start_at(@list.at))
 }
 
-// A batch of entries outweighs all the matches that it can leave waiting.
-spec fn Finder.steps_left(self) -> Int {
-  (batch_size + lane_count + 1) * max(@list.size(), 0) + @count - @next
-}
-
 // Whether the matches that the finder has still to give are just those from `from` on.
 spec fn Finder.is_at(self, units: [u16], from: Int) -> Bool {
   (lookup, waiting, first) = (@lookup(units), @found[@next..@count], @first_place())

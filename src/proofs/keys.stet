@@ -90,7 +90,12 @@ pub spec fn Probe.is_for(self, slots: [Slot]) -> Bool {
   if @offset >= slots.size { return false }
   if not is_run(@key) {
     return has_one_key(slots[@offset])
-      and self == character_probe(slots, @offset, tag_at(slots, @offset + 1))
+      and self == character_probe(
+        @offset,
+        slots[max(@offset - 1, 0)],
+        slots[@offset],
+        tag_at(slots, @offset + 1),
+      )
   }
 
   @offset + 3 <= slots.size
@@ -178,7 +183,8 @@ proof fn character_probe_finds(slots: [Slot], offset: Size, units: [u16], at: In
     offset < slots.size,
     has_one_key(slots[offset])
 
-  claim character_probe(slots, offset, tag_at(slots, offset + 1)).finds(units, at)
+  claim character_probe(offset, slots[max(offset - 1, 0)], slots[offset], tag_at(slots, offset + 1))
+    .finds(units, at)
 
   tag_describes(slots, offset, units, at)
   tag_describes(slots, offset + 1, units, at)

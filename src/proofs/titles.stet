@@ -238,7 +238,7 @@ pub proof fn Titles.run_is_whole(self, first: Int, last: Int) {
   decreases last - first
 
   spec title = title_of(@units, first)
-  claim last < @size() and title < @count and title_of(@units, last) == title
+  claim last < @size() and title < @texts.size and title_of(@units, last) == title
   claim @origin(first).0 <= @origin(last).0
   claim reading.is_whole(@texts[title], @origin(first).0, @origin(last).1)
 
@@ -254,9 +254,7 @@ pub proof fn Titles.run_is_whole(self, first: Int, last: Int) {
 
 // The last title ends with a separator, and a block of them follows.
 pub proof fn Titles.is_padded(self) {
-  claim @units.size == @size() + block_size
-    and @count == @texts.size
-    and @count == title_of(@units, @size())
+  claim @units.size == @size() + block_size and @texts.size == title_of(@units, @size())
   claim every at in max(@size() - 1, 0)..@units.size { @units[at] == separator }
 
   unfold is_stored(@units, @starts, @unusual_spans, @texts)
