@@ -127,10 +127,9 @@ pub spec fn is_next(before: [Int], after: [Int]) -> Bool {
   front = before[..before.size - 1]
   newest = after.last() else return false
 
-  // The key starts a character, or it joins the last one, as in 다 and 달.
-  if after == before + [newest] or after == front + [newest] and shorter(newest) == last {
-    return true
-  }
+  // The key adds a character, which may be two units, or it joins the last one, as in 다 and 달.
+  if before.is_prefix_of(after) and after.size > before.size { return true }
+  if after == front + [newest] and shorter(newest) == last { return true }
 
   // Or it's a vowel, which takes the last consonant for a new syllable, as in 닭 and 달가.
   has_ending(last)
@@ -152,7 +151,7 @@ pub proof fn one_key_never_finds_more(before: [Int], after: [Int], title: [u16],
     prove every i in 0..size - 1 { before[i] == after[i] }
     unit = title[at + size - 1]
     prove stands_for(after[size - 1], after.size == size, unit)
-    if after == before + [newest] {
+    if after[size - 1] == last and after.size > size {
       a_finished_character_leads_there(last, unit)
     } else if after.size == size {
       leads_on(last, newest, unit)
