@@ -142,7 +142,6 @@ pub inline fn compact(row: Row, kept: u64, edit out: [u8]) {
 
   var written: Size = 0
   for group in 0..8 {
-    invariant written <= 8 * group
     invariant written == rank(kept, 8 * group) and out[..written] == compacted(row, kept, 8 * group)
 
     key = u8.wrap(kept >> (8 * group))
@@ -195,8 +194,6 @@ pub inline fn interleave(
 
   var cells = [u8(0); 4 * lane_count]
   for k in 0..lane_count {
-    invariant are_cells(cells, first, second, third, k)
-
     cells[4 * k] = first[k]
     cells[4 * k + 1] = second[k]
     cells[4 * k + 2] = third[k]
@@ -210,7 +207,6 @@ pub inline fn interleave(
 
   var written: Size = 0
   for group in 0..16 {
-    invariant written <= 12 * group
     invariant written == cells_size(kept, wide, 4 * group)
     invariant out[..written] == interleaved(first, second, third, kept, wide, 4 * group)
 
@@ -281,7 +277,6 @@ fn compacting_order(kept: u8, first_lane: Int) -> Order {
 
   var order: Order = [0; 16], size: Size = 0
   for lane in 0..8 {
-    invariant size <= lane
     invariant size == rank(kept, lane) and is_compacting(order, kept, first_lane, lane)
 
     if ((kept >> lane) & 1) == 1 {
@@ -319,7 +314,6 @@ fn interleaving_order(kept: u64, wide: u64) -> (Order, GroupSize) {
 
   var order: Order = [0; 16], size: Size = 0
   for lane in 0..4 {
-    invariant size <= 3 * lane
     invariant size == cells_size(kept, wide, lane) and is_interleaving(order, kept, wide, lane)
 
     for byte in 0..3 { order[size + byte] = Place(4 * lane + byte) }

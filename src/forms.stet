@@ -73,13 +73,6 @@ pub proof fn joining_undoes_splitting(codes: [Int]) {
 
 proof fn letters_join(code: Int, rest: [Int]) {
   claim join(letters_of(code) + rest) == join([code] + rest)
-
-  if is_syllable(code) {
-    open = joined(opening_in(code), vowel_in(code))
-    prove open == code - (code - 0xac00) % 28
-    join_first_two(opening_in(code), vowel_in(code), letters_of(code)[2..] + rest)
-    if ending_in(code) != no_ending { join_first_two(open, ending_in(code), rest) }
-  }
 }
 
 pub proof fn join_first_two(first: Int, second: Int, rest: [Int]) {
@@ -98,16 +91,9 @@ proof fn joins_alike_after(first: Int, codes: [Int]) {
 
   if codes.size > 0 {
     (next, rest) = (codes[0], codes[1..])
-    prove [first] + codes == [first, next] + rest
-    join_first_two(first, next, rest)
-    prove [first] + split(codes)
-      == [first, letters_of(next)[0]] + (letters_of(next)[1..] + split(rest))
-    join_first_two(first, letters_of(next)[0], letters_of(next)[1..] + split(rest))
     if can_join(first, next) {
       joins_alike_after(joined(first, next), rest)
     } else {
-      prove [letters_of(next)[0]] + (letters_of(next)[1..] + split(rest))
-        == letters_of(next) + split(rest)
       letters_join(next, split(rest))
       joins_alike_after(next, rest)
     }
@@ -119,10 +105,7 @@ pub proof fn splits_in_pieces(before: [Int], after: [Int]) {
 
   claim split(before + after) == split(before) + split(after)
 
-  if before.size > 0 {
-    prove (before + after)[1..] == before[1..] + after
-    splits_in_pieces(before[1..], after)
-  }
+  if before.size > 0 { splits_in_pieces(before[1..], after) }
 }
 
 pub proof fn joins_in_pieces(before: [Int], after: [Int]) {
@@ -134,16 +117,11 @@ pub proof fn joins_in_pieces(before: [Int], after: [Int]) {
 
   claim join(before + after) == join(before) + join(after)
 
-  if before.size == 1 { prove (before + after)[1..] == after }
   if before.size >= 2 {
-    prove before + after == [before[0], before[1]] + (before[2..] + after)
-    join_first_two(before[0], before[1], before[2..] + after)
     if can_join(before[0], before[1]) {
       first = joined(before[0], before[1])
-      prove [first] + (before[2..] + after) == ([first] + before[2..]) + after
       joins_in_pieces([first] + before[2..], after)
     } else {
-      prove [before[1]] + (before[2..] + after) == before[1..] + after
       joins_in_pieces(before[1..], after)
     }
   }
@@ -155,9 +133,4 @@ pub proof fn other_scripts_pass_through(before: [Int], code: Int, after: [Int]) 
 
   claim split(before + [code] + after) == split(before) + [code] + split(after)
   claim join(before + [code] + after) == join(before) + [code] + join(after)
-
-  splits_in_pieces(before + [code], after)
-  splits_in_pieces(before, [code])
-  joins_in_pieces(before + [code], after)
-  joins_in_pieces(before, [code])
 }

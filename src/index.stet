@@ -103,10 +103,6 @@ fn even_bounds(size: Size, count: Size) -> List<Size> {
 
   var bounds: List<Size> = [0]
   for number in 0..count {
-    invariant bounds.size == number + 1 and bounds[0] == 0 and bounds[number] <= size
-    invariant every earlier in 0..number { bounds[earlier] <= bounds[earlier + 1] <= size }
-    invariant number < count or bounds[number] == size
-
     start = bounds[number]
     bounds.push(start + (size - start) / (count - number))
   }
@@ -141,10 +137,7 @@ inline fn Index.add_and_file(edit self, title: Str, max_units: Size) {
     @segments.push(Segment { first_title: @count, titles: Titles() })
   }
 
-  spec before = @segments
-  prove are_segments(before, @texts)
   @segments[@segments.size - 1].add(title, max_units)
-  proof adds_to_last(before, @segments, @texts, title)
   @count += 1
   @texts = proof_only(@texts + [title.bytes])
 }
@@ -237,10 +230,7 @@ fn Index.search_in_order(self, query: Query, plan: Plan?, limit: Size?) -> List<
     // A search that goes past its first segment is likely to need them all.
     if number == 1 and plan is some(chosen) { prefetch(@segments[1..], chosen) }
     proof @matches_in_order(query, number)
-    spec before = hits
     segment.add_hits(query, plan, limit, edit hits)
-    proof @adds_segment(before, hits[before.size..], query, number)
-    prove hits == before + hits[before.size..]
   }
 
   hits
@@ -377,7 +367,6 @@ simd fn Segment.count_hits(self, query: Query, plan: Plan?) -> Size {
       and previous == (found.last() else -1)
 
     proof results.takes_match(@titles.units, query, done, at)
-    proof results.a_match_is_whole(@titles, query, at)
     title = @titles.title_at(at)
     count += Int(title != previous)
     previous = title

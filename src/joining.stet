@@ -83,21 +83,18 @@ simd fn write_joined(text: Str, edit out: [u8]) -> (Size, Bool) {
   // `carried` has the lanes of a syllable that the block before has written.
   var written: Size = 0, carried: u64 = 0, loose_endings: u64 = 0
   blocks.each(text, lookahead, (_at, row, size) => {
-    invariant written <= out.size
     invariant can_skip(text, _at, skipped)
     invariant _at >= text.size or every k in 0..lane_count { has_bit(carried, k) == (k < skipped) }
     invariant out[..written] + join_from(text, _at + skipped) == join_from(text, 0)
     invariant loose_endings != 0 or is_loose_from(text, _at + skipped) or not is_loose_from(text, 0)
 
     prove blocks.is_block(text, _at, row, size, lookahead)
-    spec done = out[..written]
     owned = blocks.first_lanes(size)
     edit room = out[written..][..blocks.compact_room]
     if carried == 0 and masks.bitmask_x64(k => row[k] == 0xe1) == 0 {
       prove skipped == 0 by { prove not has_bit(carried, 0) }
       proof keeps_block(text, _at, row, size)
       written += blocks.keep(row, owned, edit room)
-      prove out[..written] == done + row[..size]
       return
     }
 
@@ -112,9 +109,7 @@ simd fn write_joined(text: Str, edit out: [u8]) -> (Size, Bool) {
     proof joins_block(text, _at, row, size, skipped, block, starts, covered, kept)
     blocks.compact(block.bytes, kept, edit room)
     written += kept.count_ones()
-    prove out[..written] == done + blocks.compacted(block.bytes, kept, lane_count)
     carried = covered >> (lane_count - lookahead)
-    prove every k in 0..lane_count { has_bit(carried, k) == has_bit(covered, k + 56) }
     loose_endings |= block.endings & kept
     spec skipped = stop(text, _at, size, skipped) - size
   })

@@ -65,7 +65,6 @@ pub fn Letters.syllable(self) -> Char? {
   vowel = try vowels.find(@vowel)
   ending = if @ending is some(letter) { (try endings.find(letter)) + 1 } else { syllable.no_ending }
   code = syllable.compose(u16(opening), u16(vowel), u16(ending))
-  prove code == 0xac00 + 588 * opening + 28 * vowel + ending
   prove opening_of(code) == opening and vowel_of(code) == vowel and ending_of(code) == ending
   Char.of(code)
 }

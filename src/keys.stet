@@ -37,11 +37,7 @@ type TraitsTable { of: [Traits; 1 << 16] }
 
 fn all_traits() -> TraitsTable {
   var all: [Traits; 1 << 16] = [0; 1 << 16]
-  for unit in 0..1 << 16 {
-    invariant every earlier in 0..unit { are_traits_of(all[earlier], earlier) }
-
-    all[unit] = traits_of(u16(unit))
-  }
+  for unit in 0..1 << 16 { all[unit] = traits_of(u16(unit)) }
 
   TraitsTable { of: all }
 }
@@ -162,11 +158,6 @@ pub inline fn filings(units: [u16], at: Size) -> (Filings, Filings) {
   inside = masks.bitmask_x64(k => block[k] != titles.separator)
   owned = inside & (u64.max_value() >> reach)
   runs = owned & (inside >> 1) & (inside >> 2)
-  prove every k in 0..block_size { has_bit(inside, k) == is_inside(units, at + k) }
-  prove every k in 0..block_size { has_bit(owned, k) == (k < step and has_bit(inside, k)) }
-  prove every k in 0..block_size {
-    has_bit(runs, k) == (has_bit(owned, k) and has_bit(inside, k + 1) and has_bit(inside, k + 2))
-  }
 
   (
     Filings { lanes: owned, keys: own_keys, signatures: own_signatures },
@@ -249,7 +240,6 @@ pub proof fn a_probe_finds_every_match(probe: Probe, slots: [Slot], units: [u16]
 
   claim probe.finds(units, at)
 
-  unfold probe.is_for(slots)
   if is_run(probe.key) {
     openings_probe_finds(slots, probe.offset, units, at)
   } else {

@@ -147,6 +147,8 @@ pub proof fn one_key_never_finds_more(before: [Int], after: [Int], title: [u16],
 
   size = before.size
   (last, newest) = (before[size - 1], after[after.size - 1])
+
+  // There's a case for each kind of key in `is_next`, and one for the query's second reading.
   if fits(after, title, at) {
     prove every i in 0..size - 1 { before[i] == after[i] }
     unit = title[at + size - 1]

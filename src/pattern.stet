@@ -77,13 +77,6 @@ pub spec fn Query.is_for(self, typed: [Int]) -> Bool {
 
 pub proof fn never_both(query: Query, units: [u16], at: Int) {
   claim not (fits(query.as_typed, units, at) and fits(query.alternative else [], units, at))
-
-  if query.alternative is some(other)
-      and fits(query.as_typed, units, at)
-      and fits(other, units, at) {
-    i = min(query.as_typed.size, other.size) - 1
-    prove query.as_typed[i].has(units[at + i]) and other[i].has(units[at + i])
-  }
 }
 
 // A query's patterns match just where `keystrokes` says that it does.
@@ -93,9 +86,6 @@ pub proof fn matches_as_typed(query: Query, typed: [Int], units: [u16], at: Int)
   claim (query.size_at(units, at) > 0) == keystrokes.matches(typed, units, at)
 
   fits_as_typed(query.as_typed, typed, units, at)
-  if query.alternative is some(other) {
-    fits_as_typed(other, keystrokes.with_consonant_moved(typed), units, at)
-  }
 }
 
 // Returns none if the text is blank.
@@ -117,12 +107,10 @@ fn Query.of(typed: [u16]) -> Query {
 
   (finished, last) = (typed[..typed.size - 1], typed[typed.size - 1])
   (as_typed, alternative) = (pattern(finished, last), with_consonant_moved(finished, last))
-  prove finished + [last] == typed
   proof {
     spaces_stay_out(as_typed, codes_of(typed))
     if alternative is some(other) {
       readings_exclude_each_other(as_typed, other, codes_of(typed))
-      spaces_stay_out(other, keystrokes.with_consonant_moved(codes_of(typed)))
     }
   }
 
@@ -151,11 +139,7 @@ fn pattern(finished: [u16], last: u16) -> Pattern {
 
   var slots = List<Slot>()
   slots.reserve(finished.size + 1)
-  for _at, typed in finished {
-    invariant slots.size == _at and every i in 0.._at { is_slot_for(slots[i], finished[i], false) }
-
-    slots.push(slot_for(typed, false))
-  }
+  for typed in finished { slots.push(slot_for(typed, false)) }
 
   slots.push(slot_for(last, true))
   slots

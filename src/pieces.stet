@@ -15,6 +15,8 @@ const batch_size = 24
 pub spec data Expected { parts: List<List<Int>> }
 
 // Rewrites each piece, and returns the results as one text, which should fit in `room` bytes.
+// `rewrite_piece` never has to fail, but only with `E` can a claim leave out calls that don't
+// return.
 internal fn rewrite<E>(
   all: [Str],
   room: Size,
@@ -97,7 +99,6 @@ pub fn cut(text: Str, size: Size) -> List<Str> {
   var all = List<Str>(), rest = text
   while not rest.is_empty() {
     invariant concatenated(chars_of(all), all.size) + utf8_chars(rest) == utf8_chars(text)
-    invariant every i in 1..all.size { starts_afresh(all[i]) }
     invariant all.is_empty() or rest.is_empty() or starts_afresh(rest)
     decreases rest.size
 
@@ -107,11 +108,7 @@ pub fn cut(text: Str, size: Size) -> List<Str> {
     }
 
     proof utf8_chars_cut(rest, end)
-    spec before = chars_of(all)
     all.push(rest[..end])
-    prove every count in 0..all.size {
-      concatenated(chars_of(all), count) == concatenated(before, count)
-    }
 
     rest = rest[end..]
   }

@@ -71,9 +71,9 @@ simd fn count_places(all: Titles, edit counts: [u32]) {
   claim every key in 0..key_count { counts[key] == list_size(all.units, key) }
   claim counts.sum() <= 2 * all.size()
 
-  proof all.is_padded()
   var at: Size = 0
   while at < all.size() {
+    // The places before `at` are counted, and each is under at most two keys.
     invariant are_counts(counts, all.units, at, at)
     invariant counts.sum() <= 2 * min(at, all.size())
 
@@ -124,9 +124,9 @@ simd fn file_places(all: Titles, place_mask: u32, edit cursors: [u32], edit entr
   claim every key in 0..key_count { cursors[key] == list_start(all.units, key + 1) }
   claim has_lists(entries, all.units, place_mask, all.units.size, all.units.size)
 
-  proof all.is_padded()
   var at: Size = 0
   while at < all.size() {
+    // Each list has its places before `at`, and its cursor is just past them.
     invariant are_cursors(cursors, all.units, at, at)
       and has_lists(entries, all.units, place_mask, at, at)
 
@@ -249,8 +249,6 @@ inline fn Postings.best_probe(self, slots: Pattern) -> Probe? {
 
   var best: Probe? = none, least = Int.max_value()
   keys.each_probe(slots, probe => {
-    invariant best is not some(chosen) or chosen.is_for(slots)
-
     list = @list(probe)
     if list.size() * entry_cost >= least { return }
 
@@ -379,14 +377,7 @@ inline fn Finder.pass_match(edit self, _all: Titles, from: ProofOnly<Int>) {
   claim @list.at == old @list.at and @list.end == old @list.end
   claim @slots == old @slots and @is_at(_all.units, (old self).first_place() + 1)
 
-  proof drops_first(
-    @slots,
-    _all.units,
-    @found[@next..@count],
-    @lookup(_all.units).start_at(@list.at),
-  )
   @next += 1
-  prove @found[@next..@count] == (old @found)[old @next..@count][1..]
 }
 
 // Checks the next batch of places, which may all turn out not to match.
@@ -401,9 +392,9 @@ simd fn Finder.find_more(edit self, all: Titles, from: ProofOnly<Int>) {
   spec first = @first_place()
   var list = copy @list, candidates: Size = 0
   for row in 0..max_rows {
-    invariant identical(list, Reader { ..@list, at: list.at })
     invariant list.end == @list.end and list.at == @list.at + row * lane_count
-    invariant candidates < batch_size + lane_count
+
+    // Every match among the entries that have been passed is a candidate.
     invariant lookup.has_candidates(@found[..candidates], first, list.at)
 
     if candidates >= batch_size or list.size() <= 0 { break }
@@ -413,12 +404,9 @@ simd fn Finder.find_more(edit self, all: Titles, from: ProofOnly<Int>) {
     spec var lanes_done = 0
     var lanes = list.fitting()
     while lanes != 0 {
-      invariant 0 <= lanes_done <= lane_count and candidates < batch_size + lanes_done
       invariant every k in 0..64 {
         has_bit(lanes, k) == (lanes_done <= k < lane_count and lookup.is_fitting(list.at + k))
       }
-
-      invariant lookup.has_candidates(@found[..candidates], first, list.at + lanes_done)
 
       lane = masks.first_set_bit(lanes)
       proof passes_lanes(lookup, @found[..candidates], first, list.at, lanes, lanes_done, lane)
@@ -429,10 +417,8 @@ simd fn Finder.find_more(edit self, all: Titles, from: ProofOnly<Int>) {
       if start < 0 { continue }
 
       all.units.prefetch(start)
-      spec earlier = @found[..candidates]
       @found[candidates] = u32(start)
       candidates += 1
-      prove @found[..candidates] == earlier + [u32(start)]
     }
 
     proof passes_lanes(lookup, @found[..candidates], first, list.at, lanes, lanes_done, lane_count)
@@ -471,28 +457,15 @@ inline fn keep_matches(
   claim every start in found[..result] { pattern.fits(slots, all.units, start) }
 
   spec given = found[..candidates]
-  proof {
-    reads_link(slots, all.units, given, from, to, 0)
-    starts_chain(slots, all.units, from, until(given, 0, to))
-  }
-
   var count: Size = 0
   for k in 0..candidates {
     invariant count <= k and every i in k..candidates { found[i] == given[i] }
     invariant leave_out_no_match(slots, all.units, found[..count], from, until(given, k, to))
-    invariant every start in found[..count] { pattern.fits(slots, all.units, start) }
 
-    spec kept = found[..count]
     start = found[k]
-    proof {
-      reads_link(slots, all.units, given, from, to, k + 1)
-      checks_place(slots, all.units, kept, from, start, until(given, k + 1, to))
-    }
 
     found[count] = start
     count += Int(is_match(all, start, slots))
-    prove found[..count]
-      == if pattern.fits(slots, all.units, start) { kept + [start] } else { kept }
   }
 
   count
@@ -504,12 +477,8 @@ inline fn is_match(all: Titles, start: Size, slots: [Slot]) -> Bool {
 
   claim result == pattern.fits(slots, all.units, start)
 
-  proof all.is_padded()
   units = all.units[start..]
   for offset, slot in slots {
-    invariant start + offset < all.size()
-      and every i in 0..offset { slots[i].has(all.units[start + i]) }
-
     if not slot.accepts(units[offset]) { return false }
   }
 

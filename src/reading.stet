@@ -33,11 +33,7 @@ pub fn units_of(text: Str) -> List<u16> {
 
   var units = List<u16>()
   units.reserve(text.size)
-  for grapheme in unicode.graphemes(text) {
-    invariant not units.has(0x20)
-
-    add_units(grapheme, edit units)
-  }
+  for grapheme in unicode.graphemes(text) { add_units(grapheme, edit units) }
 
   units
 }
@@ -93,11 +89,7 @@ inline fn three_byte_code(text: Str, at: Int) -> Int {
 inline fn add_simplified(text: Str, edit units: List<u16>) {
   claim has_grown(old units, units)
 
-  for c in text.chars {
-    invariant has_grown(old units, units)
-
-    simplify(c, simple => add_char(simple, edit units))
-  }
+  for c in text.chars { simplify(c, simple => add_char(simple, edit units)) }
 }
 
 inline fn add_char(c: Char, edit units: List<u16>) {

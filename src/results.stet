@@ -61,23 +61,12 @@ pub proof fn finds_in_order(units: [u16], query: Query, end: Int) {
   claim list.size <= limit and every title in list { 0 <= title < limit }
   claim if has_matched(units, query, end) { list.last() == title_of(units, end) }
 
-  if end > 0 {
-    finds_in_order(units, query, end - 1)
-    starts_inside(units, query, end - 1)
-  }
+  if end > 0 { finds_in_order(units, query, end - 1) }
 }
 
 pub proof fn starts_inside(units: [u16], query: Query, at: Int) {
   claim every place in at..at + query.size_at(units, at) {
     0 <= place < units.size and units[place] != separator
-  } by {
-    slots = if pattern.fits(query.as_typed, units, at) {
-      query.as_typed
-    } else {
-      query.alternative else []
-    }
-
-    prove slots[place - at].has(units[place])
   }
 }
 
@@ -93,7 +82,6 @@ pub proof fn a_match_is_whole(all: Titles, query: Query, at: Int) {
   claim title < all.texts.size
     and reading.is_whole(all.texts[title], span_at(all, query, at).0, span_at(all, query, at).1)
 
-  starts_inside(all.units, query, at)
   all.run_is_whole(at, at + query.size_at(all.units, at) - 1)
 }
 

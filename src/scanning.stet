@@ -51,7 +51,8 @@ pub inline fn count_titles(all: Titles, query: Query) -> Size {
 
   var count: Size = 0, carry: u64 = 0, at: Size = 0
   while at < all.size() {
-    invariant count <= at and carry == Int(has_matched(all.units, query, at))
+    // A title is counted at its separator, and until then it's in the carry.
+    invariant carry == Int(has_matched(all.units, query, at))
     invariant count + carry == found(all.units, query, at).size
 
     (as_typed, moved) = block_starts(all, at, query)
@@ -90,10 +91,6 @@ inline fn block_starts(all: Titles, at: Size, query: Query) -> (u64, u64) {
   prefetch(all.units[at..])
   as_typed = match_starts(all, at, query.as_typed)
   moved = if query.alternative is some(other) { match_starts(all, at, other) } else { 0 }
-  prove every k in 0..64 { not (has_bit(as_typed, k) and has_bit(moved, k)) } by {
-    pattern.never_both(query, all.units, at + k)
-  }
-
   (as_typed, moved)
 }
 
@@ -104,10 +101,10 @@ inline fn match_starts(all: Titles, at: Size, slots: Pattern) -> u64 {
 
   claim every k in 0..64 { has_bit(result, k) == pattern.fits(slots, all.units, at + k) }
 
-  proof all.is_padded()
   units = all.units[at..]
   var starts = u64.max_value()
   for offset, slot in slots {
+    // Some lane is still inside a title, so there's a whole block left to read.
     invariant at + offset < all.size()
     invariant every k in 0..64 {
       has_bit(starts, k) == every i in 0..offset { slots[i].has(all.units[at + k + i]) }
@@ -116,7 +113,6 @@ inline fn match_starts(all: Titles, at: Size, slots: Pattern) -> u64 {
     block = units[offset..offset + block_size]
     starts &= masks.bitmask_x64(k => slot.accepts(block[k]))
     if starts == 0 { break }
-    prove slot.has(block[masks.first_set_bit(starts)])
   }
 
   starts

@@ -91,12 +91,9 @@ fn make_table() -> Table {
   var made = ""
   for number in 0..entry_count {
     invariant made.size == number * entry_size
-    invariant every earlier in 0..number { has_entry(made, earlier) }
 
-    spec before = made.bytes
     entry = entry_for(number)
     made.add(entry)
-    proof adds_entry(before, entry, number)
   }
 
   Table { entries: made }
@@ -118,14 +115,8 @@ fn entry_for(number: Int) -> Text {
     if ending != syllable.no_ending { add_letter(edit entry, syllable.ending_base + ending) }
   }
 
-  prove entry.bytes == entry_bytes(number)
   size = entry.size
-  while entry.size < entry_size - 1 {
-    invariant size <= entry.size < entry_size and entry.bytes[..size] == entry_bytes(number)
-    invariant every i in size..entry.size { entry[i] == ' ' }
-
-    entry.push(' ')
-  }
+  while entry.size < entry_size - 1 { entry.push(' ') }
 
   entry.push(Ascii(size))
   entry

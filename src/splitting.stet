@@ -62,18 +62,15 @@ simd fn write_split(text: Str, edit out: [u8]) -> Size {
   // `carried` has the lanes of a syllable that the block before has written.
   var written: Size = 0, carried: u64 = 0
   blocks.each(text, lookahead, (_at, row, size) => {
-    invariant written <= out.size
     invariant out[..written] + split_from(text, _at + overhang(text, _at)) == split_from(text, 0)
     invariant _at >= text.size or carried == (1 << overhang(text, _at)) - 1
 
     prove blocks.is_block(text, _at, row, size, lookahead)
-    spec done = out[..written]
     owned = blocks.first_lanes(size)
     edit room = out[written..][..blocks.interleave_room]
     if carried == 0 and masks.bitmask_x64(k => may_lead_syllable(row[k])) == 0 {
       proof keeps_block(text, _at, row, size)
       written += blocks.keep(row, owned, edit room)
-      prove out[..written] == done + row[..size]
       return
     }
 
@@ -87,7 +84,6 @@ simd fn write_split(text: Str, edit out: [u8]) -> Size {
     proof splits_block(text, _at, row, size, letters, first, second, third, kept, wide)
     blocks.interleave(first, second, third, kept, wide, edit room)
     written += kept.count_ones() + 2 * (kept & wide).count_ones()
-    prove out[..written] == done + blocks.interleaved(first, second, third, kept, wide, lane_count)
     carried = wide >> (lane_count - lookahead)
   })
 
@@ -104,15 +100,11 @@ inline fn letters_for(row: Row) -> Row {
   (middle, last) = (blocks.ahead(row, 1), blocks.ahead(row, 2))
   var opening = [u8(0); lane_count], vowel = [u8(0); lane_count], ending = [u8(0); lane_count]
   for k in 0..lane_count {
-    invariant every i in 0..k { has_parts(row, i, opening[i], vowel[i], ending[i]) }
-
     is_start = syllable.is_syllable_utf8(row[k], middle[k], last[k])
     parts = syllable.parts_of_utf8(row[k], middle[k], last[k])
     opening[k] = if is_start { parts.0 +% stored(syllable.opening_base) } else { 0 }
     vowel[k] = if is_start { parts.1 +% stored(syllable.vowel_base) } else { 0 }
     ending[k] = if is_start { parts.2 +% stored(syllable.ending_base) } else { 0 }
-    prove is_start == starts_syllable(row, k)
-    prove has_parts(row, k, opening[k], vowel[k], ending[k])
   }
 
   proof lays_out_letters(row, opening, vowel, ending)

@@ -61,19 +61,12 @@ pub simd fn Titles.extend(edit self, more: [Text]) {
   @units.truncate(@starts.size)
   proof stays_stored(old @units, @units, @starts, @unusual_spans, @texts)
   for _number, title in more {
-    invariant @units.size == @starts.size
-    invariant is_stored(@units, @starts, @unusual_spans, @texts)
     invariant @texts == old @texts + more[.._number].map(each => each.bytes)
-    invariant (old @units)[..old @starts.size].is_prefix_of(@units)
-      and (old @starts).is_prefix_of(@starts)
 
     append(title, edit @units, edit @starts, edit @unusual_spans, edit @texts)
   }
 
-  spec stored = @units
   @units.grow_by(block_size, separator)
-  proof stays_stored(stored, @units, @starts, @unusual_spans, @texts)
-  proof keeps_tallies(@tallies, old @units, old @starts, @units, @starts)
   update_tallies(edit @tallies, @units, @starts)
 }
 
@@ -83,9 +76,7 @@ pub simd fn Titles.add(edit self, title: Str) {
   @units.truncate(@starts.size)
   proof stays_stored(old @units, @units, @starts, @unusual_spans, @texts)
   append(title, edit @units, edit @starts, edit @unusual_spans, edit @texts)
-  spec stored = @units
   @units.grow_by(block_size, separator)
-  proof stays_stored(stored, @units, @starts, @unusual_spans, @texts)
   proof keeps_tallies(@tallies, old @units, old @starts, @units, @starts)
   update_tallies(edit @tallies, @units, @starts)
 }
@@ -100,7 +91,6 @@ inline fn update_tallies(edit tallies: List<Tally>, units: [u16], starts: [u8]) 
 
   var tally = tallies.pop() else Tally { separators: 0, titles_before: 0, unusual_before: 0 }
   while tallies.size * block_size < starts.size {
-    invariant (tallies.size - 1) * block_size < starts.size
     invariant every number, each in tallies { each.is_for(units, starts, number * block_size) }
     invariant tally.starts_at(units, starts, tallies.size * block_size)
     decreases starts.size + block_size - tallies.size * block_size
@@ -132,11 +122,6 @@ pub inline fn Titles.title_at(self, at: Size) -> Int {
 
   tally = @tallies[at / block_size]
   earlier = tally.separators & ((u64(1) << (at % block_size)) - 1)
-  prove tally.is_for(@units, @starts, at - at % block_size)
-  prove every k in 0..64 {
-    has_bit(earlier, k) == (k < at % block_size and has_bit(tally.separators, k))
-  }
-
   proof counts_separators(@units, at - at % block_size, earlier, at % block_size)
   tally.titles_before + earlier.count_ones()
 }
@@ -207,7 +192,6 @@ inline fn append(
   claim texts == old texts + [title.bytes]
   claim (old units).is_prefix_of(units) and (old starts).is_prefix_of(starts)
 
-  proof unfold is_stored(units, starts, unusual_spans, texts)
   if append_simple(title, edit units, edit starts) {
     proof adds_simple_title(old units, old starts, units, starts, unusual_spans, title)
   } else {
@@ -274,25 +258,10 @@ inline fn add_span(span: Span, units: [u16], edit starts: List<u8>, edit spans: 
     invariant starts.size == at
       and (old starts).is_prefix_of(starts)
       and (old spans).is_prefix_of(spans)
-    invariant spans.size == unusual_before(starts, at)
-    invariant every done in old starts.size..at {
-      span_of(units, starts, spans, done) == (span.start, span.end)
-    }
 
-    spec (earlier_starts, earlier_spans) = (starts, spans)
     is_usual = span.start < unusual and span.end - span.start == utf8_size(units[at])
     starts.push(if is_usual { u8(span.start) } else { unusual })
     if not is_usual { spans.push(span) }
-    proof keeps_earlier(units[..at], earlier_starts, earlier_spans, units, starts, spans)
-    proof keeps_earlier(
-      units[..at],
-      earlier_starts,
-      earlier_spans,
-      units,
-      earlier_starts,
-      earlier_spans,
-    )
-    proof unfold span_of(units, starts, spans, at)
   }
 }
 

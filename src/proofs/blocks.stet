@@ -12,10 +12,6 @@ pub spec fn rank(lanes: u64, count: Int) -> Int {
 pub proof fn rank_counts_ones(lanes: u64) {
   claim rank(lanes, 64) == lanes.count_ones()
 
-  prove every count in 0..=64 {
-    rank(lanes, count) == range_list(0, count).count(k => has_bit(lanes, k))
-  }
-
   prove lanes.count_ones() == range_list(0, 64).count(k => has_bit(lanes, k))
 }
 
@@ -42,7 +38,6 @@ proof fn compacts_group(row: Row, kept: u64, group: Int, order: Order, shuffled:
     == compacted(row, kept, 8 * group) + shuffled[..key.count_ones()]
 
   prove every k in 0..8 { has_bit(key, k) == has_bit(kept, 8 * group + k) }
-  prove rank(key, 8) == key.count_ones() by { unfold rank(key, 8) 9 }
   prove every k in 0..=8 {
     rank(kept, 8 * group + k) == rank(kept, 8 * group) + rank(key, k)
   }
@@ -71,15 +66,10 @@ spec fn cell_size(kept: u64, wide: u64, k: Int) -> Int {
 proof fn cells_size_counts_ones(kept: u64, wide: u64) {
   claim cells_size(kept, wide, 64) == kept.count_ones() + 2 * (kept & wide).count_ones()
 
-  prove every k in 0..64 {
-    has_bit(kept & wide, k) == (has_bit(kept, k) and has_bit(wide, k))
-  }
-
   prove every k in 0..=64 {
     cells_size(kept, wide, k) == rank(kept, k) + 2 * rank(kept & wide, k)
   }
 
-  rank_counts_ones(kept)
   rank_counts_ones(kept & wide)
 }
 
@@ -143,11 +133,6 @@ proof fn interleaves_group(
   prove every k in 0..4 {
     shuffled[cells_size(key >> 4, key, k)..cells_size(key >> 4, key, k + 1)]
       == cell(first, second, third, kept, wide, 4 * group + k)
-  }
-
-  prove every k in 0..=4 {
-    interleaved(first, second, third, kept, wide, 4 * group + k)
-      == before + shuffled[..cells_size(key >> 4, key, k)]
   }
 }
 

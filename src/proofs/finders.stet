@@ -28,97 +28,6 @@ spec fn leave_out_no_match(slots: [Slot], units: [u16], places: [u32], from: Int
   }
 }
 
-proof fn reads_link(slots: [Slot], units: [u16], places: [u32], from: Int, to: Int, i: Int) {
-  require leave_out_no_match(slots, units, places, from, to), 0 <= i <= places.size
-
-  claim is_gap(slots, units, since(places, i, from), until(places, i, to))
-
-  unfold leave_out_no_match(slots, units, places, from, to)
-}
-
-proof fn starts_chain(slots: [Slot], units: [u16], from: Int, to: Int) {
-  require is_gap(slots, units, from, to)
-
-  claim leave_out_no_match(slots, units, [], from, to)
-
-  unfold leave_out_no_match(slots, units, [], from, to)
-}
-
-proof fn widens_chain(
-  slots: [Slot],
-  units: [u16],
-  places: [u32],
-  from: Int,
-  to: Int,
-  further: Int,
-) {
-  require leave_out_no_match(slots, units, places, from, to), is_gap(slots, units, to, further)
-
-  claim leave_out_no_match(slots, units, places, from, further)
-
-  unfold leave_out_no_match(slots, units, places, from, to)
-  unfold leave_out_no_match(slots, units, places, from, further)
-}
-
-// A place may always be added, and may be passed over if it doesn't match.
-proof fn checks_place(slots: [Slot], units: [u16], places: [u32], from: Int, at: Int, to: Int) {
-  require leave_out_no_match(slots, units, places, from, at),
-    is_gap(slots, units, at + 1, to),
-    at < no_match
-
-  claim if at >= 0 {
-    leave_out_no_match(slots, units, places + [u32(at)], from, to)
-  }
-
-  claim if not pattern.fits(slots, units, at) { leave_out_no_match(slots, units, places, from, to) }
-
-  if not pattern.fits(slots, units, at) { widens_chain(slots, units, places, from, at, to) }
-  if at >= 0 {
-    more = places + [u32(at)]
-    prove every i in 0..=more.size {
-      is_gap(slots, units, since(more, i, from), until(more, i, to))
-    } by {
-      if i < more.size { reads_link(slots, units, places, from, at, i) }
-    }
-
-    unfold leave_out_no_match(slots, units, more, from, to)
-  }
-}
-
-// Narrows a chain to start at its first place.
-proof fn trims_chain(slots: [Slot], units: [u16], places: [u32], from: Int, to: Int) {
-  require leave_out_no_match(slots, units, places, from, to)
-
-  spec first = until(places, 0, to)
-  claim is_gap(slots, units, from, first) and leave_out_no_match(slots, units, places, first, to)
-
-  reads_link(slots, units, places, from, to, 0)
-  prove every i in 0..=places.size {
-    is_gap(slots, units, since(places, i, first), until(places, i, to))
-  } by {
-    reads_link(slots, units, places, from, to, i)
-  }
-
-  unfold leave_out_no_match(slots, units, places, first, to)
-}
-
-proof fn drops_first(slots: [Slot], units: [u16], places: [u32], to: Int) {
-  require places.size > 0, leave_out_no_match(slots, units, places, places[0], to)
-
-  spec rest = places[1..]
-  claim is_gap(slots, units, places[0] + 1, until(rest, 0, to))
-  claim leave_out_no_match(slots, units, rest, until(rest, 0, to), to)
-
-  prove every i in 0..=rest.size {
-    is_gap(slots, units, since(rest, i, places[0] + 1), until(rest, i, to))
-  } by {
-    reads_link(slots, units, places, places[0], to, i + 1)
-  }
-
-  unfold leave_out_no_match(slots, units, rest, places[0] + 1, to)
-  trims_chain(slots, units, rest, places[0] + 1, to)
-}
-
 // What doesn't change as a finder goes through its list.
 spec data Lookup {
   slots: List<Slot>,
@@ -181,10 +90,6 @@ proof fn takes_entry(lookup: Lookup, places: [u32], from: Int, i: Int) {
   claim start < no_match
   claim if start >= 0 { lookup.has_candidates(places + [u32(start)], from, i + 1) }
   claim if start < 0 or not lookup.is_fitting(i) { lookup.has_candidates(places, from, i + 1) }
-
-  prove lookup.is_complete_at(i)
-  unfold lookup.is_complete_at(i)
-  checks_place(lookup.slots, lookup.units, places, from, start, lookup.start_at(i + 1))
 }
 
 proof fn passes_lanes(
@@ -206,7 +111,6 @@ proof fn passes_lanes(
   claim lookup.has_candidates(places, from, at + last)
 
   if first < last {
-    if at + first < lookup.end { takes_entry(lookup, places, from, at + first) }
     passes_lanes(lookup, places, from, at, lanes, first + 1, last)
   }
 }
@@ -236,8 +140,6 @@ proof fn resumes(lookup: Lookup, places: [u32], first: Int, next: Int, from: Int
   claim leave_out_no_match(lookup.slots, lookup.units, places, later, lookup.start_at(next))
   claim has_no_match(lookup.slots, lookup.units, from, later)
     and has_no_match(lookup.slots, lookup.units, later, from)
-
-  trims_chain(lookup.slots, lookup.units, places, first, lookup.start_at(next))
 }
 
 // Whether these are the query's patterns. An empty one stands for none.
@@ -284,7 +186,6 @@ proof fn misses_no_match(filed: Postings, probe: Probe, lookup: Lookup) {
     lookup.start_at(first),
   )
 
-  starts_chain(lookup.slots, lookup.units, lookup.start_at(first), lookup.start_at(first))
   prove every i in first..lookup.end { lookup.is_complete_at(i) } by {
     entry_is_complete(filed, probe, lookup, i)
   }
@@ -321,21 +222,7 @@ proof fn reads_entry(filed: Postings, probe: Probe, lookup: Lookup, i: Int) {
       & ~filed.place_mask)
     == 0
 
-  prove has_list(
-    filed.entries,
-    lookup.units,
-    filed.place_mask,
-    probe.key,
-    list_size(lookup.units, probe.key),
-  )
   prove is_entry(
-    filed.entries[i],
-    lookup.units,
-    filed.place_mask,
-    probe.key,
-    i - filed.bounds[probe.key],
-  )
-  unfold is_entry(
     filed.entries[i],
     lookup.units,
     filed.place_mask,
@@ -361,11 +248,7 @@ proof fn compares_with_entry(filed: Postings, probe: Probe, lookup: Lookup, i: I
   } else {
     reads_entry(filed, probe, lookup, i)
     listed = lookup.start_at(i) + probe.offset
-    if place < listed {
-      places_only_grow(lookup.units, probe.key, place + 1, listed)
-    } else {
-      places_only_grow(lookup.units, probe.key, listed, place)
-    }
+    if place < listed { places_only_grow(lookup.units, probe.key, place + 1, listed) }
   }
 }
 
@@ -383,15 +266,8 @@ proof fn entry_is_complete(filed: Postings, probe: Probe, lookup: Lookup, i: Int
   (units, start, next) = (lookup.units, lookup.start_at(i), lookup.start_at(i + 1))
   place = start + probe.offset
   reads_entry(filed, probe, lookup, i)
-  prove place < units.size - titles.block_size
-  if i + 1 < lookup.end {
-    reads_entry(filed, probe, lookup, i + 1)
-    if next <= start {
-      places_only_grow(units, probe.key, next + probe.offset, place)
-    }
-  }
+  if i + 1 < lookup.end { reads_entry(filed, probe, lookup, i + 1) }
 
-  prove start < next
   prove every at in start + 1..next { not pattern.fits(lookup.slots, units, at) } by {
     if pattern.fits(lookup.slots, units, at) {
       compares_with_entry(filed, probe, lookup, i + 1, at)
@@ -410,6 +286,4 @@ proof fn entry_is_complete(filed: Postings, probe: Probe, lookup: Lookup, i: Int
       filed.place_mask,
     )
   }
-
-  unfold lookup.is_complete_at(i)
 }

@@ -19,17 +19,6 @@ spec fn are_segments(segments: [Segment], texts: [List<u8>]) -> Bool {
   }
 }
 
-proof fn adds_to_last(before: [Segment], after: [Segment], texts: [List<u8>], text: [u8]) {
-  spec last = before.size - 1
-
-  require are_segments(before, texts), last >= 0, after.size == before.size
-  require every number in 0..last { identical(after[number], before[number]) }
-  require after[last].first_title == before[last].first_title,
-    after[last].titles.texts == before[last].titles.texts + [text]
-
-  claim are_segments(after, texts + [text])
-}
-
 // The titles that match in the first `count` segments.
 spec fn Index.matching(self, query: Query, count: Int) -> [Int] {
   require count <= @segments.size
@@ -63,17 +52,6 @@ proof fn Index.keeps_first_hits(self, hits: [Hit], query: Query, from: Int, to: 
 
   claim @are_first_hits(hits, query, to)
     and @matching(query, from).size <= @matching(query, to).size
-
-  @only_adds(query, from, to)
-}
-
-proof fn Index.adds_segment(self, before: [Hit], more: [Hit], query: Query, number: Int) {
-  require 0 <= number < @segments.size, @segments[number].are_first_hits(more, query)
-  require @are_first_hits(before, query, number), before.size == @matching(query, number).size
-
-  claim @are_first_hits(before + more, query, number + 1)
-
-  prove every hit in more { @is_hit(hit, query) }
 }
 
 proof fn Index.matches_in_order(self, query: Query, count: Int) {
@@ -88,12 +66,7 @@ proof fn Index.matches_in_order(self, query: Query, count: Int) {
   if count > 0 {
     segment = @segments[count - 1]
     @matches_in_order(query, count - 1)
-    segment.titles.is_padded()
     results.finds_in_order(segment.titles.units, query, segment.titles.size())
-    prove not results.has_matched(segment.titles.units, query, segment.titles.size())
-    own = segment.matching(query)
-    prove every i in 1..own.size { own[i - 1] < own[i] }
-    prove every title in own { segment.first_title <= title < segment.end() }
   }
 }
 
@@ -104,8 +77,6 @@ proof fn Segment.finds_as_typed(self, query: Query, typed: [Int], title: Int) {
 
   units = @titles.units
   results.finds_just_the_matches(units, query, @titles.size(), title - @first_title)
-  prove @matching(query).has(title)
-    == results.found(units, query, @titles.size()).has(title - @first_title)
   prove every at in 0..@titles.size() {
     results.is_match(units, query, at) == keystrokes.matches(typed, units, at)
   } by {
@@ -136,8 +107,6 @@ proof fn Index.answers(self, hits: [Hit], query: Query, typed: [Int], limit: Siz
   claim @are_the_matches(hits, typed, limit)
   claim every hit in hits {
     0 <= hit.title < @texts.size and are_highlights(hit.spans, @texts[hit.title])
-  } by {
-    @hit_is_whole(hit, query)
   }
 
   @matches_in_order(query, @segments.size)
@@ -152,7 +121,7 @@ proof fn Index.answers(self, hits: [Hit], query: Query, typed: [Int], limit: Siz
   } by {
     @finds_as_typed(query, typed, title, @segments.size)
     if list.find(title) is some(i) {
-      if i < hits.size { prove hits[i].title == title } else { earlier_are_less(list, i) }
+      if i >= hits.size { earlier_are_less(list, i) }
     }
   }
 }
@@ -164,18 +133,6 @@ proof fn earlier_are_less(list: [Int], at: Int) {
   claim every i in 0..at { list[i] < list[at] }
 
   if at > 0 { earlier_are_less(list, at - 1) }
-}
-
-proof fn Index.hit_is_whole(self, hit: Hit, query: Query) {
-  require @is_hit(hit, query)
-
-  claim 0 <= hit.title < @texts.size and are_highlights(hit.spans, @texts[hit.title])
-
-  if @segments.first_where(each => each.is_hit(hit, query, each.titles.size())) is some(segment) {
-    unfold segment.is_hit(hit, query, segment.titles.size())
-    prove segment.is_part_of(@texts)
-    prove segment.titles.texts[hit.title - segment.first_title] == @texts[hit.title]
-  }
 }
 
 // A title that matches after a key matched before it too.

@@ -41,30 +41,14 @@ pub proof fn once_is_enough(codes: [Int]) {
       open = forms.joined(codes[0], codes[1])
       prove forms.is_syllable(open) and forms.ending_in(open) == forms.no_ending
       if codes.size > 2 and forms.is_ending(codes[2]) {
-        prove join_once(codes)[1..] == join_once(codes[3..])
         once_is_enough(codes[3..])
-        forms.join_first_two(open, codes[2], codes[3..])
-        prove [open] + codes[2..] == [open, codes[2]] + codes[3..]
-        stands_alone(forms.joined(open, codes[2]), codes[3..])
       } else {
-        prove join_once(codes)[1..] == join_once(codes[2..])
         once_is_enough(codes[2..])
-        stands_alone(open, codes[2..])
       }
     } else {
-      prove join_once(codes)[1..] == join_once(codes[1..])
       once_is_enough(codes[1..])
-      prove if forms.is_ending(codes[1]) { join_once(codes)[1] == codes[1] }
     }
   }
-}
-
-proof fn stands_alone(first: Int, rest: [Int]) {
-  require rest.size == 0 or not forms.can_join(first, rest[0])
-
-  claim forms.join([first] + rest) == [first] + forms.join(rest)
-
-  prove ([first] + rest)[1..] == rest
 }
 
 pub proof fn splitting_leaves_no_syllable(codes: [Int]) {
@@ -135,18 +119,13 @@ pub proof fn spells_join(text: [u8], at: Int) {
   claim spells_join_from(text, at)
 
   if at < text.size {
-    utf8.read_char(text, at)
     end = at + if starts_pair(text, at) { letters_size(text, at) } else { utf8_width(text[at]) }
     code = if starts_pair(text, at) { syllable_at(text, at) } else { char_at(text, at) }
     bytes = if starts_pair(text, at) { bytes_of(code) } else { text[at..end] }
     reads_one(text, at, end, code)
     spells_join(text, end)
     if starts_pair(text, at) { utf8.spell_one(code) } else { keeps_others(text, at, end) }
-    prove join_from(text, at) == bytes + join_from(text, end)
     utf8.spell_both(bytes, [code], join_from(text, end), join_once(chars_from(text, end)))
-    prove if not is_loose_from(text, at) {
-      not forms.is_ending(code) and not is_loose_from(text, end)
-    }
   }
 }
 
@@ -161,20 +140,6 @@ proof fn reads_one(text: [u8], at: Int, end: Int, code: Int) {
   claim join_once(chars_from(text, at)) == [code] + join_once(chars_from(text, end))
 
   utf8.read_char(text, at)
-  codes = chars_from(text, at)
   second = at + utf8_width(text[at])
-  prove codes[1..] == chars_from(text, second)
-  if second < text.size {
-    utf8.read_char(text, second)
-    prove codes[1] == char_at(text, second)
-    prove starts_pair(text, at) == (forms.is_opening(codes[0]) and forms.is_vowel(codes[1]))
-    if starts_pair(text, at) {
-      prove codes[2..] == chars_from(text, at + 6)
-      if at + 6 < text.size {
-        utf8.read_char(text, at + 6)
-        prove codes[2] == char_at(text, at + 6)
-        prove if starts_ending(text, at + 6) { codes[3..] == chars_from(text, at + 9) }
-      }
-    }
-  }
+  if second < text.size { utf8.read_char(text, second) }
 }

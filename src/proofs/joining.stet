@@ -53,39 +53,15 @@ spec fn is_block_of(block: Block, row: Row) -> Bool {
   }
 }
 
-proof fn pairs_are_apart(row: Row, k: Int) {
-  require utf8.is_whole(row), has_pair(row, k)
-
-  claim not has_pair(row, k + 1) and not has_pair(row, k + 2)
-}
-
 proof fn lays_out_syllable(row: Row, k: Int, lead: Row, middle: Row, last: Row) {
   require utf8.is_whole(row), 0 <= k < lane_count
   require every i in 0..lane_count { has_bytes(row, i, lead[i], middle[i], last[i]) }
 
   spec laid = lead[k] | blocks.byte_at(middle, k - 1) | blocks.byte_at(last, k - 2)
   claim byte_for(row, k) == if laid == 0 { row[k] } else { laid }
-
-  if has_pair(row, k - 1) { pairs_are_apart(row, k - 1) }
-  if has_pair(row, k - 2) { pairs_are_apart(row, k - 2) }
-  prove lead[k] == byte_of(row, k, 0)
-  prove blocks.byte_at(middle, k - 1) == byte_of(row, k - 1, 1)
-  prove blocks.byte_at(last, k - 2) == byte_of(row, k - 2, 2)
 }
 
 // Then that it's what the text has there, for the block's own lanes.
-
-proof fn row_has_letter(text: [u8], at: Int, row: Row, size: Int, k: Int) {
-  require is_utf8(text), blocks.is_block(text, at, row, size, lookahead), 0 <= k < size + 6
-
-  spec code = utf8.code_at(text, at + k)
-  claim letter_in(row, k)
-    == if k >= lane_count { 0 } else if 0x1100 <= code <= 0x11ff { code - 0x1100 } else { 0xff }
-  claim k < lane_count or code == -1
-
-  utf8.starts_are_whole(text)
-  prove every i in k..min(k + 3, lane_count) { row[i] == blocks.byte_at(text, at + i) }
-}
 
 proof fn row_agrees(text: [u8], at: Int, row: Row, size: Int, k: Int) {
   require is_utf8(text), blocks.is_block(text, at, row, size, lookahead), 0 <= k < size
@@ -94,10 +70,6 @@ proof fn row_agrees(text: [u8], at: Int, row: Row, size: Int, k: Int) {
   claim has_ending(row, k) == starts_ending(text, at + k)
   claim has_ending(row, k + 6) == starts_ending(text, at + k + 6)
   claim if has_pair(row, k) { syllable_in(row, k) == join_bytes.syllable_at(text, at + k) }
-
-  row_has_letter(text, at, row, size, k)
-  row_has_letter(text, at, row, size, k + 3)
-  row_has_letter(text, at, row, size, k + 6)
 }
 
 // Whether the block before may have written the first `count` bytes from `at`.
@@ -113,9 +85,6 @@ proof fn keeps_block(text: [u8], at: Int, row: Row, size: Int) {
 
   claim join_from(text, at) == row[..size] + join_from(text, at + size)
   claim is_loose_from(text, at) == is_loose_from(text, at + size)
-
-  prove every i in at..at + size { text[i] == row[i - at] }
-  prove every i in at..at + size { not starts_pair(text, i) and not starts_ending(text, i) }
 
   join_bytes.keeps_others(text, at, at + size)
 }
@@ -162,19 +131,9 @@ spec fn reach(text: [u8], at: Int, size: Int, k: Int) -> Int {
   if 0 <= k < size { letters_size(text, at + k) } else { 0 }
 }
 
-proof fn nothing_starts_inside(text: [u8], at: Int) {
-  claim every i in at + 1..at + letters_size(text, at) { not starts_pair(text, i) } by {
-    cases i - at
-  }
-}
-
 proof fn nothing_reaches_inside(text: [u8], at: Int, size: Int, k: Int) {
   claim every i in k + 1..k + reach(text, at, size, k) {
     reach(text, at, size, i) == 0 and not starts_pair(text, at + i)
-  } by {
-    unfold reach(text, at, size, k)
-    unfold reach(text, at, size, i)
-    nothing_starts_inside(text, at + k)
   }
 }
 
@@ -198,7 +157,6 @@ proof fn starts_are_apart(text: [u8], at: Int, row: Row, size: Int, block: Block
     has_bit(starts, k) == (reach(text, at, size, k) > 0)
       and has_bit(starts & block.with_ending, k) == (reach(text, at, size, k) == 9)
   } by {
-    unfold reach(text, at, size, k)
     if 0 <= k < size { row_agrees(text, at, row, size, k) }
   }
 
@@ -292,7 +250,6 @@ proof fn joins_lane(
     prove has_bit(kept, k + 1) and has_bit(kept, k + 2)
     prove every i in k + 3..next { not has_bit(kept, i) }
     drops_lanes(block.bytes, kept, k + 3, next)
-    pairs_are_apart(row, k)
     prove [block.bytes[k], block.bytes[k + 1], block.bytes[k + 2]]
         == utf8.bytes_of(syllable_in(row, k)) by {
       unfold byte_of(row, k, 0)
@@ -301,9 +258,7 @@ proof fn joins_lane(
     }
 
     prove blocks.compacted(block.bytes, kept, k + 3)
-        == blocks.compacted(block.bytes, kept, k) + utf8.bytes_of(syllable_in(row, k)) by {
-      unfold blocks.compacted(block.bytes, kept, k + 3) 3
-    }
+      == blocks.compacted(block.bytes, kept, k) + utf8.bytes_of(syllable_in(row, k))
   } else {
     prove every i in max(k - 2, 0)..k { not has_pair(row, i) } by {
       row_agrees(text, at, row, size, i)
@@ -373,8 +328,6 @@ proof fn joins_lanes(
       k + max(reach(text, at, size, k), 1),
     )
   } else {
-    prove every i in k..lane_count { not is_reached(text, at, size, i) }
-    prove every i in k..lane_count { not has_bit(covered, i) and not has_bit(kept, i) }
     drops_lanes(block.bytes, kept, k, lane_count)
   }
 }
@@ -417,10 +370,7 @@ proof fn joins_block(
       == (reach(text, at, size, k) > 0 or is_reached(text, at, size, k))
   }
 
-  prove has_masks(text, at, size, skipped, covered, kept)
-  prove every k in 0..skipped { reach(text, at, size, k) == 0 } by {
-    unfold reach(text, at, size, k)
-  }
+  prove every k in 0..skipped { reach(text, at, size, k) == 0 }
 
   drops_lanes(block.bytes, kept, 0, skipped)
   joins_lanes(text, at, row, size, skipped, block, covered, kept, skipped)

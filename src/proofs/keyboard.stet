@@ -17,7 +17,5 @@ proof fn has_the_same_start(closed: Int) {
       and Int(second) == keystrokes.ending_key(closed)
   } else {
     ending_of(open) == 0 and Int(endings[ending - 1]) == keystrokes.ending_key(closed)
-  } by {
-    cases ending
   }
 }

@@ -120,24 +120,8 @@ proof fn shares_parts(slot: Slot, unit: u16) {
   claim if low == typed == high { found / 256 == typed / 256 }
 
   prove are_traits_of(typed, slot.typed) and are_traits_of(found, unit)
-  prove are_traits_of(low, slot.first) and are_traits_of(high, slot.last)
-  if keystrokes.is_opening_key(slot.typed) {
-    prove vowel_of(slot.first) == 0 and vowel_of(slot.last) == 20
-    prove low % 8 == 0 and high % 8 == 5
-    prove typed % 256 / 8 == opening_of(slot.first) by { cases opening_of(slot.first) }
-    prove unit == slot.typed or opening_of(unit) == opening_of(slot.first)
-  } else if forms.is_syllable(slot.typed) {
+  if forms.is_syllable(slot.typed) {
     prove forms.is_syllable(unit) and forms.is_syllable(slot.last)
-    prove opening_of(unit) == opening_of(slot.typed)
-    if ending_of(slot.typed) == 0 {
-      prove vowel_of(slot.typed)
-        <= vowel_of(unit)
-        <= vowel_of(slot.typed) + pattern.longer_vowels(vowel_of(slot.typed))
-      prove slot.last == slot.typed or ending_of(slot.last) == 27
-    } else {
-      prove vowel_of(unit) == vowel_of(slot.typed)
-        and ending_of(unit) - ending_of(slot.typed) == Int(unit) - slot.typed
-    }
   }
 }
 
@@ -148,14 +132,6 @@ proof fn shares_traits(slot: Slot, unit: u16) {
   claim if has_one_key(slot) { traits.of[unit] >> 8 == traits.of[slot.typed] >> 8 }
 
   shares_parts(slot, unit)
-  parts_are_bits(traits.of[slot.typed], traits.of[unit])
-  parts_are_bits(traits.of[slot.first], traits.of[slot.last])
-}
-
-proof fn parts_are_bits(a: u32, b: u32) {
-  claim (a % 8 == b % 8) == (((a ^ b) & 7) == 0)
-  claim (a % 256 / 8 == b % 256 / 8) == (((a ^ b) & 0xf8) == 0)
-  claim (((a ^ b) & 0xff) == 0) == (((a ^ b) & 7) == 0 and ((a ^ b) & 0xf8) == 0)
 }
 
 proof fn tag_describes(slots: [Slot], offset: Int, units: [u16], at: Int) {
@@ -186,14 +162,10 @@ proof fn character_probe_finds(slots: [Slot], offset: Size, units: [u16], at: In
   claim character_probe(offset, slots[max(offset - 1, 0)], slots[offset], tag_at(slots, offset + 1))
     .finds(units, at)
 
-  tag_describes(slots, offset, units, at)
   tag_describes(slots, offset + 1, units, at)
   shares_traits(slots[offset], units[at + offset])
-  unfold key_for(units, at + offset, false)
-  unfold signature_at(units, at + offset, false)
   previous = slots[max(offset - 1, 0)]
   is_known = offset > 0 and previous.first == previous.typed == previous.last
-  prove if is_known { units[at + offset - 1] == previous.typed }
   character_signatures_agree(
     hash_of(previous.typed),
     if is_known { 0xffff_ffff } else { 0 },
@@ -235,8 +207,6 @@ proof fn openings_probe_finds(slots: [Slot], offset: Size, units: [u16], at: Int
   tag_describes(slots, offset + 2, units, at)
   tag_describes(slots, offset + 3, units, at)
   place = at + offset
-  unfold key_for(units, place, true)
-  unfold signature_at(units, place, true)
   openings_agree(
     first,
     second,

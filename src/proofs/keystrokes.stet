@@ -22,14 +22,6 @@ pub proof fn takes_back_a_key(code: Int) {
 
   claim if not is_syllable(code) { not is_syllable(less) }
   claim if has_ending(code) { is_syllable(less) and less < code }
-
-  if has_ending(code) {
-    prove ending_of(less) == shorter_ending(ending_of(code))
-    prove vowel_of(less) == vowel_of(code) and opening_of(less) == opening_of(code)
-  } else if is_syllable(code) and shorter_vowel(vowel_of(code)) != nothing {
-    prove ending_of(less) == 0 and opening_of(less) == opening_of(code)
-    prove vowel_of(less) == shorter_vowel(vowel_of(code))
-  }
 }
 
 pub proof fn takes_back_every_key(code: Int) {
@@ -37,11 +29,9 @@ pub proof fn takes_back_every_key(code: Int) {
   claim shorter(fourth) == nothing
   claim leads_to(first_key(code), code)
 
-  takes_back_a_key(code)
   takes_back_a_key(shorter(code))
   takes_back_a_key(shorter(shorter(code)))
   takes_back_a_key(shorter(shorter(shorter(code))))
-  takes_back_a_key(fourth)
 }
 
 proof fn a_finished_character_leads_there(typed: Int, unit: Int) {
@@ -69,14 +59,11 @@ proof fn moved_fits_before(before: [Int], after: [Int], title: [u16], at: Int) {
 
   (size, moved) = (before.size, with_consonant_moved(after))
   (last, newest) = (before[size - 1], after[after.size - 1])
-  takes_back_a_key(newest)
-  takes_back_a_key(last)
   prove moved.size >= size
     and (moved[size - 1] == last and moved.size > size
       or closes(last, newest, moved[size - 1]) and moved.size == size)
   prove every i in 0..size - 1 { moved[i] == before[i] }
   unit = title[at + size - 1]
-  prove stands_for(moved[size - 1], moved.size == size, unit)
   if moved.size > size {
     a_finished_character_leads_there(last, unit)
   } else {
@@ -90,11 +77,6 @@ pub proof fn one_syllable_is_closed(open: Int, key: Int, closed: Int) {
   claim closed_by(open, key) == closed
 
   base = open - ending_of(open)
-  prove base == closed - ending_of(closed) by { cases ending_of(closed) }
+  prove base == closed - ending_of(closed)
   prove closes(open, key, base + range_list(1, 28)[ending_of(closed) - 1])
-  unfold closed_by(open, key)
-  prove closed_by(open, key) != nothing
-  other = closed_by(open, key)
-  prove base == other - ending_of(other) by { cases ending_of(other) }
-  prove ending_of(other) == ending_of(closed) by { cases ending_of(other) }
 }

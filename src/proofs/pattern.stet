@@ -69,11 +69,7 @@ proof fn accepts_what_it_stands_for(slot: Slot, typed: Int, is_last: Bool, unit:
   if keystrokes.is_opening_key(typed) {
     prove (slot.first <= unit <= slot.last)
       == (forms.is_syllable(unit) and opening_of(unit) == opening_of(slot.first))
-    prove slot.has(unit) == (unit == typed or keystrokes.first_key(unit) == typed) by {
-      cases opening_of(slot.first)
-    }
-  } else if forms.is_syllable(unit) {
-    prove keystrokes.is_opening_key(keystrokes.first_key(unit))
+    prove slot.has(unit) == (unit == typed or keystrokes.first_key(unit) == typed)
   }
 
   if is_last {
@@ -81,11 +77,7 @@ proof fn accepts_what_it_stands_for(slot: Slot, typed: Int, is_last: Bool, unit:
     keystrokes.takes_back_every_key(unit)
     becomes_by_one_key(typed, unit)
     becomes_by_one_key(typed, keystrokes.shorter(unit))
-    becomes_by_one_key(typed, second)
     becomes_by_one_key(typed, keystrokes.shorter(second))
-    becomes_by_one_key(typed, keystrokes.shorter(keystrokes.shorter(second)))
-    prove not may_become(typed, -1)
-    prove slot.has(unit) == may_become(typed, unit)
   }
 }
 
@@ -125,9 +117,5 @@ proof fn readings_exclude_each_other(as_typed: [Slot], other: [Slot], typed: [In
     (other[at], as_typed[at])
   }
 
-  keystrokes.takes_back_a_key(closed.typed)
   prove keystrokes.has_ending(closed.typed) and open.typed == keystrokes.shorter(closed.typed)
-  prove is_slot_for(closed, closed.typed, true) and is_slot_for(open, open.typed, false)
-  prove open.first == open.last == open.typed and open.typed < closed.typed <= closed.first
-  prove every code in moved { typed.has(code) or code > 0x20 }
 }

@@ -27,12 +27,6 @@ proof fn places_only_grow(units: [u16], key: Int, from: Int, to: Int) {
   claim filed_before(units, key, from) <= filed_before(units, key, to)
 }
 
-proof fn skips_places(units: [u16], key: Int, from: Int, to: Int) {
-  require from <= to, every at in from..to { not keys.is_filed(units, at, key) }
-
-  claim filed_before(units, key, from) == filed_before(units, key, to)
-}
-
 proof fn lists_are_in_order(units: [u16], first: Int, last: Int) {
   require first <= last
 
@@ -43,8 +37,6 @@ proof fn adds_up_lists(units: [u16], counts: [u32]) {
   require every key in 0..counts.size { counts[key] == list_size(units, key) }
 
   claim list_start(units, counts.size) == counts.sum()
-
-  prove every key in 0..=counts.size { list_start(units, key) == counts[..key].sum() }
 }
 
 spec fn is_padded(units: [u16]) -> Bool {
@@ -55,9 +47,7 @@ spec fn is_padded(units: [u16]) -> Bool {
 proof fn files_nothing_more(units: [u16], at: Int) {
   require is_padded(units), at >= units.size - titles.block_size
 
-  claim every key in 0..key_count { filed_before(units, key, at) == list_size(units, key) } by {
-    skips_places(units, key, min(at, units.size), max(at, units.size))
-  }
+  claim every key in 0..key_count { filed_before(units, key, at) == list_size(units, key) }
 }
 
 // How many of a key's places are done, if each kind of key has got as far as it says.
@@ -163,17 +153,7 @@ proof fn skips_lanes(block: Block, filings: Filings, from: Int, to: Int) {
     0 <= from <= to <= keys.step,
     every k in from..to { not has_bit(filings.lanes, k) }
 
-  claim every key in 0..key_count { block.done(key, to) == block.done(key, from) } by {
-    if keys.is_run(key) == block.by_run {
-      skips_places(block.units, key, block.at + from, block.at + to)
-    }
-  }
-
-  prove every at in block.at + from..block.at + to {
-    not keys.has_key(block.units, at, block.by_run)
-  } by {
-    prove not has_bit(filings.lanes, at - block.at)
-  }
+  claim every key in 0..key_count { block.done(key, to) == block.done(key, from) }
 }
 
 proof fn files_lane(block: Block, filings: Filings, from: Int, lane: Int) {
@@ -221,18 +201,13 @@ proof fn files_entry(
   files_lane(block, filings, from, lane)
   units = block.units
   places_only_grow(units, filed, at + 1, units.size)
-  prove list_start(units, filed) <= cursor < list_start(units, filed + 1)
   lists_are_in_order(units, filed + 1, key_count)
   entry = (filings.signatures[lane] & ~place_mask) | u32(at)
   entry_keeps_both(filings.signatures[lane], u32(at), place_mask)
-  prove is_entry(entry, units, place_mask, filed, block.done(filed, from)) by {
-    unfold is_entry(entry, units, place_mask, filed, block.done(filed, from))
-  }
 
   prove every key in 0..key_count {
     has_list(entries.with_item_at(cursor, entry), units, place_mask, key, block.done(key, lane + 1))
   } by {
-    prove has_list(entries, units, place_mask, key, block.done(key, from))
     places_only_grow(
       units,
       key,

@@ -10,9 +10,7 @@ proof fn passes_lanes(units: [u16], query: Query, from: Int, at: Int, starts: u6
     has_bit(starts, k) == (at + k >= from and is_match(units, query, at + k))
   }
 
-  claim every place in from..at + lane { query.size_at(units, place) == 0 } by {
-    prove place < at or not has_bit(starts, place - at)
-  }
+  claim every place in from..at + lane { query.size_at(units, place) == 0 }
 }
 
 // The carry into each lane of that addition.
@@ -52,30 +50,10 @@ proof fn counts_block(
   claim found(units, query, at + 64).size + carry
     == found(units, query, at).size + ends.count_ones() + carried
 
-  prove every k in 0..64 { not (has_bit(starts, k) and has_bit(separators, k)) } by {
-    results.starts_inside(units, query, at + k)
-  }
-
-  prove (starts & separators) == 0 by {
-    prove not has_bit(starts & separators, masks.first_set_bit(starts & separators))
-  }
-
   carries_on(starts, separators, carry)
   carries = carries_of(starts, separators, carry)
-  passed = ~separators & (starts | carries)
-  prove every k in 0..64 {
-    has_bit(passed, k)
-      == (not has_bit(separators, k) and (has_bit(starts, k) or has_bit(carries, k)))
-  }
-
-  prove every k in 0..64 {
-    has_bit(carries, k) == if k == 0 { carry == 1 } else { has_bit(passed, k - 1) }
-  }
 
   prove every k in 0..64 { has_bit(carries, k) == has_matched(units, query, at + k) }
-  prove every k in 0..64 {
-    has_bit(ends, k) == (has_bit(carries, k) and has_bit(separators, k))
-  }
 
   prove every k in 0..=64 {
     found(units, query, at + k).size + carry
@@ -84,7 +62,6 @@ proof fn counts_block(
         + Int(has_matched(units, query, at + k))
   }
 
-  prove carried == Int(has_bit(passed, 63))
   blocks.rank_counts_ones(ends)
 }
 
@@ -95,9 +72,4 @@ proof fn ends_at_separator(all: Titles, query: Query, at: Int) {
     and found(all.units, query, at) == found(all.units, query, all.size())
 
   all.is_padded()
-  prove every place in all.size()..at { not is_match(all.units, query, place) } by {
-    results.starts_inside(all.units, query, place)
-  }
-
-  results.skips(all.units, query, all.size(), at)
 }

@@ -75,15 +75,12 @@ proof fn Segment.comes_to_match(self, hits: [Hit], query: Query, from: Int, at: 
   }
 
   units = @titles.units
-  unfold @has_hits(hits, query, from)
   results.a_match_is_whole(@titles, query, at)
   results.takes_match(units, query, from, at)
   results.only_adds(units, query, at + 1, @titles.size())
   if @is_in_last(hits, at) {
-    results.a_match_is_whole(@titles, query, from - 1)
     titles.titles_only_grow(units, from - 1, at)
     @titles.run_is_whole(from - 1, at)
-    unfold @is_hit(hits[hits.size - 1], query, from)
   }
 }
 
@@ -96,18 +93,11 @@ proof fn Segment.settles_last(self, hits: [Hit], query: Query, from: Int, stop: 
 
   claim every hit in hits { @is_hit(hit, query, @titles.size()) }
 
-  unfold @has_hits(hits, query, from)
   if hits.last() is some(last) {
     title = last.title - @first_title
-    titles.titles_only_grow(@titles.units, max(from - 1, 0), stop)
-    prove every at in stop..@titles.size() { title_of(@titles.units, at) > title } by {
-      titles.titles_only_grow(@titles.units, stop, at)
-    }
+    prove every at in stop..@titles.size() { title_of(@titles.units, at) > title }
 
     results.lights_no_more(@titles, query, title, from, @titles.size())
-    unfold @is_hit(last, query, from)
-    unfold @is_hit(last, query, @titles.size())
-    prove @is_hit(last, query, @titles.size())
   }
 }
 
@@ -119,17 +109,12 @@ proof fn Segment.starts_hit(self, hits: [Hit], hit: Hit, query: Query, from: Int
   claim @has_hits(hits + [hit], query, at + 1)
 
   (units, title) = (@titles.units, title_of(@titles.units, at))
-  unfold @has_hits(hits, query, from)
   results.a_match_is_whole(@titles, query, at)
-  results.takes_match(units, query, from, at)
   @settles_last(hits, query, from, at)
   results.skips(units, query, from, at)
   results.finds_in_order(units, query, at)
-  prove not results.found(units, query, at).has(title)
   results.finds_just_the_matches(units, query, at, title)
   results.lights_no_more(@titles, query, title, 0, at)
-  prove @is_hit(hit, query, at + 1) by { unfold @is_hit(hit, query, at + 1) }
-  unfold @has_hits(hits + [hit], query, at + 1)
 }
 
 proof fn Segment.extends_hit(
@@ -151,19 +136,10 @@ proof fn Segment.extends_hit(
   claim @has_hits(hits.with_item_at(hits.size - 1, hit), query, at + 1)
 
   title = title_of(@titles.units, at)
-  unfold @has_hits(hits, query, from)
   results.a_match_is_whole(@titles, query, at)
   results.takes_match(@titles.units, query, from, at)
   results.lights_no_more(@titles, query, title, from, at)
-  unfold @is_hit(last, query, from)
   keeps_edges(last.spans, span, hit.spans, @titles.texts[title])
-  prove every byte: Int {
-    results.is_lit(@titles, query, title, byte, at + 1)
-      == (results.is_lit(@titles, query, title, byte, from) or span.start <= byte < span.end)
-  }
-
-  prove @is_hit(hit, query, at + 1) by { unfold @is_hit(hit, query, at + 1) }
-  unfold @has_hits(hits.with_item_at(hits.size - 1, hit), query, at + 1)
 }
 
 proof fn keeps_edges(before: [Span], span: Span, after: [Span], text: [u8]) {
@@ -172,17 +148,6 @@ proof fn keeps_edges(before: [Span], span: Span, after: [Span], text: [u8]) {
     highlights.is_added(before, span, after)
 
   claim are_highlights(after, text)
-
-  unfold reading.is_whole(text, span.start, span.end)
-  prove every earlier in before {
-    reading.is_edge(text, earlier.start) and reading.is_edge(text, earlier.end)
-  } by {
-    unfold reading.is_whole(text, earlier.start, earlier.end)
-  }
-
-  prove every each in after { reading.is_whole(text, each.start, each.end) } by {
-    unfold reading.is_whole(text, each.start, each.end)
-  }
 }
 
 // A search ends with no matches left, or at a match in a title that it has no room for.
@@ -196,7 +161,6 @@ proof fn Segment.finishes(self, hits: [Hit], query: Query, from: Int, stop: Int)
   claim if stop == @titles.size() { hits.size == @matching(query).size }
 
   @settles_last(hits, query, from, stop)
-  unfold @has_hits(hits, query, from)
   results.skips(@titles.units, query, from, stop)
   results.only_adds(@titles.units, query, from, @titles.size())
 }

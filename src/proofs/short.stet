@@ -24,19 +24,6 @@ spec fn has_entry(entries: [u8], number: Int) -> Bool {
   0 <= at <= entries.size - entry_size and is_entry(entries[at..at + entry_size], number)
 }
 
-proof fn adds_entry(entries: [u8], entry: [u8], number: Int) {
-  require entries.size == number * entry_size, is_entry(entry, number)
-  require every earlier in 0..number { has_entry(entries, earlier) }
-
-  claim every earlier in 0..=number { has_entry(entries + entry, earlier) } by {
-    at = earlier * entry_size
-    unfold has_entry(entries, earlier)
-    unfold has_entry(entries + entry, earlier)
-    prove (entries + entry)[at..at + entry_size]
-      == if earlier == number { entry } else { entries[at..at + entry_size] }
-  }
-}
-
 proof fn table_has_entry(number: Int) {
   require 0 <= number < entry_count
 
@@ -44,11 +31,6 @@ proof fn table_has_entry(number: Int) {
   claim at + entry_size <= table.entries.size
     and is_entry(table.entries.bytes[at..at + entry_size], number)
   claim table.entries.is_boundary(at) and table.entries.is_boundary(at + entry_size)
-
-  prove has_entry(table.entries, number)
-  unfold has_entry(table.entries, number)
-  prove table.entries[at] == entry_bytes(number)[0]
-  prove table.entries[at + entry_size - 1] < 0x80
 }
 
 spec fn is_spaced(text: [u8], at: Int) -> Bool {
@@ -87,13 +69,6 @@ proof fn takes_entry(text: [u8], at: Int, entry: [u8]) {
   utf8.read_char(text, at)
   if starts_syllable(text, at) {
     split_bytes.splits_syllable(text, at)
-    if is_spaced(text, at) {
-      utf8.read_char(text, at + 3)
-      split_bytes.keeps_others(text, at + 3, next)
-      prove entry[..size] == entry[..size - 1] + text[at + 3..next]
-    }
-  } else {
-    split_bytes.keeps_others(text, at, next)
-    prove entry[..size] == text[at..next]
+    if is_spaced(text, at) { utf8.read_char(text, at + 3) }
   }
 }

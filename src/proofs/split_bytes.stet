@@ -42,15 +42,6 @@ pub proof fn splits_syllable(text: [u8], at: Int) {
   require starts_syllable(text, at)
 
   claim split_from(text, at) == letter_bytes(code_at(text, at)) + split_from(text, at + 3)
-
-  prove not starts_syllable(text, at + 1) and not starts_syllable(text, at + 2)
-  prove split_from(text, at)
-      == split_at(text, at)
-        + split_at(text, at + 1)
-        + split_at(text, at + 2)
-        + split_from(text, at + 3) by {
-    unfold split_from(text, at) 3
-  }
 }
 
 pub proof fn keeps_others(text: [u8], start: Int, end: Int) {
@@ -60,23 +51,13 @@ pub proof fn keeps_others(text: [u8], start: Int, end: Int) {
 
   claim split_from(text, start) == text[start..end] + split_from(text, end)
 
-  if start < end {
-    prove letter_at(text, start) == 0
-    keeps_others(text, start + 1, end)
-  }
+  if start < end { keeps_others(text, start + 1, end) }
 }
 
 proof fn letters_are_spelled(code: Int) {
   require forms.is_syllable(code)
 
   claim spells(letter_bytes(code), forms.letters_of(code))
-
-  (opening, vowel, ending) = (forms.opening_in(code), forms.vowel_in(code), forms.ending_in(code))
-  utf8.spell_one(opening)
-  utf8.spell_one(vowel)
-  utf8.spell_one(ending)
-  utf8.spell_both(bytes_of(opening), [opening], bytes_of(vowel), [vowel])
-  utf8.spell_both(bytes_of(opening) + bytes_of(vowel), [opening, vowel], bytes_of(ending), [ending])
 }
 
 pub proof fn spells_split(text: [u8], at: Int) {
@@ -90,15 +71,12 @@ pub proof fn spells_split(text: [u8], at: Int) {
     (code, end) = (char_at(text, at), at + utf8_width(text[at]))
     spells_split(text, end)
     rest = forms.split(chars_from(text, end))
-    prove chars_from(text, at)[1..] == chars_from(text, end)
-    prove forms.split(chars_from(text, at)) == forms.letters_of(code) + rest
     if forms.is_syllable(code) {
       splits_syllable(text, at)
       letters_are_spelled(code)
       utf8.spell_both(letter_bytes(code), forms.letters_of(code), split_from(text, end), rest)
     } else {
       keeps_others(text, at, end)
-      utf8.spell_both(text[at..end], [code], split_from(text, end), rest)
     }
   }
 }

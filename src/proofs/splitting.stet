@@ -31,29 +31,7 @@ proof fn lays_out_letters(row: Row, opening: Row, vowel: Row, ending: Row) {
   claim every k in 0..lane_count {
     (opening[k] | blocks.byte_at(vowel, k - 1) | blocks.byte_at(ending, k - 2))
       == as_stored(letter_at(row, k))
-  } by {
-    lays_out_letter(row, k, opening[k], blocks.byte_at(vowel, k - 1), blocks.byte_at(ending, k - 2))
   }
-}
-
-proof fn lays_out_letter(row: Row, k: Int, opening: u8, vowel: u8, ending: u8) {
-  require opening
-    == if starts_syllable(row, k) { as_stored(forms.opening_in(utf8.code_at(row, k))) } else { 0 }
-  require vowel
-    == if starts_syllable(row, k - 1) {
-      as_stored(forms.vowel_in(utf8.code_at(row, k - 1)))
-    } else {
-      0
-    }
-
-  require ending
-    == if starts_syllable(row, k - 2) {
-      as_stored(forms.ending_in(utf8.code_at(row, k - 2)))
-    } else {
-      0
-    }
-
-  claim (opening | vowel | ending) == as_stored(letter_at(row, k))
 }
 
 spec fn is_encoded(row: Row, letters: Row, first: Row, second: Row, third: Row) -> Bool {
@@ -75,9 +53,6 @@ proof fn keeps_block(text: [u8], at: Int, row: Row, size: Int) {
   claim overhang(text, at + size) == 0
   claim split_from(text, at) == row[..size] + split_from(text, at + size)
 
-  prove every i in at..at + size { text[i] == row[i - at] }
-  prove every i in at - 2..at + size { not starts_syllable(text, i) }
-
   split_bytes.keeps_others(text, at, at + size)
 }
 
@@ -88,11 +63,6 @@ proof fn row_has_letter(text: [u8], at: Int, row: Row, size: Int, k: Int) {
   spec end = size + overhang(text, at + size)
   claim letter_at(row, k) == if overhang(text, at) <= k < end { letter_at(text, at + k) } else { 0 }
   claim if size <= k < end { letter_at(row, k) != 0 }
-
-  utf8.row_has_codes(text, at, row)
-  prove every i in k - 2..=k {
-    utf8.code_at(row, i) == if 0 <= i < size { utf8.code_at(text, at + i) } else { -1 }
-  }
 }
 
 proof fn splits_block(

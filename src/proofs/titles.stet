@@ -112,55 +112,12 @@ pub proof fn titles_only_grow(units: [u16], from: Int, to: Int) {
   if from < to { titles_only_grow(units, from, to - 1) }
 }
 
-proof fn keeps_titles(units: [u16], more: [u16], size: Int) {
-  require 0 <= size <= min(units.size, more.size), units[..size] == more[..size]
-
-  claim every at in 0..=size { title_of(more, at) == title_of(units, at) }
-}
-
-proof fn keeps_unusual(starts: [u8], more: [u8]) {
-  require starts.is_prefix_of(more)
-
-  claim every at in 0..=starts.size { unusual_before(more, at) == unusual_before(starts, at) }
-}
-
-proof fn keeps_earlier(
-  units: [u16],
-  starts: [u8],
-  spans: [Span],
-  more_units: [u16],
-  more_starts: [u8],
-  more_spans: [Span],
-) {
-  require starts.size <= min(units.size, more_units.size),
-    units[..starts.size] == more_units[..starts.size]
-  require starts.is_prefix_of(more_starts),
-    spans.is_prefix_of(more_spans),
-    spans.size == unusual_before(starts, starts.size)
-
-  claim unusual_before(more_starts, starts.size) == spans.size
-  claim every at in 0..starts.size {
-    span_of(more_units, more_starts, more_spans, at) == span_of(units, starts, spans, at)
-  } by {
-    unusual_only_grows(starts, at + 1, starts.size)
-    unfold span_of(more_units, more_starts, more_spans, at)
-    unfold span_of(units, starts, spans, at)
-  }
-
-  keeps_unusual(starts, more_starts)
-}
-
 // What follows the stored units doesn't matter.
 proof fn stays_stored(units: [u16], other: [u16], starts: [u8], spans: [Span], texts: [List<u8>]) {
   require is_stored(units, starts, spans, texts)
   require starts.size <= min(units.size, other.size), units[..starts.size] == other[..starts.size]
 
   claim is_stored(other, starts, spans, texts)
-
-  unfold is_stored(units, starts, spans, texts)
-  unfold is_stored(other, starts, spans, texts)
-  keeps_titles(units, other, starts.size)
-  keeps_earlier(units, starts, spans, other, starts, spans)
 }
 
 proof fn adds_grapheme(
@@ -185,8 +142,6 @@ proof fn adds_grapheme(
   }
 
   claim is_title(more_units, more_starts, more_spans, first, text, span.end)
-
-  keeps_earlier(units, starts, spans, more_units, more_starts, more_spans)
 }
 
 proof fn stores_title(
@@ -209,27 +164,7 @@ proof fn stores_title(
     (more_units + [separator], more_starts + [u8(0)], texts + [text])
   claim is_stored(all_units, all_starts, more_spans, all_texts)
 
-  unfold is_stored(units, starts, spans, texts)
-  keeps_titles(units, all_units, starts.size)
-  keeps_earlier(units, starts, spans, all_units, all_starts, more_spans)
-  keeps_earlier(more_units, more_starts, more_spans, all_units, all_starts, more_spans)
   prove every at in starts.size..=more_starts.size { title_of(all_units, at) == texts.size }
-  prove every at in 0..more_starts.size {
-    all_units[at] == separator
-      or title_of(all_units, at) < all_texts.size
-        and is_from(
-          all_units,
-          all_starts,
-          more_spans,
-          at,
-          all_texts[title_of(all_units, at)],
-          at == 0 or all_units[at - 1] == separator,
-        )
-  } by {
-    cases at < starts.size
-  }
-
-  unfold is_stored(all_units, all_starts, more_spans, all_texts)
 }
 
 // A run of units with no separator is in one title, and comes from whole syllables of it, in order.
@@ -242,22 +177,13 @@ pub proof fn Titles.run_is_whole(self, first: Int, last: Int) {
   claim @origin(first).0 <= @origin(last).0
   claim reading.is_whole(@texts[title], @origin(first).0, @origin(last).1)
 
-  unfold is_stored(@units, @starts, @unusual_spans, @texts)
-  if first < last {
-    @run_is_whole(first, last - 1)
-    prove is_from(@units, @starts, @unusual_spans, last, @texts[title], false)
-    unfold reading.is_whole(@texts[title], @origin(first).0, @origin(last - 1).1)
-    unfold reading.is_whole(@texts[title], @origin(last).0, @origin(last).1)
-    unfold reading.is_whole(@texts[title], @origin(first).0, @origin(last).1)
-  }
+  if first < last { @run_is_whole(first, last - 1) }
 }
 
 // The last title ends with a separator, and a block of them follows.
 pub proof fn Titles.is_padded(self) {
   claim @units.size == @size() + block_size and @texts.size == title_of(@units, @size())
   claim every at in max(@size() - 1, 0)..@units.size { @units[at] == separator }
-
-  unfold is_stored(@units, @starts, @unusual_spans, @texts)
 }
 
 // The tallies.
@@ -299,9 +225,6 @@ proof fn keeps_tallies(
     units[..starts.size] == more_units[..starts.size]
 
   claim can_resume(tallies, more_units, more_starts)
-
-  keeps_titles(units, more_units, starts.size)
-  keeps_unusual(starts, more_starts)
 }
 
 proof fn counts_separators(units: [u16], at: Int, lanes: u64, count: Int) {
@@ -386,18 +309,6 @@ proof fn compacts_starts(title: [u8], lanes: blocks.Row, kept: u64) {
   }
 }
 
-proof fn simple_char_is_whole(title: [u8], at: Int) {
-  require is_utf8(title), is_simple(title), is_kept(title, at)
-
-  claim reading.is_whole(title, at, at + utf8_size(simple_unit(title, at)))
-
-  utf8.read_char(title, at)
-  end = at + utf8_size(simple_unit(title, at))
-  prove end == at + utf8_width(title[at])
-  prove blocks.byte_at(title, end) != 0xe1
-  unfold reading.is_whole(title, at, end)
-}
-
 proof fn adds_simple_title(
   units: [u16],
   starts: [u8],
@@ -417,19 +328,9 @@ proof fn adds_simple_title(
 
   claim is_title(more_units, more_starts, spans, starts.size, title, title.size)
 
-  keeps_unusual(starts, more_starts)
-  prove every at in starts.size..more_starts.size {
-    more_starts[at] == kept[at - starts.size]
-      and more_starts[at] < 64
-      and more_units[at] == simple_unit(title, more_starts[at])
-  }
-
   prove every at in starts.size..=more_starts.size { unusual_before(more_starts, at) == spans.size }
   prove every at in starts.size..more_starts.size {
     (start, end) = span_of(more_units, more_starts, spans, at)
     start == more_starts[at] and reading.is_whole(title, start, end) and more_units[at] != separator
-  } by {
-    unfold span_of(more_units, more_starts, spans, at)
-    simple_char_is_whole(title, more_starts[at])
   }
 }

@@ -44,19 +44,12 @@ pub proof fn spell_one(code: Int) {
   require 0x800 <= code < 0xd800
 
   claim spells(bytes_of(code), [code])
-
-  prove bytes_of(code) == utf8_of(code)
-
-  utf8_one(code)
 }
 
 pub proof fn spell_both(first: [u8], first_codes: [Int], second: [u8], second_codes: [Int]) {
   require spells(first, first_codes), spells(second, second_codes)
 
   claim spells(first + second, first_codes + second_codes)
-
-  utf8_join(first, second)
-  utf8_chars_join(first, second)
 }
 
 // In valid UTF-8, every byte that isn't a continuation starts a whole character.
@@ -86,13 +79,6 @@ pub proof fn read_char(text: [u8], at: Int) {
   } else {
     code_at(text, at) == -1 and not 0x800 <= code <= 0xffff
   }
-
-  utf8_chars_cut(text, at)
-  utf8_rest(text[at..])
-  prove text[at..][end - at..] == text[end..]
-  starts_are_whole(text[end..])
-  utf8_part(text, at, end)
-  prove utf8_chars(text[at..end]) == [code] by { unfold utf8_chars(text[at..end]) 2 }
 }
 
 // Whether each three-byte character that starts in the row is all there, unless the row ends first.
@@ -106,8 +92,6 @@ pub proof fn row_is_whole(text: [u8], at: Int, row: Row) {
   require is_utf8(text), 0 <= at, blocks.is_row_at(row, text, at)
 
   claim is_whole(row)
-
-  starts_are_whole(text)
 }
 
 pub proof fn row_has_codes(text: [u8], at: Int, row: Row) {
