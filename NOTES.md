@@ -4,6 +4,7 @@
 - **Which letters does splitting give?** SPEC.md doesn't say. It gives Unicode's conjoining jamo (U+1100 to U+11FF), since a keyboard's letters (ㄱ, ㅏ) don't say whether a consonant opens or ends a syllable, and so couldn't be joined exactly.
 - **May a consonant with no syllable before it match an ending?** SPEC.md says that a query's last consonant may match an ending. That's taken to mean the ending of the query's own last syllable, so 간 and 가ㄴ find 간, but ㄴ and ㄱㄴ don't. Otherwise a search by opening consonants would be full of titles that don't have those openings.
 - **Do spaces and case count in a search?** SPEC.md is silent. Spaces don't, since people type ㄴㅎㅈㅁ for 나 혼자만, and nor does the case of A to Z.
+- **Should a title with loose letters be found when a keyboard runs them together?** Typing 아ㅋㅋ straight through shows 앜ㅋ, and typing ㅗㅏ shows ㅘ. Neither finds that title, since SPEC.md only lets the last consonant move. So rule 4 holds for a title that the text field can show as it's typed.
 - **Which keyboard?** The standard two-set one (두벌식) is assumed. The ten-key layouts of phones pass through other letters on the way to the one that's meant.
 
 ## Rules that must always hold

@@ -61,16 +61,29 @@ These times are for a million titles (25 MB) on four cores of an Intel Xeon. To 
 - Without AVX-512, splitting and joining each title and indexing take about a third longer.
 
 ## What's proved, and what's tested
-**Proved:**
-- The formula that takes a syllable's number apart and the one that puts it together undo each other.
-- The arithmetic that the vector code does on one syllable's bytes of UTF-8 gives that syllable's opening, vowel and ending, and gives its bytes back from those.
-- The shortcuts for testing whether a number or a three-byte character is a syllable, and whether a character is in a query's range, give the same answers as plain comparisons.
-- Merging a title's highlights keeps them in order and apart, and neither loses a byte nor adds one. That they arrive in order is checked on every call.
+The claims are on `split` and `join` in hangul.stet, on `Index.search` in src/index.stet, and in proved.stet. They're stated in the words of src/forms.stet, src/keystrokes.stet and src/results.stet, so read those to judge them. src/proofs/ has the lemmas.
+
+**Proved about splitting and joining,** for every text, whether it takes the table, the vectors or all cores:
+- `split` replaces each syllable with Unicode's letters for it, and `join` joins just the letters that Unicode composes.
+- Splitting and joining restores composed text exactly.
+- A character of another script comes through both unchanged and in its place.
+
+**Proved about a search,** for every index, whether it scans or looks up, on one core or on all:
+- It returns every title that matches and none that doesn't, in order and up to the limit. So the posting lists miss no match. Matching is by the rules in "What matches", on the characters that were read from the title and the query.
+- Results don't vanish: a title that a search with no limit finds after a key was also found before that key, unless the query was blank.
+- A highlight starts and ends between characters of the title as you gave it, and never between the modern letters of one syllable. A hit has at least one, and they're in order and apart.
+- A title's highlights cover each of its matches, from the span that was read for its first character to that of its last, and nothing else.
+
+**Proved about crashes:** no index, slice or sum in this package can fail, apart from the checks below and the count of titles, which stops at 2⁵⁶. Every loop in it ends. That leaves out the `unicode` and `parallel` packages, and running out of memory.
+
+`stet add` only searches briefly, and so still reports 29 unproved guards. `must only panic explicitly` in proved.stet proves them from the claims, each time that this package is proved. It isn't in hangul.stet, where it would make each caller spend minutes proving it all again.
+
+**Checked at run time:**
+- That a grapheme from the `unicode` package never ends inside a character or a modern syllable. The proof about highlights rests on this check, except for short titles of syllables and ASCII.
+- That the vector code's output is valid UTF-8, and that the titles' total size fits a `Size`.
 
 **Only tested:**
-- The rest of splitting and joining, and so the round trip of a whole text. It's compared with plain versions and with Unicode's normal forms, for every character, for the edge cases at every position in a block, and for a text that's cut into pieces.
-- Which titles match, and that highlights cover whole syllables. Searches are compared with a model that works in keystrokes.
-- That the index's lists miss no match. Looking up is compared with that model and with scanning, and test/large.sh compares it with scanning on a million titles.
-- That results don't vanish. A simulated keyboard types every syllable, every ending before every opening, every pair of openings, and random titles.
-
-**Checked at run time:** that the vector code's output is valid UTF-8, and any index or sum that the compiler couldn't prove safe.
+- Reading: which characters a title or a query is read as, and which span each gets. That covers dropping spaces, folding case, joining split titles, and keeping archaic letters, accents and emoji whole in a highlight. It's also why a title is found by its own text. Searches are compared with a model that works in keystrokes, on every three kinds of character in a row and on generated text.
+- That the proofs' rules are the real ones. Splitting and joining are compared with Unicode's normal forms, for every character. A simulated keyboard types every syllable, every ending before every opening, every pair of openings, and random titles. Other tests check that its keys are among those that the proof covers.
+- That an optimized build gives the same answers with real vectors and threads. test/large.sh checks a million titles.
+- That a caller has none of these proofs to redo, in test/caller.sh.

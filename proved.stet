@@ -65,9 +65,6 @@ pub fn index_and_search(titles: [Text], query: Str, limit: Size?) -> List<Hit> {
   }
 
   hits = Index(titles).search(query, limit)
-  prove every hit in hits {
-    every span in hit.spans { reading.is_whole(titles[hit.title], span.start, span.end) }
-  }
 
   hits
 }

@@ -90,3 +90,10 @@ test "a match is found wherever it is in a block, even if it's longer than one" 
     expect index.search(long + "ㄱ") == []
   }
 }
+
+// Letters that a keyboard has run together only come apart at the end of the query.
+test marked {
+  "아ㅋㅋ", "앜ㅋ"   => none
+  "아ㅋㅋ", "아ㅋㅋ" => "[아ㅋㅋ]"
+  "ㅗㅏ", "ㅘ"       => none
+}
