@@ -74,7 +74,7 @@ The claims are on `split` and `join` in hangul.stet, on `Index.search` in src/in
 - A highlight starts and ends between characters of the title as you gave it, and never between the modern letters of one syllable. A hit has at least one, and they're in order and apart.
 - A title's highlights cover each of its matches, from the span that was read for its first character to that of its last, and nothing else.
 
-**Proved about crashes:** no index, slice or sum in this package can fail, apart from the checks below and the count of titles, which stops at 2⁵⁶. Every loop in it ends. That leaves out the `unicode` and `parallel` packages, and running out of memory.
+**Proved about crashes:** no index, slice or sum in this package can fail, apart from the checks below and the count of titles, which stops at 2⁵⁶. Every loop in it ends, which test/caller.sh has the compiler confirm. Both leave out the `unicode` and `parallel` packages, and running out of memory.
 
 `stet add` only searches briefly, and so still reports 29 unproved guards. `must only panic explicitly` in proved.stet proves them from the claims, each time that this package is proved. It isn't in hangul.stet, where it would make each caller spend minutes proving it all again.
 
