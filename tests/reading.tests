@@ -63,3 +63,19 @@ test "a character of two units is told from those that share either unit" {
     expect Index(titles).search(title).map(hit => hit.title) == [number]
   }
 }
+
+// Unicode's White_Space property, written out because the model shares `is_space` with the package.
+const spaces: List<Int> = [
+  0x9, 0xa, 0xb, 0xc, 0xd, 0x20, 0x85, 0xa0, 0x1680, 0x2000, 0x2001, 0x2002, 0x2003, 0x2004, 0x2005,
+  0x2006, 0x2007, 0x2008, 0x2009, 0x200a, 0x2028, 0x2029, 0x202f, 0x205f, 0x3000,
+]
+
+test "a search passes over every kind of space, and over nothing else" {
+  set_time_limit(120s)
+  chars = samples.every_char(0, 0xffff).char_list()
+  hits = Index(chars.map(c => "<가{c}다>")).search("<가다>")
+  expect hits.map(hit => Int(chars[hit.title])) == spaces
+
+  index = Index(["<가다>"])
+  expect chars.filter(c => not index.search("<가{c}다>").is_empty()).map(c => Int(c)) == spaces
+}
