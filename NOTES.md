@@ -1,10 +1,17 @@
 # Notes
 
 ## Open questions about the spec
+- **Should a title be found when a keyboard runs loose letters into a syllable?** SPEC.md wants no result to vanish, but only lets the last consonant move, and that's what was built. So rule 4 fails in these two cases, unless the reader types a space between the letters:
+  - A syllable and then openings. 화ㅅㄱㅎ shows 홧, which finds 화산귀환, and then 홧ㄱ, which doesn't. Of 30 well-known titles typed that way, 20 vanished. Letting an earlier ending move too would keep them, but then 간ㄷ, on the way to 간다, would also list 가나다.
+  - A title with loose letters. 아ㅋㅋ shows 앜ㅋ and 안녕ㅠㅠ shows 안녀유, and neither finds its title. Finding them means comparing keys and not characters.
+- **Should a search by openings pass over an archaic syllable?** SPEC.md only has the syllables of Unicode's formula. ㅎ finds ᄒᆞᆫ글 but ㅎㄱ doesn't, since the archaic letters have to match too. Ignoring them would find it, but then a pasted ᄒᆞᆫ would list every title with a ㅎ.
+- **Should titles be cleaned before they're compared?** SPEC.md is silent, so apart from joining, spaces and case they aren't.
+  - An invisible character, such as U+200B or the Hangul filler U+3164, stops a match, so 나혼 doesn't find a 나혼자 that has one after 나.
+  - An é or a が that's one character doesn't match one that's two, as in a title in NFD.
+  - NFKC turns a keyboard's letters into conjoining ones. In such a title ㅠㅠ isn't found, and a highlight of 가 in ㅋㅋ가 takes in ㅋㅋ.
 - **Which letters does splitting give?** SPEC.md doesn't say. It gives Unicode's conjoining jamo (U+1100 to U+11FF), since a keyboard's letters (ㄱ, ㅏ) don't say whether a consonant opens or ends a syllable, and so couldn't be joined exactly.
 - **May a consonant with no syllable before it match an ending?** SPEC.md says that a query's last consonant may match an ending. That's taken to mean the ending of the query's own last syllable, so 간 and 가ㄴ find 간, but ㄴ and ㄱㄴ don't. Otherwise a search by opening consonants would be full of titles that don't have those openings.
 - **Do spaces and case count in a search?** SPEC.md is silent. Spaces don't, since people type ㄴㅎㅈㅁ for 나 혼자만, and nor does the case of A to Z.
-- **Should a title with loose letters be found when a keyboard runs them together?** Typing 아ㅋㅋ straight through shows 앜ㅋ, and typing ㅗㅏ shows ㅘ. Neither finds that title, since SPEC.md only lets the last consonant move. So rule 4 holds for a title that the text field can show as it's typed.
 - **Which keyboard?** The standard two-set one (두벌식) is assumed. The ten-key layouts of phones pass through other letters on the way to the one that's meant.
 
 ## Rules that must always hold
@@ -22,5 +29,5 @@
 - A pair such as ㄳ that stands by itself counts as its two consonants, since a keyboard runs them together. So ㅁㅄ finds 마법사.
 - A space doesn't finish a syllable, so 간 still finds 가나 after one is typed.
 - Punctuation and other scripts have to match exactly, with no folding of accents or of full-width forms.
+- A match may start inside an emoji, so 👩 finds a family, and 🇷🇺 finds 🇰🇷🇺🇸.
 - Joining also puts an ending onto a composed syllable that has none, as NFC does. Text that has such a pair isn't composed, so it doesn't come back from splitting as it was.
-- Only the last consonant may move. If a keyboard runs 나ㅎㅈ together as 낳ㅈ, that doesn't find 나 혼자만, though 나 ㅎㅈ does.

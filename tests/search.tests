@@ -93,7 +93,21 @@ test "a match is found wherever it is in a block, even if it's longer than one" 
 
 // Letters that a keyboard has run together only come apart at the end of the query.
 test marked {
-  "아ㅋㅋ", "앜ㅋ"   => none
-  "아ㅋㅋ", "아ㅋㅋ" => "[아ㅋㅋ]"
-  "ㅗㅏ", "ㅘ"       => none
+  "아ㅋㅋ", "앜ㅋ"     => none
+  "아ㅋㅋ", "아ㅋㅋ"   => "[아ㅋㅋ]"
+  "ㅗㅏ", "ㅘ"         => none
+  "안녕ㅠㅠ", "안녀유" => none
+  "화산귀환", "홧"     => "[화산]귀환"
+  "화산귀환", "홧ㄱ"   => none
+}
+
+// Titles with characters that a Korean keyboard doesn't type. NOTES.md explains each.
+test marked {
+  "\u{1112}\u{119e}\u{11ab}글", "ㅎㄱ" => none
+  "나\u{200b}혼자", "나혼"             => none
+  "나\u{3164}혼자", "나혼"             => none
+  "cafe\u{301}", "café"                => none
+  "\u{1172}\u{1172}", "ㅠㅠ"           => none
+  "\u{110f}\u{110f}가", "가"           => "[\u{110f}\u{110f}가]"
+  "🇰🇷🇺🇸", "🇷🇺"                         => "[🇰🇷🇺🇸]"
 }
