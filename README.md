@@ -70,22 +70,24 @@ The claims are on `split` and `join` in hangul.stet, on `Index.search` in src/in
 - Splitting and joining restores composed text exactly.
 - A character of another script comes through both unchanged and in its place.
 
-**Proved about a search,** for every index, whether it scans or looks up, on one core or on all:
-- It returns every title that matches and none that doesn't, in order and up to the limit. So the posting lists miss no match. Matching is by the rules in "What matches", on the characters that were read from the title and the query.
-- Results don't vanish: a title that a search with no limit finds after a key was also found before that key, unless the query was blank.
-- A highlight starts and ends between characters of the title as you gave it, and never between the modern letters of one syllable. A hit has at least one, and they're in order and apart.
-- A title's highlights cover each of its matches, from the span that was read for its first character to that of its last, and nothing else.
+**Proved about a search,** for every index, whether it scans or looks up, on one core or on all. A search first reads each title and the query as a list of characters, and notes where each one is. That reading is only tested, so a slip there could still lose a title or highlight the wrong syllable. Given what was read:
+- It returns every title that matches and none that doesn't, by the table in "What matches", in order and up to the limit.
+- If a query finds a title, so did each step on the way to it, from the first key that wasn't a space. That's for searches with no limit. That a title's own text finds it is only tested.
+- A title's highlights cover each of its matches, and nothing else. A hit has at least one, and they're in order and apart.
+- A highlight never cuts a character, or a modern syllable that the title has as separate letters. That's proved for short titles of syllables and ASCII. For any other title it's checked as the title is added, and a failure would panic.
 
 **Proved about crashes:** no index, slice or sum in this package can fail, apart from the checks below and the count of titles, which stops at 2⁵⁶. Every loop in it ends, which test/caller.sh has the compiler confirm. Both leave out the `unicode` and `parallel` packages, and running out of memory.
 
 `stet add` only searches briefly, and so still reports 29 unproved guards. `must only panic explicitly` in proved.stet proves them from the claims, each time that this package is proved. It isn't in hangul.stet, where it would make each caller spend minutes proving it all again.
 
+If your own program has that line, the example's `titles[hit.title]` and `title[span.start..span.end]` are rejected as unproved, after a minute or two of redoing this package's proofs. Use `get` and `slice` there, with `else panic("…")`.
+
 **Checked at run time:**
-- That a grapheme from the `unicode` package never ends inside a character or a modern syllable. The proof about highlights rests on this check, except for short titles of syllables and ASCII.
+- That a grapheme from the `unicode` package never ends inside a character or a modern syllable.
 - That the vector code's output is valid UTF-8, and that the titles' total size fits a `Size`.
 
 **Only tested:**
-- Reading: which characters a title or a query is read as, and which span each gets. That covers dropping spaces, folding case, joining split titles, and keeping archaic letters, accents and emoji whole in a highlight. It's also why a title is found by its own text. Searches are compared with a model that works in keystrokes, on every three kinds of character in a row and on generated text.
+- Reading: which characters a title or a query is read as, and which span each gets. That covers dropping spaces, folding case, joining split titles, and keeping archaic letters, accents and emoji whole in a highlight. Searches are compared with a model that works in keystrokes, on every three kinds of character in a row and on generated text.
 - That the proofs' rules are the real ones. Splitting and joining are compared with Unicode's normal forms, for every character. A simulated keyboard types every syllable, every ending before every opening, every pair of openings, and random titles. Other tests check that its keys are among those that the proof covers.
 - That an optimized build gives the same answers with real vectors and threads. test/large.sh checks a million titles.
-- That a caller has none of these proofs to redo, in test/caller.sh.
+- That a caller with no `must` line has none of these proofs to redo, in test/caller.sh.
