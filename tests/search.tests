@@ -1,16 +1,27 @@
 import hangul { Hit, Index, Span, split }
 
-// Returns the title with brackets around its highlights, or none if it doesn't match.
-fn marked(title: Str, query: Str) -> Text? {
-  hits = Index([title]).search(query)
+fn with_brackets(title: Str, spans: [Span]) -> Text {
   var text: Text = title
-  for span in reverse (try hits.first()).spans {
+  for span in reverse spans {
     text.insert(span.end, "]")
     text.insert(span.start, "[")
   }
 
   text
 }
+
+// Returns the titles that match, with brackets around their highlights. It expects the same of the
+// titles when they're split.
+fn listed(titles: [Text], query: Str, limit: Size? = none) -> List<Text> {
+  [found, found_in_parts] = [copy titles, titles.map(title => split(title))].map(all => {
+    Index(all).search(query, limit).map(hit => with_brackets(all[hit.title], hit.spans))
+  }) else panic("there are two")
+
+  expect found_in_parts == found.map(title => split(title))
+  found
+}
+
+fn marked(title: Str, query: Str) -> Text? { listed([title], query).first() }
 
 // A syllable that's still being typed.
 test marked {
@@ -46,6 +57,32 @@ test marked {
   "마법사", "ㅁㅅ"               => none
   "까치", "ㄱㅊ"                 => none
   "ㅋㅋㅋ", "ㅋㅋ"               => "[ㅋㅋㅋ]"
+}
+
+// A syllable and then openings, which the keyboard has run into its ending.
+test marked {
+  "화산귀환 2", "홧"      => "[화산]귀환 2"
+  "화산귀환 2", "홧ㄱ"    => "[화산귀]환 2"
+  "화산귀환 2", "홧ㄱㅎ2" => "[화산귀환 2]"
+  "화산귀환 2", "홧귀"    => none
+  "화산 2부", "홧2ㅂ"     => "[화산 2부]"
+  "화산 Re:귀환", "홧re:" => "[화산 Re:]귀환"
+  "황산귀환", "홧ㄱ"      => none
+}
+
+test "a double ending gives up its second consonant, or both" {
+  titles: List<Text> = ["다른 그녀", "달걀 한 판", "닭강정"]
+  expect listed(titles, "닭") == ["[다른 그]녀", "[달걀] 한 판", "[닭]강정"]
+  expect listed(titles, "닭ㄴ") == ["[다른 그녀]"]
+  expect listed(titles, "닭ㅎㅍ") == ["[달걀 한 판]"]
+  expect listed(titles, "닭한") == []
+}
+
+test "only the last syllable gives up its ending" {
+  titles: List<Text> = ["가나다", "간다"]
+  expect listed(titles, "간ㄷ") == ["[가나다]", "[간다]"]
+  expect listed(titles, "간ㄷ", limit: 1) == ["[가나다]"]
+  expect listed(titles, "간다") == ["[간다]"]
 }
 
 // Spaces and other scripts.
@@ -97,8 +134,6 @@ test marked {
   "아ㅋㅋ", "아ㅋㅋ"   => "[아ㅋㅋ]"
   "ㅗㅏ", "ㅘ"         => none
   "안녕ㅠㅠ", "안녀유" => none
-  "화산귀환", "홧"     => "[화산]귀환"
-  "화산귀환", "홧ㄱ"   => none
 }
 
 // Titles with characters that a Korean keyboard doesn't type. NOTES.md explains each.
