@@ -42,14 +42,17 @@ test "no title vanishes while any two of its openings are typed" {
   }
 }
 
-test "no title vanishes while it's typed from any syllable on" (seed: u32, is_split: Bool) {
-  var rng = random.new(seed)
-  chars = List.filled_by(1 + rng.below(8), _ => match rng.below(6) {
+fn without_loose_letters(edit rng: random.Rng) -> List<Char> {
+  List.filled_by(1 + rng.below(8), _ => match rng.below(6) {
     0 => [' ', 'S', '2', '!', '鬼', '😀'][rng.below(6)]
     1 | 2 => char(0xac00 + 28 * rng.below(399))
     else => char(0xac00 + rng.below(11_172))
   })
+}
 
+test "no title vanishes while it's typed from any syllable on" (seed: u32, is_split: Bool) {
+  var rng = random.new(seed)
+  chars = without_loose_letters(edit rng)
   title = Text.from_chars(chars)
   index = Index([if is_split { split(title) } else { title }])
   for at, c in chars {
@@ -58,6 +61,33 @@ test "no title vanishes while it's typed from any syllable on" (seed: u32, is_sp
     start = if is_split { split(skipped).size } else { skipped.size }
     expect first_miss(index, start, Text.from_chars(chars[at..])) is none
     expect first_miss(index, start, Text.from_chars(chars[at..]).replace(" ", "")) is none
+  }
+}
+
+test "no title vanishes if it's begun in full and finished by its openings" (
+  seed: u32,
+  is_split: Bool,
+) {
+  var rng = random.new(seed)
+  chars = without_loose_letters(edit rng)
+  title = Text.from_chars(chars)
+  start = chars.find_where(c => c != ' ') else return
+  index = Index([if is_split { split(title) } else { title }])
+  for count in start..chars.size {
+    typed = Text.from_chars(chars[start..count] + chars[count..].map(c => typing.first_key(c)))
+    expect first_miss(index, start, typed) is none
+    expect first_miss(index, start, typed.replace(" ", "")) is none
+  }
+}
+
+test "no title vanishes while any two openings are typed after a syllable" {
+  for first in ["가", "각", "간", "갈", "갑", "갉"] {
+    for a, second in typing.openings {
+      for b, third in typing.openings {
+        title = "{first}{char(0xac00 + a * 588 + 587)}{char(0xac00 + b * 588)}하"
+        expect first_miss(Index([title]), 0, "{first}{second}{third}ㅎ") is none
+      }
+    }
   }
 }
 

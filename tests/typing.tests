@@ -36,6 +36,9 @@ pub fn keys_of(c: Char) -> Text {
   "{openings[number / 588]}{vowels[number % 588 / 28]}{ending}"
 }
 
+// What a reader types for a character in a search by openings.
+pub fn first_key(c: Char) -> Char { keys_of(c).char_list()[0] }
+
 const typed_by: Map<Text, Char> = all_by_keys()
 
 fn all_by_keys() -> Map<Text, Char> {
