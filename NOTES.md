@@ -1,9 +1,7 @@
 # Notes
 
 ## Open questions about the spec
-- **Should a title be found when a keyboard runs loose letters into a syllable?** SPEC.md wants no result to vanish, but only lets the last consonant move, and that's what was built. So rule 4 fails in these two cases, unless the reader types a space between the letters:
-  - A syllable and then openings. 화ㅅㄱㅎ shows 홧, which finds 화산귀환, and then 홧ㄱ, which doesn't. Of 30 well-known titles typed that way, 20 vanished. Letting an earlier ending move too would keep them, but then 간ㄷ, on the way to 간다, would also list 가나다.
-  - A title with loose letters. 아ㅋㅋ shows 앜ㅋ and 안녕ㅠㅠ shows 안녀유, and neither finds its title. Finding them means comparing keys and not characters.
+- **Should a title be found when a keyboard runs its loose letters into a syllable?** 안녕ㅠㅠ shows 안녀유, which doesn't find it. Finding it means comparing keys and not characters.
 - **Should a search by openings pass over an archaic syllable?** SPEC.md only has the syllables of Unicode's formula. ㅎ finds ᄒᆞᆫ글 but ㅎㄱ doesn't, since the archaic letters have to match too. Ignoring them would find it, but then a pasted ᄒᆞᆫ would list every title with a ㅎ.
 - **Should titles be cleaned before they're compared?** SPEC.md is silent, so apart from joining, spaces and case they aren't.
   - An invisible character, such as U+200B or the Hangul filler U+3164, stops a match, so 나혼 doesn't find a 나혼자 that has one after 나.

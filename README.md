@@ -37,12 +37,13 @@ A query may match anywhere in a title. Spaces and the case of A to Z don't count
 
 | In the query | Matches | Example |
 |-|-|-|
-| The last syllable | Any that more keys would turn it into | 고 finds 곰 and 과, and 달 finds 닭 |
-| The last consonant | That syllable's ending, or the next one's opening | 간 and 가ㄴ each find 간 and 가나 |
+| The last character | Any that more keys would turn it into | 고 finds 곰 and 과, and 달 finds 닭 |
+| The last syllable's ending | That ending, or consonants by themselves, whatever follows | 홧ㄱ finds 화산귀환, and 닭 finds 달걀 and 다른 그녀 |
+| A last consonant | Also the ending of the syllable before it | 가ㄴ finds 간 and 가나 |
 | A consonant by itself | Any syllable that it opens, or itself | ㅅㅇㅌ and 신ㅇㅌ find 신의 탑 |
-| An earlier syllable | Only itself | 간다 doesn't find 가나다 |
+| Any other syllable | Only itself | 간다 doesn't find 가나다 |
 
-A title can still vanish if the keyboard runs loose letters into a syllable, as when 화ㅅㄱ shows as 홧ㄱ, or 아ㅋㅋ as 앜ㅋ. It can also vanish at an archaic letter or an invisible character. NOTES.md has those as open questions.
+A title can still vanish if the keyboard runs its loose letters into a syllable, as when 안녕ㅠ shows as 안녀유. It can also vanish at an archaic letter or an invisible character. NOTES.md has those as open questions.
 
 ## Speed
 Splitting and joining work straight on UTF-8, 64 bytes at a time, and a short title is split by a table. An index files each place in a title under its character and under the openings of three in a row, so a search only checks the few places that could match. A query too short for that, such as ㄱ or 가, scans the titles instead.

@@ -39,8 +39,8 @@ fn is_found(title: Str, slots: [Slot], start: Int = 0) -> Bool {
 test "every probe finds everything that a query's last character may become" {
   set_time_limit(120s)
   for c in (samples.every_char(0x3131, 0x3163) + samples.every_char(0xac00, 0xd7a3)).chars {
-    query = pattern.parse("a{c}") else panic("it isn't blank")
-    slot = query.as_typed[query.as_typed.size - 1]
+    slots = (pattern.parse("a{c}") else panic("it isn't blank")).patterns[0]
+    slot = slots[slots.size - 1]
     for unit in List.filled_by(slot.last - slot.first + 1, k => slot.first + u16(k))
         + [slot.typed] {
       expect is_found(Text.from_utf16([unit, unit, unit, unit]), [slot, slot, slot, slot])
@@ -63,7 +63,7 @@ test "every probe finds a title whose syllables are typed in full or by their op
     typed.add(if rng.below(3) == 0 { typing.openings[opening] } else { "{c}" })
   }
 
-  slots = (pattern.parse(typed) else panic("it isn't blank")).as_typed
+  slots = (pattern.parse(typed) else panic("it isn't blank")).patterns[0]
   start = rng.below(130)
   expect is_found("x".repeat(start) + title, slots, start)
 }

@@ -105,20 +105,36 @@ pub spec fn closed_by(open: Int, key: Int) -> Int {
   base + ending
 }
 
-// The query with its last consonant on the other side of a syllable's edge, as 가ㄴ is for 간, and
-// 간 for 가ㄴ. It's empty if there's no such consonant.
-pub spec fn with_consonant_moved(typed: [Int]) -> [Int] {
-  last = typed.last() else return []
-  if has_ending(last) {
-    return typed[..typed.size - 1] + [shorter(last), ending_key(last)]
-  }
+pub spec fn last_syllable(typed: [Int]) -> Int {
+  opaque
 
-  if typed.size < 2 or closed_by(typed[typed.size - 2], last) == nothing { return [] }
-  typed[..typed.size - 2] + [closed_by(typed[typed.size - 2], last)]
+  claim result == nothing or 0 <= result < typed.size and is_syllable(typed[result])
+  claim every i in result + 1..typed.size { not is_syllable(typed[i]) }
+
+  typed.find_last_where(code => is_syllable(code)) else nothing
+}
+
+// The query with a consonant moved out of its last syllable, as 화ㅅㄱ is for 홧ㄱ, and 달ㄱ for
+// 닭. It's empty if that syllable has no ending.
+pub spec fn moved_out(typed: [Int]) -> [Int] {
+  at = last_syllable(typed)
+  if at == nothing or not has_ending(typed[at]) { return [] }
+  typed[..at] + [shorter(typed[at]), ending_key(typed[at])] + typed[at + 1..]
+}
+
+// The query with its last character moved into the syllable before it, as 간 is for 가ㄴ. It's
+// empty if that isn't a consonant that fits there.
+pub spec fn moved_in(typed: [Int]) -> [Int] {
+  if typed.size < 2 { return [] }
+  closed = closed_by(typed[typed.size - 2], typed[typed.size - 1])
+  if closed == nothing { [] } else { typed[..typed.size - 2] + [closed] }
 }
 
 pub spec fn matches(typed: [Int], title: [u16], at: Int) -> Bool {
-  fits(typed, title, at) or fits(with_consonant_moved(typed), title, at)
+  fits(typed, title, at)
+    or fits(moved_out(typed), title, at)
+    or fits(moved_out(moved_out(typed)), title, at)
+    or fits(moved_in(typed), title, at)
 }
 
 // Whether one more key can turn the first query into the second.
@@ -160,9 +176,9 @@ pub proof fn one_key_never_finds_more(before: [Int], after: [Int], title: [u16],
     } else {
       prove stands_for(newest, true, title[at + size])
       leads_on(ending_key(last), newest, title[at + size])
-      prove fits(with_consonant_moved(before), title, at)
+      prove fits(moved_out(before), title, at)
     }
-  } else if fits(with_consonant_moved(after), title, at) {
+  } else if matches(after, title, at) {
     moved_fits_before(before, after, title, at)
   }
 }

@@ -7,6 +7,7 @@ import ./forms
 import ./keyboard { Letters }
 import ./keystrokes { ending_of, opening_of, vowel_of }
 import ./reading
+import ./syllable
 
 part proofs/pattern
 
@@ -33,16 +34,22 @@ pub spec fn fits(slots: [Slot], units: [u16], at: Int) -> Bool {
     and every i in 0..slots.size { slots[i].has(units[at + i]) }
 }
 
-// A query has a second pattern if its last consonant could either end a syllable or open the next.
-pub type Query { pub readonly as_typed: Pattern, pub readonly alternative: Pattern? }
-  // The two never match at the same place, since only one has that consonant in that syllable.
-  claim if @alternative is some(other) { exclude_each_other(@as_typed, other) }
-  // Neither matches a space, so no match runs from one title into the next.
-  claim has_no_space(@as_typed) and (@alternative is not some(other) or has_no_space(other))
+pub const max_patterns = 3
+
+// A query has a pattern for each way to read it, since a consonant could either end its last
+// syllable or open the next. So 닭ㄴ may also be 달ㄱㄴ or 다ㄹㄱㄴ, and 달ㄱ may be 다ㄹㄱ or 닭.
+pub type Query { pub readonly patterns: List<Pattern> } where patterns.size <= max_patterns
+  // No two match at the same place, since each has another ending in that syllable.
+  claim every i in 0..@patterns.size {
+    every j in 0..i { exclude_each_other(@patterns[i], @patterns[j]) }
+  }
+  // None matches a space, so no match runs from one title into the next.
+  claim every slots in @patterns { has_no_space(slots) }
 
 pub spec fn exclude_each_other(first: [Slot], second: [Slot]) -> Bool {
-  at = min(first.size, second.size) - 1
-  at >= 0 and every unit in 0..1 << 16 { not (first[at].has(unit) and second[at].has(unit)) }
+  any at in 0..min(first.size, second.size) {
+    every unit in 0..1 << 16 { not (first[at].has(unit) and second[at].has(unit)) }
+  }
 }
 
 pub spec fn has_no_space(slots: [Slot]) -> Bool {
@@ -51,8 +58,7 @@ pub spec fn has_no_space(slots: [Slot]) -> Bool {
 
 // The number of units in the match that starts at `at`, or 0 if none does.
 pub spec fn Query.size_at(self, units: [u16], at: Int) -> Int {
-  if fits(@as_typed, units, at) { return @as_typed.size }
-  if @alternative is some(other) and fits(other, units, at) { other.size } else { 0 }
+  if @patterns.first_where(slots => fits(slots, units, at)) is some(slots) { slots.size } else { 0 }
 }
 
 pub spec fn Query.finds_nothing(self, units: [u16], from: Int, to: Int) -> Bool {
@@ -70,13 +76,11 @@ pub spec fn is_slot_for(slot: Slot, typed: Int, is_last: Bool) -> Bool {
 }
 
 pub spec fn Query.is_for(self, typed: [Int]) -> Bool {
-  moved = keystrokes.with_consonant_moved(typed)
-  is_pattern_for(@as_typed, typed)
-    and if @alternative is some(other) { is_pattern_for(other, moved) } else { moved.size == 0 }
-}
-
-pub proof fn never_both(query: Query, units: [u16], at: Int) {
-  claim not (fits(query.as_typed, units, at) and fits(query.alternative else [], units, at))
+  once = keystrokes.moved_out(typed)
+  all = [typed, once, keystrokes.moved_out(once), keystrokes.moved_in(typed)].filter(
+    r => r.size > 0
+  )
+  @patterns.size == all.size and every i, slots in @patterns { is_pattern_for(slots, all[i]) }
 }
 
 // A query's patterns match just where `keystrokes` says that it does.
@@ -84,8 +88,6 @@ pub proof fn matches_as_typed(query: Query, typed: [Int], units: [u16], at: Int)
   require query.is_for(typed)
 
   claim (query.size_at(units, at) > 0) == keystrokes.matches(typed, units, at)
-
-  fits_as_typed(query.as_typed, typed, units, at)
 }
 
 // Returns none if the text is blank.
@@ -105,43 +107,53 @@ fn Query.of(typed: [u16]) -> Query {
 
   claim result.is_for(codes_of(typed))
 
-  (finished, last) = (typed[..typed.size - 1], typed[typed.size - 1])
-  (as_typed, alternative) = (pattern(finished, last), with_consonant_moved(finished, last))
-  proof {
-    spaces_stay_out(as_typed, codes_of(typed))
-    if alternative is some(other) {
-      readings_exclude_each_other(as_typed, other, codes_of(typed))
-    }
+  var patterns = List<Pattern>()
+  patterns.reserve(max_patterns)
+  patterns.push(pattern(typed))
+  if moved_out(typed) is some(once) {
+    patterns.push(pattern(once))
+    if moved_out(once) is some(twice) { patterns.push(pattern(twice)) }
   }
 
-  Query { as_typed, alternative }
+  if moved_in(typed) is some(closed) { patterns.push(pattern(closed)) }
+  Query { patterns }
 }
 
-fn with_consonant_moved(finished: [u16], last: u16) -> Pattern? {
-  spec moved = keystrokes.with_consonant_moved(codes_of(finished + [last]))
-  claim if result is some(slots) { is_pattern_for(slots, moved) } else { moved.size == 0 }
+// 간 may be the start of 가나, and 간ㄷ of 가나다.
+fn moved_out(typed: [u16]) -> List<u16>? {
+  claim codes_of(result else []) == keystrokes.moved_out(codes_of(typed))
 
-  // 간 may be the start of 가나.
-  c = try Char.of(last)
-  if keyboard.remove_consonant(c) is some((rest, consonant)) {
-    return pattern(finished + [u16(Int(rest))], u16(Int(consonant)))
-  }
+  at = try typed.find_last_where(unit => syllable.is_syllable(unit))
+  (rest, consonant) = try keyboard.remove_consonant(try Char.of(typed[at]))
+  var moved = List<u16>()
+  moved.reserve(typed.size + 1)
+  moved.extend(typed)
+  moved[at] = u16(Int(rest))
+  moved.insert(at + 1, u16(Int(consonant)))
+  moved
+}
 
-  // 가ㄴ may be 간.
-  closed = try keyboard.add_consonant(try Char.of(try finished.last()), c)
-  proof keystrokes.one_syllable_is_closed(finished[finished.size - 1], last, Int(closed))
-  pattern(finished[..finished.size - 1], u16(Int(closed)))
+// 가ㄴ may be 간.
+fn moved_in(typed: [u16]) -> List<u16>? {
+  claim codes_of(result else []) == keystrokes.moved_in(codes_of(typed))
+
+  [.., open, consonant] = typed else return none
+  closed = try keyboard.add_consonant(try Char.of(open), try Char.of(consonant))
+  proof keystrokes.one_syllable_is_closed(open, consonant, Int(closed))
+  typed[..typed.size - 2] + [u16(Int(closed))]
 }
 
 // Only the last character can still be changed by the next key.
-fn pattern(finished: [u16], last: u16) -> Pattern {
-  claim is_pattern_for(result, codes_of(finished + [last]))
+fn pattern(typed: [u16]) -> Pattern {
+  require typed.size > 0
+
+  claim is_pattern_for(result, codes_of(typed))
 
   var slots = List<Slot>()
-  slots.reserve(finished.size + 1)
-  for typed in finished { slots.push(slot_for(typed, false)) }
+  slots.reserve(typed.size)
+  for finished in typed[..typed.size - 1] { slots.push(slot_for(finished, false)) }
 
-  slots.push(slot_for(last, true))
+  slots.push(slot_for(typed[typed.size - 1], true))
   slots
 }
 

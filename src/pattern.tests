@@ -11,8 +11,7 @@ fn described_pattern(slots: Pattern) -> Text { slots.map(slot => described_slot(
 
 fn described(text: Str) -> Text {
   query = parse(text) else return ""
-  alternative = query.alternative else return described_pattern(query.as_typed)
-  "{described_pattern(query.as_typed)} or {described_pattern(alternative)}"
+  query.patterns.map(slots => described_pattern(slots)).join(" or ")
 }
 
 test described {
@@ -23,9 +22,12 @@ test described {
   "ㅗ"    => "[ㅗ ㅘ-ㅚ]"
   "각"    => "[각 갃-갃] or 가[ㄱ 가-깋]"
   "고 달" => "고[달 닭-닳] or 고다[ㄹ 라-맇]"
-  "닭"    => "닭 or 달[ㄱ 가-깋]"
+  "닭"    => "닭 or 달[ㄱ 가-깋] or 다[ㄹ 라-맇][ㄱ 가-깋]"
+  "달ㄱ"  => "달[ㄱ 가-깋] or 다[ㄹ 라-맇][ㄱ 가-깋] or 닭"
+  "홧ㄱ"  => "홧[ㄱ 가-깋] or 화[ㅅ 사-싷][ㄱ 가-깋]"
+  "간다"  => "간[다 다-닿]"
   "가ㄴ"  => "가[ㄴ 나-닣] or [간 갅-갆]"
   "가ㄸ"  => "가[ㄸ 따-띻]"
   "ㄳ"    => "[ㄱ 가-깋][ㅅ 사-싷]"
-  "간A😀" => "간a<d83d><de00>"
+  "간A😀" => "간a<d83d><de00> or 가[ㄴ 나-닣]a<d83d><de00>"
 }

@@ -2,7 +2,7 @@
 
 import masks
 import ./keys { Filings, Probe, key_count }
-import ./pattern { Pattern, Query, Slot }
+import ./pattern { Pattern, Query, Slot, max_patterns }
 import ./titles { Titles }
 
 part proofs/finders, proofs/postings
@@ -224,12 +224,11 @@ inline fn Reader.fitting(self) -> u64 {
 }
 
 // The probe to use for each of a query's patterns, and the size of their lists where it was made.
-pub data Plan { as_typed: Probe, alternative: Probe?, size: Int }
+pub data Plan { probes: List<Probe>, size: Int }
 
 pub spec fn Plan.is_for(self, query: Query) -> Bool {
-  @as_typed.is_for(query.as_typed)
-    and (query.alternative is not some(slots)
-      or @alternative is some(probe) and probe.is_for(slots))
+  @probes.size == query.patterns.size
+    and every number, probe in @probes { probe.is_for(query.patterns[number]) }
 }
 
 // Picks the probes that should take the least work. They're right for any titles, and not only for
@@ -237,11 +236,14 @@ pub spec fn Plan.is_for(self, query: Query) -> Bool {
 pub simd fn Postings.plan(self, query: Query) -> Plan? {
   claim if result is some(plan) { plan.is_for(query) }
 
-  as_typed = try @best_probe(query.as_typed)
-  size = @list(as_typed).size()
-  other = query.alternative else return Plan { as_typed, alternative: none, size }
-  alternative = try @best_probe(other)
-  Plan { as_typed, alternative, size: size + @list(alternative).size() }
+  var plan = Plan { probes: [], size: 0 }
+  for slots in query.patterns {
+    probe = try @best_probe(slots)
+    plan.probes.push(probe)
+    plan.size += @list(probe).size()
+  }
+
+  plan
 }
 
 inline fn Postings.best_probe(self, slots: Pattern) -> Probe? {
@@ -273,14 +275,12 @@ inline fn Reader.fitting_cost(self) -> Int {
 
 // Starts to load where a plan's lists are.
 pub inline fn Postings.prefetch_bounds(self, plan: Plan) {
-  @bounds.prefetch(plan.as_typed.key)
-  if plan.alternative is some(probe) { @bounds.prefetch(probe.key) }
+  for probe in plan.probes { @bounds.prefetch(probe.key) }
 }
 
 // Starts to load a plan's lists.
 pub inline fn Postings.prefetch_lists(self, plan: Plan) {
-  @entries.prefetch(@bounds[plan.as_typed.key])
-  if plan.alternative is some(probe) { @entries.prefetch(@bounds[probe.key]) }
+  for probe in plan.probes { @entries.prefetch(@bounds[probe.key]) }
 }
 
 // Visits the first unit and the size of each match, in order, until `visit` returns false. For the
@@ -294,49 +294,57 @@ internal inline fn Postings.each_match(
 ) {
   proved require @are_for(all.units) and plan.is_for(query)
 
-  var as_typed = @finder(all, query.as_typed, plan.as_typed)
-  var moved = if query.alternative is some(slots) and plan.alternative is some(probe) {
-    @finder(all, slots, probe)
-  } else {
-    Finder { slots: [], list: Reader {} }
-  }
+  var finders = [
+    @finder(all, query, plan, 0),
+    @finder(all, query, plan, 1),
+    @finder(all, query, plan, 2),
+  ]
 
-  // Only the finder that's behind does any work, so a pattern with no matches isn't looked for far
-  // past the other's.
   var from = 0
   loop {
-    invariant 0 <= from <= all.size() and are_for(query, as_typed.slots, moved.slots)
-    invariant as_typed.is_at(all.units, from) and moved.is_at(all.units, from)
-    decreases (
-      max(as_typed.list.size(), 0) + max(moved.list.size(), 0),
-      as_typed.count - as_typed.next + moved.count - moved.next,
-    )
+    decreases all.size() - from
 
-    (first, second) = (as_typed.earliest(), moved.earliest())
-    at = min(first, second)
-    proof neither_matches_before(query, as_typed, moved, all.units, from)
-    if at == no_match { return }
-
-    edit behind = if first < second { as_typed } else { moved }
-    if behind.next == behind.count {
-      behind.find_more(all, proof_only(from))
-    } else {
-      prove from <= at and query.size_at(all.units, at) == behind.slots.size > 0
-      behind.pass_match(all, proof_only(from))
-      if not visit(from, at, behind.slots.size) { return }
-      from = at + 1
-    }
+    (at, size) = next_match(edit finders, all, proof_only(from)) else return
+    if not visit(from, at, size) { return }
+    from = at + 1
   }
 }
 
-inline fn Postings.finder(self, all: Titles, slots: [Slot], probe: Probe) -> Finder {
-  proved require @are_for(all.units) and probe.is_for(slots) and pattern.has_no_space(slots)
+// Returns the finder for one of a query's patterns, or one that finds nothing if there's no such
+// pattern.
+inline fn Postings.finder(self, all: Titles, query: Query, plan: Plan, number: Size) -> Finder {
+  proved require @are_for(all.units) and plan.is_for(query)
 
-  claim result.slots == slots and result.is_at(all.units, 0)
+  claim result.slots == (query.patterns.get(number) else []) and result.is_at(all.units, 0)
 
+  slots = query.patterns.get(number) else return Finder { slots: [], list: Reader {} }
+  probe = plan.probes[number]
   finder = Finder { slots, list: @list(probe), offset: probe.offset, place_mask: @place_mask }
   proof misses_no_match(self, probe, finder.lookup(all.units))
   finder
+}
+
+// Passes the next match of any pattern, and returns its first unit and its size.
+inline fn next_match(
+  edit finders: [Finder; max_patterns],
+  all: Titles,
+  from: ProofOnly<Int>,
+) -> (Size, Size)? {
+  // Only the finder that's behind does any work, so a pattern with no matches isn't looked for far
+  // past the others'.
+  loop {
+    (first, second, third) = (finders[0].earliest(), finders[1].earliest(), finders[2].earliest())
+    at = min(first, min(second, third))
+    if at == no_match { return none }
+
+    edit behind = finders[if at == first { 0 } else if at == second { 1 } else { 2 }]
+    if behind.next < behind.count {
+      behind.pass_match(all, from)
+      return (at, behind.slots.size)
+    }
+
+    behind.find_more(all, from)
+  }
 }
 
 // A batch ends when it has this many places to check, or has gone through this many rows.

@@ -2,7 +2,7 @@
 
 import masks
 import ./blocks
-import ./pattern { Pattern, Query }
+import ./pattern { Pattern, Query, max_patterns }
 import ./results { found, has_matched, is_match }
 import ./titles { Titles, block_size }
 
@@ -14,8 +14,8 @@ pub inline fn each_match(all: Titles, query: Query, visit: fn(Int, Size, Size) -
   while at < all.size() {
     invariant 0 <= from <= min(at, all.size()) and query.finds_nothing(all.units, from, at)
 
-    (as_typed, moved) = block_starts(all, at, query)
-    var starts = as_typed | moved
+    block = block_starts(all, at, query)
+    var starts = block.lanes
     if starts != 0 { all.prefetch_span(at + prefetch_distance) }
     while starts != 0 {
       invariant 0 <= from <= min(at + block_size, all.size())
@@ -28,13 +28,7 @@ pub inline fn each_match(all: Titles, query: Query, visit: fn(Int, Size, Size) -
       proof passes_lanes(all.units, query, from, at, starts, lane)
       proof results.a_match_is_whole(all, query, at + lane)
       starts = masks.clear_first_set_bit(starts)
-      size = if ((moved >> lane) & 1) != 0 and query.alternative is some(other) {
-        other.size
-      } else {
-        query.as_typed.size
-      }
-
-      prove has_bit(moved, lane) == (((moved >> lane) & 1) != 0)
+      size = block.size_at(query, lane)
       prove size == query.size_at(all.units, at + lane)
       if not visit(from, at + lane, size) { return }
       from = at + lane + 1
@@ -55,11 +49,11 @@ pub inline fn count_titles(all: Titles, query: Query) -> Size {
     invariant carry == Int(has_matched(all.units, query, at))
     invariant count + carry == found(all.units, query, at).size
 
-    (as_typed, moved) = block_starts(all, at, query)
+    starts = block_starts(all, at, query).lanes
     block = all.units[at..at + block_size]
     separators = masks.bitmask_x64(k => block[k] == titles.separator)
-    proof counts_block(all.units, query, at, as_typed | moved, separators, carry)
-    (ends, carried) = ends_of_matches(as_typed | moved, separators, carry)
+    proof counts_block(all.units, query, at, starts, separators, carry)
+    (ends, carried) = ends_of_matches(starts, separators, carry)
     (count, carry, at) = (count + ends.count_ones(), carried, at + block_size)
   }
 
@@ -74,24 +68,33 @@ inline fn ends_of_matches(starts: u64, separators: u64, carry: u64) -> (u64, u64
   (sum & separators, (starts | (~separators & ~sum)) >> 63)
 }
 
-// Returns where each of the query's patterns starts, in the block at `at`.
-inline fn block_starts(all: Titles, at: Size, query: Query) -> (u64, u64) {
+// Where matches start in a block: all of them, and those of each pattern.
+data Starts { lanes: u64 = 0, by_pattern: [u64; max_patterns] = [0; max_patterns] }
+
+inline fn block_starts(all: Titles, at: Size, query: Query) -> Starts {
   require at < all.size()
 
   claim every k in 0..64 {
-    has_bit(result.0 | result.1, k) == is_match(all.units, query, at + k)
-  }
-
-  claim every k in 0..64 {
-    has_bit(result.1, k)
-      == (is_match(all.units, query, at + k)
-        and not pattern.fits(query.as_typed, all.units, at + k))
+    has_bit(result.lanes, k) == is_match(all.units, query, at + k)
   }
 
   prefetch(all.units[at..])
-  as_typed = match_starts(all, at, query.as_typed)
-  moved = if query.alternative is some(other) { match_starts(all, at, other) } else { 0 }
-  (as_typed, moved)
+  var starts = Starts {}
+  for number, slots in query.patterns {
+    starts.by_pattern[number] = match_starts(all, at, slots)
+    starts.lanes |= starts.by_pattern[number]
+  }
+
+  starts
+}
+
+inline fn Starts.size_at(self, query: Query, lane: masks.Lane64) -> Size {
+  var size: Size = 0
+  for number, slots in query.patterns {
+    if ((@by_pattern[number] >> lane) & 1) != 0 { size = slots.size }
+  }
+
+  size
 }
 
 // Returns a bit for each of 64 units at which the pattern starts. It only goes on to the next slot

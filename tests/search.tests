@@ -44,7 +44,7 @@ test marked {
   "도깨비", "돆"    => "[도깨]비"
   "아ㅋㅋ", "앜"    => "[아ㅋ]ㅋ"
   "가나다", "간다"  => none
-  "다리가", "닭"    => none
+  "다리가", "닭"    => "[다리가]"
   "간", "ㄴ"        => none
   "간", "ㄱㄴ"      => none
 }
@@ -128,9 +128,9 @@ test "a match is found wherever it is in a block, even if it's longer than one" 
   }
 }
 
-// Letters that a keyboard has run together only come apart at the end of the query.
+// Loose letters that a keyboard has run together only come apart in the query's last ending.
 test marked {
-  "아ㅋㅋ", "앜ㅋ"     => none
+  "아ㅋㅋ", "앜ㅋ"     => "[아ㅋㅋ]"
   "아ㅋㅋ", "아ㅋㅋ"   => "[아ㅋㅋ]"
   "ㅗㅏ", "ㅘ"         => none
   "안녕ㅠㅠ", "안녀유" => none

@@ -104,18 +104,24 @@ fn read_keys(text: Str) -> List<Typed> {
 // Each way to read a query, as the keys of each character.
 fn readings(query: Str) -> List<List<Text>> {
   typed = read_keys(query).map(each => each.keys)
-  var last = typed.last() else return []
+  last = typed.last() else return []
   var all: List<List<Text>> = [typed]
-  count = typed.size
-  key = "{last.pop() else panic("every character takes a key")}"
-  if not openings.has(key) { return all }
 
-  if not last.is_empty() {
-    all.push(typed[..count - 1] + [last, key])
-  } else if count > 1
+  // The last syllable may give up any of the consonants after its vowel.
+  if typed.find_last_where(keys => typed_by.get(keys) is some('가'..='힣')) is some(at) {
+    var kept = copy typed[at], rest = copy typed[at + 1..]
+    while kept.pop() is some(key) and key is 'ㄱ'..='ㅎ' {
+      rest.insert(0, "{key}")
+      all.push(typed[..at] + [kept] + rest)
+    }
+  }
+
+  count = typed.size
+  if openings.has(last)
+      and count > 1
       and typed[count - 2].char_count() > 1
-      and typed_by.has(typed[count - 2] + key) {
-    all.push(typed[..count - 2] + [typed[count - 2] + key])
+      and typed_by.has(typed[count - 2] + last) {
+    all.push(typed[..count - 2] + [typed[count - 2] + last])
   }
 
   all

@@ -142,30 +142,6 @@ proof fn resumes(lookup: Lookup, places: [u32], first: Int, next: Int, from: Int
     and has_no_match(lookup.slots, lookup.units, later, from)
 }
 
-// Whether these are the query's patterns. An empty one stands for none.
-spec fn are_for(query: Query, as_typed: [Slot], moved: [Slot]) -> Bool {
-  as_typed == query.as_typed and moved == (query.alternative else [])
-}
-
-// If one finder's match is the earliest, the other finder is still right once that has been passed.
-proof fn neither_matches_before(
-  query: Query,
-  as_typed: Finder,
-  moved: Finder,
-  units: [u16],
-  from: Int,
-) {
-  require are_for(query, as_typed.slots, moved.slots),
-    as_typed.is_at(units, from),
-    moved.is_at(units, from)
-
-  spec at = min(as_typed.first_place(), moved.first_place())
-  claim query.finds_nothing(units, from, at)
-  claim not (pattern.fits(as_typed.slots, units, at) and pattern.fits(moved.slots, units, at))
-
-  pattern.never_both(query, units, at)
-}
-
 // A key's list has the place of every match that its probe finds.
 proof fn misses_no_match(filed: Postings, probe: Probe, lookup: Lookup) {
   require lookup.is_in(filed, probe)

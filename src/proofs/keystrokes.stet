@@ -53,11 +53,11 @@ proof fn leads_on(typed: Int, longer: Int, unit: Int) {
 // The second reading of a query matches only where the query before it did.
 proof fn moved_fits_before(before: [Int], after: [Int], title: [u16], at: Int) {
   require is_next(before, after), every typed in before { typed >= 0 }
-  require fits(with_consonant_moved(after), title, at)
+  require fits(moved_in(after), title, at)
 
   claim fits(before, title, at)
 
-  (size, moved) = (before.size, with_consonant_moved(after))
+  (size, moved) = (before.size, moved_in(after))
   (last, newest) = (before[size - 1], after[after.size - 1])
   prove moved.size >= size
     and (moved[size - 1] == last and moved.size > size

@@ -101,21 +101,3 @@ proof fn spaces_stay_out(slots: [Slot], typed: [Int]) {
 
   claim has_no_space(slots)
 }
-
-proof fn readings_exclude_each_other(as_typed: [Slot], other: [Slot], typed: [Int]) {
-  spec moved = keystrokes.with_consonant_moved(typed)
-
-  require is_pattern_for(as_typed, typed), is_pattern_for(other, moved), other.size > 0
-
-  claim exclude_each_other(as_typed, other)
-  claim if not typed.has(0x20) { not moved.has(0x20) }
-
-  at = min(as_typed.size, other.size) - 1
-  (closed, open) = if moved.size > typed.size {
-    (as_typed[at], other[at])
-  } else {
-    (other[at], as_typed[at])
-  }
-
-  prove keystrokes.has_ending(closed.typed) and open.typed == keystrokes.shorter(closed.typed)
-}
