@@ -128,12 +128,44 @@ test "a match is found wherever it is in a block, even if it's longer than one" 
   }
 }
 
-// Loose letters that a keyboard has run together only come apart in the query's last ending.
+// Titles with loose letters, which the keyboard has run together.
 test marked {
-  "아ㅋㅋ", "앜ㅋ"     => "[아ㅋㅋ]"
-  "아ㅋㅋ", "아ㅋㅋ"   => "[아ㅋㅋ]"
-  "ㅗㅏ", "ㅘ"         => none
-  "안녕ㅠㅠ", "안녀유" => none
+  "살인자ㅇ난감", "살인장"     => "[살인자ㅇ]난감"
+  "살인자ㅇ난감", "살인장ㄴ"   => "[살인자ㅇ난]감"
+  "살인자ㅇ난감", "살인장나"   => "[살인자ㅇ난]감"
+  "살인자ㅇ난감", "살인장난감" => "[살인자ㅇ난감]"
+  "살인자ㅇ난감", "장난"       => "살인[자ㅇ난]감"
+  "살인자ㅇ난감", "ㄴ"         => "살인자ㅇ[난]감"
+  "살인자ㅇ난감", "ㅏ"         => none
+  "안녕ㅠㅠ", "안녀유"         => "[안녕ㅠ]ㅠ"
+  "안녕ㅠㅠ", "안녀유ㅠ"       => "[안녕ㅠㅠ]"
+  "안녕ㅠㅠ", "ㅠㅠ"           => "안녕[ㅠㅠ]"
+  "안녕ㅠㅠ", "유"             => none
+  "아ㅋㅋ", "앜ㅋ"             => "[아ㅋㅋ]"
+  "아ㅋㅋ", "아ㅋㅋ"           => "[아ㅋㅋ]"
+  "ㅗㅏ", "ㅘ"                 => "[ㅗㅏ]"
+}
+
+test "a title with loose letters comes once, in its place, and counts toward the limit" {
+  titles: List<Text> = ["장난감 가게", "살인자ㅇ난감", "장난꾸러기"]
+  expect listed(titles, "장난") == ["[장난]감 가게", "살인[자ㅇ난]감", "[장난]꾸러기"]
+  expect listed(titles, "장난", limit: 2) == ["[장난]감 가게", "살인[자ㅇ난]감"]
+  expect listed(["장난 자ㅇ난 장난자ㅇ난"], "장난") == ["[장난] [자ㅇ난] [장난자ㅇ난]"]
+}
+
+test "a title with loose letters is found however it was added, and after 100,000 others" {
+  set_time_limit(120s)
+  composed: List<Text> = ["장난감 가게", "살인자ㅇ난감", "장난꾸러기"]
+  titles = each(composed, composed.map(title => split(title)))
+  others = List.filled_by(each(0, 100_000), number => "탑 {number}")
+  expected = Index(titles).search("장난").map(hit => Hit { ..hit, title: others.size + hit.title })
+  expect expected.size == 3
+
+  var added = Index(others)
+  for title in titles { added.add(title) }
+  for index in [Index(others + titles), added] {
+    expect index.search("장난") == expected and index.search("장난", limit: 2) == expected[..2]
+  }
 }
 
 // Titles with characters that a Korean keyboard doesn't type. NOTES.md explains each.
