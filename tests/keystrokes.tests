@@ -50,9 +50,7 @@ fn without_loose_letters(edit rng: random.Rng) -> List<Char> {
   })
 }
 
-test "no title vanishes while it's typed from any syllable on" (seed: u32, is_split: Bool) {
-  var rng = random.new(seed)
-  chars = without_loose_letters(edit rng)
+fn expect_found_from_any_character(chars: [Char], is_split: Bool) {
   title = Text.from_chars(chars)
   index = Index([if is_split { split(title) } else { title }])
   for at, c in chars {
@@ -62,6 +60,11 @@ test "no title vanishes while it's typed from any syllable on" (seed: u32, is_sp
     expect first_miss(index, start, Text.from_chars(chars[at..])) is none
     expect first_miss(index, start, Text.from_chars(chars[at..]).replace(" ", "")) is none
   }
+}
+
+test "no title vanishes while it's typed from any syllable on" (seed: u32, is_split: Bool) {
+  var rng = random.new(seed)
+  expect_found_from_any_character(without_loose_letters(edit rng), is_split)
 }
 
 test "no title vanishes if it's begun in full and finished by its openings" (
@@ -87,6 +90,30 @@ test "no title vanishes while any two openings are typed after a syllable" {
         title = "{first}{char(0xac00 + a * 588 + 587)}{char(0xac00 + b * 588)}하"
         expect first_miss(Index([title]), 0, "{first}{second}{third}ㅎ") is none
       }
+    }
+  }
+}
+
+test "no title with loose letters vanishes while it's typed from any character on" (
+  seed: u32,
+  is_split: Bool,
+) {
+  var rng = random.new(seed)
+  var chars = without_loose_letters(edit rng)
+  for _ in 0..=rng.below(6) {
+    chars.insert(rng.below(chars.size + 1), char(0x3131 + rng.below(51)))
+  }
+
+  expect_found_from_any_character(chars, is_split)
+}
+
+test "no title vanishes while any two loose letters are typed between syllables" {
+  set_time_limit(120s)
+  letters = samples.every_char(0x3131, 0x3163)
+  for first in letters.chars {
+    for second in letters.chars {
+      title = "갈{first}{second}가{first}하"
+      expect first_miss(Index([title]), 0, title) is none
     }
   }
 }
