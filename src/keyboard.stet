@@ -88,6 +88,52 @@ pub table keys_of_pair(consonant: Char) -> (Char, Char)? {
   else => none
 }
 
+// The vowels that take two keys.
+table keys_of_vowel(vowel: Char) -> (Char, Char)? {
+  'ㅘ' => ('ㅗ', 'ㅏ')
+  'ㅙ' => ('ㅗ', 'ㅐ')
+  'ㅚ' => ('ㅗ', 'ㅣ')
+  'ㅝ' => ('ㅜ', 'ㅓ')
+  'ㅞ' => ('ㅜ', 'ㅔ')
+  'ㅟ' => ('ㅜ', 'ㅣ')
+  'ㅢ' => ('ㅡ', 'ㅣ')
+  else => none
+}
+
+// The codes of the keys that type one character. None takes over five.
+pub type Keys { codes: [Int; 5] = [0; 5], count: Size = 0 } where count <= 5
+
+pub inline fn Keys.all(self) -> [Int] { @codes[..@count] }
+
+// Anything that isn't Korean is a key of its own. So is a pair such as ㄳ, but a search has already
+// taken that apart.
+pub fn keys_of(unit: u16) -> Keys {
+  claim result.all() == keystrokes.keys_of(unit)
+
+  c = Char.of(unit) else return Keys { codes: [Int(unit), 0, 0, 0, 0], count: 1 }
+  var keys = Keys {}
+  if letters_of(c) is some(letters) {
+    keys.push(letters.opening)
+    keys.add(letters.vowel, keys_of_vowel(letters.vowel))
+    if letters.ending is some(ending) { keys.add(ending, keys_of_pair(ending)) }
+  } else {
+    keys.add(c, keys_of_vowel(c))
+  }
+
+  keys
+}
+
+inline fn Keys.add(edit self, letter: Char, pair: (Char, Char)?) {
+  (first, second) = pair else return @push(letter)
+  @push(first)
+  @push(second)
+}
+
+inline fn Keys.push(edit self, key: Char) {
+  @codes[@count] = Int(key)
+  @count += 1
+}
+
 // The first and last of the letters that one more key can turn a letter into.
 pub table longer_letters(letter: Char) -> (Char, Char)? {
   'ㄱ' => ('ㄳ', 'ㄳ')

@@ -22,6 +22,9 @@ const opening_keys: List<Char> = "ㄱㄲㄴㄷㄸㄹㅁㅂㅃㅅㅆㅇㅈㅉㅊ�
 // The last key of each ending, from the first.
 const ending_keys: List<Char> = "ㄱㄲㅅㄴㅈㅎㄷㄹㄱㅁㅂㅅㅌㅍㅎㅁㅂㅅㅅㅆㅇㅈㅊㅋㅌㅍㅎ".char_list()
 
+// The last key of each vowel.
+const vowel_keys: List<Char> = "ㅏㅐㅑㅒㅓㅔㅕㅖㅗㅏㅐㅣㅛㅜㅓㅔㅣㅠㅡㅣㅣ".char_list()
+
 pub spec fn is_opening_key(code: Int) -> Bool {
   any key in opening_keys { Int(key) == code }
 }
@@ -67,6 +70,21 @@ pub spec fn shorter(code: Int) -> Int {
 
   vowel = shorter_vowel(vowel_of(code))
   if vowel == nothing { first_key(code) } else { code - 28 * (vowel_of(code) - vowel) }
+}
+
+pub spec fn last_key(code: Int) -> Int {
+  if has_ending(code) { return ending_key(code) }
+  if is_syllable(code) { return Int(vowel_keys[vowel_of(code)]) }
+  if is_vowel_key(code) { Int(vowel_keys[code - 0x314f]) } else { code }
+}
+
+// The keys that type a character.
+pub spec fn keys_of(code: Int) -> [Int] {
+  decreases key_count(code)
+
+  claim result.size > 0
+
+  if shorter(code) == nothing { [code] } else { keys_of(shorter(code)) + [last_key(code)] }
 }
 
 // Whether `unit` is `typed`, or what more keys would turn that into. No character takes over five.
