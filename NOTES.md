@@ -1,7 +1,6 @@
 # Notes
 
 ## Open questions about the spec
-- **Should a title be found when a keyboard runs its loose letters into a syllable?** 안녕ㅠㅠ shows 안녀유, which doesn't find it. Finding it means comparing keys and not characters.
 - **Should a search by openings pass over an archaic syllable?** SPEC.md only has the syllables of Unicode's formula. ㅎ finds ᄒᆞᆫ글 but ㅎㄱ doesn't, since the archaic letters have to match too. Ignoring them would find it, but then a pasted ᄒᆞᆫ would list every title with a ㅎ.
 - **Should titles be cleaned before they're compared?** SPEC.md is silent, so apart from joining, spaces and case they aren't.
   - An invisible character, such as U+200B or the Hangul filler U+3164, stops a match, so 나혼 doesn't find a 나혼자 that has one after 나.
@@ -24,7 +23,7 @@
 - Every match in a title is highlighted, and those that overlap or touch are merged. A space inside a match is highlighted with it.
 - A highlight takes in the whole of what a reader sees as one character, such as a syllable with archaic letters, a letter with its accents, or a joined emoji.
 - A doubled consonant is a letter of its own, so ㄱ doesn't find 까, and 박 doesn't find 밖.
-- A pair such as ㄳ that stands by itself counts as its two consonants, since a keyboard runs them together. So ㅁㅄ finds 마법사.
+- A pair such as ㄳ that stands by itself counts as its two consonants, since a keyboard runs them together. So ㅁㅄ finds 마법사, and a match by keys may start at either consonant.
 - A space doesn't finish a syllable, so 간 still finds 가나 after one is typed.
 - Punctuation and other scripts have to match exactly, with no folding of accents or of full-width forms.
 - A match may start inside an emoji, so 👩 finds a family, and 🇷🇺 finds 🇰🇷🇺🇸.

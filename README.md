@@ -43,7 +43,9 @@ A query may match anywhere in a title. Spaces and the case of A to Z don't count
 | A consonant by itself | Any syllable that it opens, or itself | ㅅㅇㅌ and 신ㅇㅌ find 신의 탑 |
 | Any other syllable | Only itself | 간다 doesn't find 가나다 |
 
-A title can still vanish if the keyboard runs its loose letters into a syllable, as when 안녕ㅠ shows as 안녀유. It can also vanish at an archaic letter or an invisible character. NOTES.md has those as open questions.
+In a title that has a loose letter (ㄱ to ㅣ) anywhere, a query also matches by its keys: wherever the keys that type the title, from the start of one of its characters, begin with the keys that type the query. So 장난 finds 살인자ㅇ난감, and 안녀유 finds 안녕ㅠㅠ. The match covers each character that those keys reach.
+
+A title can still vanish at an archaic letter or an invisible character. NOTES.md has those as open questions.
 
 ## Speed
 Splitting and joining work straight on UTF-8, 64 bytes at a time, and a short title is split by a table. An index files each place in a title under its character and under the openings of three in a row, so a search only checks the few places that could match. A query too short for that, such as ㄱ or 가, scans the titles instead.

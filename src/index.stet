@@ -189,9 +189,8 @@ pub spec fn Index.has_match(self, title: Int, typed: [Int]) -> Bool {
 }
 
 spec fn Segment.has_match(self, title: Int, typed: [Int]) -> Bool {
-  units = @titles.units
   any at in 0..@titles.size() {
-    keystrokes.matches(typed, units, at) and @first_title + title_of(units, at) == title
+    results.matches(@titles, typed, at) and @first_title + title_of(@titles.units, at) == title
   }
 }
 
@@ -359,14 +358,14 @@ simd fn Segment.count_hits(self, query: Query, plan: Plan?) -> Size {
   spec var done = 0
   var count: Size = 0, previous = -1
   @each_match(query, plan, (_from, at, _) => {
-    spec found = results.found(@titles.units, query, done)
+    spec found = results.found(@titles, query, done)
 
     invariant done == _from
       and count <= done
       and count == found.size
       and previous == (found.last() else -1)
 
-    proof results.takes_match(@titles.units, query, done, at)
+    proof results.takes_match(@titles, query, done, at)
     title = @titles.title_at(at)
     count += Int(title != previous)
     previous = title
@@ -374,7 +373,7 @@ simd fn Segment.count_hits(self, query: Query, plan: Plan?) -> Size {
     true
   })
 
-  proof results.skips(@titles.units, query, done, @titles.size())
+  proof results.skips(@titles, query, done, @titles.size())
   count
 }
 

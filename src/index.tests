@@ -62,6 +62,21 @@ test "a list of many batches has matches that overlap, and places too early to b
   }
 }
 
+test "matches by keys take their place among many that a lookup finds" {
+  all: List<Text> = [
+    "ㄱㅏ나".repeat(70),
+    "가나".repeat(70),
+    "가나ㄱㅏㄴㅏ간ㅏ".repeat(20),
+    "간",
+    "가ㄴㅏ",
+  ]
+  (filed, scanned) = (filed_index(all, 4, 2), scanned_index(all))
+  for query in ["가", "간", "가나", "가나간", "나가", "ㄱㅏㄴ", "가나".repeat(70)] {
+    expect_same_hits(filed, scanned, query)
+    expect filed.search(query).map(hit => hit.title) == typing.hits(all, query).map(hit => hit.0)
+  }
+}
+
 test "a query of a finished syllable, or of three characters, is looked up and not scanned" {
   index = filed_index(["가"], 1, 1)
   for query in ["간", "가ㄴ", "가나", "ㄱㄴㄷ", "a", "ㄱ2", "😀"] {

@@ -155,6 +155,36 @@ pub spec fn matches(typed: [Int], title: [u16], at: Int) -> Bool {
     or fits(moved_in(typed), title, at)
 }
 
+// The keys that type a query.
+pub spec fn keys_in(typed: [Int]) -> [Int] {
+  last = typed.last() else return []
+  keys_in(typed[..typed.size - 1]) + keys_of(last)
+}
+
+// The keys that type a title from `at` to its end, which is marked by a space.
+pub spec fn keys_from(title: [u16], at: Int) -> [Int] {
+  decreases title.size - at
+
+  if not 0 <= at < title.size or title[at] == 0x20 { return [] }
+  keys_of(title[at]) + keys_from(title, at + 1)
+}
+
+// The number of characters from `at` on that the first `count` of those keys reach.
+pub spec fn reached(title: [u16], at: Int, count: Int) -> Int {
+  decreases title.size - at
+
+  claim result >= 0 and every i in at..at + result { 0 <= i < title.size and title[i] != 0x20 }
+
+  if count <= 0 or not 0 <= at < title.size or title[at] == 0x20 { return 0 }
+  1 + reached(title, at + 1, count - keys_of(title[at]).size)
+}
+
+// The number of characters that a query's keys match at `at`, or 0 if they don't match there. This
+// only counts in a title that has a loose letter.
+pub spec fn size_by_keys(keys: [Int], title: [u16], at: Int) -> Int {
+  if keys.is_prefix_of(keys_from(title, at)) { reached(title, at, keys.size) } else { 0 }
+}
+
 // Whether one more key can turn the first query into the second.
 pub spec fn is_next(before: [Int], after: [Int]) -> Bool {
   last = before.last() else return false

@@ -38,7 +38,11 @@ pub const max_patterns = 3
 
 // A query has a pattern for each way to read it, since a consonant could either end its last
 // syllable or open the next. So 닭ㄴ may also be 달ㄱㄴ or 다ㄹㄱㄴ, and 달ㄱ may be 다ㄹㄱ or 닭.
-pub type Query { pub readonly patterns: List<Pattern> } where patterns.size <= max_patterns
+pub type Query {
+  pub readonly patterns: List<Pattern>,
+  // The keys that type it, which a title with loose letters is also compared by.
+  pub readonly keys: List<Int>,
+} where patterns.size <= max_patterns, keys.size > 0
   // No two match at the same place, since each has another ending in that syllable.
   claim every i in 0..@patterns.size {
     every j in 0..i { exclude_each_other(@patterns[i], @patterns[j]) }
@@ -61,10 +65,6 @@ pub spec fn Query.size_at(self, units: [u16], at: Int) -> Int {
   if @patterns.first_where(slots => fits(slots, units, at)) is some(slots) { slots.size } else { 0 }
 }
 
-pub spec fn Query.finds_nothing(self, units: [u16], from: Int, to: Int) -> Bool {
-  every at in from..to { @size_at(units, at) == 0 }
-}
-
 // Whether each slot accepts just what its character stands for.
 pub spec fn is_pattern_for(slots: [Slot], typed: [Int]) -> Bool {
   slots.size == typed.size
@@ -80,7 +80,9 @@ pub spec fn Query.is_for(self, typed: [Int]) -> Bool {
   all = [typed, once, keystrokes.moved_out(once), keystrokes.moved_in(typed)].filter(
     r => r.size > 0
   )
-  @patterns.size == all.size and every i, slots in @patterns { is_pattern_for(slots, all[i]) }
+  @keys == keystrokes.keys_in(typed)
+    and @patterns.size == all.size
+    and every i, slots in @patterns { is_pattern_for(slots, all[i]) }
 }
 
 // A query's patterns match just where `keystrokes` says that it does.
@@ -116,7 +118,17 @@ fn Query.of(typed: [u16]) -> Query {
   }
 
   if moved_in(typed) is some(closed) { patterns.push(pattern(closed)) }
-  Query { patterns }
+  Query { patterns, keys: keys_in(typed) }
+}
+
+fn keys_in(typed: [u16]) -> List<Int> {
+  claim result == keystrokes.keys_in(codes_of(typed))
+
+  var keys = List<Int>()
+  keys.reserve(3 * typed.size)
+  for unit in typed { keys.extend(keyboard.keys_of(unit).all()) }
+
+  keys
 }
 
 // 간 may be the start of 가나, and 간ㄷ of 가나다.

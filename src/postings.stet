@@ -2,6 +2,7 @@
 
 import masks
 import ./keys { Filings, Probe, key_count }
+import ./loose
 import ./pattern { Pattern, Query, Slot, max_patterns }
 import ./titles { Titles }
 
@@ -300,11 +301,19 @@ internal inline fn Postings.each_match(
     @finder(all, query, plan, 2),
   ]
 
-  var from = 0
+  var by_keys = loose.Finder(all, query), from = 0
   loop {
     decreases all.size() - from
 
-    (at, size) = next_match(edit finders, all, proof_only(from)) else return
+    (at, fitting) = next_match(edit finders, all, by_keys.at, proof_only(from))
+    if at == all.size() { return }
+
+    var size = fitting
+    if at == by_keys.at {
+      size = max(size, loose.reach(all, query, at))
+      by_keys.advance(all, query)
+    }
+
     if not visit(from, at, size) { return }
     from = at + 1
   }
@@ -324,18 +333,20 @@ inline fn Postings.finder(self, all: Titles, query: Query, plan: Plan, number: S
   finder
 }
 
-// Passes the next match of any pattern, and returns its first unit and its size.
+// Passes the next match of any pattern, and returns its first unit and its size. If there's none up
+// to `latest`, it returns that place and 0.
 inline fn next_match(
   edit finders: [Finder; max_patterns],
   all: Titles,
+  latest: Size,
   from: ProofOnly<Int>,
-) -> (Size, Size)? {
+) -> (Size, Size) {
   // Only the finder that's behind does any work, so a pattern with no matches isn't looked for far
   // past the others'.
   loop {
     (first, second, third) = (finders[0].earliest(), finders[1].earliest(), finders[2].earliest())
     at = min(first, min(second, third))
-    if at == no_match { return none }
+    if at > latest { return (latest, 0) }
 
     edit behind = finders[if at == first { 0 } else if at == second { 1 } else { 2 }]
     if behind.next < behind.count {

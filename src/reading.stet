@@ -55,6 +55,22 @@ pub spec fn has_grown(before: [u16], after: [u16]) -> Bool {
   before.is_prefix_of(after) and every at in before.size..after.size { after[at] != 0x20 }
 }
 
+// Whether there's a keyboard's letter, from ㄱ to ㅣ, in the text as it was given. The units don't
+// tell, since an opening of split text that has no vowel is read as one too.
+pub spec fn is_loose(text: [u8]) -> Bool {
+  any at in 0..text.size { 0x3131 <= code_at(text, at) <= 0x3163 }
+}
+
+pub fn has_loose_letter(text: Str) -> Bool {
+  claim result == is_loose(text)
+
+  for at, byte in text.bytes {
+    if byte == 0xe3 and three_byte_code(text, at) is 0x3131..=0x3163 { return true }
+  }
+
+  false
+}
+
 // Returns the span to highlight if any of a grapheme matches. That's all of it, so it's a whole
 // syllable even if the text has that as separate letters, or with archaic ones.
 internal inline fn span_of(text: Str, start: Size, grapheme: Str) -> Span {

@@ -1,29 +1,47 @@
 // Says which of a run of titles a search has to find, and which of their bytes it has to highlight.
 
+import ./keystrokes
+import ./loose
 import ./pattern { Query }
 import ./reading
 import ./titles { Titles, separator, title_of }
 
-pub spec fn is_match(units: [u16], query: Query, at: Int) -> Bool { query.size_at(units, at) > 0 }
+// Whether a query matches at `at`, by the rules in `keystrokes`.
+pub spec fn matches(all: Titles, typed: [Int], at: Int) -> Bool {
+  keystrokes.matches(typed, all.units, at)
+    or all.is_loose(at) and keystrokes.size_by_keys(keystrokes.keys_in(typed), all.units, at) > 0
+}
+
+// The number of units that the query matches at `at`, by a pattern or by its keys, or 0 if it
+// doesn't match there.
+pub spec fn size_at(all: Titles, query: Query, at: Int) -> Int {
+  max(query.size_at(all.units, at), loose.size_at(all, query, at))
+}
+
+pub spec fn is_match(all: Titles, query: Query, at: Int) -> Bool { size_at(all, query, at) > 0 }
+
+pub spec fn finds_nothing(all: Titles, query: Query, from: Int, to: Int) -> Bool {
+  every at in from..to { size_at(all, query, at) == 0 }
+}
 
 // Whether the title that `at` is in has a match before it.
-pub spec fn has_matched(units: [u16], query: Query, at: Int) -> Bool {
+pub spec fn has_matched(all: Titles, query: Query, at: Int) -> Bool {
   at > 0
-    and units.get(at - 1) != separator
-    and (is_match(units, query, at - 1) or has_matched(units, query, at - 1))
+    and all.units.get(at - 1) != separator
+    and (is_match(all, query, at - 1) or has_matched(all, query, at - 1))
 }
 
 // The titles that have a match before `end`, in order.
-pub spec fn found(units: [u16], query: Query, end: Int) -> [Int] {
+pub spec fn found(all: Titles, query: Query, end: Int) -> [Int] {
   if end <= 0 { return [] }
 
-  is_first = is_match(units, query, end - 1) and not has_matched(units, query, end - 1)
-  found(units, query, end - 1) + if is_first { [title_of(units, end - 1)] } else { [] }
+  is_first = is_match(all, query, end - 1) and not has_matched(all, query, end - 1)
+  found(all, query, end - 1) + if is_first { [title_of(all.units, end - 1)] } else { [] }
 }
 
 // The bytes of its title that the match at `at` covers.
 pub spec fn span_at(all: Titles, query: Query, at: Int) -> (Int, Int) {
-  (all.origin(at).0, all.origin(at + query.size_at(all.units, at) - 1).1)
+  (all.origin(at).0, all.origin(at + size_at(all, query, at) - 1).1)
 }
 
 // Whether a match before `end` covers a byte of a title.
@@ -31,95 +49,93 @@ pub spec fn is_lit(all: Titles, query: Query, title: Int, byte: Int, end: Int) -
   if end <= 0 { return false }
 
   (start, stop) = span_at(all, query, end - 1)
-  is_match(all.units, query, end - 1)
-      and title_of(all.units, end - 1) == title
-      and start <= byte < stop
+  is_match(all, query, end - 1) and title_of(all.units, end - 1) == title and start <= byte < stop
     or is_lit(all, query, title, byte, end - 1)
 }
 
 // `found` has every title that matches and no other, each of them once.
-pub proof fn finds_just_the_matches(units: [u16], query: Query, end: Int, title: Int) {
+pub proof fn finds_just_the_matches(all: Titles, query: Query, end: Int, title: Int) {
   require end >= 0
   decreases end
 
-  claim found(units, query, end).has(title)
-    == any at in 0..end { is_match(units, query, at) and title_of(units, at) == title }
+  claim found(all, query, end).has(title) == any at in 0..end {
+    is_match(all, query, at) and title_of(all.units, at) == title
+  }
 
   if end > 0 {
-    finds_just_the_matches(units, query, end - 1, title)
-    finds_in_order(units, query, end - 1)
+    finds_just_the_matches(all, query, end - 1, title)
+    finds_in_order(all, query, end - 1)
   }
 }
 
-pub proof fn finds_in_order(units: [u16], query: Query, end: Int) {
+pub proof fn finds_in_order(all: Titles, query: Query, end: Int) {
   require end >= 0
   decreases end
 
-  spec list = found(units, query, end)
-  spec limit = title_of(units, end) + Int(has_matched(units, query, end))
+  spec list = found(all, query, end)
+  spec limit = title_of(all.units, end) + Int(has_matched(all, query, end))
   claim every i in 1..list.size { list[i - 1] < list[i] }
   claim list.size <= limit and every title in list { 0 <= title < limit }
-  claim if has_matched(units, query, end) { list.last() == title_of(units, end) }
+  claim if has_matched(all, query, end) { list.last() == title_of(all.units, end) }
 
-  if end > 0 { finds_in_order(units, query, end - 1) }
+  if end > 0 { finds_in_order(all, query, end - 1) }
 }
 
-pub proof fn starts_inside(units: [u16], query: Query, at: Int) {
-  claim every place in at..at + query.size_at(units, at) {
-    0 <= place < units.size and units[place] != separator
+pub proof fn starts_inside(all: Titles, query: Query, at: Int) {
+  claim every place in at..at + size_at(all, query, at) {
+    0 <= place < all.units.size and all.units[place] != separator
   }
 }
 
 // A match is within one title, and covers whole syllables of it.
 pub proof fn a_match_is_whole(all: Titles, query: Query, at: Int) {
-  require is_match(all.units, query, at)
+  require is_match(all, query, at)
 
   spec title = title_of(all.units, at)
   claim 0 <= at
-    and at + query.size_at(all.units, at) <= all.size()
+    and at + size_at(all, query, at) <= all.size()
     and title < all.texts.size
     and all.units[at] != separator
   claim title < all.texts.size
     and reading.is_whole(all.texts[title], span_at(all, query, at).0, span_at(all, query, at).1)
 
-  all.run_is_whole(at, at + query.size_at(all.units, at) - 1)
+  all.run_is_whole(at, at + size_at(all, query, at) - 1)
 }
 
-pub proof fn skips(units: [u16], query: Query, from: Int, to: Int) {
-  require 0 <= from <= to, query.finds_nothing(units, from, to)
+pub proof fn skips(all: Titles, query: Query, from: Int, to: Int) {
+  require 0 <= from <= to, finds_nothing(all, query, from, to)
   decreases to - from
 
-  claim found(units, query, to) == found(units, query, from)
+  claim found(all, query, to) == found(all, query, from)
 
-  if from < to { skips(units, query, from, to - 1) }
+  if from < to { skips(all, query, from, to - 1) }
 }
 
-pub proof fn only_adds(units: [u16], query: Query, from: Int, to: Int) {
+pub proof fn only_adds(all: Titles, query: Query, from: Int, to: Int) {
   require from <= to
   decreases to - from
 
-  claim found(units, query, from).is_prefix_of(found(units, query, to))
+  claim found(all, query, from).is_prefix_of(found(all, query, to))
 
-  if from < to { only_adds(units, query, from, to - 1) }
+  if from < to { only_adds(all, query, from, to - 1) }
 }
 
 // What the next match adds, if there's none in `from..at`.
-pub proof fn takes_match(units: [u16], query: Query, from: Int, at: Int) {
-  require 0 <= from <= at, query.finds_nothing(units, from, at), is_match(units, query, at)
+pub proof fn takes_match(all: Titles, query: Query, from: Int, at: Int) {
+  require 0 <= from <= at, finds_nothing(all, query, from, at), is_match(all, query, at)
 
-  spec (before, title) = (found(units, query, from), title_of(units, at))
-  claim found(units, query, at + 1)
-    == if before.last() == title { before } else { before + [title] }
+  spec (before, title) = (found(all, query, from), title_of(all.units, at))
+  claim found(all, query, at + 1) == if before.last() == title { before } else { before + [title] }
   claim every earlier in before { earlier <= title }
 
-  skips(units, query, from, at)
-  finds_in_order(units, query, at)
+  skips(all, query, from, at)
+  finds_in_order(all, query, at)
 }
 
 pub proof fn lights_no_more(all: Titles, query: Query, title: Int, from: Int, to: Int) {
   require 0 <= from <= to,
     every at in from..to {
-      not is_match(all.units, query, at) or title_of(all.units, at) != title
+      not is_match(all, query, at) or title_of(all.units, at) != title
     }
 
   decreases to - from

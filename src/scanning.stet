@@ -2,57 +2,58 @@
 
 import masks
 import ./blocks
+import ./loose
 import ./pattern { Pattern, Query, max_patterns }
-import ./results { found, has_matched, is_match }
+import ./results { finds_nothing, found, has_matched, is_match }
 import ./titles { Titles, block_size }
 
 part proofs/scanning
 
 // Visits each match, just as `Postings.each_match` does.
 pub inline fn each_match(all: Titles, query: Query, visit: fn(Int, Size, Size) -> Bool) {
-  var from = 0, at: Size = 0
+  var by_keys = loose.Finder(all, query), from = 0, at: Size = 0
   while at < all.size() {
-    invariant 0 <= from <= min(at, all.size()) and query.finds_nothing(all.units, from, at)
+    invariant 0 <= from <= min(at, all.size()) and finds_nothing(all, query, from, at)
 
-    block = block_starts(all, at, query)
+    block = block_starts(all, at, query, edit by_keys)
     var starts = block.lanes
     if starts != 0 { all.prefetch_span(at + prefetch_distance) }
     while starts != 0 {
       invariant 0 <= from <= min(at + block_size, all.size())
-        and query.finds_nothing(all.units, from, at)
+        and finds_nothing(all, query, from, at)
       invariant every k in 0..64 {
-        has_bit(starts, k) == (at + k >= from and is_match(all.units, query, at + k))
+        has_bit(starts, k) == (at + k >= from and is_match(all, query, at + k))
       }
 
       lane = masks.first_set_bit(starts)
-      proof passes_lanes(all.units, query, from, at, starts, lane)
+      proof passes_lanes(all, query, from, at, starts, lane)
       proof results.a_match_is_whole(all, query, at + lane)
       starts = masks.clear_first_set_bit(starts)
-      size = block.size_at(query, lane)
-      prove size == query.size_at(all.units, at + lane)
+      size = block.size_at(all, query, at, lane)
+      prove size == results.size_at(all, query, at + lane)
       if not visit(from, at + lane, size) { return }
       from = at + lane + 1
     }
 
-    proof passes_lanes(all.units, query, from, at, starts, block_size)
+    proof passes_lanes(all, query, from, at, starts, block_size)
     at += block_size
   }
 }
 
 // Counts the titles that match, with no step for each match.
 pub inline fn count_titles(all: Titles, query: Query) -> Size {
-  claim result == found(all.units, query, all.size()).size
+  claim result == found(all, query, all.size()).size
 
-  var count: Size = 0, carry: u64 = 0, at: Size = 0
+  var by_keys = loose.Finder(all, query), count: Size = 0, carry: u64 = 0, at: Size = 0
   while at < all.size() {
     // A title is counted at its separator, and until then it's in the carry.
-    invariant carry == Int(has_matched(all.units, query, at))
-    invariant count + carry == found(all.units, query, at).size
+    invariant carry == Int(has_matched(all, query, at))
+    invariant count + carry == found(all, query, at).size
 
-    starts = block_starts(all, at, query).lanes
+    starts = block_starts(all, at, query, edit by_keys).lanes
     block = all.units[at..at + block_size]
     separators = masks.bitmask_x64(k => block[k] == titles.separator)
-    proof counts_block(all.units, query, at, starts, separators, carry)
+    proof counts_block(all, query, at, starts, separators, carry)
     (ends, carried) = ends_of_matches(starts, separators, carry)
     (count, carry, at) = (count + ends.count_ones(), carried, at + block_size)
   }
@@ -68,18 +69,17 @@ inline fn ends_of_matches(starts: u64, separators: u64, carry: u64) -> (u64, u64
   (sum & separators, (starts | (~separators & ~sum)) >> 63)
 }
 
-// Where matches start in a block: all of them, and those of each pattern.
-data Starts { lanes: u64 = 0, by_pattern: [u64; max_patterns] = [0; max_patterns] }
+// Where matches start in a block: all of them, those of each pattern, and those by keys.
+data Starts { lanes: u64, by_pattern: [u64; max_patterns] = [0; max_patterns], by_keys: u64 }
 
-inline fn block_starts(all: Titles, at: Size, query: Query) -> Starts {
+inline fn block_starts(all: Titles, at: Size, query: Query, edit finder: loose.Finder) -> Starts {
   require at < all.size()
 
-  claim every k in 0..64 {
-    has_bit(result.lanes, k) == is_match(all.units, query, at + k)
-  }
+  claim every k in 0..64 { has_bit(result.lanes, k) == is_match(all, query, at + k) }
 
   prefetch(all.units[at..])
-  var starts = Starts {}
+  by_keys = finder.pass_block(all, query, at)
+  var starts = Starts { lanes: by_keys, by_keys }
   for number, slots in query.patterns {
     starts.by_pattern[number] = match_starts(all, at, slots)
     starts.lanes |= starts.by_pattern[number]
@@ -88,13 +88,13 @@ inline fn block_starts(all: Titles, at: Size, query: Query) -> Starts {
   starts
 }
 
-inline fn Starts.size_at(self, query: Query, lane: masks.Lane64) -> Size {
+inline fn Starts.size_at(self, all: Titles, query: Query, at: Size, lane: masks.Lane64) -> Size {
   var size: Size = 0
   for number, slots in query.patterns {
     if ((@by_pattern[number] >> lane) & 1) != 0 { size = slots.size }
   }
 
-  size
+  if ((@by_keys >> lane) & 1) != 0 { max(size, loose.reach(all, query, at + lane)) } else { size }
 }
 
 // Returns a bit for each of 64 units at which the pattern starts. It only goes on to the next slot

@@ -3,6 +3,7 @@
 import masks
 import unicode
 import ./blocks { lane_count }
+import ./loose { Listing }
 import ./proofs/split_bytes { starts_syllable }
 import ./proofs/utf8
 import ./reading { Span }
@@ -28,6 +29,8 @@ pub type Titles {
   unusual_spans: List<Span> = [],
   // One for each block of units.
   tallies: List<Tally> = [],
+  // The places in titles that have a loose letter.
+  pub readonly loose: Listing = Listing(),
   // The titles as they were given, which only proofs can read.
   pub readonly texts: ProofOnly<List<List<u8>>> = proof_only([]),
 } where units.size == starts.size + block_size, starts.size <= tallies.size * block_size
@@ -63,7 +66,7 @@ pub simd fn Titles.extend(edit self, more: [Text]) {
   for _number, title in more {
     invariant @texts == old @texts + more[.._number].map(each => each.bytes)
 
-    append(title, edit @units, edit @starts, edit @unusual_spans, edit @texts)
+    append(title, edit @units, edit @starts, edit @unusual_spans, edit @loose, edit @texts)
   }
 
   @units.grow_by(block_size, separator)
@@ -75,7 +78,7 @@ pub simd fn Titles.add(edit self, title: Str) {
 
   @units.truncate(@starts.size)
   proof stays_stored(old @units, @units, @starts, @unusual_spans, @texts)
-  append(title, edit @units, edit @starts, edit @unusual_spans, edit @texts)
+  append(title, edit @units, edit @starts, edit @unusual_spans, edit @loose, edit @texts)
   @units.grow_by(block_size, separator)
   proof keeps_tallies(@tallies, old @units, old @starts, @units, @starts)
   update_tallies(edit @tallies, @units, @starts)
@@ -137,6 +140,16 @@ pub spec fn title_of(units: [u16], at: Int) -> Int {
   }
 }
 
+// Whether a unit is in a title that has a loose letter.
+pub spec fn Titles.is_loose(self, at: Int) -> Bool { is_loose_at(@units, @texts, at) }
+
+pub spec fn is_loose_at(units: [u16], texts: [List<u8>], at: Int) -> Bool {
+  0 <= at < units.size
+    and units[at] != separator
+    and title_of(units, at) < texts.size
+    and reading.is_loose(texts[title_of(units, at)])
+}
+
 // The bytes of its title that a unit came from.
 pub spec fn Titles.origin(self, at: Int) -> (Int, Int) {
   span_of(@units, @starts, @unusual_spans, at)
@@ -182,6 +195,7 @@ inline fn append(
   edit units: List<u16>,
   edit starts: List<u8>,
   edit unusual_spans: List<Span>,
+  edit listing: Listing,
   edit texts: ProofOnly<List<List<u8>>>,
 ) {
   require units.size == starts.size
@@ -195,7 +209,7 @@ inline fn append(
   if append_simple(title, edit units, edit starts) {
     proof adds_simple_title(old units, old starts, units, starts, unusual_spans, title)
   } else {
-    append_any(title, edit units, edit starts, edit unusual_spans)
+    append_any(title, edit units, edit starts, edit unusual_spans, edit listing)
   }
 
   proof stores_title(
@@ -213,7 +227,13 @@ inline fn append(
   texts = proof_only(texts + [title.bytes])
 }
 
-fn append_any(title: Str, edit units: List<u16>, edit starts: List<u8>, edit spans: List<Span>) {
+fn append_any(
+  title: Str,
+  edit units: List<u16>,
+  edit starts: List<u8>,
+  edit spans: List<Span>,
+  edit listing: Listing,
+) {
   require units.size == starts.size
   proved require spans.size == unusual_before(starts, starts.size)
 
@@ -221,7 +241,7 @@ fn append_any(title: Str, edit units: List<u16>, edit starts: List<u8>, edit spa
   claim are_prefixes(old units, old starts, old spans, units, starts, spans)
   claim is_title(units, starts, spans, old starts.size, title, title.size)
 
-  spec first = starts.size
+  first = starts.size
   var start: Size = 0
   proof utf8.starts_are_whole(title)
   for grapheme in unicode.graphemes(title) {
@@ -239,6 +259,9 @@ fn append_any(title: Str, edit units: List<u16>, edit starts: List<u8>, edit spa
     )
     start = span.end
   }
+
+  // If this were inlined in `extend`, that would lose its version for AVX-512.
+  if reading.has_loose_letter(title) { listing.add(units, first) }
 }
 
 // Gives the span to each unit that doesn't have one yet.

@@ -61,13 +61,14 @@ test marked {
 
 // A syllable and then openings, which the keyboard has run into its ending.
 test marked {
-  "화산귀환 2", "홧"      => "[화산]귀환 2"
-  "화산귀환 2", "홧ㄱ"    => "[화산귀]환 2"
-  "화산귀환 2", "홧ㄱㅎ2" => "[화산귀환 2]"
-  "화산귀환 2", "홧귀"    => none
-  "화산 2부", "홧2ㅂ"     => "[화산 2부]"
-  "화산 Re:귀환", "홧re:" => "[화산 Re:]귀환"
-  "황산귀환", "홧ㄱ"      => none
+  "화산귀환 2", "홧"             => "[화산]귀환 2"
+  "화산귀환 2", "홧ㄱ"           => "[화산귀]환 2"
+  "화산귀환 2", "홧ㄱㅎ2"        => "[화산귀환 2]"
+  "화산귀환 2", "홧귀"           => none
+  "화산 2부", "홧2ㅂ"            => "[화산 2부]"
+  "화산 Re:귀환", "홧re:"        => "[화산 Re:]귀환"
+  "나 혼자만 레벨업", "낳ㅈㅁ레" => none
+  "황산귀환", "홧ㄱ"             => none
 }
 
 test "a double ending gives up its second consonant, or both" {
@@ -128,6 +129,15 @@ test "a match is found wherever it is in a block, even if it's longer than one" 
   }
 }
 
+test "a match by keys is found wherever it is in a block, even if it's longer than one" {
+  (long, typed) = ("자ㅇ나".repeat(50), "장나".repeat(50))
+  for offset in 0..130 {
+    index = Index(["ㅈ".repeat(offset), long])
+    expect index.search(typed) == [Hit { title: 1, spans: [Span { start: 0, end: long.size }] }]
+    expect index.search(typed + "ㅈ") == []
+  }
+}
+
 // Titles with loose letters, which the keyboard has run together.
 test marked {
   "살인자ㅇ난감", "살인장"     => "[살인자ㅇ]난감"
@@ -144,6 +154,25 @@ test marked {
   "아ㅋㅋ", "앜ㅋ"             => "[아ㅋㅋ]"
   "아ㅋㅋ", "아ㅋㅋ"           => "[아ㅋㅋ]"
   "ㅗㅏ", "ㅘ"                 => "[ㅗㅏ]"
+}
+
+// Keys only count in a title that has a loose letter, wherever that is.
+test marked {
+  "가나 ㅋ", "ㄱㅏ나"             => "[가나] ㅋ"
+  "가나", "ㄱㅏ나"                => none
+  "살인자\u{110b} 난감", "장난"   => none
+  "자\u{110b} 난감 ㅋ", "장난"    => "[자\u{110b} 난]감 ㅋ"
+  "Re: 자 ㅇ 난 😀", "rE:장 난😀" => "[Re: 자 ㅇ 난 😀]"
+  "살인자ㅇ난감", "살인장난감ㅇ"  => none
+  "살인자ㅇ난감", "살인장난강"    => none
+  "ㄳㅏ", "사"                    => "[ㄳㅏ]"
+  "ㄱㄱㅏ", "까"                  => none
+  "ㅜㅜㅜ", "ㅜㅜ"                => "[ㅜㅜㅜ]"
+  "안녕ㅠㅠ", "ㅇ뉴"              => none
+}
+
+test "a match by keys never runs from one title into the next" {
+  expect listed(["자ㅇ", "난ㅋ"], "장난") == [] and listed(["ㄱ", "ㅏ"], "가") == []
 }
 
 test "a title with loose letters comes once, in its place, and counts toward the limit" {

@@ -146,6 +146,20 @@ fn highlights(title: Str, query: Str) -> List<(Int, Int)> {
     }
   }
 
+  // In a title with a loose letter, the query's keys also match from the start of any character.
+  pressed = read_keys(query).map(each => each.keys).join("")
+  if title.chars.any(c => c is 'ㄱ'..='ㅣ') and not pressed.is_empty() {
+    for at, first in chars {
+      var keys = ""
+      for last in chars[at..] {
+        keys.add(last.keys)
+        if keys.size < pressed.size { continue }
+        if keys.starts_with(pressed) { is_lit[first.start..last.end].fill(true) }
+        break
+      }
+    }
+  }
+
   var runs = List<(Int, Int)>(), start = 0
   for at, lit in is_lit {
     if lit { continue }

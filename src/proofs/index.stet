@@ -66,7 +66,7 @@ proof fn Index.matches_in_order(self, query: Query, count: Int) {
   if count > 0 {
     segment = @segments[count - 1]
     @matches_in_order(query, count - 1)
-    results.finds_in_order(segment.titles.units, query, segment.titles.size())
+    results.finds_in_order(segment.titles, query, segment.titles.size())
   }
 }
 
@@ -76,9 +76,9 @@ proof fn Segment.finds_as_typed(self, query: Query, typed: [Int], title: Int) {
   claim @matching(query).has(title) == @has_match(title, typed)
 
   units = @titles.units
-  results.finds_just_the_matches(units, query, @titles.size(), title - @first_title)
+  results.finds_just_the_matches(@titles, query, @titles.size(), title - @first_title)
   prove every at in 0..@titles.size() {
-    results.is_match(units, query, at) == keystrokes.matches(typed, units, at)
+    results.is_match(@titles, query, at) == results.matches(@titles, typed, at)
   } by {
     pattern.matches_as_typed(query, typed, units, at)
   }
@@ -145,8 +145,7 @@ pub proof fn Index.one_key_never_finds_more(self, title: Int, before: [Int], aft
     not segment.has_match(title, after) or segment.has_match(title, before)
   } by {
     prove every at in 0..segment.titles.size() {
-      not keystrokes.matches(after, segment.titles.units, at)
-        or keystrokes.matches(before, segment.titles.units, at)
+      not results.matches(segment.titles, after, at) or results.matches(segment.titles, before, at)
     } by {
       keystrokes.one_key_never_finds_more(before, after, segment.titles.units, at)
     }

@@ -2,15 +2,15 @@
 
 part of scanning
 
-proof fn passes_lanes(units: [u16], query: Query, from: Int, at: Int, starts: u64, lane: Int) {
-  require query.finds_nothing(units, from, at),
+proof fn passes_lanes(all: Titles, query: Query, from: Int, at: Int, starts: u64, lane: Int) {
+  require finds_nothing(all, query, from, at),
     lane <= 64,
     every k in 0..lane { not has_bit(starts, k) }
   require every k in 0..64 {
-    has_bit(starts, k) == (at + k >= from and is_match(units, query, at + k))
+    has_bit(starts, k) == (at + k >= from and is_match(all, query, at + k))
   }
 
-  claim every place in from..at + lane { query.size_at(units, place) == 0 }
+  claim every place in from..at + lane { results.size_at(all, query, place) == 0 }
 }
 
 // The carry into each lane of that addition.
@@ -31,35 +31,33 @@ proof fn carries_on(starts: u64, separators: u64, carry: u64) {
 }
 
 proof fn counts_block(
-  units: [u16],
+  all: Titles,
   query: Query,
   at: Int,
   starts: u64,
   separators: u64,
   carry: u64,
 ) {
-  require at >= 0, carry == Int(has_matched(units, query, at))
-  require every k in 0..64 { has_bit(starts, k) == is_match(units, query, at + k) }
+  require at >= 0, carry == Int(has_matched(all, query, at))
+  require every k in 0..64 { has_bit(starts, k) == is_match(all, query, at + k) }
   require every k in 0..64 {
-    has_bit(separators, k) == (units.get(at + k) == titles.separator)
+    has_bit(separators, k) == (all.units.get(at + k) == titles.separator)
   }
 
   spec ends = ends_of_matches(starts, separators, carry).0
   spec carried = ends_of_matches(starts, separators, carry).1
-  claim carried == Int(has_matched(units, query, at + 64))
-  claim found(units, query, at + 64).size + carry
-    == found(units, query, at).size + ends.count_ones() + carried
+  claim carried == Int(has_matched(all, query, at + 64))
+  claim found(all, query, at + 64).size + carry
+    == found(all, query, at).size + ends.count_ones() + carried
 
   carries_on(starts, separators, carry)
   carries = carries_of(starts, separators, carry)
 
-  prove every k in 0..64 { has_bit(carries, k) == has_matched(units, query, at + k) }
+  prove every k in 0..64 { has_bit(carries, k) == has_matched(all, query, at + k) }
 
   prove every k in 0..=64 {
-    found(units, query, at + k).size + carry
-      == found(units, query, at).size
-        + blocks.rank(ends, k)
-        + Int(has_matched(units, query, at + k))
+    found(all, query, at + k).size + carry
+      == found(all, query, at).size + blocks.rank(ends, k) + Int(has_matched(all, query, at + k))
   }
 
   blocks.rank_counts_ones(ends)
@@ -68,8 +66,7 @@ proof fn counts_block(
 proof fn ends_at_separator(all: Titles, query: Query, at: Int) {
   require all.size() <= at <= all.size() + block_size
 
-  claim not has_matched(all.units, query, at)
-    and found(all.units, query, at) == found(all.units, query, all.size())
+  claim not has_matched(all, query, at) and found(all, query, at) == found(all, query, all.size())
 
   all.is_padded()
 }

@@ -4,7 +4,7 @@ part of index
 
 // The titles that match, by their positions in the whole index.
 spec fn Segment.matching(self, query: Query) -> [Int] {
-  results.found(@titles.units, query, @titles.size()).map(title => @first_title + title)
+  results.found(@titles, query, @titles.size()).map(title => @first_title + title)
 }
 
 // Whether a hit's spans are whole syllables, and cover just what the matches before `end` do.
@@ -32,7 +32,7 @@ spec fn Segment.has_hits(self, hits: [Hit], query: Query, from: Int) -> Bool {
 
   claim if from == 0 { result == (hits.size == 0) }
 
-  found = results.found(@titles.units, query, from)
+  found = results.found(@titles, query, from)
   0 <= from <= @titles.size()
     and hits.size == found.size
     and (every i, hit in hits {
@@ -43,7 +43,7 @@ spec fn Segment.has_hits(self, hits: [Hit], query: Query, from: Int) -> Bool {
 }
 
 spec fn Segment.ends_with_match(self, hit: Hit, query: Query, at: Int) -> Bool {
-  results.is_match(@titles.units, query, at)
+  results.is_match(@titles, query, at)
     and hit.title == @first_title + title_of(@titles.units, at)
     and hit.spans.size > 0
     and hit.spans[hit.spans.size - 1].start <= @titles.origin(at).0
@@ -53,8 +53,8 @@ spec fn Segment.ends_with_match(self, hit: Hit, query: Query, at: Int) -> Bool {
 spec fn Segment.is_next(self, hits: [Hit], query: Query, from: Int, at: Int) -> Bool {
   @has_hits(hits, query, from)
     and from <= at
-    and query.finds_nothing(@titles.units, from, at)
-    and results.is_match(@titles.units, query, at)
+    and results.finds_nothing(@titles, query, from, at)
+    and results.is_match(@titles, query, at)
 }
 
 spec fn Segment.is_in_last(self, hits: [Hit], at: Int) -> Bool {
@@ -65,7 +65,7 @@ proof fn Segment.comes_to_match(self, hits: [Hit], query: Query, from: Int, at: 
   require @is_next(hits, query, from, at)
 
   spec start = results.span_at(@titles, query, at).0
-  claim at + query.size_at(@titles.units, at) <= @titles.size()
+  claim at + results.size_at(@titles, query, at) <= @titles.size()
     and start < results.span_at(@titles, query, at).1
   claim if @is_in_last(hits, at) {
     spans = hits[hits.size - 1].spans
@@ -76,8 +76,8 @@ proof fn Segment.comes_to_match(self, hits: [Hit], query: Query, from: Int, at: 
 
   units = @titles.units
   results.a_match_is_whole(@titles, query, at)
-  results.takes_match(units, query, from, at)
-  results.only_adds(units, query, at + 1, @titles.size())
+  results.takes_match(@titles, query, from, at)
+  results.only_adds(@titles, query, at + 1, @titles.size())
   if @is_in_last(hits, at) {
     titles.titles_only_grow(units, from - 1, at)
     @titles.run_is_whole(from - 1, at)
@@ -88,7 +88,7 @@ proof fn Segment.comes_to_match(self, hits: [Hit], query: Query, from: Int, at: 
 proof fn Segment.settles_last(self, hits: [Hit], query: Query, from: Int, stop: Int) {
   require @has_hits(hits, query, from),
     from <= stop <= @titles.size(),
-    query.finds_nothing(@titles.units, from, stop)
+    results.finds_nothing(@titles, query, from, stop)
   require stop == @titles.size() or not @is_in_last(hits, stop)
 
   claim every hit in hits { @is_hit(hit, query, @titles.size()) }
@@ -108,12 +108,12 @@ proof fn Segment.starts_hit(self, hits: [Hit], hit: Hit, query: Query, from: Int
 
   claim @has_hits(hits + [hit], query, at + 1)
 
-  (units, title) = (@titles.units, title_of(@titles.units, at))
+  title = title_of(@titles.units, at)
   results.a_match_is_whole(@titles, query, at)
   @settles_last(hits, query, from, at)
-  results.skips(units, query, from, at)
-  results.finds_in_order(units, query, at)
-  results.finds_just_the_matches(units, query, at, title)
+  results.skips(@titles, query, from, at)
+  results.finds_in_order(@titles, query, at)
+  results.finds_just_the_matches(@titles, query, at, title)
   results.lights_no_more(@titles, query, title, 0, at)
 }
 
@@ -137,7 +137,7 @@ proof fn Segment.extends_hit(
 
   title = title_of(@titles.units, at)
   results.a_match_is_whole(@titles, query, at)
-  results.takes_match(@titles.units, query, from, at)
+  results.takes_match(@titles, query, from, at)
   results.lights_no_more(@titles, query, title, from, at)
   keeps_edges(last.spans, span, hit.spans, @titles.texts[title])
 }
@@ -154,13 +154,13 @@ proof fn keeps_edges(before: [Span], span: Span, after: [Span], text: [u8]) {
 proof fn Segment.finishes(self, hits: [Hit], query: Query, from: Int, stop: Int) {
   require @has_hits(hits, query, from),
     from <= stop <= @titles.size(),
-    query.finds_nothing(@titles.units, from, stop)
+    results.finds_nothing(@titles, query, from, stop)
   require stop == @titles.size() or not @is_in_last(hits, stop)
 
   claim @are_first_hits(hits, query)
   claim if stop == @titles.size() { hits.size == @matching(query).size }
 
   @settles_last(hits, query, from, stop)
-  results.skips(@titles.units, query, from, stop)
-  results.only_adds(@titles.units, query, from, @titles.size())
+  results.skips(@titles, query, from, stop)
+  results.only_adds(@titles, query, from, @titles.size())
 }

@@ -1,0 +1,3 @@
+// Why a finder comes to each match by keys, in order.
+
+part of loose
