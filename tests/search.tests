@@ -1,4 +1,4 @@
-import hangul { Hit, Index, Span, split }
+import hangul { Hit, Index, Span, join, split }
 
 fn with_brackets(title: Str, spans: [Span]) -> Text {
   var text: Text = title
@@ -197,11 +197,21 @@ test "a title with loose letters is found however it was added, and after 100,00
   }
 }
 
+test "an invisible character counts as a space, in a title or in a query" {
+  title: Text = each("나\u{200b}혼자", "나\u{3164}혼자")
+  for query in ["나혼", "낳"] {
+    expect Index([title]).search(query) == [Hit { title: 0, spans: [Span { start: 0, end: 9 }] }]
+    expect marked(title, query) == "[{title[..9]}]자"
+  }
+
+  expect marked("나혼자", "나\u{feff}혼") == "[나혼]자"
+  expect marked(title, "\u{200b}") is none
+  expect join(split(title)) == title and split(title).contains(title[3..6])
+}
+
 // Titles with characters that a Korean keyboard doesn't type. NOTES.md explains each.
 test marked {
   "\u{1112}\u{119e}\u{11ab}글", "ㅎㄱ" => none
-  "나\u{200b}혼자", "나혼"             => none
-  "나\u{3164}혼자", "나혼"             => none
   "cafe\u{301}", "café"                => none
   "\u{1172}\u{1172}", "ㅠㅠ"           => none
   "\u{110f}\u{110f}가", "가"           => "[\u{110f}\u{110f}가]"
