@@ -1,6 +1,7 @@
 // How titles and queries are read is the part of a search that isn't proved.
 
 import hangul { Index, split }
+import random
 import ./plain { char }
 import ./samples
 import ./typing
@@ -9,6 +10,7 @@ import ./typing
 const kinds: List<Int> = [
   0xd, 0xa, 0x1, 0x20, 0x41, 0x301, 0x600, 0x903, 0x915, 0x94d, 0x200d, 0x1f1f0, 0x1f600, 0x1100,
   0x115f, 0xa960, 0x1161, 0x1160, 0xd7b0, 0x11a8, 0x11eb, 0xd7cb, 0xac00, 0xac01, 0x3133, 0x3000,
+  0x3164,
 ]
 
 fn expect_model_hits(titles: [Text], query: Str) {
@@ -70,12 +72,40 @@ const spaces: List<Int> = [
   0x2006, 0x2007, 0x2008, 0x2009, 0x200a, 0x2028, 0x2029, 0x202f, 0x205f, 0x3000,
 ]
 
-test "a search passes over every kind of space, and over nothing else" {
+test "a search passes over every space and invisible character, and over nothing else" {
   set_time_limit(120s)
+  blanks = (spaces + typing.invisible).sorted()
   chars = samples.every_char(0, 0xffff).char_list()
   hits = Index(chars.map(c => "<가{c}다>")).search("<가다>")
-  expect hits.map(hit => Int(chars[hit.title])) == spaces
+  expect hits.map(hit => Int(chars[hit.title])) == blanks
 
   index = Index(["<가다>"])
-  expect chars.filter(c => not index.search("<가{c}다>").is_empty()).map(c => Int(c)) == spaces
+  expect chars.filter(c => not index.search("<가{c}다>").is_empty()).map(c => Int(c)) == blanks
+}
+
+test "invisible characters change no answer, wherever they are" (seed: u32) {
+  var rng = random.new(seed)
+  words =
+    List.filled_by(6, _ => List.filled_by(1 + rng.below(3), _ => letters[rng.below(letters.size)]))
+  titles = words.map(word => Text.from_chars(word + words[0]))
+  (clean, pasted) = (Index(titles), Index(titles.map(title => with_invisible(edit rng, title))))
+  for query in typing.screens(titles[1]) {
+    expected = clean.search(query)
+    expect clean.search(with_invisible(edit rng, query)) == expected
+    expect pasted.search(query).map(hit => hit.title) == expected.map(hit => hit.title)
+  }
+}
+
+const letters: List<Char> = "가간갉나과ㄱㄴㅏa".char_list()
+
+fn with_invisible(edit rng: random.Rng, text: Str) -> Text {
+  var chars = text.char_list()
+  for _ in 0..3 {
+    chars.insert(
+      rng.below(chars.size + 1),
+      char(typing.invisible[rng.below(typing.invisible.size)]),
+    )
+  }
+
+  Text.from_chars(chars)
 }

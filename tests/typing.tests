@@ -77,6 +77,9 @@ fn press(edit screen: Text, key: Char) {
   }
 }
 
+// These count as spaces.
+pub const invisible: List<Int> = [0xad, 0x200b, 0x200e, 0x200f, 0x2060, 0x3164, 0xfeff]
+
 // One character of a title or a query, and the bytes of the grapheme that it's in.
 data Typed { keys: Text, start: Int, end: Int }
 
@@ -85,7 +88,7 @@ fn read_keys(text: Str) -> List<Typed> {
   for grapheme in unicode.graphemes(text) {
     end = start + grapheme.size
     for c in plain.join(grapheme.lower_ascii()).chars {
-      if c.is_space() { continue }
+      if c.is_space() or invisible.has(Int(c)) { continue }
       if c is 'ㄱ'..='ㅎ' {
         for key in keys_of(c).chars { all.push(Typed { keys: "{key}", start, end }) }
       } else if c is '\u{1100}'..='\u{1112}' {
