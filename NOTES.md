@@ -3,7 +3,6 @@
 ## Open questions about the spec
 - **Should a search by openings pass over an archaic syllable?** SPEC.md only has the syllables of Unicode's formula. ㅎ finds ᄒᆞᆫ글 but ㅎㄱ doesn't, since the archaic letters have to match too. Ignoring them would find it, but then a pasted ᄒᆞᆫ would list every title with a ㅎ.
 - **Should titles be cleaned before they're compared?** SPEC.md is silent, so apart from joining, spaces and case they aren't.
-  - An invisible character, such as U+200B or the Hangul filler U+3164, stops a match, so 나혼 doesn't find a 나혼자 that has one after 나.
   - An é or a が that's one character doesn't match one that's two, as in a title in NFD.
   - NFKC turns a keyboard's letters into conjoining ones. In such a title ㅠㅠ isn't found, and a highlight of 가 in ㅋㅋ가 takes in ㅋㅋ.
 - **Which letters does splitting give?** SPEC.md doesn't say. It gives Unicode's conjoining jamo (U+1100 to U+11FF), since a keyboard's letters (ㄱ, ㅏ) don't say whether a consonant opens or ends a syllable, and so couldn't be joined exactly.

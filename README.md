@@ -33,7 +33,7 @@ A hit has the title's position, and `spans` to highlight. Those are byte offsets
 To try the demo, run `stet run demo/main.stet`, or with your own queries `stet run demo/main.stet -- 화산구 ㅅㅇㅌ`.
 
 ## What matches
-A query may match anywhere in a title. Spaces and the case of A to Z don't count.
+A query may match anywhere in a title. Spaces and the case of A to Z don't count, and the invisible U+00AD, U+200B, U+200E, U+200F, U+2060, U+3164 and U+FEFF count as spaces.
 
 | In the query | Matches | Example |
 |-|-|-|
@@ -45,7 +45,7 @@ A query may match anywhere in a title. Spaces and the case of A to Z don't count
 
 In a title that has a loose letter (ㄱ to ㅣ) anywhere, a query also matches by its keys: wherever the keys that type the title, from the start of one of its characters, begin with the keys that type the query. So 장난 finds 살인자ㅇ난감, and 안녀유 finds 안녕ㅠㅠ. The match covers each character that those keys reach.
 
-A title can still vanish at an archaic letter or an invisible character. NOTES.md has those as open questions.
+A title can still vanish at an archaic letter. NOTES.md has that as an open question.
 
 ## Speed
 Splitting and joining work straight on UTF-8, 64 bytes at a time, and a short title is split by a table. An index files each place in a title under its character and under the openings of three in a row, so a search only checks the few places that could match. A query too short for that, such as ㄱ or 가, scans the titles instead.

@@ -117,15 +117,21 @@ inline fn add_char(c: Char, edit units: List<u16>) {
   }
 }
 
-// Visits what `c` counts as in a search, which is nothing for a space. A keyboard runs the openings
-// ㄱ and ㅅ together as ㄳ, so such a pair is taken apart again.
+// Visits what `c` counts as in a search, which is nothing for a space or an invisible character. A
+// keyboard runs the openings ㄱ and ㅅ together as ㄳ, so such a pair is taken apart again.
 inline fn simplify(c: Char, visit: fn(Char)) {
   if c is '가'..='힣' {
     visit(c)
   } else if keyboard.keys_of_pair(c) is some((first, second)) {
     visit(first)
     visit(second)
-  } else if not c.is_space() {
+  } else if not c.is_space() and not is_invisible(c) {
     visit(keyboard.key_for_opening(c) else c.lower_ascii())
   }
+}
+
+// These come along when text is pasted from a web page: a soft hyphen, a space of no width, the two
+// marks of direction, a word joiner, the Hangul filler and a byte order mark.
+inline fn is_invisible(c: Char) -> Bool {
+  Int(c) is 0xad | 0x200b | 0x200e | 0x200f | 0x2060 | 0x3164 | 0xfeff
 }
