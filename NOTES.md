@@ -1,25 +1,27 @@
 # Notes
 
 ## Open questions about the spec
-- **Should a search by openings pass over an archaic syllable?** SPEC.md only has the syllables of Unicode's formula. ㅎ finds ᄒᆞᆫ글 but ㅎㄱ doesn't, since the archaic letters have to match too. Ignoring them would find it, but then a pasted ᄒᆞᆫ would list every title with a ㅎ.
-- **Should titles be cleaned before they're compared?** SPEC.md is silent, so apart from joining, spaces and case they aren't.
-  - An é or a が that's one character doesn't match one that's two, as in a title in NFD.
-  - NFKC turns a keyboard's letters into conjoining ones. In such a title ㅠㅠ isn't found, and a highlight of 가 in ㅋㅋ가 takes in ㅋㅋ.
-- **Which letters does splitting give?** SPEC.md doesn't say. It gives Unicode's conjoining jamo (U+1100 to U+11FF), since a keyboard's letters (ㄱ, ㅏ) don't say whether a consonant opens or ends a syllable, and so couldn't be joined exactly.
-- **May a consonant with no syllable before it match an ending?** SPEC.md says that a query's last consonant may match an ending. That's taken to mean the ending of the query's own last syllable, so 간 and 가ㄴ find 간, but ㄴ and ㄱㄴ don't. Otherwise a search by opening consonants would be full of titles that don't have those openings.
-- **Do spaces and case count in a search?** SPEC.md is silent. Spaces don't, since people type ㄴㅎㅈㅁ for 나 혼자만, and nor does the case of A to Z.
-- **Which keyboard?** The standard two-set one (두벌식) is assumed. The ten-key layouts of phones pass through other letters on the way to the one that's meant.
+None.
 
 ## Rules that must always hold
 1. If I split composed text and join it again, I get exactly my text back.
 2. Whatever isn't Korean comes through splitting and joining unchanged.
 3. A highlight covers whole syllables of the original title, and they're the ones that I matched.
 4. The title that I'm typing never vanishes from the results between two keystrokes.
+   - A title that I type in full on a two-set keyboard, with or without its spaces, is in the results after every key, even if it has loose letters.
+   - So is a title with no loose letters that I begin in full and finish by its openings. README.md gives the other mixtures as a limit.
 5. I get every title that matches, and none that doesn't.
 
 ## Other rules
-- A blank query matches nothing.
-- Every match in a title is highlighted, and those that overlap or touch are merged. A space inside a match is highlighted with it.
+- Splitting gives Unicode's conjoining jamo (U+1100 to U+11FF). A keyboard's letters don't say whether a consonant opens or ends a syllable, and so couldn't be joined exactly.
+- A consonant with no syllable before it matches no ending. So 간 and 가ㄴ find 간, but ㄴ and ㄱㄴ don't.
+- Spaces and the case of A to Z don't count in a search.
+- The keyboard is the two-set one (두벌식).
+- A search by openings doesn't pass over archaic letters.
+- Titles aren't otherwise cleaned. A one-character é isn't a two-character one, and what NFKC does to loose letters isn't undone. So a title whose only loose letters have been through NFKC isn't compared by its keys.
+- A query that has only spaces and invisible characters matches nothing.
+- Whatever isn't a syllable may follow an ending that's read as consonants, including Latin letters and punctuation. So 홧re: finds 화산 Re:귀환.
+- Every match in a title is highlighted, and those that overlap or touch are merged. A space or an invisible character inside a match is highlighted with it.
 - A highlight takes in the whole of what a reader sees as one character, such as a syllable with archaic letters, a letter with its accents, or a joined emoji.
 - A doubled consonant is a letter of its own, so ㄱ doesn't find 까, and 박 doesn't find 밖.
 - A pair such as ㄳ that stands by itself counts as its two consonants, since a keyboard runs them together. So ㅁㅄ finds 마법사, and a match by keys may start at either consonant.

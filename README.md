@@ -45,7 +45,11 @@ A query may match anywhere in a title. Spaces and the case of A to Z don't count
 
 In a title that has a loose letter (ㄱ to ㅣ) anywhere, a query also matches by its keys: wherever the keys that type the title, from the start of one of its characters, begin with the keys that type the query. So 장난 finds 살인자ㅇ난감, and 안녀유 finds 안녕ㅠㅠ. The match covers each character that those keys reach.
 
-A title can still vanish at an archaic letter. NOTES.md has that as an open question.
+## Limits
+- The keyboard is the two-set one (두벌식). The ten-key layouts of phones pass through other letters on the way to the one that's meant, so 기 doesn't find 가나.
+- A title stays in the results if it's typed in full, or if it has no loose letters and is begun in full and finished by its openings. Other mixtures that the keyboard runs together may still lose it, such as a full syllable after openings (낳ㅈㅁ레 for 나 혼자만 레벨업), or openings in a title with loose letters (ㅇ뉴 for 안녕ㅠㅠ).
+- A search by openings doesn't pass over archaic letters, so ㅎ finds ᄒᆞᆫ글 but ㅎㄱ doesn't.
+- Titles aren't otherwise cleaned. An é that's one character doesn't match one that's two. What NFKC does to loose letters isn't undone, so in such a title ㅠㅠ isn't found, and a highlight of 가 in ㅋㅋ가 takes in ㅋㅋ.
 
 ## Speed
 Splitting and joining work straight on UTF-8, 64 bytes at a time, and a short title is split by a table. An index files each place in a title under its character and under the openings of three in a row, so a search only checks the few places that could match. A query too short for that, such as ㄱ or 가, scans the titles instead.

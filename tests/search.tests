@@ -209,7 +209,7 @@ test "an invisible character counts as a space, in a title or in a query" {
   expect join(split(title)) == title and split(title).contains(title[3..6])
 }
 
-// Titles with characters that a Korean keyboard doesn't type. NOTES.md explains each.
+// Titles with characters that a Korean keyboard doesn't type. README.md and NOTES.md explain each.
 test marked {
   "\u{1112}\u{119e}\u{11ab}글", "ㅎㄱ" => none
   "cafe\u{301}", "café"                => none
