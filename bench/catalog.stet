@@ -61,6 +61,13 @@ pub fn Author.title(edit self) -> Text {
   words.join(" ")
 }
 
+// Gives one title in every `gap` some loose letters, after its first character.
+pub fn add_loose_letters(edit titles: [Text], gap: Size) {
+  for at in 0..titles.size by gap {
+    titles[at].insert(titles[at].first_chars(1).size, ["ㅇ", "ㅋㅋ", "ㅇㅠ"][at / gap % 3])
+  }
+}
+
 fn syllable(opening: Int, vowel: Int, ending: Int) -> Char {
   Char.of(u32(0xac00 + opening * 588 + vowel * 28 + ending)) else panic("a syllable is a character")
 }

@@ -6,6 +6,7 @@ import unicode
 import ./catalog { Author }
 
 const titles_per_scan = 2000
+const loose_gap = 1009
 
 fn scan(small: [Index], query: Str) -> List<Hit> {
   var hits = List<Hit>()
@@ -24,7 +25,8 @@ fn check(is_right: Bool, what: Str) {
 
 fn main() {
   var author = Author(false)
-  titles = List.filled_by(1_000_000, _ => author.title())
+  var titles = List.filled_by(1_000_000, _ => author.title())
+  catalog.add_loose_letters(edit titles, loose_gap)
 
   text = titles.join("\n")
   letters = hangul.split(text)
@@ -36,11 +38,22 @@ fn main() {
   var index = Index(titles[..900_000])
   for title in titles[900_000..] { index.add(title) }
   small = titles.chunks(titles_per_scan).map(part => Index(part))
+  var queries = List<Text>()
   for title in [titles[0], titles[450_000], titles[910_000], titles[999_999], author.title()] {
-    for query in catalog.typed_in_full(title) + catalog.typed_by_openings(title) {
-      expected = scan(small, query)
-      check(index.search(query) == expected, "the search for {query}")
-      check(index.search(query, limit: 20) == expected.first_items(20), "the first page of {query}")
-    }
+    queries.append(catalog.typed_in_full(title) + catalog.typed_by_openings(title))
+  }
+
+  // A keyboard runs the loose ㅇㅠ together, so only their keys find these titles.
+  for at in 2 * loose_gap..titles.size by 99 * loose_gap {
+    query = titles[at].replace("ㅇㅠ", "유")
+    check(query != titles[at], "the choice of a title with loose letters")
+    check(index.search(query).any(hit => hit.title == at), "the search by keys for {query}")
+    queries.extend([query, query.first_chars(2)])
+  }
+
+  for query in queries + ["유"] {
+    expected = scan(small, query)
+    check(index.search(query) == expected, "the search for {query}")
+    check(index.search(query, limit: 20) == expected.first_items(20), "the first page of {query}")
   }
 }

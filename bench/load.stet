@@ -1,6 +1,7 @@
 // Times a whole day's work on a million titles: splitting, joining, indexing, and a search after
 // each key that a thousand readers press. It prints a checksum of the answers, and the times.
-// With the argument `even`, every syllable is as common as every other.
+// With the argument `even`, every syllable is as common as every other. With `loose`, one title in
+// a thousand has loose letters.
 import hangul
 import random
 import ./catalog { Author }
@@ -56,9 +57,10 @@ fn search_all(index: hangul.Index, searches: [Search]) -> Int {
 
 fn main() {
   var author = Author(Env.args().any(arg => arg == "even")), results = Results {}
-  titles = List.filled_by(title_count, _ => author.title())
-  text = titles.join("\n")
+  var titles = List.filled_by(title_count, _ => author.title())
   searches = make_searches(edit author, titles)
+  if Env.args().any(arg => arg == "loose") { catalog.add_loose_letters(edit titles, 1000) }
+  text = titles.join("\n")
   limited = searches.filter(search => search.limit is not none)
   unlimited = searches.filter(search => search.limit is none)
 
