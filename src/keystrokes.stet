@@ -82,7 +82,7 @@ pub spec fn last_key(code: Int) -> Int {
 pub spec fn keys_of(code: Int) -> [Int] {
   decreases key_count(code)
 
-  claim result.size > 0
+  claim result.size > 0 and every key in result { key == code or 0 <= key <= 0xffff }
 
   if shorter(code) == nothing { [code] } else { keys_of(shorter(code)) + [last_key(code)] }
 }
@@ -165,6 +165,8 @@ pub spec fn keys_in(typed: [Int]) -> [Int] {
 pub spec fn keys_from(title: [u16], at: Int) -> [Int] {
   decreases title.size - at
 
+  claim every key in result { 0 <= key <= 0xffff }
+
   if not 0 <= at < title.size or title[at] == 0x20 { return [] }
   keys_of(title[at]) + keys_from(title, at + 1)
 }
@@ -209,26 +211,32 @@ pub proof fn one_key_never_finds_more(before: [Int], after: [Int], title: [u16],
 
   claim if matches(after, title, at) { matches(before, title, at) }
 
-  size = before.size
-  (last, newest) = (before[size - 1], after[after.size - 1])
-
-  // There's a case for each kind of key in `is_next`, and one for the query's second reading.
-  if fits(after, title, at) {
-    prove every i in 0..size - 1 { before[i] == after[i] }
-    unit = title[at + size - 1]
-    prove stands_for(after[size - 1], after.size == size, unit)
-    if after[size - 1] == last and after.size > size {
-      a_finished_character_leads_there(last, unit)
-    } else if after.size == size {
-      leads_on(last, newest, unit)
-    } else {
-      prove stands_for(newest, true, title[at + size])
-      leads_on(ending_key(last), newest, title[at + size])
-      prove fits(moved_out(before), title, at)
-    }
-  } else if matches(after, title, at) {
-    moved_fits_before(before, after, title, at)
+  once = moved_out(after)
+  if is_longer(before, after) {
+    // Each reading of the query is longer than some reading of the one before it.
+    fits_when_shorter(before, after, title, at)
+    stays_longer(before, after)
+    earlier = if is_longer(before, once) { before } else { moved_out(before) }
+    fits_when_shorter(earlier, once, title, at)
+    stays_longer(earlier, once)
+    fits_when_shorter(earlier, moved_out(once), title, at)
+    fits_when_shorter(moved_out(earlier), moved_out(once), title, at)
+    if fits(moved_in(after), title, at) { moved_fits_before(before, after, title, at) }
+  } else {
+    a_vowel_takes_a_consonant(before, after)
+    fits_when_shorter(moved_out(before), after, title, at)
   }
+}
+
+// The same goes for a match by keys.
+pub proof fn one_key_never_finds_more_by_keys(before: [Int], after: [Int], title: [u16], at: Int) {
+  require is_next(before, after), every typed in before { typed >= 0 }
+
+  claim if size_by_keys(keys_in(after), title, at) > 0 {
+    size_by_keys(keys_in(before), title, at) > 0
+  }
+
+  only_adds_keys(before, after)
 }
 
 // Any run of a title's units matches there, and so does that run with any syllables cut down to

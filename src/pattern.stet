@@ -62,6 +62,11 @@ pub spec fn has_no_space(slots: [Slot]) -> Bool {
 
 // The number of units in the match that starts at `at`, or 0 if none does.
 pub spec fn Query.size_at(self, units: [u16], at: Int) -> Int {
+  opaque
+
+  claim every slots in @patterns { not fits(slots, units, at) or result == slots.size }
+  claim result == 0 or any slots in @patterns { fits(slots, units, at) and result == slots.size }
+
   if @patterns.first_where(slots => fits(slots, units, at)) is some(slots) { slots.size } else { 0 }
 }
 
@@ -75,14 +80,23 @@ pub spec fn is_slot_for(slot: Slot, typed: Int, is_last: Bool) -> Bool {
   slot.typed == typed and is_range(typed, slot.first, slot.last, is_last)
 }
 
+// One of the patterns, or no slots if there aren't that many.
+pub spec fn Query.slots(self, number: Int) -> [Slot] { @patterns.get(number) else [] }
+
+// Whether there's a pattern for each reading of a query that isn't empty, and no other.
+pub spec fn are_patterns_for(patterns: [Pattern], typed: [Int]) -> Bool {
+  (once, closed) = (keystrokes.moved_out(typed), keystrokes.moved_in(typed))
+  twice = keystrokes.moved_out(once)
+  second = if once.size > 0 { once } else { closed }
+  third = if once.size == 0 { [] } else if twice.size > 0 { twice } else { closed }
+  patterns.size <= max_patterns
+    and is_pattern_for(patterns.get(0) else [], typed)
+    and is_pattern_for(patterns.get(1) else [], second)
+    and is_pattern_for(patterns.get(2) else [], third)
+}
+
 pub spec fn Query.is_for(self, typed: [Int]) -> Bool {
-  once = keystrokes.moved_out(typed)
-  all = [typed, once, keystrokes.moved_out(once), keystrokes.moved_in(typed)].filter(
-    r => r.size > 0
-  )
-  @keys == keystrokes.keys_in(typed)
-    and @patterns.size == all.size
-    and every i, slots in @patterns { is_pattern_for(slots, all[i]) }
+  @keys == keystrokes.keys_in(typed) and are_patterns_for(@patterns, typed)
 }
 
 // A query's patterns match just where `keystrokes` says that it does.
@@ -90,6 +104,16 @@ pub proof fn matches_as_typed(query: Query, typed: [Int], units: [u16], at: Int)
   require query.is_for(typed)
 
   claim (query.size_at(units, at) > 0) == keystrokes.matches(typed, units, at)
+
+  (once, closed) = (keystrokes.moved_out(typed), keystrokes.moved_in(typed))
+  twice = keystrokes.moved_out(once)
+  keystrokes.moves_in(typed)
+  is_any_of_three(query, units, at)
+  fits_as_typed(query.slots(0), typed, units, at)
+  fits_as_typed(query.slots(1), if once.size > 0 { once } else { closed }, units, at)
+  if once.size > 0 {
+    fits_as_typed(query.slots(2), if twice.size > 0 { twice } else { closed }, units, at)
+  }
 }
 
 // Returns none if the text is blank.
@@ -109,6 +133,7 @@ fn Query.of(typed: [u16]) -> Query {
 
   claim result.is_for(codes_of(typed))
 
+  proof keystrokes.moves_in(codes_of(typed))
   var patterns = List<Pattern>()
   patterns.reserve(max_patterns)
   patterns.push(pattern(typed))
@@ -118,6 +143,7 @@ fn Query.of(typed: [u16]) -> Query {
   }
 
   if moved_in(typed) is some(closed) { patterns.push(pattern(closed)) }
+  proof are_readings(patterns, codes_of(typed))
   Query { patterns, keys: keys_in(typed) }
 }
 
@@ -126,16 +152,23 @@ fn keys_in(typed: [u16]) -> List<Int> {
 
   var keys = List<Int>()
   keys.reserve(3 * typed.size)
-  for unit in typed { keys.extend(keyboard.keys_of(unit).all()) }
+  for _number, unit in typed {
+    invariant keys == keystrokes.keys_in(codes_of(typed[.._number]))
+
+    prove codes_of(typed[.._number + 1])[.._number] == codes_of(typed[.._number])
+    keys.extend(keyboard.keys_of(unit).all())
+  }
 
   keys
 }
 
 // 간 may be the start of 가나, and 간ㄷ of 가나다.
 fn moved_out(typed: [u16]) -> List<u16>? {
+  claim result is not some(moved) or moved.size > 0
   claim codes_of(result else []) == keystrokes.moved_out(codes_of(typed))
 
   at = try typed.find_last_where(unit => syllable.is_syllable(unit))
+  prove at == keystrokes.last_syllable(codes_of(typed))
   (rest, consonant) = try keyboard.remove_consonant(try Char.of(typed[at]))
   var moved = List<u16>()
   moved.reserve(typed.size + 1)
@@ -147,6 +180,7 @@ fn moved_out(typed: [u16]) -> List<u16>? {
 
 // 가ㄴ may be 간.
 fn moved_in(typed: [u16]) -> List<u16>? {
+  claim result is not some(moved) or moved.size > 0
   claim codes_of(result else []) == keystrokes.moved_in(codes_of(typed))
 
   [.., open, consonant] = typed else return none

@@ -4,6 +4,7 @@ import masks
 import ./keys { Filings, Probe, key_count }
 import ./loose
 import ./pattern { Pattern, Query, Slot, max_patterns }
+import ./results
 import ./titles { Titles }
 
 part proofs/finders, proofs/postings
@@ -295,28 +296,26 @@ internal inline fn Postings.each_match(
 ) {
   proved require @are_for(all.units) and plan.is_for(query)
 
-  var finders = [
-    @finder(all, query, plan, 0),
-    @finder(all, query, plan, 1),
-    @finder(all, query, plan, 2),
-  ]
+  var finders = @finders(all, query, plan), by_keys = loose.Finder(all, query), from = 0
+  while from < all.size() {
+    invariant 0 <= from <= all.size() and are_at(finders, query, all.units, from)
+    invariant by_keys.is_at(all, query, from)
 
-  var by_keys = loose.Finder(all, query), from = 0
-  loop {
-    decreases all.size() - from
+    (at, size) = next_match(edit finders, edit by_keys, all, query, proof_only(from)) else return
 
-    (at, fitting) = next_match(edit finders, all, by_keys.at, proof_only(from))
-    if at == all.size() { return }
-
-    var size = fitting
-    if at == by_keys.at {
-      size = max(size, loose.reach(all, query, at))
-      by_keys.advance(all, query)
-    }
-
+    // The claims rule this out, but `stet add` doesn't wait for them to show that the loop ends.
+    if at < from { never }
     if not visit(from, at, size) { return }
     from = at + 1
   }
+}
+
+inline fn Postings.finders(self, all: Titles, query: Query, plan: Plan) -> [Finder; max_patterns] {
+  proved require @are_for(all.units) and plan.is_for(query)
+
+  claim are_at(result, query, all.units, 0)
+
+  [@finder(all, query, plan, 0), @finder(all, query, plan, 1), @finder(all, query, plan, 2)]
 }
 
 // Returns the finder for one of a query's patterns, or one that finds nothing if there's no such
@@ -324,7 +323,7 @@ internal inline fn Postings.each_match(
 inline fn Postings.finder(self, all: Titles, query: Query, plan: Plan, number: Size) -> Finder {
   proved require @are_for(all.units) and plan.is_for(query)
 
-  claim result.slots == (query.patterns.get(number) else []) and result.is_at(all.units, 0)
+  claim result.slots == query.slots(number) and result.is_at(all.units, 0)
 
   slots = query.patterns.get(number) else return Finder { slots: [], list: Reader {} }
   probe = plan.probes[number]
@@ -333,28 +332,73 @@ inline fn Postings.finder(self, all: Titles, query: Query, plan: Plan, number: S
   finder
 }
 
+// Passes the next match, by a pattern or by keys, and returns its first unit and its size.
+inline fn next_match(
+  edit finders: [Finder; max_patterns],
+  edit by_keys: loose.Finder,
+  all: Titles,
+  query: Query,
+  from: ProofOnly<Int>,
+) -> (Size, Size)? {
+  proved require 0 <= from <= all.size() < no_match and are_at(finders, query, all.units, from)
+  proved require by_keys.is_at(all, query, from)
+
+  claim if result is some((at, size)) {
+    from <= at < all.size()
+      and results.finds_nothing(all, query, from, at)
+      and size == results.size_at(all, query, at) > 0
+      and are_at(finders, query, all.units, at + 1)
+      and by_keys.is_at(all, query, at + 1)
+  } else {
+    results.finds_nothing(all, query, from, all.size())
+  }
+
+  (at, size) = next_fit(edit finders, all, by_keys.at, proof_only(query), from)
+  if at < by_keys.at { return (at, size) }
+  if at == all.size() { return none }
+
+  by_keys.advance(all, query)
+  (at, max(size, loose.reach(all, query, at)))
+}
+
 // Passes the next match of any pattern, and returns its first unit and its size. If there's none up
 // to `latest`, it returns that place and 0.
-inline fn next_match(
+inline fn next_fit(
   edit finders: [Finder; max_patterns],
   all: Titles,
   latest: Size,
+  query: ProofOnly<Query>,
   from: ProofOnly<Int>,
 ) -> (Size, Size) {
+  proved require 0 <= from <= latest < no_match and are_at(finders, query, all.units, from)
+
+  claim from <= result.0 <= latest and (result.1 > 0 or result.0 == latest)
+  claim every at in from..result.0 { query.size_at(all.units, at) == 0 }
+  claim result.1 == query.size_at(all.units, result.0)
+  claim are_at(finders, query, all.units, result.0 + 1)
+
   // Only the finder that's behind does any work, so a pattern with no matches isn't looked for far
   // past the others'.
   loop {
+    invariant are_at(finders, query, all.units, from)
+    decreases max(finders[0].list.size(), 0)
+      + max(finders[1].list.size(), 0)
+      + max(finders[2].list.size(), 0)
+
     (first, second, third) = (finders[0].earliest(), finders[1].earliest(), finders[2].earliest())
     at = min(first, min(second, third))
+    proof none_matches_before(finders, query, all.units, from, at.clamp(from, latest + 1))
     if at > latest { return (latest, 0) }
 
-    edit behind = finders[if at == first { 0 } else if at == second { 1 } else { 2 }]
-    if behind.next < behind.count {
-      behind.pass_match(all, from)
-      return (at, behind.slots.size)
+    number = if at == first { 0 } else if at == second { 1 } else { 2 }
+    spec before = finders
+    if finders[number].next < finders[number].count {
+      finders[number].pass_match(all, from)
+      proof passes_match(before, finders, query, all.units, from, number)
+      return (at, finders[number].slots.size)
     }
 
-    behind.find_more(all, from)
+    finders[number].find_more(all, from)
   }
 }
 

@@ -14,6 +14,7 @@ pub inline fn each_match(all: Titles, query: Query, visit: fn(Int, Size, Size) -
   var by_keys = loose.Finder(all, query), from = 0, at: Size = 0
   while at < all.size() {
     invariant 0 <= from <= min(at, all.size()) and finds_nothing(all, query, from, at)
+    invariant by_keys.is_at(all, query, at)
 
     block = block_starts(all, at, query, edit by_keys)
     var starts = block.lanes
@@ -30,7 +31,6 @@ pub inline fn each_match(all: Titles, query: Query, visit: fn(Int, Size, Size) -
       proof results.a_match_is_whole(all, query, at + lane)
       starts = masks.clear_first_set_bit(starts)
       size = block.size_at(all, query, at, lane)
-      prove size == results.size_at(all, query, at + lane)
       if not visit(from, at + lane, size) { return }
       from = at + lane + 1
     }
@@ -49,6 +49,7 @@ pub inline fn count_titles(all: Titles, query: Query) -> Size {
     // A title is counted at its separator, and until then it's in the carry.
     invariant carry == Int(has_matched(all, query, at))
     invariant count + carry == found(all, query, at).size
+    invariant by_keys.is_at(all, query, at)
 
     starts = block_starts(all, at, query, edit by_keys).lanes
     block = all.units[at..at + block_size]
@@ -74,13 +75,22 @@ data Starts { lanes: u64, by_pattern: [u64; max_patterns] = [0; max_patterns], b
 
 inline fn block_starts(all: Titles, at: Size, query: Query, edit finder: loose.Finder) -> Starts {
   require at < all.size()
+  proved require finder.is_at(all, query, at)
 
+  claim result.are_for(all, query, at) and finder.is_at(all, query, at + block_size)
   claim every k in 0..64 { has_bit(result.lanes, k) == is_match(all, query, at + k) }
 
   prefetch(all.units[at..])
   by_keys = finder.pass_block(all, query, at)
   var starts = Starts { lanes: by_keys, by_keys }
   for number, slots in query.patterns {
+    invariant starts.by_keys == by_keys and starts.has_patterns(all, query, at, number)
+    invariant every k in 0..64 {
+      has_bit(starts.lanes, k)
+        == (has_bit(by_keys, k)
+          or any i in 0..number { pattern.fits(query.patterns[i], all.units, at + k) })
+    }
+
     starts.by_pattern[number] = match_starts(all, at, slots)
     starts.lanes |= starts.by_pattern[number]
   }
@@ -89,11 +99,24 @@ inline fn block_starts(all: Titles, at: Size, query: Query, edit finder: loose.F
 }
 
 inline fn Starts.size_at(self, all: Titles, query: Query, at: Size, lane: masks.Lane64) -> Size {
+  proved require @are_for(all, query, at)
+
+  claim result == results.size_at(all, query, at + lane)
+
   var size: Size = 0
   for number, slots in query.patterns {
+    invariant size
+      == if any i in 0..number { pattern.fits(query.patterns[i], all.units, at + lane) } {
+        query.size_at(all.units, at + lane)
+      } else {
+        0
+      }
+
+    prove has_bit(@by_pattern[number], lane) == (((@by_pattern[number] >> lane) & 1) != 0)
     if ((@by_pattern[number] >> lane) & 1) != 0 { size = slots.size }
   }
 
+  prove has_bit(@by_keys, lane) == (((@by_keys >> lane) & 1) != 0)
   if ((@by_keys >> lane) & 1) != 0 { max(size, loose.reach(all, query, at + lane)) } else { size }
 }
 

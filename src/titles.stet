@@ -37,6 +37,7 @@ pub type Titles {
   claim is_stored(@units, @starts, @unusual_spans, @texts)
   claim every at in @starts.size..@units.size { @units[at] == separator }
   claim are_tallies(@tallies, @units, @starts)
+  claim @loose.is_for(@units, @texts, @starts.size)
 
 type Tally { separators: u64, titles_before: Size, unusual_before: Size }
 
@@ -63,13 +64,17 @@ pub simd fn Titles.extend(edit self, more: [Text]) {
 
   @units.truncate(@starts.size)
   proof stays_stored(old @units, @units, @starts, @unusual_spans, @texts)
+  proof @loose.stays_for(old @units, @units, @texts, @starts.size)
   for _number, title in more {
+    invariant @loose.is_for(@units, @texts, @starts.size)
     invariant @texts == old @texts + more[.._number].map(each => each.bytes)
 
     append(title, edit @units, edit @starts, edit @unusual_spans, edit @loose, edit @texts)
   }
 
+  spec stored = @units
   @units.grow_by(block_size, separator)
+  proof @loose.stays_for(stored, @units, @texts, @starts.size)
   update_tallies(edit @tallies, @units, @starts)
 }
 
@@ -78,8 +83,11 @@ pub simd fn Titles.add(edit self, title: Str) {
 
   @units.truncate(@starts.size)
   proof stays_stored(old @units, @units, @starts, @unusual_spans, @texts)
+  proof @loose.stays_for(old @units, @units, @texts, @starts.size)
   append(title, edit @units, edit @starts, edit @unusual_spans, edit @loose, edit @texts)
+  spec stored = @units
   @units.grow_by(block_size, separator)
+  proof @loose.stays_for(stored, @units, @texts, @starts.size)
   proof keeps_tallies(@tallies, old @units, old @starts, @units, @starts)
   update_tallies(edit @tallies, @units, @starts)
 }
@@ -200,14 +208,17 @@ inline fn append(
 ) {
   require units.size == starts.size
   proved require is_stored(units, starts, unusual_spans, texts)
+  proved require listing.is_for(units, texts, starts.size)
 
   claim units.size == starts.size
   claim is_stored(units, starts, unusual_spans, texts)
+  claim listing.is_for(units, texts, starts.size)
   claim texts == old texts + [title.bytes]
   claim (old units).is_prefix_of(units) and (old starts).is_prefix_of(starts)
 
   if append_simple(title, edit units, edit starts) {
     proof adds_simple_title(old units, old starts, units, starts, unusual_spans, title)
+    proof is_not_loose(title)
   } else {
     append_any(title, edit units, edit starts, edit unusual_spans, edit listing)
   }
@@ -222,6 +233,7 @@ inline fn append(
     texts,
     title,
   )
+  proof listing.takes_title(old listing, old units, units, texts, title)
   units.push(separator)
   starts.push(0)
   texts = proof_only(texts + [title.bytes])
@@ -236,10 +248,17 @@ fn append_any(
 ) {
   require units.size == starts.size
   proved require spans.size == unusual_before(starts, starts.size)
+    and listing.is_before(starts.size)
 
   claim units.size == starts.size
   claim are_prefixes(old units, old starts, old spans, units, starts, spans)
   claim is_title(units, starts, spans, old starts.size, title, title.size)
+  claim listing.extends(
+    old listing,
+    units,
+    old starts.size,
+    if reading.is_loose(title) { starts.size } else { old starts.size },
+  )
 
   first = starts.size
   var start: Size = 0

@@ -142,6 +142,72 @@ proof fn resumes(lookup: Lookup, places: [u32], first: Int, next: Int, from: Int
     and has_no_match(lookup.slots, lookup.units, later, from)
 }
 
+// Whether there's a finder for each of the query's patterns, and each is at `from`.
+spec fn are_at(finders: [Finder], query: Query, units: [u16], from: Int) -> Bool {
+  opaque
+
+  finders.size == max_patterns
+    and finders[0].is_for(query, 0, units, from)
+    and finders[1].is_for(query, 1, units, from)
+    and finders[2].is_for(query, 2, units, from)
+}
+
+spec fn Finder.is_for(self, query: Query, number: Int, units: [u16], from: Int) -> Bool {
+  @slots == query.slots(number) and @is_at(units, from)
+}
+
+// A finder is still right at any place that none of its matches comes before.
+proof fn Finder.skips(self, units: [u16], from: Int, to: Int) {
+  require @is_at(units, from),
+    has_no_match(@slots, units, from, to),
+    has_no_match(@slots, units, to, from)
+
+  claim @is_at(units, to)
+}
+
+proof fn none_matches_before(finders: [Finder], query: Query, units: [u16], from: Int, to: Int) {
+  require are_at(finders, query, units, from),
+    from <= to,
+    every finder in finders { to <= max(from, finder.first_place()) }
+
+  claim every at in from..to { query.size_at(units, at) == 0 }
+  claim are_at(finders, query, units, to)
+
+  finders[0].skips(units, from, to)
+  finders[1].skips(units, from, to)
+  finders[2].skips(units, from, to)
+  prove every at in from..to { query.size_at(units, at) == 0 } by {
+    pattern.is_any_of_three(query, units, at)
+  }
+}
+
+// If one finder's match is the earliest, the others are still right once that has been passed.
+proof fn passes_match(
+  before: [Finder],
+  after: [Finder],
+  query: Query,
+  units: [u16],
+  from: Int,
+  number: Int,
+) {
+  require 0 <= number < before.size, after.size == before.size, are_at(before, query, units, from)
+
+  spec at = before[number].first_place()
+
+  require before[number].next < before[number].count, are_at(before, query, units, max(from, at))
+  require after[number].is_for(query, number, units, at + 1)
+  require every i in 0..before.size { i == number or identical(after[i], before[i]) }
+
+  claim from <= at and query.size_at(units, at) == after[number].slots.size > 0
+  claim are_at(after, query, units, at + 1)
+
+  prove pattern.fits(query.slots(number), units, at)
+  pattern.only_one_fits(query, units, at, number)
+  if number != 0 { before[0].skips(units, at, at + 1) }
+  if number != 1 { before[1].skips(units, at, at + 1) }
+  if number != 2 { before[2].skips(units, at, at + 1) }
+}
+
 // A key's list has the place of every match that its probe finds.
 proof fn misses_no_match(filed: Postings, probe: Probe, lookup: Lookup) {
   require lookup.is_in(filed, probe)

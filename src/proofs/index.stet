@@ -148,6 +148,7 @@ pub proof fn Index.one_key_never_finds_more(self, title: Int, before: [Int], aft
       not results.matches(segment.titles, after, at) or results.matches(segment.titles, before, at)
     } by {
       keystrokes.one_key_never_finds_more(before, after, segment.titles.units, at)
+      keystrokes.one_key_never_finds_more_by_keys(before, after, segment.titles.units, at)
     }
   }
 }

@@ -50,24 +50,151 @@ proof fn leads_on(typed: Int, longer: Int, unit: Int) {
   takes_back_every_key(unit)
 }
 
-// The second reading of a query matches only where the query before it did.
+// Whether the second query has more characters after the first's, or one more key in its last.
+spec fn is_longer(before: [Int], after: [Int]) -> Bool {
+  size = before.size
+  0 < size <= after.size
+    and before[size - 1] >= 0
+    and (every i in 0..size - 1 { before[i] == after[i] })
+    and before[size - 1]
+      == if after.size > size { after[size - 1] } else { shorter(after[size - 1]) }
+}
+
+proof fn fits_when_shorter(before: [Int], after: [Int], title: [u16], at: Int) {
+  claim if is_longer(before, after) and fits(after, title, at) { fits(before, title, at) }
+
+  if is_longer(before, after) and fits(after, title, at) {
+    size = before.size
+    unit = title[at + size - 1]
+    prove stands_for(after[size - 1], after.size == size, unit)
+    if after.size > size {
+      a_finished_character_leads_there(before[size - 1], unit)
+    } else {
+      leads_on(before[size - 1], after[size - 1], unit)
+    }
+  }
+}
+
+// Says what `moved_out` leaves at each position.
+pub proof fn moves_out(typed: [Int]) {
+  spec (at, moved) = (last_syllable(typed), moved_out(typed))
+  claim moved.size == if at != nothing and has_ending(typed[at]) { typed.size + 1 } else { 0 }
+  claim if moved.size > 0 {
+    moved[at] == shorter(typed[at])
+      and moved[at + 1] == ending_key(typed[at])
+      and is_syllable(moved[at])
+      and moved[at] < typed[at]
+      and 0x3131 <= moved[at + 1] <= 0x314e
+      and (every i in 0..at { moved[i] == typed[i] })
+      and (every i in at + 2..moved.size { moved[i] == typed[i - 1] })
+  }
+
+  claim if moved.size > 0 { last_syllable(moved) == at }
+
+  if moved.size > 0 { takes_back_a_key(typed[at]) }
+}
+
+// Says what `moved_in` leaves. A syllable with room for a consonant hasn't two to give up.
+pub proof fn moves_in(typed: [Int]) {
+  spec (at, moved) = (typed.size - 2, moved_in(typed))
+  claim if moved.size > 0 {
+    moved.size == at + 1
+      and closes(typed[at], typed[at + 1], moved[at])
+      and is_syllable(typed[at])
+      and typed[at] < moved[at]
+      and 0x3131 <= typed[at + 1] <= 0x314e
+      and last_syllable(typed) == at
+      and every i in 0..at { moved[i] == typed[i] }
+  }
+
+  claim if moved.size > 0 { moved_out(moved_out(typed)).size == 0 }
+
+  if moved.size > 0 {
+    takes_back_a_key(moved[at])
+    prove not has_ending(shorter(typed[at]))
+    moves_out(typed)
+    moves_out(moved_out(typed))
+  }
+}
+
+proof fn stays_longer(before: [Int], after: [Int]) {
+  spec moved = moved_out(after)
+  claim if is_longer(before, after) and moved.size > 0 {
+    is_longer(before, moved) or is_longer(moved_out(before), moved)
+  }
+
+  if is_longer(before, after) and moved.size > 0 {
+    (size, at) = (before.size, last_syllable(after))
+    moves_out(before)
+    moves_out(after)
+    takes_back_a_key(after[size - 1])
+    if at >= size or at == after.size - 1 {
+      prove is_longer(before, moved)
+    } else {
+      prove before[at] == after[at]
+      prove last_syllable(before) == at
+      prove is_longer(moved_out(before), moved)
+    }
+  }
+}
+
+proof fn a_vowel_takes_a_consonant(before: [Int], after: [Int]) {
+  require is_next(before, after), not is_longer(before, after), every typed in before { typed >= 0 }
+
+  claim is_longer(moved_out(before), after)
+  claim moved_out(after).size == 0 and moved_out(moved_out(after)).size == 0
+  claim moved_in(after).size == 0
+
+  size = before.size
+  prove after.size == size + 1 and has_ending(before[size - 1]) and is_syllable(after[size])
+  prove last_syllable(before) == size - 1 and last_syllable(after) == size
+  moves_out(before)
+  moves_out(after)
+  moves_in(after)
+  takes_back_a_key(after[size])
+}
+
+// A last consonant that ends the syllable before it only matches where the query before it did.
 proof fn moved_fits_before(before: [Int], after: [Int], title: [u16], at: Int) {
-  require is_next(before, after), every typed in before { typed >= 0 }
-  require fits(moved_in(after), title, at)
+  require is_longer(before, after), fits(moved_in(after), title, at)
 
   claim fits(before, title, at)
 
-  (size, moved) = (before.size, moved_in(after))
-  (last, newest) = (before[size - 1], after[after.size - 1])
-  prove moved.size >= size
-    and (moved[size - 1] == last and moved.size > size
-      or closes(last, newest, moved[size - 1]) and moved.size == size)
-  prove every i in 0..size - 1 { moved[i] == before[i] }
-  unit = title[at + size - 1]
-  if moved.size > size {
-    a_finished_character_leads_there(last, unit)
+  moves_in(after)
+  prove after.size > before.size
+  fits_when_shorter(before, moved_in(after), title, at)
+}
+
+proof fn keys_of_prefix(before: [Int], after: [Int]) {
+  require before.is_prefix_of(after)
+  decreases after.size
+
+  claim keys_in(before).is_prefix_of(keys_in(after))
+
+  if before.size < after.size { keys_of_prefix(before, after[..after.size - 1]) }
+}
+
+proof fn only_adds_keys(before: [Int], after: [Int]) {
+  require is_next(before, after), every typed in before { typed >= 0 }
+
+  claim keys_in(before).size > 0 and keys_in(before).is_prefix_of(keys_in(after))
+
+  size = before.size
+  (front, last, newest) = (before[..size - 1], before[size - 1], after[after.size - 1])
+  prove keys_in(before) == keys_in(front) + keys_of(last)
+  if before.is_prefix_of(after) {
+    keys_of_prefix(before, after)
+  } else if after.size == size {
+    prove after[..size - 1] == front
+    prove keys_in(after) == keys_in(before) + [last_key(newest)]
   } else {
-    leads_on(last, moved[size - 1], unit)
+    takes_back_a_key(last)
+    prove after[..size] == front + [shorter(last)] and after[..size][..size - 1] == front
+    prove keys_in(after[..size]) == keys_in(front) + keys_of(shorter(last))
+    prove keys_of(last) == keys_of(shorter(last)) + [ending_key(last)]
+    prove keys_of(ending_key(last)) == [ending_key(last)]
+    prove keys_of(newest) == [ending_key(last), last_key(newest)]
+    prove keys_in(after) == keys_in(before) + [last_key(newest)]
   }
 }
 

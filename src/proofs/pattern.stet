@@ -82,7 +82,7 @@ proof fn accepts_what_it_stands_for(slot: Slot, typed: Int, is_last: Bool, unit:
 }
 
 proof fn fits_as_typed(slots: [Slot], typed: [Int], units: [u16], at: Int) {
-  require is_pattern_for(slots, typed), slots.size > 0
+  require is_pattern_for(slots, typed)
 
   claim fits(slots, units, at) == keystrokes.fits(typed, units, at)
 
@@ -100,4 +100,73 @@ proof fn spaces_stay_out(slots: [Slot], typed: [Int]) {
   require is_pattern_for(slots, typed), not typed.has(0x20)
 
   claim has_no_space(slots)
+}
+
+pub proof fn is_any_of_three(query: Query, units: [u16], at: Int) {
+  spec (first, second, third) = (query.slots(0), query.slots(1), query.slots(2))
+  claim (query.size_at(units, at) > 0)
+    == (fits(first, units, at) or fits(second, units, at) or fits(third, units, at))
+}
+
+pub proof fn only_one_fits(query: Query, units: [u16], at: Int, number: Int) {
+  require fits(query.slots(number), units, at)
+
+  claim every other in 0..max_patterns {
+    other == number or not fits(query.slots(other), units, at)
+  }
+
+  claim query.size_at(units, at) == query.slots(number).size
+}
+
+// A syllable never grows into one with a lower code, and one that isn't last doesn't grow at all.
+proof fn readings_exclude_each_other(
+  first: [Slot],
+  more: [Int],
+  second: [Slot],
+  less: [Int],
+  at: Int,
+) {
+  require is_pattern_for(first, more), is_pattern_for(second, less)
+  require 0 <= at < min(more.size, less.size - 1), less[at] < more[at]
+  require forms.is_syllable(more[at]), forms.is_syllable(less[at])
+
+  claim exclude_each_other(first, second) and exclude_each_other(second, first)
+
+  prove every unit in 0..1 << 16 { not (first[at].has(unit) and second[at].has(unit)) }
+}
+
+proof fn are_readings(patterns: [Pattern], typed: [Int]) {
+  require are_patterns_for(patterns, typed), typed.size > 0, not typed.has(0x20)
+
+  claim every i in 0..patterns.size {
+    every j in 0..i { exclude_each_other(patterns[i], patterns[j]) }
+  }
+
+  claim every slots in patterns { has_no_space(slots) }
+
+  (once, closed) = (keystrokes.moved_out(typed), keystrokes.moved_in(typed))
+  (twice, at) = (keystrokes.moved_out(once), keystrokes.last_syllable(typed))
+  keystrokes.moves_out(typed)
+  keystrokes.moves_out(once)
+  keystrokes.moves_in(typed)
+  spaces_stay_out(patterns[0], typed)
+  if once.size > 0 {
+    spaces_stay_out(patterns[1], once)
+    readings_exclude_each_other(patterns[0], typed, patterns[1], once, at)
+  }
+
+  if twice.size > 0 {
+    spaces_stay_out(patterns[2], twice)
+    readings_exclude_each_other(patterns[0], typed, patterns[2], twice, at)
+    readings_exclude_each_other(patterns[1], once, patterns[2], twice, at)
+  }
+
+  if closed.size > 0 {
+    last = patterns[patterns.size - 1]
+    spaces_stay_out(last, closed)
+    readings_exclude_each_other(last, closed, patterns[0], typed, at)
+    if once.size > 0 {
+      readings_exclude_each_other(last, closed, patterns[1], once, at)
+    }
+  }
 }

@@ -2,6 +2,23 @@
 
 part of scanning
 
+// Whether the first `count` patterns have their starts.
+spec fn Starts.has_patterns(self, all: Titles, query: Query, at: Int, count: Int) -> Bool {
+  every number in 0..min(count, query.patterns.size) {
+    every k in 0..64 {
+      has_bit(@by_pattern[number], k) == pattern.fits(query.patterns[number], all.units, at + k)
+    }
+  }
+}
+
+spec fn Starts.are_for(self, all: Titles, query: Query, at: Int) -> Bool {
+  opaque
+
+  @has_patterns(all, query, at, query.patterns.size) and every k in 0..64 {
+    has_bit(@by_keys, k) == (loose.size_at(all, query, at + k) > 0)
+  }
+}
+
 proof fn passes_lanes(all: Titles, query: Query, from: Int, at: Int, starts: u64, lane: Int) {
   require finds_nothing(all, query, from, at),
     lane <= 64,

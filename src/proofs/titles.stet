@@ -44,6 +44,11 @@ spec fn is_stored(units: [u16], starts: [u8], spans: [Span], texts: [List<u8>]) 
   opaque
 
   claim if result { texts.size <= starts.size }
+  claim if result {
+    starts.size <= units.size
+      and (starts.size == 0 or units[starts.size - 1] == separator)
+      and texts.size == title_of(units, starts.size)
+  }
 
   size = starts.size
   size <= units.size
@@ -266,6 +271,12 @@ spec fn is_simple(title: [u8]) -> Bool {
       or starts_syllable(title, at - 1)
       or starts_syllable(title, at - 2)
   }
+}
+
+proof fn is_not_loose(title: [u8]) {
+  require is_utf8(title), is_simple(title)
+
+  claim not reading.is_loose(title)
 }
 
 // Whether a character that isn't a space starts at `at`.
