@@ -223,6 +223,7 @@ pub proof fn one_key_never_finds_more(before: [Int], after: [Int], title: [u16],
     fits_when_shorter(moved_out(earlier), moved_out(once), title, at)
     if fits(moved_in(after), title, at) { moved_fits_before(before, after, title, at) }
   } else {
+    // A vowel has taken the last consonant, so this is longer than the reading that gave that up.
     a_vowel_takes_a_consonant(before, after)
     fits_when_shorter(moved_out(before), after, title, at)
   }

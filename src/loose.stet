@@ -81,9 +81,7 @@ inline fn signature_of(keys: [Int], rest: u32) -> u32 {
   claim result == signed(keys, rest)
 
   var signature = rest
-  for _i, key in reverse keys {
-    invariant signature == signed(keys[_i..], rest)
-
+  for key in reverse keys {
     signature = (signature <<% bits_per_key) | u32(key.floor_mod(1 << bits_per_key))
   }
 
@@ -105,6 +103,7 @@ pub fn reach(all: Titles, query: Query, at: Size) -> Size {
 
   var rest = query.keys[..]
   for count, unit in all.units[at..] {
+    // What's left of the query has to match what's left of the title.
     invariant rest.size > 0
     invariant query.keys.is_prefix_of(keys_from(all.units, at))
       == rest.is_prefix_of(keys_from(all.units, at + count))
@@ -114,7 +113,6 @@ pub fn reach(all: Titles, query: Query, at: Size) -> Size {
     if unit == separator { break }
 
     keys = keyboard.keys_of(unit)
-    proof compares_keys(rest, keys.all(), keys_from(all.units, at + count + 1))
     if keys.all().starts_with(rest) { return count + 1 }
     rest = rest.strip_prefix(keys.all()) else break
   }
@@ -202,7 +200,6 @@ internal inline fn Finder.pass_block(edit self, all: Titles, query: Query, start
 
   var lanes: u64 = 0
   while @at < min(start + block_size, all.size()) {
-    invariant @is_at(all, query, max(start, min(@at, start + block_size)))
     invariant every k in 0..64 {
       has_bit(lanes, k) == (start + k < @at and size_at(all, query, start + k) > 0)
     }

@@ -107,10 +107,11 @@ pub proof fn matches_as_typed(query: Query, typed: [Int], units: [u16], at: Int)
 
   (once, closed) = (keystrokes.moved_out(typed), keystrokes.moved_in(typed))
   twice = keystrokes.moved_out(once)
-  keystrokes.moves_in(typed)
   is_any_of_three(query, units, at)
   fits_as_typed(query.slots(0), typed, units, at)
   fits_as_typed(query.slots(1), if once.size > 0 { once } else { closed }, units, at)
+
+  // One pattern does for both of these, since no query has both readings.
   if once.size > 0 {
     fits_as_typed(query.slots(2), if twice.size > 0 { twice } else { closed }, units, at)
   }
@@ -153,8 +154,6 @@ fn keys_in(typed: [u16]) -> List<Int> {
   var keys = List<Int>()
   keys.reserve(3 * typed.size)
   for _number, unit in typed {
-    invariant keys == keystrokes.keys_in(codes_of(typed[.._number]))
-
     prove codes_of(typed[.._number + 1])[.._number] == codes_of(typed[.._number])
     keys.extend(keyboard.keys_of(unit).all())
   }
@@ -168,7 +167,6 @@ fn moved_out(typed: [u16]) -> List<u16>? {
   claim codes_of(result else []) == keystrokes.moved_out(codes_of(typed))
 
   at = try typed.find_last_where(unit => syllable.is_syllable(unit))
-  prove at == keystrokes.last_syllable(codes_of(typed))
   (rest, consonant) = try keyboard.remove_consonant(try Char.of(typed[at]))
   var moved = List<u16>()
   moved.reserve(typed.size + 1)

@@ -298,6 +298,7 @@ internal inline fn Postings.each_match(
 
   var finders = @finders(all, query, plan), by_keys = loose.Finder(all, query), from = 0
   while from < all.size() {
+    // Each finder has just its matches from `from` on still to give.
     invariant 0 <= from <= all.size() and are_at(finders, query, all.units, from)
     invariant by_keys.is_at(all, query, from)
 
@@ -380,7 +381,6 @@ inline fn next_fit(
   // Only the finder that's behind does any work, so a pattern with no matches isn't looked for far
   // past the others'.
   loop {
-    invariant are_at(finders, query, all.units, from)
     decreases max(finders[0].list.size(), 0)
       + max(finders[1].list.size(), 0)
       + max(finders[2].list.size(), 0)

@@ -35,6 +35,7 @@ pub inline fn each_match(all: Titles, query: Query, visit: fn(Int, Size, Size) -
       from = at + lane + 1
     }
 
+    // No lane is left, so nothing else matches in this block.
     proof passes_lanes(all, query, from, at, starts, block_size)
     at += block_size
   }
@@ -49,7 +50,6 @@ pub inline fn count_titles(all: Titles, query: Query) -> Size {
     // A title is counted at its separator, and until then it's in the carry.
     invariant carry == Int(has_matched(all, query, at))
     invariant count + carry == found(all, query, at).size
-    invariant by_keys.is_at(all, query, at)
 
     starts = block_starts(all, at, query, edit by_keys).lanes
     block = all.units[at..at + block_size]
@@ -84,7 +84,6 @@ inline fn block_starts(all: Titles, at: Size, query: Query, edit finder: loose.F
   by_keys = finder.pass_block(all, query, at)
   var starts = Starts { lanes: by_keys, by_keys }
   for number, slots in query.patterns {
-    invariant starts.by_keys == by_keys and starts.has_patterns(all, query, at, number)
     invariant every k in 0..64 {
       has_bit(starts.lanes, k)
         == (has_bit(by_keys, k)
@@ -112,11 +111,9 @@ inline fn Starts.size_at(self, all: Titles, query: Query, at: Size, lane: masks.
         0
       }
 
-    prove has_bit(@by_pattern[number], lane) == (((@by_pattern[number] >> lane) & 1) != 0)
     if ((@by_pattern[number] >> lane) & 1) != 0 { size = slots.size }
   }
 
-  prove has_bit(@by_keys, lane) == (((@by_keys >> lane) & 1) != 0)
   if ((@by_keys >> lane) & 1) != 0 { max(size, loose.reach(all, query, at + lane)) } else { size }
 }
 

@@ -85,9 +85,7 @@ pub simd fn Titles.add(edit self, title: Str) {
   proof stays_stored(old @units, @units, @starts, @unusual_spans, @texts)
   proof @loose.stays_for(old @units, @units, @texts, @starts.size)
   append(title, edit @units, edit @starts, edit @unusual_spans, edit @loose, edit @texts)
-  spec stored = @units
   @units.grow_by(block_size, separator)
-  proof @loose.stays_for(stored, @units, @texts, @starts.size)
   proof keeps_tallies(@tallies, old @units, old @starts, @units, @starts)
   update_tallies(edit @tallies, @units, @starts)
 }
@@ -177,7 +175,6 @@ inline fn Titles.unit_span(self, at: Size) -> Span {
 
   claim (result.start, result.end) == @origin(at)
 
-  proof unfold span_of(@units, @starts, @unusual_spans, at)
   start = @starts[at]
   if start == unusual { return @unusual_span(at) }
   Span { start, end: Int(start) + utf8_size(@units[at]) }
@@ -192,7 +189,6 @@ simd fn Titles.unusual_span(self, at: Size) -> Span {
   earlier = masks.bitmask_x64(k => row[k] == unusual)
   prove @tallies[at / block_size].is_for(@units, @starts, at - at % block_size)
   proof counts_unusual(@starts, at - at % block_size, earlier, at % block_size)
-  proof unusual_only_grows(@starts, at + 1, @starts.size)
   @unusual_spans[@tallies[at / block_size].unusual_before + earlier.count_ones()]
 }
 
@@ -218,7 +214,9 @@ inline fn append(
 
   if append_simple(title, edit units, edit starts) {
     proof adds_simple_title(old units, old starts, units, starts, unusual_spans, title)
-    proof is_not_loose(title)
+
+    // Syllables and ASCII aren't loose letters, so there's nothing to list.
+    prove not reading.is_loose(title)
   } else {
     append_any(title, edit units, edit starts, edit unusual_spans, edit listing)
   }

@@ -172,13 +172,6 @@ proof fn none_matches_before(finders: [Finder], query: Query, units: [u16], from
 
   claim every at in from..to { query.size_at(units, at) == 0 }
   claim are_at(finders, query, units, to)
-
-  finders[0].skips(units, from, to)
-  finders[1].skips(units, from, to)
-  finders[2].skips(units, from, to)
-  prove every at in from..to { query.size_at(units, at) == 0 } by {
-    pattern.is_any_of_three(query, units, at)
-  }
 }
 
 // If one finder's match is the earliest, the others are still right once that has been passed.

@@ -66,7 +66,6 @@ proof fn fits_when_shorter(before: [Int], after: [Int], title: [u16], at: Int) {
   if is_longer(before, after) and fits(after, title, at) {
     size = before.size
     unit = title[at + size - 1]
-    prove stands_for(after[size - 1], after.size == size, unit)
     if after.size > size {
       a_finished_character_leads_there(before[size - 1], unit)
     } else {
@@ -90,8 +89,6 @@ pub proof fn moves_out(typed: [Int]) {
   }
 
   claim if moved.size > 0 { last_syllable(moved) == at }
-
-  if moved.size > 0 { takes_back_a_key(typed[at]) }
 }
 
 // Says what `moved_in` leaves. A syllable with room for a consonant hasn't two to give up.
@@ -108,33 +105,12 @@ pub proof fn moves_in(typed: [Int]) {
   }
 
   claim if moved.size > 0 { moved_out(moved_out(typed)).size == 0 }
-
-  if moved.size > 0 {
-    takes_back_a_key(moved[at])
-    prove not has_ending(shorter(typed[at]))
-    moves_out(typed)
-    moves_out(moved_out(typed))
-  }
 }
 
 proof fn stays_longer(before: [Int], after: [Int]) {
   spec moved = moved_out(after)
   claim if is_longer(before, after) and moved.size > 0 {
     is_longer(before, moved) or is_longer(moved_out(before), moved)
-  }
-
-  if is_longer(before, after) and moved.size > 0 {
-    (size, at) = (before.size, last_syllable(after))
-    moves_out(before)
-    moves_out(after)
-    takes_back_a_key(after[size - 1])
-    if at >= size or at == after.size - 1 {
-      prove is_longer(before, moved)
-    } else {
-      prove before[at] == after[at]
-      prove last_syllable(before) == at
-      prove is_longer(moved_out(before), moved)
-    }
   }
 }
 
@@ -144,14 +120,6 @@ proof fn a_vowel_takes_a_consonant(before: [Int], after: [Int]) {
   claim is_longer(moved_out(before), after)
   claim moved_out(after).size == 0 and moved_out(moved_out(after)).size == 0
   claim moved_in(after).size == 0
-
-  size = before.size
-  prove after.size == size + 1 and has_ending(before[size - 1]) and is_syllable(after[size])
-  prove last_syllable(before) == size - 1 and last_syllable(after) == size
-  moves_out(before)
-  moves_out(after)
-  moves_in(after)
-  takes_back_a_key(after[size])
 }
 
 // A last consonant that ends the syllable before it only matches where the query before it did.
@@ -160,8 +128,6 @@ proof fn moved_fits_before(before: [Int], after: [Int], title: [u16], at: Int) {
 
   claim fits(before, title, at)
 
-  moves_in(after)
-  prove after.size > before.size
   fits_when_shorter(before, moved_in(after), title, at)
 }
 
@@ -179,22 +145,12 @@ proof fn only_adds_keys(before: [Int], after: [Int]) {
 
   claim keys_in(before).size > 0 and keys_in(before).is_prefix_of(keys_in(after))
 
-  size = before.size
-  (front, last, newest) = (before[..size - 1], before[size - 1], after[after.size - 1])
-  prove keys_in(before) == keys_in(front) + keys_of(last)
+  (last, newest) = (before[before.size - 1], after[after.size - 1])
   if before.is_prefix_of(after) {
     keys_of_prefix(before, after)
-  } else if after.size == size {
-    prove after[..size - 1] == front
-    prove keys_in(after) == keys_in(before) + [last_key(newest)]
-  } else {
-    takes_back_a_key(last)
-    prove after[..size] == front + [shorter(last)] and after[..size][..size - 1] == front
-    prove keys_in(after[..size]) == keys_in(front) + keys_of(shorter(last))
+  } else if after.size > before.size {
     prove keys_of(last) == keys_of(shorter(last)) + [ending_key(last)]
-    prove keys_of(ending_key(last)) == [ending_key(last)]
     prove keys_of(newest) == [ending_key(last), last_key(newest)]
-    prove keys_in(after) == keys_in(before) + [last_key(newest)]
   }
 }
 

@@ -81,7 +81,6 @@ pub proof fn Listing.stays_for(self, units: [u16], other: [u16], texts: [List<u8
 
   claim @is_for(other, texts, end)
 
-  prove every at in 0..end { titles.title_of(units, at) == titles.title_of(other, at) }
   prove every at in 0..end { signature_at(units, at) == signature_at(other, at) } by {
     keeps_keys(units, other, end, at)
   }
@@ -106,15 +105,10 @@ pub proof fn Listing.takes_title(
   claim @is_for(all_units, all_texts, more.size + 1)
 
   earlier.stays_for(units, all_units, texts, first)
-  prove every at in 0..=first { titles.title_of(units, at) == titles.title_of(all_units, at) }
-  prove every at in 0..first { titles.title_of(all_units, at) < texts.size } by {
-    titles.titles_only_grow(all_units, at, first)
-  }
+  prove every at in 0..first { titles.title_of(all_units, at) < texts.size }
 
   prove every at in first..=more.size { titles.title_of(all_units, at) == texts.size }
-  prove every at in first..more.size { signature_at(more, at) == signature_at(all_units, at) } by {
-    keeps_keys(more, all_units, more.size, at)
-  }
+  prove every at in first..more.size { signature_at(more, at) == signature_at(all_units, at) }
 }
 
 proof fn signs_in_parts(front: [Int], back: [Int], rest: u32) {
@@ -122,10 +116,7 @@ proof fn signs_in_parts(front: [Int], back: [Int], rest: u32) {
 
   claim signed(front + back, rest) == signed(front, signed(back, rest))
 
-  if front.size > 0 {
-    prove (front + back)[1..] == front[1..] + back
-    signs_in_parts(front[1..], back, rest)
-  }
+  if front.size > 0 { signs_in_parts(front[1..], back, rest) }
 }
 
 proof fn signs_unit(units: [u16], at: Int) {
@@ -169,16 +160,7 @@ proof fn counts_bits(count: Int) {
 
   claim bits_of(count) == (1 << min(count * bits_per_key, 32)) - 1
 
-  if count > 0 {
-    counts_bits(count - 1)
-    prove bits_of(count) == (1 << min(count * bits_per_key, 32)) - 1 by { cases min(count, 8) }
-  }
-}
-
-proof fn compares_keys(wanted: [Int], own: [Int], later: [Int]) {
-  claim wanted.is_prefix_of(own + later)
-    == (wanted.is_prefix_of(own)
-      or own.is_prefix_of(wanted) and wanted[own.size..].is_prefix_of(later))
+  if count > 0 { counts_bits(count - 1) }
 }
 
 // Whether the finder is for the query, and has looked at just its list's places before `from`.

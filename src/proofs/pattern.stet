@@ -74,9 +74,7 @@ proof fn accepts_what_it_stands_for(slot: Slot, typed: Int, is_last: Bool, unit:
 
   if is_last {
     second = keystrokes.shorter(keystrokes.shorter(unit))
-    keystrokes.takes_back_every_key(unit)
     becomes_by_one_key(typed, unit)
-    becomes_by_one_key(typed, keystrokes.shorter(unit))
     becomes_by_one_key(typed, keystrokes.shorter(second))
   }
 }
@@ -131,8 +129,6 @@ proof fn readings_exclude_each_other(
   require forms.is_syllable(more[at]), forms.is_syllable(less[at])
 
   claim exclude_each_other(first, second) and exclude_each_other(second, first)
-
-  prove every unit in 0..1 << 16 { not (first[at].has(unit) and second[at].has(unit)) }
 }
 
 proof fn are_readings(patterns: [Pattern], typed: [Int]) {
@@ -146,8 +142,6 @@ proof fn are_readings(patterns: [Pattern], typed: [Int]) {
 
   (once, closed) = (keystrokes.moved_out(typed), keystrokes.moved_in(typed))
   (twice, at) = (keystrokes.moved_out(once), keystrokes.last_syllable(typed))
-  keystrokes.moves_out(typed)
-  keystrokes.moves_out(once)
   keystrokes.moves_in(typed)
   spaces_stay_out(patterns[0], typed)
   if once.size > 0 {

@@ -74,14 +74,10 @@ proof fn Segment.comes_to_match(self, hits: [Hit], query: Query, from: Int, at: 
     hits.size < @matching(query).size
   }
 
-  units = @titles.units
   results.a_match_is_whole(@titles, query, at)
   results.takes_match(@titles, query, from, at)
   results.only_adds(@titles, query, at + 1, @titles.size())
-  if @is_in_last(hits, at) {
-    titles.titles_only_grow(units, from - 1, at)
-    @titles.run_is_whole(from - 1, at)
-  }
+  if @is_in_last(hits, at) { @titles.run_is_whole(from - 1, at) }
 }
 
 // A hit is finished once the search is past its title, or has no matches left.

@@ -100,12 +100,6 @@ spec fn are_prefixes(
     and spans.is_prefix_of(more_spans)
 }
 
-proof fn unusual_only_grows(starts: [u8], from: Int, to: Int) {
-  require from <= to
-
-  claim unusual_before(starts, from) <= unusual_before(starts, to)
-}
-
 pub proof fn titles_only_grow(units: [u16], from: Int, to: Int) {
   require 0 <= from <= to
   decreases to - from
@@ -271,12 +265,6 @@ spec fn is_simple(title: [u8]) -> Bool {
       or starts_syllable(title, at - 1)
       or starts_syllable(title, at - 2)
   }
-}
-
-proof fn is_not_loose(title: [u8]) {
-  require is_utf8(title), is_simple(title)
-
-  claim not reading.is_loose(title)
 }
 
 // Whether a character that isn't a space starts at `at`.
