@@ -52,21 +52,22 @@ In a title that has a loose letter (ㄱ to ㅣ) anywhere, a query also matches b
 - Titles aren't otherwise cleaned. An é that's one character doesn't match one that's two. What NFKC does to loose letters isn't undone, so in such a title ㅠㅠ isn't found, and a highlight of 가 in ㅋㅋ가 takes in ㅋㅋ.
 
 ## Speed
-Splitting and joining work straight on UTF-8, 64 bytes at a time, and a short title is split by a table. An index files each place in a title under its character and under the openings of three in a row, so a search only checks the few places that could match. A query too short for that, such as ㄱ or 가, scans the titles instead.
+Splitting and joining work straight on UTF-8, 64 bytes at a time, and a short title is split by a table. An index files each place in a title under its character and under the openings of three in a row, so a search only checks the few places that could match. A query too short for that, such as ㄱ or 가, scans the titles instead. The places in titles with loose letters are also listed apart by their keys, and only those are compared that way.
 
 These times are for a million titles (25 MB) on four cores of an Intel Xeon. To measure your own, run `stet build bench/load.stet -o tmp/load && tmp/load`. bench/main.stet times single calls.
 
 | Job | Time | On one core |
 |-|-|-|
-| Split and join each title | 104 ms | The same |
-| Split them as one text | 14 ms | 46 ms |
-| Join that again | 12 ms | 47 ms |
-| Index them, in 82 MB | 25 ms | 92 ms |
-| 17,490 searches as readers type, for the first 20 hits | 32 ms, or 2 µs each | The same |
-| 177 searches for all hits, and reading and freeing those 6.7 million | 180 ms | 350 ms |
+| Split and join each title | 155 ms | The same |
+| Split them as one text | 23 ms | 66 ms |
+| Join that again | 16 ms | 45 ms |
+| Index them, in 82 MB | 52 ms | 150 ms |
+| 17,490 searches as readers type, for the first 20 hits | 60 ms, or 3.4 µs each | The same |
+| 177 searches for all hits, and reading and freeing those 6.7 million | 390 ms | 550 ms |
 
 - Long texts, `Index(titles)` and searches for a great many hits use all cores. `STET_CORES` limits that, and the answers are the same.
 - If you have all the titles, pass them to `Index(titles)`. Adding a million one by one takes four times as long, and the last 30,000 or so are scanned in each search.
+- A thousand titles with loose letters add about half a microsecond to a search, which `tmp/load loose` measures. The cost grows with their number.
 - Without AVX-512, splitting and joining each title and indexing take about a third longer.
 
 ## What's proved, and what's tested
@@ -78,14 +79,14 @@ The claims are on `split` and `join` in hangul.stet, on `Index.search` in src/in
 - A character of another script comes through both unchanged and in its place.
 
 **Proved about a search,** for every index, whether it scans or looks up, on one core or on all. A search first reads each title and the query as a list of characters, and notes where each one is. That reading is only tested, so a slip there could still lose a title or highlight the wrong syllable. Given what was read:
-- It returns every title that matches and none that doesn't, by the table in "What matches", in order and up to the limit.
-- If a query finds a title, so did each step on the way to it, from the first key that wasn't a space. That's for searches with no limit. That a title's own text finds it is only tested.
+- It returns every title that matches and none that doesn't, by the table in "What matches" or, in a title with a loose letter, by its keys. They come once each, in order and up to the limit.
+- If a query finds a title, so did each step on the way to it, from the first key that wasn't a space. That's for searches with no limit. That a title is found by the last screen, once it has been typed in full or finished by its openings, is only tested.
 - A title's highlights cover each of its matches, and nothing else. A hit has at least one, and they're in order and apart.
 - A highlight never cuts a character, or a modern syllable that the title has as separate letters. That's proved for short titles of syllables and ASCII. For any other title it's checked as the title is added, and a failure would panic.
 
 **Proved about crashes:** no index, slice or sum in this package can fail, apart from the checks below and the count of titles, which stops at 2⁵⁶. Every loop in it ends, which test/caller.sh has the compiler confirm. Both leave out the `unicode` and `parallel` packages, and running out of memory.
 
-`stet add` only searches briefly, and so still reports 29 unproved guards. `must only panic explicitly` in proved.stet proves them from the claims, each time that this package is proved. It isn't in hangul.stet, where it would make each caller spend minutes proving it all again.
+`stet add` only searches briefly, and so still reports 40 unproved guards. `must only panic explicitly` in proved.stet proves them from the claims, each time that this package is proved. It isn't in hangul.stet, where it would make each caller spend minutes proving it all again.
 
 If your own program has that line, the example's `titles[hit.title]` and `title[span.start..span.end]` are rejected as unproved, after a minute or two of redoing this package's proofs. Use `get` and `slice` there, with `else panic("…")`.
 
@@ -94,7 +95,7 @@ If your own program has that line, the example's `titles[hit.title]` and `title[
 - That the vector code's output is valid UTF-8, and that the titles' total size fits a `Size`.
 
 **Only tested:**
-- Reading: which characters a title or a query is read as, and which span each gets. That covers dropping spaces, folding case, joining split titles, and keeping archaic letters, accents and emoji whole in a highlight. Searches are compared with a model that works in keystrokes, on every three kinds of character in a row and on generated text.
-- That the proofs' rules are the real ones. Splitting and joining are compared with Unicode's normal forms, for every character. A simulated keyboard types every syllable, every ending before every opening, every pair of openings, and random titles. Other tests check that its keys are among those that the proof covers.
-- That an optimized build gives the same answers with real vectors and threads. test/large.sh checks a million titles.
+- Reading: which characters a title or a query is read as, and which span each gets. That covers dropping spaces and invisible characters, folding case, joining split titles, and keeping archaic letters, accents and emoji whole in a highlight. Searches are compared with a model that works in keystrokes, on every three kinds of character in a row and on generated text.
+- That the proofs' rules are the real ones. Splitting and joining are compared with Unicode's normal forms, for every character. A simulated keyboard types every syllable, every ending before every opening, every pair of openings, every pair of loose letters, and random titles, in full and finished by their openings. Other tests check that its keys are among those that the proof covers.
+- That an optimized build gives the same answers with real vectors and threads. test/large.sh checks a million titles, a thousand of them with loose letters.
 - That a caller with no `must` line has none of these proofs to redo, in test/caller.sh.
