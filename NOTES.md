@@ -11,6 +11,9 @@ None.
    - A title that I type in full on a two-set keyboard, with or without its spaces, is in the results after every key, even if it has loose letters.
    - So is a title with no loose letters that I begin in full and finish by its openings. README.md gives the other mixtures as a limit.
 5. I get every title that matches, and none that doesn't.
+6. Among the suggestions, a title that I've typed in full comes first, or after only titles that take the same keys. While I type it, no title overtakes it, unless that one is exactly what I've typed so far.
+7. With no limit, the suggestions have every title that the search finds. A title stays among them after every key while I type any of its words in full, in any order, with spaces between.
+   - With a limit, a title may drop off when it falls to a later group, or when an exact title pushes it off the end.
 
 ## Other rules
 - Splitting gives Unicode's conjoining jamo (U+1100 to U+11FF). A keyboard's letters don't say whether a consonant opens or ends a syllable, and so couldn't be joined exactly.
@@ -28,4 +31,8 @@ None.
 - A space doesn't finish a syllable, so 간 still finds 가나 after one is typed.
 - Punctuation and other scripts have to match exactly, with no folding of accents or of full-width forms.
 - A match may start inside an emoji, so 👩 finds a family, and 🇷🇺 finds 🇰🇷🇺🇸.
+- A match that starts inside an emoji, or at the ㅅ of a lone ㄳ, doesn't start a title or a word, though its highlight may. So 👩 suggests 👨‍👩‍👧 as Inside.
+- A space divides words even if an accent is drawn on it. The accent then starts the next word.
+- Each word of a query is unfinished when it's searched by itself, and not just the last. So 유 세 suggests 윤의 셈 as Apart.
+- A word that's typed twice counts as two words, and one match does for both.
 - Joining also puts an ending onto a composed syllable that has none, as NFC does. Text that has such a pair isn't composed, so it doesn't come back from splitting as it was.
