@@ -33,20 +33,23 @@ pub fn units_of(text: Str) -> List<u16> {
 
   var units = List<u16>()
   units.reserve(text.size)
-  for grapheme in unicode.graphemes(text) { add_units(grapheme, edit units) }
+  for grapheme in unicode.graphemes(text) {
+    add_units(grapheme, edit units, _ => {})
+  }
 
   units
 }
 
-// Adds the characters that count in a search, for what a reader sees as one character.
-pub inline fn add_units(grapheme: Str, edit units: List<u16>) {
+// Adds the characters that count in a search, for what a reader sees as one character. A space
+// may be part of that, so at each one it calls `after_space` with the place of the next unit.
+pub inline fn add_units(grapheme: Str, edit units: List<u16>, after_space: fn(Size)) {
   claim has_grown(old units, units)
 
   // It takes two Korean letters, of three bytes each, to have anything to join.
   if grapheme.size < 6 {
-    add_simplified(grapheme, edit units)
+    add_simplified(grapheme, edit units, after_space)
   } else {
-    add_simplified(joining.join(grapheme), edit units)
+    add_simplified(joining.join(grapheme), edit units, after_space)
   }
 }
 
@@ -102,10 +105,16 @@ inline fn three_byte_code(text: Str, at: Int) -> Int {
   if text.bytes.decode_char(at) is some((c, 3)) { Int(c) } else { -1 }
 }
 
-inline fn add_simplified(text: Str, edit units: List<u16>) {
+inline fn add_simplified(text: Str, edit units: List<u16>, after_space: fn(Size)) {
   claim has_grown(old units, units)
 
-  for c in text.chars { simplify(c, simple => add_char(simple, edit units)) }
+  for c in text.chars {
+    if counts_as_space(c) {
+      after_space(units.size)
+    } else {
+      simplify(c, simple => add_char(simple, edit units))
+    }
+  }
 }
 
 inline fn add_char(c: Char, edit units: List<u16>) {
@@ -117,17 +126,22 @@ inline fn add_char(c: Char, edit units: List<u16>) {
   }
 }
 
-// Visits what `c` counts as in a search, which is nothing for a space or an invisible character. A
-// keyboard runs the openings ㄱ and ㅅ together as ㄳ, so such a pair is taken apart again.
+// Visits what `c` counts as in a search. A keyboard runs the openings ㄱ and ㅅ together as ㄳ, so
+// such a pair is taken apart again.
 inline fn simplify(c: Char, visit: fn(Char)) {
   if c is '가'..='힣' {
     visit(c)
   } else if keyboard.keys_of_pair(c) is some((first, second)) {
     visit(first)
     visit(second)
-  } else if not c.is_space() and not is_invisible(c) {
+  } else {
     visit(keyboard.key_for_opening(c) else c.lower_ascii())
   }
+}
+
+// Most characters are syllables, so those are ruled out first.
+inline fn counts_as_space(c: Char) -> Bool {
+  c is not '가'..='힣' and (c.is_space() or is_invisible(c))
 }
 
 // These come along when text is pasted from a web page: a soft hyphen, a space of no width, the two

@@ -1,5 +1,6 @@
 // Holds a run of titles as the characters that a search compares, and says where each came from.
 
+import bitset { BitSet }
 import masks
 import unicode
 import ./blocks { lane_count }
@@ -29,6 +30,8 @@ pub type Titles {
   unusual_spans: List<Span> = [],
   // One for each block of units.
   tallies: List<Tally> = [],
+  // The places that come right after a space.
+  pub readonly after_spaces: BitSet = BitSet(),
   // The places in titles that have a loose letter.
   pub readonly loose: Listing = Listing(),
   // The titles as they were given, which only proofs can read.
@@ -69,7 +72,15 @@ pub simd fn Titles.extend(edit self, more: [Text]) {
     invariant @loose.is_for(@units, @texts, @starts.size)
     invariant @texts == old @texts + more[.._number].map(each => each.bytes)
 
-    append(title, edit @units, edit @starts, edit @unusual_spans, edit @loose, edit @texts)
+    append(
+      title,
+      edit @units,
+      edit @starts,
+      edit @unusual_spans,
+      edit @after_spaces,
+      edit @loose,
+      edit @texts,
+    )
   }
 
   spec stored = @units
@@ -84,7 +95,15 @@ pub simd fn Titles.add(edit self, title: Str) {
   @units.truncate(@starts.size)
   proof stays_stored(old @units, @units, @starts, @unusual_spans, @texts)
   proof @loose.stays_for(old @units, @units, @texts, @starts.size)
-  append(title, edit @units, edit @starts, edit @unusual_spans, edit @loose, edit @texts)
+  append(
+    title,
+    edit @units,
+    edit @starts,
+    edit @unusual_spans,
+    edit @after_spaces,
+    edit @loose,
+    edit @texts,
+  )
   @units.grow_by(block_size, separator)
   proof keeps_tallies(@tallies, old @units, old @starts, @units, @starts)
   update_tallies(edit @tallies, @units, @starts)
@@ -199,6 +218,7 @@ inline fn append(
   edit units: List<u16>,
   edit starts: List<u8>,
   edit unusual_spans: List<Span>,
+  edit after_spaces: BitSet,
   edit listing: Listing,
   edit texts: ProofOnly<List<List<u8>>>,
 ) {
@@ -212,13 +232,13 @@ inline fn append(
   claim texts == old texts + [title.bytes]
   claim (old units).is_prefix_of(units) and (old starts).is_prefix_of(starts)
 
-  if append_simple(title, edit units, edit starts) {
+  if append_simple(title, edit units, edit starts, edit after_spaces) {
     proof adds_simple_title(old units, old starts, units, starts, unusual_spans, title)
 
     // Syllables and ASCII aren't loose letters, so there's nothing to list.
     prove not reading.is_loose(title)
   } else {
-    append_any(title, edit units, edit starts, edit unusual_spans, edit listing)
+    append_any(title, edit units, edit starts, edit unusual_spans, edit after_spaces, edit listing)
   }
 
   proof stores_title(
@@ -242,6 +262,7 @@ fn append_any(
   edit units: List<u16>,
   edit starts: List<u8>,
   edit spans: List<Span>,
+  edit after_spaces: BitSet,
   edit listing: Listing,
 ) {
   require units.size == starts.size
@@ -269,7 +290,7 @@ fn append_any(
 
     span = reading.span_of(title, start, grapheme)
     spec (earlier_units, earlier_starts, earlier_spans) = (units, starts, spans)
-    reading.add_units(grapheme, edit units)
+    reading.add_units(grapheme, edit units, at => { after_spaces.add(at) })
     add_span(span, units, edit starts, edit spans)
     proof adds_grapheme(
       earlier_units, earlier_starts, earlier_spans, units, starts, spans, first, title, span,
@@ -307,7 +328,12 @@ inline fn add_span(span: Span, units: [u16], edit starts: List<u8>, edit spans: 
 
 // Most titles are short, and have only syllables and printable ASCII. Each of those is a grapheme
 // by itself, so vectors can read the whole title at once. Returns false for any other title.
-inline fn append_simple(title: Str, edit units: List<u16>, edit starts: List<u8>) -> Bool {
+inline fn append_simple(
+  title: Str,
+  edit units: List<u16>,
+  edit starts: List<u8>,
+  edit after_spaces: BitSet,
+) -> Bool {
   require units.size == starts.size
 
   spec kept = simple_starts(title, title.size)
@@ -360,12 +386,23 @@ inline fn append_simple(title: Str, edit units: List<u16>, edit starts: List<u8>
     proof if k < kept.size { reads_unit(title, kept[k], leads[k], middles[k], lasts[k]) }
   }
 
+  mark_spaces(spaces, syllables | visible, starts.size, edit after_spaces)
   size = starts.size + (syllables | visible).count_ones()
   units.extend(found)
   units.truncate(size)
   starts.extend(places)
   starts.truncate(size)
   true
+}
+
+// Marks the place after each space, in a title whose `kept` lanes are its units from `first` on.
+inline fn mark_spaces(spaces: u64, kept: u64, first: Size, edit after_spaces: BitSet) {
+  var lanes = spaces
+  while lanes != 0 {
+    earlier = kept & ((u64(1) << masks.first_set_bit(lanes)) - 1)
+    after_spaces.add(first + earlier.count_ones())
+    lanes = masks.clear_first_set_bit(lanes)
+  }
 }
 
 // What a syllable or an ASCII character counts as in a search.

@@ -55,3 +55,34 @@ test "titles of every size up to 300 bytes are kept with their spans" {
 test "mixed titles are kept with their spans" (seed: u32, sizes: List<u8>) {
   expect_kept(List.filled_by(sizes.size, i => samples.mixed_text(seed +% u32(i), sizes[i] % 12)))
 }
+
+// The units of the titles, with a | after each title and a _ before each place that follows a
+// space.
+fn with_spaces(texts: [Text]) -> Text {
+  var all = Titles(), shown = List<u16>()
+  all.extend(texts)
+  for at, unit in all.units[..all.size()] {
+    if all.after_spaces.has(at) { shown.push('_') }
+    shown.push(if unit == separator { '|' } else { unit })
+  }
+
+  Text.from_utf16(shown)
+}
+
+test with_spaces {
+  ["신의 탑", "미생"]                  => "신의_탑|미생|"
+  ["  Re:제로   게임 ", "탑"]          => "_re:제로_게임_|탑|"
+  ["", " ", "탑"]                      => "|_|탑|"
+  ["다시\u{200b}제로\r\nㄳ\u{3164}😀"] => "다시_제로_ㄱㅅ_😀|"
+  // In these, the space is only part of a grapheme.
+  ["e \u{301}e", "\u{600} 가"]         => "e_\u{301}e|\u{600}_가|"
+}
+
+test "a space is noted wherever it is, in a title of any size" {
+  for word in ["a", "가", "é"] {
+    for count in 0..70 {
+      text = word.repeat(count)
+      expect with_spaces(["{text} {word}", "{word} {text}"]) == "{text}_{word}|{word}_{text}|"
+    }
+  }
+}
