@@ -6,6 +6,7 @@ pub module
 import ./src/forms
 import ./src/index
 import ./src/joining
+import ./src/ranking
 import ./src/reading
 import ./src/splitting
 
@@ -25,11 +26,18 @@ pub fn join(text: Str) -> Text {
   joining.join(text)
 }
 
-// The titles to search. Make one with `Index(titles)`, and call `search` after each keystroke.
+// The titles to search. Make one with `Index(titles)`, and call `search` or `suggest` after each
+// keystroke.
 pub type Index = index.Index
 
 // A title that matched, by its position, with the spans to highlight in it.
 pub type Hit = index.Hit
+
+// A title that's suggested, by its position, with the spans to highlight in it and its group.
+pub type Suggestion = ranking.Suggestion
+
+// Why a title is suggested. The cases are in order, from the best.
+pub type Group = ranking.Group
 
 // A part of a title, in bytes of UTF-8, so `title[span.start..span.end]` is its text.
 pub type Span = reading.Span

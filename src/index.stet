@@ -1,16 +1,18 @@
 // Keeps a catalog's titles in segments, and searches those in order.
 
 import parallel
+import ./comparing { Title }
 import ./highlights
 import ./keystrokes
 import ./pattern { Query }
 import ./postings { Plan, Postings }
+import ./ranking { Ranking, Suggestion }
 import ./reading { Span }
 import ./results
 import ./scanning
 import ./titles { Titles, title_of }
 
-part proofs/index, proofs/segments
+part suggesting, proofs/index, proofs/segments
 
 // A title that matched. `title` is its position in the order that the titles were added, from 0.
 // There's at least one span, and they're in order and don't touch.

@@ -4,6 +4,7 @@
 // Few titles have any. So their places are only listed by their first key, each with a signature of
 // the keys from there on, and a search goes through one list's signatures a vector at a time.
 
+import bitset { BitSet }
 import ./keyboard
 import ./keystrokes { keys_from }
 import ./pattern { Query }
@@ -16,8 +17,10 @@ const bits_per_key = 5
 const list_count = 1 << bits_per_key
 
 // The place of each unit in a title that has a loose letter, in the list for its first key. There
-// are no lists until there's such a title.
-pub type Listing { lists: List<Places> } where lists.size == 0 or lists.size == list_count
+// are no lists until there's such a title. `firsts` has the place where each of those titles
+// starts.
+pub type Listing { lists: List<Places>, firsts: BitSet = BitSet() }
+  where lists.size == 0 or lists.size == list_count
   claim every number, list in @lists { list.is_in_order(number) }
 
 // Places in order, and their signatures.
@@ -37,6 +40,7 @@ internal fn Listing.add(edit self, units: [u16], first: Size) {
 
   claim @extends(old self, units, first, units.size)
 
+  @firsts.add(first)
   var signatures = List.filled(units.size - first + 1, u32(0))
   for i, unit in reverse units[first..] {
     invariant every k in i..signatures.size { signatures[k] == signature_at(units, first + k) }
@@ -51,6 +55,9 @@ internal fn Listing.add(edit self, units: [u16], first: Size) {
     @push(at, signatures[at - first])
   }
 }
+
+// Whether the title that starts at `first` has a loose letter.
+pub inline fn Listing.has_title(self, first: Size) -> Bool { @firsts.has(first) }
 
 inline fn Listing.push(edit self, at: Size, signature: u32) {
   proved require @is_before(at)

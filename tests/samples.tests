@@ -46,3 +46,12 @@ const close: List<Char> = "가각갂갃간갈갉고곡과괅교까나라사ㄱ�
 pub fn close_text(edit rng: random.Rng, max_size: Int) -> Text {
   Text.from_chars(List.filled_by(rng.below(max_size + 1), _ => close[rng.below(close.size)]))
 }
+
+// Titles that share a few short words, with any kind of space between those, or none.
+pub fn close_titles(edit rng: random.Rng, count: Size) -> List<Text> {
+  words = List.filled_by(2 + rng.below(5), _ => close_text(edit rng, 2))
+  List.filled_by(count, _ => {
+    gap = [" ", " ", " ", "", "  ", "\u{200b}", "\u{3164}"][rng.below(7)]
+    List.filled_by(1 + rng.below(4), _ => words[rng.below(words.size)]).join(gap)
+  })
+}

@@ -1,14 +1,5 @@
 import hangul { Hit, Index, Span, join, split }
-
-fn with_brackets(title: Str, spans: [Span]) -> Text {
-  var text: Text = title
-  for span in reverse spans {
-    text.insert(span.end, "]")
-    text.insert(span.start, "[")
-  }
-
-  text
-}
+import ./brackets { with_brackets }
 
 // Returns the titles that match, with brackets around their highlights. It expects the same of the
 // titles when they're split.

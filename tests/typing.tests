@@ -80,22 +80,28 @@ fn press(edit screen: Text, key: Char) {
 // These count as spaces.
 pub const invisible: List<Int> = [0xad, 0x200b, 0x200e, 0x200f, 0x2060, 0x3164, 0xfeff]
 
+fn is_space(c: Char) -> Bool { c.is_space() or invisible.has(Int(c)) }
+
 // One character of a title or a query, and the bytes of the grapheme that it's in.
-data Typed { keys: Text, start: Int, end: Int }
+data Typed { keys: Text, start: Int, end: Int, is_after_space: Bool }
 
 fn read_keys(text: Str) -> List<Typed> {
-  var all = List<Typed>(), start = 0
+  var all = List<Typed>(), start = 0, is_after_space = false
   for grapheme in unicode.graphemes(text) {
     end = start + grapheme.size
     for c in plain.join(grapheme.lower_ascii()).chars {
-      if c.is_space() or invisible.has(Int(c)) { continue }
-      if c is 'ㄱ'..='ㅎ' {
-        for key in keys_of(c).chars { all.push(Typed { keys: "{key}", start, end }) }
-      } else if c is '\u{1100}'..='\u{1112}' {
-        all.push(Typed { keys: openings[Int(c) - 0x1100], start, end })
-      } else {
-        all.push(Typed { keys: keys_of(c), start, end })
+      parts: List<Text> = match c {
+        _ if is_space(c) => []
+        'ㄱ'..='ㅎ' => keys_of(c).chars.map(key => "{key}")
+        '\u{1100}'..='\u{1112}' => [openings[Int(c) - 0x1100]]
+        else => [keys_of(c)]
       }
+
+      for i, keys in parts {
+        all.push(Typed { keys, start, end, is_after_space: is_after_space and i == 0 })
+      }
+
+      is_after_space = is_space(c)
     }
 
     start = end
@@ -130,10 +136,15 @@ fn readings(query: Str) -> List<List<Text>> {
   all
 }
 
-// Returns each run of the title's bytes that a match covers.
-fn highlights(title: Str, query: Str) -> List<(Int, Int)> {
+// The keys that type a title or a query, apart from its spaces.
+pub fn all_keys(text: Str) -> Text { read_keys(text).map(each => each.keys).join("") }
+
+// The position of a match's first character, that character, and the byte where the match ends.
+data Match { at: Int, first: Typed, end: Int }
+
+fn matches_in(title: Str, query: Str) -> List<Match> {
   chars = read_keys(title)
-  var is_lit = List.filled(title.size + 1, false)
+  var all = List<Match>()
   for wanted in readings(query) {
     for at in 0..=chars.size - wanted.size {
       var matches = true
@@ -144,24 +155,32 @@ fn highlights(title: Str, query: Str) -> List<(Int, Int)> {
       }
 
       if matches {
-        is_lit[chars[at].start..chars[at + wanted.size - 1].end].fill(true)
+        all.push(Match { at, first: chars[at], end: chars[at + wanted.size - 1].end })
       }
     }
   }
 
   // In a title with a loose letter, the query's keys also match from the start of any character.
-  pressed = read_keys(query).map(each => each.keys).join("")
+  pressed = all_keys(query)
   if title.chars.any(c => c is 'ㄱ'..='ㅣ') and not pressed.is_empty() {
     for at, first in chars {
       var keys = ""
       for last in chars[at..] {
         keys.add(last.keys)
         if keys.size < pressed.size { continue }
-        if keys.starts_with(pressed) { is_lit[first.start..last.end].fill(true) }
+        if keys.starts_with(pressed) { all.push(Match { at, first, end: last.end }) }
         break
       }
     }
   }
+
+  all
+}
+
+// Returns each run of the title's bytes that a match covers.
+fn highlights(title: Str, matches: [Match]) -> List<(Int, Int)> {
+  var is_lit = List.filled(title.size + 1, false)
+  for found in matches { is_lit[found.first.start..found.end].fill(true) }
 
   var runs = List<(Int, Int)>(), start = 0
   for at, lit in is_lit {
@@ -177,9 +196,32 @@ fn highlights(title: Str, query: Str) -> List<(Int, Int)> {
 pub fn hits(titles: [Text], query: Str) -> List<(Int, List<(Int, Int)>)> {
   var found = List<(Int, List<(Int, Int)>)>()
   for at, title in titles {
-    runs = highlights(title, query)
+    runs = highlights(title, matches_in(title, query))
     if not runs.is_empty() { found.push((at, runs)) }
   }
 
   found
+}
+
+// A title's position, the name of its group and its highlights.
+pub type Suggested = (Int, Text, List<(Int, Int)>)
+
+pub fn suggestions(titles: [Text], query: Str) -> List<Suggested> {
+  var all = List<Suggested>()
+  for at, title in titles {
+    if suggestion(title, query) is some((group, matches)) {
+      all.push((at, group, highlights(title, matches)))
+    }
+  }
+
+  ["exact", "start", "word", "inside"].flat_map(group => all.filter(each => each.1 == group))
+}
+
+fn suggestion(title: Str, query: Str) -> (Text, List<Match>)? {
+  matches = matches_in(title, query)
+  if matches.is_empty() { return none }
+  if all_keys(title) == all_keys(query) { return ("exact", matches) }
+  if matches.any(found => found.at == 0) { return ("start", matches) }
+  if matches.any(found => found.first.is_after_space) { return ("word", matches) }
+  ("inside", matches)
 }

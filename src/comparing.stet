@@ -1,0 +1,67 @@
+// Compares queries with one title, which a lookup or a scan has already picked out.
+
+import ./highlights
+import ./keyboard
+import ./loose
+import ./pattern { Query, Slot }
+import ./reading { Span }
+import ./titles { Titles, separator }
+
+// The title whose units are `all.units[first..end]`.
+pub type Title {
+  all: read Titles,
+  pub readonly first: Size,
+  pub readonly end: Size,
+  is_loose: Bool,
+} where first <= end <= all.size()
+
+// Returns the title that a unit is in.
+pub inline fn Title.around(all: Titles, at: Size) -> Title {
+  require at < all.size()
+
+  before = all.units[..at].find_last_where(unit => unit == separator) else -1
+  left = all.units[at..all.size()].find(separator) else panic("a separator ends each title")
+  Title { all, first: before + 1, end: at + left, is_loose: all.loose.has_title(before + 1) }
+}
+
+// The number of units in the match that starts at `at`, or 0 if none does.
+pub inline fn Title.size_at(self, query: Query, at: Size) -> Size {
+  require at < @end
+
+  var size: Size = if @is_loose { loose.reach(@all, query, at) } else { 0 }
+  for slots in query.patterns {
+    if begins_with(@all.units[at..@end], slots) { size = max(size, slots.size) }
+  }
+
+  size
+}
+
+inline fn begins_with(units: [u16], slots: [Slot]) -> Bool {
+  if units.size < slots.size { return false }
+  for offset, slot in slots {
+    if not slot.accepts(units[offset]) { return false }
+  }
+
+  true
+}
+
+// Whether the keys that type the whole title are just those that type the query.
+pub fn Title.has_keys_of(self, query: Query) -> Bool {
+  var rest = query.keys[..]
+  for unit in @all.units[@first..@end] {
+    rest = rest.strip_prefix(keyboard.keys_of(unit).all()) else return false
+  }
+
+  rest.is_empty()
+}
+
+// Returns the highlights for every match of the query.
+pub fn Title.highlights(self, query: Query) -> List<Span> {
+  var spans = List<Span>()
+  for at in @first..@end {
+    size = @size_at(query, at)
+    if size > 0 { highlights.add(edit spans, @all.span_at(at, size)) }
+  }
+
+  spans
+}

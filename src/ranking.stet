@@ -1,0 +1,66 @@
+// Sorts the titles that are suggested into groups, and keeps those that fit in the limit.
+
+import ./comparing { Title }
+import ./pattern { Query }
+import ./reading { Span }
+import ./titles { Titles, separator }
+
+// Why a title is suggested, from the best reason to the worst.
+pub type Group =
+  | exact   // The query's keys are just those of the whole title.
+  | start   // A match starts at the title's first character.
+  | word    // A match starts right after a space.
+  | inside  // It only matches elsewhere.
+
+// `title` and `spans` are as in a `Hit`.
+pub data Suggestion { title: Int, spans: List<Span>, group: Group }
+
+// The group that a match at `at` is enough for.
+pub inline fn group_at(all: Titles, at: Size) -> Group {
+  require at < all.size()
+
+  if at == 0 or all.units[at - 1] == separator {
+    :start
+  } else if all.after_spaces.has(at) {
+    :word
+  } else {
+    :inside
+  }
+}
+
+// The best group for a title that the search finds.
+pub fn group_of(all: Titles, title: Title, query: Query) -> Group {
+  if title.has_keys_of(query) { return :exact }
+
+  for at in title.first..title.end {
+    group = group_at(all, at)
+    if group != :inside and title.size_at(query, at) > 0 { return group }
+  }
+
+  :inside
+}
+
+const group_count = Group.all.size
+
+// The suggestions so far, in a list for each group.
+pub type Ranking { groups: [List<Suggestion>; group_count], limit: Size? }
+
+pub fn Ranking.new(limit: Size?) -> Ranking { Ranking { groups: [[]; group_count], limit } }
+
+// Whether one more title in a group would be within the limit, as things stand.
+pub inline fn Ranking.has_room(self, group: Group) -> Bool {
+  most = @limit else return true
+  @groups[..Int(group) + 1].sum(list => list.size) < most
+}
+
+// Adds a title after the others in its group.
+pub fn Ranking.add(edit self, take suggestion: Suggestion) {
+  @groups[Int(suggestion.group)].push(suggestion)
+}
+
+pub fn Ranking.best_first(take self) -> List<Suggestion> {
+  var all = List<Suggestion>()
+  for edit list in @groups { all.append(replace(edit list, [])) }
+  if @limit is some(most) { all.truncate(most) }
+  all
+}

@@ -1,0 +1,37 @@
+// Suggests an index's best titles for a query.
+
+part of index
+
+// Returns the titles for a query that may still be half typed, in the best group that each
+// qualifies for, and within a group in the order that they were added. With a `limit`, it returns
+// just the first that many. A blank query gives nothing.
+pub fn Index.suggest(self, query: Str, limit: Size? = none) -> List<Suggestion> {
+  parsed = pattern.parse(query) else return []
+  var best = Ranking(limit)
+  plan = @plan(parsed)
+  for segment in @segments { segment.rank_matches(parsed, plan, edit best) }
+  best.best_first()
+}
+
+// Adds the titles that the search finds. One is only looked at if it has a match whose group still
+// has room.
+simd fn Segment.rank_matches(self, query: Query, plan: Plan?, edit best: Ranking) {
+  proved require suits(plan, query)
+
+  var done: Size = 0
+  @each_match(query, plan, (_, at, _) => {
+    if at < done { return true }
+    group = ranking.group_at(@titles, at)
+    if not best.has_room(if group == :start { :exact } else { group }) { return true }
+
+    title = Title.around(@titles, at)
+    done = title.end
+    best.add(Suggestion {
+      title: @first_title + @titles.title_at(at),
+      spans: title.highlights(query),
+      group: ranking.group_of(@titles, title, query),
+    })
+
+    true
+  })
+}

@@ -1,0 +1,105 @@
+import hangul { Index, Suggestion, split }
+import random
+import ./brackets { with_brackets }
+import ./samples
+import ./typing
+
+fn added_singly(titles: [Text]) -> Index {
+  var index = Index()
+  for title in titles { index.add(title) }
+  index
+}
+
+// Returns each suggestion's group, and its title with brackets around the highlights. It expects
+// the same of the titles when they're split, and when they're added one by one.
+fn suggested(titles: [Text], query: Str, limit: Size? = none) -> List<Text> {
+  [found, found_in_parts] = [copy titles, titles.map(title => split(title))].map(all => {
+    best = Index(all).suggest(query, limit)
+    expect added_singly(all).suggest(query, limit) == best
+    best.map(each => "{each.group.name} {with_brackets(all[each.title], each.spans)}")
+  }) else panic("there are two")
+
+  expect found_in_parts == found.map(title => split(title))
+  found
+}
+
+test "the groups come best first, and each is in the order of adding" {
+  titles: List<Text> = ["여신강림", "목욕의 신", "신의 탑", "신", "신과함께"]
+  best: List<Text> = [
+    "exact [신]", "start [신]의 탑", "start [신]과함께", "word 목욕의 [신]", "inside 여[신]강림",
+  ]
+  expect suggested(titles, "신") == best
+  expect suggested(titles, " 신 ") == best
+  expect suggested(titles, "신", limit: 2) == best[..2]
+  expect suggested(titles, "신", limit: 0) == []
+  expect suggested(titles, "시")
+    == ["start [신]의 탑", "start [신]", "start [신]과함께", best[3], best[4]]
+  expect suggested(titles, " ") == [] and suggested(titles, "") == [] and suggested([], "신") == []
+  expect Index(titles).search("신").map(hit => hit.title) == [0, 1, 2, 3, 4]
+}
+
+test "every way of matching counts alike" {
+  expect suggested(["통닭", "다른 그녀", "달걀 한 판", "닭강정", "닭"], "닭")
+    == ["exact [닭]", "start [다른 그]녀", "start [달걀] 한 판", "start [닭]강정", "inside 통[닭]"]
+  expect suggested(["살인자ㅇ난감 외전", "살인자ㅇ난감"], "살인장난감")
+    == ["exact [살인자ㅇ난감]", "start [살인자ㅇ난감] 외전"]
+}
+
+test "what counts is where each match starts, and not where a highlight does" {
+  expect suggested(["바나나", "하나 나나"], "나나") == ["word 하[나 나나]", "inside 바[나나]"]
+}
+
+test "spaces and invisible characters divide a title's words, and punctuation doesn't" {
+  titles: List<Text> = ["Re:제로", "다시\u{200b}제로", " 제로 게임"]
+  expect suggested(titles, "제로")
+    == ["start  [제로] 게임", "word 다시\u{200b}[제로]", "inside Re:[제로]"]
+  expect suggested(titles, "RE: 제로") == ["exact [Re:제로]"]
+}
+
+fn grouped(title: Str, query: Str) -> Text? { suggested([title], query).first() }
+
+// An exact title takes the same keys, and the search has to find it too.
+test grouped {
+  " 신의  탑 ", "신의탑" => "exact  [신의  탑] "
+  "신의 탑", "ㅅㅇㅌ"    => "start [신의 탑]"
+  "간", "가ㄴ"           => "exact [간]"
+  "아ㅋㅋ", "앜ㅋ"       => "exact [아ㅋㅋ]"
+  "ㄱㅏ", "가"           => "exact [ㄱㅏ]"
+  "가", "ㄱㅏ"           => none
+  "닭", "달"             => "start [닭]"
+  "나나", "나"           => "start [나나]"
+}
+
+// Matches that start inside what a reader sees as one character. NOTES.md explains these.
+test grouped {
+  "ㄳ", "ㅅ"              => "inside [ㄳ]"
+  "아 ㄳ", "ㅅ"           => "inside 아 [ㄳ]"
+  "아 ㄳ", "ㄱ"           => "word 아 [ㄳ]"
+  "👨‍👩‍👧", "👩"              => "inside [👨‍👩‍👧]"
+  "e \u{301}e", "\u{301}" => "word e[ \u{301}]e"
+}
+
+fn described(all: [Suggestion]) -> List<typing.Suggested> {
+  all.map(each => {
+    (each.title, "{each.group.name}", each.spans.map(span => (Int(span.start), Int(span.end))))
+  })
+}
+
+fn expect_model_suggestions(index: Index, titles: [Text], query: Str) {
+  all = index.suggest(query)
+  expect described(all) == typing.suggestions(titles, query)
+  for limit in [0, 1, 2, 5] { expect index.suggest(query, limit) == all.first_items(limit) }
+}
+
+test "suggestions agree with the model of keystrokes" (seed: u32) {
+  var rng = random.new(seed)
+  titles = samples.close_titles(edit rng, 20)
+  index = Index(titles)
+  for _ in 0..3 {
+    expect_model_suggestions(index, titles, samples.close_text(edit rng, 3))
+  }
+
+  for screen in typing.screens(titles[0]).first_items(8) {
+    expect_model_suggestions(index, titles, screen)
+  }
+}
