@@ -45,6 +45,14 @@ inline fn begins_with(units: [u16], slots: [Slot]) -> Bool {
   true
 }
 
+pub inline fn Title.has_match(self, query: Query) -> Bool {
+  for at in @first..@end {
+    if @size_at(query, at) > 0 { return true }
+  }
+
+  false
+}
+
 // Whether the keys that type the whole title are just those that type the query.
 pub fn Title.has_keys_of(self, query: Query) -> Bool {
   var rest = query.keys[..]
@@ -55,12 +63,14 @@ pub fn Title.has_keys_of(self, query: Query) -> Bool {
   rest.is_empty()
 }
 
-// Returns the highlights for every match of the query.
-pub fn Title.highlights(self, query: Query) -> List<Span> {
+// Returns the highlights for every match of any of the queries.
+pub fn Title.highlights(self, queries: [Query]) -> List<Span> {
   var spans = List<Span>()
   for at in @first..@end {
-    size = @size_at(query, at)
-    if size > 0 { highlights.add(edit spans, @all.span_at(at, size)) }
+    for query in queries {
+      size = @size_at(query, at)
+      if size > 0 { highlights.add(edit spans, @all.span_at(at, size)) }
+    }
   }
 
   spans

@@ -36,6 +36,26 @@ test "postings find what the model of keystrokes does" (seed: u32) {
   }
 }
 
+test "postings suggest what the model of keystrokes does" (seed: u32) {
+  var rng = random.new(seed)
+  all = samples.close_titles(edit rng, 30)
+  index = filed_index(all, rng.below(31), 1 + rng.below(3))
+  var words = typing.words_of(all[1])
+  rng.shuffle(edit words)
+  for query in typing.screens(all[0]).first_items(6)
+      + typing.screens(words.join(" ")).last_items(6) {
+    best = index.suggest(query)
+    described = best.map(each => {
+      (each.title, "{each.group.name}", each.spans.map(span => (Int(span.start), Int(span.end))))
+    })
+
+    expect described == typing.suggestions(all, query)
+    for limit in [1, 3, 8] {
+      expect index.suggest(query, limit) == best.first_items(limit)
+    }
+  }
+}
+
 test "postings find what a scan does" (seed: u32) {
   var rng = random.new(seed)
   words = List.filled_by(1 + rng.below(8), _ => {

@@ -11,6 +11,7 @@ pub type Group =
   | start   // A match starts at the title's first character.
   | word    // A match starts right after a space.
   | inside  // It only matches elsewhere.
+  | apart   // The query doesn't match, but each of its words does.
 
 // `title` and `spans` are as in a `Hit`.
 pub data Suggestion { title: Int, spans: List<Span>, group: Group }

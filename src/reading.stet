@@ -40,6 +40,17 @@ pub fn units_of(text: Str) -> List<u16> {
   units
 }
 
+// Returns the parts of the text that are between spaces. None is empty.
+pub fn words_of(text: Str) -> List<Text> {
+  var words: List<Text> = [""]
+  for c in text.chars {
+    if counts_as_space(c) { words.push("") } else { words[words.size - 1].push_char(c) }
+  }
+
+  words.retain(word => not word.is_empty())
+  words
+}
+
 // Adds the characters that count in a search, for what a reader sees as one character. A space
 // may be part of that, so at each one it calls `after_space` with the place of the next unit.
 pub inline fn add_units(grapheme: Str, edit units: List<u16>, after_space: fn(Size)) {

@@ -10,6 +10,13 @@ pub fn Index.suggest(self, query: Str, limit: Size? = none) -> List<Suggestion> 
   var best = Ranking(limit)
   plan = @plan(parsed)
   for segment in @segments { segment.rank_matches(parsed, plan, edit best) }
+
+  words = reading.words_of(query)
+  if words.size >= 2 {
+    different = Set.of(words).keys().filter_map(word => pattern.parse(word))
+    for segment in @segments { segment.rank_apart(parsed, different, edit best) }
+  }
+
   best.best_first()
 }
 
@@ -28,10 +35,42 @@ simd fn Segment.rank_matches(self, query: Query, plan: Plan?, edit best: Ranking
     done = title.end
     best.add(Suggestion {
       title: @first_title + @titles.title_at(at),
-      spans: title.highlights(query),
+      spans: title.highlights([query]),
       group: ranking.group_of(@titles, title, query),
     })
 
     true
   })
+}
+
+// Adds the titles that match each of a query's words, but not the query. Only the rarest word is
+// searched for, and the others are compared with each title that it's in.
+simd fn Segment.rank_apart(self, query: Query, words: [Query], edit best: Ranking) {
+  if not best.has_room(:apart) { return }
+
+  by_rarity = words.sorted_by(word => @plan(word)?.size else Int.max_value())
+  [rarest, ..] = by_rarity else return
+  var done: Size = 0
+  @each_match(rarest, @plan(rarest), (_, at, _) => {
+    if at < done { return true }
+
+    title = Title.around(@titles, at)
+    done = title.end
+    if by_rarity[1..].all(word => title.has_match(word)) and not title.has_match(query) {
+      best.add(Suggestion {
+        title: @first_title + @titles.title_at(at),
+        spans: title.highlights(words),
+        group: :apart,
+      })
+    }
+
+    best.has_room(:apart)
+  })
+}
+
+// Segments may have very different titles, so each says for itself how rare a word is.
+fn Segment.plan(self, query: Query) -> Plan? {
+  claim suits(result, query)
+
+  (try @postings).plan(query)
 }

@@ -56,6 +56,29 @@ test "spaces and invisible characters divide a title's words, and punctuation do
   expect suggested(titles, "RE: 제로") == ["exact [Re:제로]"]
 }
 
+test "a title that has each of the query's words comes after those that the search finds" {
+  titles: List<Text> = ["유미의 세포들", "세포와 유미", "유미의 일기", "유미 세포"]
+  for query in ["유미 세포", "유미\u{200b}세포", "  유미   세포 "] {
+    expect suggested(titles, query)
+      == ["exact [유미 세포]", "apart [유미]의 [세포]들", "apart [세포]와 [유미]"]
+  }
+
+  expect suggested(titles, "유미 세포", limit: 2)
+    == ["exact [유미 세포]", "apart [유미]의 [세포]들"]
+  expect suggested(titles, "유미세포") == ["exact [유미 세포]"]
+  expect suggested(titles, "유미 ㅅ")
+    == ["start [유미 세]포", "apart [유미]의 [세]포들", "apart [세]포와 [유미]"]
+  expect suggested(titles, "ㅅㅍ ㅇㅁ")
+    == ["apart [유미]의 [세포]들", "apart [세포]와 [유미]", "apart [유미] [세포]"]
+}
+
+test "a word matches by its keys too, and with its case folded" {
+  expect suggested(["살인자ㅇ난감 외전", "살인자ㅇ난감"], "외전 장난")
+    == ["apart 살인[자ㅇ난]감 [외전]"]
+  expect suggested(["Re:제로", "다시\u{200b}제로", " 제로 게임"], "제로 re")
+    == ["apart [Re]:[제로]"]
+}
+
 fn grouped(title: Str, query: Str) -> Text? { suggested([title], query).first() }
 
 // An exact title takes the same keys, and the search has to find it too.
@@ -68,6 +91,23 @@ test grouped {
   "가", "ㄱㅏ"           => none
   "닭", "달"             => "start [닭]"
   "나나", "나"           => "start [나나]"
+}
+
+// Words may match in any order, inside the title's words, and in places that overlap.
+test grouped {
+  "화산귀환", "귀환 홧"     => "apart [화산귀환]"
+  "화산귀환", "산귀 화산"   => "apart [화산귀]환"
+  "화산귀환", "산 산"       => "apart 화[산]귀환"
+  "화산귀환", "산 화산귀환" => "apart [화산귀환]"
+  "화산귀환", "화산 마교"   => none
+  "화산귀환", "귀환,화산"   => none
+  "화산귀환", "귀 ㅎ 산"    => "apart [화산귀환]"
+  "윤의 셈", "유 세"        => "apart [윤]의 [셈]"
+  "가나 외전", "외전 ㄱㅏ"  => none
+}
+
+test "each word has to be in the same title" {
+  expect suggested(["화산", "귀환", "화산"], "귀환 화산") == []
 }
 
 // Matches that start inside what a reader sees as one character. NOTES.md explains these.
@@ -100,6 +140,17 @@ test "suggestions agree with the model of keystrokes" (seed: u32) {
   }
 
   for screen in typing.screens(titles[0]).first_items(8) {
+    expect_model_suggestions(index, titles, screen)
+  }
+}
+
+test "suggestions for words out of order agree with the model" (seed: u32) {
+  var rng = random.new(seed)
+  titles = samples.close_titles(edit rng, 20)
+  index = Index(titles)
+  var words = typing.words_of("{titles[0]} {titles[1]}")
+  rng.shuffle(edit words)
+  for screen in typing.screens(words.join(" ")).first_items(12) {
     expect_model_suggestions(index, titles, screen)
   }
 }

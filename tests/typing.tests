@@ -214,12 +214,24 @@ pub fn suggestions(titles: [Text], query: Str) -> List<Suggested> {
     }
   }
 
-  ["exact", "start", "word", "inside"].flat_map(group => all.filter(each => each.1 == group))
+  ["exact", "start", "word", "inside", "apart"].flat_map(
+    group => all.filter(each => each.1 == group)
+  )
+}
+
+pub fn words_of(text: Str) -> List<Text> {
+  spaced = Text.from_chars(text.chars.map(c => if is_space(c) { ' ' } else { c }))
+  spaced.words().map(word => "{word}")
 }
 
 fn suggestion(title: Str, query: Str) -> (Text, List<Match>)? {
   matches = matches_in(title, query)
-  if matches.is_empty() { return none }
+  if matches.is_empty() {
+    by_word = words_of(query).map(word => matches_in(title, word))
+    if by_word.size < 2 or by_word.any(found => found.is_empty()) { return none }
+    return ("apart", by_word.flat_map(found => found))
+  }
+
   if all_keys(title) == all_keys(query) { return ("exact", matches) }
   if matches.any(found => found.at == 0) { return ("start", matches) }
   if matches.any(found => found.first.is_after_space) { return ("word", matches) }
