@@ -61,6 +61,28 @@ pub fn Author.title(edit self) -> Text {
   words.join(" ")
 }
 
+// Words from real titles, so that letters and endings come up about as often as they really do.
+const vocabulary = """
+  나 혼자만 레벨업 신의 탑 전지적 독자 시점 화산귀환 유미의 세포들 마음의 소리 외모지상주의 여신강림
+  재혼 황후 도깨비 언덕에 왜 왔니 닭강정 달빛 조각사 이태원 클라쓰 미생 치즈인더트랩 용사가 돌아왔다
+  괴물 공작가의 계약 공녀 회귀한 천재 마법사 악녀는 두 번 산다 연애 혁명 광마회귀 스위트홈 시즌2 SSS급
+  """
+
+pub fn of_few_words(count: Int) -> List<Text> {
+  words = vocabulary.words().list()
+  var rng = random.new(1)
+  List.filled_by(count, _ => {
+    List.filled_by(1 + rng.below(4), _ => "{words[rng.below(words.size)]}").join(" ")
+  })
+}
+
+// Returns a title's words in a random order.
+pub fn shuffled(title: Str, edit rng: random.Rng) -> List<Text> {
+  var words = title.words().map(word => "{word}")
+  rng.shuffle(edit words)
+  words
+}
+
 // Gives one title in every `gap` some loose letters, after its first character.
 pub fn add_loose_letters(edit titles: [Text], gap: Size) {
   for at in 0..titles.size by gap {
