@@ -13,7 +13,7 @@ pub type Title {
   pub readonly first: Size,
   pub readonly end: Size,
   is_loose: Bool,
-} where first <= end <= all.size()
+} where first <= end < all.size()
 
 // Returns the title that a unit is in.
 pub inline fn Title.around(all: Titles, at: Size) -> Title {
@@ -23,6 +23,9 @@ pub inline fn Title.around(all: Titles, at: Size) -> Title {
   left = all.units[at..all.size()].find(separator) else panic("a separator ends each title")
   Title { all, first: before + 1, end: at + left, is_loose: all.loose.has_title(before + 1) }
 }
+
+// Its position among `all`.
+pub inline fn Title.position(self) -> Int { @all.title_at(@first) }
 
 // The number of units in the match that starts at `at`, or 0 if none does.
 pub inline fn Title.size_at(self, query: Query, at: Size) -> Size {

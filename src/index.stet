@@ -2,11 +2,12 @@
 
 import parallel
 import ./comparing { Title }
+import ./directory { Directory }
 import ./highlights
 import ./keystrokes
 import ./pattern { Query }
 import ./postings { Plan, Postings }
-import ./ranking { Ranking, Suggestion }
+import ./ranking { Group, Ranking, Suggestion }
 import ./reading { Span }
 import ./results
 import ./scanning
@@ -40,7 +41,12 @@ pub type Index {
   claim @count == @texts.size and are_segments(@segments, @texts)
 
 // A segment with no postings is scanned, and titles can still be added to it.
-type Segment { first_title: Size, titles: Titles, postings: Postings? = none }
+type Segment {
+  first_title: Size,
+  titles: Titles,
+  directory: Directory = Directory(),
+  postings: Postings? = none,
+}
   claim if @postings is some(filed) { filed.are_for(@titles.units) }
 
 spec fn suits(plan: Plan?, query: Query) -> Bool {
@@ -119,10 +125,11 @@ fn Segment.of(all: [Text], first: Size, end: Size, min_units: Size) -> Segment {
     and result.end() == end
     and result.is_part_of(all.map(title => title.bytes))
 
-  var titles = Titles()
+  var titles = Titles(), directory = Directory()
   titles.extend(all[first..end])
+  directory.update(titles)
   filed = if titles.size() >= min_units { Postings.of(titles) } else { none }
-  Segment { first_title: first, titles, postings: filed }
+  Segment { first_title: first, titles, directory, postings: filed }
 }
 
 // Adds a title after the others.
@@ -150,6 +157,7 @@ inline fn Segment.add(edit self, title: Str, max_units: Size) {
   claim @first_title == old @first_title and @titles.texts == old @titles.texts + [title.bytes]
 
   @titles.add(title)
+  @directory.update(@titles)
   if @titles.size() >= max_units { @postings = Postings.of(@titles) }
 }
 

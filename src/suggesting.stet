@@ -8,6 +8,8 @@ part of index
 pub fn Index.suggest(self, query: Str, limit: Size? = none) -> List<Suggestion> {
   parsed = pattern.parse(query) else return []
   var best = Ranking(limit)
+  for segment in @segments { segment.rank_exact(parsed, edit best) }
+
   plan = @plan(parsed)
   for segment in @segments { segment.rank_matches(parsed, plan, edit best) }
 
@@ -20,26 +22,35 @@ pub fn Index.suggest(self, query: Str, limit: Size? = none) -> List<Suggestion> 
   best.best_first()
 }
 
-// Adds the titles that the search finds. One is only looked at if it has a match whose group still
-// has room.
+fn Segment.rank_exact(self, query: Query, edit best: Ranking) {
+  if not best.has_room(:exact) { return }
+
+  @directory.each_candidate(query, first => {
+    title = Title.around(@titles, first)
+    if title.has_keys_of(query) and title.has_match(query) {
+      best.add(@suggestion(title, [query], :exact))
+    }
+
+    best.has_room(:exact)
+  })
+}
+
+// Adds the other titles that the search finds. One is only looked at if it has a match whose group
+// still has room.
 simd fn Segment.rank_matches(self, query: Query, plan: Plan?, edit best: Ranking) {
   proved require suits(plan, query)
 
+  if not best.has_room(:start) { return }
+
   var done: Size = 0
   @each_match(query, plan, (_, at, _) => {
-    if at < done { return true }
-    group = ranking.group_at(@titles, at)
-    if not best.has_room(if group == :start { :exact } else { group }) { return true }
+    if at < done or not best.has_room(ranking.group_at(@titles, at)) { return true }
 
     title = Title.around(@titles, at)
     done = title.end
-    best.add(Suggestion {
-      title: @first_title + @titles.title_at(at),
-      spans: title.highlights([query]),
-      group: ranking.group_of(@titles, title, query),
-    })
-
-    true
+    group = ranking.group_of(@titles, title, query)
+    if group != :exact { best.add(@suggestion(title, [query], group)) }
+    best.has_room(:start)
   })
 }
 
@@ -57,11 +68,7 @@ simd fn Segment.rank_apart(self, query: Query, words: [Query], edit best: Rankin
     title = Title.around(@titles, at)
     done = title.end
     if by_rarity[1..].all(word => title.has_match(word)) and not title.has_match(query) {
-      best.add(Suggestion {
-        title: @first_title + @titles.title_at(at),
-        spans: title.highlights(words),
-        group: :apart,
-      })
+      best.add(@suggestion(title, words, :apart))
     }
 
     best.has_room(:apart)
@@ -73,4 +80,8 @@ fn Segment.plan(self, query: Query) -> Plan? {
   claim suits(result, query)
 
   (try @postings).plan(query)
+}
+
+fn Segment.suggestion(self, title: Title, queries: [Query], group: Group) -> Suggestion {
+  Suggestion { title: @first_title + title.position(), spans: title.highlights(queries), group }
 }

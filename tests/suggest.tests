@@ -119,6 +119,24 @@ test grouped {
   "e \u{301}e", "\u{301}" => "word e[ \u{301}]e"
 }
 
+test "a title with the query's keys in another order isn't exact" {
+  expect suggested(["생미", "ba", "ㄱㄴ", "미생 ", "ab", "ㄴㄱ"], "미생") == ["exact [미생] "]
+  expect suggested(["ba", "ab", "AB"], "ab") == ["exact [ab]", "exact [AB]"]
+  expect suggested(["ba", "ab", "AB"], "ab", limit: 1) == ["exact [ab]"]
+}
+
+test "the best titles come first, however late they were added" {
+  set_time_limit(120s)
+  [inside, start, exact] =
+    each(["재미생활", "미생물", "미생"], [split("재미생활"), split("미생물"), split("미생")])
+  titles = List.filled(100_000, "{inside}") + List.filled(100_000, "{start}") + [exact]
+  index = if each(false, true) { added_singly(titles) } else { Index(titles) }
+  expect index.suggest("미생", limit: 2).map(best => (best.title, best.group))
+    == [(200_000, :exact), (100_000, :start)]
+  expect index.suggest("ㅁㅅ", limit: 2).map(best => (best.title, best.group))
+    == [(100_000, :start), (100_001, :start)]
+}
+
 fn described(all: [Suggestion]) -> List<typing.Suggested> {
   all.map(each => {
     (each.title, "{each.group.name}", each.spans.map(span => (Int(span.start), Int(span.end))))
