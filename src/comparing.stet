@@ -1,11 +1,13 @@
 // Compares queries with one title, which a lookup or a scan has already picked out.
 
+import ./blocks
 import ./highlights
 import ./keyboard
 import ./loose
 import ./pattern { Query, Slot }
 import ./reading { Span }
-import ./titles { Titles, separator }
+import ./scanning
+import ./titles { Titles, block_size }
 
 // The title whose units are `all.units[first..end]`.
 pub type Title {
@@ -19,9 +21,8 @@ pub type Title {
 pub inline fn Title.around(all: Titles, at: Size) -> Title {
   require at < all.size()
 
-  before = all.units[..at].find_last_where(unit => unit == separator) else -1
-  left = all.units[at..all.size()].find(separator) else panic("a separator ends each title")
-  Title { all, first: before + 1, end: at + left, is_loose: all.loose.has_title(before + 1) }
+  (first, end) = all.bounds_at(at)
+  Title { all, first, end, is_loose: all.loose.has_title(first) }
 }
 
 // Its position among `all`.
@@ -48,9 +49,19 @@ inline fn begins_with(units: [u16], slots: [Slot]) -> Bool {
   true
 }
 
+// This is asked of every title that has a query's rarest word, so it works a block at a time.
 pub inline fn Title.has_match(self, query: Query) -> Bool {
-  for at in @first..@end {
-    if @size_at(query, at) > 0 { return true }
+  for at in @first..@end by block_size {
+    own = blocks.first_lanes(min(@end - at, block_size))
+    for slots in query.patterns {
+      if (scanning.match_starts(@all, at, slots) & own) != 0 { return true }
+    }
+  }
+
+  if @is_loose {
+    for at in @first..@end {
+      if loose.reach(@all, query, at) > 0 { return true }
+    }
   }
 
   false

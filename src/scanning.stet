@@ -119,7 +119,7 @@ inline fn Starts.size_at(self, all: Titles, query: Query, at: Size, lane: masks.
 
 // Returns a bit for each of 64 units at which the pattern starts. It only goes on to the next slot
 // while some lane is inside a title, so it never reads past the separators at the end.
-inline fn match_starts(all: Titles, at: Size, slots: Pattern) -> u64 {
+internal inline fn match_starts(all: Titles, at: Size, slots: Pattern) -> u64 {
   proved require at < all.size() and pattern.has_no_space(slots)
 
   claim every k in 0..64 { has_bit(result, k) == pattern.fits(slots, all.units, at + k) }

@@ -154,6 +154,32 @@ pub inline fn Titles.title_at(self, at: Size) -> Int {
   tally.titles_before + earlier.count_ones()
 }
 
+// Returns the place of the first unit of the title that `at` is in, and that of its separator.
+pub inline fn Titles.bounds_at(self, at: Size) -> (Size, Size) {
+  require at < @size()
+
+  claim result.0 <= at <= result.1 < @size()
+
+  (block, lane) = (at - at % block_size, at % block_size)
+  separators = @tallies[at / block_size].separators
+  (earlier, later) = (separators & ((u64(1) << lane) - 1), separators >> lane)
+
+  // Most titles start and end in the same block.
+  first = if earlier != 0 {
+    block + earlier.bit_width()
+  } else {
+    (@units[..block].find_last_where(unit => unit == separator) else -1) + 1
+  }
+
+  left = if later != 0 {
+    masks.first_set_bit(later)
+  } else {
+    @units[at..@size()].find(separator) else panic("a separator ends each title")
+  }
+
+  (first, at + left)
+}
+
 // The position of the title that a unit is in, which is the number of separators before it.
 pub spec fn title_of(units: [u16], at: Int) -> Int {
   claim 0 <= result <= max(at, 0)

@@ -172,3 +172,13 @@ test "suggestions for words out of order agree with the model" (seed: u32) {
     expect_model_suggestions(index, titles, screen)
   }
 }
+
+test "words are found wherever they are in a block, even in a title that's longer than one" {
+  for offset in 0..130 {
+    (filler, letter) = ("x".repeat(offset), ["", "ㅋ"][offset % 2])
+    titles: List<Text> = ["{filler}탑", "신{filler}", "탑{filler}{letter} 신의{filler}", "탑"]
+    expect suggested(titles, "신의 탑") == ["apart [탑]{filler}{letter} [신의]{filler}"]
+    expect suggested(titles, "탑 신 x").size == Int(offset > 0)
+    expect suggested(titles, "신{filler}")[0] == "exact [신{filler}]"
+  }
+}
