@@ -63,6 +63,21 @@ pub inline fn count_titles(all: Titles, query: Query) -> Size {
   count
 }
 
+const sample_blocks = 32
+
+// Guesses how many matches a query's patterns have, from a few blocks that are spread evenly.
+pub simd fn estimate_matches(all: Titles, query: Query) -> Int {
+  gap = all.size() / (sample_blocks * block_size) + 1
+  var count = 0
+  for at in 0..all.size() by gap * block_size {
+    var starts: u64 = 0
+    for slots in query.patterns { starts |= match_starts(all, at, slots) }
+    count += starts.count_ones()
+  }
+
+  count * gap
+}
+
 // Returns the separators that end a title with a match, and 1 if the title that's left has one.
 inline fn ends_of_matches(starts: u64, separators: u64, carry: u64) -> (u64, u64) {
   // Adding any start to a title's run of ones carries into the separator that ends it.

@@ -59,15 +59,16 @@ simd fn Segment.rank_matches(self, query: Query, plan: Plan?, edit best: Ranking
 simd fn Segment.rank_apart(self, query: Query, words: [Query], edit best: Ranking) {
   if not best.has_room(:apart) { return }
 
-  by_rarity = words.sorted_by(word => @plan(word)?.size else Int.max_value())
-  [rarest, ..] = by_rarity else return
+  var by_work = words.map(word => (@work_for(word), word))
+  by_work.sort_by(((work, _)) => work)
+  [(_, rarest), ..] = by_work else return
   var done: Size = 0
   @each_match(rarest, @plan(rarest), (_, at, _) => {
     if at < done { return true }
 
     title = Title.around(@titles, at)
     done = title.end
-    if by_rarity[1..].all(word => title.has_match(word)) and not title.has_match(query) {
+    if by_work[1..].all(((_, word)) => title.has_match(word)) and not title.has_match(query) {
       best.add(@suggestion(title, words, :apart))
     }
 
@@ -75,7 +76,18 @@ simd fn Segment.rank_apart(self, query: Query, words: [Query], edit best: Rankin
   })
 }
 
-// Segments may have very different titles, so each says for itself how rare a word is.
+// About how many units a scan reads in the time that it takes to pass over an entry of a posting
+// list, and to compare a title with the other words.
+const units_per_entry = 4
+const units_per_match = 256
+
+// Guesses how long it takes to go through a word's titles. Segments may have very different titles,
+// so each guesses for itself.
+fn Segment.work_for(self, word: Query) -> Int {
+  finding = if @plan(word) is some(plan) { plan.size * units_per_entry } else { @titles.size() }
+  finding + scanning.estimate_matches(@titles, word) * units_per_match
+}
+
 fn Segment.plan(self, query: Query) -> Plan? {
   claim suits(result, query)
 
