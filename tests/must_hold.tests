@@ -1,0 +1,107 @@
+// What must hold of suggestions while a reader types. These don't use the model's groups, or its
+// rules for what matches.
+
+import hangul { Index, Suggestion, join, split }
+import random
+import ./samples
+import ./typing { all_keys, screens }
+
+// Few, so that titles often begin alike or take the same keys. A keyboard can type each one.
+const letters: List<Char> = "가각간갈갉고과나난라사ㄱㄳㄴㅅㅏㅗaA!😀".char_list()
+
+fn some_titles(edit rng: random.Rng) -> List<Text> {
+  words = List.filled_by(2 + rng.below(6), _ => {
+    Text.from_chars(List.filled_by(1 + rng.below(2), _ => letters[rng.below(letters.size)]))
+  })
+
+  List.filled_by(30, _ => {
+    gap = [" ", " ", "", "\u{200b}"][rng.below(4)]
+    List.filled_by(1 + rng.below(4), _ => words[rng.below(words.size)]).join(gap)
+  })
+}
+
+fn index_of(titles: [Text], is_split: Bool) -> Index {
+  Index(titles.map(title => if is_split { split(title) } else { title }))
+}
+
+// The titles that come before one that has to be there.
+fn ahead_of(wanted: Int, all: [Suggestion]) -> List<Int> {
+  place = all.find_where(each => each.title == wanted) else panic("title {wanted} isn't suggested")
+  all[..place].map(each => each.title)
+}
+
+test "only an exact title overtakes the one that's being typed, which ends up first" (
+  seed: u32,
+  is_split: Bool,
+) {
+  var rng = random.new(seed)
+  titles = some_titles(edit rng)
+  index = index_of(titles, is_split)
+  wanted = rng.below(titles.size)
+  for typed in [titles[wanted], typing.words_of(titles[wanted]).join("")] {
+    var ahead = List.filled_by(titles.size, at => Int(at))
+    for screen in screens(typed) {
+      now = ahead_of(wanted, index.suggest(screen))
+      expect now.all(other => ahead.has(other) or all_keys(titles[other]) == all_keys(screen))
+      ahead = now
+    }
+
+    expect ahead.all(other => all_keys(titles[other]) == all_keys(titles[wanted]))
+  }
+}
+
+test "a title stays suggested while any of its words are typed, in any order" (
+  seed: u32,
+  is_split: Bool,
+) {
+  var rng = random.new(seed)
+  titles = some_titles(edit rng)
+  index = index_of(titles, is_split)
+  wanted = rng.below(titles.size)
+  words = typing.words_of(titles[wanted])
+  typed = List.filled_by(1 + rng.below(5), _ => words[rng.below(words.size)]).join(" ")
+  for screen in screens(typed) {
+    expect index.suggest(screen).count(each => each.title == wanted) == 1
+  }
+}
+
+test "the suggestions have every title that the search finds, with the search's highlights" (
+  texts: List<Text>,
+  seed: u32,
+) {
+  var rng = random.new(seed)
+  titles = texts + samples.close_titles(edit rng, 10) + [samples.mixed_text(seed, 80)]
+  index = Index(titles)
+  for _ in 0..10 {
+    chars = titles[rng.below(titles.size)].char_list()
+    query = Text.from_chars(chars[rng.below(chars.size + 1)..].first_items(1 + rng.below(4)))
+    found = index.suggest(query).filter(each => each.group != :apart).sorted_by(each => each.title)
+    expect found.map(each => (each.title, each.spans))
+      == index.search(query).map(hit => (hit.title, hit.spans))
+  }
+}
+
+test "highlights of words are whole syllables, and just those that each word finds" (
+  seed: u32,
+  size: u8,
+) {
+  var rng = random.new(seed)
+  title = samples.mixed_text(seed, size) + "가"
+  (index, chars) = (Index([title]), title.char_list())
+  for _ in 0..10 {
+    words = List.filled_by(2 + rng.below(2), _ => "{chars[rng.below(chars.size)]}")
+    for best in index.suggest(words.join(" ")).filter(each => each.group == :apart) {
+      by_word = words.flat_map(word => index.search(word)).flat_map(hit => hit.spans)
+      for byte in 0..title.size {
+        expect best.spans.count(span => span.start <= byte <= span.end) <= 1
+        expect best.spans.any(span => span.start <= byte < span.end)
+          == by_word.any(span => span.start <= byte < span.end)
+      }
+
+      for span in best.spans {
+        parts = [title[..span.start], title[span.start..span.end], title[span.end..]]
+        expect parts.map(part => join(part)).join("") == join(title)
+      }
+    }
+  }
+}
