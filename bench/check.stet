@@ -1,7 +1,8 @@
 // Runs a million titles through the built package. The other tests have no threads and no real
 // vectors, and are too small for a full segment. Answers are compared with Unicode's normal form,
-// and with searches of indexes so small that they're scanned.
-import hangul { Hit, Index }
+// and with searches and suggestions of indexes so small that they're scanned.
+import hangul { Hit, Index, Suggestion }
+import random
 import unicode
 import ./catalog { Author }
 
@@ -17,6 +18,18 @@ fn scan(small: [Index], query: Str) -> List<Hit> {
   }
 
   hits
+}
+
+fn scan_for_suggestions(small: [Index], query: Str) -> List<Suggestion> {
+  var all = List<Suggestion>()
+  for number, index in small {
+    for best in index.suggest(query) {
+      all.push(Suggestion { ..best, title: number * titles_per_scan + best.title })
+    }
+  }
+
+  all.sort_by_int(best => Int(best.group))
+  all
 }
 
 fn check(is_right: Bool, what: Str) {
@@ -55,5 +68,16 @@ fn main() {
     expected = scan(small, query)
     check(index.search(query) == expected, "the search for {query}")
     check(index.search(query, limit: 20) == expected.first_items(20), "the first page of {query}")
+  }
+
+  var rng = random.new(3)
+  for title in [titles[1], titles[2 * loose_gap].replace("ㅇㅠ", "유"), titles[999_998]] {
+    queries.append(catalog.typed_in_full(catalog.shuffled(title, edit rng).join(" ")))
+  }
+
+  for query in queries {
+    expected = scan_for_suggestions(small, query)
+    check(index.suggest(query) == expected, "the suggestions for {query}")
+    check(index.suggest(query, limit: 20) == expected.first_items(20), "the best 20 for {query}")
   }
 }
