@@ -11,7 +11,7 @@ import ./titles { Titles, block_size }
 
 // The title whose units are `all.units[first..end]`.
 pub type Title {
-  all: read Titles,
+  pub readonly all: read Titles,
   pub readonly first: Size,
   pub readonly end: Size,
   is_loose: Bool,

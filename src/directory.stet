@@ -8,15 +8,27 @@ import ./titles { Titles, separator }
 const list_count = 256
 
 // Each title among the first `listed` units, in order, in the list that its hash picks.
-pub type Directory { lists: [List<Entry>; list_count] = [[]; list_count], listed: Size = 0 }
+pub type Directory {
+  lists: [List<Entry>; list_count] = [[]; list_count],
+  pub readonly listed: Size = 0,
+}
+  claim every list in @lists {
+    every entry in list { entry.first < @listed }
+  }
 
 // The place where a title starts, and the hash of its keys.
 data Entry { first: Size, hash: u32 }
 
-pub fn Directory.new() -> Directory { Directory {} }
+pub fn Directory.new() -> Directory {
+  claim result.listed == 0
+
+  Directory {}
+}
 
 // Lists the titles that have been added since the last call.
 pub fn Directory.update(edit self, all: Titles) {
+  claim @listed <= max(old @listed, all.size())
+
   var first = @listed, hash: u32 = 0
   for at in first..all.size() {
     unit = all.units[at]

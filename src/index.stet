@@ -48,6 +48,7 @@ type Segment {
   postings: Postings? = none,
 }
   claim if @postings is some(filed) { filed.are_for(@titles.units) }
+  claim @directory.listed <= @titles.size()
 
 spec fn suits(plan: Plan?, query: Query) -> Bool {
   plan is not some(chosen) or chosen.is_for(query)

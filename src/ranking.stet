@@ -30,11 +30,11 @@ pub inline fn group_at(all: Titles, at: Size) -> Group {
 }
 
 // The best group for a title that the search finds.
-pub fn group_of(all: Titles, title: Title, query: Query) -> Group {
+pub fn group_of(title: Title, query: Query) -> Group {
   if title.has_keys_of(query) { return :exact }
 
   for at in title.first..title.end {
-    group = group_at(all, at)
+    group = group_at(title.all, at)
     if group != :inside and title.size_at(query, at) > 0 { return group }
   }
 

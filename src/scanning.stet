@@ -67,6 +67,8 @@ const sample_blocks = 32
 
 // Guesses how many matches a query's patterns have, from a few blocks that are spread evenly.
 pub simd fn estimate_matches(all: Titles, query: Query) -> Int {
+  claim 0 <= result <= 2 * all.size() + block_size
+
   gap = all.size() / (sample_blocks * block_size) + 1
   var count = 0
   for at in 0..all.size() by gap * block_size {

@@ -48,7 +48,7 @@ simd fn Segment.rank_matches(self, query: Query, plan: Plan?, edit best: Ranking
 
     title = Title.around(@titles, at)
     done = title.end
-    group = ranking.group_of(@titles, title, query)
+    group = ranking.group_of(title, query)
     if group != :exact { best.add(@suggestion(title, [query], group)) }
     best.has_room(:start)
   })
@@ -76,16 +76,21 @@ simd fn Segment.rank_apart(self, query: Query, words: [Query], edit best: Rankin
   })
 }
 
-// About how many units a scan reads in the time that it takes to pass over an entry of a posting
-// list, and to compare a title with the other words.
-const units_per_entry = 4
-const units_per_match = 256
+// Comparing one title with the other words takes about as long as passing over this many entries of
+// a posting list, or scanning this many units.
+const entries_per_title = 64
+const units_per_title = 256
 
-// Guesses how long it takes to go through a word's titles. Segments may have very different titles,
-// so each guesses for itself.
+// Guesses how long it takes to go through a word's titles, counted in titles. Segments may be very
+// different, so each guesses for itself.
 fn Segment.work_for(self, word: Query) -> Int {
-  finding = if @plan(word) is some(plan) { plan.size * units_per_entry } else { @titles.size() }
-  finding + scanning.estimate_matches(@titles, word) * units_per_match
+  finding = if @plan(word) is some(plan) {
+    plan.size / entries_per_title
+  } else {
+    @titles.size() / units_per_title
+  }
+
+  finding + scanning.estimate_matches(@titles, word)
 }
 
 fn Segment.plan(self, query: Query) -> Plan? {

@@ -90,7 +90,7 @@ pub simd fn Titles.extend(edit self, more: [Text]) {
 }
 
 pub simd fn Titles.add(edit self, title: Str) {
-  claim @texts == old @texts + [title.bytes]
+  claim @texts == old @texts + [title.bytes] and @size() >= (old self).size()
 
   @units.truncate(@starts.size)
   proof stays_stored(old @units, @units, @starts, @unusual_spans, @texts)
