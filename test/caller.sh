@@ -15,11 +15,11 @@ import korean/hangul
 fn main() {
   var index = hangul.Index([hangul.join(hangul.split("달걀"))])
   index.add("닭")
-  Console.print("{index.search("닭").size}")
+  Console.print("{index.search("닭").size} {index.suggest("닭")[0].group == hangul.Group.exact}")
 }
 END
 
 stet add "$package" korean/hangul > added.txt 2>&1
 stet prove -v --time-limit 30 > proved.txt 2>&1
 if grep 'may not terminate' added.txt || grep 'deps/' proved.txt; then exit 1; fi
-test "$(stet run src/main.stet)" = 2
+test "$(stet run src/main.stet)" = "2 true"
