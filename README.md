@@ -1,5 +1,5 @@
 # hangul
-Splits Korean syllables into their letters and joins them again, and searches titles for a query that's still being typed. On the way to 달걀 a text field shows ㄷ, 다, 달, 닭 and 달갸, and each of those finds it.
+Splits Korean syllables into their letters and joins them again, and searches titles for a query that's still being typed. On the way to 달걀 a text field shows ㄷ, 다, 달, 닭 and 달갸, and each of those finds it. It can also suggest the best titles first, from any of their words.
 
 Add the package with `stet add PATH/TO/THIS/FOLDER korean/hangul`, and then:
 
@@ -27,8 +27,9 @@ fn main() {
 | `join(text)` | Undoes that, as NFC does. It doesn't join a keyboard's letters, such as ㄱ and ㅏ. |
 | `Index(titles)`, `index.add(title)` | Prepares titles for searching. They may be composed or split. |
 | `index.search(query, limit: n)` | Returns a `Hit` for each title that matches, in the order that they were added, so add the most popular first. The limit is optional. |
+| `index.suggest(query, limit: n)` | Returns a `Suggestion` for each title, with the best first. The limit is optional. |
 
-A hit has the title's position, and `spans` to highlight. Those are byte offsets into the title as you gave it, in order and apart.
+A hit has the title's position, and `spans` to highlight. Those are byte offsets into the title as you gave it, in order and apart. A suggestion has those too, and its `group`.
 
 To try the demo, run `stet run demo/main.stet`, or with your own queries `stet run demo/main.stet -- 화산구 ㅅㅇㅌ`.
 
@@ -45,6 +46,35 @@ A query may match anywhere in a title. Spaces and the case of A to Z don't count
 
 In a title that has a loose letter (ㄱ to ㅣ) anywhere, a query also matches by its keys: wherever the keys that type the title, from the start of one of its characters, begin with the keys that type the query. So 장난 finds 살인자ㅇ난감, and 안녀유 finds 안녕ㅠㅠ. The match covers each character that those keys reach.
 
+## Suggestions
+```stet
+titles: List<Text> = ["유미의 세포들", "세포와 유미", "유미 세포"]
+index = hangul.Index(titles)
+for best in index.suggest("유미 세포", limit: 10) {
+  title = titles[best.title]
+  parts = best.spans.map(span => title[span.start..span.end])
+  Console.print("{best.group.name}: {title} ({parts.join(", ")})")
+}
+// exact: 유미 세포 (유미 세포)
+// apart: 유미의 세포들 (유미, 세포)
+// apart: 세포와 유미 (세포, 유미)
+```
+
+A title comes once, in the first `Group` that it qualifies for. Within a group, titles are in the order that they were added.
+
+| Group | When | Example |
+|-|-|-|
+| `:exact` | The search finds it, and the query's keys are just those of the whole title, apart from spaces and case | 신 for 신 |
+| `:start` | A match starts at its first character that isn't a space | 신 for 신의 탑 |
+| `:word` | A match starts right after a space | 신 for 목욕의 신 |
+| `:inside` | The search finds it anywhere else | 신 for 여신강림 |
+| `:apart` | The search doesn't find it, but each of the query's two or more words does, in any order and even if they overlap | 세포 유미 for 유미의 세포들 |
+
+- Every way of matching counts alike, and it's where a match starts that counts, not where a merged highlight does.
+- Spaces and the invisible characters divide words. Punctuation doesn't.
+- The highlights are the search's own, and in `:apart` they cover every match of every word.
+- A limit gives the first of the whole list, however late the best titles were added. So a title may drop off a limited list when it falls to a later group, or when an exact title pushes it off the end.
+
 ## Limits
 - The keyboard is the two-set one (두벌식). The ten-key layouts of phones pass through other letters on the way to the one that's meant, so 기 doesn't find 가나.
 - A title stays in the results if it's typed in full, or if it has no loose letters and is begun in full and finished by its openings. Other mixtures that the keyboard runs together may still lose it, such as a full syllable after openings (낳ㅈㅁ레 for 나 혼자만 레벨업), or openings in a title with loose letters (ㅇ뉴 for 안녕ㅠㅠ).
@@ -58,17 +88,35 @@ These times are for a million titles (25 MB) on four cores of an Intel Xeon. To 
 
 | Job | Time | On one core |
 |-|-|-|
-| Split and join each title | 155 ms | The same |
-| Split them as one text | 23 ms | 66 ms |
-| Join that again | 16 ms | 45 ms |
-| Index them, in 82 MB | 52 ms | 150 ms |
-| 17,490 searches as readers type, for the first 20 hits | 60 ms, or 3.4 µs each | The same |
-| 177 searches for all hits, and reading and freeing those 6.7 million | 390 ms | 550 ms |
+| Split and join each title | 100 ms | The same |
+| Split them as one text | 18 ms | 43 ms |
+| Join that again | 14 ms | 39 ms |
+| Index them, in 102 MB | 35 ms | 115 ms |
+| 17,490 searches as readers type, for the first 20 hits | 37 ms, or 2.1 µs each | The same |
+| 177 searches for all hits, and reading and freeing those 6.7 million | 185 ms | 325 ms |
 
 - Long texts, `Index(titles)` and searches for a great many hits use all cores. `STET_CORES` limits that, and the answers are the same.
 - If you have all the titles, pass them to `Index(titles)`. Adding a million one by one takes four times as long, and the last 30,000 or so are scanned in each search.
 - A thousand titles with loose letters add about half a microsecond to a search, which `tmp/load loose` measures. The cost grows with their number.
 - Without AVX-512, splitting and joining each title and indexing take about a third longer.
+
+For suggestions, an index also notes where words start, and lists the titles by a hash of their keys. That's 20 MB of its size, and makes indexing about a third slower, whether or not you ask for any. A suggestion runs on one core. It looks up the exact titles, and goes through the search's matches until `:start` has filled the limit. If there's still room after them all, it finds the query's rarest word, and compares those titles with the other words.
+
+These are average times for the first 20 suggestions from a million titles, after each key that a thousand readers press. To measure your own, run `stet build bench/suggest.stet -o tmp/suggest && tmp/suggest`, and add `few` for the last column.
+
+| Readers type | Titles of 40,000 words | Titles of only 47 words |
+|-|-|-|
+| A title, in order | 0.05 ms | 0.24 ms |
+| Its words, out of order | 0.05 ms | 0.24 ms |
+| Its openings | 0.01 ms | 0.02 ms |
+| Its words' openings, out of order | 0.11 ms | 0.15 ms |
+| The slowest of those queries | 3 ms, for ㅊㄱ ㄹㅇ ㅅㄷ ㅈㅇ | 4 ms, for ㅊㅈ ㄱㅁ ㅅㅇ ㅈㅈ |
+
+- These took up to twice as long when the machine was busy.
+- The slowest typed query that was measured on those titles was made up to be slow, with many common words that few titles have all of. It's ㅇ ㄱ ㄷ ㅈ ㅅ ㄹ ㅎ ㄴ ㅁ ㅇㅇ ㅇㄱ ㄱㅇ 아 이 가, which takes 7 to 15 ms. Pasting 3,000 titles as one query takes 16 ms.
+- A query that nearly every title has and none starts with takes up to 9 ms. With loose letters in every title, the slowest that was measured took 24 ms.
+- With no limit, the 757,000 suggestions for ㅇ take 125 ms.
+- Each match costs the query's length, so 1,000 ㅋ in a title of 200,000 ㅋ takes 2 s, as it does in a search.
 
 ## What's proved, and what's tested
 The claims are on `split` and `join` in hangul.stet, on `Index.search` in src/index.stet, and in proved.stet. They're stated in the words of src/forms.stet, src/keystrokes.stet and src/results.stet, so read those to judge them. src/proofs/ has the lemmas.
@@ -84,17 +132,19 @@ The claims are on `split` and `join` in hangul.stet, on `Index.search` in src/in
 - A title's highlights cover each of its matches, and nothing else. A hit has at least one, and they're in order and apart.
 - A highlight never cuts a character, or a modern syllable that the title has as separate letters. That's proved for short titles of syllables and ASCII. For any other title it's checked as the title is added, and a failure would panic.
 
-**Proved about crashes:** no index, slice or sum in this package can fail, apart from the checks below and the count of titles, which stops at 2⁵⁶. Every loop in it ends, which test/caller.sh has the compiler confirm. Both leave out the `unicode` and `parallel` packages, and running out of memory.
+**Proved about crashes:** no index, slice or sum in this package can fail, apart from the checks below and the count of titles, which stops at 2⁵⁶. Every loop in it ends, which test/caller.sh has the compiler confirm. That includes suggestions. Both leave out the `unicode`, `parallel` and `bitset` packages, and running out of memory.
 
-`stet add` only searches briefly, and so still reports 40 unproved guards. `must only panic explicitly` in proved.stet proves them from the claims, each time that this package is proved. It isn't in hangul.stet, where it would make each caller spend minutes proving it all again.
+`stet add` only searches briefly, and so still reports 46 unproved guards. `must only panic explicitly` in proved.stet proves them from the claims, each time that this package is proved. It isn't in hangul.stet, where it would make each caller spend minutes proving it all again.
 
 If your own program has that line, the example's `titles[hit.title]` and `title[span.start..span.end]` are rejected as unproved, after a minute or two of redoing this package's proofs. Use `get` and `slice` there, with `else panic("…")`.
 
 **Checked at run time:**
 - That a grapheme from the `unicode` package never ends inside a character or a modern syllable.
+- That a stored title has an end, when a suggestion looks for it.
 - That the vector code's output is valid UTF-8, and that the titles' total size fits a `Size`.
 
 **Only tested:**
+- All that `suggest` returns: its titles, groups, order and highlights. What's proved about a search doesn't cover it. It's compared with the model that works in keystrokes, and with the search's own hits. A simulated keyboard checks that a title that's typed in full comes first, that only an exact title overtakes it, and that it stays while its words are typed in any order.
 - Reading: which characters a title or a query is read as, and which span each gets. That covers dropping spaces and invisible characters, folding case, joining split titles, and keeping archaic letters, accents and emoji whole in a highlight. Searches are compared with a model that works in keystrokes, on every three kinds of character in a row and on generated text.
 - That the proofs' rules are the real ones. Splitting and joining are compared with Unicode's normal forms, for every character. A simulated keyboard types every syllable, every ending before every opening, every pair of openings, every pair of loose letters, and random titles, in full and finished by their openings. Other tests check that its keys are among those that the proof covers.
 - That an optimized build gives the same answers with real vectors and threads. test/large.sh checks a million titles, a thousand of them with loose letters.
