@@ -114,7 +114,7 @@ These are average times for the first 20 suggestions from a million titles, afte
 
 - These took up to twice as long when the machine was busy.
 - The slowest typed query that was measured on those titles was made up to be slow, with many common words that few titles have all of. It's ㅇ ㄱ ㄷ ㅈ ㅅ ㄹ ㅎ ㄴ ㅁ ㅇㅇ ㅇㄱ ㄱㅇ 아 이 가, which takes 7 to 15 ms. Pasting 3,000 titles as one query takes 16 ms.
-- A query that nearly every title has and none starts with takes up to 9 ms. With loose letters in every title, the slowest that was measured took 24 ms.
+- In a million titles that all have the query and none of which starts with it, one took 9 ms. With loose letters in every title, the slowest that was measured took 24 ms.
 - With no limit, the 757,000 suggestions for ㅇ take 125 ms.
 - Each match costs the query's length, so 1,000 ㅋ in a title of 200,000 ㅋ takes 2 s, as it does in a search.
 
