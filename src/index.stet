@@ -126,7 +126,7 @@ fn Segment.of(all: [Text], first: Size, end: Size, min_units: Size) -> Segment {
     and result.end() == end
     and result.is_part_of(all.map(title => title.bytes))
 
-  var titles = Titles(), directory = Directory()
+  var titles = Titles(keeps_marks: true), directory = Directory()
   titles.extend(all[first..end])
   directory.update(titles)
   filed = if titles.size() >= min_units { Postings.of(titles) } else { none }
@@ -144,7 +144,7 @@ inline fn Index.add_and_file(edit self, title: Str, max_units: Size) {
   claim @texts == old @texts + [title.bytes]
 
   if @segments.last() is not some(Segment { postings: none, .. }) {
-    @segments.push(Segment { first_title: @count, titles: Titles() })
+    @segments.push(Segment { first_title: @count, titles: Titles(keeps_marks: true) })
   }
 
   @segments[@segments.size - 1].add(title, max_units)

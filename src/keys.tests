@@ -5,7 +5,7 @@ import /tests/samples
 import /tests/typing
 
 fn filed_places(title: Str) -> List<(Int, Int, u32)> {
-  var all = Titles(), filed = List<(Int, Int, u32)>()
+  var all = Titles(keeps_marks: true), filed = List<(Int, Int, u32)>()
   all.add(title)
   for at in 0..all.size() by step {
     (own, runs) = filings(all.units, at)

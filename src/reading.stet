@@ -4,6 +4,7 @@ import unicode
 import ./forms
 import ./joining
 import ./keyboard
+import ./marks
 import ./proofs/utf8 { code_at }
 
 // A part of a title, in bytes of UTF-8, so `title[span.start..span.end]` is its text.
@@ -27,14 +28,14 @@ pub spec fn is_whole(text: [u8], start: Int, end: Int) -> Bool {
   start < end and is_edge(text, start) and is_edge(text, end)
 }
 
-// Returns the characters that count in a search, as UTF-16.
+// Returns the characters that count in a search, marks included, as UTF-16.
 pub fn units_of(text: Str) -> List<u16> {
   claim not result.has(0x20)
 
   var units = List<u16>()
   units.reserve(text.size)
   for grapheme in unicode.graphemes(text) {
-    add_units(grapheme, edit units, _ => {})
+    add_units(grapheme, true, edit units, _ => {})
   }
 
   units
@@ -53,14 +54,19 @@ pub fn words_of(text: Str) -> List<Text> {
 
 // Adds the characters that count in a search, for what a reader sees as one character. A space
 // may be part of that, so at each one it calls `after_space` with the place of the next unit.
-pub inline fn add_units(grapheme: Str, edit units: List<u16>, after_space: fn(Size)) {
+pub inline fn add_units(
+  grapheme: Str,
+  keeps_marks: Bool,
+  edit units: List<u16>,
+  after_space: fn(Size),
+) {
   claim has_grown(old units, units)
 
   // It takes two Korean letters, of three bytes each, to have anything to join.
   if grapheme.size < 6 {
-    add_simplified(grapheme, edit units, after_space)
+    add_simplified(grapheme, keeps_marks, edit units, after_space)
   } else {
-    add_simplified(joining.join(grapheme), edit units, after_space)
+    add_simplified(joining.join(grapheme), keeps_marks, edit units, after_space)
   }
 }
 
@@ -116,13 +122,18 @@ inline fn three_byte_code(text: Str, at: Int) -> Int {
   if text.bytes.decode_char(at) is some((c, 3)) { Int(c) } else { -1 }
 }
 
-inline fn add_simplified(text: Str, edit units: List<u16>, after_space: fn(Size)) {
+inline fn add_simplified(
+  text: Str,
+  keeps_marks: Bool,
+  edit units: List<u16>,
+  after_space: fn(Size),
+) {
   claim has_grown(old units, units)
 
   for c in text.chars {
     if counts_as_space(c) {
       after_space(units.size)
-    } else {
+    } else if keeps_marks or not marks.is_mark(Int(c)) {
       simplify(c, simple => add_char(simple, edit units))
     }
   }

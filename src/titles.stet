@@ -5,6 +5,7 @@ import masks
 import unicode
 import ./blocks { lane_count }
 import ./loose { Listing }
+import ./marks
 import ./proofs/split_bytes { starts_syllable }
 import ./proofs/utf8
 import ./reading { Span }
@@ -21,6 +22,8 @@ pub const separator: u16 = 0x20
 const unusual: u8 = 255
 
 pub type Titles {
+  // Whether a mark is a unit like any other, or is left out as a space is.
+  pub readonly keeps_marks: Bool,
   // The characters of every title as UTF-16, with a separator after each title. A block of
   // separators follows, so that a search can always read a whole block.
   pub readonly units: List<u16>,
@@ -44,10 +47,10 @@ pub type Titles {
 
 type Tally { separators: u64, titles_before: Size, unusual_before: Size }
 
-pub fn Titles.new() -> Titles {
+pub fn Titles.new(keeps_marks: Bool) -> Titles {
   claim result.texts.size == 0
 
-  Titles { units: List.filled(block_size, separator) }
+  Titles { keeps_marks, units: List.filled(block_size, separator) }
 }
 
 // The number of units, not counting the block that follows them.
@@ -74,6 +77,7 @@ pub simd fn Titles.extend(edit self, more: [Text]) {
 
     append(
       title,
+      @keeps_marks,
       edit @units,
       edit @starts,
       edit @unusual_spans,
@@ -97,6 +101,7 @@ pub simd fn Titles.add(edit self, title: Str) {
   proof @loose.stays_for(old @units, @units, @texts, @starts.size)
   append(
     title,
+    @keeps_marks,
     edit @units,
     edit @starts,
     edit @unusual_spans,
@@ -241,6 +246,7 @@ inline fn utf8_size(unit: u16) -> Size { 1 + Int(unit >= 0x80) + Int(unit >= 0x8
 
 inline fn append(
   title: Str,
+  keeps_marks: Bool,
   edit units: List<u16>,
   edit starts: List<u8>,
   edit unusual_spans: List<Span>,
@@ -258,13 +264,21 @@ inline fn append(
   claim texts == old texts + [title.bytes]
   claim (old units).is_prefix_of(units) and (old starts).is_prefix_of(starts)
 
-  if append_simple(title, edit units, edit starts, edit after_spaces) {
-    proof adds_simple_title(old units, old starts, units, starts, unusual_spans, title)
+  if append_simple(title, keeps_marks, edit units, edit starts, edit after_spaces) {
+    proof adds_simple_title(old units, old starts, units, starts, unusual_spans, title, keeps_marks)
 
     // Syllables and ASCII aren't loose letters, so there's nothing to list.
     prove not reading.is_loose(title)
   } else {
-    append_any(title, edit units, edit starts, edit unusual_spans, edit after_spaces, edit listing)
+    append_any(
+      title,
+      keeps_marks,
+      edit units,
+      edit starts,
+      edit unusual_spans,
+      edit after_spaces,
+      edit listing,
+    )
   }
 
   proof stores_title(
@@ -285,6 +299,7 @@ inline fn append(
 
 fn append_any(
   title: Str,
+  keeps_marks: Bool,
   edit units: List<u16>,
   edit starts: List<u8>,
   edit spans: List<Span>,
@@ -316,7 +331,7 @@ fn append_any(
 
     span = reading.span_of(title, start, grapheme)
     spec (earlier_units, earlier_starts, earlier_spans) = (units, starts, spans)
-    reading.add_units(grapheme, edit units, at => { after_spaces.add(at) })
+    reading.add_units(grapheme, keeps_marks, edit units, at => { after_spaces.add(at) })
     add_span(span, units, edit starts, edit spans)
     proof adds_grapheme(
       earlier_units, earlier_starts, earlier_spans, units, starts, spans, first, title, span,
@@ -356,13 +371,14 @@ inline fn add_span(span: Span, units: [u16], edit starts: List<u8>, edit spans: 
 // by itself, so vectors can read the whole title at once. Returns false for any other title.
 inline fn append_simple(
   title: Str,
+  keeps_marks: Bool,
   edit units: List<u16>,
   edit starts: List<u8>,
   edit after_spaces: BitSet,
 ) -> Bool {
   require units.size == starts.size
 
-  spec kept = simple_starts(title, title.size)
+  spec kept = simple_starts(title, keeps_marks, title.size)
   claim starts == if result { old starts + kept } else { old starts }
   claim units == if result { old units + kept.map(at => simple_unit(title, at)) } else { old units }
   claim if result { is_simple(title) }
@@ -384,12 +400,14 @@ inline fn append_simple(
   }
 
   prove is_simple(title)
-  prove every k in 0..lane_count { has_bit(syllables | visible, k) == is_kept(title, k) }
+  dropped = if keeps_marks { 0 } else { masks.bitmask_x64(k => marks.is_ascii_mark(row[k])) }
+  wanted = syllables | (visible & ~dropped)
+  prove every k in 0..lane_count { has_bit(wanted, k) == is_kept(title, keeps_marks, k) }
   var lanes = [u8(0); lane_count], packed = [u8(0); blocks.compact_room]
   for k in 0..lane_count { lanes[k] = u8(k) }
-  blocks.compact(lanes, syllables | visible, edit packed)
+  blocks.compact(lanes, wanted, edit packed)
 
-  proof compacts_starts(title, lanes, syllables | visible)
+  proof compacts_starts(title, keeps_marks, lanes, wanted)
   var places = [u8(0); lane_count], found = [u16(0); lane_count]
   var leads = [u8(0); lane_count], middles = [u8(0); lane_count]
   var lasts = [u8(0); lane_count]
@@ -398,7 +416,7 @@ inline fn append_simple(
   for k in 0..lane_count { middles[k] = middle[Int(places[k] & 63)] }
   for k in 0..lane_count { lasts[k] = last[Int(places[k] & 63)] }
   prove every k in 0..kept.size {
-    places[k] == kept[k] and is_kept(title, kept[k]) and kept[k] < 64
+    places[k] == kept[k] and is_visible(title, kept[k]) and kept[k] < 64
   }
 
   prove every k in 0..kept.size {
@@ -412,8 +430,8 @@ inline fn append_simple(
     proof if k < kept.size { reads_unit(title, kept[k], leads[k], middles[k], lasts[k]) }
   }
 
-  mark_spaces(spaces, syllables | visible, starts.size, edit after_spaces)
-  size = starts.size + (syllables | visible).count_ones()
+  mark_spaces(spaces, wanted, starts.size, edit after_spaces)
+  size = starts.size + wanted.count_ones()
   units.extend(found)
   units.truncate(size)
   starts.extend(places)

@@ -1,4 +1,5 @@
 import /tests/samples
+import /tests/typing
 
 // Each unit, with its title and its span, as `reading` gives them.
 fn read_plainly(texts: [Text]) -> List<(u16, Int, Span)> {
@@ -25,13 +26,19 @@ fn Titles.contents(self) -> List<(u16, Int, Span)> {
 }
 
 fn expect_kept(texts: [Text]) {
-  var together = Titles(), singly = Titles()
-  together.extend(texts)
-  for text in texts { singly.add(text) }
-  expect together.contents() == read_plainly(texts)
-  expect singly.contents() == read_plainly(texts)
-  for all in [together, singly] {
-    expect all.units[..all.size()].count(unit => unit == separator) == texts.size
+  var expected = read_plainly(texts)
+  for keeps_marks in [true, false] {
+    if not keeps_marks {
+      expected.retain(((unit, _, _)) => not typing.marks.any(mark => Int(mark) == unit))
+    }
+
+    var together = Titles(keeps_marks), singly = Titles(keeps_marks)
+    together.extend(texts)
+    for text in texts { singly.add(text) }
+    for all in [together, singly] {
+      expect all.contents() == expected
+      expect all.units[..all.size()].count(unit => unit == separator) == texts.size
+    }
   }
 }
 
@@ -40,6 +47,10 @@ test "every ASCII character and every edge case is kept with its span" {
   expect_kept(
     chars.map(code => "{samples.every_char(code, code)}가 Z{samples.every_char(code, code)}")
   )
+}
+
+test "each mark is kept or left out, in a title that vectors read and in one that they don't" {
+  expect_kept(typing.marks.flat_map(mark => ["{mark}", "{mark}가{mark}a", "é{mark}\u{301}{mark}"]))
 }
 
 test "every syllable is kept with its span" {
@@ -59,7 +70,7 @@ test "mixed titles are kept with their spans" (seed: u32, sizes: List<u8>) {
 // The units of the titles, with a | after each title and a _ before each place that follows a
 // space.
 fn with_spaces(texts: [Text]) -> Text {
-  var all = Titles(), shown = List<u16>()
+  var all = Titles(keeps_marks: false), shown = List<u16>()
   all.extend(texts)
   for at, unit in all.units[..all.size()] {
     if all.after_spaces.has(at) { shown.push('_') }
@@ -70,12 +81,13 @@ fn with_spaces(texts: [Text]) -> Text {
 }
 
 test with_spaces {
-  ["신의 탑", "미생"]                  => "신의_탑|미생|"
-  ["  Re:제로   게임 ", "탑"]          => "_re:제로_게임_|탑|"
-  ["", " ", "탑"]                      => "|_|탑|"
-  ["다시\u{200b}제로\r\nㄳ\u{3164}😀"] => "다시_제로_ㄱㅅ_😀|"
+  ["신의 탑", "미생"]                      => "신의_탑|미생|"
+  ["  Re:제로   게임 ", "탑"]              => "_re제로_게임_|탑|"
+  ["가! 나 (다) - 라,마", "「가」 「나」"] => "가_나_다_라마|가_나|"
+  ["", " ", "탑"]                          => "|_|탑|"
+  ["다시\u{200b}제로\r\nㄳ\u{3164}😀"]     => "다시_제로_ㄱㅅ_😀|"
   // In these, the space is only part of a grapheme.
-  ["e \u{301}e", "\u{600} 가"]         => "e_\u{301}e|\u{600}_가|"
+  ["e \u{301}e", "\u{600} 가"]             => "e_\u{301}e|\u{600}_가|"
 }
 
 test "a space is noted wherever it is, in a title of any size" {

@@ -82,6 +82,9 @@ pub const invisible: List<Int> = [0xad, 0x200b, 0x200e, 0x200f, 0x2060, 0x3164, 
 
 fn is_space(c: Char) -> Bool { c.is_space() or invisible.has(Int(c)) }
 
+// The punctuation that a reader may leave out, as the ticket lists it.
+pub const marks: List<Char> = ".,:;!?'\"-~()[]·…‘’“”〈〉《》「」『』".char_list()
+
 // One character of a title or a query, and the bytes of the grapheme that it's in.
 data Typed { keys: Text, start: Int, end: Int, is_after_space: Bool }
 

@@ -268,20 +268,25 @@ spec fn is_simple(title: [u8]) -> Bool {
 }
 
 // Whether a character that isn't a space starts at `at`.
-spec fn is_kept(title: [u8], at: Int) -> Bool {
+spec fn is_visible(title: [u8], at: Int) -> Bool {
   starts_syllable(title, at) or '!' <= blocks.byte_at(title, at) <= '~'
 }
 
+// Whether one that becomes a unit does.
+spec fn is_kept(title: [u8], keeps_marks: Bool, at: Int) -> Bool {
+  is_visible(title, at) and (keeps_marks or not marks.is_ascii_mark(blocks.byte_at(title, at)))
+}
+
 // Where each of those starts, up to `end`.
-spec fn simple_starts(title: [u8], end: Int) -> [u8] {
+spec fn simple_starts(title: [u8], keeps_marks: Bool, end: Int) -> [u8] {
   require end <= title.size
 
-  claim every at in result { at < end and is_kept(title, at) }
+  claim every at in result { at < end and is_visible(title, at) }
   claim every i in 1..result.size { result[i - 1] < result[i] }
 
   if end <= 0 { return [] }
-  simple_starts(title, end - 1)
-    + if end <= lane_count and is_kept(title, end - 1) { [u8(end - 1)] } else { [] }
+  simple_starts(title, keeps_marks, end - 1)
+    + if end <= lane_count and is_kept(title, keeps_marks, end - 1) { [u8(end - 1)] } else { [] }
 }
 
 spec fn simple_unit(title: [u8], at: Int) -> u16 {
@@ -291,20 +296,22 @@ spec fn simple_unit(title: [u8], at: Int) -> u16 {
 }
 
 proof fn reads_unit(title: [u8], at: Int, lead: u8, middle: u8, last: u8) {
-  require is_kept(title, at), lead == blocks.byte_at(title, at)
+  require is_visible(title, at), lead == blocks.byte_at(title, at)
   require middle == blocks.byte_at(title, at + 1), last == blocks.byte_at(title, at + 2)
 
   claim unit_of(lead, middle, last) == simple_unit(title, at)
 }
 
-proof fn compacts_starts(title: [u8], lanes: blocks.Row, kept: u64) {
+proof fn compacts_starts(title: [u8], keeps_marks: Bool, lanes: blocks.Row, kept: u64) {
   require title.size <= lane_count
-  require every k in 0..lane_count { lanes[k] == k and has_bit(kept, k) == is_kept(title, k) }
+  require every k in 0..lane_count {
+    lanes[k] == k and has_bit(kept, k) == is_kept(title, keeps_marks, k)
+  }
 
-  claim blocks.compacted(lanes, kept, lane_count) == simple_starts(title, title.size)
+  claim blocks.compacted(lanes, kept, lane_count) == simple_starts(title, keeps_marks, title.size)
 
   prove every k in 0..=lane_count {
-    blocks.compacted(lanes, kept, k) == simple_starts(title, min(k, title.size))
+    blocks.compacted(lanes, kept, k) == simple_starts(title, keeps_marks, min(k, title.size))
   }
 }
 
@@ -315,13 +322,14 @@ proof fn adds_simple_title(
   more_starts: [u8],
   spans: [Span],
   title: [u8],
+  keeps_marks: Bool,
 ) {
   require is_utf8(title),
     is_simple(title),
     units.size == starts.size,
     spans.size == unusual_before(starts, starts.size)
 
-  spec kept = simple_starts(title, title.size)
+  spec kept = simple_starts(title, keeps_marks, title.size)
 
   require more_starts == starts + kept, more_units == units + kept.map(at => simple_unit(title, at))
 
