@@ -1,0 +1,63 @@
+// Compares a query with the units of one title that has kept its marks. A match passes over any
+// mark that the query doesn't have at that point.
+
+import ./keyboard
+import ./marks { is_mark }
+import ./pattern { Query, Slot }
+
+// Returns the number of units in the match that `units` begin with, or 0 if there's none. It has no
+// mark at either end that it could do without.
+pub inline fn size_at(query: Query, units: [u16], is_loose: Bool) -> Size {
+  claim result <= units.size
+
+  size = reach(query, units, is_loose)
+  if size > 1 and is_mark(units[0]) and reach(query, units[1..], is_loose) == size - 1 {
+    0
+  } else {
+    size
+  }
+}
+
+// The same, but the match may begin by passing over marks.
+fn reach(query: Query, units: [u16], is_loose: Bool) -> Size {
+  claim result <= units.size
+
+  var size: Size = if is_loose { reach_by_keys(query.keys, units) } else { 0 }
+  for slots in query.patterns { size = max(size, reach_by_slots(slots, units)) }
+  size
+}
+
+inline fn reach_by_slots(slots: [Slot], units: [u16]) -> Size {
+  require slots.size > 0
+
+  claim result <= units.size
+
+  var done: Size = 0
+  for at, unit in units {
+    if slots[done].accepts(unit) {
+      done += 1
+      if done == slots.size { return at + 1 }
+    } else if not is_mark(unit) {
+      break
+    }
+  }
+
+  0
+}
+
+fn reach_by_keys(keys: [Int], units: [u16]) -> Size {
+  claim result <= units.size
+
+  var rest = keys
+  for at, unit in units {
+    own = keyboard.keys_of(unit)
+    if own.all().starts_with(rest) { return at + 1 }
+    if rest.strip_prefix(own.all()) is some(left) {
+      rest = left
+    } else if not is_mark(unit) {
+      break
+    }
+  }
+
+  0
+}
