@@ -4,9 +4,11 @@ import ./blocks
 import ./highlights
 import ./keyboard
 import ./loose
+import ./marks { is_mark }
 import ./pattern { Query, Slot }
 import ./reading { Span }
 import ./scanning
+import ./skipping
 import ./titles { Titles, block_size }
 
 // The title whose units are `all.units[first..end]`.
@@ -32,6 +34,10 @@ pub inline fn Title.position(self) -> Int { @all.title_at(@first) }
 pub inline fn Title.size_at(self, query: Query, at: Size) -> Size {
   require at < @end
 
+  if @all.keeps_marks {
+    return skipping.size_at(query, @all.units[at..@end], @is_loose)
+  }
+
   var size: Size = if @is_loose { loose.reach(@all, query, at) } else { 0 }
   for slots in query.patterns {
     if begins_with(@all.units[at..@end], slots) { size = max(size, slots.size) }
@@ -51,6 +57,10 @@ inline fn begins_with(units: [u16], slots: [Slot]) -> Bool {
 
 // This is asked of every title that has a query's rarest word, so it works a block at a time.
 pub inline fn Title.has_match(self, query: Query) -> Bool {
+  if @all.keeps_marks {
+    return skipping.has_match(query, @all.units[@first..@end], @is_loose)
+  }
+
   for at in @first..@end by block_size {
     own = blocks.first_lanes(min(@end - at, block_size))
     for slots in query.patterns {
@@ -67,14 +77,20 @@ pub inline fn Title.has_match(self, query: Query) -> Bool {
   false
 }
 
-// Whether the keys that type the whole title are just those that type the query.
+// Whether the keys that type the whole title are just those that type the query, apart from
+// marks.
 pub fn Title.has_keys_of(self, query: Query) -> Bool {
   var rest = query.keys[..]
   for unit in @all.units[@first..@end] {
-    rest = rest.strip_prefix(keyboard.keys_of(unit).all()) else return false
+    if is_mark(unit) { continue }
+    rest = past_marks(rest).strip_prefix(keyboard.keys_of(unit).all()) else return false
   }
 
-  rest.is_empty()
+  past_marks(rest).is_empty()
+}
+
+inline fn past_marks(keys: [Int]) -> [Int] {
+  keys[(keys.find_where(key => not is_mark(key)) else keys.size)..]
 }
 
 // Returns the highlights for every match of any of the queries.

@@ -2,6 +2,7 @@
 // million that begin with the query, and this saves going through the others.
 
 import ./keyboard
+import ./marks
 import ./pattern { Query }
 import ./titles { Titles, separator }
 
@@ -52,10 +53,14 @@ pub inline fn Directory.each_candidate(self, query: Query, visit: fn(Size) -> Bo
   }
 }
 
-// This is a sum, so it doesn't depend on how the keys are divided into characters.
+// This is a sum, so it doesn't depend on how the keys are divided into characters. It leaves out
+// a query's marks, since the titles are without theirs.
 fn hash_of(keys: [Int]) -> u32 {
   var sum: u32 = 0
-  for key in keys { sum = sum +% scrambled(u32.wrap(key)) }
+  for key in keys {
+    if not marks.is_mark(key) { sum = sum +% scrambled(u32.wrap(key)) }
+  }
+
   sum
 }
 

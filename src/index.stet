@@ -5,6 +5,8 @@ import ./comparing { Title }
 import ./directory { Directory }
 import ./highlights
 import ./keystrokes
+import ./marked { Entry, Marked }
+import ./marks { Kinds }
 import ./pattern { Query }
 import ./postings { Plan, Postings }
 import ./ranking { Group, Ranking, Suggestion }
@@ -13,7 +15,7 @@ import ./results
 import ./scanning
 import ./titles { Titles, title_of }
 
-part suggesting, proofs/index, proofs/segments
+part punctuated, suggesting, proofs/index, proofs/segments
 
 // A title that matched. `title` is its position in the order that the titles were added, from 0.
 // There's at least one span, and they're in order and don't touch.
@@ -43,7 +45,9 @@ pub type Index {
 // A segment with no postings is scanned, and titles can still be added to it.
 type Segment {
   first_title: Size,
+  // These are without their marks.
   titles: Titles,
+  marked: Marked = Marked(),
   directory: Directory = Directory(),
   postings: Postings? = none,
 }
@@ -126,11 +130,12 @@ fn Segment.of(all: [Text], first: Size, end: Size, min_units: Size) -> Segment {
     and result.end() == end
     and result.is_part_of(all.map(title => title.bytes))
 
-  var titles = Titles(keeps_marks: true), directory = Directory()
+  var titles = Titles(keeps_marks: false), marked = Marked(), directory = Directory()
   titles.extend(all[first..end])
+  marked.extend(all[first..end])
   directory.update(titles)
   filed = if titles.size() >= min_units { Postings.of(titles) } else { none }
-  Segment { first_title: first, titles, directory, postings: filed }
+  Segment { first_title: first, titles, marked, directory, postings: filed }
 }
 
 // Adds a title after the others.
@@ -144,7 +149,7 @@ inline fn Index.add_and_file(edit self, title: Str, max_units: Size) {
   claim @texts == old @texts + [title.bytes]
 
   if @segments.last() is not some(Segment { postings: none, .. }) {
-    @segments.push(Segment { first_title: @count, titles: Titles(keeps_marks: true) })
+    @segments.push(Segment { first_title: @count, titles: Titles(keeps_marks: false) })
   }
 
   @segments[@segments.size - 1].add(title, max_units)
@@ -158,6 +163,7 @@ inline fn Segment.add(edit self, title: Str, max_units: Size) {
   claim @first_title == old @first_title and @titles.texts == old @titles.texts + [title.bytes]
 
   @titles.add(title)
+  @marked.add(title)
   @directory.update(@titles)
   if @titles.size() >= max_units { @postings = Postings.of(@titles) }
 }
@@ -180,6 +186,8 @@ pub fn Index.search(self, query: Str, limit: Size? = none) -> List<Hit> {
 
   spec typed = pattern.codes_of(reading.units_of(query))
   parsed = pattern.parse(query) else return []
+  if parsed.marks() != 0 { return @search_with_marks(parsed, limit) }
+
   plan = @plan(parsed)
   is_unlimited = limit is not some(most) or most >= @count
   is_long = plan is not some(chosen) or chosen.size >= min_entries_to_share

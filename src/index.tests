@@ -14,8 +14,11 @@ fn scanned_index(all: [Text]) -> Index { build(all, 1, Size.largest()) }
 fn expect_same_hits(filed: Index, scanned: Index, query: Str) {
   expected = scanned.search(query)
   expect filed.search(query) == expected
-  if pattern.parse(query) is some(parsed) {
-    expect filed.search_together(parsed, filed.plan(parsed)) == expected
+
+  // Only a query with no marks is searched for on all cores.
+  if pattern.parse(query)?.without_marks() is some(letters) {
+    expect filed.search_together(letters, filed.plan(letters))
+      == scanned.search_in_order(letters, none, none)
   }
 
   for limit in [0, 1, 3, 20] {

@@ -6,6 +6,7 @@
 import ./forms
 import ./keyboard { Letters }
 import ./keystrokes { ending_of, opening_of, vowel_of }
+import ./marks { Kinds }
 import ./reading
 import ./syllable
 
@@ -42,7 +43,7 @@ pub type Query {
   pub readonly patterns: List<Pattern>,
   // The keys that type it, which a title with loose letters is also compared by.
   pub readonly keys: List<Int>,
-} where patterns.size <= max_patterns, keys.size > 0
+} where 1 <= patterns.size <= max_patterns, keys.size > 0
   // No two match at the same place, since each has another ending in that syllable.
   claim every i in 0..@patterns.size {
     every j in 0..i { exclude_each_other(@patterns[i], @patterns[j]) }
@@ -127,6 +128,19 @@ pub fn parse(text: Str) -> Query? {
 }
 
 pub spec fn codes_of(units: [u16]) -> [Int] { units.map(unit => Int(unit)) }
+
+// The marks that were typed. It's 0 if there were none.
+pub inline fn Query.marks(self) -> Kinds {
+  var kinds: Kinds = 0
+  for slot in @patterns[0] { kinds |= marks.kind_of(slot.typed) }
+  kinds
+}
+
+// Returns the query as it would be without its marks, or none if it has nothing else.
+pub fn Query.without_marks(self) -> Query? {
+  units = @patterns[0].map(slot => slot.typed).filter(unit => not marks.is_mark(unit))
+  if units.is_empty() { none } else { Query.of(units) }
+}
 
 fn Query.of(typed: [u16]) -> Query {
   require typed.size > 0

@@ -1,15 +1,16 @@
 // Sorts the titles that are suggested into groups, and keeps those that fit in the limit.
 
 import ./comparing { Title }
+import ./marks
 import ./pattern { Query }
 import ./reading { Span }
 import ./titles { Titles, separator }
 
 // Why a title is suggested, from the best reason to the worst.
 pub type Group =
-  | exact   // The query's keys are just those of the whole title.
-  | start   // A match starts at the title's first character.
-  | word    // A match starts right after a space.
+  | exact   // The query's keys are just those of the whole title, apart from marks.
+  | start   // A match starts at the title's first character, or after only marks.
+  | word    // A match starts right after a space, or after a space and marks.
   | inside  // It only matches elsewhere.
   | apart   // The query doesn't match, but each of its words does.
 
@@ -33,9 +34,13 @@ pub inline fn group_at(all: Titles, at: Size) -> Group {
 pub fn group_of(title: Title, query: Query) -> Group {
   if title.has_keys_of(query) { return :exact }
 
+  var group = Group.inside
   for at in title.first..title.end {
-    group = group_at(title.all, at)
+    if group == :inside { group = group_at(title.all, at) }
     if group != :inside and title.size_at(query, at) > 0 { return group }
+
+    // What follows a mark is as much at the front as the mark is.
+    if not marks.is_mark(title.all.units[at]) { group = :inside }
   }
 
   :inside

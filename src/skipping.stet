@@ -5,6 +5,14 @@ import ./keyboard
 import ./marks { is_mark }
 import ./pattern { Query, Slot }
 
+pub fn has_match(query: Query, units: [u16], is_loose: Bool) -> Bool {
+  for at in 0..units.size {
+    if reach(query, units[at..], is_loose) > 0 { return true }
+  }
+
+  false
+}
+
 // Returns the number of units in the match that `units` begin with, or 0 if there's none. It has no
 // mark at either end that it could do without.
 pub inline fn size_at(query: Query, units: [u16], is_loose: Bool) -> Size {

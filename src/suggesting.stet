@@ -10,13 +10,25 @@ pub fn Index.suggest(self, query: Str, limit: Size? = none) -> List<Suggestion> 
   var best = Ranking(limit)
   for segment in @segments { segment.rank_exact(parsed, edit best) }
 
-  plan = @plan(parsed)
-  for segment in @segments { segment.rank_matches(parsed, plan, edit best) }
+  if parsed.marks() == 0 {
+    plan = @plan(parsed)
+    for segment in @segments { segment.rank_matches(parsed, plan, edit best) }
+  } else {
+    letters = parsed.without_marks()
+    for segment in @segments { segment.rank_marked(parsed, letters, edit best) }
+  }
 
   words = reading.words_of(query)
   if words.size >= 2 {
     different = Set.of(words).keys().filter_map(word => pattern.parse(word))
-    for segment in @segments { segment.rank_apart(parsed, different, edit best) }
+    if parsed.marks() == 0 {
+      for segment in @segments { segment.rank_apart(parsed, different, edit best) }
+    } else {
+      letters = different.filter_map(word => word.without_marks())
+      for segment in @segments {
+        segment.rank_marked_apart(parsed, different, letters, edit best)
+      }
+    }
   }
 
   best.best_first()
@@ -26,13 +38,22 @@ fn Segment.rank_exact(self, query: Query, edit best: Ranking) {
   if not best.has_room(:exact) { return }
 
   @directory.each_candidate(query, first => {
-    title = Title.around(@titles, first)
+    title = @title_for(query, first) else return true
     if title.has_keys_of(query) and title.has_match(query) {
       best.add(@suggestion(title, [query], :exact))
     }
 
     best.has_room(:exact)
   })
+}
+
+// Returns the title that starts at `first`, with its marks if the query has any. It's none if only
+// the query has.
+inline fn Segment.title_for(self, query: Query, first: Size) -> Title? {
+  require first < @titles.size()
+
+  if query.marks() == 0 { return Title.around(@titles, first) }
+  Title.around(@marked.titles, (try @marked.entry(@titles.title_at(first))).first)
 }
 
 // Adds the other titles that the search finds. One is only looked at if it has a match whose group
@@ -54,6 +75,21 @@ simd fn Segment.rank_matches(self, query: Query, plan: Plan?, edit best: Ranking
   })
 }
 
+// The same, for a query that has marks.
+simd fn Segment.rank_marked(self, query: Query, letters: Query?, edit best: Ranking) {
+  if not best.has_room(:start) { return }
+
+  @each_marked(letters, query.marks(), entry => {
+    title = Title.around(@marked.titles, entry.first)
+    group = ranking.group_of(title, query)
+    if group != :exact and best.has_room(group) and title.has_match(query) {
+      best.add(@suggestion(title, [query], group))
+    }
+
+    best.has_room(:start)
+  })
+}
+
 // Adds the titles that match each of a query's words, but not the query. Only the rarest word is
 // searched for, and the others are compared with each title that it's in.
 simd fn Segment.rank_apart(self, query: Query, words: [Query], edit best: Ranking) {
@@ -69,6 +105,26 @@ simd fn Segment.rank_apart(self, query: Query, words: [Query], edit best: Rankin
     title = Title.around(@titles, at)
     done = title.end
     if by_work[1..].all(((_, word)) => title.has_match(word)) and not title.has_match(query) {
+      best.add(@suggestion(title, words, :apart))
+    }
+
+    best.has_room(:apart)
+  })
+}
+
+// The same, for a query that has marks. `letters` are its words without them.
+simd fn Segment.rank_marked_apart(
+  self,
+  query: Query,
+  words: [Query],
+  letters: [Query],
+  edit best: Ranking,
+) {
+  if not best.has_room(:apart) { return }
+
+  @each_marked(letters.min_by(word => @work_for(word)), query.marks(), entry => {
+    title = Title.around(@marked.titles, entry.first)
+    if words.all(word => title.has_match(word)) and not title.has_match(query) {
       best.add(@suggestion(title, words, :apart))
     }
 
@@ -100,5 +156,11 @@ fn Segment.plan(self, query: Query) -> Plan? {
 }
 
 fn Segment.suggestion(self, title: Title, queries: [Query], group: Group) -> Suggestion {
-  Suggestion { title: @first_title + title.position(), spans: title.highlights(queries), group }
+  position = if title.all.keeps_marks {
+    @marked.entries[title.position()].position
+  } else {
+    title.position()
+  }
+
+  Suggestion { title: @first_title + position, spans: title.highlights(queries), group }
 }

@@ -72,13 +72,14 @@ const spaces: List<Int> = [
   0x2006, 0x2007, 0x2008, 0x2009, 0x200a, 0x2028, 0x2029, 0x202f, 0x205f, 0x3000,
 ]
 
-test "a search passes over every space and invisible character, and over nothing else" {
+test "a search passes over every space, invisible character and mark, and over nothing else" {
   set_time_limit(120s)
   blanks = (spaces + typing.invisible).sorted()
   chars = samples.every_char(0, 0xffff).char_list()
   hits = Index(chars.map(c => "<가{c}다>")).search("<가다>")
-  expect hits.map(hit => Int(chars[hit.title])) == blanks
+  expect hits.map(hit => Int(chars[hit.title])) == (blanks + typing.marks.map(c => Int(c))).sorted()
 
+  // A mark isn't passed over if it's typed.
   index = Index(["<가다>"])
   expect chars.filter(c => not index.search("<가{c}다>").is_empty()).map(c => Int(c)) == blanks
 }

@@ -41,7 +41,7 @@ pub fn every_char(from: Int, to: Int) -> Text {
 }
 
 // Few characters, which are close to each other, so that there are many matches and near misses.
-const close: List<Char> = "가각갂갃간갈갉고곡과괅교까나라사ㄱㄲㄳㄴㄹㄺㅅㅏㅗㅘ aA😀\u{1100}\u{1161}\u{11a8}\u{301}".char_list()
+const close: List<Char> = "가각갂갃간갈갉고곡과괅교까나라사ㄱㄲㄳㄴㄹㄺㅅㅏㅗㅘ aA!!.「😀\u{1100}\u{1161}\u{11a8}\u{301}".char_list()
 
 pub fn close_text(edit rng: random.Rng, max_size: Int) -> Text {
   Text.from_chars(List.filled_by(rng.below(max_size + 1), _ => close[rng.below(close.size)]))

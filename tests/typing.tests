@@ -85,11 +85,18 @@ fn is_space(c: Char) -> Bool { c.is_space() or invisible.has(Int(c)) }
 // The punctuation that a reader may leave out, as the ticket lists it.
 pub const marks: List<Char> = ".,:;!?'\"-~()[]·…‘’“”〈〉《》「」『』".char_list()
 
-// One character of a title or a query, and the bytes of the grapheme that it's in.
-data Typed { keys: Text, start: Int, end: Int, is_after_space: Bool }
+// One character of a title or a query, and the bytes of the grapheme that it's in. It starts a word
+// if there's nothing but marks between it and a space.
+data Typed { keys: Text, start: Int, end: Int, starts_word: Bool }
+
+fn Typed.is_mark(self) -> Bool { @keys.chars.any(c => marks.has(c)) }
+
+pub fn without_marks(text: Str) -> Text {
+  Text.from_chars(text.chars.filter(c => not marks.has(c)))
+}
 
 fn read_keys(text: Str) -> List<Typed> {
-  var all = List<Typed>(), start = 0, is_after_space = false
+  var all = List<Typed>(), start = 0, starts_word = false
   for grapheme in unicode.graphemes(text) {
     end = start + grapheme.size
     for c in plain.join(grapheme.lower_ascii()).chars {
@@ -101,10 +108,10 @@ fn read_keys(text: Str) -> List<Typed> {
       }
 
       for i, keys in parts {
-        all.push(Typed { keys, start, end, is_after_space: is_after_space and i == 0 })
+        all.push(Typed { keys, start, end, starts_word: starts_word and i == 0 })
       }
 
-      is_after_space = is_space(c)
+      starts_word = is_space(c) or starts_word and marks.has(c)
     }
 
     start = end
@@ -139,45 +146,64 @@ fn readings(query: Str) -> List<List<Text>> {
   all
 }
 
-// The keys that type a title or a query, apart from its spaces.
-pub fn all_keys(text: Str) -> Text { read_keys(text).map(each => each.keys).join("") }
+// The keys that type a title or a query, apart from its spaces and its marks.
+pub fn all_keys(text: Str) -> Text { without_marks(keys_with_marks(text)) }
+
+fn keys_with_marks(text: Str) -> Text { read_keys(text).map(each => each.keys).join("") }
 
 // The position of a match's first character, that character, and the byte where the match ends.
 data Match { at: Int, first: Typed, end: Int }
 
-fn matches_in(title: Str, query: Str) -> List<Match> {
-  chars = read_keys(title)
-  var all = List<Match>()
-  for wanted in readings(query) {
-    for at in 0..=chars.size - wanted.size {
-      var matches = true
-      for i, keys in wanted {
-        may_go_on = i == wanted.size - 1 or openings.has(keys)
-        found = chars[at + i].keys
-        if not (found == keys or (may_go_on and found.starts_with(keys))) { matches = false }
-      }
-
-      if matches {
-        all.push(Match { at, first: chars[at], end: chars[at + wanted.size - 1].end })
-      }
-    }
+// Returns the position after each way to match a reading from `at` on, with any marks left out.
+fn ends_of_reading(wanted: [Text], chars: [Typed], at: Int) -> List<Int> {
+  keys = wanted.first() else return [at]
+  found = chars.get(at) else return []
+  may_go_on = wanted.size == 1 or openings.has(keys)
+  var ends = List<Int>()
+  if found.keys == keys or (may_go_on and found.keys.starts_with(keys)) {
+    ends.append(ends_of_reading(wanted[1..], chars, at + 1))
   }
+
+  if found.is_mark() { ends.append(ends_of_reading(wanted, chars, at + 1)) }
+  ends
+}
+
+// The same, for keys.
+fn ends_of_keys(pressed: Str, chars: [Typed], at: Int) -> List<Int> {
+  found = chars.get(at) else return []
+  var ends = List<Int>()
+  if found.keys.starts_with(pressed) {
+    ends.push(at + 1)
+  } else if pressed.strip_prefix(found.keys) is some(rest) {
+    ends.append(ends_of_keys(rest, chars, at + 1))
+  }
+
+  if found.is_mark() { ends.append(ends_of_keys(pressed, chars, at + 1)) }
+  ends
+}
+
+fn matches_in(title: Str, query: Str) -> List<Match> {
+  (chars, ways, pressed) = (read_keys(title), readings(query), keys_with_marks(query))
 
   // In a title with a loose letter, the query's keys also match from the start of any character.
-  pressed = all_keys(query)
-  if title.chars.any(c => c is 'ㄱ'..='ㅣ') and not pressed.is_empty() {
-    for at, first in chars {
-      var keys = ""
-      for last in chars[at..] {
-        keys.add(last.keys)
-        if keys.size < pressed.size { continue }
-        if keys.starts_with(pressed) { all.push(Match { at, first, end: last.end }) }
-        break
-      }
-    }
+  is_by_keys = title.chars.any(c => c is 'ㄱ'..='ㅣ') and not pressed.is_empty()
+  var runs = List<(Int, Int)>()
+  for at in 0..chars.size {
+    var ends = ways.flat_map(wanted => ends_of_reading(wanted, chars, at))
+    if is_by_keys { ends.append(ends_of_keys(pressed, chars, at)) }
+    for end in ends { runs.push((at, end)) }
   }
 
-  all
+  // A run doesn't count if it's just another one with more marks around it.
+  tight = runs.filter(((at, end)) => not runs.any(((from, to)) => {
+    at <= from
+      and to <= end
+      and to - from < end - at
+      and chars[at..from].all(each => each.is_mark())
+      and chars[to..end].all(each => each.is_mark())
+  }))
+
+  tight.map(((at, end)) => Match { at, first: chars[at], end: chars[end - 1].end })
 }
 
 // Returns each run of the title's bytes that a match covers.
@@ -236,7 +262,11 @@ fn suggestion(title: Str, query: Str) -> (Text, List<Match>)? {
   }
 
   if all_keys(title) == all_keys(query) { return ("exact", matches) }
-  if matches.any(found => found.at == 0) { return ("start", matches) }
-  if matches.any(found => found.first.is_after_space) { return ("word", matches) }
+  chars = read_keys(title)
+  if matches.any(found => chars[..found.at].all(each => each.is_mark())) {
+    return ("start", matches)
+  }
+
+  if matches.any(found => found.first.starts_word) { return ("word", matches) }
   ("inside", matches)
 }

@@ -1,0 +1,128 @@
+import hangul { Index, Span, split }
+
+// A title may have square brackets of its own, so these show highlights by braces.
+fn with_braces(title: Str, spans: [Span]) -> Text {
+  var text: Text = title
+  for span in reverse spans {
+    text.insert(span.end, "}")
+    text.insert(span.start, "\{")
+  }
+
+  text
+}
+
+// Returns what `ask` shows for the titles. It expects the same of them when they're split, and when
+// they're added one by one.
+fn shown(titles: [Text], ask: fn(Index, [Text]) -> List<Text>) -> List<Text> {
+  found = ask(Index(titles), titles)
+  for is_split in [false, true] {
+    all = titles.map(title => if is_split { split(title) } else { title })
+    var singly = Index()
+    for title in all { singly.add(title) }
+    for index in [Index(all), singly] {
+      expect ask(index, all) == found.map(line => if is_split { split(line) } else { line })
+    }
+  }
+
+  found
+}
+
+fn listed(titles: [Text], query: Str, limit: Size? = none) -> List<Text> {
+  shown(titles, (index, all) => {
+    index.search(query, limit).map(hit => with_braces(all[hit.title], hit.spans))
+  })
+}
+
+fn suggested(titles: [Text], query: Str, limit: Size? = none) -> List<Text> {
+  shown(titles, (index, all) => {
+    index.suggest(query, limit)
+      .map(best => "{best.group.name} {with_braces(all[best.title], best.spans)}")
+  })
+}
+
+fn marked(title: Str, query: Str) -> Text? { listed([title], query).first() }
+
+fn grouped(title: Str, query: Str) -> Text? { suggested([title], query).first() }
+
+test "a title is found without its marks" {
+  titles: List<Text> = ["D.P 개의 날", "Dr. 프로스트", "안녕, 엄마"]
+  expect listed(titles, "dp") == [`{D.P} 개의 날`]
+  expect listed(titles, "dr프") == [`{Dr. 프}로스트`]
+  expect listed(titles, each("안녕엄마", "ㅇㄴㅇㅁ", "안녕, 엄마")) == [`{안녕, 엄마}`]
+  expect listed(titles, "안녕") == [`{안녕}, 엄마`]
+}
+
+test "other signs have to be typed" {
+  titles: List<Text> = ["1+1 로맨스", "1.1 패치"]
+  expect listed(titles, "11") == [`{1.1} 패치`]
+  expect listed(titles, "1+1") == [`{1+1} 로맨스`]
+}
+
+// Any or all of the marks may be left out, with every way of matching.
+test marked {
+  "나, 너, 우리!", "난"                        => `{나, 너}, 우리!`
+  "나, 너, 우리!", "나넝"                      => `{나, 너, 우}리!`
+  "나, 너, 우리!", "우리"                      => `나, 너, {우리}!`
+  "나, 너, 우리!", "나우리"                    => none
+  "나, 너, 우리!", "ㄴㄴ,ㅇ"                   => `{나, 너, 우}리!`
+  "나, 너, 우리!", "난,"                       => `{나, 너,} 우리!`
+  "잠깐만요… 공작님?! (외전)", "요공작님외"    => `잠깐만{요… 공작님?! (외}전)`
+  "잠깐만요… 공작님?! (외전)", "요… 공작님외"  => `잠깐만{요… 공작님?! (외}전)`
+  "잠깐만요… 공작님?! (외전)", "요 공작님! 외" => `잠깐만{요… 공작님?! (외}전)`
+  "안녕~ㅠㅠ", "안녀유"                        => `{안녕~ㅠ}ㅠ`
+  "안녕~ㅠㅠ!", "안녀유ㅠ!"                    => `{안녕~ㅠㅠ!}`
+}
+
+// A mark that's typed has to be there, and is highlighted.
+test marked {
+  "안녕, 엄마", "안녕. 엄마" => none
+  "안녕, 엄마", "안,녕"      => none
+  "안녕, 엄마", "안녕,,"     => none
+  "안녕 엄마", "안녕,"       => none
+  "잠깐만요…", "요..."       => none
+  "곰!", "고!"               => none
+  "간,", "가,ㄴ"             => none
+  "[제로] 게임", "["         => `{[}제로] 게임`
+  "[제로] 게임", "[제로]"    => `{[제로]} 게임`
+  "[[가!!", "[가!"           => `[{[가!}!`
+  "?!", "!"                  => `?{!}`
+  "가!나?", "!?"             => none
+}
+
+test "hits for a query with marks come in order, up to the limit" {
+  titles: List<Text> = ["가!", "가", "!가", "나 가! 가!", "가?!"]
+  expect listed(titles, "가!") == [`{가!}`, `나 {가!} {가!}`, `{가?!}`]
+  expect listed(titles, "가!", limit: 2) == [`{가!}`, `나 {가!} {가!}`]
+  expect listed(titles, "!", limit: 2) == [`가{!}`, `{!}가`]
+  expect listed(titles, each("가!", "!"), limit: 0) == []
+  expect listed(["가!", "!나"], each("가!나", "!!")) == []
+}
+
+test "marks at the front don't keep a title out of Start or Word" {
+  titles: List<Text> = ["Re:제로", "다시 「제로」부터", "[제로] 게임"]
+  expect suggested(titles, "제로")
+    == [`start [{제로}] 게임`, `word 다시 「{제로}」부터`, `inside Re:{제로}`]
+  expect suggested(titles, "제로부") == [`word 다시 「{제로」부}터`]
+}
+
+test grouped {
+  "D.P 개의 날", "dp 개"      => `start {D.P 개}의 날`
+  "D.P 개의 날", "날 dp"      => `apart {D.P} 개의 {날}`
+  "D.P 개의 날", "날 d.p"     => `apart {D.P} 개의 {날}`
+  "D.P 개의 날", "날. dp"     => none
+  "D.P 개의 날", "p"          => `inside D.{P} 개의 날`
+  "“[제로] 게임”", "["        => `start “{[}제로] 게임”`
+  "다시 (「제로」)", "제로」" => `word 다시 (「{제로」})`
+  "가! 나다", "!나"           => `inside 가{! 나}다`
+  "가 - 나", "나 -"           => `apart 가 {-} {나}`
+  "가! 나?", "? !"            => `apart 가{!} 나{?}`
+}
+
+test "a title is exact with or without its marks, if the search finds it" {
+  titles: List<Text> = ["안녕 엄마야", "안녕, 엄마!", "안녕 엄마", "?!", "!"]
+  expect suggested(titles, "안녕엄마")
+    == [`exact {안녕, 엄마}!`, `exact {안녕 엄마}`, `start {안녕 엄마}야`]
+  expect suggested(titles, "안녕 엄마!") == [`exact {안녕, 엄마!}`]
+  expect suggested(titles, "!") == [`exact ?{!}`, `exact {!}`, `inside 안녕, 엄마{!}`]
+  expect suggested(titles, "?!", limit: 1) == [`exact {?!}`]
+}
