@@ -1,6 +1,5 @@
 // Compares queries with one title, which a lookup or a scan has already picked out.
 
-import ./blocks
 import ./highlights
 import ./keyboard
 import ./loose
@@ -9,7 +8,7 @@ import ./pattern { Query, Slot }
 import ./reading { Span }
 import ./scanning
 import ./skipping
-import ./titles { Titles, block_size }
+import ./titles { Titles }
 
 // The title whose units are `all.units[first..end]`.
 pub type Title {
@@ -55,26 +54,12 @@ inline fn begins_with(units: [u16], slots: [Slot]) -> Bool {
   true
 }
 
-// This is asked of every title that has a query's rarest word, so it works a block at a time.
 pub inline fn Title.has_match(self, query: Query) -> Bool {
   if @all.keeps_marks {
     return skipping.has_match(query, @all.units[@first..@end], @is_loose)
   }
 
-  for at in @first..@end by block_size {
-    own = blocks.first_lanes(min(@end - at, block_size))
-    for slots in query.patterns {
-      if (scanning.match_starts(@all, at, slots) & own) != 0 { return true }
-    }
-  }
-
-  if @is_loose {
-    for at in @first..@end {
-      if loose.reach(@all, query, at) > 0 { return true }
-    }
-  }
-
-  false
+  scanning.has_match(@all, query, @first, @end, @is_loose)
 }
 
 // Whether the keys that type the whole title are just those that type the query, apart from

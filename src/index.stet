@@ -130,9 +130,9 @@ fn Segment.of(all: [Text], first: Size, end: Size, min_units: Size) -> Segment {
     and result.end() == end
     and result.is_part_of(all.map(title => title.bytes))
 
-  var titles = Titles(keeps_marks: false), marked = Marked(), directory = Directory()
+  var titles = Titles(keeps_marks: false), directory = Directory()
   titles.extend(all[first..end])
-  marked.extend(all[first..end])
+  marked = Marked.of(all[first..end], titles)
   directory.update(titles)
   filed = if titles.size() >= min_units { Postings.of(titles) } else { none }
   Segment { first_title: first, titles, marked, directory, postings: filed }
@@ -162,8 +162,9 @@ inline fn Segment.add(edit self, title: Str, max_units: Size) {
 
   claim @first_title == old @first_title and @titles.texts == old @titles.texts + [title.bytes]
 
+  first = @titles.size()
   @titles.add(title)
-  @marked.add(title)
+  @marked.add(title, first, @titles.size() - 1)
   @directory.update(@titles)
   if @titles.size() >= max_units { @postings = Postings.of(@titles) }
 }

@@ -9,50 +9,56 @@ import ./skipping
 import ./titles { Titles }
 
 pub type Marked {
-  // The marks of every title, whether or not it has any.
-  pub readonly kinds: List<Kinds>,
   pub readonly titles: Titles,
   // One for each of `titles`.
-  pub readonly entries: List<Entry>,
+  pub readonly entries: List<Entry> = [],
+  // For every title, whether or not it has marks, the number of its entry.
+  numbers: List<Size?> = [],
 }
 
-// The title whose units are `titles.units[first..end]`, and its position among all the titles.
-pub data Entry { position: Size, first: Size, end: Size, is_loose: Bool }
-
-pub fn Marked.new() -> Marked {
-  Marked { kinds: [], titles: Titles(keeps_marks: true), entries: [] }
+// A title that has marks. Its units are `first..end` here, and `bare_first..bare_end` among all the
+// titles, which are without their marks.
+pub data Entry {
+  position: Size,
+  kinds: Kinds,
+  is_loose: Bool,
+  first: Size,
+  end: Size,
+  bare_first: Size,
+  bare_end: Size,
 }
 
-pub simd fn Marked.extend(edit self, more: [Text]) {
-  @kinds.reserve(more.size)
-  for title in more { @add(title) }
+pub inline fn Entry.may_have(self, wanted: Kinds) -> Bool { (@kinds & wanted) == wanted }
+
+pub fn Marked.new() -> Marked { Marked { titles: Titles(keeps_marks: true) } }
+
+// `bare` has just these titles.
+pub simd fn Marked.of(texts: [Text], bare: Titles) -> Marked {
+  var marked = Marked(), first: Size = 0
+  marked.numbers.reserve(texts.size)
+  for title in texts {
+    end = bare.bounds_at(first).1
+    marked.add(title, first, end)
+    first = end + 1
+  }
+
+  marked
 }
 
 // Every title is added, so that their positions are known.
-pub inline fn Marked.add(edit self, title: Str) {
+pub inline fn Marked.add(edit self, title: Str, bare_first: Size, bare_end: Size) {
   kinds = marks.kinds_in(title)
-  if kinds != 0 {
-    first = @titles.size()
-    @titles.add(title)
-    is_loose = reading.has_loose_letter(title)
-    @entries.push(Entry { position: @kinds.size, first, end: @titles.size() - 1, is_loose })
-  }
+  if kinds == 0 { return @numbers.push(none) }
 
-  @kinds.push(kinds)
-}
-
-// Whether a title may have all of these marks.
-pub inline fn Marked.may_have(self, position: Size, wanted: Kinds) -> Bool {
-  require position < @kinds.size
-
-  (@kinds[position] & wanted) == wanted
+  (position, first) = (@numbers.size, @titles.size())
+  @titles.add(title)
+  (is_loose, end) = (reading.has_loose_letter(title), @titles.size() - 1)
+  @numbers.push(@entries.size)
+  @entries.push(Entry { position, kinds, is_loose, first, end, bare_first, bare_end })
 }
 
 // Returns none if the title has no marks.
-pub fn Marked.entry(self, position: Size) -> Entry? {
-  entry = try @entries.get(@entries.partition_point(each => each.position < position))
-  if entry.position == position { entry } else { none }
-}
+pub inline fn Marked.entry(self, position: Size) -> Entry? { @entries[try @numbers[position]] }
 
 // Returns the highlights for every match in a title.
 pub fn Marked.highlights(self, entry: Entry, query: Query) -> List<Span> {

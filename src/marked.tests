@@ -2,9 +2,9 @@ import /tests/samples
 import /tests/typing
 
 fn marked_of(texts: [Text]) -> Marked {
-  var all = Marked()
-  all.extend(texts)
-  all
+  var bare = Titles(keeps_marks: false)
+  bare.extend(texts)
+  Marked.of(texts, bare)
 }
 
 test "a title is kept if it has a mark, and for no other character" {
@@ -16,14 +16,14 @@ test "a title is kept if it has a mark, and for no other character" {
 test "a mark is noticed wherever it is, in a title of any size" {
   for mark in typing.marks {
     all = marked_of(List.filled_by(140, count => "{"a".repeat(count)}{mark}가"))
-    expect all.kinds == List.filled(140, marks.kind_of(Int(mark)))
+    expect all.entries.map(entry => entry.kinds) == List.filled(140, marks.kind_of(Int(mark)))
   }
 }
 
 test "a title is found by its position among all of them, and highlighted with its marks" {
   all = marked_of(["가", "가, 나!", "", "!"])
   query = pattern.parse("나!") else panic("it isn't blank")
-  expect all.entry(0) is none and all.entry(2) is none and all.entry(4) is none
+  expect all.entry(0) is none and all.entry(2) is none
   expect all.entry(1).map(entry => all.highlights(entry, query)) == [Span { start: 5, end: 9 }]
   expect all.entry(3).map(entry => all.highlights(entry, query).size) == 0
 }

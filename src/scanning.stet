@@ -63,6 +63,26 @@ pub inline fn count_titles(all: Titles, query: Query) -> Size {
   count
 }
 
+// Whether there's a match in one title, whose units are `first..end`.
+pub inline fn has_match(all: Titles, query: Query, first: Size, end: Size, is_loose: Bool) -> Bool {
+  require end < all.size()
+
+  for at in first..end by block_size {
+    own = blocks.first_lanes(min(end - at, block_size))
+    for slots in query.patterns {
+      if (match_starts(all, at, slots) & own) != 0 { return true }
+    }
+  }
+
+  if is_loose {
+    for at in first..end {
+      if loose.reach(all, query, at) > 0 { return true }
+    }
+  }
+
+  false
+}
+
 const sample_blocks = 32
 
 // Guesses how many matches a query's patterns have, from a few blocks that are spread evenly.

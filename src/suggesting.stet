@@ -15,7 +15,8 @@ pub fn Index.suggest(self, query: Str, limit: Size? = none) -> List<Suggestion> 
     for segment in @segments { segment.rank_matches(parsed, plan, edit best) }
   } else {
     letters = parsed.without_marks()
-    for segment in @segments { segment.rank_marked(parsed, letters, edit best) }
+    plan = if letters is some(rest) { @plan(rest) } else { none }
+    for segment in @segments { segment.rank_marked(parsed, letters, plan, edit best) }
   }
 
   words = reading.words_of(query)
@@ -76,10 +77,10 @@ simd fn Segment.rank_matches(self, query: Query, plan: Plan?, edit best: Ranking
 }
 
 // The same, for a query that has marks.
-simd fn Segment.rank_marked(self, query: Query, letters: Query?, edit best: Ranking) {
+simd fn Segment.rank_marked(self, query: Query, letters: Query?, plan: Plan?, edit best: Ranking) {
   if not best.has_room(:start) { return }
 
-  @each_marked(letters, query.marks(), entry => {
+  @each_marked(query.marks(), letters, plan, entry => {
     title = Title.around(@marked.titles, entry.first)
     group = ranking.group_of(title, query)
     if group != :exact and best.has_room(group) and title.has_match(query) {
@@ -122,7 +123,9 @@ simd fn Segment.rank_marked_apart(
 ) {
   if not best.has_room(:apart) { return }
 
-  @each_marked(letters.min_by(word => @work_for(word)), query.marks(), entry => {
+  rarest = letters.min_by(word => @work_for(word))
+  plan = if rarest is some(word) { @plan(word) } else { none }
+  @each_marked(query.marks(), rarest, plan, entry => {
     title = Title.around(@marked.titles, entry.first)
     if words.all(word => title.has_match(word)) and not title.has_match(query) {
       best.add(@suggestion(title, words, :apart))
