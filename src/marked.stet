@@ -12,15 +12,14 @@ pub type Marked {
   pub readonly titles: Titles,
   // One for each of `titles`.
   pub readonly entries: List<Entry> = [],
-  // For every title, whether or not it has marks, the number of its entry.
-  numbers: List<Size?> = [],
+  // The marks of every title, whether or not it has any.
+  kinds: List<Kinds> = [],
 }
 
 // A title that has marks. Its units are `first..end` here, and `bare_first..bare_end` among all the
 // titles, which are without their marks.
 pub data Entry {
   position: Size,
-  kinds: Kinds,
   is_loose: Bool,
   first: Size,
   end: Size,
@@ -28,14 +27,12 @@ pub data Entry {
   bare_end: Size,
 }
 
-pub inline fn Entry.may_have(self, wanted: Kinds) -> Bool { (@kinds & wanted) == wanted }
-
 pub fn Marked.new() -> Marked { Marked { titles: Titles(keeps_marks: true) } }
 
 // `bare` has just these titles.
 pub simd fn Marked.of(texts: [Text], bare: Titles) -> Marked {
   var marked = Marked(), first: Size = 0
-  marked.numbers.reserve(texts.size)
+  marked.kinds.reserve(texts.size)
   for title in texts {
     end = bare.bounds_at(first).1
     marked.add(title, first, end)
@@ -47,18 +44,26 @@ pub simd fn Marked.of(texts: [Text], bare: Titles) -> Marked {
 
 // Every title is added, so that their positions are known.
 pub inline fn Marked.add(edit self, title: Str, bare_first: Size, bare_end: Size) {
-  kinds = marks.kinds_in(title)
-  if kinds == 0 { return @numbers.push(none) }
+  (position, kinds) = (@kinds.size, marks.kinds_in(title))
+  @kinds.push(kinds)
+  if kinds == 0 { return }
 
-  (position, first) = (@numbers.size, @titles.size())
+  first = @titles.size()
   @titles.add(title)
   (is_loose, end) = (reading.has_loose_letter(title), @titles.size() - 1)
-  @numbers.push(@entries.size)
-  @entries.push(Entry { position, kinds, is_loose, first, end, bare_first, bare_end })
+  @entries.push(Entry { position, is_loose, first, end, bare_first, bare_end })
+}
+
+// Whether a title may have all of these marks.
+pub inline fn Marked.may_have(self, position: Size, wanted: Kinds) -> Bool {
+  (@kinds[position] & wanted) == wanted
 }
 
 // Returns none if the title has no marks.
-pub inline fn Marked.entry(self, position: Size) -> Entry? { @entries[try @numbers[position]] }
+pub fn Marked.entry(self, position: Size) -> Entry? {
+  entry = try @entries.get(@entries.partition_point(each => each.position < position))
+  if entry.position == position { entry } else { none }
+}
 
 // Returns the highlights for every match in a title.
 pub fn Marked.highlights(self, entry: Entry, query: Query) -> List<Span> {

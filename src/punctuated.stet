@@ -47,10 +47,10 @@ inline fn Segment.each_marked(
     var next = 0
     filed.each_match(@titles, query, chosen, (_, at, _) => {
       position = @titles.title_at(at)
-      if position < next { return true }
+      if position < next or not @marked.may_have(position, kinds) { return true }
 
       next = position + 1
-      @marked.entry(position) is not some(entry) or not entry.may_have(kinds) or visit(entry)
+      @marked.entry(position) is not some(entry) or visit(entry)
     })
 
     return
@@ -58,7 +58,11 @@ inline fn Segment.each_marked(
 
   // Few titles have the marks, so this is quicker than a scan.
   for entry in @marked.entries {
-    if entry.may_have(kinds) and @has_letters(entry, letters) and not visit(entry) { return }
+    if @marked.may_have(entry.position, kinds)
+        and @has_letters(entry, letters)
+        and not visit(entry) {
+      return
+    }
   }
 }
 
