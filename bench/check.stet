@@ -64,6 +64,19 @@ fn main() {
     queries.extend([query, query.first_chars(2)])
   }
 
+  // A title with marks is found with them or without, whether it was filed or is still scanned.
+  for from in [0, 500_000, 999_000] {
+    at = from
+      + (titles[from..].find_where(title => title.contains("Lv.99 ")) else panic("it's common"))
+    bare = titles[at].replace(".", "")
+    for query in [titles[at], bare] {
+      check(index.search(query).any(hit => hit.title == at), "the search past marks for {query}")
+    }
+
+    queries.append(catalog.typed_in_full(titles[at]) + [bare])
+  }
+
+  queries.extend(["!", "…", ";", "ㅇ?", "~ㄱ", "아!", "re: ㅇ", "? ㅇ"])
   for query in queries + ["유"] {
     expected = scan(small, query)
     check(index.search(query) == expected, "the search for {query}")

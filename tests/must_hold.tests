@@ -7,7 +7,7 @@ import ./samples
 import ./typing { all_keys, screens }
 
 // Few, so that titles often begin alike or take the same keys. A keyboard can type each one.
-const letters: List<Char> = "가각간갈갉고과나난라사ㄱㄳㄴㅅㅏㅗaA!😀".char_list()
+const letters: List<Char> = "가각간갈갉고과나난라사ㄱㄳㄴㅅㅏㅗaA![…😀".char_list()
 
 fn some_titles(edit rng: random.Rng) -> List<Text> {
   words = List.filled_by(2 + rng.below(6), _ => {
@@ -38,9 +38,16 @@ test "only an exact title overtakes the one that's being typed, which ends up fi
   titles = some_titles(edit rng)
   index = index_of(titles, is_split)
   wanted = rng.below(titles.size)
-  for typed in [titles[wanted], typing.words_of(titles[wanted]).join("")] {
+  for typed in [
+    titles[wanted],
+    typing.words_of(titles[wanted]).join(""),
+    samples.with_fewer_marks(edit rng, titles[wanted]),
+  ] {
+    // Leaving out marks may leave a space at the front, or nothing to type.
+    if typing.words_of(typed).is_empty() { continue }
+
     var ahead = List.filled_by(titles.size, at => Int(at))
-    for screen in screens(typed) {
+    for screen in screens(typed).filter(shown => not typing.words_of(shown).is_empty()) {
       now = ahead_of(wanted, index.suggest(screen))
       expect now.all(other => ahead.has(other) or all_keys(titles[other]) == all_keys(screen))
       ahead = now
@@ -60,7 +67,7 @@ test "a title stays suggested while any of its words are typed, in any order" (
   wanted = rng.below(titles.size)
   words = typing.words_of(titles[wanted])
   typed = List.filled_by(1 + rng.below(5), _ => words[rng.below(words.size)]).join(" ")
-  for screen in screens(typed) {
+  for screen in screens(typed) + screens(samples.with_fewer_marks(edit rng, typed).trim()) {
     expect index.suggest(screen).count(each => each.title == wanted) == 1
   }
 }

@@ -1,4 +1,8 @@
-import hangul { Index, Span, split }
+import hangul { Index, Span, join, split }
+import random
+import ./plain { char }
+import ./samples
+import ./typing { screens, without_marks }
 
 // A title may have square brackets of its own, so these show highlights by braces.
 fn with_braces(title: Str, spans: [Span]) -> Text {
@@ -125,4 +129,52 @@ test "a title is exact with or without its marks, if the search finds it" {
   expect suggested(titles, "안녕 엄마!") == [`exact {안녕, 엄마!}`]
   expect suggested(titles, "!") == [`exact ?{!}`, `exact {!}`, `inside 안녕, 엄마{!}`]
   expect suggested(titles, "?!", limit: 1) == [`exact {?!}`]
+}
+
+// What must hold. These don't use the model's rules for what matches.
+
+// A title that a keyboard can type, with many marks, and sometimes loose letters.
+fn punctuated_title(edit rng: random.Rng) -> Text {
+  is_loose = rng.below(3) == 0
+  Text.from_chars(List.filled_by(1 + rng.below(12), _ => match rng.below(9) {
+    0..=2 => typing.marks[rng.below(typing.marks.size)]
+    3 => [' ', 'D', '1', '+', '!'][rng.below(5)]
+    4 | 5 if is_loose => char(0x3131 + rng.below(51))
+    6 => char(0xac00 + 28 * rng.below(399))
+    else => char(0xac00 + rng.below(11_172))
+  }))
+}
+
+test "a title stays while it's typed with none, some or all of its marks" (
+  seed: u32,
+  is_split: Bool,
+) {
+  var rng = random.new(seed)
+  title = punctuated_title(edit rng)
+  index = Index([if is_split { split(title) } else { title }])
+  for typed in [without_marks(title), samples.with_fewer_marks(edit rng, title), title] {
+    for screen in screens(typed.trim()) + screens(typed.replace(" ", "")) {
+      expect index.search(screen).size == 1 and index.suggest(screen)[0].group != :inside
+    }
+  }
+}
+
+test "a title that's typed in full is highlighted from its first letter to its last" (
+  seed: u32,
+  is_split: Bool,
+) {
+  var rng = random.new(seed)
+  (front, back) = (each("", "「", "… ("), each("", "?!", "” ~"))
+  body = "가{punctuated_title(edit rng)}힣"
+  title = if is_split { split(front + body + back) } else { front + body + back }
+  for typed in [without_marks(body), samples.with_fewer_marks(edit rng, body)] {
+    spans = Index([title]).search(screens(typed).last() else "").flat_map(hit => hit.spans)
+    expect spans.map(span => join(title[span.start..span.end])) == [body]
+  }
+}
+
+test "a long run of marks is passed over" {
+  dots = ".".repeat(300)
+  expect marked("{dots}가{dots}나{dots}", each("가나", "가.나")) == "{dots}\{가{dots}나}{dots}"
+  expect marked("{dots}가{dots}", ".가.") == "{dots[1..]}\{.가.}{dots[1..]}"
 }

@@ -2,6 +2,7 @@
 
 import random
 import ./plain { char }
+import ./typing
 
 // The characters on both sides of each range that matters, and ones of every size in UTF-8. In
 // some, such as U+1100's neighbor U+2100 and the four-byte ones, a few bytes look like Korean.
@@ -54,4 +55,9 @@ pub fn close_titles(edit rng: random.Rng, count: Size) -> List<Text> {
     gap = [" ", " ", " ", "", "  ", "\u{200b}", "\u{3164}"][rng.below(7)]
     List.filled_by(1 + rng.below(4), _ => words[rng.below(words.size)]).join(gap)
   })
+}
+
+// Leaves out about half of the text's marks.
+pub fn with_fewer_marks(edit rng: random.Rng, text: Str) -> Text {
+  Text.from_chars(text.chars.filter(c => not typing.marks.has(c) or rng.below(2) == 0))
 }
