@@ -15,7 +15,7 @@ import ./results
 import ./scanning
 import ./titles { Titles, title_of }
 
-part punctuated, suggesting, proofs/index, proofs/segments
+part punctuated, suggesting, proofs/index, proofs/punctuated, proofs/segments
 
 // A title that matched. `title` is its position in the order that the titles were added, from 0.
 // There's at least one span, and they're in order and don't touch.
@@ -53,6 +53,7 @@ type Segment {
 }
   claim if @postings is some(filed) { filed.are_for(@titles.units) }
   claim @directory.listed <= @titles.size()
+  claim @marked.is_for(@titles)
 
 spec fn suits(plan: Plan?, query: Query) -> Bool {
   plan is not some(chosen) or chosen.is_for(query)
@@ -165,6 +166,10 @@ inline fn Segment.add(edit self, title: Str, max_units: Size) {
   first = @titles.size()
   @titles.add(title)
   @marked.add(title, first, @titles.size() - 1)
+  proof {
+    (old @marked).stays_for(@marked, old @titles, @titles, title)
+  }
+
   @directory.update(@titles)
   if @titles.size() >= max_units { @postings = Postings.of(@titles) }
 }
@@ -182,11 +187,18 @@ pub fn Index.search(self, query: Str, limit: Size? = none) -> List<Hit> {
 
   // The highlights cover each match in their title, and nothing else.
   claim if pattern.parse(query) is some(parsed) {
-    every hit in result { @is_hit(hit, parsed) }
+    every hit in result {
+      if keystrokes.has_mark(parsed.typed()) {
+        @is_marked_hit(hit, parsed)
+      } else {
+        @is_hit(hit, parsed)
+      }
+    }
   }
 
   spec typed = pattern.codes_of(reading.units_of(query))
   parsed = pattern.parse(query) else return []
+  prove parsed.typed() == typed
   if parsed.marks() != 0 { return @search_with_marks(parsed, limit) }
 
   plan = @plan(parsed)
@@ -208,7 +220,16 @@ pub spec fn Index.has_match(self, title: Int, typed: [Int]) -> Bool {
   any segment in @segments { segment.has_match(title, typed) }
 }
 
+// A query that has marks has to match both without them and with them.
 spec fn Segment.has_match(self, title: Int, typed: [Int]) -> Bool {
+  if not keystrokes.has_mark(typed) { return @has_bare_match(title, typed) }
+
+  letters = keystrokes.without_marks(typed)
+  (letters.size == 0 or @has_bare_match(title, letters))
+    and @marked.has_match(title - @first_title, typed)
+}
+
+spec fn Segment.has_bare_match(self, title: Int, typed: [Int]) -> Bool {
   any at in 0..@titles.size() {
     results.matches(@titles, typed, at) and @first_title + title_of(@titles.units, at) == title
   }
@@ -230,6 +251,15 @@ pub spec fn Index.are_the_matches(self, hits: [Hit], typed: [Int], limit: Size?)
 
 spec fn Index.is_hit(self, hit: Hit, query: Query) -> Bool {
   any segment in @segments { segment.is_hit(hit, query, segment.titles.size()) }
+}
+
+spec fn Index.is_marked_hit(self, hit: Hit, query: Query) -> Bool {
+  any segment in @segments {
+    any entry in segment.marked.entries {
+      hit.title == segment.first_title + entry.position
+        and segment.marked.are_lit(hit.spans, entry, query, entry.end)
+    }
+  }
 }
 
 fn Index.search_in_order(self, query: Query, plan: Plan?, limit: Size?) -> List<Hit> {
@@ -284,6 +314,7 @@ fn Index.search_together(self, query: Query, plan: Plan?) -> List<Hit> {
   parallel.parts(edit hits, bounds, (number, edit part) => {
     invariant hits.size == total and @are_first_hits(hits[..bounds[number]], query, number)
 
+    prove number < @segments.size
     if not part.is_empty() { @segments[number].fill_hits(query, plan, edit part) }
   })
 

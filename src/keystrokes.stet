@@ -187,6 +187,55 @@ pub spec fn size_by_keys(keys: [Int], title: [u16], at: Int) -> Int {
   if keys.is_prefix_of(keys_from(title, at)) { reached(title, at, keys.size) } else { 0 }
 }
 
+// The punctuation that a reader may leave out of a title.
+const marks: List<Char> = ".,:;!?'\"-~()[]·…‘’“”〈〉《》「」『』".char_list()
+
+pub spec fn is_mark(code: Int) -> Bool {
+  any mark in marks { Int(mark) == code }
+}
+
+pub spec fn has_mark(typed: [Int]) -> Bool {
+  any code in typed { is_mark(code) }
+}
+
+pub spec fn without_marks(typed: [Int]) -> [Int] { typed.filter(code => not is_mark(code)) }
+
+// Whether the rest of one title, with its marks, begins with the query. A mark that the query
+// doesn't have at that point is passed over.
+pub spec fn fits_past_marks(typed: [Int], rest: [u16]) -> Bool {
+  decreases rest.size
+
+  if typed.size == 0 or rest.size == 0 { return false }
+  if stands_for(typed[0], typed.size == 1, rest[0]) {
+    typed.size == 1 or fits_past_marks(typed[1..], rest[1..])
+  } else {
+    is_mark(rest[0]) and fits_past_marks(typed, rest[1..])
+  }
+}
+
+// The number of its characters that a query's keys match in the same way, or 0 if they don't.
+pub spec fn size_by_keys_past_marks(keys: [Int], rest: [u16]) -> Int {
+  decreases rest.size
+
+  claim 0 <= result <= rest.size
+
+  if rest.size == 0 { return 0 }
+  own = keys_of(rest[0])
+  if keys.is_prefix_of(own) { return 1 }
+  if not own.is_prefix_of(keys) and not is_mark(rest[0]) { return 0 }
+  more =
+    size_by_keys_past_marks(if own.is_prefix_of(keys) { keys[own.size..] } else { keys }, rest[1..])
+  if more == 0 { 0 } else { more + 1 }
+}
+
+pub spec fn matches_past_marks(typed: [Int], rest: [u16], is_loose: Bool) -> Bool {
+  fits_past_marks(typed, rest)
+    or fits_past_marks(moved_out(typed), rest)
+    or fits_past_marks(moved_out(moved_out(typed)), rest)
+    or fits_past_marks(moved_in(typed), rest)
+    or is_loose and size_by_keys_past_marks(keys_in(typed), rest) > 0
+}
+
 // Whether one more key can turn the first query into the second.
 pub spec fn is_next(before: [Int], after: [Int]) -> Bool {
   last = before.last() else return false
@@ -238,6 +287,58 @@ pub proof fn one_key_never_finds_more_by_keys(before: [Int], after: [Int], title
   }
 
   only_adds_keys(before, after)
+}
+
+// And for a match that passes over marks.
+pub proof fn one_key_never_finds_more_past_marks(
+  before: [Int],
+  after: [Int],
+  rest: [u16],
+  is_loose: Bool,
+) {
+  require is_next(before, after), every typed in before { typed >= 0 }
+
+  claim if matches_past_marks(after, rest, is_loose) { matches_past_marks(before, rest, is_loose) }
+
+  only_adds_keys(before, after)
+  fewer_keys_pass_marks(keys_in(before), keys_in(after), rest)
+  once = moved_out(after)
+  if is_longer(before, after) {
+    passes_marks_when_shorter(before, after, rest)
+    stays_longer(before, after)
+    earlier = if is_longer(before, once) { before } else { moved_out(before) }
+    passes_marks_when_shorter(earlier, once, rest)
+    stays_longer(earlier, once)
+    passes_marks_when_shorter(earlier, moved_out(once), rest)
+    passes_marks_when_shorter(moved_out(earlier), moved_out(once), rest)
+    if fits_past_marks(moved_in(after), rest) { moved_passes_marks_before(before, after, rest) }
+  } else {
+    a_vowel_takes_a_consonant(before, after)
+    passes_marks_when_shorter(moved_out(before), after, rest)
+  }
+}
+
+// A key takes no mark away, and without its marks the query is the same or has one more key.
+pub proof fn one_key_keeps_marks(before: [Int], after: [Int]) {
+  require is_next(before, after), every typed in before { typed >= 0 }
+
+  spec (fewer, more) = (without_marks(before), without_marks(after))
+  claim every code in before { not is_mark(code) or after.has(code) }
+  claim fewer.size == 0 or fewer == more or is_next(fewer, more)
+
+  front = before[..before.size - 1]
+  if before.is_prefix_of(after) {
+    prove after == before + after[before.size..]
+    prove more == fewer + without_marks(after[before.size..])
+  } else {
+    (last, newest) = (before[before.size - 1], after[after.size - 1])
+    takes_back_a_key(last)
+    takes_back_a_key(newest)
+    prove not is_mark(last) and not is_mark(newest)
+    prove before == front + [last]
+    prove fewer == without_marks(front) + [last]
+    prove more == without_marks(front) + after[front.size..]
+  }
 }
 
 // Any run of a title's units matches there, and so does that run with any syllables cut down to

@@ -2,19 +2,23 @@
 // looked up without them, so only a query that has a mark reads this.
 
 import ./highlights
+import ./keystrokes
 import ./marks { Kinds }
 import ./pattern { Query }
 import ./reading { Span }
 import ./skipping
-import ./titles { Titles }
+import ./titles { Titles, separator, title_of }
+
+part proofs/marked
 
 pub type Marked {
   pub readonly titles: Titles,
   // One for each of `titles`.
   pub readonly entries: List<Entry> = [],
   // The marks of every title, whether or not it has any.
-  kinds: List<Kinds> = [],
+  pub readonly kinds: List<Kinds> = [],
 }
+  claim are_entries(@entries, @titles, @kinds.size)
 
 // A title that has marks. Its units are `first..end` here, and `bare_first..bare_end` among all the
 // titles, which are without their marks.
@@ -27,15 +31,32 @@ pub data Entry {
   bare_end: Size,
 }
 
-pub fn Marked.new() -> Marked { Marked { titles: Titles(keeps_marks: true) } }
+pub fn Marked.new() -> Marked {
+  claim result.kinds.size == 0 and result.entries.size == 0
+
+  Marked { titles: Titles(keeps_marks: true) }
+}
 
 // `bare` has just these titles.
 pub simd fn Marked.of(texts: [Text], bare: Titles) -> Marked {
+  proved require bare.texts == texts.map(title => title.bytes)
+
+  claim result.is_for(bare)
+
   var marked = Marked(), first: Size = 0
   marked.kinds.reserve(texts.size)
-  for title in texts {
+  for _position, title in texts {
+    invariant marked.kinds.size == _position and marked.is_within(bare)
+    invariant first <= bare.size()
+      and title_of(bare.units, first) == _position
+      and (first == 0 or bare.units[first - 1] == separator)
+
+    proof bare.is_padded()
     end = bare.bounds_at(first).1
+    proof titles.titles_only_grow(bare.units, first, end)
+    spec before = marked
     marked.add(title, first, end)
+    proof before.stays_within(marked, bare, first, end)
     first = end + 1
   }
 
@@ -44,34 +65,68 @@ pub simd fn Marked.of(texts: [Text], bare: Titles) -> Marked {
 
 // Every title is added, so that their positions are known.
 pub inline fn Marked.add(edit self, title: Str, bare_first: Size, bare_end: Size) {
+  claim @extends(old self, title, bare_first, bare_end)
+
   (position, kinds) = (@kinds.size, marks.kinds_in(title))
   @kinds.push(kinds)
   if kinds == 0 { return }
 
   first = @titles.size()
   @titles.add(title)
+  prove every i, entry in @entries { @titles.has_title(i, entry.first, entry.end) } by {
+    (old @titles).keeps_title(@titles, i, entry.first, entry.end)
+  }
+
   (is_loose, end) = (reading.has_loose_letter(title), @titles.size() - 1)
   @entries.push(Entry { position, is_loose, first, end, bare_first, bare_end })
 }
 
 // Whether a title may have all of these marks.
 pub inline fn Marked.may_have(self, position: Size, wanted: Kinds) -> Bool {
+  require position < @kinds.size
+
+  claim result == @has_kinds(position, wanted)
+
   (@kinds[position] & wanted) == wanted
 }
 
 // Returns none if the title has no marks.
 pub fn Marked.entry(self, position: Size) -> Entry? {
+  claim if result is some(entry) {
+    @entries.has(entry) and entry.position == position
+  } else {
+    not @has_entry(position)
+  }
+
   entry = try @entries.get(@entries.partition_point(each => each.position < position))
   if entry.position == position { entry } else { none }
 }
 
 // Returns the highlights for every match in a title.
 pub fn Marked.highlights(self, entry: Entry, query: Query) -> List<Span> {
+  proved require @entries.has(entry)
+
+  claim (result.size > 0) == @finds(entry, query)
+  claim @are_lit(result, entry, query, entry.end)
+
   var spans = List<Span>()
   for at in entry.first..entry.end {
+    invariant @are_lit(spans, entry, query, at)
+    invariant (spans.size > 0) == any place in entry.first..at { @size_at(entry, query, place) > 0 }
+    invariant spans.size == 0 or spans[spans.size - 1].start <= @titles.origin(at - 1).0
+
     size = skipping.size_at(query, @titles.units[at..entry.end], entry.is_loose)
-    if size > 0 { highlights.add(edit spans, @titles.span_at(at, size)) }
+    proof @comes_to(entry, query, at)
+    spec before = spans
+    if size > 0 {
+      span = @titles.span_at(at, size)
+      highlights.add(edit spans, span)
+      proof @lights(before, span, spans, entry, query, at)
+    } else {
+      proof @passes(spans, entry, query, at)
+    }
   }
 
+  proof @finds_a_tight_match(entry, query, entry.first)
   spans
 }

@@ -2,6 +2,7 @@
 
 import masks
 import ./blocks { lane_count }
+import ./keystrokes
 
 // Vector code applies this to every lane, so it has no branches.
 pub inline fn is_ascii_mark(byte: u8) -> Bool {
@@ -18,6 +19,8 @@ pub inline fn is_ascii_mark(byte: u8) -> Bool {
 // Most characters are syllables, so those are ruled out first. Past ASCII, the marks are the middle
 // dot, the curly quotes, the ellipsis and the brackets from 〈 to 』.
 pub inline fn is_mark(code: Int) -> Bool {
+  claim result == keystrokes.is_mark(code)
+
   if code > 0x300f { return false }
   if u8.of(code) is some(byte) { return is_ascii_mark(byte) or byte == 0xb7 }
   code is 0x2018 | 0x2019 | 0x201c | 0x201d | 0x2026 | 0x3008..=0x300f
@@ -26,7 +29,16 @@ pub inline fn is_mark(code: Int) -> Bool {
 // A bit for each mark that a text has, to rule titles out quickly. Some marks share a bit.
 pub type Kinds = u32
 
+// Whether the bits include one for each of a query's marks.
+pub spec fn are_for(kinds: Kinds, typed: [Int]) -> Bool {
+  every code in typed { not keystrokes.is_mark(code) or has_bit(kinds, code % 32) }
+}
+
 pub inline fn kind_of(code: Size) -> Kinds {
+  claim every k in 0..32 {
+    has_bit(result, k) == (keystrokes.is_mark(code) and code % 32 == k)
+  }
+
   if is_mark(code) { u32(1) << (code % 32) } else { 0 }
 }
 

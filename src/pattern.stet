@@ -100,6 +100,10 @@ pub spec fn Query.is_for(self, typed: [Int]) -> Bool {
   @keys == keystrokes.keys_in(typed) and are_patterns_for(@patterns, typed)
 }
 
+pub spec fn is_parsed(query: Query?, typed: [Int]) -> Bool {
+  if query is some(parsed) { parsed.is_for(typed) } else { typed.size == 0 }
+}
+
 // A query's patterns match just where `keystrokes` says that it does.
 pub proof fn matches_as_typed(query: Query, typed: [Int], units: [u16], at: Int) {
   require query.is_for(typed)
@@ -129,16 +133,50 @@ pub fn parse(text: Str) -> Query? {
 
 pub spec fn codes_of(units: [u16]) -> [Int] { units.map(unit => Int(unit)) }
 
+// The characters that were typed.
+pub spec fn Query.typed(self) -> [Int] { @patterns[0].map(slot => Int(slot.typed)) }
+
+// Whether these are just the bits for its marks.
+pub spec fn Query.has_kinds(self, kinds: Kinds) -> Bool {
+  opaque
+
+  every k in 0..32 {
+    has_bit(kinds, k) == any code in @typed() { keystrokes.is_mark(code) and code % 32 == k }
+  }
+}
+
 // The marks that were typed. It's 0 if there were none.
 pub inline fn Query.marks(self) -> Kinds {
+  claim (result != 0) == keystrokes.has_mark(@typed())
+  claim @has_kinds(result)
+
   var kinds: Kinds = 0
-  for slot in @patterns[0] { kinds |= marks.kind_of(slot.typed) }
+  for _number, slot in @patterns[0] {
+    invariant (kinds != 0) == any i in 0.._number { keystrokes.is_mark(@typed()[i]) }
+    invariant every k in 0..32 {
+      has_bit(kinds, k)
+        == any i in 0.._number { keystrokes.is_mark(@typed()[i]) and @typed()[i] % 32 == k }
+    }
+
+    kinds |= marks.kind_of(slot.typed)
+  }
+
   kinds
 }
 
 // Returns the query as it would be without its marks, or none if it has nothing else.
 pub fn Query.without_marks(self) -> Query? {
-  units = @patterns[0].map(slot => slot.typed).filter(unit => not marks.is_mark(unit))
+  claim is_parsed(result, keystrokes.without_marks(@typed()))
+
+  var units = List<u16>()
+  for _number, slot in @patterns[0] {
+    invariant codes_of(units) == keystrokes.without_marks(@typed()[.._number])
+      and not units.has(0x20)
+
+    prove @typed()[.._number + 1] == @typed()[.._number] + [Int(slot.typed)]
+    if not marks.is_mark(slot.typed) { units.push(slot.typed) }
+  }
+
   if units.is_empty() { none } else { Query.of(units) }
 }
 

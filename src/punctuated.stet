@@ -4,69 +4,129 @@
 part of index
 
 fn Index.search_with_marks(self, query: Query, limit: Size?) -> List<Hit> {
+  proved require query.is_for(query.typed()) and keystrokes.has_mark(query.typed())
+
+  claim @are_the_matches(result, query.typed(), limit)
+  claim every hit in result { @is_marked_hit(hit, query) and @is_highlighted(hit) }
+
   letters = query.without_marks()
-  plan = if letters is some(rest) { @plan(rest) } else { none }
+  plan = @plan_for(letters)
   var hits = List<Hit>()
-  for number, segment in @segments {
-    if hits.size == limit { break }
+  for number in 0..@segments.size {
+    invariant @has_marked_hits(hits, query, limit, titles_in(@segments, number))
+
+    if hits.size == limit {
+      proof @fills_up(hits, query, limit, titles_in(@segments, number), @count)
+      break
+    }
+
     if number == 1 and plan is some(chosen) { prefetch(@segments[1..], chosen) }
-    segment.add_marked_hits(query, letters, plan, limit, edit hits)
+    @add_marked_hits(number, query, letters, plan, limit, edit hits)
   }
 
   hits
 }
 
-simd fn Segment.add_marked_hits(
+inline fn Index.plan_for(self, letters: Query?) -> Plan? {
+  claim suits_letters(result, letters)
+
+  @plan(try letters)
+}
+
+simd fn Index.add_marked_hits(
   self,
+  number: Size,
   query: Query,
   letters: Query?,
   plan: Plan?,
   limit: Size?,
   edit hits: List<Hit>,
 ) {
-  @each_marked(query.marks(), letters, plan, entry => {
-    spans = @marked.highlights(entry, query)
+  require number < @segments.size
+  proved require is_split(query, letters) and suits_letters(plan, letters) and hits.size != limit
+  proved require @has_marked_hits(hits, query, limit, @segments[number].first_title)
+
+  claim @has_marked_hits(hits, query, limit, @segments[number].end())
+
+  segment = @segments[number]
+  kinds = query.marks()
+  spec var done = 0, stop = segment.titles.texts.size
+  segment.each_marked(kinds, letters, plan, (_from, entry) => {
+    invariant done == _from and stop == segment.titles.texts.size and hits.size != limit
+    invariant @has_marked_hits(hits, query, limit, segment.first_title + done)
+
+    proof @passes_titles(hits, number, query, letters, kinds, limit, done, entry.position)
+    spans = segment.marked.highlights(entry, query)
+    spec (before, found) = (hits, spans)
     if not spans.is_empty() {
-      hits.push(Hit { title: @first_title + entry.position, spans })
+      hits.push(Hit { title: segment.first_title + entry.position, spans })
     }
 
+    proof @takes_title(before, found, hits, number, query, letters, kinds, limit, entry)
+    spec done = entry.position + 1
+    spec stop = if hits.size == limit { done } else { stop }
     hits.size != limit
   })
+
+  proof @passes_titles(hits, number, query, letters, kinds, limit, done, stop)
+  proof if hits.size == limit {
+    @fills_up(hits, query, limit, segment.first_title + stop, segment.end())
+  }
 }
 
 // Visits each title that may have the marks and that the letters find, in order, until `visit`
-// returns false.
+// returns false. For the caller's proof, it also passes the position after the title before.
 inline fn Segment.each_marked(
   self,
   kinds: Kinds,
   letters: Query?,
   plan: Plan?,
-  visit: fn(Entry) -> Bool,
+  visit: fn(Int, Entry) -> Bool,
 ) {
-  if @postings is some(filed) and letters is some(query) and plan is some(chosen) {
-    var next = 0
-    filed.each_match(@titles, query, chosen, (_, at, _) => {
-      position = @titles.title_at(at)
-      if position < next or not @marked.may_have(position, kinds) { return true }
+  proved require suits_letters(plan, letters)
 
-      next = position + 1
-      @marked.entry(position) is not some(entry) or visit(entry)
+  var from = 0
+  if @postings is some(filed) and letters is some(query) and plan is some(chosen) {
+    spec var done = 0, is_stopped = false
+    filed.each_match(@titles, query, chosen, (_from, at, _) => {
+      invariant done == _from and not is_stopped and @has_passed(kinds, query, from, done)
+
+      proof @comes_to_title(kinds, query, from, done, at)
+      position = @titles.title_at(at)
+      spec done = at + 1
+      if position < from or not @marked.may_have(position, kinds) { return true }
+
+      entry = @marked.entry(position) else return true
+      goes_on = visit(from, entry)
+      from = position + 1
+      spec is_stopped = not goes_on
+      goes_on
     })
 
+    proof if not is_stopped { @has_no_more(kinds, query, from, done) }
     return
   }
 
   // Few titles have the marks, so this is quicker than a scan.
-  for entry in @marked.entries {
-    if @marked.may_have(entry.position, kinds)
-        and @has_letters(entry, letters)
-        and not visit(entry) {
-      return
+  for _number, entry in @marked.entries {
+    invariant @has_skipped(kinds, letters, from, _number)
+
+    proof @comes_to_entry(kinds, letters, from, _number)
+    if @marked.may_have(entry.position, kinds) and @has_letters(entry, letters) {
+      if not visit(from, entry) { return }
+      from = entry.position + 1
     }
   }
+
+  proof @comes_to_entry(kinds, letters, from, @marked.entries.size)
 }
 
 inline fn Segment.has_letters(self, entry: Entry, letters: Query?) -> Bool {
+  proved require @marked.entries.has(entry)
+
+  claim result == @is_found(entry.position, letters)
+
   query = letters else return true
+  proof @looks_in_title(entry, query)
   scanning.has_match(@titles, query, entry.bare_first, entry.bare_end, entry.is_loose)
 }

@@ -2,6 +2,7 @@
 
 import masks
 import ./blocks
+import ./keystrokes
 import ./loose
 import ./pattern { Pattern, Query, max_patterns }
 import ./results { finds_nothing, found, has_matched, is_match }
@@ -67,16 +68,39 @@ pub inline fn count_titles(all: Titles, query: Query) -> Size {
 pub inline fn has_match(all: Titles, query: Query, first: Size, end: Size, is_loose: Bool) -> Bool {
   require end < all.size()
 
-  for at in first..end by block_size {
+  claim result == any at in first..end {
+    query.size_at(all.units, at) > 0
+      or is_loose and keystrokes.size_by_keys(query.keys, all.units, at) > 0
+  }
+
+  var at = first
+  while at < end {
+    invariant first <= at
+      and every place in first..min(at, end) { query.size_at(all.units, place) == 0 }
+
     own = blocks.first_lanes(min(end - at, block_size))
-    for slots in query.patterns {
-      if (match_starts(all, at, slots) & own) != 0 { return true }
+    for _number, slots in query.patterns {
+      invariant every i in 0.._number {
+        every place in at..min(at + block_size, end) {
+          not pattern.fits(query.patterns[i], all.units, place)
+        }
+      }
+
+      starts = match_starts(all, at, slots) & own
+      if starts != 0 {
+        spec place = at + masks.first_set_bit(starts)
+        prove first <= place < end and pattern.fits(slots, all.units, place)
+        prove query.size_at(all.units, place) > 0
+        return true
+      }
     }
+
+    at += block_size
   }
 
   if is_loose {
-    for at in first..end {
-      if loose.reach(all, query, at) > 0 { return true }
+    for start in first..end {
+      if loose.reach(all, query, start) > 0 { return true }
     }
   }
 

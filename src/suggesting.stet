@@ -15,7 +15,7 @@ pub fn Index.suggest(self, query: Str, limit: Size? = none) -> List<Suggestion> 
     for segment in @segments { segment.rank_matches(parsed, plan, edit best) }
   } else {
     letters = parsed.without_marks()
-    plan = if letters is some(rest) { @plan(rest) } else { none }
+    plan = @plan_for(letters)
     for segment in @segments { segment.rank_marked(parsed, letters, plan, edit best) }
   }
 
@@ -41,7 +41,7 @@ fn Segment.rank_exact(self, query: Query, edit best: Ranking) {
   @directory.each_candidate(query, first => {
     title = @title_for(query, first) else return true
     if title.has_keys_of(query) and title.has_match(query) {
-      best.add(@suggestion(title, [query], :exact))
+      best.add(@suggestion(@titles.title_at(first), title, [query], :exact))
     }
 
     best.has_room(:exact)
@@ -71,20 +71,25 @@ simd fn Segment.rank_matches(self, query: Query, plan: Plan?, edit best: Ranking
     title = Title.around(@titles, at)
     done = title.end
     group = ranking.group_of(title, query)
-    if group != :exact { best.add(@suggestion(title, [query], group)) }
+    if group != :exact {
+      best.add(@suggestion(title.position(), title, [query], group))
+    }
+
     best.has_room(:start)
   })
 }
 
 // The same, for a query that has marks.
 simd fn Segment.rank_marked(self, query: Query, letters: Query?, plan: Plan?, edit best: Ranking) {
+  proved require suits_letters(plan, letters)
+
   if not best.has_room(:start) { return }
 
-  @each_marked(query.marks(), letters, plan, entry => {
+  @each_marked(query.marks(), letters, plan, (_, entry) => {
     title = Title.around(@marked.titles, entry.first)
     group = ranking.group_of(title, query)
     if group != :exact and best.has_room(group) and title.has_match(query) {
-      best.add(@suggestion(title, [query], group))
+      best.add(@suggestion(entry.position, title, [query], group))
     }
 
     best.has_room(:start)
@@ -106,7 +111,7 @@ simd fn Segment.rank_apart(self, query: Query, words: [Query], edit best: Rankin
     title = Title.around(@titles, at)
     done = title.end
     if by_work[1..].all(((_, word)) => title.has_match(word)) and not title.has_match(query) {
-      best.add(@suggestion(title, words, :apart))
+      best.add(@suggestion(title.position(), title, words, :apart))
     }
 
     best.has_room(:apart)
@@ -125,10 +130,10 @@ simd fn Segment.rank_marked_apart(
 
   rarest = letters.min_by(word => @work_for(word))
   plan = if rarest is some(word) { @plan(word) } else { none }
-  @each_marked(query.marks(), rarest, plan, entry => {
+  @each_marked(query.marks(), rarest, plan, (_, entry) => {
     title = Title.around(@marked.titles, entry.first)
     if words.all(word => title.has_match(word)) and not title.has_match(query) {
-      best.add(@suggestion(title, words, :apart))
+      best.add(@suggestion(entry.position, title, words, :apart))
     }
 
     best.has_room(:apart)
@@ -158,12 +163,12 @@ fn Segment.plan(self, query: Query) -> Plan? {
   (try @postings).plan(query)
 }
 
-fn Segment.suggestion(self, title: Title, queries: [Query], group: Group) -> Suggestion {
-  position = if title.all.keeps_marks {
-    @marked.entries[title.position()].position
-  } else {
-    title.position()
-  }
-
+fn Segment.suggestion(
+  self,
+  position: Size,
+  title: Title,
+  queries: [Query],
+  group: Group,
+) -> Suggestion {
   Suggestion { title: @first_title + position, spans: title.highlights(queries), group }
 }

@@ -94,7 +94,9 @@ pub simd fn Titles.extend(edit self, more: [Text]) {
 }
 
 pub simd fn Titles.add(edit self, title: Str) {
-  claim @texts == old @texts + [title.bytes] and @size() >= (old self).size()
+  claim @texts == old @texts + [title.bytes] and @size() > (old self).size()
+  claim @has_title(old @texts.size, (old self).size(), @size() - 1)
+  claim (old @units)[..(old self).size()].is_prefix_of(@units)
 
   @units.truncate(@starts.size)
   proof stays_stored(old @units, @units, @starts, @unusual_spans, @texts)
@@ -164,6 +166,7 @@ pub inline fn Titles.bounds_at(self, at: Size) -> (Size, Size) {
   require at < @size()
 
   claim result.0 <= at <= result.1 < @size()
+  claim @units[result.1] == separator and every place in at..result.1 { @units[place] != separator }
 
   (block, lane) = (at - at % block_size, at % block_size)
   separators = @tallies[at / block_size].separators
@@ -194,6 +197,14 @@ pub spec fn title_of(units: [u16], at: Int) -> Int {
   } else {
     title_of(units, at - 1) + Int(units.get(at - 1) == separator)
   }
+}
+
+// Whether the title at a position has the units `first..end`.
+pub spec fn Titles.has_title(self, position: Int, first: Int, end: Int) -> Bool {
+  0 <= first <= end < @size()
+    and title_of(@units, first) == position == title_of(@units, end)
+    and (first == 0 or @units[first - 1] == separator)
+    and @units[end] == separator
 }
 
 // Whether a unit is in a title that has a loose letter.

@@ -73,7 +73,7 @@ proof fn Index.matches_in_order(self, query: Query, count: Int) {
 proof fn Segment.finds_as_typed(self, query: Query, typed: [Int], title: Int) {
   require query.is_for(typed)
 
-  claim @matching(query).has(title) == @has_match(title, typed)
+  claim @matching(query).has(title) == @has_bare_match(title, typed)
 
   units = @titles.units
   results.finds_just_the_matches(@titles, query, @titles.size(), title - @first_title)
@@ -85,7 +85,7 @@ proof fn Segment.finds_as_typed(self, query: Query, typed: [Int], title: Int) {
 }
 
 proof fn Index.finds_as_typed(self, query: Query, typed: [Int], title: Int, count: Int) {
-  require query.is_for(typed), 0 <= count <= @segments.size
+  require query.is_for(typed), not keystrokes.has_mark(typed), 0 <= count <= @segments.size
   decreases count
 
   claim @matching(query, count).has(title)
@@ -101,6 +101,7 @@ proof fn Index.answers(self, hits: [Hit], query: Query, typed: [Int], limit: Siz
   spec list = @matching(query, @segments.size)
 
   require query.is_for(typed),
+    not keystrokes.has_mark(typed),
     @are_first_hits(hits, query, @segments.size),
     hits.size == up_to(list.size, limit)
 
@@ -144,11 +145,32 @@ pub proof fn Index.one_key_never_finds_more(self, title: Int, before: [Int], aft
   prove every segment in @segments {
     not segment.has_match(title, after) or segment.has_match(title, before)
   } by {
-    prove every at in 0..segment.titles.size() {
-      not results.matches(segment.titles, after, at) or results.matches(segment.titles, before, at)
-    } by {
-      keystrokes.one_key_never_finds_more(before, after, segment.titles.units, at)
-      keystrokes.one_key_never_finds_more_by_keys(before, after, segment.titles.units, at)
-    }
+    segment.one_key_never_finds_more(title, before, after)
+  }
+}
+
+proof fn Segment.one_key_never_finds_more(self, title: Int, before: [Int], after: [Int]) {
+  require keystrokes.is_next(before, after), every typed in before { typed >= 0 }
+
+  claim if @has_match(title, after) { @has_match(title, before) }
+
+  (fewer, more) = (keystrokes.without_marks(before), keystrokes.without_marks(after))
+  keystrokes.one_key_keeps_marks(before, after)
+  prove keystrokes.has_mark(before) or fewer == before
+  prove keystrokes.has_mark(after) or more == after
+  @marked.one_key_never_finds_more(title - @first_title, before, after)
+  if keystrokes.is_next(fewer, more) { @one_letter_never_finds_more(title, fewer, more) }
+}
+
+proof fn Segment.one_letter_never_finds_more(self, title: Int, before: [Int], after: [Int]) {
+  require keystrokes.is_next(before, after), every typed in before { typed >= 0 }
+
+  claim if @has_bare_match(title, after) { @has_bare_match(title, before) }
+
+  prove every at in 0..@titles.size() {
+    not results.matches(@titles, after, at) or results.matches(@titles, before, at)
+  } by {
+    keystrokes.one_key_never_finds_more(before, after, @titles.units, at)
+    keystrokes.one_key_never_finds_more_by_keys(before, after, @titles.units, at)
   }
 }

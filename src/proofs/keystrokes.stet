@@ -74,6 +74,26 @@ proof fn fits_when_shorter(before: [Int], after: [Int], title: [u16], at: Int) {
   }
 }
 
+proof fn passes_marks_when_shorter(before: [Int], after: [Int], rest: [u16]) {
+  decreases rest.size
+
+  claim if is_longer(before, after) and fits_past_marks(after, rest) {
+    fits_past_marks(before, rest)
+  }
+
+  if is_longer(before, after) and fits_past_marks(after, rest) {
+    if not stands_for(after[0], after.size == 1, rest[0]) {
+      passes_marks_when_shorter(before, after, rest[1..])
+    } else if before.size > 1 {
+      passes_marks_when_shorter(before[1..], after[1..], rest[1..])
+    } else if after.size > 1 {
+      a_finished_character_leads_there(before[0], rest[0])
+    } else {
+      leads_on(before[0], after[0], rest[0])
+    }
+  }
+}
+
 // Says what `moved_out` leaves at each position.
 pub proof fn moves_out(typed: [Int]) {
   spec (at, moved) = (last_syllable(typed), moved_out(typed))
@@ -129,6 +149,31 @@ proof fn moved_fits_before(before: [Int], after: [Int], title: [u16], at: Int) {
   claim fits(before, title, at)
 
   fits_when_shorter(before, moved_in(after), title, at)
+}
+
+proof fn moved_passes_marks_before(before: [Int], after: [Int], rest: [u16]) {
+  require is_longer(before, after), fits_past_marks(moved_in(after), rest)
+
+  claim fits_past_marks(before, rest)
+
+  moves_in(after)
+  passes_marks_when_shorter(before, moved_in(after), rest)
+}
+
+proof fn fewer_keys_pass_marks(fewer: [Int], more: [Int], rest: [u16]) {
+  require fewer.is_prefix_of(more)
+  decreases rest.size
+
+  claim size_by_keys_past_marks(more, rest) == 0 or size_by_keys_past_marks(fewer, rest) > 0
+
+  if rest.size > 0 {
+    own = keys_of(rest[0])
+    if own.is_prefix_of(fewer) {
+      fewer_keys_pass_marks(fewer[own.size..], more[own.size..], rest[1..])
+    } else {
+      fewer_keys_pass_marks(fewer, more, rest[1..])
+    }
+  }
 }
 
 proof fn keys_of_prefix(before: [Int], after: [Int]) {

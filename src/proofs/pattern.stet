@@ -61,7 +61,7 @@ proof fn becomes_by_one_key(typed: Int, unit: Int) {
   if forms.is_syllable(unit) { prove keystrokes.is_opening_key(keystrokes.first_key(unit)) }
 }
 
-proof fn accepts_what_it_stands_for(slot: Slot, typed: Int, is_last: Bool, unit: Int) {
+pub proof fn accepts_what_it_stands_for(slot: Slot, typed: Int, is_last: Bool, unit: Int) {
   require is_slot_for(slot, typed, is_last)
 
   claim slot.has(unit) == keystrokes.stands_for(typed, is_last, unit)

@@ -179,6 +179,32 @@ pub proof fn Titles.run_is_whole(self, first: Int, last: Int) {
   if first < last { @run_is_whole(first, last - 1) }
 }
 
+// A title has just the units between its bounds.
+pub proof fn Titles.is_between(self, position: Int, first: Int, end: Int) {
+  require @has_title(position, first, end)
+
+  claim position < @texts.size
+  claim every at in first..end { @units[at] != separator }
+  claim every at in 0..@size() { (title_of(@units, at) == position) == (first <= at <= end) }
+
+  titles_only_grow(@units, first, end)
+  titles_only_grow(@units, end, @size())
+  prove every at in 0..@size() { (title_of(@units, at) == position) == (first <= at <= end) } by {
+    if at < first { titles_only_grow(@units, at, first) }
+    if at > end { titles_only_grow(@units, end, at) }
+    if first <= at <= end { titles_only_grow(@units, first, at) }
+  }
+}
+
+// Adding titles doesn't move one that's there.
+pub proof fn Titles.keeps_title(self, later: Titles, position: Int, first: Int, end: Int) {
+  require @has_title(position, first, end),
+    @size() <= later.size(),
+    @units[..@size()].is_prefix_of(later.units)
+
+  claim later.has_title(position, first, end)
+}
+
 // The last title ends with a separator, and a block of them follows.
 pub proof fn Titles.is_padded(self) {
   claim @units.size == @size() + block_size and @texts.size == title_of(@units, @size())
