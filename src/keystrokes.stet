@@ -310,10 +310,14 @@ pub proof fn one_key_never_finds_more_past_marks(
     passes_marks_when_shorter(earlier, once, rest)
     stays_longer(earlier, once)
     passes_marks_when_shorter(earlier, moved_out(once), rest)
+
+    // The reading that gave up two consonants may be longer than one that gave up fewer.
     passes_marks_when_shorter(moved_out(earlier), moved_out(once), rest)
     if fits_past_marks(moved_in(after), rest) { moved_passes_marks_before(before, after, rest) }
   } else {
     a_vowel_takes_a_consonant(before, after)
+
+    // The query is then longer than the reading that gave that consonant up.
     passes_marks_when_shorter(moved_out(before), after, rest)
   }
 }

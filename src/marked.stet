@@ -51,12 +51,9 @@ pub simd fn Marked.of(texts: [Text], bare: Titles) -> Marked {
       and title_of(bare.units, first) == _position
       and (first == 0 or bare.units[first - 1] == separator)
 
-    proof bare.is_padded()
     end = bare.bounds_at(first).1
     proof titles.titles_only_grow(bare.units, first, end)
-    spec before = marked
     marked.add(title, first, end)
-    proof before.stays_within(marked, bare, first, end)
     first = end + 1
   }
 
@@ -73,9 +70,7 @@ pub inline fn Marked.add(edit self, title: Str, bare_first: Size, bare_end: Size
 
   first = @titles.size()
   @titles.add(title)
-  prove every i, entry in @entries { @titles.has_title(i, entry.first, entry.end) } by {
-    (old @titles).keeps_title(@titles, i, entry.first, entry.end)
-  }
+  prove every i, entry in @entries { @titles.has_title(i, entry.first, entry.end) }
 
   (is_loose, end) = (reading.has_loose_letter(title), @titles.size() - 1)
   @entries.push(Entry { position, is_loose, first, end, bare_first, bare_end })
@@ -122,8 +117,6 @@ pub fn Marked.highlights(self, entry: Entry, query: Query) -> List<Span> {
       span = @titles.span_at(at, size)
       highlights.add(edit spans, span)
       proof @lights(before, span, spans, entry, query, at)
-    } else {
-      proof @passes(spans, entry, query, at)
     }
   }
 

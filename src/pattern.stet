@@ -173,7 +173,6 @@ pub fn Query.without_marks(self) -> Query? {
     invariant codes_of(units) == keystrokes.without_marks(@typed()[.._number])
       and not units.has(0x20)
 
-    prove @typed()[.._number + 1] == @typed()[.._number] + [Int(slot.typed)]
     if not marks.is_mark(slot.typed) { units.push(slot.typed) }
   }
 

@@ -15,10 +15,7 @@ fn Index.search_with_marks(self, query: Query, limit: Size?) -> List<Hit> {
   for number in 0..@segments.size {
     invariant @has_marked_hits(hits, query, limit, titles_in(@segments, number))
 
-    if hits.size == limit {
-      proof @fills_up(hits, query, limit, titles_in(@segments, number), @count)
-      break
-    }
+    if hits.size == limit { break }
 
     if number == 1 and plan is some(chosen) { prefetch(@segments[1..], chosen) }
     @add_marked_hits(number, query, letters, plan, limit, edit hits)
@@ -69,9 +66,6 @@ simd fn Index.add_marked_hits(
   })
 
   proof @passes_titles(hits, number, query, letters, kinds, limit, done, stop)
-  proof if hits.size == limit {
-    @fills_up(hits, query, limit, segment.first_title + stop, segment.end())
-  }
 }
 
 // Visits each title that may have the marks and that the letters find, in order, until `visit`

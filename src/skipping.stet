@@ -34,11 +34,7 @@ fn reach(query: Query, units: [u16], is_loose: Bool) -> Size {
   claim result == reach_of(query, units, is_loose)
 
   var size: Size = if is_loose { reach_by_keys(query.keys, units) } else { 0 }
-  for _number, slots in query.patterns {
-    invariant size == longest(query, units, is_loose, _number)
-
-    size = max(size, reach_by_slots(slots, units))
-  }
+  for slots in query.patterns { size = max(size, reach_by_slots(slots, units)) }
 
   size
 }

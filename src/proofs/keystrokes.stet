@@ -156,7 +156,6 @@ proof fn moved_passes_marks_before(before: [Int], after: [Int], rest: [u16]) {
 
   claim fits_past_marks(before, rest)
 
-  moves_in(after)
   passes_marks_when_shorter(before, moved_in(after), rest)
 }
 

@@ -42,13 +42,6 @@ pub spec fn Marked.extends(self, before: Marked, text: [u8], first: Int, end: In
     }
 }
 
-proof fn Marked.stays_within(self, later: Marked, bare: Titles, first: Int, end: Int) {
-  require @is_within(bare), @kinds.size < bare.texts.size, bare.has_title(@kinds.size, first, end)
-  require later.extends(self, bare.texts[@kinds.size], first, end)
-
-  claim later.is_within(bare)
-}
-
 pub proof fn Marked.stays_for(self, later: Marked, bare: Titles, more: Titles, text: [u8]) {
   require @is_for(bare), later.extends(self, text, bare.size(), more.size() - 1)
   require more.texts == bare.texts + [text],
@@ -62,8 +55,6 @@ pub proof fn Marked.stays_for(self, later: Marked, bare: Titles, more: Titles, t
   } by {
     bare.keeps_title(more, entry.position, entry.bare_first, entry.bare_end)
   }
-
-  @stays_within(later, more, bare.size(), more.size() - 1)
 }
 
 pub spec fn Marked.has_entry(self, position: Int) -> Bool {
@@ -104,7 +95,6 @@ pub proof fn Marked.finds_as_typed(self, entry: Entry, query: Query, typed: [Int
   claim @has_match(entry.position, typed)
     == (marks.are_for(@kinds[entry.position], typed) and @finds(entry, query))
 
-  prove every other in @entries { other.position != entry.position or other == entry }
   prove every at in entry.first..entry.end {
     (skipping.reach_of(query, @rest(entry, at), entry.is_loose) > 0)
       == keystrokes.matches_past_marks(typed, @rest(entry, at), entry.is_loose)
@@ -118,7 +108,6 @@ pub proof fn Marked.one_key_never_finds_more(self, position: Int, before: [Int],
 
   claim if @has_match(position, after) { @has_match(position, before) }
 
-  keystrokes.one_key_keeps_marks(before, after)
   prove every entry in @entries {
     every at in entry.first..entry.end {
       not keystrokes.matches_past_marks(after, @rest(entry, at), entry.is_loose)
@@ -178,6 +167,8 @@ proof fn Marked.comes_to(self, entry: Entry, query: Query, at: Int) {
   claim @size_at(entry, query, at) == 0 or reading.is_whole(@text_of(entry), start, end)
 
   @titles.is_between(title_of(@titles.units, entry.first), entry.first, entry.end)
+
+  // Spans start in order, and a match's is whole.
   @titles.run_is_whole(max(at - 1, entry.first), at)
   @titles.run_is_whole(at, at + max(@size_at(entry, query, at) - 1, 0))
 }
@@ -198,12 +189,6 @@ proof fn Marked.lights(
   require reading.is_whole(@text_of(entry), span.start, span.end)
 
   claim @are_lit(after, entry, query, at + 1)
-}
-
-proof fn Marked.passes(self, spans: [Span], entry: Entry, query: Query, at: Int) {
-  require @are_lit(spans, entry, query, at), @size_at(entry, query, at) == 0
-
-  claim @are_lit(spans, entry, query, at + 1)
 }
 
 // A match that starts at a mark that it doesn't need leaves one that starts later.

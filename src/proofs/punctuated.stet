@@ -59,9 +59,6 @@ proof fn Segment.comes_to_title(self, kinds: Kinds, query: Query, from: Int, don
   }
 
   results.a_match_is_whole(@titles, query, at)
-  prove every later in at..@titles.size() { title_of(@titles.units, later) >= position } by {
-    titles.titles_only_grow(@titles.units, at, later)
-  }
 }
 
 proof fn Segment.has_no_more(self, kinds: Kinds, query: Query, from: Int, done: Int) {
@@ -104,10 +101,8 @@ proof fn Segment.looks_in_title(self, entry: Entry, query: Query) {
       or entry.is_loose and keystrokes.size_by_keys(query.keys, @titles.units, at) > 0
   }
 
-  @marked.has_text(entry, @titles)
   @titles.is_between(entry.position, entry.bare_first, entry.bare_end)
   results.starts_inside(@titles, query, entry.bare_end)
-  prove every at in entry.bare_first..entry.bare_end { @titles.is_loose(at) == entry.is_loose }
 }
 
 spec fn Index.is_highlighted(self, hit: Hit) -> Bool {
@@ -133,12 +128,6 @@ spec fn Index.has_marked_hits(self, hits: [Hit], query: Query, limit: Size?, end
         or (any hit in hits { hit.title == title })
         or hits.size == limit and every hit in hits { hit.title < title }
     }
-}
-
-proof fn Index.fills_up(self, hits: [Hit], query: Query, limit: Size?, from: Int, to: Int) {
-  require @has_marked_hits(hits, query, limit, from), hits.size == limit, from <= to
-
-  claim @has_marked_hits(hits, query, limit, to)
 }
 
 proof fn Index.are_in_order(self, from: Int, to: Int) {
@@ -181,8 +170,6 @@ proof fn Index.matches_in_segment(
   if letters is some(rest) {
     segment.finds_as_typed(rest, keystrokes.without_marks(typed), title)
     results.finds_just_the_matches(segment.titles, rest, segment.titles.size(), position)
-    prove segment.matching(rest).has(title)
-      == results.found(segment.titles, rest, segment.titles.size()).has(position)
   }
 }
 
@@ -249,8 +236,6 @@ proof fn Index.takes_title(
 
   @matches_in_segment(number, query, letters, kinds, entry.position)
   segment.marked.finds_as_typed(entry, query, query.typed())
-  segment.marked.has_text(entry, segment.titles)
-  prove @has_match(title, query.typed()) == (spans.size > 0)
   if spans.size > 0 {
     prove @is_marked_hit(after[before.size], query)
     prove @is_highlighted(after[before.size])

@@ -77,14 +77,7 @@ pub proof fn matches_as_typed(query: Query, typed: [Int], units: [u16], is_loose
     unfold longest(query, units, is_loose, 3) 4
   }
 
-  prove (longest(query, units, is_loose, 3) > 0)
-      == (longest(query, units, is_loose, 0) > 0
-        or size_by_slots(query.slots(0), units) > 0
-        or size_by_slots(query.slots(1), units) > 0
-        or size_by_slots(query.slots(2), units) > 0) by {
-    unfold longest(query, units, is_loose, 3) 4
-  }
-
+  // Each pattern is for one reading, and the first for the query as it was typed.
   fits_as_typed(query.slots(0), typed, units)
   fits_as_typed(query.slots(1), if once.size > 0 { once } else { closed }, units)
   if once.size > 0 {

@@ -191,8 +191,9 @@ pub proof fn Titles.is_between(self, position: Int, first: Int, end: Int) {
   titles_only_grow(@units, end, @size())
   prove every at in 0..@size() { (title_of(@units, at) == position) == (first <= at <= end) } by {
     if at < first { titles_only_grow(@units, at, first) }
+
+    // A later unit is past the title's separator.
     if at > end { titles_only_grow(@units, end, at) }
-    if first <= at <= end { titles_only_grow(@units, first, at) }
   }
 }
 
