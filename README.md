@@ -46,6 +46,13 @@ A query may match anywhere in a title. Spaces and the case of A to Z don't count
 
 In a title that has a loose letter (ㄱ to ㅣ) anywhere, a query also matches by its keys: wherever the keys that type the title, from the start of one of its characters, begin with the keys that type the query. So 장난 finds 살인자ㅇ난감, and 안녀유 finds 안녕ㅠㅠ. The match covers each character that those keys reach.
 
+### Punctuation
+A reader may leave out any or all of a title's marks, with every way of matching. So dp finds D.P 개의 날, ㅇㄴㅇㅁ finds 안녕, 엄마, and 11 finds 1.1.
+
+- The marks are `. , : ; ! ? ' " - ~ ( ) [ ]`, the middle dot ·, the ellipsis …, the curly quotes ‘’“” and the brackets 〈〉《》「」『』. Other signs, such as + and &, have to be typed.
+- **A mark that's typed has to be in the title at that place.** So `요 공작님! 외` finds `잠깐만요… 공작님?! (외전)`, and `[` finds `[제로] 게임`, but `안녕. 엄마` doesn't find `안녕, 엄마`.
+- A mark inside a match is highlighted with it. One before or after a match is highlighted only if it was typed.
+
 ## Suggestions
 ```stet
 titles: List<Text> = ["유미의 세포들", "세포와 유미", "유미 세포"]
@@ -64,9 +71,9 @@ A title comes once, in the first `Group` that it qualifies for. Within a group, 
 
 | Group | When | Example |
 |-|-|-|
-| `:exact` | The search finds it, and the query's keys are just those of the whole title, apart from spaces and case | 신 for 신 |
-| `:start` | A match starts at its first character that isn't a space | 신 for 신의 탑 |
-| `:word` | A match starts right after a space | 신 for 목욕의 신 |
+| `:exact` | The search finds it, and the query's keys are just those of the whole title, apart from spaces, marks and case | 신 for 신 |
+| `:start` | A match starts with nothing but spaces and marks before it | 신 for 신의 탑 |
+| `:word` | A match starts right after a space, or after a space and marks | 신 for 목욕의 신 |
 | `:inside` | The search finds it anywhere else | 신 for 여신강림 |
 | `:apart` | The search doesn't find it, but each of the query's two or more words does, in any order and even if they overlap | 세포 유미 for 유미의 세포들 |
 
@@ -84,20 +91,24 @@ A title comes once, in the first `Group` that it qualifies for. Within a group, 
 ## Speed
 Splitting and joining work straight on UTF-8, 64 bytes at a time, and a short title is split by a table. An index files each place in a title under its character and under the openings of three in a row, so a search only checks the few places that could match. A query too short for that, such as ㄱ or 가, scans the titles instead. The places in titles with loose letters are also listed apart by their keys, and only those are compared that way.
 
-These times are for a million titles (25 MB) on four cores of an Intel Xeon. To measure your own, run `stet build bench/load.stet -o tmp/load && tmp/load`. bench/main.stet times single calls.
+Titles are filed without their marks, and those that have any are also kept with them. A query that has a mark is looked up without it, and the titles that are found are then compared with all of it.
+
+These times are for a million titles (25 MB), a tenth of them with marks, on four cores of an Intel Xeon. To measure your own, run `stet build bench/load.stet -o tmp/load && tmp/load`. bench/main.stet times single calls.
 
 | Job | Time | On one core |
 |-|-|-|
 | Split and join each title | 100 ms | The same |
 | Split them as one text | 18 ms | 43 ms |
 | Join that again | 14 ms | 39 ms |
-| Index them, in 102 MB | 35 ms | 115 ms |
-| 17,490 searches as readers type, for the first 20 hits | 37 ms, or 2.1 µs each | The same |
+| Index them, in 114 MB | 35 ms | 125 ms |
+| 17,490 searches as readers type, for the first 20 hits | 51 ms, or 2.9 µs each | The same |
 | 177 searches for all hits, and reading and freeing those 6.7 million | 185 ms | 325 ms |
 
 - Long texts, `Index(titles)` and searches for a great many hits use all cores. `STET_CORES` limits that, and the answers are the same.
 - If you have all the titles, pass them to `Index(titles)`. Adding a million one by one takes four times as long, and the last 30,000 or so are scanned in each search.
 - A thousand titles with loose letters add about half a microsecond to a search, which `tmp/load loose` measures. The cost grows with their number.
+- One of those searches in twenty has a mark. Those average 14 µs and the slowest take 1.5 ms, where the others average 2 µs. They run on one core, even for all hits.
+- The slowest such query has letters and marks that most titles have, but not in that order. With brackets around each of a million titles, `]ㅇ` takes 60 ms to search for, and 120 ms to suggest for.
 - Without AVX-512, splitting and joining each title and indexing take about a third longer.
 
 For suggestions, an index also notes where words start, and lists the titles by a hash of their keys. That's 20 MB of its size, and makes indexing about a third slower, whether or not you ask for any. A suggestion runs on one core. It looks up the exact titles, and goes through the search's matches until `:start` has filled the limit. If there's still room after them all, it finds the query's rarest word, and compares those titles with the other words.
@@ -106,46 +117,48 @@ These are average times for the first 20 suggestions from a million titles, afte
 
 | Readers type | Titles of 40,000 words | Titles of only 47 words |
 |-|-|-|
-| A title, in order | 0.05 ms | 0.24 ms |
-| Its words, out of order | 0.05 ms | 0.24 ms |
-| Its openings | 0.01 ms | 0.02 ms |
-| Its words' openings, out of order | 0.11 ms | 0.15 ms |
-| The slowest of those queries | 3 ms, for ㅊㄱ ㄹㅇ ㅅㄷ ㅈㅇ | 4 ms, for ㅊㅈ ㄱㅁ ㅅㅇ ㅈㅈ |
+| A title, in order | 0.06 ms | 0.28 ms |
+| Its words, out of order | 0.06 ms | 0.32 ms |
+| Its openings | 0.02 ms | 0.02 ms |
+| Its words' openings, out of order | 0.14 ms | 0.22 ms |
+| The slowest of those queries | 4 ms, for 시둣 어뎀 솨아 애 | 5 ms, for 시점 돌아왔다 여신강림 닭ㄱ |
 
 - These took up to twice as long when the machine was busy.
 - The slowest typed query that was measured on those titles was made up to be slow, with many common words that few titles have all of. It's ㅇ ㄱ ㄷ ㅈ ㅅ ㄹ ㅎ ㄴ ㅁ ㅇㅇ ㅇㄱ ㄱㅇ 아 이 가, which takes 7 to 15 ms. Pasting 3,000 titles as one query takes 16 ms.
 - In a million titles that all have the query and none of which starts with it, one took 9 ms. With loose letters in every title, the slowest that was measured took 24 ms.
 - With no limit, the 757,000 suggestions for ㅇ take 125 ms.
 - Each match costs the query's length, so 1,000 ㅋ in a title of 200,000 ㅋ takes 2 s, as it does in a search.
+- For a query that has a mark, a run of marks in a title costs the square of its length. 10,000 dots in a row take 0.1 s, and 100,000 take 10 s, in a search too.
 
 ## What's proved, and what's tested
-The claims are on `split` and `join` in hangul.stet, on `Index.search` in src/index.stet, and in proved.stet. They're stated in the words of src/forms.stet, src/keystrokes.stet and src/results.stet, so read those to judge them. src/proofs/ has the lemmas.
+The claims are on `split` and `join` in hangul.stet, on `Index.search` in src/index.stet, and in proved.stet. They're stated in the words of src/forms.stet, src/keystrokes.stet and src/results.stet, and for a query with marks of src/proofs/marked.stet and src/proofs/skipping.stet, so read those to judge them. The rest of src/proofs/ has the lemmas.
 
 **Proved about splitting and joining,** for every text, whether it takes the table, the vectors or all cores:
 - `split` replaces each syllable with Unicode's letters for it, and `join` joins just the letters that Unicode composes.
 - Splitting and joining restores composed text exactly.
 - A character of another script comes through both unchanged and in its place.
 
-**Proved about a search,** for every index, whether it scans or looks up, on one core or on all. A search first reads each title and the query as a list of characters, and notes where each one is. That reading is only tested, so a slip there could still lose a title or highlight the wrong syllable. Given what was read:
-- It returns every title that matches and none that doesn't, by the table in "What matches" or, in a title with a loose letter, by its keys. They come once each, in order and up to the limit.
+**Proved about a search,** for every index, whether it scans or looks up, on one core or on all. A search first reads each title and the query as a list of characters, and notes where each one is. It reads a title without its marks, and if it has any, again with them. That reading is only tested, so a slip there could still lose a title or highlight the wrong syllable. Given what was read:
+- It returns every title that matches and none that doesn't, by the table in "What matches" or, in a title with a loose letter, by its keys. A query that has marks has to match without them, and also with them, passing over the title's others. The hits come once each, in order and up to the limit.
 - If a query finds a title, so did each step on the way to it, from the first key that wasn't a space. That's for searches with no limit. That a title is found by the last screen, once it has been typed in full or finished by its openings, is only tested.
 - A title's highlights cover each of its matches, and nothing else. A hit has at least one, and they're in order and apart.
 - A highlight never cuts a character, or a modern syllable that the title has as separate letters. That's proved for short titles of syllables and ASCII. For any other title it's checked as the title is added, and a failure would panic.
 
 **Proved about crashes:** no index, slice or sum in this package can fail, apart from the checks below and the count of titles, which stops at 2⁵⁶. Every loop in it ends, which test/caller.sh has the compiler confirm. That includes suggestions. Both leave out the `unicode`, `parallel` and `bitset` packages, and running out of memory.
 
-`stet add` only searches briefly, and so still reports 46 unproved guards. `must only panic explicitly` in proved.stet proves them from the claims, each time that this package is proved. It isn't in hangul.stet, where it would make each caller spend minutes proving it all again.
+`stet add` only searches briefly, and so still reports 63 unproved guards. `must only panic explicitly` in proved.stet proves them from the claims, each time that this package is proved. It isn't in hangul.stet, where it would make each caller spend minutes proving it all again.
 
 If your own program has that line, the example's `titles[hit.title]` and `title[span.start..span.end]` are rejected as unproved, after a minute or two of redoing this package's proofs. Use `get` and `slice` there, with `else panic("…")`.
 
 **Checked at run time:**
 - That a grapheme from the `unicode` package never ends inside a character or a modern syllable.
-- That a stored title has an end, when a suggestion looks for it.
+- That a stored title has an end, when indexing or a suggestion looks for it.
 - That the vector code's output is valid UTF-8, and that the titles' total size fits a `Size`.
 
 **Only tested:**
 - All that `suggest` returns: its titles, groups, order and highlights. What's proved about a search doesn't cover it. It's compared with the model that works in keystrokes, and with the search's own hits. A simulated keyboard checks that a title that's typed in full comes first, that only an exact title overtakes it, and that it stays while its words are typed in any order.
-- Reading: which characters a title or a query is read as, and which span each gets. That covers dropping spaces and invisible characters, folding case, joining split titles, and keeping archaic letters, accents and emoji whole in a highlight. Searches are compared with a model that works in keystrokes, on every three kinds of character in a row and on generated text.
+- Reading: which characters a title or a query is read as, and which span each gets. That covers dropping spaces, invisible characters and marks, noting which marks a title has, folding case, joining split titles, and keeping archaic letters, accents and emoji whole in a highlight. Searches are compared with a model that works in keystrokes, on every three kinds of character in a row and on generated text.
+- That a reader may leave out any of a title's marks, since that rests on the reading. The model tries every way to leave them out, and a simulated keyboard types random titles with none, some and all of theirs.
 - That the proofs' rules are the real ones. Splitting and joining are compared with Unicode's normal forms, for every character. A simulated keyboard types every syllable, every ending before every opening, every pair of openings, every pair of loose letters, and random titles, in full and finished by their openings. Other tests check that its keys are among those that the proof covers.
-- That an optimized build gives the same answers with real vectors and threads. test/large.sh checks a million titles, a thousand of them with loose letters.
+- That an optimized build gives the same answers with real vectors and threads. test/large.sh checks a million titles, a thousand of them with loose letters and a tenth with marks.
 - That a caller with no `must` line has none of these proofs to redo, in test/caller.sh.
