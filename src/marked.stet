@@ -38,7 +38,7 @@ pub fn Marked.new() -> Marked {
 }
 
 // `bare` has just these titles.
-pub simd fn Marked.of(texts: [Text], bare: Titles) -> Marked {
+internal simd fn Marked.of(texts: [Text], bare: Titles) -> Marked {
   proved require bare.texts == texts.map(title => title.bytes)
 
   claim result.is_for(bare)
@@ -98,7 +98,7 @@ pub fn Marked.entry(self, position: Size) -> Entry? {
 }
 
 // Returns the highlights for every match in a title.
-pub fn Marked.highlights(self, entry: Entry, query: Query) -> List<Span> {
+internal fn Marked.highlights(self, entry: Entry, query: Query) -> List<Span> {
   proved require @entries.has(entry)
 
   claim (result.size > 0) == @finds(entry, query)
