@@ -131,20 +131,24 @@ These are average times for the first 20 suggestions from a million titles, afte
 - For a query that has a mark, a run of marks in a title costs the square of its length. 10,000 dots in a row take 0.1 s, and 100,000 take 10 s, in a search too.
 
 ## What's proved, and what's tested
-The claims are on `split` and `join` in hangul.stet, on `Index.search` in src/index.stet, and in proved.stet. They're stated in the words of src/forms.stet, src/keystrokes.stet and src/results.stet, and for a query with marks of src/proofs/marked.stet and src/proofs/skipping.stet, so read those to judge them. The rest of src/proofs/ has the lemmas.
+The claims are on `split` and `join` in hangul.stet, on `Index.search` in src/index.stet, and in proved.stet. To judge them, also read the terms that they use, which are mostly in src/forms.stet, src/keystrokes.stet, src/results.stet and src/proofs/segments.stet. Those for a query with marks are in src/proofs/marked.stet and src/proofs/skipping.stet.
 
 **Proved about splitting and joining,** for every text, whether it takes the table, the vectors or all cores:
 - `split` replaces each syllable with Unicode's letters for it, and `join` joins just the letters that Unicode composes.
 - Splitting and joining restores composed text exactly.
 - A character of another script comes through both unchanged and in its place.
 
-**Proved about a search,** for every index, whether it scans or looks up, on one core or on all. A search first reads each title and the query as a list of characters, and notes where each one is. It reads a title without its marks, and if it has any, again with them. That reading is only tested, so a slip there could still lose a title or highlight the wrong syllable. Given what was read:
-- It returns every title that matches and none that doesn't, by the table in "What matches" or, in a title with a loose letter, by its keys. A query that has marks has to match without them, and also with them, passing over the title's others. The hits come once each, in order and up to the limit.
-- If a query finds a title, so did each step on the way to it, from the first key that wasn't a space. That's for searches with no limit. That a title is found by the last screen, once it has been typed in full or finished by its openings, is only tested.
+**Proved about `search`,** for every index, whether it scans or looks up, on one core or on all:
+- It returns every title that matches and none that doesn't, by the rules in "What matches". The hits come once each, in order and up to the limit.
+- With no limit, a title that a query finds was also found after each key on the way to it, from the first that wasn't a space. That's on a two-set keyboard. That the finished query finds its title, typed in full or finished by its openings, is only tested.
 - A title's highlights cover each of its matches, and nothing else. A hit has at least one, and they're in order and apart.
-- A highlight never cuts a character, or a modern syllable that the title has as separate letters. That's proved for short titles of syllables and ASCII. For any other title it's checked as the title is added, and a failure would panic.
+- A highlight never cuts a code point, or a modern syllable that the title has as separate letters. That's proved for titles of up to 64 bytes that have only composed syllables and printable ASCII. Any other title is checked as it's added, and a failure would panic.
 
-**Proved about crashes:** no index, slice or sum in this package can fail, apart from the checks below and the count of titles, which stops at 2⁵⁶. Every loop in it ends, which test/caller.sh has the compiler confirm. That includes suggestions. Both leave out the `unicode`, `parallel` and `bitset` packages, and running out of memory.
+Those proofs have two gaps:
+- They start from the characters that were read from the query and stored for each title. Reading and storing them is only tested, and that's where spaces, case and a title's marks are dropped. A slip there could still lose a title, find a wrong one or highlight the wrong syllable.
+- They don't cover `suggest`, whose answers are only tested.
+
+**Proved about crashes:** no index, slice or sum in this package can fail, apart from the checks below and the count of titles, which stops at 2⁵⁶. Every loop in it ends, which test/caller.sh has the compiler confirm. Both hold for `suggest` too. They don't cover the `unicode`, `parallel` and `bitset` packages, running out of memory, or how long a call takes.
 
 `stet add` only searches briefly, and so still reports 63 unproved guards. `must only panic explicitly` in proved.stet proves them from the claims, each time that this package is proved. It isn't in hangul.stet, where it would make each caller spend minutes proving it all again.
 
@@ -156,8 +160,8 @@ If your own program has that line, the example's `titles[hit.title]` and `title[
 - That the vector code's output is valid UTF-8, and that the titles' total size fits a `Size`.
 
 **Only tested:**
-- All that `suggest` returns: its titles, groups, order and highlights. What's proved about a search doesn't cover it. It's compared with the model that works in keystrokes, and with the search's own hits. A simulated keyboard checks that a title that's typed in full comes first, that only an exact title overtakes it, and that it stays while its words are typed in any order.
-- Reading: which characters a title or a query is read as, and which span each gets. That covers dropping spaces, invisible characters and marks, noting which marks a title has, folding case, joining split titles, and keeping archaic letters, accents and emoji whole in a highlight. Searches are compared with a model that works in keystrokes, on every three kinds of character in a row and on generated text.
+- All that `suggest` returns: its titles, groups, order and highlights. It's compared with the model that works in keystrokes, and with the search's own hits. A simulated keyboard checks that a title that's typed in full comes first, that only an exact title overtakes it, and that it stays while its words are typed in any order.
+- Reading and storing: which characters a title or a query is read as, which span each gets, and that adding a title leaves the earlier ones as they were. That covers dropping spaces, invisible characters and marks, noting which marks a title has, folding case, joining split titles, and keeping archaic letters, accents and emoji whole in a highlight. Searches are compared with a model that works in keystrokes, on every three kinds of character in a row and on generated text.
 - That a reader may leave out any of a title's marks, since that rests on the reading. The model tries every way to leave them out, and a simulated keyboard types random titles with none, some and all of theirs.
 - That the proofs' rules are the real ones. Splitting and joining are compared with Unicode's normal forms, for every character. A simulated keyboard types every syllable, every ending before every opening, every pair of openings, every pair of loose letters, and random titles, in full and finished by their openings. Other tests check that its keys are among those that the proof covers.
 - That an optimized build gives the same answers with real vectors and threads. test/large.sh checks a million titles, a thousand of them with loose letters and a tenth with marks.
