@@ -131,6 +131,25 @@ test "a title is exact with or without its marks, if the search finds it" {
   expect suggested(titles, "?!", limit: 1) == [`exact {?!}`]
 }
 
+test "an exact title with no marks but those that were typed comes before the others" {
+  titles: List<Text> = ["안녕!", "안녕?", "(안녕)", "안녕 엄마", "안녕"]
+  expect suggested(titles, "안녕")
+    == [`exact {안녕}`, `exact {안녕}!`, `exact {안녕}?`, `exact ({안녕})`, `start {안녕} 엄마`]
+  expect suggested(titles, "안녕", limit: 1) == [`exact {안녕}`]
+
+  others: List<Text> = ["1.1", "11", "안녕!!", "안녕!", "?!", "?"]
+  expect suggested(others, "11") == [`exact {11}`, `exact {1.1}`]
+  expect suggested(others, "안녕!") == [`exact {안녕!}`, `exact {안녕!}!`]
+  expect suggested(others, "?") == [`exact {?}`, `exact {?}!`]
+}
+
+test "the title that was typed is first, after any number that have other marks" {
+  set_time_limit(120s)
+  var titles: List<Text> = List.filled(100_000, "안녕!")
+  titles.push("안녕")
+  expect suggested(titles, "안녕", limit: 1) == [`exact {안녕}`]
+}
+
 // What must hold. These don't use the model's rules for what matches.
 
 // A title that a keyboard can type, with many marks, and sometimes loose letters.
