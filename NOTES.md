@@ -1,7 +1,7 @@
 # Notes
 
 ## Open questions about the spec
-- Is a title Exact if I've typed all of it but its marks? The punctuation ticket doesn't say. I took it that it is, as it is without its spaces, so that 안녕엄마 puts 안녕, 엄마 first. Then 안녕 and 안녕! take the same keys for rule 6, and a reader who types 안녕 gets them in the order that they were added.
+None.
 
 ## Rules that must always hold
 1. If I split composed text and join it again, I get exactly my text back.
@@ -11,7 +11,8 @@
    - A title that I type in full on a two-set keyboard, with or without its spaces and any of its marks, is in the results after every key, even if it has loose letters. That includes a mark that it begins with, and a title that's nothing but marks.
    - So is a title with no loose letters that I begin in full and finish by its openings. README.md gives the other mixtures as a limit.
 5. I get every title that matches, and none that doesn't.
-6. Among the suggestions, a title that I've typed in full comes first, or after only titles that take the same keys, apart from spaces and marks. While I type it, no title overtakes it, unless that one is exactly what I've typed so far.
+6. Among the suggestions, a title that I've typed in full, with its marks, comes first, or after only titles with the same keys and marks. While I type it, no title overtakes it, unless that one is exactly what I've typed so far.
+   - A title that I've typed without some of its marks is still Exact, and so may overtake one that I haven't finished.
 7. With no limit, the suggestions have every title that the search finds. A title stays among them after every key while I type any of its words in full, in any order, with spaces between.
    - With a limit, a title may drop off when it falls to a later group, or when an exact title pushes it off the end.
 

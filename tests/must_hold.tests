@@ -4,7 +4,7 @@
 import hangul { Index, Suggestion, join, split }
 import random
 import ./samples
-import ./typing { all_keys, screens }
+import ./typing { all_keys, bare_keys, screens }
 
 // Few, so that titles often begin alike or take the same keys. A keyboard can type each one.
 const letters: List<Char> = "가각간갈갉고과나난라사ㄱㄳㄴㅅㅏㅗaA![…😀".char_list()
@@ -30,6 +30,13 @@ fn ahead_of(wanted: Int, all: [Suggestion]) -> List<Int> {
   all[..place].map(each => each.title)
 }
 
+// Whether a title is just what has been typed, or is that with more marks when the wanted one
+// isn't.
+fn is_nearer(title: Str, wanted: Str, screen: Str) -> Bool {
+  all_keys(title) == all_keys(screen)
+    or bare_keys(title) == bare_keys(screen) and bare_keys(wanted) != bare_keys(screen)
+}
+
 test "only an exact title overtakes the one that's being typed, which ends up first" (
   seed: u32,
   is_split: Bool,
@@ -49,11 +56,32 @@ test "only an exact title overtakes the one that's being typed, which ends up fi
     var ahead = List.filled_by(titles.size, at => Int(at))
     for screen in screens(typed).filter(shown => not typing.words_of(shown).is_empty()) {
       now = ahead_of(wanted, index.suggest(screen))
-      expect now.all(other => ahead.has(other) or all_keys(titles[other]) == all_keys(screen))
+      expect now.all(other => ahead.has(other) or is_nearer(titles[other], titles[wanted], screen))
       ahead = now
     }
 
-    expect ahead.all(other => all_keys(titles[other]) == all_keys(titles[wanted]))
+    expect ahead.all(other => bare_keys(titles[other]) == bare_keys(titles[wanted]))
+    if all_keys(typed) == all_keys(titles[wanted]) {
+      expect ahead.all(other => all_keys(titles[other]) == all_keys(titles[wanted]))
+    }
+  }
+}
+
+test "any title that's typed in full comes after only those with the same keys and marks" (
+  seed: u32,
+  is_split: Bool,
+) {
+  var rng = random.new(seed)
+  fullest = some_titles(edit rng).first_items(2).map(title => "({title}.,!)")
+  titles = List.filled_by(30, _ => samples.with_fewer_marks(edit rng, fullest[rng.below(2)]))
+  index = index_of(titles, is_split)
+  for wanted, title in titles {
+    typed = screens(title.trim()).last() else continue
+    if typing.words_of(typed).is_empty() { continue }
+
+    ahead = ahead_of(wanted, index.suggest(typed))
+    expect ahead.all(other => all_keys(titles[other]) == all_keys(title))
+    expect ahead_of(wanted, index.suggest(typed, limit: ahead.size + 1)) == ahead
   }
 }
 

@@ -146,10 +146,11 @@ fn readings(query: Str) -> List<List<Text>> {
   all
 }
 
-// The keys that type a title or a query, apart from its spaces and its marks.
-pub fn all_keys(text: Str) -> Text { without_marks(keys_with_marks(text)) }
+// The keys that type a title or a query, apart from its spaces.
+pub fn all_keys(text: Str) -> Text { read_keys(text).map(each => each.keys).join("") }
 
-fn keys_with_marks(text: Str) -> Text { read_keys(text).map(each => each.keys).join("") }
+// The same, apart from its marks too.
+pub fn bare_keys(text: Str) -> Text { without_marks(all_keys(text)) }
 
 // The position of a match's first character, that character, and the byte where the match ends.
 data Match { at: Int, first: Typed, end: Int }
@@ -183,7 +184,7 @@ fn ends_of_keys(pressed: Str, chars: [Typed], at: Int) -> List<Int> {
 }
 
 fn matches_in(title: Str, query: Str) -> List<Match> {
-  (chars, ways, pressed) = (read_keys(title), readings(query), keys_with_marks(query))
+  (chars, ways, pressed) = (read_keys(title), readings(query), all_keys(query))
 
   // In a title with a loose letter, the query's keys also match from the start of any character.
   is_by_keys = title.chars.any(c => c is 'ㄱ'..='ㅣ') and not pressed.is_empty()
@@ -243,6 +244,8 @@ pub fn suggestions(titles: [Text], query: Str) -> List<Suggested> {
     }
   }
 
+  // Exact titles with no marks but the query's come before the others.
+  all.sort_by(each => each.1 == "exact" and all_keys(titles[each.0]) != all_keys(query))
   ["exact", "start", "word", "inside", "apart"].flat_map(
     group => all.filter(each => each.1 == group)
   )
@@ -261,7 +264,7 @@ fn suggestion(title: Str, query: Str) -> (Text, List<Match>)? {
     return ("apart", by_word.flat_map(found => found))
   }
 
-  if all_keys(title) == all_keys(query) { return ("exact", matches) }
+  if bare_keys(title) == bare_keys(query) { return ("exact", matches) }
   chars = read_keys(title)
   if matches.any(found => chars[..found.at].all(each => each.is_mark())) {
     return ("start", matches)
