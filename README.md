@@ -67,7 +67,7 @@ for best in index.suggest("유미 세포", limit: 10) {
 // apart: 세포와 유미 (세포, 유미)
 ```
 
-A title comes once, in the first `Group` that it qualifies for. Within a group, titles are in the order that they were added.
+A title comes once, in the first `Group` that it qualifies for. Within a group, titles are in the order that they were added. But in `:exact`, those with no marks but the ones that were typed come before the others, so 안녕 puts 안녕 before 안녕!.
 
 | Group | When | Example |
 |-|-|-|

@@ -20,7 +20,7 @@ fn scan(small: [Index], query: Str) -> List<Hit> {
   hits
 }
 
-fn scan_for_suggestions(small: [Index], query: Str) -> List<Suggestion> {
+fn scan_for_suggestions(small: [Index], titles: [Text], query: Str) -> List<Suggestion> {
   var all = List<Suggestion>()
   for number, index in small {
     for best in index.suggest(query) {
@@ -28,9 +28,16 @@ fn scan_for_suggestions(small: [Index], query: Str) -> List<Suggestion> {
     }
   }
 
-  all.sort_by_int(best => Int(best.group))
+  all.sort_by_int(best => {
+    is_as_typed = best.group == :exact and mark_count(titles[best.title]) == mark_count(query)
+    if is_as_typed { -1 } else { Int(best.group) }
+  })
+
   all
 }
+
+// These are all the marks that the catalog and the queries have.
+fn mark_count(text: Str) -> Int { ".:;!?~…".char_list().sum(mark => text.count("{mark}")) }
 
 fn check(is_right: Bool, what: Str) {
   if not is_right { panic("{what} is wrong") }
@@ -89,7 +96,7 @@ fn main() {
   }
 
   for query in queries {
-    expected = scan_for_suggestions(small, query)
+    expected = scan_for_suggestions(small, titles, query)
     check(index.suggest(query) == expected, "the suggestions for {query}")
     check(index.suggest(query, limit: 20) == expected.first_items(20), "the best 20 for {query}")
   }

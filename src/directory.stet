@@ -2,23 +2,34 @@
 // million that begin with the query, and this saves going through the others.
 
 import ./keyboard
+import ./marked { Marked }
 import ./marks
 import ./pattern { Query }
 import ./titles { Titles, separator }
 
-const list_count = 256
-
-// Each title among the first `listed` units, in order, in the list that its hash picks.
+// The titles among the first `listed` units.
 pub type Directory {
-  lists: [List<Entry>; list_count] = [[]; list_count],
+  // Each title, by its keys and the number of its marks.
+  all: Lists = [[]; list_count],
+  // Each title that has marks, by its keys alone.
+  with_marks: Lists = [[]; list_count],
   pub readonly listed: Size = 0,
 }
-  claim every list in @lists {
-    every entry in list { entry.first < @listed }
-  }
+  claim are_before(@all, @listed) and are_before(@with_marks, @listed)
 
-// The place where a title starts, and the hash of its keys.
+const list_count = 256
+
+// Titles in order, each in the list that its hash picks.
+type Lists = [List<Entry>; list_count]
+
+// The place where a title starts, and its hash.
 data Entry { first: Size, hash: u32 }
+
+spec fn are_before(lists: Lists, end: Int) -> Bool {
+  every list in lists {
+    every entry in list { entry.first < end }
+  }
+}
 
 pub fn Directory.new() -> Directory {
   claim result.listed == 0
@@ -27,14 +38,17 @@ pub fn Directory.new() -> Directory {
 }
 
 // Lists the titles that have been added since the last call.
-pub fn Directory.update(edit self, all: Titles) {
-  claim @listed <= max(old @listed, all.size())
+pub fn Directory.update(edit self, bare: Titles, marked: Marked) {
+  claim @listed <= max(old @listed, bare.size())
 
   var first = @listed, hash: u32 = 0
-  for at in first..all.size() {
-    unit = all.units[at]
+  for at in first..bare.size() {
+    unit = bare.units[at]
     if unit == separator {
-      @lists[hash % list_count].push(Entry { first, hash })
+      mark_count = marked.mark_count(bare.title_at(at))
+      counted = hash +% u32.wrap(mark_count)
+      @all[counted % list_count].push(Entry { first, hash: counted })
+      if mark_count > 0 { @with_marks[hash % list_count].push(Entry { first, hash }) }
       (first, hash) = (at + 1, 0)
     } else {
       hash = hash +% unit_hashes[unit]
@@ -44,11 +58,18 @@ pub fn Directory.update(edit self, all: Titles) {
   @listed = first
 }
 
-// Visits the start of each title that may have the query's keys, in order, until `visit` returns
-// false. Some have those keys in another order, and a few have others.
-pub inline fn Directory.each_candidate(self, query: Query, visit: fn(Size) -> Bool) {
-  hash = hash_of(query.keys)
-  for entry in @lists[hash % list_count] {
+// Visits the start of each title that may have the query's keys and that many marks, in order,
+// until `visit` returns false. With no count, it may have any number but 0. Some have those keys in
+// another order, and a few have others.
+pub inline fn Directory.each_candidate(
+  self,
+  query: Query,
+  mark_count: Size?,
+  visit: fn(Size) -> Bool,
+) {
+  hash = hash_of(query.keys) +% u32.wrap(mark_count else 0)
+  lists = if mark_count is none { @with_marks } else { @all }
+  for entry in lists[hash % list_count] {
     if entry.hash == hash and not visit(entry.first) { return }
   }
 }

@@ -134,7 +134,7 @@ fn Segment.of(all: [Text], first: Size, end: Size, min_units: Size) -> Segment {
   var titles = Titles(keeps_marks: false), directory = Directory()
   titles.extend(all[first..end])
   marked = Marked.of(all[first..end], titles)
-  directory.update(titles)
+  directory.update(titles, marked)
   filed = if titles.size() >= min_units { Postings.of(titles) } else { none }
   Segment { first_title: first, titles, marked, directory, postings: filed }
 }
@@ -170,7 +170,7 @@ inline fn Segment.add(edit self, title: Str, max_units: Size) {
     (old @marked).stays_for(@marked, old @titles, @titles, title)
   }
 
-  @directory.update(@titles)
+  @directory.update(@titles, @marked)
   if @titles.size() >= max_units { @postings = Postings.of(@titles) }
 }
 

@@ -97,6 +97,14 @@ pub fn Marked.entry(self, position: Size) -> Entry? {
   if entry.position == position { entry } else { none }
 }
 
+// The number of marks that a title has.
+pub inline fn Marked.mark_count(self, position: Size) -> Int {
+  if @kinds.get(position) == 0 { return 0 }
+
+  entry = @entry(position) else return 0
+  (entry.end - entry.first) - (entry.bare_end - entry.bare_first)
+}
+
 // Returns the highlights for every match in a title.
 internal fn Marked.highlights(self, entry: Entry, query: Query) -> List<Span> {
   proved require @entries.has(entry)

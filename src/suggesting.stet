@@ -3,12 +3,18 @@
 part of index
 
 // Returns the titles for a query that may still be half typed, in the best group that each
-// qualifies for, and within a group in the order that they were added. With a `limit`, it returns
-// just the first that many. A blank query gives nothing.
+// qualifies for, and within a group in the order that they were added. But exact titles with no
+// marks but the query's come before the others. With a `limit`, it returns just the first that
+// many. A blank query gives nothing.
 pub fn Index.suggest(self, query: Str, limit: Size? = none) -> List<Suggestion> {
   parsed = pattern.parse(query) else return []
   var best = Ranking(limit)
-  for segment in @segments { segment.rank_exact(parsed, edit best) }
+  mark_count = parsed.keys.count(key => marks.is_mark(key))
+  for is_as_typed in [true, false] {
+    for segment in @segments {
+      segment.rank_exact(parsed, mark_count, is_as_typed, edit best)
+    }
+  }
 
   if parsed.marks() == 0 {
     plan = @plan(parsed)
@@ -35,13 +41,18 @@ pub fn Index.suggest(self, query: Str, limit: Size? = none) -> List<Suggestion> 
   best.best_first()
 }
 
-fn Segment.rank_exact(self, query: Query, edit best: Ranking) {
+// Adds the exact titles that have no marks but the query's, or else those that have more. An exact
+// title has each mark that was typed, so it's enough to count them.
+fn Segment.rank_exact(self, query: Query, mark_count: Size, is_as_typed: Bool, edit best: Ranking) {
   if not best.has_room(:exact) { return }
 
-  @directory.each_candidate(query, first => {
+  @directory.each_candidate(query, if is_as_typed { mark_count } else { none }, first => {
+    position = @titles.title_at(first)
+    if (@marked.mark_count(position) == mark_count) != is_as_typed { return true }
+
     title = @title_for(query, first) else return true
     if title.has_keys_of(query) and title.has_match(query) {
-      best.add(@suggestion(@titles.title_at(first), title, [query], :exact))
+      best.add(@suggestion(position, title, [query], :exact))
     }
 
     best.has_room(:exact)

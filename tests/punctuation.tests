@@ -125,9 +125,9 @@ test grouped {
 test "a title is exact with or without its marks, if the search finds it" {
   titles: List<Text> = ["안녕 엄마야", "안녕, 엄마!", "안녕 엄마", "?!", "!"]
   expect suggested(titles, "안녕엄마")
-    == [`exact {안녕, 엄마}!`, `exact {안녕 엄마}`, `start {안녕 엄마}야`]
+    == [`exact {안녕 엄마}`, `exact {안녕, 엄마}!`, `start {안녕 엄마}야`]
   expect suggested(titles, "안녕 엄마!") == [`exact {안녕, 엄마!}`]
-  expect suggested(titles, "!") == [`exact ?{!}`, `exact {!}`, `inside 안녕, 엄마{!}`]
+  expect suggested(titles, "!") == [`exact {!}`, `exact ?{!}`, `inside 안녕, 엄마{!}`]
   expect suggested(titles, "?!", limit: 1) == [`exact {?!}`]
 }
 
