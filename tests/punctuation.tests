@@ -150,6 +150,31 @@ test "the title that was typed is first, after any number that have other marks"
   expect suggested(titles, "안녕", limit: 1) == [`exact {안녕}`]
 }
 
+test "an ellipsis is three dots, and is highlighted whole" {
+  titles: List<Text> = ["잠깐만요… 공작님", "잠깐만요... 공작님"]
+  expect listed(titles, each(titles)) == [`{잠깐만요… 공작님}`, `{잠깐만요... 공작님}`]
+  expect listed(titles, "요.") == [`잠깐만{요…} 공작님`, `잠깐만{요.}.. 공작님`]
+  expect listed(titles, "요....") == []
+}
+
+test "a mark may be left out, or typed in another form" {
+  titles: List<Text> = ["I'm 스타", "Don’t 터치", "안녕！ 엄마"]
+  expect listed(titles, "I’m") == [`{I'm} 스타`]
+  expect listed(titles, "don't") == [`{Don’t} 터치`]
+  expect listed(titles, each("안녕엄마", "안녕! 엄마")) == [`{안녕！ 엄마}`]
+  expect listed(titles, "안녕? 엄마") == []
+}
+
+test "a title is exact whichever forms its marks have" {
+  titles: List<Text> = ["사랑～해", "너ㆍ나", "나 – 너", "【외전】 봄", "<외전> 봄"]
+  expect suggested(titles, "사랑해") == [`exact {사랑～해}`]
+  expect suggested(titles, "너나") == [`exact {너ㆍ나}`]
+  expect suggested(titles, "나너") == [`exact {나 – 너}`]
+  expect suggested(titles, "외전봄") == [`exact 【{외전】 봄}`, `exact <{외전> 봄}`]
+  expect suggested(titles, "[외") == [`start {【외}전】 봄`]
+  expect suggested(["안녕!!", "안녕！"], "안녕!") == [`exact {안녕！}`, `exact {안녕!}!`]
+}
+
 // What must hold. These don't use the model's rules for what matches.
 
 // A title that a keyboard can type, with many marks, and sometimes loose letters.
