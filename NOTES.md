@@ -8,7 +8,7 @@ None.
 2. Whatever isn't Korean comes through splitting and joining unchanged.
 3. A highlight covers whole syllables of the original title, and they're the ones that I matched.
 4. The title that I'm typing never vanishes from the results between two keystrokes.
-   - A title that I type in full on a two-set keyboard, with or without its spaces and any of its marks, is in the results after every key, even if it has loose letters. That includes a mark that it begins with, and a title that's nothing but marks.
+   - A title that I type in full on a two-set keyboard, with or without its spaces and any of its marks, is in the results after every key, whichever forms of those I type, and even if it has loose letters. That includes a mark that it begins with, and a title that's nothing but marks.
    - So is a title with no loose letters that I begin in full and finish by its openings. README.md gives the other mixtures as a limit.
 5. I get every title that matches, and none that doesn't.
 6. Among the suggestions, a title that I've typed in full, with its marks, comes first, or after only titles with the same keys and marks. While I type it, no title overtakes it, unless that one is exactly what I've typed so far.
@@ -20,8 +20,8 @@ None.
 - Splitting gives Unicode's conjoining jamo (U+1100 to U+11FF). A keyboard's letters don't say whether a consonant opens or ends a syllable, and so couldn't be joined exactly.
 - A consonant with no syllable before it matches no ending. So 간 and 가ㄴ find 간, but ㄴ and ㄱㄴ don't.
 - Spaces and the case of A to Z don't count in a search.
-- A reader may leave out any of a title's marks. Those are `. , : ; ! ? ' " - ~ ( ) [ ]`, U+00B7, U+2026, U+2018, U+2019, U+201C, U+201D and U+3008 to U+300F.
-- A mark that's typed has to be in the title at that place. If it were ignored, [제로] 게임 would vanish at its first key, or be overtaken at its second, against rules 4 and 6.
+- A reader may leave out any of a title's marks, or type it in any of its forms. README.md lists them. The full-width ＜ and ＞ aren't among those, since the ticket doesn't name them.
+- A mark that's typed has to be in the title at that place, in some form. If it were ignored, [제로] 게임 would vanish at its first key, or be overtaken at its second, against rules 4 and 6.
 - A typed mark finishes the syllable before it, so 고! doesn't find 곰!, and 가,ㄴ doesn't find 간.
 - Marks at the front of a title don't keep it out of Start, nor those at the front of a word out of Word. Marks don't divide words.
 - For a query of nothing but marks, a title that it finds is Exact if that has nothing but marks too.
@@ -36,7 +36,7 @@ None.
 - A doubled consonant is a letter of its own, so ㄱ doesn't find 까, and 박 doesn't find 밖.
 - A pair such as ㄳ that stands by itself counts as its two consonants, since a keyboard runs them together. So ㅁㅄ finds 마법사, and a match by keys may start at either consonant.
 - A space doesn't finish a syllable, so 간 still finds 가나 after one is typed.
-- Other signs, other scripts and typed marks have to match exactly, with no folding of accents or of full-width forms. So ... doesn't find …, and a full-width ！ has to be typed.
+- Other signs and other scripts have to match exactly, with no folding of accents or of full-width forms.
 - A match may start inside an emoji, so 👩 finds a family, and 🇷🇺 finds 🇰🇷🇺🇸.
 - A match that starts inside an emoji, or at the ㅅ of a lone ㄳ, doesn't start a title or a word, though its highlight may. So 👩 suggests 👨‍👩‍👧 as Inside.
 - A space divides words even if an accent is drawn on it. The accent then starts the next word.

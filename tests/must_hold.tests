@@ -49,6 +49,7 @@ test "only an exact title overtakes the one that's being typed, which ends up fi
     titles[wanted],
     typing.words_of(titles[wanted]).join(""),
     samples.with_fewer_marks(edit rng, titles[wanted]),
+    samples.with_other_forms(edit rng, titles[wanted]),
   ] {
     // Leaving out marks may leave a space at the front, or nothing to type.
     if typing.words_of(typed).is_empty() { continue }
@@ -76,7 +77,7 @@ test "any title that's typed in full comes after only those with the same keys a
   titles = List.filled_by(30, _ => samples.with_fewer_marks(edit rng, fullest[rng.below(2)]))
   index = index_of(titles, is_split)
   for wanted, title in titles {
-    typed = screens(title.trim()).last() else continue
+    typed = screens(samples.with_other_forms(edit rng, title).trim()).last() else continue
     if typing.words_of(typed).is_empty() { continue }
 
     ahead = ahead_of(wanted, index.suggest(typed))

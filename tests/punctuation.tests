@@ -83,7 +83,7 @@ test marked {
   "안녕, 엄마", "안,녕"      => none
   "안녕, 엄마", "안녕,,"     => none
   "안녕 엄마", "안녕,"       => none
-  "잠깐만요…", "요..."       => none
+  "잠깐만요…", "요...."      => none
   "곰!", "고!"               => none
   "간,", "가,ㄴ"             => none
   "[제로] 게임", "["         => `{[}제로] 게임`
@@ -199,6 +199,32 @@ test "a title stays while it's typed with none, some or all of its marks" (
   for typed in [without_marks(title), samples.with_fewer_marks(edit rng, title), title] {
     for screen in screens(typed.trim()) + screens(typed.replace(" ", "")) {
       expect index.search(screen).size == 1 and index.suggest(screen)[0].group != :inside
+    }
+  }
+}
+
+test "a title stays while it's typed with any forms of its marks, and ends up exact" (
+  seed: u32,
+  is_split: Bool,
+) {
+  var rng = random.new(seed)
+  title = punctuated_title(edit rng) + each("", "...", "…")
+  index = Index([if is_split { split(title) } else { title }])
+  typed = screens(samples.with_other_forms(edit rng, title).trim())
+  for screen in typed {
+    expect index.search(screen).size == 1 and index.suggest(screen)[0].group != :inside
+  }
+
+  if typed.last() is some(all) { expect index.suggest(all)[0].group == :exact }
+}
+
+test "a mark finds each form of itself and no other mark" {
+  titles = typing.marks.map(mark => "가{mark}나")
+  index = Index(titles)
+  for forms in typing.forms {
+    for typed in forms.chars {
+      found = index.search("가{typed}나").map(hit => "{typing.marks[hit.title]}")
+      expect found.join("") == if forms.starts_with(".") { "{forms}…" } else { forms }
     }
   }
 }

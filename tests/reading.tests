@@ -76,12 +76,12 @@ test "a search passes over every space, invisible character and mark, and over n
   set_time_limit(120s)
   blanks = (spaces + typing.invisible).sorted()
   chars = samples.every_char(0, 0xffff).char_list()
-  hits = Index(chars.map(c => "<가{c}다>")).search("<가다>")
+  hits = Index(chars.map(c => "^가{c}다^")).search("^가다^")
   expect hits.map(hit => Int(chars[hit.title])) == (blanks + typing.marks.map(c => Int(c))).sorted()
 
   // A mark isn't passed over if it's typed.
-  index = Index(["<가다>"])
-  expect chars.filter(c => not index.search("<가{c}다>").is_empty()).map(c => Int(c)) == blanks
+  index = Index(["^가다^"])
+  expect chars.filter(c => not index.search("^가{c}다^").is_empty()).map(c => Int(c)) == blanks
 }
 
 test "invisible characters change no answer, wherever they are" (seed: u32) {

@@ -42,7 +42,7 @@ pub fn every_char(from: Int, to: Int) -> Text {
 }
 
 // Few characters, which are close to each other, so that there are many matches and near misses.
-const close: List<Char> = "가각갂갃간갈갉고곡과괅교까나라사ㄱㄲㄳㄴㄹㄺㅅㅏㅗㅘ aA!!.「😀\u{1100}\u{1161}\u{11a8}\u{301}".char_list()
+const close: List<Char> = "가각갂갃간갈갉고곡과괅교까나라사ㄱㄲㄳㄴㄹㄺㅅㅏㅗㅘ aA!！.…「😀\u{1100}\u{1161}\u{11a8}\u{301}".char_list()
 
 pub fn close_text(edit rng: random.Rng, max_size: Int) -> Text {
   Text.from_chars(List.filled_by(rng.below(max_size + 1), _ => close[rng.below(close.size)]))
@@ -60,4 +60,13 @@ pub fn close_titles(edit rng: random.Rng, count: Size) -> List<Text> {
 // Leaves out about half of the text's marks.
 pub fn with_fewer_marks(edit rng: random.Rng, text: Str) -> Text {
   Text.from_chars(text.chars.filter(c => not typing.marks.has(c) or rng.below(2) == 0))
+}
+
+// Writes each of the text's marks in any of its forms.
+pub fn with_other_forms(edit rng: random.Rng, text: Str) -> Text {
+  dotted = if rng.below(2) == 0 { text.replace("…", "...") } else { text.replace("...", "…") }
+  Text.from_chars(dotted.chars.map(c => {
+    forms = (typing.forms_of(c) else return c).char_list()
+    forms[rng.below(forms.size)]
+  }))
 }

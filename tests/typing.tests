@@ -82,8 +82,18 @@ pub const invisible: List<Int> = [0xad, 0x200b, 0x200e, 0x200f, 0x2060, 0x3164, 
 
 fn is_space(c: Char) -> Bool { c.is_space() or invisible.has(Int(c)) }
 
-// The punctuation that a reader may leave out, as the ticket lists it.
-pub const marks: List<Char> = ".,:;!?'\"-~()[]·…‘’“”〈〉《》「」『』".char_list()
+// The punctuation that a reader may leave out, as the tickets list it. Each word has the forms of
+// one mark, which all count as its first.
+pub const forms: List<Str> = """
+  .． ,， :： ;； !！ ?？ '＇‘’ "\u{ff02}“” -－\u{2013}\u{2014} ~\u{ff5e}\u{223c}\u{301c}
+  (（ )） [［【 ]］】 \u{b7}\u{30fb}\u{318d} \u{3008}< \u{3009}> 《 》 「 」 『 』
+  """.words()
+  .list()
+
+// Those, and the ellipsis, which counts as three dots.
+pub const marks: List<Char> = (forms.join("") + "…").char_list()
+
+pub fn forms_of(c: Char) -> Str? { forms.first_where(alike => alike.contains("{c}")) }
 
 // One character of a title or a query, and the bytes of the grapheme that it's in. It starts a word
 // if there's nothing but marks between it and a space.
@@ -104,11 +114,13 @@ fn read_keys(text: Str) -> List<Typed> {
         _ if is_space(c) => []
         'ㄱ'..='ㅎ' => keys_of(c).chars.map(key => "{key}")
         '\u{1100}'..='\u{1112}' => [openings[Int(c) - 0x1100]]
+        '…' => [".", ".", "."]
+        _ if forms_of(c) is some(alike) => [alike.first_chars(1)]
         else => [keys_of(c)]
       }
 
       for i, keys in parts {
-        all.push(Typed { keys, start, end, starts_word: starts_word and i == 0 })
+        all.push(Typed { keys, start, end, starts_word: starts_word and (i == 0 or c == '…') })
       }
 
       starts_word = is_space(c) or starts_word and marks.has(c)
