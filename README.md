@@ -49,8 +49,21 @@ In a title that has a loose letter (ㄱ to ㅣ) anywhere, a query also matches b
 ### Punctuation
 A reader may leave out any or all of a title's marks, with every way of matching. So dp finds D.P 개의 날, ㅇㄴㅇㅁ finds 안녕, 엄마, and 11 finds 1.1.
 
-- The marks are `. , : ; ! ? ' " - ~ ( ) [ ]`, the middle dot ·, the ellipsis …, the curly quotes ‘’“” and the brackets 〈〉《》「」『』. Other signs, such as + and &, have to be typed.
-- **A mark that's typed has to be in the title at that place.** So `요 공작님! 외` finds `잠깐만요… 공작님?! (외전)`, and `[` finds `[제로] 게임`, but `안녕. 엄마` doesn't find `안녕, 엄마`.
+- The marks are `. , : ; ! ? ' " - ~ ( ) [ ]`, the middle dot · and the brackets 〈〉《》「」『』. Other signs, such as + and &, have to be typed.
+- In titles and queries alike, these other forms count as those marks. So `I’m` finds `I'm 스타`, and `요.` finds `잠깐만요…`, where it highlights the whole `…`.
+
+  | Form | Counts as |
+  |-|-|
+  | The full-width forms of `. , : ; ! ? ' " - ~ ( ) [ ]` | Those marks |
+  | The curly quotes ‘’ and “” | `'` and `"` |
+  | … | Three dots |
+  | U+2013 and U+2014 | `-` |
+  | U+223C and U+301C | `~` |
+  | U+30FB and U+318D | The middle dot |
+  | 【】 | `[]` |
+  | `<>` | 〈〉 |
+
+- **A mark that's typed has to be in the title at that place, in some form.** So `요 공작님! 외` finds `잠깐만요… 공작님?! (외전)`, and `[` finds `[제로] 게임`, but `안녕. 엄마` doesn't find `안녕, 엄마`.
 - A mark inside a match is highlighted with it. One before or after a match is highlighted only if it was typed.
 
 ## Suggestions

@@ -36,8 +36,8 @@ fn scan_for_suggestions(small: [Index], titles: [Text], query: Str) -> List<Sugg
   all
 }
 
-// These are all the marks that the catalog and the queries have.
-fn mark_count(text: Str) -> Int { ".:;!?~…".char_list().sum(mark => text.count("{mark}")) }
+// These are all the marks that the catalog and the queries have. An ellipsis counts as three.
+fn mark_count(text: Str) -> Int { ".:;!?~………".char_list().sum(mark => text.count("{mark}")) }
 
 fn check(is_right: Bool, what: Str) {
   if not is_right { panic("{what} is wrong") }

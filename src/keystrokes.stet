@@ -187,8 +187,8 @@ pub spec fn size_by_keys(keys: [Int], title: [u16], at: Int) -> Int {
   if keys.is_prefix_of(keys_from(title, at)) { reached(title, at, keys.size) } else { 0 }
 }
 
-// The punctuation that a reader may leave out of a title.
-const marks: List<Char> = ".,:;!?'\"-~()[]·…‘’“”〈〉《》「」『』".char_list()
+// The punctuation that a reader may leave out of a title, in the forms that it's read as.
+const marks: List<Char> = ".,:;!?'\"-~()[]<>·《》「」『』".char_list()
 
 pub spec fn is_mark(code: Int) -> Bool {
   any mark in marks { Int(mark) == code }

@@ -16,7 +16,7 @@ test "a title is kept if it has a mark, and for no other character" {
 test "a mark is noticed wherever it is, in a title of any size" {
   for mark in typing.marks {
     all = marked_of(List.filled_by(140, count => "{"a".repeat(count)}{mark}가"))
-    expect all.kinds == List.filled(140, marks.kind_of(Int(mark)))
+    expect all.kinds == List.filled(140, marks.kind_of(Int(marks.plain_form(mark))))
   }
 }
 

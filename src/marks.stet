@@ -4,26 +4,49 @@ import masks
 import ./blocks { lane_count }
 import ./keystrokes
 
+// A title or a query is read with one form of each mark. This returns that form, or the character
+// itself if it isn't another form of a mark. An ellipsis is read as three of its dot.
+pub table plain_form(c: Char) -> Char {
+  '．' or '…'                            => '.'
+  '，'                                   => ','
+  '：'                                   => ':'
+  '；'                                   => ';'
+  '！'                                   => '!'
+  '？'                                   => '?'
+  '＇' or '‘' or '’'                     => '\''
+  '\u{ff02}' or '“' or '”'               => '"'
+  '－' or '\u{2013}' or '\u{2014}'       => '-'
+  '\u{ff5e}' or '\u{223c}' or '\u{301c}' => '~'
+  '（'                                   => '('
+  '）'                                   => ')'
+  '［' or '【'                           => '['
+  '］' or '】'                           => ']'
+  '\u{3008}'                             => '<'
+  '\u{3009}'                             => '>'
+  '\u{30fb}' or '\u{318d}'               => '\u{b7}'
+  else                                   => c
+}
+
 // Vector code applies this to every lane, so it has no branches.
 pub inline fn is_ascii_mark(byte: u8) -> Bool {
   (byte -% '!' <= '"' - '!')
     | (byte -% '\'' <= ')' - '\'')
     | (byte -% ',' <= '.' - ',')
-    | (byte -% ':' <= ';' - ':')
-    | (byte == '?')
+    | (byte -% ':' <= '<' - ':')
+    | (byte -% '>' <= '?' - '>')
     | (byte == '[')
     | (byte == ']')
     | (byte == '~')
 }
 
-// Most characters are syllables, so those are ruled out first. Past ASCII, the marks are the middle
-// dot, the curly quotes, the ellipsis and the brackets from 〈 to 』.
+// Whether a character that has been read is a mark. Most are syllables, so those are ruled out
+// first. Past ASCII, the plain forms are the middle dot and the brackets from 《 to 』.
 pub inline fn is_mark(code: Int) -> Bool {
   claim result == keystrokes.is_mark(code)
 
   if code > 0x300f { return false }
   if u8.of(code) is some(byte) { return is_ascii_mark(byte) or byte == 0xb7 }
-  code is 0x2018 | 0x2019 | 0x201c | 0x201d | 0x2026 | 0x3008..=0x300f
+  code >= 0x300a
 }
 
 // A bit for each mark that a text has, to rule titles out quickly. Some marks share a bit.
@@ -47,11 +70,12 @@ pub inline fn kinds_in(text: [u8]) -> Kinds {
   var kinds: Kinds = 0
   for start in 0..text.size by lane_count {
     row = blocks.load(text[start..].first_items(lane_count))
-    var lanes =
-      masks.bitmask_x64(k => is_ascii_mark(row[k]) | (row[k] == 0xc2) | (row[k] -% 0xe2 <= 1))
+    var lanes = masks.bitmask_x64(
+      k => is_ascii_mark(row[k]) | (row[k] == 0xc2) | (row[k] -% 0xe2 <= 1) | (row[k] == 0xef)
+    )
     while lanes != 0 {
       if text.decode_char(start + masks.first_set_bit(lanes)) is some((c, _)) {
-        kinds |= kind_of(Int(c))
+        kinds |= kind_of(Int(plain_form(c)))
       }
 
       lanes = masks.clear_first_set_bit(lanes)

@@ -133,8 +133,10 @@ inline fn add_simplified(
   for c in text.chars {
     if counts_as_space(c) {
       after_space(units.size)
-    } else if keeps_marks or not marks.is_mark(Int(c)) {
-      simplify(c, simple => add_char(simple, edit units))
+    } else {
+      simplify(c, simple => {
+        if keeps_marks or not marks.is_mark(Int(simple)) { add_char(simple, edit units) }
+      })
     }
   }
 }
@@ -156,8 +158,10 @@ inline fn simplify(c: Char, visit: fn(Char)) {
   } else if keyboard.keys_of_pair(c) is some((first, second)) {
     visit(first)
     visit(second)
+  } else if c == '…' {
+    for _ in 0..3 { visit('.') }
   } else {
-    visit(keyboard.key_for_opening(c) else c.lower_ascii())
+    visit(keyboard.key_for_opening(c) else marks.plain_form(c).lower_ascii())
   }
 }
 

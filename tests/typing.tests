@@ -167,32 +167,38 @@ pub fn bare_keys(text: Str) -> Text { without_marks(all_keys(text)) }
 // The position of a match's first character, that character, and the byte where the match ends.
 data Match { at: Int, first: Typed, end: Int }
 
-// Returns the position after each way to match a reading from `at` on, with any marks left out.
-fn ends_of_reading(wanted: [Text], chars: [Typed], at: Int) -> List<Int> {
-  keys = wanted.first() else return [at]
-  found = chars.get(at) else return []
-  may_go_on = wanted.size == 1 or openings.has(keys)
-  var ends = List<Int>()
-  if found.keys == keys or (may_go_on and found.keys.starts_with(keys)) {
-    ends.append(ends_of_reading(wanted[1..], chars, at + 1))
+// Tries every way to match `count` things from `at` on, with any marks left out, and returns the
+// position after the shortest. The others only add marks to that. `take_next` returns how many are
+// done after one more character, or none if that doesn't fit.
+fn shortest_end(count: Int, chars: [Typed], at: Int, take_next: fn(Int, Str) -> Int?) -> Int? {
+  var ways: List<Int> = [0]
+  for offset, found in chars[at..] {
+    var next = ways.filter_map(done => take_next(done, found.keys))
+    if next.any(done => done >= count) { return at + offset + 1 }
+    if found.is_mark() {
+      for done in ways { next.push_unique(done) }
+    }
+
+    if next.is_empty() { break }
+    ways = next
   }
 
-  if found.is_mark() { ends.append(ends_of_reading(wanted, chars, at + 1)) }
-  ends
+  none
 }
 
-// The same, for keys.
-fn ends_of_keys(pressed: Str, chars: [Typed], at: Int) -> List<Int> {
-  found = chars.get(at) else return []
-  var ends = List<Int>()
-  if found.keys.starts_with(pressed) {
-    ends.push(at + 1)
-  } else if pressed.strip_prefix(found.keys) is some(rest) {
-    ends.append(ends_of_keys(rest, chars, at + 1))
-  }
+fn end_of_reading(wanted: [Text], chars: [Typed], at: Int) -> Int? {
+  shortest_end(wanted.size, chars, at, (done, found) => {
+    may_go_on = done == wanted.size - 1 or openings.has(wanted[done])
+    fits = found == wanted[done] or may_go_on and found.starts_with(wanted[done])
+    if fits { done + 1 } else { none }
+  })
+}
 
-  if found.is_mark() { ends.append(ends_of_keys(pressed, chars, at + 1)) }
-  ends
+fn end_of_keys(pressed: Str, chars: [Typed], at: Int) -> Int? {
+  shortest_end(pressed.size, chars, at, (done, found) => {
+    fits = found.starts_with(pressed[done..]) or pressed[done..].starts_with(found)
+    if fits { done + found.size } else { none }
+  })
 }
 
 fn matches_in(title: Str, query: Str) -> List<Match> {
@@ -202,8 +208,8 @@ fn matches_in(title: Str, query: Str) -> List<Match> {
   is_by_keys = title.chars.any(c => c is 'ㄱ'..='ㅣ') and not pressed.is_empty()
   var runs = List<(Int, Int)>()
   for at in 0..chars.size {
-    var ends = ways.flat_map(wanted => ends_of_reading(wanted, chars, at))
-    if is_by_keys { ends.append(ends_of_keys(pressed, chars, at)) }
+    var ends = ways.filter_map(wanted => end_of_reading(wanted, chars, at))
+    if is_by_keys and end_of_keys(pressed, chars, at) is some(end) { ends.push(end) }
     for end in ends { runs.push((at, end)) }
   }
 
