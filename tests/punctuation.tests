@@ -175,6 +175,12 @@ test "a title is exact whichever forms its marks have" {
   expect suggested(["안녕!!", "안녕！"], "안녕!") == [`exact {안녕！}`, `exact {안녕!}!`]
 }
 
+test "the unseen characters around pasted text count as spaces" {
+  expect suggested(["신의 탑 외전", "\u{202a}신의 탑\u{202c}"], "신의 탑")
+    == ["exact \u{202a}\{신의 탑}\u{202c}", `start {신의 탑} 외전`]
+  expect marked("나 혼자만 레벨업", "나혼자\u{202c}") == `{나 혼자}만 레벨업`
+}
+
 // What must hold. These don't use the model's rules for what matches.
 
 // A title that a keyboard can type, with many marks, and sometimes loose letters.
