@@ -10,7 +10,7 @@ import ./typing
 const kinds: List<Int> = [
   0xd, 0xa, 0x1, 0x20, 0x41, 0x301, 0x600, 0x903, 0x915, 0x94d, 0x200d, 0x1f1f0, 0x1f600, 0x1100,
   0x115f, 0xa960, 0x1161, 0x1160, 0xd7b0, 0x11a8, 0x11eb, 0xd7cb, 0xac00, 0xac01, 0x3133, 0x3000,
-  0x3164,
+  0x3164, 0x200c,
 ]
 
 fn expect_model_hits(titles: [Text], query: Str) {
@@ -95,6 +95,31 @@ test "invisible characters change no answer, wherever they are" (seed: u32) {
     expect clean.search(with_invisible(edit rng, query)) == expected
     expect pasted.search(query).map(hit => hit.title) == expected.map(hit => hit.title)
   }
+}
+
+test "each invisible character gives just the suggestions that a space of its size does" (
+  seed: u32,
+  is_split: Bool,
+) {
+  var rng = random.new(seed)
+  titles = List.filled_by(8, _ => {
+    title = Text.from_chars(List.filled_by(6, _ => "가나ㄴa!__".char_list()[rng.below(7)]))
+    if is_split { split(title) } else { title }
+  })
+
+  query = Text.from_chars(titles[0].char_list()[rng.below(6)..].first_items(1 + rng.below(5)))
+  for unseen in typing.invisible.map(code => "{char(code)}") {
+    [spaced, pasted] = [" ".repeat(unseen.size), unseen].map(gap => {
+      Index(titles.map(title => title.replace("_", gap))).suggest(query.replace("_", gap))
+    }) else panic("there are two")
+
+    expect pasted == spaced
+  }
+}
+
+test "the unseen parts of an emoji still have to match" {
+  index = Index(["나❤\u{fe0f}너", "👩\u{200d}👧"])
+  expect index.search(each("나❤너", "👩👧")) == []
 }
 
 const letters: List<Char> = "가간갉나과ㄱㄴㅏa".char_list()

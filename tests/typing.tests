@@ -78,7 +78,10 @@ fn press(edit screen: Text, key: Char) {
 }
 
 // These count as spaces.
-pub const invisible: List<Int> = [0xad, 0x200b, 0x200e, 0x200f, 0x2060, 0x3164, 0xfeff]
+pub const invisible: List<Int> = [
+  0xad, 0x61c, 0x200b, 0x200c, 0x200e, 0x200f, 0x202a, 0x202b, 0x202c, 0x202d, 0x202e, 0x2060,
+  0x2066, 0x2067, 0x2068, 0x2069, 0x2800, 0x3164, 0xfeff, 0xffa0,
+]
 
 fn is_space(c: Char) -> Bool { c.is_space() or invisible.has(Int(c)) }
 
@@ -108,7 +111,10 @@ pub fn without_marks(text: Str) -> Text {
 fn read_keys(text: Str) -> List<Typed> {
   var all = List<Typed>(), start = 0, starts_word = false
   for grapheme in unicode.graphemes(text) {
-    end = start + grapheme.size
+    // Unicode makes U+200C part of the character before it, but it's no more lit than a space is.
+    var seen = grapheme
+    while seen.strip_suffix("\u{200c}") is some(shorter) { seen = shorter }
+    end = start + seen.size
     for c in plain.join(grapheme.lower_ascii()).chars {
       parts: List<Text> = match c {
         _ if is_space(c) => []
@@ -126,7 +132,7 @@ fn read_keys(text: Str) -> List<Typed> {
       starts_word = is_space(c) or starts_word and marks.has(c)
     }
 
-    start = end
+    start += grapheme.size
   }
 
   all
