@@ -32,7 +32,7 @@ None.
 - Whatever isn't a syllable may follow an ending that's read as consonants, including Latin letters and punctuation. So 홧re: finds 화산 Re:귀환.
 - Every match in a title is highlighted, and those that overlap or touch are merged. A space, an invisible character or a mark inside a match is highlighted with it.
 - A mark before or after a match is highlighted only if it was typed. If the title has it twice there, the nearer one is, so 가! highlights one ! of 가!!.
-- A highlight takes in the whole of what a reader sees as one character, such as a syllable with archaic letters, a letter with its accents, or a joined emoji.
+- A highlight takes in the whole of what a reader sees as one character, such as a syllable with archaic letters, a letter with its accents, or a joined emoji. It leaves out a U+200C at the end of that, as it would a space.
 - A doubled consonant is a letter of its own, so ㄱ doesn't find 까, and 박 doesn't find 밖.
 - A pair such as ㄳ that stands by itself counts as its two consonants, since a keyboard runs them together. So ㅁㅄ finds 마법사, and a match by keys may start at either consonant.
 - A space doesn't finish a syllable, so 간 still finds 가나 after one is typed.

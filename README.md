@@ -34,7 +34,7 @@ A hit has the title's position, and `spans` to highlight. Those are byte offsets
 To try the demo, run `stet run demo/main.stet`, or with your own queries `stet run demo/main.stet -- 화산구 ㅅㅇㅌ`.
 
 ## What matches
-A query may match anywhere in a title. Spaces and the case of A to Z don't count, and the invisible U+00AD, U+200B, U+200E, U+200F, U+2060, U+3164 and U+FEFF count as spaces.
+A query may match anywhere in a title. Spaces and the case of A to Z don't count, and these invisible characters count as spaces: U+00AD, U+061C, U+200B, U+200C, U+200E, U+200F, U+202A to U+202E, U+2060, U+2066 to U+2069, U+2800, U+3164, U+FEFF and U+FFA0.
 
 | In the query | Matches | Example |
 |-|-|-|

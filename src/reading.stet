@@ -104,6 +104,24 @@ internal inline fn span_of(text: Str, start: Size, grapheme: Str) -> Span {
   Span { start, end }
 }
 
+// Unicode makes U+200C part of the grapheme before it. But it counts as a space, so a highlight
+// doesn't end with one.
+internal inline fn without_non_joiners(text: Str, span: Span) -> Span {
+  proved require is_whole(text, span.start, span.end)
+
+  claim result.start == span.start and result.end <= span.end
+  claim is_whole(text, result.start, result.end)
+
+  var end = span.end
+  while end - 3 > span.start and three_byte_code(text, end - 3) == 0x200c {
+    invariant end <= span.end and is_whole(text, span.start, end)
+
+    end -= 3
+  }
+
+  Span { start: span.start, end }
+}
+
 inline fn can_cut(text: Str, at: Int) -> Bool {
   claim result == is_edge(text, at)
 
@@ -167,11 +185,16 @@ inline fn simplify(c: Char, visit: fn(Char)) {
 
 // Most characters are syllables, so those are ruled out first.
 inline fn counts_as_space(c: Char) -> Bool {
-  c is not '가'..='힣' and (c.is_space() or is_invisible(c))
+  c is not '가'..='힣' and (c.is_space() or is_invisible(Int(c)))
 }
 
-// These come along when text is pasted from a web page: a soft hyphen, a space of no width, the two
-// marks of direction, a word joiner, the Hangul filler and a byte order mark.
-inline fn is_invisible(c: Char) -> Bool {
-  Int(c) is 0xad | 0x200b | 0x200e | 0x200f | 0x2060 | 0x3164 | 0xfeff
+// These come along when text is pasted from a web page.
+table is_invisible(code: Int) -> Bool {
+  0xad                               => true  // A soft hyphen
+  0x200b or 0xfeff                   => true  // A space of no width, and a byte order mark
+  0x200c or 0x2060                   => true  // A non-joiner and a word joiner
+  0x61c or 0x200e or 0x200f          => true  // The marks of direction
+  0x202a..=0x202e or 0x2066..=0x2069 => true  // The controls of direction
+  0x2800 or 0x3164 or 0xffa0         => true  // A blank of braille, and two Hangul fillers
+  else                               => false
 }

@@ -341,11 +341,12 @@ fn append_any(
     invariant is_title(units, starts, spans, first, title, start)
 
     span = reading.span_of(title, start, grapheme)
+    lit = reading.without_non_joiners(title, span)
     spec (earlier_units, earlier_starts, earlier_spans) = (units, starts, spans)
     reading.add_units(grapheme, keeps_marks, edit units, at => { after_spaces.add(at) })
-    add_span(span, units, edit starts, edit spans)
+    add_span(lit, units, edit starts, edit spans)
     proof adds_grapheme(
-      earlier_units, earlier_starts, earlier_spans, units, starts, spans, first, title, span,
+      earlier_units, earlier_starts, earlier_spans, units, starts, spans, first, title, lit,
     )
     start = span.end
   }
