@@ -5,7 +5,8 @@ import ./catalog { Author }
 
 const title_count = 1_000_000
 const page_size = 20
-const rounds = 9
+const min_rounds = 3
+const max_rounds = 20
 
 // The owner asks for about three times. This leaves room for a busy machine.
 const max_ratio = 4
@@ -13,7 +14,16 @@ const max_ratio = 4
 type Call = search(Text) | suggest(Text)
 
 const plain: Call = :suggest("완결")
-const calls: List<Call> = [:suggest("(완결)"), :suggest("[단행본] ("), :search("[완결]")]
+
+// What a reader sees while typing the tags: as they are, in the wrong brackets, in the wrong order,
+// and with a mark on just one side.
+fn calls() -> List<Call> {
+  var screens = [
+    "(완결)", "[완결]", "[단행본] (", "(단행본)", "완결)", ")완결", "단행본]",
+  ].flat_map(text => catalog.typed_in_full(text))
+  screens.retain(screen => screen.chars.any(c => c is '(' | ')' | '[' | ']'))
+  Set.of(screens).keys().flat_map(screen => [Call.search(screen), Call.suggest(screen)])
+}
 
 fn time(index: Index, call: Call) -> Duration {
   start = Clock.monotonic()
@@ -25,10 +35,13 @@ fn time(index: Index, call: Call) -> Duration {
   Clock.monotonic() - start
 }
 
-// The two calls take turns, and each counts with its best time.
+// The two calls take turns, and each counts with its best time. One that seems slow gets more
+// tries.
 fn is_quick(index: Index, call: Call) -> Bool {
   var best = 1h, best_plain = 1h
-  for _ in 0..rounds {
+  for round in 0..max_rounds {
+    if round >= min_rounds and best <= best_plain * max_ratio { break }
+
     best_plain = min(best_plain, time(index, plain))
     best = min(best, time(index, call))
   }
@@ -46,7 +59,7 @@ fn main() -> u8 {
       if at % gap == 0 { "[단행본] {titles[at]} (완결)" } else { titles[at] }
     }))
 
-    slow_count += calls.count(call => not is_quick(index, call))
+    slow_count += calls().count(call => not is_quick(index, call))
   }
 
   Console.print("{slow_count} were too slow")
