@@ -6,8 +6,9 @@ import ./keystrokes
 import ./marks { Kinds }
 import ./pattern { Query }
 import ./reading { Span }
+import ./sieve
 import ./skipping
-import ./titles { Titles, separator, title_of }
+import ./titles { Titles, block_size, separator, title_of }
 
 part proofs/marked
 
@@ -17,8 +18,13 @@ pub type Marked {
   pub readonly entries: List<Entry> = [],
   // The marks of every title, whether or not it has any.
   pub readonly kinds: List<Kinds> = [],
+  // One for each block of all the titles, to find their entries by.
+  tallies: List<Tally> = [],
 }
   claim are_entries(@entries, @titles, @kinds.size)
+
+// A bit for each title in a block that has an entry, and the number of entries before those.
+data Tally { lanes: u64, entries_before: Size }
 
 // A title that has marks. Its units are `first..end` here, and `bare_first..bare_end` among all the
 // titles, which are without their marks.
@@ -30,6 +36,10 @@ pub data Entry {
   bare_first: Size,
   bare_end: Size,
 }
+
+// A query that's slow goes through most of the titles in order, so later ones are loaded early.
+const entries_ahead = 32
+const units_ahead = 512
 
 pub fn Marked.new() -> Marked {
   claim result.kinds.size == 0 and result.entries.size == 0
@@ -66,8 +76,13 @@ pub inline fn Marked.add(edit self, title: Str, bare_first: Size, bare_end: Size
 
   (position, kinds) = (@kinds.size, marks.kinds_in(title))
   @kinds.push(kinds)
+  if position % block_size == 0 {
+    @tallies.push(Tally { lanes: 0, entries_before: @entries.size })
+  }
+
   if kinds == 0 { return }
 
+  @tallies[position / block_size].lanes |= u64(1) << (position % block_size)
   first = @titles.size()
   @titles.add(title)
   prove every i, entry in @entries { @titles.has_title(i, entry.first, entry.end) }
@@ -86,14 +101,18 @@ pub inline fn Marked.may_have(self, position: Size, wanted: Kinds) -> Bool {
 }
 
 // Returns none if the title has no marks.
-pub fn Marked.entry(self, position: Size) -> Entry? {
+pub inline fn Marked.entry(self, position: Size) -> Entry? {
   claim if result is some(entry) {
     @entries.has(entry) and entry.position == position
   } else {
     not @has_entry(position)
   }
 
-  entry = try @entries.get(@entries.partition_point(each => each.position < position))
+  tally = try @tallies.get(position / block_size)
+  earlier = tally.lanes & ((u64(1) << (position % block_size)) - 1)
+  number = tally.entries_before + earlier.count_ones()
+  @entries.prefetch(number + entries_ahead)
+  entry = try @entries.get(number)
   if entry.position == position { entry } else { none }
 }
 
@@ -103,6 +122,23 @@ pub inline fn Marked.mark_count(self, position: Size) -> Int {
 
   entry = @entry(position) else return 0
   (entry.end - entry.first) - (entry.bare_end - entry.bare_first)
+}
+
+// Whether a title may have a match that starts in one of these lanes, or after only marks. It takes
+// a fraction of the time that finding one does, but can't rule out a long title or a loose one.
+internal inline fn Marked.may_match(
+  self,
+  entry: Entry,
+  query: Query,
+  lanes: u64 = u64.max_value(),
+) -> Bool {
+  proved require @entries.has(entry)
+
+  size = entry.end - entry.first
+  if entry.is_loose or not 0 < size <= block_size { return true }
+
+  @titles.units.prefetch(entry.first + units_ahead)
+  sieve.may_match(query, @titles.units[entry.first..entry.first + block_size], size, lanes)
 }
 
 // Returns the highlights for every match in a title.

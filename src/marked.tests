@@ -27,3 +27,14 @@ test "a title is found by its position among all of them, and highlighted with i
   expect all.entry(1).map(entry => all.highlights(entry, query)) == [Span { start: 5, end: 9 }]
   expect all.entry(3).map(entry => all.highlights(entry, query).size) == 0
 }
+
+test "each title's entry is found, wherever it is in a block of titles" (has_marks: List<Bool>) {
+  texts: List<Text> = List.filled_by(200, at => {
+    if has_marks.get(at % (has_marks.size + 1)) else true { "가!" } else { "가" }
+  })
+
+  all = marked_of(texts)
+  for position in 0..texts.size + 70 {
+    expect all.entry(position) == all.entries.first_where(entry => entry.position == position)
+  }
+}

@@ -53,7 +53,12 @@ simd fn Index.add_marked_hits(
     invariant @has_marked_hits(hits, query, limit, segment.first_title + done)
 
     proof @passes_titles(hits, number, query, letters, kinds, limit, done, entry.position)
-    spans = segment.marked.highlights(entry, query)
+    spans = if segment.marked.may_match(entry, query) {
+      segment.marked.highlights(entry, query)
+    } else {
+      []
+    }
+
     spec (before, found) = (hits, spans)
     if not spans.is_empty() {
       hits.push(Hit { title: segment.first_title + entry.position, spans })

@@ -4,7 +4,7 @@ import ./comparing { Title }
 import ./marks
 import ./pattern { Query }
 import ./reading { Span }
-import ./titles { Titles, separator }
+import ./titles { Titles, block_size, separator }
 
 // Why a title is suggested, from the best reason to the worst.
 pub type Group =
@@ -57,6 +57,21 @@ pub fn Ranking.new(limit: Size?) -> Ranking { Ranking { groups: [[]; group_count
 pub inline fn Ranking.has_room(self, group: Group) -> Bool {
   most = @limit else return true
   @groups[..Int(group) + 1].sum(list => list.size) < most
+}
+
+// A bit for each unit of a title, set if a match from there would be in a group that has room. It
+// takes `:start` to have some, and only has bits for a block of units.
+pub inline fn Ranking.lanes_with_room(self, all: Titles, first: Size, end: Size) -> u64 {
+  if @has_room(:inside) { return u64.max_value() }
+
+  var lanes: u64 = 1
+  if @has_room(:word) {
+    all.after_spaces.each_in(first, end, at => {
+      if 0 <= at - first < block_size { lanes |= u64(1) << (at - first) }
+    })
+  }
+
+  lanes
 }
 
 // Adds a title after the others in its group.

@@ -97,6 +97,9 @@ simd fn Segment.rank_marked(self, query: Query, letters: Query?, plan: Plan?, ed
   if not best.has_room(:start) { return }
 
   @each_marked(query.marks(), letters, plan, (_, entry) => {
+    lanes = best.lanes_with_room(@marked.titles, entry.first, entry.end)
+    if not @marked.may_match(entry, query, lanes) { return true }
+
     title = Title.around(@marked.titles, entry.first)
     group = ranking.group_of(title, query)
     if group != :exact and best.has_room(group) and title.has_match(query) {
@@ -142,6 +145,8 @@ simd fn Segment.rank_marked_apart(
   rarest = letters.min_by(word => @work_for(word))
   plan = if rarest is some(word) { @plan(word) } else { none }
   @each_marked(query.marks(), rarest, plan, (_, entry) => {
+    if not words.all(word => @marked.may_match(entry, word)) { return true }
+
     title = Title.around(@marked.titles, entry.first)
     if words.all(word => title.has_match(word)) and not title.has_match(query) {
       best.add(@suggestion(entry.position, title, words, :apart))

@@ -249,6 +249,25 @@ test "a title that's typed in full is highlighted from its first letter to its l
   }
 }
 
+test "a query with marks finds its match at either end of a title, of any size" {
+  for count in 0..70 {
+    filler = "힣".repeat(count)
+    titles: List<Text> = [
+      "{filler} (「가」,나)",
+      "(「가」,나) {filler}",
+      "{filler}(가나)",
+      "(나) (가)",
+    ]
+    best = Index(titles).suggest("(가나)")
+    expect best.map(each => each.title) == if count == 0 { [2, 0, 1] } else { [1, 0, 2] }
+    for limit in [1, 2] {
+      expect Index(titles).suggest("(가나)", limit) == best[..limit]
+    }
+
+    expect Index(titles).search("(가나)").size == 3
+  }
+}
+
 test "a long run of marks is passed over" {
   dots = ".".repeat(300)
   expect marked("{dots}가{dots}나{dots}", each("가나", "가.나")) == "{dots}\{가{dots}나}{dots}"
