@@ -268,6 +268,29 @@ test "a query with marks finds its match at either end of a title, of any size" 
   }
 }
 
+test "runs of a few marks are searched and suggested as the model says" (seed: u32) {
+  var rng = random.new(seed)
+  titles = List.filled_by(5, _ => with_runs(edit rng, 30))
+  index = Index(titles)
+  for _ in 0..4 {
+    query = with_runs(edit rng, 5)
+    found = index.search(query).map(hit => (hit.title, as_pairs(hit.spans)))
+    expect found == typing.hits(titles, query)
+
+    best = index.suggest(query).map(each => (each.title, "{each.group.name}", as_pairs(each.spans)))
+    expect best == typing.suggestions(titles, query)
+  }
+}
+
+fn with_runs(edit rng: random.Rng, max_size: Int) -> Text {
+  (chars, count) = ("..!!.!?… 가ㄴ난".char_list(), 2 + rng.below(11))
+  Text.from_chars(List.filled_by(1 + rng.below(max_size), _ => chars[rng.below(count)]))
+}
+
+fn as_pairs(spans: [Span]) -> List<(Int, Int)> {
+  spans.map(span => (Int(span.start), Int(span.end)))
+}
+
 test "a long run of marks is passed over" {
   dots = ".".repeat(300)
   expect marked("{dots}가{dots}나{dots}", each("가나", "가.나")) == "{dots}\{가{dots}나}{dots}"
