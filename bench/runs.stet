@@ -73,11 +73,19 @@ fn time_titles(runs: [Text]) -> Duration {
   var slowest = 0s
   for run in runs {
     parts = [1, 2, 1000, run_size / 2, run_size].map(count => "{run.first_chars(count)}")
-    queries =
-      parts.flat_map(part => [part, "{part}나", "가{part}", "{part}다", "나 {part}", "{part}》"])
+    queries = parts.flat_map(part => [
+      part,
+      "{part}나",
+      "가{part}",
+      "{part}다",
+      "나 {part}",
+      "{part}》",
+      "》나",
+    ])
     for title in ["가{run}나", "{run}나》", "》ㅋ다 가 {run}나", run] {
       index = Index([title])
-      for query in queries + [title, "》나"] { slowest = max(slowest, time_both(index, query)) }
+      slowest = max(slowest, time_both(index, title))
+      for query in queries { slowest = max(slowest, time_both(index, query)) }
     }
   }
 

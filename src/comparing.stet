@@ -29,12 +29,13 @@ pub inline fn Title.around(all: Titles, at: Size) -> Title {
 // Its position among `all`.
 pub inline fn Title.position(self) -> Int { @all.title_at(@first) }
 
-// The number of units in the match that starts at `at`, or 0 if none does.
+// The number of units in the match that starts at `at`, or 0 if none does. It may begin by
+// passing over marks.
 pub inline fn Title.size_at(self, query: Query, at: Size) -> Size {
   require at < @end
 
   if @all.keeps_marks {
-    return skipping.size_at(query, @all.units[at..@end], @is_loose)
+    return skipping.reach(query, @all.units[at..@end], @is_loose)
   }
 
   var size: Size = if @is_loose { loose.reach(@all, query, at) } else { 0 }
@@ -62,24 +63,21 @@ pub inline fn Title.has_match(self, query: Query) -> Bool {
   scanning.has_match(@all, query, @first, @end, @is_loose)
 }
 
-// Whether the keys that type the whole title are just those that type the query, apart from
-// marks.
-pub fn Title.has_keys_of(self, query: Query) -> Bool {
-  var rest = query.keys[..]
+// Whether these are just the keys that type the whole title, apart from its marks.
+pub fn Title.has_keys(self, keys: [Int]) -> Bool {
+  var rest = keys
   for unit in @all.units[@first..@end] {
     if is_mark(unit) { continue }
-    rest = past_marks(rest).strip_prefix(keyboard.keys_of(unit).all()) else return false
+    rest = rest.strip_prefix(keyboard.keys_of(unit).all()) else return false
   }
 
-  past_marks(rest).is_empty()
-}
-
-inline fn past_marks(keys: [Int]) -> [Int] {
-  keys[(keys.find_where(key => not is_mark(key)) else keys.size)..]
+  rest.is_empty()
 }
 
 // Returns the highlights for every match of any of the queries.
 pub fn Title.highlights(self, queries: [Query]) -> List<Span> {
+  if @all.keeps_marks { return @highlights_past_marks(queries) }
+
   var spans = List<Span>()
   for at in @first..@end {
     for query in queries {
@@ -89,4 +87,20 @@ pub fn Title.highlights(self, queries: [Query]) -> List<Span> {
   }
 
   spans
+}
+
+fn Title.highlights_past_marks(self, queries: [Query]) -> List<Span> {
+  var merged = List<Span>()
+  for query in queries {
+    var spans = replace(edit merged, []), from: Size = 0
+    while skipping.next_stretch(query, @all.units[@first..@end], @is_loose, from) is some(stretch) {
+      spans.push(@all.span_at(@first + stretch.first, stretch.end - stretch.first))
+      from = stretch.last + 1
+    }
+
+    spans.sort_by_int(span => span.start)
+    for span in spans { highlights.add(edit merged, span) }
+  }
+
+  merged
 }

@@ -3,8 +3,6 @@
 
 import ./keyboard
 import ./marked { Marked }
-import ./marks
-import ./pattern { Query }
 import ./titles { Titles, separator }
 
 // The titles among the first `listed` units.
@@ -58,30 +56,26 @@ pub fn Directory.update(edit self, bare: Titles, marked: Marked) {
   @listed = first
 }
 
-// Visits the start of each title that may have the query's keys and that many marks, in order,
+// Visits the start of each title that may have these keys and that many marks, in order,
 // until `visit` returns false. With no count, it may have any number but 0. Some have those keys in
 // another order, and a few have others.
 pub inline fn Directory.each_candidate(
   self,
-  query: Query,
-  mark_count: Size?,
+  keys: [Int],
+  mark_count: Int?,
   visit: fn(Size) -> Bool,
 ) {
-  hash = hash_of(query.keys) +% u32.wrap(mark_count else 0)
+  hash = hash_of(keys) +% u32.wrap(mark_count else 0)
   lists = if mark_count is none { @with_marks } else { @all }
   for entry in lists[hash % list_count] {
     if entry.hash == hash and not visit(entry.first) { return }
   }
 }
 
-// This is a sum, so it doesn't depend on how the keys are divided into characters. It leaves out
-// a query's marks, since the titles are without theirs.
+// This is a sum, so it doesn't depend on how the keys are divided into characters.
 fn hash_of(keys: [Int]) -> u32 {
   var sum: u32 = 0
-  for key in keys {
-    if not marks.is_mark(key) { sum = sum +% scrambled(u32.wrap(key)) }
-  }
-
+  for key in keys { sum = sum +% scrambled(u32.wrap(key)) }
   sum
 }
 

@@ -125,7 +125,8 @@ pub inline fn Marked.mark_count(self, position: Size) -> Int {
 }
 
 // Whether a title may have a match that starts in one of these lanes, or after only marks. It takes
-// a fraction of the time that finding one does, but can't rule out a long title or a loose one.
+// a fraction of the time that finding one does, but only rules out a long title or a loose one by
+// its size.
 internal inline fn Marked.may_match(
   self,
   entry: Entry,
@@ -135,7 +136,7 @@ internal inline fn Marked.may_match(
   proved require @entries.has(entry)
 
   size = entry.end - entry.first
-  if entry.is_loose or not 0 < size <= block_size { return true }
+  if entry.is_loose or not 0 < size <= block_size { return not skipping.is_too_long(query, size) }
 
   @titles.units.prefetch(entry.first + units_ahead)
   sieve.may_match(query, @titles.units[entry.first..entry.first + block_size], size, lanes)
@@ -148,22 +149,13 @@ internal fn Marked.highlights(self, entry: Entry, query: Query) -> List<Span> {
   claim (result.size > 0) == @finds(entry, query)
   claim @are_lit(result, entry, query, entry.end)
 
-  var spans = List<Span>()
-  for at in entry.first..entry.end {
-    invariant @are_lit(spans, entry, query, at)
-    invariant (spans.size > 0) == any place in entry.first..at { @size_at(entry, query, place) > 0 }
-    invariant spans.size == 0 or spans[spans.size - 1].start <= @titles.origin(at - 1).0
-
-    size = skipping.size_at(query, @titles.units[at..entry.end], entry.is_loose)
-    proof @comes_to(entry, query, at)
-    spec before = spans
-    if size > 0 {
-      span = @titles.span_at(at, size)
-      highlights.add(edit spans, span)
-      proof @lights(before, span, spans, entry, query, at)
-    }
+  units = @titles.units[entry.first..entry.end]
+  var spans = List<Span>(), from: Size = 0
+  while skipping.next_stretch(query, units, entry.is_loose, from) is some(stretch) {
+    span = @titles.span_at(entry.first + stretch.first, stretch.end - stretch.first)
+    highlights.add(edit spans, span)
+    from = stretch.last + 1
   }
 
-  proof @finds_a_tight_match(entry, query, entry.first)
   spans
 }

@@ -9,7 +9,7 @@ fn Index.search_with_marks(self, query: Query, limit: Size?) -> List<Hit> {
   claim @are_the_matches(result, query.typed(), limit)
   claim every hit in result { @is_marked_hit(hit, query) and @is_highlighted(hit) }
 
-  letters = query.without_marks()
+  (letters, kinds) = (query.without_marks(), query.marks())
   plan = @plan_for(letters)
   var hits = List<Hit>()
   for number in 0..@segments.size {
@@ -18,7 +18,7 @@ fn Index.search_with_marks(self, query: Query, limit: Size?) -> List<Hit> {
     if hits.size == limit { break }
 
     if number == 1 and plan is some(chosen) { prefetch(@segments[1..], chosen) }
-    @add_marked_hits(number, query, letters, plan, limit, edit hits)
+    @add_marked_hits(number, query, letters, kinds, plan, limit, edit hits)
   }
 
   hits
@@ -35,18 +35,19 @@ simd fn Index.add_marked_hits(
   number: Size,
   query: Query,
   letters: Query?,
+  kinds: Kinds,
   plan: Plan?,
   limit: Size?,
   edit hits: List<Hit>,
 ) {
   require number < @segments.size
   proved require is_split(query, letters) and suits_letters(plan, letters) and hits.size != limit
+  proved require query.has_kinds(kinds)
   proved require @has_marked_hits(hits, query, limit, @segments[number].first_title)
 
   claim @has_marked_hits(hits, query, limit, @segments[number].end())
 
   segment = @segments[number]
-  kinds = query.marks()
   spec var done = 0, stop = segment.titles.texts.size
   segment.each_marked(kinds, letters, plan, (_from, entry) => {
     invariant done == _from and stop == segment.titles.texts.size and hits.size != limit

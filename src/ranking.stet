@@ -1,9 +1,9 @@
 // Sorts the titles that are suggested into groups, and keeps those that fit in the limit.
 
 import ./comparing { Title }
-import ./marks
 import ./pattern { Query }
 import ./reading { Span }
+import ./skipping
 import ./titles { Titles, block_size, separator }
 
 // Why a title is suggested, from the best reason to the worst.
@@ -30,17 +30,21 @@ pub inline fn group_at(all: Titles, at: Size) -> Group {
   }
 }
 
-// The best group for a title that the search finds.
-pub fn group_of(title: Title, query: Query) -> Group {
-  if title.has_keys_of(query) { return :exact }
+// The best group for a title that the search finds. `bare_keys` are the query's, apart from its
+// marks.
+pub fn group_of(title: Title, query: Query, bare_keys: [Int]) -> Group {
+  if title.has_keys(bare_keys) { return :exact }
 
-  var group = Group.inside
-  for at in title.first..title.end {
-    if group == :inside { group = group_at(title.all, at) }
-    if group != :inside and title.size_at(query, at) > 0 { return group }
+  var at = title.first
+  while at < title.end {
+    group = group_at(title.all, at)
+    if group != :inside {
+      // What follows a mark is as much at the front as the mark is, so this tries all of that.
+      if title.size_at(query, at) > 0 { return group }
+      at = skipping.end_of_marks(title.all.units[..title.end], at)
+    }
 
-    // What follows a mark is as much at the front as the mark is.
-    if not marks.is_mark(title.all.units[at]) { group = :inside }
+    at += 1
   }
 
   :inside

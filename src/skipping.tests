@@ -1,14 +1,16 @@
 import ./reading
 
-// Returns each match, as the units that it covers.
+// Returns each stretch of matches, as the units that it covers.
 fn matches(title: Str, text: Str) -> List<Text> {
   (units, is_loose) = (reading.units_of(title), reading.has_loose_letter(title))
   query = pattern.parse(text) else panic("it isn't blank")
-  List
-    .filled_by(units.size, at => {
-      Text.from_utf16(units[at..at + size_at(query, units[at..], is_loose)])
-    })
-    .filter(found => not found.is_empty())
+  var found = List<Text>(), from: Size = 0
+  while next_stretch(query, units, is_loose, from) is some(stretch) {
+    found.push(Text.from_utf16(units[stretch.first..stretch.end]))
+    from = stretch.last + 1
+  }
+
+  found
 }
 
 // A mark may be left out, but one that's typed has to be there.
@@ -29,7 +31,14 @@ test matches {
   "[[가]]", "[가]"   => ["[가]"]
   "[(가)]", "[가]"   => ["[(가)]"]
   "??!!", "?!"       => ["?!"]
-  "...", ".."        => ["..", ".."]
   "!가!각", "!각"    => ["!가!각", "!각"]
   "((ㄱㅏ))", "(가)" => ["(ㄱㅏ)"]
+}
+
+// Matches of nothing but marks come with those that start inside them.
+test matches {
+  "...", ".."       => ["..."]
+  ".......", "..."  => [".....", "...."]
+  "!?!.?가!?", "!?" => ["!?", "!.?", "!?"]
+  "!.!.?!", "!!"    => ["!.!.?!"]
 }

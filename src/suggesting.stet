@@ -9,31 +9,35 @@ part of index
 pub fn Index.suggest(self, query: Str, limit: Size? = none) -> List<Suggestion> {
   parsed = pattern.parse(query) else return []
   var best = Ranking(limit)
-  mark_count = parsed.keys.count(key => marks.is_mark(key))
+
+  // A query may be very long, so these aren't worked out again for each segment or title.
+  (kinds, bare_keys) = (parsed.marks(), parsed.keys.filter(key => not marks.is_mark(key)))
   for is_as_typed in [true, false] {
     for segment in @segments {
-      segment.rank_exact(parsed, mark_count, is_as_typed, edit best)
+      segment.rank_exact(parsed, bare_keys, is_as_typed, edit best)
     }
   }
 
-  if parsed.marks() == 0 {
+  if kinds == 0 {
     plan = @plan(parsed)
     for segment in @segments { segment.rank_matches(parsed, plan, edit best) }
   } else {
     letters = parsed.without_marks()
     plan = @plan_for(letters)
-    for segment in @segments { segment.rank_marked(parsed, letters, plan, edit best) }
+    for segment in @segments {
+      segment.rank_marked(parsed, kinds, bare_keys, letters, plan, edit best)
+    }
   }
 
   words = reading.words_of(query)
   if words.size >= 2 {
     different = Set.of(words).keys().filter_map(word => pattern.parse(word))
-    if parsed.marks() == 0 {
+    if kinds == 0 {
       for segment in @segments { segment.rank_apart(parsed, different, edit best) }
     } else {
       letters = different.filter_map(word => word.without_marks())
       for segment in @segments {
-        segment.rank_marked_apart(parsed, different, letters, edit best)
+        segment.rank_marked_apart(parsed, kinds, different, letters, edit best)
       }
     }
   }
@@ -43,15 +47,16 @@ pub fn Index.suggest(self, query: Str, limit: Size? = none) -> List<Suggestion> 
 
 // Adds the exact titles that have no marks but the query's, or else those that have more. An exact
 // title has each mark that was typed, so it's enough to count them.
-fn Segment.rank_exact(self, query: Query, mark_count: Size, is_as_typed: Bool, edit best: Ranking) {
+fn Segment.rank_exact(self, query: Query, bare_keys: [Int], is_as_typed: Bool, edit best: Ranking) {
   if not best.has_room(:exact) { return }
 
-  @directory.each_candidate(query, if is_as_typed { mark_count } else { none }, first => {
+  mark_count = query.keys.size - bare_keys.size
+  @directory.each_candidate(bare_keys, if is_as_typed { mark_count } else { none }, first => {
     position = @titles.title_at(first)
     if (@marked.mark_count(position) == mark_count) != is_as_typed { return true }
 
-    title = @title_for(query, first) else return true
-    if title.has_keys_of(query) and title.has_match(query) {
+    title = @title_for(first, mark_count > 0) else return true
+    if title.has_keys(bare_keys) and title.has_match(query) {
       best.add(@suggestion(position, title, [query], :exact))
     }
 
@@ -59,12 +64,12 @@ fn Segment.rank_exact(self, query: Query, mark_count: Size, is_as_typed: Bool, e
   })
 }
 
-// Returns the title that starts at `first`, with its marks if the query has any. It's none if only
-// the query has.
-inline fn Segment.title_for(self, query: Query, first: Size) -> Title? {
+// Returns the title that starts at `first`, with or without its marks. It's none if it has no marks
+// to keep.
+inline fn Segment.title_for(self, first: Size, keeps_marks: Bool) -> Title? {
   require first < @titles.size()
 
-  if query.marks() == 0 { return Title.around(@titles, first) }
+  if not keeps_marks { return Title.around(@titles, first) }
   Title.around(@marked.titles, (try @marked.entry(@titles.title_at(first))).first)
 }
 
@@ -81,7 +86,7 @@ simd fn Segment.rank_matches(self, query: Query, plan: Plan?, edit best: Ranking
 
     title = Title.around(@titles, at)
     done = title.end
-    group = ranking.group_of(title, query)
+    group = ranking.group_of(title, query, query.keys)
     if group != :exact {
       best.add(@suggestion(title.position(), title, [query], group))
     }
@@ -91,17 +96,25 @@ simd fn Segment.rank_matches(self, query: Query, plan: Plan?, edit best: Ranking
 }
 
 // The same, for a query that has marks.
-simd fn Segment.rank_marked(self, query: Query, letters: Query?, plan: Plan?, edit best: Ranking) {
+simd fn Segment.rank_marked(
+  self,
+  query: Query,
+  kinds: Kinds,
+  bare_keys: [Int],
+  letters: Query?,
+  plan: Plan?,
+  edit best: Ranking,
+) {
   proved require suits_letters(plan, letters)
 
   if not best.has_room(:start) { return }
 
-  @each_marked(query.marks(), letters, plan, (_, entry) => {
+  @each_marked(kinds, letters, plan, (_, entry) => {
     lanes = best.lanes_with_room(@marked.titles, entry.first, entry.end)
     if not @marked.may_match(entry, query, lanes) { return true }
 
     title = Title.around(@marked.titles, entry.first)
-    group = ranking.group_of(title, query)
+    group = ranking.group_of(title, query, bare_keys)
     if group != :exact and best.has_room(group) and title.has_match(query) {
       best.add(@suggestion(entry.position, title, [query], group))
     }
@@ -136,6 +149,7 @@ simd fn Segment.rank_apart(self, query: Query, words: [Query], edit best: Rankin
 simd fn Segment.rank_marked_apart(
   self,
   query: Query,
+  kinds: Kinds,
   words: [Query],
   letters: [Query],
   edit best: Ranking,
@@ -144,7 +158,7 @@ simd fn Segment.rank_marked_apart(
 
   rarest = letters.min_by(word => @work_for(word))
   plan = if rarest is some(word) { @plan(word) } else { none }
-  @each_marked(query.marks(), rarest, plan, (_, entry) => {
+  @each_marked(kinds, rarest, plan, (_, entry) => {
     if not words.all(word => @marked.may_match(entry, word)) { return true }
 
     title = Title.around(@marked.titles, entry.first)
