@@ -1,6 +1,7 @@
 // Holds a second copy of the titles that have marks, with those marks in. Titles are scanned and
 // looked up without them, so only a query that has a mark reads this.
 
+import ./blocks
 import ./highlights
 import ./keystrokes
 import ./marks { Kinds }
@@ -22,6 +23,7 @@ pub type Marked {
   tallies: List<Tally> = [],
 }
   claim are_entries(@entries, @titles, @kinds.size)
+  claim are_tallies(@tallies, @entries, @kinds.size)
 
 // A bit for each title in a block that has an entry, and the number of entries before those.
 data Tally { lanes: u64, entries_before: Size }
@@ -76,19 +78,38 @@ pub inline fn Marked.add(edit self, title: Str, bare_first: Size, bare_end: Size
 
   (position, kinds) = (@kinds.size, marks.kinds_in(title))
   @kinds.push(kinds)
-  if position % block_size == 0 {
-    @tallies.push(Tally { lanes: 0, entries_before: @entries.size })
+  tally_title(edit @tallies, position, @entries.size, kinds != 0)
+  if kinds == 0 {
+    proof counts_title(old @tallies, @tallies, @entries, @entries, position)
+    return
   }
 
-  if kinds == 0 { return }
-
-  @tallies[position / block_size].lanes |= u64(1) << (position % block_size)
   first = @titles.size()
   @titles.add(title)
   prove every i, entry in @entries { @titles.has_title(i, entry.first, entry.end) }
 
   (is_loose, end) = (reading.has_loose_letter(title), @titles.size() - 1)
   @entries.push(Entry { position, is_loose, first, end, bare_first, bare_end })
+  proof counts_title(old @tallies, @tallies, old @entries, @entries, position)
+}
+
+inline fn tally_title(
+  edit tallies: List<Tally>,
+  position: Size,
+  entry_count: Size,
+  has_entry: Bool,
+) {
+  require (tallies.size - 1) * block_size < position <= tallies.size * block_size
+
+  claim has_counted(old tallies, tallies, position, entry_count, has_entry)
+
+  if position % block_size == 0 {
+    tallies.push(Tally { lanes: 0, entries_before: entry_count })
+  }
+
+  if has_entry {
+    tallies[position / block_size].lanes |= u64(1) << (position % block_size)
+  }
 }
 
 // Whether a title may have all of these marks.
@@ -111,6 +132,8 @@ pub inline fn Marked.entry(self, position: Size) -> Entry? {
   tally = try @tallies.get(position / block_size)
   earlier = tally.lanes & ((u64(1) << (position % block_size)) - 1)
   number = tally.entries_before + earlier.count_ones()
+  proof counts_earlier(tally.lanes, earlier, position % block_size)
+  prove number == number_of(@tallies, position)
   @entries.prefetch(number + entries_ahead)
   entry = try @entries.get(number)
   if entry.position == position { entry } else { none }
@@ -127,35 +150,61 @@ pub inline fn Marked.mark_count(self, position: Size) -> Int {
 // Whether a title may have a match that starts in one of these lanes, or after only marks. It takes
 // a fraction of the time that finding one does, but only rules out a long title or a loose one by
 // its size.
-internal inline fn Marked.may_match(
+pub inline fn Marked.may_match(
   self,
   entry: Entry,
   query: Query,
   lanes: u64 = u64.max_value(),
 ) -> Bool {
-  proved require @entries.has(entry)
+  require entry.first <= entry.end < @titles.size()
+
+  spec is_for_all = @entries.has(entry) and lanes == u64.max_value()
+  claim result or not is_for_all or not @finds(entry, query)
 
   size = entry.end - entry.first
-  if entry.is_loose or not 0 < size <= block_size { return not skipping.is_too_long(query, size) }
+  var is_possible = true
+  if entry.is_loose or not 0 < size <= block_size {
+    is_possible = not skipping.is_too_long(query, size)
+  } else {
+    @titles.units.prefetch(entry.first + units_ahead)
+    block = @titles.units[entry.first..entry.first + block_size]
+    prove block[..size] == @units_of(entry)
+    is_possible = sieve.may_match(query, block, size, lanes)
+  }
 
-  @titles.units.prefetch(entry.first + units_ahead)
-  sieve.may_match(query, @titles.units[entry.first..entry.first + block_size], size, lanes)
+  proof if is_for_all and not is_possible { @is_ruled_out(entry, query) }
+  is_possible
 }
 
 // Returns the highlights for every match in a title.
-internal fn Marked.highlights(self, entry: Entry, query: Query) -> List<Span> {
-  proved require @entries.has(entry)
+pub fn Marked.highlights(self, entry: Entry, query: Query) -> List<Span> {
+  require entry.first <= entry.end < @titles.size()
 
-  claim (result.size > 0) == @finds(entry, query)
-  claim @are_lit(result, entry, query, entry.end)
+  spec is_own = @entries.has(entry)
+  claim if is_own {
+    (result.size > 0) == @finds(entry, query) and @are_lit(result, entry, query, entry.end)
+  }
 
+  proof if is_own { @has_units(entry, query) }
   units = @titles.units[entry.first..entry.end]
   var spans = List<Span>(), from: Size = 0
   while skipping.next_stretch(query, units, entry.is_loose, from) is some(stretch) {
-    span = @titles.span_at(entry.first + stretch.first, stretch.end - stretch.first)
+    invariant not is_own or @has_spans(spans, entry, query, entry.first + from)
+    decreases units.size - from
+
+    (first, end) = (entry.first + stretch.first, entry.first + stretch.end)
+    spec (before, done, last) = (spans, entry.first + from, entry.first + stretch.last)
+    prove not is_own or @is_next(entry, query, done, first, last, end)
+    proof if is_own { @comes_to(spans, entry, query, done, first, last, end) }
+    span = @titles.span_at(first, end - first)
     highlights.add(edit spans, span)
+    proof if is_own {
+      @lights(before, span, spans, entry, query, done, first, last, end)
+    }
+
     from = stretch.last + 1
   }
 
+  proof if is_own { @finishes(spans, entry, query, entry.first + from) }
   spans
 }

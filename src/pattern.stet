@@ -50,6 +50,14 @@ pub type Query {
   }
   // None matches a space, so no match runs from one title into the next.
   claim every slots in @patterns { has_no_space(slots) }
+  claim @is_consistent()
+
+// Whether its patterns and its keys are all for the same characters.
+pub spec fn Query.is_consistent(self) -> Bool {
+  opaque
+
+  @is_for(@typed())
+}
 
 pub spec fn exclude_each_other(first: [Slot], second: [Slot]) -> Bool {
   any at in 0..min(first.size, second.size) {
@@ -196,6 +204,7 @@ fn Query.of(typed: [u16]) -> Query {
 
   if moved_in(typed) is some(closed) { patterns.push(pattern(closed)) }
   proof are_readings(patterns, codes_of(typed))
+  prove patterns[0].map(slot => Int(slot.typed)) == codes_of(typed)
   Query { patterns, keys: keys_in(typed) }
 }
 

@@ -3,8 +3,12 @@
 
 import masks
 import ./blocks
+import ./keystrokes
 import ./pattern { Query, Slot }
+import ./skipping
 import ./titles { block_size }
+
+part proofs/sieve
 
 // Most titles fit in half a block, which takes half as long to compare.
 const half_size = block_size / 2
@@ -14,31 +18,49 @@ const half_size = block_size / 2
 pub inline fn may_match(query: Query, block: [u16], size: Size, starts: u64) -> Bool {
   require block.size == block_size, 0 < size <= block_size
 
-  own = starts & blocks.first_lanes(size)
+  claim result or not has_match(query, block[..size], starts)
+
   if size <= half_size {
-    any_may_fit(query, block, own, true)
+    any_may_fit(query, block, size, starts, true)
   } else {
-    any_may_fit(query, block, own, false)
+    any_may_fit(query, block, size, starts, false)
   }
 }
 
-inline fn any_may_fit(query: Query, block: [u16], starts: u64, is_half: Bool) -> Bool {
-  require block.size == block_size
+inline fn any_may_fit(query: Query, block: [u16], size: Size, starts: u64, is_half: Bool) -> Bool {
+  require block.size == block_size, 0 < size <= block_size
+  proved require size <= lane_count(is_half)
+
+  claim result or not has_match(query, block[..size], starts)
 
   passed = lanes_where(block, is_half, unit => may_be_mark(unit))
-  for slots in query.patterns {
-    if may_fit(slots, block, starts, passed, is_half) { return true }
-  }
-
-  false
+  prove has_marks(passed, block[..size])
+  query.patterns.any(slots => may_fit(slots, block, size, starts, passed, is_half))
 }
 
-inline fn may_fit(slots: [Slot], block: [u16], starts: u64, passed: u64, is_half: Bool) -> Bool {
-  require block.size == block_size
+inline fn may_fit(
+  slots: [Slot],
+  block: [u16],
+  size: Size,
+  starts: u64,
+  passed: u64,
+  is_half: Bool,
+) -> Bool {
+  require block.size == block_size, 0 < size <= block_size
+  proved require size <= lane_count(is_half) and has_marks(passed, block[..size])
 
-  var lanes = starts
-  for slot in slots {
-    fitting = spread(lanes, passed) & accepted(slot, block, is_half)
+  claim result or not fits_from(slots, block[..size], starts)
+
+  var lanes = starts & blocks.first_lanes(size)
+  for _number, slot in slots {
+    invariant _number == slots.size
+      or fits_from(slots[_number..], block[..size], lanes)
+      or not fits_from(slots, block[..size], starts)
+
+    wider = spread(lanes, passed)
+    fitting = wider & accepted(slot, block, is_half)
+    prove slots[_number..][1..] == slots[_number + 1..]
+    proof follows_slot(slots[_number..], block[..size], lanes, passed, wider, fitting)
     if fitting == 0 { return false }
     lanes = fitting <<% 1
   }
@@ -48,6 +70,8 @@ inline fn may_fit(slots: [Slot], block: [u16], starts: u64, passed: u64, is_half
 
 // Adds each lane that one of `lanes` leads to, through lanes that are `passed`.
 inline fn spread(lanes: u64, passed: u64) -> u64 {
+  claim is_spread(lanes, passed, result)
+
   // Adding a bit to a run of ones carries into the lane after it.
   lanes | ((passed +% (lanes & passed)) ^ passed)
 }
@@ -55,6 +79,8 @@ inline fn spread(lanes: u64, passed: u64) -> u64 {
 // Most slots have no range, and so take just one comparison.
 inline fn accepted(slot: Slot, block: [u16], is_half: Bool) -> u64 {
   require block.size == block_size
+
+  claim every k in 0..lane_count(is_half) { has_bit(result, k) == slot.has(block[k]) }
 
   if slot.first == slot.typed == slot.last {
     lanes_where(block, is_half, unit => unit == slot.typed)
@@ -75,5 +101,7 @@ inline fn lanes_where(block: [u16], is_half: Bool, is_set: fn(u16) -> Bool) -> u
 
 // This takes fewer steps than `is_mark`, and leaves out most of the other characters in titles.
 inline fn may_be_mark(unit: u16) -> Bool {
+  claim result or not keystrokes.is_mark(unit)
+
   (unit -% '!' <= 0x300f - '!') & (unit -% 'a' > 'z' - 'a') & (unit -% '0' > '9' - '0')
 }

@@ -3,7 +3,7 @@
 part of keystrokes
 
 // The number of keys that a character takes.
-spec fn key_count(code: Int) -> Int {
+pub spec fn key_count(code: Int) -> Int {
   if is_vowel_key(code) and shorter_vowel(code - 0x314f) != nothing { return 2 }
   if not is_syllable(code) { return Int(code != nothing) }
   2

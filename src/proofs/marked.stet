@@ -27,6 +27,28 @@ pub spec fn Marked.is_for(self, bare: Titles) -> Bool {
   @kinds.size == bare.texts.size and @is_within(bare)
 }
 
+proof fn Marked.is_ruled_out(self, entry: Entry, query: Query) {
+  require @entries.has(entry)
+
+  spec units = @units_of(entry)
+
+  require skipping.is_longer(query, units.size)
+    or not entry.is_loose and not sieve.has_match(query, units, u64.max_value())
+
+  claim not @finds(entry, query)
+
+  prove every at in entry.first..entry.end {
+    skipping.reach_of(query, @rest(entry, at), entry.is_loose) == 0
+  } by {
+    prove @rest(entry, at) == units[at - entry.first..]
+    if skipping.is_longer(query, units.size) {
+      skipping.has_no_room(query, @rest(entry, at), entry.is_loose)
+    } else {
+      skipping.is_by_a_reading(query, @rest(entry, at), false)
+    }
+  }
+}
+
 // Whether one title was added, with or without an entry.
 pub spec fn Marked.extends(self, before: Marked, text: [u8], first: Int, end: Int) -> Bool {
   @kinds.size == before.kinds.size + 1
@@ -158,19 +180,120 @@ pub spec fn Marked.are_lit(self, spans: [Span], entry: Entry, query: Query, end:
     }
 }
 
-proof fn Marked.comes_to(self, entry: Entry, query: Query, at: Int) {
-  require @entries.has(entry), entry.first <= at < entry.end
+// An entry's title, with its marks.
+spec fn Marked.units_of(self, entry: Entry) -> [u16] { @rest(entry, entry.first) }
 
-  spec (start, end) = (@span_at(entry, query, at).0, @span_at(entry, query, at).1)
-  claim entry.end < @titles.size()
-  claim at == entry.first or @titles.origin(at - 1).0 <= start
-  claim @size_at(entry, query, at) == 0 or reading.is_whole(@text_of(entry), start, end)
+proof fn Marked.has_units(self, entry: Entry, query: Query) {
+  require @entries.has(entry)
+
+  spec units = @units_of(entry)
+  claim entry.first <= entry.end < @titles.size() and units == @titles.units[entry.first..entry.end]
+  claim every at in entry.first..entry.end {
+    @size_at(entry, query, at) == skipping.size_at(query, units, entry.is_loose, at - entry.first)
+  } by {
+    prove @rest(entry, at) == units[at - entry.first..]
+  }
+}
+
+// Spans start and end in order, and a run of units comes from whole syllables.
+proof fn Marked.is_in_order(self, entry: Entry, first: Int, last: Int) {
+  require @entries.has(entry), entry.first <= first <= last < entry.end
+
+  spec (early, late) = (@titles.origin(first), @titles.origin(last))
+  claim early.0 <= late.0 and early.1 <= late.1
+  claim reading.is_whole(@text_of(entry), early.0, late.1)
 
   @titles.is_between(title_of(@titles.units, entry.first), entry.first, entry.end)
+  @titles.run_is_whole(entry.first, first)
+  @titles.run_is_whole(first, last)
+}
 
-  // Spans start in order, and a match's is whole.
-  @titles.run_is_whole(max(at - 1, entry.first), at)
-  @titles.run_is_whole(at, at + max(@size_at(entry, query, at) - 1, 0))
+spec fn Marked.covers(self, entry: Entry, query: Query, at: Int, byte: Int) -> Bool {
+  (start, stop) = @span_at(entry, query, at)
+  @size_at(entry, query, at) > 0 and start <= byte < stop
+}
+
+proof fn Marked.lights_between(self, entry: Entry, query: Query, byte: Int, from: Int, to: Int) {
+  require entry.first <= from <= to
+  decreases to - from
+
+  claim @is_lit(entry, query, byte, to)
+    == (@is_lit(entry, query, byte, from) or any at in from..to { @covers(entry, query, at, byte) })
+
+  if from < to { @lights_between(entry, query, byte, from, to - 1) }
+}
+
+// Whether the matches that start in `from..=last` are just those of one stretch.
+spec fn Marked.is_next(
+  self,
+  entry: Entry,
+  query: Query,
+  from: Int,
+  first: Int,
+  last: Int,
+  end: Int,
+) -> Bool {
+  entry.first <= from <= first <= last < end <= entry.end
+    and (every at in from..first { @size_at(entry, query, at) == 0 })
+    and last < first + @size_at(entry, query, first)
+    and end == last + @size_at(entry, query, last)
+    and every at in first..=last { at + @size_at(entry, query, at) <= end }
+}
+
+// The first and the last match of a stretch cover all of it, and no other reaches outside it.
+proof fn Marked.lights_byte(
+  self,
+  entry: Entry,
+  query: Query,
+  byte: Int,
+  from: Int,
+  first: Int,
+  last: Int,
+  end: Int,
+) {
+  require @entries.has(entry), @is_next(entry, query, from, first, last, end)
+
+  spec is_inside = @titles.origin(first).0 <= byte < @titles.origin(end - 1).1
+  claim @is_lit(entry, query, byte, last + 1) == (@is_lit(entry, query, byte, from) or is_inside)
+
+  @lights_between(entry, query, byte, from, last + 1)
+  @is_in_order(entry, last, first + @size_at(entry, query, first) - 1)
+  prove not is_inside or @covers(entry, query, first, byte) or @covers(entry, query, last, byte)
+  prove every at in from..=last { is_inside or not @covers(entry, query, at, byte) } by {
+    if @size_at(entry, query, at) > 0 {
+      @is_in_order(entry, first, at)
+      @is_in_order(entry, at + @size_at(entry, query, at) - 1, end - 1)
+    }
+  }
+}
+
+// Whether these are the highlights of the matches that start before `end`.
+spec fn Marked.has_spans(self, spans: [Span], entry: Entry, query: Query, end: Int) -> Bool {
+  entry.first <= end <= entry.end
+    and @are_lit(spans, entry, query, end)
+    and (spans.size > 0) == (any at in entry.first..end { @size_at(entry, query, at) > 0 })
+    and (spans.size == 0 or spans[spans.size - 1].start <= @titles.origin(end - 1).0)
+}
+
+proof fn Marked.comes_to(
+  self,
+  spans: [Span],
+  entry: Entry,
+  query: Query,
+  from: Int,
+  first: Int,
+  last: Int,
+  end: Int,
+) {
+  require @entries.has(entry),
+    @has_spans(spans, entry, query, from),
+    @is_next(entry, query, from, first, last, end)
+
+  claim reading.is_whole(@text_of(entry), @titles.origin(first).0, @titles.origin(end - 1).1)
+  claim spans.size == 0 or spans[spans.size - 1].start <= @titles.origin(first).0
+
+  @is_in_order(entry, first, end - 1)
+  if spans.size > 0 { @is_in_order(entry, from - 1, first) }
 }
 
 proof fn Marked.lights(
@@ -180,15 +303,43 @@ proof fn Marked.lights(
   after: [Span],
   entry: Entry,
   query: Query,
-  at: Int,
+  from: Int,
+  first: Int,
+  last: Int,
+  end: Int,
 ) {
-  require entry.first <= at,
-    @are_lit(before, entry, query, at),
+  require @entries.has(entry),
+    @has_spans(before, entry, query, from),
+    @is_next(entry, query, from, first, last, end)
+  require span.start == @titles.origin(first).0,
+    span.end == @titles.origin(end - 1).1,
     highlights.is_added(before, span, after)
-  require @size_at(entry, query, at) > 0, (span.start, span.end) == @span_at(entry, query, at)
-  require reading.is_whole(@text_of(entry), span.start, span.end)
 
-  claim @are_lit(after, entry, query, at + 1)
+  claim @has_spans(after, entry, query, last + 1)
+
+  @is_in_order(entry, first, end - 1)
+  @is_in_order(entry, first, last)
+  prove every byte: Int {
+    highlights.covers(after, byte) == @is_lit(entry, query, byte, last + 1)
+  } by {
+    @lights_byte(entry, query, byte, from, first, last, end)
+  }
+
+  prove every each in after { reading.is_whole(@text_of(entry), each.start, each.end) }
+}
+
+proof fn Marked.finishes(self, spans: [Span], entry: Entry, query: Query, from: Int) {
+  require @entries.has(entry), @has_spans(spans, entry, query, from)
+  require every at in from..entry.end { @size_at(entry, query, at) == 0 }
+
+  claim (spans.size > 0) == @finds(entry, query) and @are_lit(spans, entry, query, entry.end)
+
+  @finds_a_tight_match(entry, query, entry.first)
+  prove every byte: Int {
+    highlights.covers(spans, byte) == @is_lit(entry, query, byte, entry.end)
+  } by {
+    @lights_between(entry, query, byte, from, entry.end)
+  }
 }
 
 // A match that starts at a mark that it doesn't need leaves one that starts later.
@@ -205,4 +356,107 @@ proof fn Marked.finds_a_tight_match(self, entry: Entry, query: Query, from: Int)
     prove @rest(entry, from)[1..] == @rest(entry, from + 1)
     @finds_a_tight_match(entry, query, from + 1)
   }
+}
+
+// The tallies.
+
+// The number of entries before a title's, as the tallies give it.
+spec fn number_of(tallies: [Tally], position: Int) -> Int {
+  if not 0 <= position < tallies.size * block_size { return -1 }
+
+  tally = tallies[position / block_size]
+  tally.entries_before + blocks.rank(tally.lanes, position % block_size)
+}
+
+// Whether a block's tally has counted the entries, if it has just that many titles so far.
+spec fn Tally.ends_at(self, titles: Int, entries: Int) -> Bool {
+  @entries_before + blocks.rank(@lanes, titles) == entries
+    and every k in 0..block_size { k < titles or not has_bit(@lanes, k) }
+}
+
+spec fn are_tallies(tallies: [Tally], entries: [Entry], count: Int) -> Bool {
+  opaque
+
+  claim if result {
+    (tallies.size - 1) * block_size < count <= tallies.size * block_size
+  }
+
+  claim if tallies.size == 0 and entries.size == 0 and count == 0 { result }
+
+  0 <= count
+    and (tallies.size - 1) * block_size < count <= tallies.size * block_size
+    and (every i, entry in entries {
+      entry.position < count and number_of(tallies, entry.position) == i
+    })
+    and (count % block_size == 0
+      or tallies[tallies.size - 1].ends_at(count % block_size, entries.size))
+}
+
+proof fn has_same_rank(lanes: u64, other: u64, count: Int) {
+  require count <= 64, every k in 0..count { has_bit(lanes, k) == has_bit(other, k) }
+  decreases count
+
+  claim blocks.rank(lanes, count) == blocks.rank(other, count)
+
+  if count > 0 { has_same_rank(lanes, other, count - 1) }
+}
+
+proof fn counts_earlier(lanes: u64, earlier: u64, lane: Int) {
+  require 0 <= lane < 64,
+    every k in 0..64 { has_bit(earlier, k) == (k < lane and has_bit(lanes, k)) }
+
+  claim earlier.count_ones() == blocks.rank(lanes, lane)
+
+  prove every k in 0..=64 { blocks.rank(earlier, k) == blocks.rank(lanes, min(k, lane)) }
+
+  blocks.rank_counts_ones(earlier)
+}
+
+// Whether the tallies have taken one more title, which may have an entry.
+spec fn has_counted(
+  before: [Tally],
+  after: [Tally],
+  position: Int,
+  entry_count: Int,
+  has_entry: Bool,
+) -> Bool {
+  (block, lane) = (position / block_size, position % block_size)
+  0 <= position
+    and after.size == block + 1
+    and before.size == block + Int(lane != 0)
+    and (every i in 0..block { after[i] == before[i] })
+    and after[block].entries_before
+      == (if lane == 0 { entry_count } else { before[block].entries_before })
+    and every k in 0..block_size {
+      has_bit(after[block].lanes, k)
+        == (k == lane and has_entry or lane != 0 and has_bit(before[block].lanes, k))
+    }
+}
+
+proof fn counts_title(
+  before: [Tally],
+  after: [Tally],
+  entries: [Entry],
+  more: [Entry],
+  position: Int,
+) {
+  require are_tallies(before, entries, position),
+    has_counted(before, after, position, entries.size, more.size > entries.size)
+  require more == entries
+    or more.last() is some(last) and more == entries + [last] and last.position == position
+
+  claim are_tallies(after, more, position + 1)
+
+  (block, lane) = (position / block_size, position % block_size)
+  prove every entry in entries {
+    number_of(after, entry.position) == number_of(before, entry.position)
+  } by {
+    if entry.position / block_size == block {
+      has_same_rank(before[block].lanes, after[block].lanes, entry.position % block_size)
+    }
+  }
+
+  if lane != 0 { has_same_rank(before[block].lanes, after[block].lanes, lane) }
+  prove number_of(after, position) == entries.size
+  prove after[block].ends_at(lane + 1, more.size)
 }

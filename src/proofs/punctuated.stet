@@ -222,7 +222,7 @@ proof fn Index.takes_title(
     segment.marked.has_kinds(entry.position, kinds),
     segment.is_found(entry.position, letters)
   require (spans.size > 0) == segment.marked.finds(entry, query),
-    segment.marked.are_lit(spans, entry, query, entry.end)
+    spans.size == 0 or segment.marked.are_lit(spans, entry, query, entry.end)
   require if spans.size == 0 {
     after == before
   } else {

@@ -7,7 +7,7 @@ spec fn after(count: Int, more: Int) -> Int {
   if more == 0 { 0 } else { count + more }
 }
 
-spec fn size_by_slots(slots: [Slot], units: [u16]) -> Int {
+pub spec fn size_by_slots(slots: [Slot], units: [u16]) -> Int {
   decreases units.size
 
   claim 0 <= result <= units.size
@@ -82,5 +82,56 @@ pub proof fn matches_as_typed(query: Query, typed: [Int], units: [u16], is_loose
   fits_as_typed(query.slots(1), if once.size > 0 { once } else { closed }, units)
   if once.size > 0 {
     fits_as_typed(query.slots(2), if twice.size > 0 { twice } else { closed }, units)
+  }
+}
+
+pub spec fn is_longer(query: Query, size: Int) -> Bool {
+  query.keys.size > 5 * size and every slots in query.patterns { slots.size > size }
+}
+
+proof fn needs_units(slots: [Slot], keys: [Int], units: [u16]) {
+  decreases units.size
+
+  claim size_by_slots(slots, units) == 0 or slots.size <= units.size
+  claim size_by_keys_past_marks(keys, units) == 0 or keys.size <= 5 * units.size
+
+  if units.size > 0 {
+    first_key_is_mark(units[0])
+    needs_units(slots, keys, units[1..])
+    needs_units(
+      slots[min(1, slots.size)..],
+      keys[min(keystrokes.keys_of(units[0]).size, keys.size)..],
+      units[1..],
+    )
+  }
+}
+
+// Says which of a query's readings a match can be by.
+pub proof fn is_by_a_reading(query: Query, units: [u16], is_loose: Bool) {
+  claim reach_of(query, units, is_loose) == 0
+    or is_loose and size_by_keys_past_marks(query.keys, units) > 0
+    or any slots in query.patterns { size_by_slots(slots, units) > 0 }
+
+  prove reach_of(query, units, is_loose) == longest(query, units, is_loose, 3) by {
+    unfold longest(query, units, is_loose, 3) 4
+  }
+
+  prove longest(query, units, is_loose, 3) == max(
+    max(longest(query, units, is_loose, 0), size_by_slots(query.slots(0), units)),
+    max(size_by_slots(query.slots(1), units), size_by_slots(query.slots(2), units)),
+  ) by {
+    unfold longest(query, units, is_loose, 3) 4
+  }
+}
+
+pub proof fn has_no_room(query: Query, units: [u16], is_loose: Bool) {
+  require is_longer(query, units.size)
+
+  claim reach_of(query, units, is_loose) == 0
+
+  is_by_a_reading(query, units, is_loose)
+  needs_units([], query.keys, units)
+  prove every slots in query.patterns { size_by_slots(slots, units) == 0 } by {
+    needs_units(slots, [], units)
   }
 }

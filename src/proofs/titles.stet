@@ -24,8 +24,8 @@ spec fn span_of(units: [u16], starts: [u8], spans: [Span], at: Int) -> (Int, Int
   (span.start, span.end)
 }
 
-// Whether a unit came from whole syllables of the text, and from no earlier than the unit before
-// it.
+// Whether a unit came from whole syllables of the text, and starts and ends no earlier than the
+// unit before it.
 spec fn is_from(
   units: [u16],
   starts: [u8],
@@ -35,8 +35,8 @@ spec fn is_from(
   is_first: Bool,
 ) -> Bool {
   (start, end) = span_of(units, starts, spans, at)
-  reading.is_whole(text, start, end)
-    and (is_first or span_of(units, starts, spans, at - 1).0 <= start)
+  earlier = span_of(units, starts, spans, at - 1)
+  reading.is_whole(text, start, end) and (is_first or earlier.0 <= start and earlier.1 <= end)
 }
 
 // Whether the lists hold these titles, up to the end of `starts`.
@@ -83,7 +83,7 @@ spec fn is_title(
     and every at in first..starts.size {
       units[at] != separator
         and is_from(units, starts, spans, at, text, at == first)
-        and span_of(units, starts, spans, at).0 <= done
+        and span_of(units, starts, spans, at).1 <= done
     }
 }
 
@@ -173,7 +173,7 @@ pub proof fn Titles.run_is_whole(self, first: Int, last: Int) {
 
   spec title = title_of(@units, first)
   claim last < @size() and title < @texts.size and title_of(@units, last) == title
-  claim @origin(first).0 <= @origin(last).0
+  claim @origin(first).0 <= @origin(last).0 and @origin(first).1 <= @origin(last).1
   claim reading.is_whole(@texts[title], @origin(first).0, @origin(last).1)
 
   if first < last { @run_is_whole(first, last - 1) }
