@@ -79,10 +79,7 @@ pub inline fn Marked.add(edit self, title: Str, bare_first: Size, bare_end: Size
   (position, kinds) = (@kinds.size, marks.kinds_in(title))
   @kinds.push(kinds)
   tally_title(edit @tallies, position, @entries.size, kinds != 0)
-  if kinds == 0 {
-    proof counts_title(old @tallies, @tallies, @entries, @entries, position)
-    return
-  }
+  if kinds == 0 { return }
 
   first = @titles.size()
   @titles.add(title)
@@ -168,7 +165,6 @@ pub inline fn Marked.may_match(
   } else {
     @titles.units.prefetch(entry.first + units_ahead)
     block = @titles.units[entry.first..entry.first + block_size]
-    prove block[..size] == @units_of(entry)
     is_possible = sieve.may_match(query, block, size, lanes)
   }
 
@@ -189,12 +185,12 @@ pub fn Marked.highlights(self, entry: Entry, query: Query) -> List<Span> {
   units = @titles.units[entry.first..entry.end]
   var spans = List<Span>(), from: Size = 0
   while skipping.next_stretch(query, units, entry.is_loose, from) is some(stretch) {
+    // The spans cover just what the matches before `from` do.
     invariant not is_own or @has_spans(spans, entry, query, entry.first + from)
     decreases units.size - from
 
     (first, end) = (entry.first + stretch.first, entry.first + stretch.end)
     spec (before, done, last) = (spans, entry.first + from, entry.first + stretch.last)
-    prove not is_own or @is_next(entry, query, done, first, last, end)
     proof if is_own { @comes_to(spans, entry, query, done, first, last, end) }
     span = @titles.span_at(first, end - first)
     highlights.add(edit spans, span)

@@ -113,11 +113,7 @@ internal inline fn without_non_joiners(text: Str, span: Span) -> Span {
   claim is_whole(text, result.start, result.end)
 
   var end = span.end
-  while end - 3 > span.start and three_byte_code(text, end - 3) == 0x200c {
-    invariant end <= span.end and is_whole(text, span.start, end)
-
-    end -= 3
-  }
+  while end - 3 > span.start and three_byte_code(text, end - 3) == 0x200c { end -= 3 }
 
   Span { start: span.start, end }
 }

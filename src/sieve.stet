@@ -34,7 +34,6 @@ inline fn any_may_fit(query: Query, block: [u16], size: Size, starts: u64, is_ha
   claim result or not has_match(query, block[..size], starts)
 
   passed = lanes_where(block, is_half, unit => may_be_mark(unit))
-  prove has_marks(passed, block[..size])
   query.patterns.any(slots => may_fit(slots, block, size, starts, passed, is_half))
 }
 
@@ -59,7 +58,6 @@ inline fn may_fit(
 
     wider = spread(lanes, passed)
     fitting = wider & accepted(slot, block, is_half)
-    prove slots[_number..][1..] == slots[_number + 1..]
     proof follows_slot(slots[_number..], block[..size], lanes, passed, wider, fitting)
     if fitting == 0 { return false }
     lanes = fitting <<% 1

@@ -37,7 +37,6 @@ pub fn next_stretch(query: Query, units: [u16], is_loose: Bool, from: Size) -> S
   (start, end) = try next_reach(query, units, is_loose, from)
   lead = query.keys[..query.keys.find_where(key => not is_mark(key)) else query.keys.size]
   front_end = end_of_marks(units[..end], start)
-  prove is_lead(lead, query.keys) and is_front(query, units, is_loose, start, front_end, end)
   proof has_lead_in_front(query, lead, units, is_loose, start, front_end, end)
   first = last_start(lead, units, start, front_end)
   proof drops_padding(query, lead, units, is_loose, start, first, front_end, end)
@@ -65,6 +64,7 @@ inline fn next_reach(query: Query, units: [u16], is_loose: Bool, from: Size) -> 
 
   var at = from
   while at < units.size {
+    // No match starts at a place that has been skipped.
     invariant from <= at and reaches_nothing(query, units, is_loose, from, at)
 
     size = reach(query, units[at..], is_loose)
@@ -103,6 +103,9 @@ fn last_start(lead: [Int], units: [u16], from: Size, end: Size) -> Size {
   var left = lead.size, at = end
   while left > 0 and at > from {
     invariant from <= at <= found <= end and 0 <= left <= lead.size and (left > 0 or at == found)
+
+    // The marks from `left` on start no later than `found`, and the one before them is still to
+    // come.
     invariant is_last_start(lead, left, units, from, found, end)
     invariant left == 0 or every place in at..found { units[place] != lead[left - 1] }
 

@@ -36,7 +36,6 @@ proof fn first_key_is_mark(code: Int) {
   claim if keystrokes.is_mark(code) { keystrokes.keys_of(code) == [code] }
   claim keystrokes.keys_of(code).size <= max(keystrokes.key_count(code), 1) <= 5
 
-  keystrokes.takes_back_a_key(code)
   if keystrokes.shorter(code) != -1 { first_key_is_mark(keystrokes.shorter(code)) }
 }
 
@@ -67,9 +66,6 @@ proof fn readings_have_lead(lead: [Int], typed: [Int]) {
   spec (out, closed) = (keystrokes.moved_out(typed), keystrokes.moved_in(typed))
   claim out.size == 0 or is_lead(lead, out) and lead.size < min(typed.size, out.size)
   claim closed.size == 0 or is_lead(lead, closed) and lead.size < min(typed.size, closed.size)
-
-  keystrokes.moves_out(typed)
-  keystrokes.moves_in(typed)
 }
 
 proof fn patterns_have_lead(query: Query, lead: [Int]) {
@@ -82,7 +78,6 @@ proof fn patterns_have_lead(query: Query, lead: [Int]) {
   own = typed[..typed.find_where(code => not keystrokes.is_mark(code)) else typed.size]
   keys_have_lead(own, typed)
   prove own.size == lead.size
-  prove is_lead(lead, typed)
 
   (once, closed) = (keystrokes.moved_out(typed), keystrokes.moved_in(typed))
   twice = keystrokes.moved_out(once)
@@ -175,8 +170,6 @@ proof fn takes_one_more(
   if from < end {
     takes_one_more(lead, done, units, from + 1, found, last, end)
   }
-
-  prove (0 <= past_lead(lead, done, units, from) <= end) == (from <= found)
 }
 
 // The size of a match from `at`, where the lead ends at `past`, the marks at `stop`, and the rest
@@ -205,8 +198,6 @@ proof fn slots_follow_lead(
 
   if at < stop {
     more = done + Int(done < lead.size and lead[done] == units[at])
-    prove units[at..][1..] == units[at + 1..] and slots[done..][1..] == slots[done + 1..]
-    prove slots[done].has(units[at]) == (more > done)
     if more < slots.size { slots_follow_lead(lead, slots, more, units, at + 1, stop) }
   }
 }
@@ -222,13 +213,7 @@ proof fn keys_follow_lead(lead: [Int], keys: [Int], done: Int, units: [u16], at:
   if at < units.size { first_key_is_mark(units[at]) }
   if at < stop {
     more = done + Int(done < lead.size and lead[done] == units[at])
-    own = keystrokes.keys_of(units[at])
-    prove units[at..][1..] == units[at + 1..] and keys[done..][1..] == keys[done + 1..]
-    prove own.is_prefix_of(keys[done..]) == (more > done)
-    prove keys[done..].is_prefix_of(own) == (more == keys.size)
     if more < keys.size { keys_follow_lead(lead, keys, more, units, at + 1, stop) }
-  } else if at < units.size and done < lead.size {
-    prove keystrokes.keys_of(units[at])[0] != keys[done..][0]
   }
 }
 
@@ -269,11 +254,9 @@ proof fn readings_follow_lead(
 
   if count > 0 {
     patterns_have_lead(query, lead)
-    prove query.slots(count - 1)[0..] == query.slots(count - 1)
     slots_follow_lead(lead, query.slots(count - 1), 0, units, at, stop)
     readings_follow_lead(query, lead, units, is_loose, at, stop, count - 1)
   } else {
-    prove query.keys[0..] == query.keys
     keys_follow_lead(lead, query.keys, 0, units, at, stop)
   }
 }
@@ -295,6 +278,5 @@ proof fn follows_lead(
       == led_size(at, past_lead(lead, 0, units, at), stop, lead.size == query.keys.size, rest)
   } by {
     readings_follow_lead(query, lead, units, is_loose, at, stop, query.patterns.size)
-    unfold reach_of(query, units[at..], is_loose) 1
   }
 }

@@ -190,8 +190,6 @@ proof fn Marked.has_units(self, entry: Entry, query: Query) {
   claim entry.first <= entry.end < @titles.size() and units == @titles.units[entry.first..entry.end]
   claim every at in entry.first..entry.end {
     @size_at(entry, query, at) == skipping.size_at(query, units, entry.is_loose, at - entry.first)
-  } by {
-    prove @rest(entry, at) == units[at - entry.first..]
   }
 }
 
@@ -204,7 +202,6 @@ proof fn Marked.is_in_order(self, entry: Entry, first: Int, last: Int) {
   claim reading.is_whole(@text_of(entry), early.0, late.1)
 
   @titles.is_between(title_of(@titles.units, entry.first), entry.first, entry.end)
-  @titles.run_is_whole(entry.first, first)
   @titles.run_is_whole(first, last)
 }
 
@@ -258,7 +255,6 @@ proof fn Marked.lights_byte(
 
   @lights_between(entry, query, byte, from, last + 1)
   @is_in_order(entry, last, first + @size_at(entry, query, first) - 1)
-  prove not is_inside or @covers(entry, query, first, byte) or @covers(entry, query, last, byte)
   prove every at in from..=last { is_inside or not @covers(entry, query, at, byte) } by {
     if @size_at(entry, query, at) > 0 {
       @is_in_order(entry, first, at)
@@ -324,8 +320,6 @@ proof fn Marked.lights(
   } by {
     @lights_byte(entry, query, byte, from, first, last, end)
   }
-
-  prove every each in after { reading.is_whole(@text_of(entry), each.start, each.end) }
 }
 
 proof fn Marked.finishes(self, spans: [Span], entry: Entry, query: Query, from: Int) {
@@ -448,15 +442,5 @@ proof fn counts_title(
   claim are_tallies(after, more, position + 1)
 
   (block, lane) = (position / block_size, position % block_size)
-  prove every entry in entries {
-    number_of(after, entry.position) == number_of(before, entry.position)
-  } by {
-    if entry.position / block_size == block {
-      has_same_rank(before[block].lanes, after[block].lanes, entry.position % block_size)
-    }
-  }
-
   if lane != 0 { has_same_rank(before[block].lanes, after[block].lanes, lane) }
-  prove number_of(after, position) == entries.size
-  prove after[block].ends_at(lane + 1, more.size)
 }

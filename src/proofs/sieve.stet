@@ -57,7 +57,6 @@ proof fn follows_start(slots: [Slot], units: [u16], wider: u64, passed: u64, at:
   claim at <= lane < units.size and has_bit(wider, lane) and slots[0].has(units[lane])
   claim slots.size == 1 or skipping.size_by_slots(slots[1..], units[lane + 1..]) > 0
 
-  prove units[at..][1..] == units[at + 1..]
   if not slots[0].has(units[at]) { follows_start(slots, units, wider, passed, at + 1) }
 }
 
@@ -77,16 +76,12 @@ proof fn follows_slot(
     fitting != 0 and (slots.size == 1 or fits_from(slots[1..], units, fitting <<% 1))
   }
 
-  prove every k in 0..63 { has_bit(fitting <<% 1, k + 1) == has_bit(fitting, k) }
   prove every at in 0..units.size {
     not (has_bit(lanes, at) and skipping.size_by_slots(slots, units[at..]) > 0)
       or fitting != 0 and (slots.size == 1 or fits_from(slots[1..], units, fitting <<% 1))
   } by {
     if has_bit(lanes, at) and skipping.size_by_slots(slots, units[at..]) > 0 {
       follows_start(slots, units, wider, passed, at)
-      prove has_bit(fitting, first_fit(slots[0], units, at))
-      prove slots.size == 1 or first_fit(slots[0], units, at) + 1 < units.size
-      prove slots.size == 1 or has_bit(fitting <<% 1, first_fit(slots[0], units, at) + 1)
     }
   }
 }

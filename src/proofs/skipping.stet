@@ -112,16 +112,7 @@ pub proof fn is_by_a_reading(query: Query, units: [u16], is_loose: Bool) {
     or is_loose and size_by_keys_past_marks(query.keys, units) > 0
     or any slots in query.patterns { size_by_slots(slots, units) > 0 }
 
-  prove reach_of(query, units, is_loose) == longest(query, units, is_loose, 3) by {
-    unfold longest(query, units, is_loose, 3) 4
-  }
-
-  prove longest(query, units, is_loose, 3) == max(
-    max(longest(query, units, is_loose, 0), size_by_slots(query.slots(0), units)),
-    max(size_by_slots(query.slots(1), units), size_by_slots(query.slots(2), units)),
-  ) by {
-    unfold longest(query, units, is_loose, 3) 4
-  }
+  prove reach_of(query, units, is_loose) == longest(query, units, is_loose, 3)
 }
 
 pub proof fn has_no_room(query: Query, units: [u16], is_loose: Bool) {

@@ -39,18 +39,6 @@ pub spec fn starts_nothing(query: Query, units: [u16], is_loose: Bool, from: Int
   every at in from..to { size_at(query, units, is_loose, at) == 0 }
 }
 
-proof fn sizes_by_reach(query: Query, units: [u16], is_loose: Bool, at: Int) {
-  require 0 <= at < units.size
-
-  spec size = reach_at(query, units, is_loose, at)
-  spec is_padded = size > 1
-    and keystrokes.is_mark(units[at])
-    and reach_at(query, units, is_loose, at + 1) == size - 1
-  claim size_at(query, units, is_loose, at) == if is_padded { 0 } else { size }
-
-  prove units[at..][1..] == units[at + 1..]
-}
-
 proof fn misses_whole_run(query: Query, units: [u16], is_loose: Bool, from: Int, stop: Int) {
   require is_run(units, from, stop), reach_at(query, units, is_loose, from) == 0
 
@@ -125,16 +113,11 @@ proof fn drops_padding(
 
   has_lead_in_front(query, lead, units, is_loose, start, front_end, end)
   follows_lead(query, lead, units, is_loose, start, run_end(units, start))
-  prove 0 <= past_lead(lead, 0, units, first) <= front_end
   prove every at in start..=first { at + reach_at(query, units, is_loose, at) == end } by {
     gets_past_sooner(lead, units, 0, start, 0, at)
   }
 
-  prove every at in start..first { size_at(query, units, is_loose, at) == 0 } by {
-    sizes_by_reach(query, units, is_loose, at)
-  }
-
-  sizes_by_reach(query, units, is_loose, first)
+  prove every at in start..first { size_at(query, units, is_loose, at) == 0 }
 }
 
 // Whether `stop` is as far as the marks after `end` go without having the lead again.
@@ -161,7 +144,6 @@ proof fn stops_before_next(
   claim not 0 <= past_lead(lead, 0, units, end) <= stop
 
   follows_lead(query, lead, units, is_loose, first, run_end(units, first))
-  prove end <= run_end(units, first)
 }
 
 proof fn takes_overlaps(
@@ -183,14 +165,8 @@ proof fn takes_overlaps(
   spec reached = last + reach_at(query, units, is_loose, last)
   claim is_stretch(query, units, is_loose, first, last, reached)
 
-  stops_before_next(query, lead, units, is_loose, first, end, stop)
   follows_lead(query, lead, units, is_loose, first, run_end(units, first))
-  prove stop <= run_end(units, first) and last < end
-  prove last < reached <= stop and reached == past_lead(lead, 0, units, last)
   prove every at in first..=last { at + reach_at(query, units, is_loose, at) <= reached } by {
     gets_past_sooner(lead, units, 0, at, 0, last)
   }
-
-  sizes_by_reach(query, units, is_loose, last)
-  prove not 0 <= past_lead(lead, 0, units, last + 1) <= stop
 }
