@@ -90,10 +90,16 @@ pub fn Title.highlights(self, queries: [Query]) -> List<Span> {
 }
 
 fn Title.highlights_past_marks(self, queries: [Query]) -> List<Span> {
+  units = @all.units[@first..@end]
   var merged = List<Span>()
   for query in queries {
     var spans = replace(edit merged, []), from: Size = 0
-    while skipping.next_stretch(query, @all.units[@first..@end], @is_loose, from) is some(stretch) {
+    while skipping.next_stretch(query, units, @is_loose, from) is some(stretch) {
+      decreases units.size - from
+
+      // The claims rule this out, but `stet add` doesn't wait for them to show that the loop ends.
+      if not from <= stretch.last < units.size { never }
+
       spans.push(@all.span_at(@first + stretch.first, stretch.end - stretch.first))
       from = stretch.last + 1
     }

@@ -189,6 +189,9 @@ pub fn Marked.highlights(self, entry: Entry, query: Query) -> List<Span> {
     invariant not is_own or @has_spans(spans, entry, query, entry.first + from)
     decreases units.size - from
 
+    // The claims rule this out, but `stet add` doesn't wait for them to show that the loop ends.
+    if not from <= stretch.last < units.size { never }
+
     (first, end) = (entry.first + stretch.first, entry.first + stretch.end)
     spec (before, done, last) = (spans, entry.first + from, entry.first + stretch.last)
     proof if is_own { @comes_to(spans, entry, query, done, first, last, end) }
