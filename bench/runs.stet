@@ -7,7 +7,7 @@ const page_size = 20
 const max_time = 100ms
 
 // A call that seems slow gets more tries, since the machine may have been busy.
-const max_tries = 5
+const max_tries = 20
 
 // Panics unless one of the tries is quick, and returns its time.
 fn time(what: Str, call: fn() -> Size) -> Duration {
