@@ -1,4 +1,5 @@
 import random
+import /tests/answers { expect_model_hits, expect_model_suggestions }
 import /tests/samples
 import /tests/typing
 
@@ -31,11 +32,7 @@ test "postings find what the model of keystrokes does" (seed: u32) {
   all = List.filled_by(20, _ => samples.close_text(edit rng, 12))
   index = filed_index(all, rng.below(21), 1 + rng.below(3))
   for query in typing.screens(all[0]).first_items(8) + [samples.close_text(edit rng, 3)] {
-    found = index.search(query).map(hit => {
-      (hit.title, hit.spans.map(span => (Int(span.start), Int(span.end))))
-    })
-
-    expect found == typing.hits(all, query)
+    expect_model_hits(index, all, query)
   }
 }
 
@@ -47,15 +44,7 @@ test "postings suggest what the model of keystrokes does" (seed: u32) {
   rng.shuffle(edit words)
   for query in typing.screens(all[0]).first_items(6)
       + typing.screens(words.join(" ")).last_items(6) {
-    best = index.suggest(query)
-    described = best.map(each => {
-      (each.title, "{each.group.name}", each.spans.map(span => (Int(span.start), Int(span.end))))
-    })
-
-    expect described == typing.suggestions(all, query)
-    for limit in [1, 3, 8] {
-      expect index.suggest(query, limit) == best.first_items(limit)
-    }
+    expect_model_suggestions(index, all, query)
   }
 }
 
@@ -96,7 +85,7 @@ test "matches by keys take their place among many that a lookup finds" {
   (filed, scanned) = (filed_index(all, 4, 2), scanned_index(all))
   for query in ["가", "간", "가나", "가나간", "나가", "ㄱㅏㄴ", "가나".repeat(70)] {
     expect_same_hits(filed, scanned, query)
-    expect filed.search(query).map(hit => hit.title) == typing.hits(all, query).map(hit => hit.0)
+    expect_model_hits(filed, all, query)
   }
 }
 

@@ -1,5 +1,6 @@
-import hangul { Index, join, split }
+import hangul { Index, split }
 import random
+import ./answers { expect_model_hits, expect_whole_syllables, index_of }
 import ./plain { char }
 import ./samples { close_text }
 import ./typing { screens }
@@ -52,7 +53,7 @@ fn without_loose_letters(edit rng: random.Rng) -> List<Char> {
 
 fn expect_found_from_any_character(chars: [Char], is_split: Bool) {
   title = Text.from_chars(chars)
-  index = Index([if is_split { split(title) } else { title }])
+  index = index_of([title], is_split)
   for at, c in chars {
     if c == ' ' { continue }
     skipped = Text.from_chars(chars[..at])
@@ -75,7 +76,7 @@ test "no title vanishes if it's begun in full and finished by its openings" (
   chars = without_loose_letters(edit rng)
   title = Text.from_chars(chars)
   start = chars.find_where(c => c != ' ') else return
-  index = Index([if is_split { split(title) } else { title }])
+  index = index_of([title], is_split)
   for count in start..chars.size {
     typed = Text.from_chars(chars[start..count] + chars[count..].map(c => typing.first_key(c)))
     expect first_miss(index, start, typed) is none
@@ -118,13 +119,6 @@ test "no title vanishes while any two loose letters are typed between syllables"
   }
 }
 
-fn expect_model_hits(index: Index, titles: [Text], query: Str) {
-  hits = index.search(query)
-  expect hits.map(hit => (hit.title, hit.spans.map(span => (Int(span.start), Int(span.end)))))
-    == typing.hits(titles, query)
-  expect index.search(query, limit: 2) == hits.first_items(2)
-}
-
 test "a search agrees with the model of keystrokes" (seed: u32) {
   var rng = random.new(seed)
   titles = List.filled_by(20, _ => close_text(edit rng, 12))
@@ -146,16 +140,10 @@ test "each letter, vowel and ending finds just what the model does" {
   }
 }
 
-// This doesn't use the model, or Unicode's graphemes, which the model shares with the package.
 test "cutting a title at a highlight never breaks a syllable" (seed: u32, size: u8) {
   title = samples.mixed_text(seed, size)
   index = Index([title])
   for c in (title.first_chars(8) + "ㄱㅎ").chars {
-    for hit in index.search("{c}") {
-      for span in hit.spans {
-        parts = [title[..span.start], title[span.start..span.end], title[span.end..]]
-        expect parts.map(part => join(part)).join("") == join(title)
-      }
-    }
+    for hit in index.search("{c}") { expect_whole_syllables(title, hit.spans) }
   }
 }

@@ -1,8 +1,9 @@
 // What must hold of suggestions while a reader types. These don't use the model's groups, or its
 // rules for what matches.
 
-import hangul { Index, Suggestion, join, split }
+import hangul { Index, Suggestion }
 import random
+import ./answers { expect_whole_syllables, index_of }
 import ./samples
 import ./typing { all_keys, bare_keys, screens }
 
@@ -18,10 +19,6 @@ fn some_titles(edit rng: random.Rng) -> List<Text> {
     gap = [" ", " ", "", "\u{200b}"][rng.below(4)]
     List.filled_by(1 + rng.below(4), _ => words[rng.below(words.size)]).join(gap)
   })
-}
-
-fn index_of(titles: [Text], is_split: Bool) -> Index {
-  Index(titles.map(title => if is_split { split(title) } else { title }))
 }
 
 // The titles that come before one that has to be there.
@@ -134,10 +131,7 @@ test "highlights of words are whole syllables, and just those that each word fin
           == by_word.any(span => span.start <= byte < span.end)
       }
 
-      for span in best.spans {
-        parts = [title[..span.start], title[span.start..span.end], title[span.end..]]
-        expect parts.map(part => join(part)).join("") == join(title)
-      }
+      expect_whole_syllables(title, best.spans)
     }
   }
 }

@@ -1,52 +1,11 @@
-import hangul { Index, Span, join, split }
+import hangul { Index, join, split }
 import random
+import ./answers {
+  expect_model_hits, expect_model_suggestions, grouped, index_of, listed, marked, suggested,
+}
 import ./plain { char }
 import ./samples
 import ./typing { screens, without_marks }
-
-// A title may have square brackets of its own, so these show highlights by braces.
-fn with_braces(title: Str, spans: [Span]) -> Text {
-  var text: Text = title
-  for span in reverse spans {
-    text.insert(span.end, "}")
-    text.insert(span.start, "\{")
-  }
-
-  text
-}
-
-// Returns what `ask` shows for the titles. It expects the same of them when they're split, and when
-// they're added one by one.
-fn shown(titles: [Text], ask: fn(Index, [Text]) -> List<Text>) -> List<Text> {
-  found = ask(Index(titles), titles)
-  for is_split in [false, true] {
-    all = titles.map(title => if is_split { split(title) } else { title })
-    var singly = Index()
-    for title in all { singly.add(title) }
-    for index in [Index(all), singly] {
-      expect ask(index, all) == found.map(line => if is_split { split(line) } else { line })
-    }
-  }
-
-  found
-}
-
-fn listed(titles: [Text], query: Str, limit: Size? = none) -> List<Text> {
-  shown(titles, (index, all) => {
-    index.search(query, limit).map(hit => with_braces(all[hit.title], hit.spans))
-  })
-}
-
-fn suggested(titles: [Text], query: Str, limit: Size? = none) -> List<Text> {
-  shown(titles, (index, all) => {
-    index.suggest(query, limit)
-      .map(best => "{best.group.name} {with_braces(all[best.title], best.spans)}")
-  })
-}
-
-fn marked(title: Str, query: Str) -> Text? { listed([title], query).first() }
-
-fn grouped(title: Str, query: Str) -> Text? { suggested([title], query).first() }
 
 test "a title is found without its marks" {
   titles: List<Text> = ["D.P 개의 날", "Dr. 프로스트", "안녕, 엄마"]
@@ -201,7 +160,7 @@ test "a title stays while it's typed with none, some or all of its marks" (
 ) {
   var rng = random.new(seed)
   title = punctuated_title(edit rng)
-  index = Index([if is_split { split(title) } else { title }])
+  index = index_of([title], is_split)
   for typed in [without_marks(title), samples.with_fewer_marks(edit rng, title), title] {
     for screen in screens(typed.trim()) + screens(typed.replace(" ", "")) {
       expect index.search(screen).size == 1 and index.suggest(screen)[0].group != :inside
@@ -215,7 +174,7 @@ test "a title stays while it's typed with any forms of its marks, and ends up ex
 ) {
   var rng = random.new(seed)
   title = punctuated_title(edit rng) + each("", "...", "…")
-  index = Index([if is_split { split(title) } else { title }])
+  index = index_of([title], is_split)
   typed = screens(samples.with_other_forms(edit rng, title).trim())
   for screen in typed {
     expect index.search(screen).size == 1 and index.suggest(screen)[0].group != :inside
@@ -274,21 +233,14 @@ test "runs of a few marks are searched and suggested as the model says" (seed: u
   index = Index(titles)
   for _ in 0..4 {
     query = with_runs(edit rng, 5)
-    found = index.search(query).map(hit => (hit.title, as_pairs(hit.spans)))
-    expect found == typing.hits(titles, query)
-
-    best = index.suggest(query).map(each => (each.title, "{each.group.name}", as_pairs(each.spans)))
-    expect best == typing.suggestions(titles, query)
+    expect_model_hits(index, titles, query)
+    expect_model_suggestions(index, titles, query)
   }
 }
 
 fn with_runs(edit rng: random.Rng, max_size: Int) -> Text {
   (chars, count) = ("..!!.!?… 가ㄴ난".char_list(), 2 + rng.below(11))
   Text.from_chars(List.filled_by(1 + rng.below(max_size), _ => chars[rng.below(count)]))
-}
-
-fn as_pairs(spans: [Span]) -> List<(Int, Int)> {
-  spans.map(span => (Int(span.start), Int(span.end)))
 }
 
 test "a long run of marks is passed over" {

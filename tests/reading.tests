@@ -2,6 +2,7 @@
 
 import hangul { Index, split }
 import random
+import ./answers { expect_model_hits }
 import ./plain { char }
 import ./samples
 import ./typing
@@ -13,18 +14,13 @@ const kinds: List<Int> = [
   0x3164, 0x200c,
 ]
 
-fn expect_model_hits(titles: [Text], query: Str) {
-  hits = Index(titles).search(query)
-  expect hits.map(hit => (hit.title, hit.spans.map(span => (Int(span.start), Int(span.end)))))
-    == typing.hits(titles, query)
-}
-
 test "any three kinds of character in a row are read as the model reads them" {
   set_time_limit(120s)
   for a in kinds {
     for b in kinds {
       titles = kinds.map(c => "{char(a)}{char(b)}{char(c)}")
-      for query in ["{char(a)}", "{char(b)}", "ㄱ"] { expect_model_hits(titles, query) }
+      index = Index(titles)
+      for query in ["{char(a)}", "{char(b)}", "ㄱ"] { expect_model_hits(index, titles, query) }
     }
   }
 }
@@ -38,7 +34,8 @@ test "any text is searched as the model says, for any part of it" (
   title = titles.join("") + samples.mixed_text(seed, 6)
   chars = title.char_list()
   query = Text.from_chars(chars[Int(start) % chars.size..].first_items(1 + size % 4))
-  expect_model_hits(titles + [title], query)
+  all = titles + [title]
+  expect_model_hits(Index(all), all, query)
 }
 
 test "any title that isn't blank is found by its own text, composed or split" (

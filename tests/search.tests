@@ -1,97 +1,84 @@
 import hangul { Hit, Index, Span, join, split }
-import ./brackets { with_brackets }
-
-// Returns the titles that match, with brackets around their highlights. It expects the same of the
-// titles when they're split.
-fn listed(titles: [Text], query: Str, limit: Size? = none) -> List<Text> {
-  [found, found_in_parts] = [copy titles, titles.map(title => split(title))].map(all => {
-    Index(all).search(query, limit).map(hit => with_brackets(all[hit.title], hit.spans))
-  }) else panic("there are two")
-
-  expect found_in_parts == found.map(title => split(title))
-  found
-}
-
-fn marked(title: Str, query: Str) -> Text? { listed([title], query).first() }
+import ./answers { listed, marked }
 
 // A syllable that's still being typed.
 test marked {
-  "화산귀환", "ㅎ"     => "[화]산귀[환]"
-  "화산귀환", "호"     => "[화]산귀[환]"
-  "화산귀환", "화산구" => "[화산귀]환"
+  "화산귀환", "ㅎ"     => `{화}산귀{환}`
+  "화산귀환", "호"     => `{화}산귀{환}`
+  "화산귀환", "화산구" => `{화산귀}환`
   "화산귀환", "호산"   => none
   "화산귀환", "화사귀" => none
   "화산귀환", "하"     => none
-  "닭강정", "달"       => "[닭]강정"
+  "닭강정", "달"       => `{닭}강정`
   "밖", "박"           => none
-  "ㅘ", "ㅗ"           => "[ㅘ]"
+  "ㅘ", "ㅗ"           => `{ㅘ}`
 }
 
 // The last consonant.
 test marked {
-  "간 가나", "간"   => "[간] [가나]"
-  "간 가나", "가ㄴ" => "[간] [가나]"
-  "달걀 닭", "닭"   => "[달걀] [닭]"
-  "도깨비", "돆"    => "[도깨]비"
-  "아ㅋㅋ", "앜"    => "[아ㅋ]ㅋ"
+  "간 가나", "간"   => `{간} {가나}`
+  "간 가나", "가ㄴ" => `{간} {가나}`
+  "달걀 닭", "닭"   => `{달걀} {닭}`
+  "도깨비", "돆"    => `{도깨}비`
+  "아ㅋㅋ", "앜"    => `{아ㅋ}ㅋ`
   "가나다", "간다"  => none
-  "다리가", "닭"    => "[다리가]"
+  "다리가", "닭"    => `{다리가}`
   "간", "ㄴ"        => none
   "간", "ㄱㄴ"      => none
 }
 
 // Opening consonants.
 test marked {
-  "나 혼자만 레벨업", "ㄴㅎㅈㅁ" => "[나 혼자만] 레벨업"
-  "나 혼자만 레벨업", "ㄹ벨ㅇ"   => "나 혼자만 [레벨업]"
-  "마법사", "ㅁㅄ"               => "[마법사]"
+  "나 혼자만 레벨업", "ㄴㅎㅈㅁ" => `{나 혼자만} 레벨업`
+  "나 혼자만 레벨업", "ㄹ벨ㅇ"   => `나 혼자만 {레벨업}`
+  "마법사", "ㅁㅄ"               => `{마법사}`
   "마법사", "ㅁㅅ"               => none
   "까치", "ㄱㅊ"                 => none
-  "ㅋㅋㅋ", "ㅋㅋ"               => "[ㅋㅋㅋ]"
+  "ㅋㅋㅋ", "ㅋㅋ"               => `{ㅋㅋㅋ}`
 }
 
 // A syllable and then openings, which the keyboard has run into its ending.
 test marked {
-  "화산귀환 2", "홧"             => "[화산]귀환 2"
-  "화산귀환 2", "홧ㄱ"           => "[화산귀]환 2"
-  "화산귀환 2", "홧ㄱㅎ2"        => "[화산귀환 2]"
+  "화산귀환 2", "홧"             => `{화산}귀환 2`
+  "화산귀환 2", "홧ㄱ"           => `{화산귀}환 2`
+  "화산귀환 2", "홧ㄱㅎ2"        => `{화산귀환 2}`
   "화산귀환 2", "홧귀"           => none
-  "화산 2부", "홧2ㅂ"            => "[화산 2부]"
-  "화산 Re:귀환", "홧re:"        => "[화산 Re:]귀환"
+  "화산 2부", "홧2ㅂ"            => `{화산 2부}`
+  "화산 Re:귀환", "홧re:"        => `{화산 Re:}귀환`
   "나 혼자만 레벨업", "낳ㅈㅁ레" => none
   "황산귀환", "홧ㄱ"             => none
 }
 
 test "a double ending gives up its second consonant, or both" {
   titles: List<Text> = ["다른 그녀", "달걀 한 판", "닭강정"]
-  expect listed(titles, "닭") == ["[다른 그]녀", "[달걀] 한 판", "[닭]강정"]
-  expect listed(titles, "닭ㄴ") == ["[다른 그녀]"]
-  expect listed(titles, "닭ㅎㅍ") == ["[달걀 한 판]"]
+  expect listed(titles, "닭") == [`{다른 그}녀`, `{달걀} 한 판`, `{닭}강정`]
+  expect listed(titles, "닭ㄴ") == [`{다른 그녀}`]
+  expect listed(titles, "닭ㅎㅍ") == [`{달걀 한 판}`]
   expect listed(titles, "닭한") == []
 }
 
 test "only the last syllable gives up its ending" {
   titles: List<Text> = ["가나다", "간다"]
-  expect listed(titles, "간ㄷ") == ["[가나다]", "[간다]"]
-  expect listed(titles, "간ㄷ", limit: 1) == ["[가나다]"]
-  expect listed(titles, "간다") == ["[간다]"]
+  expect listed(titles, "간ㄷ") == [`{가나다}`, `{간다}`]
+  expect listed(titles, "간ㄷ", limit: 1) == [`{가나다}`]
+  expect listed(titles, "간다") == [`{간다}`]
 }
 
 // Spaces and other scripts.
 test marked {
-  "신의 탑", " 신 의탑 " => "[신의 탑]"
+  "신의 탑", " 신 의탑 " => `{신의 탑}`
   "신의 탑", " "         => none
-  "SSS급 헌터", "ssㄱ"   => "S[SS급] 헌터"
-  "鬼😀😁", "😁"         => "鬼😀[😁]"
-  "cafe\u{301}", "e"     => "caf[e\u{301}]"
+  "SSS급 헌터", "ssㄱ"   => `S{SS급} 헌터`
+  "鬼😀😁", "😁"         => `鬼😀{😁}`
+  "cafe\u{301}", "e"     => "caf\{e\u{301}}"
 }
 
 test "a highlight covers all the letters of a syllable that the title has in parts" {
-  expect marked(split("한글날"), "그") == split("한[글]날")
-  expect marked(split("한글날"), "ㅎㄱ") == split("[한글]날")
-  expect marked("한글날", split("한그")) == "[한글]날"
-  expect marked("\u{1112}\u{119e}\u{11ab}글", "ㅎ") == "[\u{1112}\u{119e}\u{11ab}]글"
-  expect marked("하\u{11eb}글", "하") == "[하\u{11eb}]글"
+  expect marked(split("한글날"), "그") == split(`한{글}날`)
+  expect marked(split("한글날"), "ㅎㄱ") == split(`{한글}날`)
+  expect marked("한글날", split("한그")) == `{한글}날`
+  expect marked("\u{1112}\u{119e}\u{11ab}글", "ㅎ") == "\{\u{1112}\u{119e}\u{11ab}}글"
+  expect marked("하\u{11eb}글", "하") == "\{하\u{11eb}}글"
 }
 
 test "hits come in the order that titles were added, up to the limit" {
@@ -131,34 +118,34 @@ test "a match by keys is found wherever it is in a block, even if it's longer th
 
 // Titles with loose letters, which the keyboard has run together.
 test marked {
-  "살인자ㅇ난감", "살인장"     => "[살인자ㅇ]난감"
-  "살인자ㅇ난감", "살인장ㄴ"   => "[살인자ㅇ난]감"
-  "살인자ㅇ난감", "살인장나"   => "[살인자ㅇ난]감"
-  "살인자ㅇ난감", "살인장난감" => "[살인자ㅇ난감]"
-  "살인자ㅇ난감", "장난"       => "살인[자ㅇ난]감"
-  "살인자ㅇ난감", "ㄴ"         => "살인자ㅇ[난]감"
+  "살인자ㅇ난감", "살인장"     => `{살인자ㅇ}난감`
+  "살인자ㅇ난감", "살인장ㄴ"   => `{살인자ㅇ난}감`
+  "살인자ㅇ난감", "살인장나"   => `{살인자ㅇ난}감`
+  "살인자ㅇ난감", "살인장난감" => `{살인자ㅇ난감}`
+  "살인자ㅇ난감", "장난"       => `살인{자ㅇ난}감`
+  "살인자ㅇ난감", "ㄴ"         => `살인자ㅇ{난}감`
   "살인자ㅇ난감", "ㅏ"         => none
-  "안녕ㅠㅠ", "안녀유"         => "[안녕ㅠ]ㅠ"
-  "안녕ㅠㅠ", "안녀유ㅠ"       => "[안녕ㅠㅠ]"
-  "안녕ㅠㅠ", "ㅠㅠ"           => "안녕[ㅠㅠ]"
+  "안녕ㅠㅠ", "안녀유"         => `{안녕ㅠ}ㅠ`
+  "안녕ㅠㅠ", "안녀유ㅠ"       => `{안녕ㅠㅠ}`
+  "안녕ㅠㅠ", "ㅠㅠ"           => `안녕{ㅠㅠ}`
   "안녕ㅠㅠ", "유"             => none
-  "아ㅋㅋ", "앜ㅋ"             => "[아ㅋㅋ]"
-  "아ㅋㅋ", "아ㅋㅋ"           => "[아ㅋㅋ]"
-  "ㅗㅏ", "ㅘ"                 => "[ㅗㅏ]"
+  "아ㅋㅋ", "앜ㅋ"             => `{아ㅋㅋ}`
+  "아ㅋㅋ", "아ㅋㅋ"           => `{아ㅋㅋ}`
+  "ㅗㅏ", "ㅘ"                 => `{ㅗㅏ}`
 }
 
 // Keys only count in a title that has a loose letter, wherever that is.
 test marked {
-  "가나 ㅋ", "ㄱㅏ나"             => "[가나] ㅋ"
+  "가나 ㅋ", "ㄱㅏ나"             => `{가나} ㅋ`
   "가나", "ㄱㅏ나"                => none
   "살인자\u{110b} 난감", "장난"   => none
-  "자\u{110b} 난감 ㅋ", "장난"    => "[자\u{110b} 난]감 ㅋ"
-  "Re: 자 ㅇ 난 😀", "rE:장 난😀" => "[Re: 자 ㅇ 난 😀]"
+  "자\u{110b} 난감 ㅋ", "장난"    => "\{자\u{110b} 난}감 ㅋ"
+  "Re: 자 ㅇ 난 😀", "rE:장 난😀" => `{Re: 자 ㅇ 난 😀}`
   "살인자ㅇ난감", "살인장난감ㅇ"  => none
   "살인자ㅇ난감", "살인장난강"    => none
-  "ㄳㅏ", "사"                    => "[ㄳㅏ]"
+  "ㄳㅏ", "사"                    => `{ㄳㅏ}`
   "ㄱㄱㅏ", "까"                  => none
-  "ㅜㅜㅜ", "ㅜㅜ"                => "[ㅜㅜㅜ]"
+  "ㅜㅜㅜ", "ㅜㅜ"                => `{ㅜㅜㅜ}`
   "안녕ㅠㅠ", "ㅇ뉴"              => none
 }
 
@@ -168,9 +155,9 @@ test "a match by keys never runs from one title into the next" {
 
 test "a title with loose letters comes once, in its place, and counts toward the limit" {
   titles: List<Text> = ["장난감 가게", "살인자ㅇ난감", "장난꾸러기"]
-  expect listed(titles, "장난") == ["[장난]감 가게", "살인[자ㅇ난]감", "[장난]꾸러기"]
-  expect listed(titles, "장난", limit: 2) == ["[장난]감 가게", "살인[자ㅇ난]감"]
-  expect listed(["장난 자ㅇ난 장난자ㅇ난"], "장난") == ["[장난] [자ㅇ난] [장난자ㅇ난]"]
+  expect listed(titles, "장난") == [`{장난}감 가게`, `살인{자ㅇ난}감`, `{장난}꾸러기`]
+  expect listed(titles, "장난", limit: 2) == [`{장난}감 가게`, `살인{자ㅇ난}감`]
+  expect listed(["장난 자ㅇ난 장난자ㅇ난"], "장난") == [`{장난} {자ㅇ난} {장난자ㅇ난}`]
 }
 
 test "a title with loose letters is found however it was added, and after 100,000 others" {
@@ -192,10 +179,10 @@ test "an invisible character counts as a space, in a title or in a query" {
   title: Text = each("나\u{200b}혼자", "나\u{3164}혼자")
   for query in ["나혼", "낳"] {
     expect Index([title]).search(query) == [Hit { title: 0, spans: [Span { start: 0, end: 9 }] }]
-    expect marked(title, query) == "[{title[..9]}]자"
+    expect marked(title, query) == "\{{title[..9]}}자"
   }
 
-  expect marked("나혼자", "나\u{feff}혼") == "[나혼]자"
+  expect marked("나혼자", "나\u{feff}혼") == `{나혼}자`
   expect marked(title, "\u{200b}") is none
   expect join(split(title)) == title and split(title).contains(title[3..6])
 }
@@ -205,6 +192,6 @@ test marked {
   "\u{1112}\u{119e}\u{11ab}글", "ㅎㄱ" => none
   "cafe\u{301}", "café"                => none
   "\u{1172}\u{1172}", "ㅠㅠ"           => none
-  "\u{110f}\u{110f}가", "가"           => "[\u{110f}\u{110f}가]"
-  "🇰🇷🇺🇸", "🇷🇺"                         => "[🇰🇷🇺🇸]"
+  "\u{110f}\u{110f}가", "가"           => "\{\u{110f}\u{110f}가}"
+  "🇰🇷🇺🇸", "🇷🇺"                         => `{🇰🇷🇺🇸}`
 }

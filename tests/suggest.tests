@@ -1,108 +1,91 @@
-import hangul { Index, Suggestion, split }
+import hangul { Index, split }
 import random
-import ./brackets { with_brackets }
+import ./answers { added_singly, expect_model_suggestions, grouped, suggested }
 import ./samples
 import ./typing
-
-fn added_singly(titles: [Text]) -> Index {
-  var index = Index()
-  for title in titles { index.add(title) }
-  index
-}
-
-// Returns each suggestion's group, and its title with brackets around the highlights. It expects
-// the same of the titles when they're split, and when they're added one by one.
-fn suggested(titles: [Text], query: Str, limit: Size? = none) -> List<Text> {
-  [found, found_in_parts] = [copy titles, titles.map(title => split(title))].map(all => {
-    best = Index(all).suggest(query, limit)
-    expect added_singly(all).suggest(query, limit) == best
-    best.map(each => "{each.group.name} {with_brackets(all[each.title], each.spans)}")
-  }) else panic("there are two")
-
-  expect found_in_parts == found.map(title => split(title))
-  found
-}
 
 test "the groups come best first, and each is in the order of adding" {
   titles: List<Text> = ["여신강림", "목욕의 신", "신의 탑", "신", "신과함께"]
   best: List<Text> = [
-    "exact [신]", "start [신]의 탑", "start [신]과함께", "word 목욕의 [신]", "inside 여[신]강림",
+    `exact {신}`,
+    `start {신}의 탑`,
+    `start {신}과함께`,
+    `word 목욕의 {신}`,
+    `inside 여{신}강림`,
   ]
   expect suggested(titles, "신") == best
   expect suggested(titles, " 신 ") == best
   expect suggested(titles, "신", limit: 2) == best[..2]
   expect suggested(titles, "신", limit: 0) == []
   expect suggested(titles, "시")
-    == ["start [신]의 탑", "start [신]", "start [신]과함께", best[3], best[4]]
+    == [`start {신}의 탑`, `start {신}`, `start {신}과함께`, best[3], best[4]]
   expect suggested(titles, " ") == [] and suggested(titles, "") == [] and suggested([], "신") == []
   expect Index(titles).search("신").map(hit => hit.title) == [0, 1, 2, 3, 4]
 }
 
 test "every way of matching counts alike" {
   expect suggested(["통닭", "다른 그녀", "달걀 한 판", "닭강정", "닭"], "닭")
-    == ["exact [닭]", "start [다른 그]녀", "start [달걀] 한 판", "start [닭]강정", "inside 통[닭]"]
+    == [`exact {닭}`, `start {다른 그}녀`, `start {달걀} 한 판`, `start {닭}강정`, `inside 통{닭}`]
   expect suggested(["살인자ㅇ난감 외전", "살인자ㅇ난감"], "살인장난감")
-    == ["exact [살인자ㅇ난감]", "start [살인자ㅇ난감] 외전"]
+    == [`exact {살인자ㅇ난감}`, `start {살인자ㅇ난감} 외전`]
 }
 
 test "what counts is where each match starts, and not where a highlight does" {
-  expect suggested(["바나나", "하나 나나"], "나나") == ["word 하[나 나나]", "inside 바[나나]"]
+  expect suggested(["바나나", "하나 나나"], "나나") == [`word 하{나 나나}`, `inside 바{나나}`]
 }
 
 test "spaces and invisible characters divide a title's words, and punctuation doesn't" {
   titles: List<Text> = ["Re:제로", "다시\u{200b}제로", " 제로 게임"]
   expect suggested(titles, "제로")
-    == ["start  [제로] 게임", "word 다시\u{200b}[제로]", "inside Re:[제로]"]
-  expect suggested(titles, "RE: 제로") == ["exact [Re:제로]"]
+    == [`start  {제로} 게임`, "word 다시\u{200b}\{제로}", `inside Re:{제로}`]
+  expect suggested(titles, "RE: 제로") == [`exact {Re:제로}`]
 }
 
 test "a title that has each of the query's words comes after those that the search finds" {
   titles: List<Text> = ["유미의 세포들", "세포와 유미", "유미의 일기", "유미 세포"]
   for query in ["유미 세포", "유미\u{200b}세포", "  유미   세포 "] {
     expect suggested(titles, query)
-      == ["exact [유미 세포]", "apart [유미]의 [세포]들", "apart [세포]와 [유미]"]
+      == [`exact {유미 세포}`, `apart {유미}의 {세포}들`, `apart {세포}와 {유미}`]
   }
 
   expect suggested(titles, "유미 세포", limit: 2)
-    == ["exact [유미 세포]", "apart [유미]의 [세포]들"]
-  expect suggested(titles, "유미세포") == ["exact [유미 세포]"]
+    == [`exact {유미 세포}`, `apart {유미}의 {세포}들`]
+  expect suggested(titles, "유미세포") == [`exact {유미 세포}`]
   expect suggested(titles, "유미 ㅅ")
-    == ["start [유미 세]포", "apart [유미]의 [세]포들", "apart [세]포와 [유미]"]
+    == [`start {유미 세}포`, `apart {유미}의 {세}포들`, `apart {세}포와 {유미}`]
   expect suggested(titles, "ㅅㅍ ㅇㅁ")
-    == ["apart [유미]의 [세포]들", "apart [세포]와 [유미]", "apart [유미] [세포]"]
+    == [`apart {유미}의 {세포}들`, `apart {세포}와 {유미}`, `apart {유미} {세포}`]
 }
 
 test "a word matches by its keys too, and with its case folded" {
   expect suggested(["살인자ㅇ난감 외전", "살인자ㅇ난감"], "외전 장난")
-    == ["apart 살인[자ㅇ난]감 [외전]"]
+    == [`apart 살인{자ㅇ난}감 {외전}`]
   expect suggested(["Re:제로", "다시\u{200b}제로", " 제로 게임"], "제로 re")
-    == ["apart [Re]:[제로]"]
+    == [`apart {Re}:{제로}`]
 }
-
-fn grouped(title: Str, query: Str) -> Text? { suggested([title], query).first() }
 
 // An exact title takes the same keys, and the search has to find it too.
 test grouped {
-  " 신의  탑 ", "신의탑" => "exact  [신의  탑] "
-  "신의 탑", "ㅅㅇㅌ"    => "start [신의 탑]"
-  "간", "가ㄴ"           => "exact [간]"
-  "아ㅋㅋ", "앜ㅋ"       => "exact [아ㅋㅋ]"
-  "ㄱㅏ", "가"           => "exact [ㄱㅏ]"
+  " 신의  탑 ", "신의탑" => `exact  {신의  탑} `
+  "신의 탑", "ㅅㅇㅌ"    => `start {신의 탑}`
+  "간", "가ㄴ"           => `exact {간}`
+  "아ㅋㅋ", "앜ㅋ"       => `exact {아ㅋㅋ}`
+  "ㄱㅏ", "가"           => `exact {ㄱㅏ}`
   "가", "ㄱㅏ"           => none
-  "닭", "달"             => "start [닭]"
-  "나나", "나"           => "start [나나]"
+  "닭", "달"             => `start {닭}`
+  "나나", "나"           => `start {나나}`
 }
 
 // Words may match in any order, inside the title's words, and in places that overlap.
 test grouped {
-  "화산귀환", "귀환 홧"     => "apart [화산귀환]"
-  "화산귀환", "산귀 화산"   => "apart [화산귀]환"
-  "화산귀환", "산 산"       => "apart 화[산]귀환"
-  "화산귀환", "산 화산귀환" => "apart [화산귀환]"
+  "화산귀환", "귀환 홧"     => `apart {화산귀환}`
+  "화산귀환", "산귀 화산"   => `apart {화산귀}환`
+  "화산귀환", "산 산"       => `apart 화{산}귀환`
+  "화산귀환", "산 화산귀환" => `apart {화산귀환}`
   "화산귀환", "화산 마교"   => none
   "화산귀환", "귀환,화산"   => none
-  "화산귀환", "귀 ㅎ 산"    => "apart [화산귀환]"
-  "윤의 셈", "유 세"        => "apart [윤]의 [셈]"
+  "화산귀환", "귀 ㅎ 산"    => `apart {화산귀환}`
+  "윤의 셈", "유 세"        => `apart {윤}의 {셈}`
   "가나 외전", "외전 ㄱㅏ"  => none
 }
 
@@ -112,17 +95,17 @@ test "each word has to be in the same title" {
 
 // Matches that start inside what a reader sees as one character. NOTES.md explains these.
 test grouped {
-  "ㄳ", "ㅅ"              => "inside [ㄳ]"
-  "아 ㄳ", "ㅅ"           => "inside 아 [ㄳ]"
-  "아 ㄳ", "ㄱ"           => "word 아 [ㄳ]"
-  "👨‍👩‍👧", "👩"              => "inside [👨‍👩‍👧]"
-  "e \u{301}e", "\u{301}" => "word e[ \u{301}]e"
+  "ㄳ", "ㅅ"              => `inside {ㄳ}`
+  "아 ㄳ", "ㅅ"           => `inside 아 {ㄳ}`
+  "아 ㄳ", "ㄱ"           => `word 아 {ㄳ}`
+  "👨‍👩‍👧", "👩"              => `inside {👨‍👩‍👧}`
+  "e \u{301}e", "\u{301}" => "word e\{ \u{301}}e"
 }
 
 test "a title with the query's keys in another order isn't exact" {
-  expect suggested(["생미", "ba", "ㄱㄴ", "미생 ", "ab", "ㄴㄱ"], "미생") == ["exact [미생] "]
-  expect suggested(["ba", "ab", "AB"], "ab") == ["exact [ab]", "exact [AB]"]
-  expect suggested(["ba", "ab", "AB"], "ab", limit: 1) == ["exact [ab]"]
+  expect suggested(["생미", "ba", "ㄱㄴ", "미생 ", "ab", "ㄴㄱ"], "미생") == [`exact {미생} `]
+  expect suggested(["ba", "ab", "AB"], "ab") == [`exact {ab}`, `exact {AB}`]
+  expect suggested(["ba", "ab", "AB"], "ab", limit: 1) == [`exact {ab}`]
 }
 
 test "the best titles come first, however late they were added" {
@@ -135,18 +118,6 @@ test "the best titles come first, however late they were added" {
     == [(200_000, :exact), (100_000, :start)]
   expect index.suggest("ㅁㅅ", limit: 2).map(best => (best.title, best.group))
     == [(100_000, :start), (100_001, :start)]
-}
-
-fn described(all: [Suggestion]) -> List<typing.Suggested> {
-  all.map(each => {
-    (each.title, "{each.group.name}", each.spans.map(span => (Int(span.start), Int(span.end))))
-  })
-}
-
-fn expect_model_suggestions(index: Index, titles: [Text], query: Str) {
-  all = index.suggest(query)
-  expect described(all) == typing.suggestions(titles, query)
-  for limit in [0, 1, 2, 5] { expect index.suggest(query, limit) == all.first_items(limit) }
 }
 
 test "suggestions agree with the model of keystrokes" (seed: u32) {
@@ -177,8 +148,8 @@ test "words are found wherever they are in a block, even in a title that's longe
   for offset in 0..130 {
     (filler, letter) = ("x".repeat(offset), ["", "ㅋ"][offset % 2])
     titles: List<Text> = ["{filler}탑", "신{filler}", "탑{filler}{letter} 신의{filler}", "탑"]
-    expect suggested(titles, "신의 탑") == ["apart [탑]{filler}{letter} [신의]{filler}"]
+    expect suggested(titles, "신의 탑") == ["apart \{탑}{filler}{letter} \{신의}{filler}"]
     expect suggested(titles, "탑 신 x").size == Int(offset > 0)
-    expect suggested(titles, "신{filler}")[0] == "exact [신{filler}]"
+    expect suggested(titles, "신{filler}")[0] == "exact \{신{filler}}"
   }
 }
