@@ -81,6 +81,24 @@ test grouped {
   "가! 나?", "? !"            => `apart 가{!} 나{?}`
 }
 
+test "a better group takes the last place from a title that was found earlier" {
+  titles: List<Text> = ["여신!", "목욕의 신!"]
+  expect suggested(titles, "신!") == [`word 목욕의 {신!}`, `inside 여{신!}`]
+  expect suggested(titles, "신!", limit: 1) == [`word 목욕의 {신!}`]
+}
+
+test "a word matches by its keys beside one that has marks" {
+  titles: List<Text> = ["[단행본] 살인자ㅇ난감 (완결)", "살인자ㅇ난감 완결"]
+  expect suggested(titles, "(완결) 장난") == [`apart [단행본] 살인{자ㅇ난}감 {(완결)}`]
+  expect suggested(titles, "완결 장난")
+    == [`apart [단행본] 살인{자ㅇ난}감 ({완결})`, `apart 살인{자ㅇ난}감 {완결}`]
+}
+
+test "a typed mark has to follow its own word, in a title that's exact or apart" {
+  expect suggested(["안녕! 엄마", "안녕 엄마!", "안녕! 엄마!", "엄마! 안녕"], "안녕 엄마!")
+    == [`exact {안녕 엄마!}`, `exact {안녕! 엄마!}`, `apart {엄마!} {안녕}`]
+}
+
 test "a title is exact with or without its marks, if the search finds it" {
   titles: List<Text> = ["안녕 엄마야", "안녕, 엄마!", "안녕 엄마", "?!", "!"]
   expect suggested(titles, "안녕엄마")
@@ -114,6 +132,19 @@ test "an ellipsis is three dots, and is highlighted whole" {
   expect listed(titles, each(titles)) == [`{잠깐만요… 공작님}`, `{잠깐만요... 공작님}`]
   expect listed(titles, "요.") == [`잠깐만{요…} 공작님`, `잠깐만{요.}.. 공작님`]
   expect listed(titles, "요....") == []
+}
+
+test "an ellipsis counts as three marks in the order of exact titles" {
+  titles: List<Text> = ["봄…", "봄..", "봄...", "봄."]
+  expect suggested(titles, "봄..") == [`exact {봄..}`, `exact {봄…}`, `exact {봄..}.`]
+  expect suggested(titles, "봄…") == [`exact {봄…}`, `exact {봄...}`]
+}
+
+test "full-width letters and angle brackets have to be typed as they are" {
+  titles: List<Text> = ["Ｄ．Ｐ 개의 날", "D．P 개의 날", "\u{ff1c}외전\u{ff1e} 봄"]
+  expect listed(titles, "dp") == [`{D．P} 개의 날`]
+  expect listed(titles, "외전봄") == []
+  expect listed(titles, "\u{ff1c}외") == ["\{\u{ff1c}외}전\u{ff1e} 봄"]
 }
 
 test "a mark may be left out, or typed in another form" {

@@ -1,6 +1,6 @@
 import hangul { Index, split }
 import random
-import ./answers { added_singly, expect_model_suggestions, grouped, suggested }
+import ./answers { added_singly, expect_model_suggestions, grouped, listed, suggested }
 import ./samples
 import ./typing
 
@@ -62,6 +62,16 @@ test "a word matches by its keys too, and with its case folded" {
     == [`apart 살인{자ㅇ난}감 {외전}`]
   expect suggested(["Re:제로", "다시\u{200b}제로", " 제로 게임"], "제로 re")
     == [`apart {Re}:{제로}`]
+}
+
+test "letters that weren't put together only find a title that has a loose letter" {
+  titles: List<Text> = ["신의 탑", "신의 탑 ㅋ"]
+  expect listed(titles, "ㅅㅣㄴ의") == [`{신의} 탑 ㅋ`]
+  expect suggested(titles, "탑 ㅅㅣㄴ") == [`apart {신}의 {탑} ㅋ`]
+}
+
+test "a space doesn't finish the syllable before it" {
+  expect suggested(["간", "가나"], "간 ") == [`exact {간}`, `start {가나}`]
 }
 
 // An exact title takes the same keys, and the search has to find it too.
