@@ -1,7 +1,8 @@
 import random
-import /tests/answers { expect_model_hits, expect_model_suggestions }
-import /tests/samples
-import /tests/typing
+import /tests/support/answers { expect_model_hits, expect_model_suggestions }
+import /tests/support/model
+import /tests/support/samples
+import /tests/support/typist
 
 // An index that has postings however small it is. The titles after `together` are added one by one.
 fn filed_index(all: [Text], together: Size, segment_count: Size) -> Index {
@@ -31,7 +32,7 @@ test "postings find what the model of keystrokes does" (seed: u32) {
   var rng = random.new(seed)
   all = List.filled_by(20, _ => samples.close_text(edit rng, 12))
   index = filed_index(all, rng.below(21), 1 + rng.below(3))
-  for query in typing.screens(all[0]).first_items(8) + [samples.close_text(edit rng, 3)] {
+  for query in typist.screens(all[0]).first_items(8) + [samples.close_text(edit rng, 3)] {
     expect_model_hits(index, all, query)
   }
 }
@@ -40,10 +41,10 @@ test "postings suggest what the model of keystrokes does" (seed: u32) {
   var rng = random.new(seed)
   all = samples.close_titles(edit rng, 30)
   index = filed_index(all, rng.below(31), 1 + rng.below(3))
-  var words = typing.words_of(all[1])
+  var words = model.words_of(all[1])
   rng.shuffle(edit words)
-  for query in typing.screens(all[0]).first_items(6)
-      + typing.screens(words.join(" ")).last_items(6) {
+  for query in typist.screens(all[0]).first_items(6)
+      + typist.screens(words.join(" ")).last_items(6) {
     expect_model_suggestions(index, all, query)
   }
 }
@@ -63,7 +64,7 @@ test "postings find what a scan does" (seed: u32) {
   })
 
   (filed, scanned) = (filed_index(all, 80, 1 + rng.below(4)), scanned_index(all))
-  for query in typing.screens(all[rng.below(all.size)]) { expect_same_hits(filed, scanned, query) }
+  for query in typist.screens(all[rng.below(all.size)]) { expect_same_hits(filed, scanned, query) }
 }
 
 test "a list of many batches has matches that overlap, and places too early to be one" {

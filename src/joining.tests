@@ -1,5 +1,5 @@
-import /tests/plain
-import /tests/samples
+import /tests/support/plain
+import /tests/support/samples
 
 test "text that was split is joined in one pass, wherever its blocks end" {
   for offset in 0..64 {

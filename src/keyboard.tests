@@ -1,6 +1,6 @@
 import unicode
-import /tests/samples
-import /tests/typing
+import /tests/support/samples
+import /tests/support/typist
 
 test add_consonant {
   '다', 'ㄹ' => '달'
@@ -44,7 +44,7 @@ test "the openings and vowels are the ones that Unicode pairs with the letters o
 test "every character has the keys that the simulated keyboard types it with" {
   for c in samples.every_char(0, 0xffff).chars {
     if keys_of_pair(c) is not none { continue }
-    expect keys_of(u16(Int(c))).all() == typing.keys_of(c).char_list().map(key => Int(key))
+    expect keys_of(u16(Int(c))).all() == typist.keys_of(c).char_list().map(key => Int(key))
   }
 
   expect keys_of(0xd83d).all() == [0xd83d]

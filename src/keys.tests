@@ -1,8 +1,8 @@
 import random
 import ./titles { Titles }
-import /tests/plain
-import /tests/samples
-import /tests/typing
+import /tests/support/plain
+import /tests/support/samples
+import /tests/support/typist
 
 fn filed_places(title: Str) -> List<(Int, Int, u32)> {
   var all = Titles(keeps_marks: true), filed = List<(Int, Int, u32)>()
@@ -60,7 +60,7 @@ test "every probe finds a title whose syllables are typed in full or by their op
     opening = rng.below(19)
     c = plain.char(0xac00 + 588 * opening + rng.below(588))
     title.push_char(c)
-    typed.add(if rng.below(3) == 0 { typing.openings[opening] } else { "{c}" })
+    typed.add(if rng.below(3) == 0 { typist.openings[opening] } else { "{c}" })
   }
 
   slots = (pattern.parse(typed) else panic("it isn't blank")).patterns[0]

@@ -1,9 +1,9 @@
 import random
 import ./pattern
 import ./reading
-import /tests/plain
-import /tests/samples
-import /tests/typing
+import /tests/support/plain
+import /tests/support/samples
+import /tests/support/typist
 
 // The proof that results don't vanish is about the keys that `is_next` allows. These tests check
 // that it allows every key of a simulated keyboard.
@@ -14,7 +14,7 @@ fn press(before: Str, after: Str) {
 }
 
 fn type_out(text: Str) {
-  screens = typing.screens(text)
+  screens = typist.screens(text)
   for i in 1..screens.size { press(screens[i - 1], screens[i]) }
   expect screens.size >= text.char_count()
 }
@@ -29,8 +29,8 @@ test "every key of any vowel, ending and next opening is one that the proof cove
   }
 
   type_out("가😀나")
-  for first in typing.openings {
-    for second in typing.openings { type_out("{first}{second}ㅏ") }
+  for first in typist.openings {
+    for second in typist.openings { type_out("{first}{second}ㅏ") }
   }
 }
 

@@ -1,5 +1,5 @@
-import /tests/samples
-import /tests/typing
+import /tests/support/model
+import /tests/support/samples
 
 fn marked_of(texts: [Text]) -> Marked {
   var bare = Titles(keeps_marks: false)
@@ -10,11 +10,11 @@ fn marked_of(texts: [Text]) -> Marked {
 test "a title is kept if it has a mark, and for no other character" {
   chars = samples.every_char(0, 0x1_0100).char_list()
   all = marked_of(chars.map(c => "가{c}"))
-  expect all.entries.map(entry => chars[entry.position]) == typing.marks.sorted()
+  expect all.entries.map(entry => chars[entry.position]) == model.marks.sorted()
 }
 
 test "a mark is noticed wherever it is, in a title of any size" {
-  for mark in typing.marks {
+  for mark in model.marks {
     all = marked_of(List.filled_by(140, count => "{"a".repeat(count)}{mark}가"))
     expect all.kinds == List.filled(140, marks.kind_of(Int(marks.plain_form(mark))))
   }

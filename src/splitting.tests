@@ -1,5 +1,5 @@
-import /tests/plain
-import /tests/samples
+import /tests/support/plain
+import /tests/support/samples
 
 test "a text is split the same way wherever it's cut" (seed: u32, size: u8) {
   text = samples.mixed_text(seed, size)

@@ -1,5 +1,5 @@
-import /tests/samples
-import /tests/typing
+import /tests/support/model
+import /tests/support/samples
 
 // Each unit, with its title and its span, as `reading` gives them.
 fn read_plainly(texts: [Text]) -> List<(u16, Int, Span)> {
@@ -29,7 +29,7 @@ fn expect_kept(texts: [Text]) {
   var expected = read_plainly(texts)
   for keeps_marks in [true, false] {
     if not keeps_marks {
-      expected.retain(((unit, _, _)) => not typing.marks.any(mark => Int(mark) == unit))
+      expected.retain(((unit, _, _)) => not model.marks.any(mark => Int(mark) == unit))
     }
 
     var together = Titles(keeps_marks), singly = Titles(keeps_marks)
@@ -50,7 +50,7 @@ test "every ASCII character and every edge case is kept with its span" {
 }
 
 test "each mark is kept or left out, in a title that vectors read and in one that they don't" {
-  expect_kept(typing.marks.flat_map(mark => ["{mark}", "{mark}가{mark}a", "é{mark}\u{301}{mark}"]))
+  expect_kept(model.marks.flat_map(mark => ["{mark}", "{mark}가{mark}a", "é{mark}\u{301}{mark}"]))
 }
 
 test "every syllable is kept with its span" {

@@ -1,7 +1,7 @@
 import hangul { join, split }
 import unicode
-import ./plain { char }
-import ./samples
+import ./support/plain { char }
+import ./support/samples
 
 test join {
   ""                                 => ""

@@ -1,15 +1,9 @@
 import hangul { Index, split }
 import random
-import ./answers { expect_model_hits, expect_whole_syllables, index_of }
-import ./plain { char }
-import ./samples { close_text }
-import ./typing { screens }
-
-test screens {
-  "달걀"   => ["ㄷ", "다", "달", "닭", "달갸", "달걀"]
-  "화 a"   => ["ㅎ", "호", "화", "화 ", "화 a"]
-  "ㅁㅂㅅ" => ["ㅁ", "ㅁㅂ", "ㅁㅄ"]
-}
+import ./support/answers { expect_model_hits, expect_whole_syllables, index_of }
+import ./support/plain { char }
+import ./support/samples { close_text }
+import ./support/typist { screens }
 
 // Types `text`, and returns the first screen that doesn't highlight the title's byte at `start`.
 fn first_miss(index: Index, start: Int, text: Str) -> Text? {
@@ -35,8 +29,8 @@ test "no title vanishes between any ending and any opening" {
 }
 
 test "no title vanishes while any two of its openings are typed" {
-  for a, first in typing.openings {
-    for b, second in typing.openings {
+  for a, first in typist.openings {
+    for b, second in typist.openings {
       title = "{char(0xac00 + a * 588 + 587)} {char(0xac00 + b * 588)}"
       expect first_miss(Index([title]), 0, first + second) is none
     }
@@ -78,7 +72,7 @@ test "no title vanishes if it's begun in full and finished by its openings" (
   start = chars.find_where(c => c != ' ') else return
   index = index_of([title], is_split)
   for count in start..chars.size {
-    typed = Text.from_chars(chars[start..count] + chars[count..].map(c => typing.first_key(c)))
+    typed = Text.from_chars(chars[start..count] + chars[count..].map(c => typist.first_key(c)))
     expect first_miss(index, start, typed) is none
     expect first_miss(index, start, typed.replace(" ", "")) is none
   }
@@ -86,8 +80,8 @@ test "no title vanishes if it's begun in full and finished by its openings" (
 
 test "no title vanishes while any two openings are typed after a syllable" {
   for first in ["가", "각", "간", "갈", "갑", "갉"] {
-    for a, second in typing.openings {
-      for b, third in typing.openings {
+    for a, second in typist.openings {
+      for b, third in typist.openings {
         title = "{first}{char(0xac00 + a * 588 + 587)}{char(0xac00 + b * 588)}하"
         expect first_miss(Index([title]), 0, "{first}{second}{third}ㅎ") is none
       }

@@ -3,9 +3,10 @@
 
 import hangul { Index, Suggestion }
 import random
-import ./answers { expect_whole_syllables, index_of }
-import ./samples
-import ./typing { all_keys, bare_keys, screens }
+import ./support/answers { expect_whole_syllables, index_of }
+import ./support/model { all_keys, bare_keys }
+import ./support/samples
+import ./support/typist { screens }
 
 // Few, so that titles often begin alike or take the same keys. A keyboard can type each one.
 const letters: List<Char> = "가각간갈갉고과나난라사ㄱㄳㄴㅅㅏㅗaA![…😀".char_list()
@@ -44,15 +45,15 @@ test "only an exact title overtakes the one that's being typed, which ends up fi
   wanted = rng.below(titles.size)
   for typed in [
     titles[wanted],
-    typing.words_of(titles[wanted]).join(""),
+    model.words_of(titles[wanted]).join(""),
     samples.with_fewer_marks(edit rng, titles[wanted]),
     samples.with_other_forms(edit rng, titles[wanted]),
   ] {
     // Leaving out marks may leave a space at the front, or nothing to type.
-    if typing.words_of(typed).is_empty() { continue }
+    if model.words_of(typed).is_empty() { continue }
 
     var ahead = List.filled_by(titles.size, at => Int(at))
-    for screen in screens(typed).filter(shown => not typing.words_of(shown).is_empty()) {
+    for screen in screens(typed).filter(shown => not model.words_of(shown).is_empty()) {
       now = ahead_of(wanted, index.suggest(screen))
       expect now.all(other => ahead.has(other) or is_nearer(titles[other], titles[wanted], screen))
       ahead = now
@@ -75,7 +76,7 @@ test "any title that's typed in full comes after only those with the same keys a
   index = index_of(titles, is_split)
   for wanted, title in titles {
     typed = screens(samples.with_other_forms(edit rng, title).trim()).last() else continue
-    if typing.words_of(typed).is_empty() { continue }
+    if model.words_of(typed).is_empty() { continue }
 
     ahead = ahead_of(wanted, index.suggest(typed))
     expect ahead.all(other => all_keys(titles[other]) == all_keys(title))
@@ -91,7 +92,7 @@ test "a title stays suggested while any of its words are typed, in any order" (
   titles = some_titles(edit rng)
   index = index_of(titles, is_split)
   wanted = rng.below(titles.size)
-  words = typing.words_of(titles[wanted])
+  words = model.words_of(titles[wanted])
   typed = List.filled_by(1 + rng.below(5), _ => words[rng.below(words.size)]).join(" ")
   for screen in screens(typed) + screens(samples.with_fewer_marks(edit rng, typed).trim()) {
     expect index.suggest(screen).count(each => each.title == wanted) == 1

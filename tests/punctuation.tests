@@ -1,11 +1,12 @@
 import hangul { Index, join, split }
 import random
-import ./answers {
+import ./support/answers {
   expect_model_hits, expect_model_suggestions, grouped, index_of, listed, marked, suggested,
 }
-import ./plain { char }
-import ./samples
-import ./typing { screens, without_marks }
+import ./support/model { without_marks }
+import ./support/plain { char }
+import ./support/samples
+import ./support/typist { screens }
 
 test "a title is found without its marks" {
   titles: List<Text> = ["D.P 개의 날", "Dr. 프로스트", "안녕, 엄마"]
@@ -177,7 +178,7 @@ test "the unseen characters around pasted text count as spaces" {
 fn punctuated_title(edit rng: random.Rng) -> Text {
   is_loose = rng.below(3) == 0
   Text.from_chars(List.filled_by(1 + rng.below(12), _ => match rng.below(9) {
-    0..=2 => typing.marks[rng.below(typing.marks.size)]
+    0..=2 => model.marks[rng.below(model.marks.size)]
     3 => [' ', 'D', '1', '+', '!'][rng.below(5)]
     4 | 5 if is_loose => char(0x3131 + rng.below(51))
     6 => char(0xac00 + 28 * rng.below(399))
@@ -215,11 +216,11 @@ test "a title stays while it's typed with any forms of its marks, and ends up ex
 }
 
 test "a mark finds each form of itself and no other mark" {
-  titles = typing.marks.map(mark => "가{mark}나")
+  titles = model.marks.map(mark => "가{mark}나")
   index = Index(titles)
-  for forms in typing.forms {
+  for forms in model.forms {
     for typed in forms.chars {
-      found = index.search("가{typed}나").map(hit => "{typing.marks[hit.title]}")
+      found = index.search("가{typed}나").map(hit => "{model.marks[hit.title]}")
       expect found.join("") == if forms.starts_with(".") { "{forms}…" } else { forms }
     }
   }

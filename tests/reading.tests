@@ -2,10 +2,11 @@
 
 import hangul { Index, split }
 import random
-import ./answers { expect_model_hits }
-import ./plain { char }
-import ./samples
-import ./typing
+import ./support/answers { expect_model_hits }
+import ./support/model
+import ./support/plain { char }
+import ./support/samples
+import ./support/typist
 
 // One of each kind of character that Unicode's rules for graphemes tell apart.
 const kinds: List<Int> = [
@@ -71,10 +72,10 @@ const spaces: List<Int> = [
 
 test "a search passes over every space, invisible character and mark, and over nothing else" {
   set_time_limit(120s)
-  blanks = (spaces + typing.invisible).sorted()
+  blanks = (spaces + model.invisible).sorted()
   chars = samples.every_char(0, 0xffff).char_list()
   hits = Index(chars.map(c => "^가{c}다^")).search("^가다^")
-  expect hits.map(hit => Int(chars[hit.title])) == (blanks + typing.marks.map(c => Int(c))).sorted()
+  expect hits.map(hit => Int(chars[hit.title])) == (blanks + model.marks.map(c => Int(c))).sorted()
 
   // A mark isn't passed over if it's typed.
   index = Index(["^가다^"])
@@ -87,7 +88,7 @@ test "invisible characters change no answer, wherever they are" (seed: u32) {
     List.filled_by(6, _ => List.filled_by(1 + rng.below(3), _ => letters[rng.below(letters.size)]))
   titles = words.map(word => Text.from_chars(word + words[0]))
   (clean, pasted) = (Index(titles), Index(titles.map(title => with_invisible(edit rng, title))))
-  for query in typing.screens(titles[1]) {
+  for query in typist.screens(titles[1]) {
     expected = clean.search(query)
     expect clean.search(with_invisible(edit rng, query)) == expected
     expect pasted.search(query).map(hit => hit.title) == expected.map(hit => hit.title)
@@ -105,7 +106,7 @@ test "each invisible character gives just the suggestions that a space of its si
   })
 
   query = Text.from_chars(titles[0].char_list()[rng.below(6)..].first_items(1 + rng.below(5)))
-  for unseen in typing.invisible.map(code => "{char(code)}") {
+  for unseen in model.invisible.map(code => "{char(code)}") {
     [spaced, pasted] = [" ".repeat(unseen.size), unseen].map(gap => {
       Index(titles.map(title => title.replace("_", gap))).suggest(query.replace("_", gap))
     }) else panic("there are two")
@@ -124,10 +125,7 @@ const letters: List<Char> = "가간갉나과ㄱㄴㅏa".char_list()
 fn with_invisible(edit rng: random.Rng, text: Str) -> Text {
   var chars = text.char_list()
   for _ in 0..3 {
-    chars.insert(
-      rng.below(chars.size + 1),
-      char(typing.invisible[rng.below(typing.invisible.size)]),
-    )
+    chars.insert(rng.below(chars.size + 1), char(model.invisible[rng.below(model.invisible.size)]))
   }
 
   Text.from_chars(chars)

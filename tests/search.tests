@@ -1,5 +1,5 @@
 import hangul { Hit, Index, Span, join, split }
-import ./answers { listed, marked }
+import ./support/answers { listed, marked }
 
 // A syllable that's still being typed.
 test marked {

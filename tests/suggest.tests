@@ -1,8 +1,9 @@
 import hangul { Index, split }
 import random
-import ./answers { added_singly, expect_model_suggestions, grouped, listed, suggested }
-import ./samples
-import ./typing
+import ./support/answers { added_singly, expect_model_suggestions, grouped, listed, suggested }
+import ./support/model
+import ./support/samples
+import ./support/typist
 
 test "the groups come best first, and each is in the order of adding" {
   titles: List<Text> = ["여신강림", "목욕의 신", "신의 탑", "신", "신과함께"]
@@ -138,7 +139,7 @@ test "suggestions agree with the model of keystrokes" (seed: u32) {
     expect_model_suggestions(index, titles, samples.close_text(edit rng, 3))
   }
 
-  for screen in typing.screens(titles[0]).first_items(8) {
+  for screen in typist.screens(titles[0]).first_items(8) {
     expect_model_suggestions(index, titles, screen)
   }
 }
@@ -147,9 +148,9 @@ test "suggestions for words out of order agree with the model" (seed: u32) {
   var rng = random.new(seed)
   titles = samples.close_titles(edit rng, 20)
   index = Index(titles)
-  var words = typing.words_of("{titles[0]} {titles[1]}")
+  var words = model.words_of("{titles[0]} {titles[1]}")
   rng.shuffle(edit words)
-  for screen in typing.screens(words.join(" ")).first_items(12) {
+  for screen in typist.screens(words.join(" ")).first_items(12) {
     expect_model_suggestions(index, titles, screen)
   }
 }

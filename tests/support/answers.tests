@@ -1,7 +1,7 @@
 // Asks an index for its answers, and shows them as text or compares them with the model's.
 
 import hangul { Index, Span, join, split }
-import ./typing
+import ./model
 
 pub fn index_of(titles: [Text], is_split: Bool) -> Index {
   Index(titles.map(title => if is_split { split(title) } else { title }))
@@ -68,14 +68,14 @@ fn with_braces(title: Str, spans: [Span]) -> Text {
 
 pub fn expect_model_hits(index: Index, titles: [Text], query: Str) {
   hits = index.search(query)
-  expect hits.map(hit => (hit.title, as_pairs(hit.spans))) == typing.hits(titles, query)
+  expect hits.map(hit => (hit.title, as_pairs(hit.spans))) == model.hits(titles, query)
   expect index.search(query, limit: 2) == hits.first_items(2)
 }
 
 pub fn expect_model_suggestions(index: Index, titles: [Text], query: Str) {
   all = index.suggest(query)
   expect all.map(best => (best.title, "{best.group.name}", as_pairs(best.spans)))
-    == typing.suggestions(titles, query)
+    == model.suggestions(titles, query)
   for limit in [0, 1, 2, 3, 5, 8] { expect index.suggest(query, limit) == all.first_items(limit) }
 }
 

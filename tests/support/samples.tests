@@ -1,8 +1,8 @@
 // Text for tests, which favors the characters that are easy to get wrong.
 
 import random
+import ./model
 import ./plain { char }
-import ./typing
 
 // The characters on both sides of each range that matters, and ones of every size in UTF-8. In
 // some, such as U+1100's neighbor U+2100 and the four-byte ones, a few bytes look like Korean.
@@ -59,14 +59,14 @@ pub fn close_titles(edit rng: random.Rng, count: Size) -> List<Text> {
 
 // Leaves out about half of the text's marks.
 pub fn with_fewer_marks(edit rng: random.Rng, text: Str) -> Text {
-  Text.from_chars(text.chars.filter(c => not typing.marks.has(c) or rng.below(2) == 0))
+  Text.from_chars(text.chars.filter(c => not model.marks.has(c) or rng.below(2) == 0))
 }
 
 // Writes each of the text's marks in any of its forms.
 pub fn with_other_forms(edit rng: random.Rng, text: Str) -> Text {
   dotted = if rng.below(2) == 0 { text.replace("…", "...") } else { text.replace("...", "…") }
   Text.from_chars(dotted.chars.map(c => {
-    forms = (typing.forms_of(c) else return c).char_list()
+    forms = (model.forms_of(c) else return c).char_list()
     forms[rng.below(forms.size)]
   }))
 }
