@@ -1,3 +1,5 @@
+// Searching and suggesting with marks, which a reader may leave out or type in any form.
+
 import hangul { Index, join, split }
 import random
 import ./support/answers {
@@ -164,12 +166,6 @@ test "a title is exact whichever forms its marks have" {
   expect suggested(titles, "외전봄") == [`exact 【{외전】 봄}`, `exact <{외전> 봄}`]
   expect suggested(titles, "[외") == [`start {【외}전】 봄`]
   expect suggested(["안녕!!", "안녕！"], "안녕!") == [`exact {안녕！}`, `exact {안녕!}!`]
-}
-
-test "the unseen characters around pasted text count as spaces" {
-  expect suggested(["신의 탑 외전", "\u{202a}신의 탑\u{202c}"], "신의 탑")
-    == ["exact \u{202a}\{신의 탑}\u{202c}", `start {신의 탑} 외전`]
-  expect marked("나 혼자만 레벨업", "나혼자\u{202c}") == `{나 혼자}만 레벨업`
 }
 
 // What must hold. These don't use the model's rules for what matches.

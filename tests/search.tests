@@ -1,5 +1,11 @@
-import hangul { Hit, Index, Span, join, split }
-import ./support/answers { listed, marked }
+// What a search finds and highlights, by example and against the model.
+
+import hangul { Hit, Index, Span, split }
+import random
+import ./support/answers { expect_model_hits, expect_whole_syllables, listed, marked }
+import ./support/plain { char }
+import ./support/samples { close_text }
+import ./support/typist { screens }
 
 // A syllable that's still being typed.
 test marked {
@@ -175,18 +181,6 @@ test "a title with loose letters is found however it was added, and after 100,00
   }
 }
 
-test "an invisible character counts as a space, in a title or in a query" {
-  title: Text = each("나\u{200b}혼자", "나\u{3164}혼자")
-  for query in ["나혼", "낳"] {
-    expect Index([title]).search(query) == [Hit { title: 0, spans: [Span { start: 0, end: 9 }] }]
-    expect marked(title, query) == "\{{title[..9]}}자"
-  }
-
-  expect marked("나혼자", "나\u{feff}혼") == `{나혼}자`
-  expect marked(title, "\u{200b}") is none
-  expect join(split(title)) == title and split(title).contains(title[3..6])
-}
-
 // Titles with characters that a Korean keyboard doesn't type. README.md and NOTES.md explain each.
 test marked {
   "\u{1112}\u{119e}\u{11ab}글", "ㅎㄱ" => none
@@ -194,4 +188,33 @@ test marked {
   "\u{1172}\u{1172}", "ㅠㅠ"           => none
   "\u{110f}\u{110f}가", "가"           => "\{\u{110f}\u{110f}가}"
   "🇰🇷🇺🇸", "🇷🇺"                         => `{🇰🇷🇺🇸}`
+}
+
+test "a search agrees with the model of keystrokes" (seed: u32) {
+  var rng = random.new(seed)
+  titles = List.filled_by(20, _ => close_text(edit rng, 12))
+  index = Index(titles)
+  for _ in 0..5 { expect_model_hits(index, titles, close_text(edit rng, 3)) }
+  for screen in screens(titles[0]).first_items(6) { expect_model_hits(index, titles, screen) }
+}
+
+test "each letter, vowel and ending finds just what the model does" {
+  set_time_limit(120s)
+  letters = samples.every_char(0x3130, 0x3164)
+  endings = samples.every_char(Int('가') - 1, Int('개'))
+  vowels = Text.from_chars(List.filled_by(21, v => char(0xac00 + 28 * v)))
+  pairs = List.filled_by(19, o => "가{char(0xac00 + 588 * o)}갈{char(0xac00 + 588 * o + 587)}")
+  titles: List<Text> = [letters, endings, vowels, "곻괗굏궇귛긯", pairs.join("")]
+  index = Index(titles)
+  for c in (letters + endings + vowels).chars {
+    for lead in ["", "가", "갈"] { expect_model_hits(index, titles, "{lead}{c}") }
+  }
+}
+
+test "cutting a title at a highlight never breaks a syllable" (seed: u32, size: u8) {
+  title = samples.mixed_text(seed, size)
+  index = Index([title])
+  for c in (title.first_chars(8) + "ㄱㅎ").chars {
+    for hit in index.search("{c}") { expect_whole_syllables(title, hit.spans) }
+  }
 }

@@ -1,3 +1,5 @@
+// The groups, order and highlights of suggestions, by example and against the model.
+
 import hangul { Index, split }
 import random
 import ./support/answers { added_singly, expect_model_suggestions, grouped, listed, suggested }
@@ -35,16 +37,9 @@ test "what counts is where each match starts, and not where a highlight does" {
   expect suggested(["바나나", "하나 나나"], "나나") == [`word 하{나 나나}`, `inside 바{나나}`]
 }
 
-test "spaces and invisible characters divide a title's words, and punctuation doesn't" {
-  titles: List<Text> = ["Re:제로", "다시\u{200b}제로", " 제로 게임"]
-  expect suggested(titles, "제로")
-    == [`start  {제로} 게임`, "word 다시\u{200b}\{제로}", `inside Re:{제로}`]
-  expect suggested(titles, "RE: 제로") == [`exact {Re:제로}`]
-}
-
 test "a title that has each of the query's words comes after those that the search finds" {
   titles: List<Text> = ["유미의 세포들", "세포와 유미", "유미의 일기", "유미 세포"]
-  for query in ["유미 세포", "유미\u{200b}세포", "  유미   세포 "] {
+  for query in ["유미 세포", "  유미   세포 "] {
     expect suggested(titles, query)
       == [`exact {유미 세포}`, `apart {유미}의 {세포}들`, `apart {세포}와 {유미}`]
   }

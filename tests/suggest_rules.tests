@@ -1,5 +1,5 @@
-// What must hold of suggestions while a reader types. These don't use the model's groups, or its
-// rules for what matches.
+// The rules that must always hold of suggestions, as NOTES.md lists them. These tests don't use the
+// model's groups, or its rules for what matches.
 
 import hangul { Index, Suggestion }
 import random

@@ -1,8 +1,10 @@
+// A title never vanishes from the results of a search while it's typed, one key at a time.
+
 import hangul { Index, split }
 import random
-import ./support/answers { expect_model_hits, expect_whole_syllables, index_of }
+import ./support/answers { index_of }
 import ./support/plain { char }
-import ./support/samples { close_text }
+import ./support/samples
 import ./support/typist { screens }
 
 // Types `text`, and returns the first screen that doesn't highlight the title's byte at `start`.
@@ -110,34 +112,5 @@ test "no title vanishes while any two loose letters are typed between syllables"
       title = "갈{first}{second}가{first}하"
       expect first_miss(Index([title]), 0, title) is none
     }
-  }
-}
-
-test "a search agrees with the model of keystrokes" (seed: u32) {
-  var rng = random.new(seed)
-  titles = List.filled_by(20, _ => close_text(edit rng, 12))
-  index = Index(titles)
-  for _ in 0..5 { expect_model_hits(index, titles, close_text(edit rng, 3)) }
-  for screen in screens(titles[0]).first_items(6) { expect_model_hits(index, titles, screen) }
-}
-
-test "each letter, vowel and ending finds just what the model does" {
-  set_time_limit(120s)
-  letters = samples.every_char(0x3130, 0x3164)
-  endings = samples.every_char(Int('가') - 1, Int('개'))
-  vowels = Text.from_chars(List.filled_by(21, v => char(0xac00 + 28 * v)))
-  pairs = List.filled_by(19, o => "가{char(0xac00 + 588 * o)}갈{char(0xac00 + 588 * o + 587)}")
-  titles: List<Text> = [letters, endings, vowels, "곻괗굏궇귛긯", pairs.join("")]
-  index = Index(titles)
-  for c in (letters + endings + vowels).chars {
-    for lead in ["", "가", "갈"] { expect_model_hits(index, titles, "{lead}{c}") }
-  }
-}
-
-test "cutting a title at a highlight never breaks a syllable" (seed: u32, size: u8) {
-  title = samples.mixed_text(seed, size)
-  index = Index([title])
-  for c in (title.first_chars(8) + "ㄱㅎ").chars {
-    for hit in index.search("{c}") { expect_whole_syllables(title, hit.spans) }
   }
 }
