@@ -1,5 +1,5 @@
 #!/bin/sh
 # Builds with optimization, so that the check runs the vector code that a caller gets.
 set -e
-stet build bench/check.stet -o tmp/large
+stet build checks/large.stet -o tmp/large
 tmp/large

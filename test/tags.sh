@@ -1,5 +1,5 @@
 #!/bin/sh
 # Only an optimized build shows what a query with a common tag's marks costs.
 set -e
-stet build bench/tags.stet -o tmp/tags
+stet build checks/tags.stet -o tmp/tags
 tmp/tags

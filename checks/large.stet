@@ -4,7 +4,8 @@
 import hangul { Hit, Index, Suggestion }
 import random
 import unicode
-import ./catalog { Author }
+import ./checking { check }
+import /bench/catalog { Author }
 
 const titles_per_scan = 2000
 const loose_gap = 1009
@@ -38,10 +39,6 @@ fn scan_for_suggestions(small: [Index], titles: [Text], query: Str) -> List<Sugg
 
 // These are all the marks that the catalog and the queries have. An ellipsis counts as three.
 fn mark_count(text: Str) -> Int { ".:;!?~………".char_list().sum(mark => text.count("{mark}")) }
-
-fn check(is_right: Bool, what: Str) {
-  if not is_right { panic("{what} is wrong") }
-}
 
 fn main() {
   var author = Author(false)

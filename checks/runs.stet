@@ -1,6 +1,7 @@
 // Times queries and titles that have a run of 100,000 marks. It fails if a call takes over 0.1 s.
 import hangul { Index, Span }
 import random
+import ./checking { check }
 
 const run_size = 100_000
 const page_size = 20
@@ -31,10 +32,6 @@ fn time_both(index: Index, query: Str) -> Duration {
     time("the search for {name}", () => index.search(query, limit: page_size).size),
     time("the suggestions for {name}", () => index.suggest(query, limit: page_size).size),
   )
-}
-
-fn check(is_right: Bool, what: Str) {
-  if not is_right { panic("{what} is wrong") }
 }
 
 // Runs of one mark, of one that counts as three, of a few in turn, with spaces, and of any at

@@ -1,14 +1,15 @@
 // Times queries with a tag's marks, for the first 20 of a million titles. A tenth of those are
 // tagged, and then all of them. It fails if a query takes much longer than the tag's word does.
 import hangul { Index }
-import ./catalog { Author }
+import /bench/catalog { Author }
 
 const title_count = 1_000_000
 const page_size = 20
 const min_rounds = 3
 const max_rounds = 20
 
-// The owner asks for about three times. This leaves room for a busy machine.
+// A query with marks should take at most about three times as long. This leaves room for a busy
+// machine.
 const max_ratio = 4
 
 type Call = search(Text) | suggest(Text)
