@@ -1,8 +1,10 @@
-// Compares queries with one title, which a lookup or a scan has already picked out.
+// Compares queries with one title, which a lookup or a scan has already picked out. A query with no
+// marks is compared with a `BareTitle`, and one that has marks with a `MarkedTitle`.
 
 import ./highlights
 import ./keyboard
 import ./loose
+import ./marked { Entry, Marked }
 import ./marks { is_mark }
 import ./pattern { Query, Slot }
 import ./reading { Span }
@@ -10,40 +12,79 @@ import ./scanning
 import ./skipping
 import ./titles { Titles }
 
-// The title whose units are `all.units[first..end]`.
-pub type Title {
-  pub readonly all: read Titles,
-  pub readonly first: Size,
-  pub readonly end: Size,
-  is_loose: Bool,
-} where first <= end < all.size()
+// Where a title is stored. Its units are `all.units[first..end]`.
+pub data Extent { all: read Titles, first: Size, end: Size } where first <= end < all.size()
+
+pub inline fn Extent.units(self) -> [u16] { @all.units[@first..@end] }
+
+pub trait Title {
+  // Its position in its segment.
+  position(self) -> Int
+
+  extent(self) -> Extent
+
+  // The number of units that a match from `at` reaches, or 0 if there's none. That includes any
+  // marks that it passes over before it begins.
+  reach_at(self, query: Query, at: Size) -> Size
+    require at < @extent().end
+
+  has_match(self, query: Query) -> Bool
+
+  // Returns the highlights for every match of any of the queries.
+  highlights(self, queries: [Query]) -> List<Span>
+}
+
+// Whether these are just the keys that type the whole title, apart from its marks.
+pub fn Title.has_keys(self, keys: [Int]) -> Bool {
+  var rest = keys
+  for unit in @extent().units() {
+    if is_mark(unit) { continue }
+    rest = rest.strip_prefix(keyboard.keys_of(unit).all()) else return false
+  }
+
+  rest.is_empty()
+}
+
+// A title as it's stored without its marks.
+pub type BareTitle { stored: Extent, is_loose: Bool }
 
 // Returns the title that a unit is in.
-pub inline fn Title.around(all: Titles, at: Size) -> Title {
+pub inline fn BareTitle.around(all: Titles, at: Size) -> BareTitle {
   require at < all.size()
 
   (first, end) = all.bounds_at(at)
-  Title { all, first, end, is_loose: all.loose.has_title(first) }
+  BareTitle { stored: Extent { all, first, end }, is_loose: all.loose.has_title(first) }
 }
 
-// Its position among `all`.
-pub inline fn Title.position(self) -> Int { @all.title_at(@first) }
+pub BareTitle is Title {
+  inline fn position(self) -> Int { @stored.all.title_at(@stored.first) }
 
-// The number of units in the match that starts at `at`, or 0 if none does. It may begin by
-// passing over marks.
-pub inline fn Title.size_at(self, query: Query, at: Size) -> Size {
-  require at < @end
+  inline fn extent(self) -> Extent { @stored }
 
-  if @all.keeps_marks {
-    return skipping.reach(query, @all.units[at..@end], @is_loose)
+  inline fn reach_at(self, query: Query, at: Size) -> Size {
+    var size: Size = if @is_loose { loose.reach(@stored.all, query, at) } else { 0 }
+    for slots in query.patterns {
+      if begins_with(@stored.all.units[at..@stored.end], slots) { size = max(size, slots.size) }
+    }
+
+    size
   }
 
-  var size: Size = if @is_loose { loose.reach(@all, query, at) } else { 0 }
-  for slots in query.patterns {
-    if begins_with(@all.units[at..@end], slots) { size = max(size, slots.size) }
+  inline fn has_match(self, query: Query) -> Bool {
+    scanning.has_match(@stored.all, query, @stored.first, @stored.end, @is_loose)
   }
 
-  size
+  fn highlights(self, queries: [Query]) -> List<Span> {
+    var spans = List<Span>()
+    for at in @stored.first..@stored.end {
+      for query in queries {
+        size = @reach_at(query, at)
+        if size > 0 { highlights.add(edit spans, @stored.all.span_at(at, size)) }
+      }
+    }
+
+    spans
+  }
 }
 
 inline fn begins_with(units: [u16], slots: [Slot]) -> Bool {
@@ -55,58 +96,31 @@ inline fn begins_with(units: [u16], slots: [Slot]) -> Bool {
   true
 }
 
-pub inline fn Title.has_match(self, query: Query) -> Bool {
-  if @all.keeps_marks {
-    return skipping.has_match(query, @all.units[@first..@end], @is_loose)
+// A title that has marks, as it's stored with them.
+pub data MarkedTitle { marked: read Marked, entry: Entry }
+  where entry.first <= entry.end < marked.titles.size()
+
+pub MarkedTitle is Title {
+  inline fn position(self) -> Int { @entry.position }
+
+  inline fn extent(self) -> Extent {
+    Extent { all: @marked.titles, first: @entry.first, end: @entry.end }
   }
 
-  scanning.has_match(@all, query, @first, @end, @is_loose)
-}
-
-// Whether these are just the keys that type the whole title, apart from its marks.
-pub fn Title.has_keys(self, keys: [Int]) -> Bool {
-  var rest = keys
-  for unit in @all.units[@first..@end] {
-    if is_mark(unit) { continue }
-    rest = rest.strip_prefix(keyboard.keys_of(unit).all()) else return false
+  inline fn reach_at(self, query: Query, at: Size) -> Size {
+    skipping.reach(query, @marked.titles.units[at..@entry.end], @entry.is_loose)
   }
 
-  rest.is_empty()
-}
+  inline fn has_match(self, query: Query) -> Bool {
+    skipping.has_match(query, @extent().units(), @entry.is_loose)
+  }
 
-// Returns the highlights for every match of any of the queries.
-pub fn Title.highlights(self, queries: [Query]) -> List<Span> {
-  if @all.keeps_marks { return @highlights_past_marks(queries) }
-
-  var spans = List<Span>()
-  for at in @first..@end {
+  fn highlights(self, queries: [Query]) -> List<Span> {
+    var spans = List<Span>()
     for query in queries {
-      size = @size_at(query, at)
-      if size > 0 { highlights.add(edit spans, @all.span_at(at, size)) }
-    }
-  }
-
-  spans
-}
-
-fn Title.highlights_past_marks(self, queries: [Query]) -> List<Span> {
-  units = @all.units[@first..@end]
-  var merged = List<Span>()
-  for query in queries {
-    var spans = replace(edit merged, []), from: Size = 0
-    while skipping.next_stretch(query, units, @is_loose, from) is some(stretch) {
-      decreases units.size - from
-
-      // The claims rule this out, but `stet add` doesn't wait for them to show that the loop ends.
-      if not from <= stretch.last < units.size { never }
-
-      spans.push(@all.span_at(@first + stretch.first, stretch.end - stretch.first))
-      from = stretch.last + 1
+      spans = highlights.union(spans, @marked.highlights(@entry, query))
     }
 
-    spans.sort_by_int(span => span.start)
-    for span in spans { highlights.add(edit merged, span) }
+    spans
   }
-
-  merged
 }

@@ -42,3 +42,14 @@ pub fn add(edit spans: List<Span>, span: Span) {
     spans.push(span)
   }
 }
+
+// Returns the highlights that cover what either of two lists of highlights does.
+pub fn union(take first: List<Span>, take second: List<Span>) -> List<Span> {
+  if first.is_empty() { return second }
+
+  first.append(second)
+  first.sort_by_int(span => span.start)
+  var merged = List<Span>()
+  for span in first { add(edit merged, span) }
+  merged
+}

@@ -1,7 +1,7 @@
 // Keeps a catalog's titles in segments, and searches those in order.
 
 import parallel
-import ./comparing { Title }
+import ./comparing { BareTitle, MarkedTitle, Title }
 import ./directory { Directory }
 import ./highlights
 import ./keystrokes

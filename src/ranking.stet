@@ -32,16 +32,17 @@ pub inline fn group_at(all: Titles, at: Size) -> Group {
 
 // The best group for a title that the search finds. `bare_keys` are the query's, apart from its
 // marks.
-pub fn group_of(title: Title, query: Query, bare_keys: [Int]) -> Group {
+pub fn group_of(title: any Title, query: Query, bare_keys: [Int]) -> Group {
   if title.has_keys(bare_keys) { return :exact }
 
-  var at = title.first
-  while at < title.end {
-    group = group_at(title.all, at)
+  extent = title.extent()
+  var at = extent.first
+  while at < extent.end {
+    group = group_at(extent.all, at)
     if group != :inside {
       // What follows a mark is as much at the front as the mark is, so this tries all of that.
-      if title.size_at(query, at) > 0 { return group }
-      at = skipping.end_of_marks(title.all.units[..title.end], at)
+      if title.reach_at(query, at) > 0 { return group }
+      at = skipping.end_of_marks(extent.all.units[..extent.end], at)
     }
 
     at += 1

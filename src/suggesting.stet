@@ -55,22 +55,26 @@ fn Segment.rank_exact(self, query: Query, bare_keys: [Int], is_as_typed: Bool, e
     position = @titles.title_at(first)
     if (@marked.mark_count(position) == mark_count) != is_as_typed { return true }
 
-    title = @title_for(first, mark_count > 0) else return true
-    if title.has_keys(bare_keys) and title.has_match(query) {
-      best.add(@suggestion(position, title, [query], :exact))
+    if mark_count == 0 {
+      @add_if_exact(BareTitle.around(@titles, first), query, bare_keys, edit best)
+    } else if @marked.entry(position) is some(entry) {
+      @add_if_exact(MarkedTitle { marked: @marked, entry }, query, bare_keys, edit best)
     }
 
     best.has_room(:exact)
   })
 }
 
-// Returns the title that starts at `first`, with or without its marks. It's none if it has no marks
-// to keep.
-inline fn Segment.title_for(self, first: Size, keeps_marks: Bool) -> Title? {
-  require first < @titles.size()
-
-  if not keeps_marks { return Title.around(@titles, first) }
-  Title.around(@marked.titles, (try @marked.entry(@titles.title_at(first))).first)
+inline fn Segment.add_if_exact(
+  self,
+  title: any Title,
+  query: Query,
+  bare_keys: [Int],
+  edit best: Ranking,
+) {
+  if title.has_keys(bare_keys) and title.has_match(query) {
+    best.add(@suggestion(title, [query], :exact))
+  }
 }
 
 // Adds the other titles that the search finds. One is only looked at if it has a match whose group
@@ -84,12 +88,10 @@ simd fn Segment.rank_matches(self, query: Query, plan: Plan?, edit best: Ranking
   @each_match(query, plan, (_, at, _) => {
     if at < done or not best.has_room(ranking.group_at(@titles, at)) { return true }
 
-    title = Title.around(@titles, at)
-    done = title.end
+    title = BareTitle.around(@titles, at)
+    done = title.extent().end
     group = ranking.group_of(title, query, query.keys)
-    if group != :exact {
-      best.add(@suggestion(title.position(), title, [query], group))
-    }
+    if group != :exact { best.add(@suggestion(title, [query], group)) }
 
     best.has_room(:start)
   })
@@ -113,10 +115,10 @@ simd fn Segment.rank_marked(
     lanes = best.lanes_with_room(@marked.titles, entry.first, entry.end)
     if not @marked.may_match(entry, query, lanes) { return true }
 
-    title = Title.around(@marked.titles, entry.first)
+    title = MarkedTitle { marked: @marked, entry }
     group = ranking.group_of(title, query, bare_keys)
     if group != :exact and best.has_room(group) and title.has_match(query) {
-      best.add(@suggestion(entry.position, title, [query], group))
+      best.add(@suggestion(title, [query], group))
     }
 
     best.has_room(:start)
@@ -135,10 +137,10 @@ simd fn Segment.rank_apart(self, query: Query, words: [Query], edit best: Rankin
   @each_match(rarest, @plan(rarest), (_, at, _) => {
     if at < done { return true }
 
-    title = Title.around(@titles, at)
-    done = title.end
+    title = BareTitle.around(@titles, at)
+    done = title.extent().end
     if by_work[1..].all(((_, word)) => title.has_match(word)) and not title.has_match(query) {
-      best.add(@suggestion(title.position(), title, words, :apart))
+      best.add(@suggestion(title, words, :apart))
     }
 
     best.has_room(:apart)
@@ -161,9 +163,9 @@ simd fn Segment.rank_marked_apart(
   @each_marked(kinds, rarest, plan, (_, entry) => {
     if not words.all(word => @marked.may_match(entry, word)) { return true }
 
-    title = Title.around(@marked.titles, entry.first)
+    title = MarkedTitle { marked: @marked, entry }
     if words.all(word => title.has_match(word)) and not title.has_match(query) {
-      best.add(@suggestion(entry.position, title, words, :apart))
+      best.add(@suggestion(title, words, :apart))
     }
 
     best.has_room(:apart)
@@ -193,12 +195,6 @@ fn Segment.plan(self, query: Query) -> Plan? {
   (try @postings).plan(query)
 }
 
-fn Segment.suggestion(
-  self,
-  position: Size,
-  title: Title,
-  queries: [Query],
-  group: Group,
-) -> Suggestion {
-  Suggestion { title: @first_title + position, spans: title.highlights(queries), group }
+fn Segment.suggestion(self, title: any Title, queries: [Query], group: Group) -> Suggestion {
+  Suggestion { title: @first_title + title.position(), spans: title.highlights(queries), group }
 }
