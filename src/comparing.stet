@@ -62,12 +62,7 @@ pub BareTitle is Title {
   inline fn extent(self) -> Extent { @stored }
 
   inline fn reach_at(self, query: Query, at: Size) -> Size {
-    var size: Size = if @is_loose { loose.reach(@stored.all, query, at) } else { 0 }
-    for slots in query.patterns {
-      if begins_with(@stored.all.units[at..@stored.end], slots) { size = max(size, slots.size) }
-    }
-
-    size
+    @reach_in(@stored.all.units[at..@stored.end], query, at)
   }
 
   inline fn has_match(self, query: Query) -> Bool {
@@ -77,14 +72,27 @@ pub BareTitle is Title {
   fn highlights(self, queries: [Query]) -> List<Span> {
     var spans = List<Span>()
     for at in @stored.first..@stored.end {
+      rest = @stored.all.units[at..@stored.end]
       for query in queries {
-        size = @reach_at(query, at)
+        size = @reach_in(rest, query, at)
         if size > 0 { highlights.add(edit spans, @stored.all.span_at(at, size)) }
       }
     }
 
     spans
   }
+}
+
+// `rest` is the title's units from `at` on, which several queries can share.
+inline fn BareTitle.reach_in(self, rest: [u16], query: Query, at: Size) -> Size {
+  require at < @stored.end
+
+  var size: Size = if @is_loose { loose.reach(@stored.all, query, at) } else { 0 }
+  for slots in query.patterns {
+    if begins_with(rest, slots) { size = max(size, slots.size) }
+  }
+
+  size
 }
 
 inline fn begins_with(units: [u16], slots: [Slot]) -> Bool {

@@ -15,7 +15,7 @@ import ./results
 import ./scanning
 import ./titles { Titles, title_of }
 
-part punctuated, suggesting, proofs/index, proofs/punctuated, proofs/segments
+part punctuated, requests, suggesting, proofs/index, proofs/punctuated, proofs/segments
 
 // A title that matched. `title` is its position in the order that the titles were added, from 0.
 // There's at least one span, and they're in order and don't touch.
