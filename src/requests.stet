@@ -21,20 +21,14 @@ trait Request {
   title_at(self, segment: Segment, first: Size) -> Self.Found?
     require first < segment.titles.size()
 
-  // Visits each title that may match in a group that has room, in order, until `visit` returns
-  // false. It lends `best` to `visit`.
-  each_candidate(
-    self,
-    segment: Segment,
-    edit best: Ranking,
-    visit: fn(Self.Found, edit Ranking) -> Bool,
-  )
+  // The next two go through a segment's titles in order, while there's room. They can't take a
+  // closure, since the prover won't use claims for the guards in a trait's member that does.
 
-  // Whether one of those titles does match.
-  confirms(self, candidate: Self.Found) -> Bool
+  // Passes each title that may match in a group that has room to `Segment.take_match`.
+  offer_matches(self, segment: Segment, edit best: Ranking)
 
-  // Visits each title that matches all of the words, in order, until `visit` returns false.
-  each_with_words(self, segment: Segment, visit: fn(Self.Found) -> Bool)
+  // Passes each title that matches all of the words to `Segment.take_apart`.
+  offer_apart(self, segment: Segment, edit best: Ranking)
 }
 
 inline fn Request.mark_count(self) -> Int { @query().keys.size - @bare_keys().size }
@@ -59,27 +53,19 @@ BareRequest is Request {
     BareTitle.around(segment.titles, first)
   }
 
-  inline fn each_candidate(
-    self,
-    segment: Segment,
-    edit best: Ranking,
-    visit: fn(BareTitle, edit Ranking) -> Bool,
-  ) {
+  inline fn offer_matches(self, segment: Segment, edit best: Ranking) {
     var done: Size = 0
     segment.each_match(@query, @plan, (_, at, _) => {
       if at < done or not best.has_room(ranking.group_at(segment.titles, at)) { return true }
 
       title = BareTitle.around(segment.titles, at)
       done = title.extent().end
-      visit(title, edit best)
+      segment.take_match(title, self, edit best, is_certain: true)
     })
   }
 
-  // Each candidate was found by one of its matches.
-  inline fn confirms(self, _candidate: BareTitle) -> Bool { true }
-
   // Only the rarest word is searched for, and the others are compared with each title that it's in.
-  inline fn each_with_words(self, segment: Segment, visit: fn(BareTitle) -> Bool) {
+  inline fn offer_apart(self, segment: Segment, edit best: Ranking) {
     var by_work = @words.map(word => (segment.work_for(word), word))
     by_work.sort_by(((work, _)) => work)
     [(_, rarest), ..] = by_work else return
@@ -89,7 +75,9 @@ BareRequest is Request {
 
       title = BareTitle.around(segment.titles, at)
       done = title.extent().end
-      not by_work[1..].all(((_, word)) => title.has_match(word)) or visit(title)
+      if not by_work[1..].all(((_, word)) => title.has_match(word)) { return true }
+
+      segment.take_apart(title, self, edit best)
     })
   }
 }
@@ -130,31 +118,27 @@ MarkedRequest is Request {
     MarkedTitle { marked: segment.marked, entry }
   }
 
-  inline fn each_candidate(
-    self,
-    segment: Segment,
-    edit best: Ranking,
-    visit: fn(MarkedTitle, edit Ranking) -> Bool,
-  ) {
+  inline fn offer_matches(self, segment: Segment, edit best: Ranking) {
     segment.each_marked(@kinds, @letters, @plan, (_, entry) => {
       lanes = best.lanes_with_room(segment.marked.titles, entry.first, entry.end)
       if not segment.marked.may_match(entry, @query, lanes) { return true }
 
-      visit(MarkedTitle { marked: segment.marked, entry }, edit best)
+      title = MarkedTitle { marked: segment.marked, entry }
+      segment.take_match(title, self, edit best, is_certain: false)
     })
   }
 
-  inline fn confirms(self, candidate: MarkedTitle) -> Bool { candidate.has_match(@query) }
-
   // Only the rarest word's letters are searched for.
-  inline fn each_with_words(self, segment: Segment, visit: fn(MarkedTitle) -> Bool) {
+  inline fn offer_apart(self, segment: Segment, edit best: Ranking) {
     rarest = @letters_of_words.min_by(word => segment.work_for(word))
     plan = if rarest is some(word) { segment.plan(word) } else { none }
     segment.each_marked(@kinds, rarest, plan, (_, entry) => {
       if not @words.all(word => segment.marked.may_match(entry, word)) { return true }
 
       title = MarkedTitle { marked: segment.marked, entry }
-      not @words.all(word => title.has_match(word)) or visit(title)
+      if not @words.all(word => title.has_match(word)) { return true }
+
+      segment.take_apart(title, self, edit best)
     })
   }
 }

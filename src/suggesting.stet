@@ -47,7 +47,7 @@ fn Segment.rank_exact_as_typed(self, request: any Request, edit best: Ranking) {
   if not best.has_room(:exact) { return }
 
   @directory.each_candidate(request.bare_keys(), request.mark_count(), first => {
-    if @mark_count_at(first) == request.mark_count() { @add_if_exact(first, request, edit best) }
+    if @mark_count_at(first) == request.mark_count() { @take_exact(first, request, edit best) }
     best.has_room(:exact)
   })
 }
@@ -57,7 +57,7 @@ fn Segment.rank_exact_with_more_marks(self, request: any Request, edit best: Ran
   if not best.has_room(:exact) { return }
 
   @directory.each_candidate(request.bare_keys(), none, first => {
-    if @mark_count_at(first) != request.mark_count() { @add_if_exact(first, request, edit best) }
+    if @mark_count_at(first) != request.mark_count() { @take_exact(first, request, edit best) }
     best.has_room(:exact)
   })
 }
@@ -69,7 +69,8 @@ inline fn Segment.mark_count_at(self, first: Size) -> Int {
   @marked.mark_count(@titles.title_at(first))
 }
 
-inline fn Segment.add_if_exact(self, first: Size, request: any Request, edit best: Ranking) {
+// Adds the title that starts at `first` to Exact, if it belongs there.
+inline fn Segment.take_exact(self, first: Size, request: any Request, edit best: Ranking) {
   require first < @titles.size()
 
   title = request.title_at(self, first) else return
@@ -80,29 +81,42 @@ inline fn Segment.add_if_exact(self, first: Size, request: any Request, edit bes
 
 // Adds the other titles that the search finds.
 simd fn Segment.rank_matches(self, request: any Request, edit best: Ranking) {
-  if not best.has_room(:start) { return }
+  if best.has_room(:start) { request.offer_matches(self, edit best) }
+}
 
-  request.each_candidate(self, edit best, (title, edit so_far) => {
-    group = ranking.group_of(title, request.query(), request.bare_keys())
-    if group != :exact and so_far.has_room(group) and request.confirms(title) {
-      so_far.add(@suggestion(title, [request.query()], group))
-    }
+// Adds a title to Start, Word or Inside, and returns whether any of those still has room. Unless
+// `is_certain`, the title may turn out not to match.
+inline fn Segment.take_match(
+  self,
+  title: any Title,
+  request: any Request,
+  edit best: Ranking,
+  is_certain: Bool,
+) -> Bool {
+  group = ranking.group_of(title, request.query(), request.bare_keys())
+  if group != :exact and best.has_room(group) and (is_certain or title.has_match(request.query())) {
+    best.add(@suggestion(title, [request.query()], group))
+  }
 
-    so_far.has_room(:start)
-  })
+  best.has_room(:start)
 }
 
 // Adds the titles that match each of a query's words, but not the query.
 simd fn Segment.rank_apart(self, request: any Request, edit best: Ranking) {
-  if request.words().is_empty() or not best.has_room(:apart) { return }
+  if best.has_room(:apart) and not request.words().is_empty() {
+    request.offer_apart(self, edit best)
+  }
+}
 
-  request.each_with_words(self, title => {
-    if not title.has_match(request.query()) {
-      best.add(@suggestion(title, request.words(), :apart))
-    }
-
-    best.has_room(:apart)
-  })
+// Adds a title that matches each word to Apart, and returns whether that still has room.
+inline fn Segment.take_apart(
+  self,
+  title: any Title,
+  request: any Request,
+  edit best: Ranking,
+) -> Bool {
+  if not title.has_match(request.query()) { best.add(@suggestion(title, request.words(), :apart)) }
+  best.has_room(:apart)
 }
 
 inline fn Segment.suggestion(self, title: any Title, queries: [Query], group: Group) -> Suggestion {
