@@ -144,11 +144,11 @@ pub inline fn compact(row: Row, kept: u64, edit out: [u8]) {
   for group in 0..8 {
     invariant written == rank(kept, 8 * group) and out[..written] == compacted(row, kept, 8 * group)
 
-    key = u8.wrap(kept >> (8 * group))
-    shuffle(row[group / 2 * 16..][..16], compacting[group % 2][key], edit out[written..][..16])
-    proof compacting_is_right(group % 2, key)
-    proof compacts_group(row, kept, group, compacting[group % 2][key], out[written..][..16])
-    written += key.count_ones()
+    selector = u8.wrap(kept >> (8 * group))
+    shuffle(row[group / 2 * 16..][..16], compacting[group % 2][selector], edit out[written..][..16])
+    proof compacting_is_right(group % 2, selector)
+    proof compacts_group(row, kept, group, compacting[group % 2][selector], out[written..][..16])
+    written += selector.count_ones()
   }
 
   proof rank_counts_ones(kept)
@@ -200,26 +200,26 @@ pub inline fn interleave(
     cells[4 * k + 3] = 0
   }
 
-  // Each byte of these is one group's key.
+  // Each byte of these is one group's selector.
   low_halves: u64 = 0x0f0f_0f0f_0f0f_0f0f
-  even_keys = (wide & low_halves) | ((kept & low_halves) << 4)
-  odd_keys = ((wide >> 4) & low_halves) | (kept & ~low_halves)
+  even_selectors = (wide & low_halves) | ((kept & low_halves) << 4)
+  odd_selectors = ((wide >> 4) & low_halves) | (kept & ~low_halves)
 
   var written: Size = 0
   for group in 0..16 {
     invariant written == cells_size(kept, wide, 4 * group)
     invariant out[..written] == interleaved(first, second, third, kept, wide, 4 * group)
 
-    keys = if group % 2 == 0 { even_keys } else { odd_keys }
-    key = u8.wrap(keys >> (8 * (group / 2)))
-    shuffle(cells[16 * group..][..16], interleaving[key], edit out[written..][..16])
+    selectors = if group % 2 == 0 { even_selectors } else { odd_selectors }
+    selector = u8.wrap(selectors >> (8 * (group / 2)))
+    shuffle(cells[16 * group..][..16], interleaving[selector], edit out[written..][..16])
     prove every k in 0..4 {
-      has_bit(u64(key) >> 4, k) == has_bit(kept, 4 * group + k)
-        and has_bit(key, k) == has_bit(wide, 4 * group + k)
+      has_bit(u64(selector) >> 4, k) == has_bit(kept, 4 * group + k)
+        and has_bit(selector, k) == has_bit(wide, 4 * group + k)
     }
 
     proof {
-      interleaving_is_right(key)
+      interleaving_is_right(selector)
       interleaves_group(
         first,
         second,
@@ -228,13 +228,13 @@ pub inline fn interleave(
         kept,
         wide,
         group,
-        key,
-        interleaving[key],
+        selector,
+        interleaving[selector],
         out[written..][..16],
       )
     }
 
-    written += interleaved_sizes[key]
+    written += interleaved_sizes[selector]
   }
 
   proof cells_size_counts_ones(kept, wide)
@@ -260,13 +260,14 @@ inline fn shuffle(bytes: [u8], order: Order, edit out: [u8]) {
 const compacting = compacting_orders()
 
 fn compacting_orders() -> [[Order; 256]; 2] {
-  claim every key in 0..256 {
-    is_compacting(result[0][key], u64(key), 0, 8) and is_compacting(result[1][key], u64(key), 8, 8)
+  claim every selector in 0..256 {
+    is_compacting(result[0][selector], u64(selector), 0, 8)
+      and is_compacting(result[1][selector], u64(selector), 8, 8)
   }
 
   var low: [Order; 256] = [[0; 16]; 256], high: [Order; 256] = [[0; 16]; 256]
-  for key in 0..256 { low[key] = compacting_order(u8(key), 0) }
-  for key in 0..256 { high[key] = compacting_order(u8(key), 8) }
+  for selector in 0..256 { low[selector] = compacting_order(u8(selector), 0) }
+  for selector in 0..256 { high[selector] = compacting_order(u8(selector), 8) }
   [low, high]
 }
 
@@ -288,22 +289,22 @@ fn compacting_order(kept: u8, first_lane: Int) -> Order {
   order
 }
 
-// For each key, the bytes to keep from a group's four cells, and how many they are. A key has the
-// group's `wide` bits in its low half, and its `kept` bits in its high half.
+// For each selector, the bytes to keep from a group's four cells, and how many they are. A selector
+// has the group's `wide` bits in its low half, and its `kept` bits in its high half.
 const interleaving = interleaving_tables().0
 const interleaved_sizes = interleaving_tables().1
 
 type GroupSize = u8 where it <= 12
 
 fn interleaving_tables() -> ([Order; 256], [GroupSize; 256]) {
-  claim every key in 0..256 {
-    is_interleaving(result.0[key], u64(key) >> 4, u64(key), 4)
-      and result.1[key] == cells_size(u64(key) >> 4, u64(key), 4)
+  claim every selector in 0..256 {
+    is_interleaving(result.0[selector], u64(selector) >> 4, u64(selector), 4)
+      and result.1[selector] == cells_size(u64(selector) >> 4, u64(selector), 4)
   }
 
   var orders: [Order; 256] = [[0; 16]; 256], sizes: [GroupSize; 256] = [0; 256]
-  for key in 0..256 {
-    (orders[key], sizes[key]) = interleaving_order(u64(key) >> 4, u64(key))
+  for selector in 0..256 {
+    (orders[selector], sizes[selector]) = interleaving_order(u64(selector) >> 4, u64(selector))
   }
 
   (orders, sizes)

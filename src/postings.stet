@@ -1,7 +1,7 @@
 // Finds a query's matches by looking up the few places where they could be.
 
 import masks
-import ./keys { Filings, Probe, key_count }
+import ./buckets { Filings, Probe, bucket_count }
 import ./loose
 import ./pattern { Pattern, Query, Slot, max_patterns }
 import ./results
@@ -9,21 +9,21 @@ import ./titles { Titles }
 
 part proofs/finders, proofs/postings
 
-// A posting list for each key, with the places that are filed under it, in order.
+// A posting list for each bucket, with the places that are filed in it, in order.
 pub type Postings {
-  // Where each key's list starts in `entries`, and then where the last one ends.
+  // Where each bucket's list starts in `entries`, and then where the last one ends.
   bounds: List<u32>,
   // An entry has a place in the bits of `place_mask`, and the top of its signature in the rest.
   // Some padding follows, so that a reader can always load a whole row.
   entries: List<u32>,
   place_mask: u32,
-} where bounds.size == key_count + 1
+} where bounds.size == bucket_count + 1
   claim every bound in @bounds { bound + lane_count <= @entries.size }
 
-// Whether each key's list has just the places that are filed under it, in order.
+// Whether each bucket's list has just the places that are filed in it, in order.
 pub spec fn Postings.are_for(self, units: [u16]) -> Bool {
   has_room(units, @place_mask, @entries)
-    and (every key in 0..=key_count { @bounds[key] == list_start(units, key) })
+    and (every bucket in 0..=bucket_count { @bounds[bucket] == list_start(units, bucket) })
     and has_lists(@entries, units, @place_mask, units.size, units.size)
 }
 
@@ -35,10 +35,10 @@ pub fn Postings.of(all: Titles) -> Postings? {
   if all.size() >= 1 << 31 { return none }
 
   // Each list's count, and then its start, is kept in the place where its end belongs.
-  var bounds = List.filled(key_count + 1, u32(0)), total: u32 = 0
+  var bounds = List.filled(bucket_count + 1, u32(0)), total: u32 = 0
   count_places(all, edit bounds[1..])
   spec counts = bounds[1..]
-  prove every key in 0..key_count { counts[key] == list_size(all.units, key) }
+  prove every bucket in 0..bucket_count { counts[bucket] == list_size(all.units, bucket) }
   proof adds_up_lists(all.units, counts)
   for _number, edit bound in bounds {
     invariant total == list_start(all.units, _number - 1)
@@ -47,7 +47,7 @@ pub fn Postings.of(all: Titles) -> Postings? {
       bounds[k] == if k == 0 { 0 } else { list_size(all.units, k - 1) }
     }
 
-    proof lists_are_in_order(all.units, _number, key_count)
+    proof lists_are_in_order(all.units, _number, bucket_count)
     (bound, total) = (total, total + bound)
   }
 
@@ -55,51 +55,51 @@ pub fn Postings.of(all: Titles) -> Postings? {
   proof mask_keeps_places(all.size(), place_mask)
   var entries = List.filled(Int(total) + lane_count, u32(0))
   file_places(all, place_mask, edit bounds[1..], edit entries)
-  prove every key in 0..=key_count { bounds[key] == list_start(all.units, key) } by {
-    prove key == 0 or bounds[key] == bounds[1..][key - 1]
+  prove every bucket in 0..=bucket_count { bounds[bucket] == list_start(all.units, bucket) } by {
+    prove bucket == 0 or bounds[bucket] == bounds[1..][bucket - 1]
   }
 
-  prove every key in 0..=key_count { bounds[key] <= total } by {
-    lists_are_in_order(all.units, key, key_count)
+  prove every bucket in 0..=bucket_count { bounds[bucket] <= total } by {
+    lists_are_in_order(all.units, bucket, bucket_count)
   }
 
   Postings { bounds, entries, place_mask }
 }
 
 simd fn count_places(all: Titles, edit counts: [u32]) {
-  require counts.size == key_count, all.size() < 1 << 31
+  require counts.size == bucket_count, all.size() < 1 << 31
   proved require every count in counts { count == 0 }
 
-  claim every key in 0..key_count { counts[key] == list_size(all.units, key) }
+  claim every bucket in 0..bucket_count { counts[bucket] == list_size(all.units, bucket) }
   claim counts.sum() <= 2 * all.size()
 
   var at: Size = 0
   while at < all.size() {
-    // The places before `at` are counted, and each is under at most two keys.
+    // The places before `at` are counted, and each is in at most two buckets.
     invariant are_counts(counts, all.units, at, at)
     invariant counts.sum() <= 2 * min(at, all.size())
 
-    (own, runs) = keys.filings(all.units, at)
+    (own, runs) = buckets.filings(all.units, at)
     count_lanes(own, proof_only(Block { units: all.units, at, by_run: false }), edit counts)
     count_lanes(runs, proof_only(Block { units: all.units, at, by_run: true }), edit counts)
-    at += keys.step
+    at += buckets.step
   }
 
   proof files_nothing_more(all.units, at)
 }
 
 inline fn count_lanes(filings: Filings, block: ProofOnly<Block>, edit counts: [u32]) {
-  require counts.size == key_count
+  require counts.size == bucket_count
   proved require block.has(filings)
     and are_counts(counts, block.units, block.own_done(0), block.runs_done(0))
 
-  claim are_counts(counts, block.units, block.own_done(keys.step), block.runs_done(keys.step))
-  claim counts.sum() <= (old counts).sum() + min(keys.step, block.size() - block.at)
+  claim are_counts(counts, block.units, block.own_done(buckets.step), block.runs_done(buckets.step))
+  claim counts.sum() <= (old counts).sum() + min(buckets.step, block.size() - block.at)
 
   spec var from = 0
   var lanes = filings.lanes
   while lanes != 0 {
-    invariant 0 <= from <= min(keys.step, block.size() - block.at)
+    invariant 0 <= from <= min(buckets.step, block.size() - block.at)
       and counts.sum() <= (old counts).sum() + from
     invariant every k in 0..64 {
       has_bit(lanes, k) == (k >= from and has_bit(filings.lanes, k))
@@ -110,20 +110,22 @@ inline fn count_lanes(filings: Filings, block: ProofOnly<Block>, edit counts: [u
     lane = masks.first_set_bit(lanes)
     proof files_lane(block, filings, from, lane)
     lanes = masks.clear_first_set_bit(lanes)
-    counts[filings.keys[lane]] += 1
+    counts[filings.buckets[lane]] += 1
     spec from = lane + 1
   }
 
-  proof skips_lanes(block, filings, from, keys.step)
+  proof skips_lanes(block, filings, from, buckets.step)
 }
 
 // Moves each list's cursor from its start to its end.
 simd fn file_places(all: Titles, place_mask: u32, edit cursors: [u32], edit entries: [u32]) {
-  require cursors.size == key_count, all.size() < 1 << 31
+  require cursors.size == bucket_count, all.size() < 1 << 31
   proved require has_room(all.units, place_mask, entries)
-  proved require every key in 0..key_count { cursors[key] == list_start(all.units, key) }
+  proved require every bucket in 0..bucket_count {
+    cursors[bucket] == list_start(all.units, bucket)
+  }
 
-  claim every key in 0..key_count { cursors[key] == list_start(all.units, key + 1) }
+  claim every bucket in 0..bucket_count { cursors[bucket] == list_start(all.units, bucket + 1) }
   claim has_lists(entries, all.units, place_mask, all.units.size, all.units.size)
 
   var at: Size = 0
@@ -132,7 +134,7 @@ simd fn file_places(all: Titles, place_mask: u32, edit cursors: [u32], edit entr
     invariant are_cursors(cursors, all.units, at, at)
       and has_lists(entries, all.units, place_mask, at, at)
 
-    (own, runs) = keys.filings(all.units, at)
+    (own, runs) = buckets.filings(all.units, at)
     file_lanes(
       own,
       at,
@@ -149,7 +151,7 @@ simd fn file_places(all: Titles, place_mask: u32, edit cursors: [u32], edit entr
       edit cursors,
       edit entries,
     )
-    at += keys.step
+    at += buckets.step
   }
 
   proof files_nothing_more(all.units, at)
@@ -163,18 +165,18 @@ inline fn file_lanes(
   edit cursors: [u32],
   edit entries: [u32],
 ) {
-  require cursors.size == key_count
+  require cursors.size == bucket_count
   proved require block.has(filings)
     and block.at == at
     and has_room(block.units, place_mask, entries)
   proved require block.is_filed_to(0, place_mask, cursors, entries)
 
-  claim block.is_filed_to(keys.step, place_mask, cursors, entries)
+  claim block.is_filed_to(buckets.step, place_mask, cursors, entries)
 
   spec var from = 0
   var lanes = filings.lanes
   while lanes != 0 {
-    invariant 0 <= from <= keys.step and block.is_filed_to(from, place_mask, cursors, entries)
+    invariant 0 <= from <= buckets.step and block.is_filed_to(from, place_mask, cursors, entries)
     invariant every k in 0..64 {
       has_bit(lanes, k) == (k >= from and has_bit(filings.lanes, k))
     }
@@ -182,22 +184,22 @@ inline fn file_lanes(
     lane = masks.first_set_bit(lanes)
     proof files_entry(block, filings, from, lane, place_mask, cursors, entries)
     lanes = masks.clear_first_set_bit(lanes)
-    key = filings.keys[lane]
-    cursor = cursors[key]
-    cursors[key] = cursor + 1
+    bucket = filings.buckets[lane]
+    cursor = cursors[bucket]
+    cursors[bucket] = cursor + 1
     entries[cursor] = (filings.signatures[lane] & ~place_mask) | u32(at + lane)
     entries.prefetch(Int(cursor) + 16)
     spec from = lane + 1
   }
 
-  proof skips_lanes(block, filings, from, keys.step)
+  proof skips_lanes(block, filings, from, buckets.step)
 }
 
 inline fn Postings.list(self, probe: Probe) -> Reader {
   Reader {
     entries: @entries,
-    at: @bounds[probe.key],
-    end: @bounds[probe.key + 1],
+    at: @bounds[probe.bucket],
+    end: @bounds[probe.bucket + 1],
     signature: probe.signature,
     known: probe.known & ~@place_mask,
   }
@@ -252,7 +254,7 @@ inline fn Postings.best_probe(self, slots: Pattern) -> Probe? {
   claim if result is some(probe) { probe.is_for(slots) }
 
   var best: Probe? = none, least = Int.max_value()
-  keys.each_probe(slots, probe => {
+  buckets.each_probe(slots, probe => {
     list = @list(probe)
     if list.size() * entry_cost >= least { return }
 
@@ -277,12 +279,12 @@ inline fn Reader.fitting_cost(self) -> Int {
 
 // Starts to load where a plan's lists are.
 pub inline fn Postings.prefetch_bounds(self, plan: Plan) {
-  for probe in plan.probes { @bounds.prefetch(probe.key) }
+  for probe in plan.probes { @bounds.prefetch(probe.bucket) }
 }
 
 // Starts to load a plan's lists.
 pub inline fn Postings.prefetch_lists(self, plan: Plan) {
-  for probe in plan.probes { @entries.prefetch(@bounds[probe.key]) }
+  for probe in plan.probes { @entries.prefetch(@bounds[probe.bucket]) }
 }
 
 // Visits the first unit and the size of each match, in order, until `visit` returns false. For the

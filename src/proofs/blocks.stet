@@ -28,23 +28,23 @@ spec fn is_compacting(order: Order, kept: u64, first_lane: Int, count: Int) -> B
 proof fn compacts_group(row: Row, kept: u64, group: Int, order: Order, shuffled: [u8]) {
   require 0 <= group < 8, shuffled.size == 16
 
-  spec key = u8.wrap(kept >> (8 * group))
+  spec selector = u8.wrap(kept >> (8 * group))
 
-  require is_compacting(order, key, 8 * (group % 2), 8)
+  require is_compacting(order, selector, 8 * (group % 2), 8)
   require every k in 0..16 { shuffled[k] == row[group / 2 * 16 + order[k]] }
 
-  claim rank(kept, 8 * group + 8) == rank(kept, 8 * group) + key.count_ones()
+  claim rank(kept, 8 * group + 8) == rank(kept, 8 * group) + selector.count_ones()
   claim compacted(row, kept, 8 * group + 8)
-    == compacted(row, kept, 8 * group) + shuffled[..key.count_ones()]
+    == compacted(row, kept, 8 * group) + shuffled[..selector.count_ones()]
 
-  prove every k in 0..8 { has_bit(key, k) == has_bit(kept, 8 * group + k) }
+  prove every k in 0..8 { has_bit(selector, k) == has_bit(kept, 8 * group + k) }
   prove every k in 0..=8 {
-    rank(kept, 8 * group + k) == rank(kept, 8 * group) + rank(key, k)
+    rank(kept, 8 * group + k) == rank(kept, 8 * group) + rank(selector, k)
   }
 
   prove every k in 0..=8 {
     compacted(row, kept, 8 * group + k)
-      == compacted(row, kept, 8 * group) + shuffled[..rank(key, k)]
+      == compacted(row, kept, 8 * group) + shuffled[..rank(selector, k)]
   }
 }
 
@@ -107,44 +107,44 @@ proof fn interleaves_group(
   kept: u64,
   wide: u64,
   group: Int,
-  key: u64,
+  selector: u64,
   order: Order,
   shuffled: [u8],
 ) {
   require 0 <= group < 16, shuffled.size == 16, are_cells(cells, first, second, third, lane_count)
   require every k in 0..4 {
-    has_bit(key >> 4, k) == has_bit(kept, 4 * group + k)
-      and has_bit(key, k) == has_bit(wide, 4 * group + k)
+    has_bit(selector >> 4, k) == has_bit(kept, 4 * group + k)
+      and has_bit(selector, k) == has_bit(wide, 4 * group + k)
   }
 
-  require is_interleaving(order, key >> 4, key, 4)
+  require is_interleaving(order, selector >> 4, selector, 4)
   require every k in 0..16 { shuffled[k] == cells[16 * group + order[k]] }
 
-  spec size = cells_size(key >> 4, key, 4)
+  spec size = cells_size(selector >> 4, selector, 4)
   spec before = interleaved(first, second, third, kept, wide, 4 * group)
   claim cells_size(kept, wide, 4 * group + 4) == cells_size(kept, wide, 4 * group) + size
   claim interleaved(first, second, third, kept, wide, 4 * group + 4) == before + shuffled[..size]
 
   prove every k in 0..=4 {
     cells_size(kept, wide, 4 * group + k)
-      == cells_size(kept, wide, 4 * group) + cells_size(key >> 4, key, k)
+      == cells_size(kept, wide, 4 * group) + cells_size(selector >> 4, selector, k)
   }
 
   prove every k in 0..4 {
-    shuffled[cells_size(key >> 4, key, k)..cells_size(key >> 4, key, k + 1)]
+    shuffled[cells_size(selector >> 4, selector, k)..cells_size(selector >> 4, selector, k + 1)]
       == cell(first, second, third, kept, wide, 4 * group + k)
   }
 }
 
-proof fn compacting_is_right(half: Int, key: u8) {
+proof fn compacting_is_right(half: Int, selector: u8) {
   require 0 <= half <= 1
 
-  claim is_compacting(compacting[half][key], key, 8 * half, 8)
+  claim is_compacting(compacting[half][selector], selector, 8 * half, 8)
 }
 
-proof fn interleaving_is_right(key: u8) {
-  claim is_interleaving(interleaving[key], u64(key) >> 4, key, 4)
-  claim interleaved_sizes[key] == cells_size(u64(key) >> 4, key, 4)
+proof fn interleaving_is_right(selector: u8) {
+  claim is_interleaving(interleaving[selector], u64(selector) >> 4, selector, 4)
+  claim interleaved_sizes[selector] == cells_size(u64(selector) >> 4, selector, 4)
 }
 
 // Whether lane `k` is one of the three from a start on.

@@ -201,11 +201,11 @@ proof fn passes_match(
   if number != 2 { before[2].skips(units, at, at + 1) }
 }
 
-// A key's list has the place of every match that its probe finds.
+// A bucket's list has the place of every match that its probe finds.
 proof fn misses_no_match(filed: Postings, probe: Probe, lookup: Lookup) {
   require lookup.is_in(filed, probe)
 
-  spec first = filed.bounds[probe.key]
+  spec first = filed.bounds[probe.bucket]
   claim lookup.is_complete_from(first)
   claim has_no_match(
     lookup.slots,
@@ -240,7 +240,7 @@ spec fn Lookup.is_in(self, filed: Postings, probe: Probe) -> Bool {
     and probe.is_for(@slots)
     and pattern.has_no_space(@slots)
     and @entries == filed.entries
-    and @end == filed.bounds[probe.key + 1]
+    and @end == filed.bounds[probe.bucket + 1]
     and @signature == probe.signature
     and @known == (probe.known & ~filed.place_mask)
     and @offset == probe.offset
@@ -248,12 +248,13 @@ spec fn Lookup.is_in(self, filed: Postings, probe: Probe) -> Bool {
 }
 
 proof fn reads_entry(filed: Postings, probe: Probe, lookup: Lookup, i: Int) {
-  require lookup.is_in(filed, probe), filed.bounds[probe.key] <= i < lookup.end
+  require lookup.is_in(filed, probe), filed.bounds[probe.bucket] <= i < lookup.end
 
   spec place = lookup.start_at(i) + probe.offset
-  claim i < filed.entries.size and keys.is_filed(lookup.units, place, probe.key)
-  claim filed_before(lookup.units, probe.key, place) == i - filed.bounds[probe.key]
-  claim ((filed.entries[i] ^ keys.signature_at(lookup.units, place, keys.is_run(probe.key)))
+  claim i < filed.entries.size and buckets.is_filed(lookup.units, place, probe.bucket)
+  claim filed_before(lookup.units, probe.bucket, place) == i - filed.bounds[probe.bucket]
+  claim ((filed.entries[i]
+        ^ buckets.signature_at(lookup.units, place, buckets.is_run(probe.bucket)))
       & ~filed.place_mask)
     == 0
 
@@ -261,29 +262,32 @@ proof fn reads_entry(filed: Postings, probe: Probe, lookup: Lookup, i: Int) {
     filed.entries[i],
     lookup.units,
     filed.place_mask,
-    probe.key,
-    i - filed.bounds[probe.key],
+    probe.bucket,
+    i - filed.bounds[probe.bucket],
   )
 }
 
 // A match comes before an entry just if fewer places are filed before it.
 proof fn compares_with_entry(filed: Postings, probe: Probe, lookup: Lookup, i: Int, at: Int) {
   require lookup.is_in(filed, probe),
-    filed.bounds[probe.key] <= i <= lookup.end,
+    filed.bounds[probe.bucket] <= i <= lookup.end,
     pattern.fits(lookup.slots, lookup.units, at)
 
   claim probe.finds(lookup.units, at)
   claim (at < lookup.start_at(i))
-    == (filed_before(lookup.units, probe.key, at + probe.offset) < i - filed.bounds[probe.key])
+    == (filed_before(lookup.units, probe.bucket, at + probe.offset)
+      < i - filed.bounds[probe.bucket])
 
-  keys.a_probe_finds_every_match(probe, lookup.slots, lookup.units, at)
+  buckets.a_probe_finds_every_match(probe, lookup.slots, lookup.units, at)
   place = at + probe.offset
   if i == lookup.end {
-    places_only_grow(lookup.units, probe.key, place + 1, lookup.units.size)
+    places_only_grow(lookup.units, probe.bucket, place + 1, lookup.units.size)
   } else {
     reads_entry(filed, probe, lookup, i)
     listed = lookup.start_at(i) + probe.offset
-    if place < listed { places_only_grow(lookup.units, probe.key, place + 1, listed) }
+    if place < listed {
+      places_only_grow(lookup.units, probe.bucket, place + 1, listed)
+    }
   }
 }
 
@@ -294,7 +298,7 @@ proof fn signature_fits(entry: u32, filed: u32, asked: u32, known: u32, place_ma
 }
 
 proof fn entry_is_complete(filed: Postings, probe: Probe, lookup: Lookup, i: Int) {
-  require lookup.is_in(filed, probe), filed.bounds[probe.key] <= i < lookup.end
+  require lookup.is_in(filed, probe), filed.bounds[probe.bucket] <= i < lookup.end
 
   claim lookup.is_complete_at(i)
 
@@ -308,14 +312,14 @@ proof fn entry_is_complete(filed: Postings, probe: Probe, lookup: Lookup, i: Int
       compares_with_entry(filed, probe, lookup, i + 1, at)
     }
 
-    places_only_grow(units, probe.key, place + 1, at + probe.offset)
+    places_only_grow(units, probe.bucket, place + 1, at + probe.offset)
   }
 
   if pattern.fits(lookup.slots, units, start) {
-    keys.a_probe_finds_every_match(probe, lookup.slots, units, start)
+    buckets.a_probe_finds_every_match(probe, lookup.slots, units, start)
     signature_fits(
       filed.entries[i],
-      keys.signature_at(units, place, keys.is_run(probe.key)),
+      buckets.signature_at(units, place, buckets.is_run(probe.bucket)),
       probe.signature,
       probe.known,
       filed.place_mask,

@@ -1,13 +1,13 @@
 // Says where each place is filed, and why a probe looks there.
 
-part of keys
+part of buckets
 
 pub spec fn is_inside(units: [u16], at: Int) -> Bool {
   0 <= at < units.size and units[at] != titles.separator
 }
 
-// Whether a key is for the openings of three units, and not for one character.
-pub spec fn is_run(key: Int) -> Bool { key >= character_keys }
+// Whether a bucket is for the openings of three units, and not for one character.
+pub spec fn is_run(bucket: Int) -> Bool { bucket >= character_buckets }
 
 spec fn traits_at(units: [u16], at: Int) -> u32 {
   if 0 <= at < units.size { traits.of[units[at]] } else { 0 }
@@ -17,17 +17,17 @@ spec fn hash_before(units: [u16], at: Int) -> u32 {
   if 0 < at <= units.size { hash_of(units[at - 1]) } else { 0 }
 }
 
-pub spec fn has_key(units: [u16], at: Int, by_run: Bool) -> Bool {
+pub spec fn has_bucket(units: [u16], at: Int, by_run: Bool) -> Bool {
   is_inside(units, at) and (not by_run or is_inside(units, at + 1) and is_inside(units, at + 2))
 }
 
-pub spec fn key_for(units: [u16], at: Int, by_run: Bool) -> Int {
+pub spec fn bucket_for(units: [u16], at: Int, by_run: Bool) -> Int {
   opaque
 
-  claim 0 <= result < key_count and is_run(result) == by_run
+  claim 0 <= result < bucket_count and is_run(result) == by_run
 
   if not by_run { return traits_at(units, at) >> 8 }
-  openings_key(traits_at(units, at), traits_at(units, at + 1), traits_at(units, at + 2))
+  openings_bucket(traits_at(units, at), traits_at(units, at + 1), traits_at(units, at + 2))
 }
 
 pub spec fn signature_at(units: [u16], at: Int, by_run: Bool) -> u32 {
@@ -45,30 +45,30 @@ pub spec fn signature_at(units: [u16], at: Int, by_run: Bool) -> u32 {
   )
 }
 
-pub spec fn is_filed(units: [u16], at: Int, key: Int) -> Bool {
-  has_key(units, at, is_run(key)) and key_for(units, at, is_run(key)) == key
+pub spec fn is_filed(units: [u16], at: Int, bucket: Int) -> Bool {
+  has_bucket(units, at, is_run(bucket)) and bucket_for(units, at, is_run(bucket)) == bucket
 }
 
 pub spec fn Filings.are_for(self, units: [u16], at: Int, by_run: Bool) -> Bool {
   every k in 0..block_size {
-    has_bit(@lanes, k) == (k < step and has_key(units, at + k, by_run))
+    has_bit(@lanes, k) == (k < step and has_bucket(units, at + k, by_run))
       and (k >= step
-        or @keys[k] == key_for(units, at + k, by_run)
+        or @buckets[k] == bucket_for(units, at + k, by_run)
           and @signatures[k] == signature_at(units, at + k, by_run))
   }
 }
 
-// What the proof needs of a unit's traits: its key, its group and its kind of vowel.
+// What the proof needs of a unit's traits: its bucket, its group and its kind of vowel.
 spec fn are_traits_of(bits: Int, unit: Int) -> Bool {
-  (key, group, kind) = (bits / 256, bits % 256 / 8, bits % 8)
+  (bucket, group, kind) = (bits / 256, bits % 256 / 8, bits % 8)
   if forms.is_syllable(unit) {
-    return key == unit - 0xac00 - ending_of(unit) + first_key_of_ending(u16(ending_of(unit)))
+    return bucket == unit - 0xac00 - ending_of(unit) + first_key_of_ending(u16(ending_of(unit)))
       and group == opening_of(unit)
       and kind == kind_of_vowel(u16(vowel_of(unit)))
   }
 
   if keystrokes.is_vowel_key(unit) {
-    return key == syllable.count + unit % (character_keys - syllable.count)
+    return bucket == syllable.count + unit % (character_buckets - syllable.count)
       and group == vowel_group
       and kind == 0
   }
@@ -88,8 +88,8 @@ pub spec fn Probe.is_for(self, slots: [Slot]) -> Bool {
   claim if result { @offset < slots.size }
 
   if @offset >= slots.size { return false }
-  if not is_run(@key) {
-    return has_one_key(slots[@offset])
+  if not is_run(@bucket) {
+    return has_one_bucket(slots[@offset])
       and self == character_probe(
         @offset,
         slots[max(@offset - 1, 0)],
@@ -129,7 +129,7 @@ proof fn shares_traits(slot: Slot, unit: u16) {
   require slot.has(unit)
 
   claim tag_of(slot).describes(traits.of[unit])
-  claim if has_one_key(slot) { traits.of[unit] >> 8 == traits.of[slot.typed] >> 8 }
+  claim if has_one_bucket(slot) { traits.of[unit] >> 8 == traits.of[slot.typed] >> 8 }
 
   shares_parts(slot, unit)
 }
@@ -157,7 +157,7 @@ proof fn character_probe_finds(slots: [Slot], offset: Size, units: [u16], at: In
   require pattern.fits(slots, units, at),
     pattern.has_no_space(slots),
     offset < slots.size,
-    has_one_key(slots[offset])
+    has_one_bucket(slots[offset])
 
   claim character_probe(offset, slots[max(offset - 1, 0)], slots[offset], tag_at(slots, offset + 1))
     .finds(units, at)
@@ -188,7 +188,7 @@ proof fn openings_agree(
   require first.describes(a), second.describes(b), third.describes(c), fourth.describes(d)
   require (first.known & 0xf8) == 0xf8, (second.known & 0xf8) == 0xf8, (third.known & 0xf8) == 0xf8
 
-  claim openings_key(a, b, c) == openings_key(first.bits, second.bits, third.bits)
+  claim openings_bucket(a, b, c) == openings_bucket(first.bits, second.bits, third.bits)
   claim ((openings_signature(a, b, c, d)
         ^ openings_signature(first.bits, second.bits, third.bits, fourth.bits))
       & openings_signature(first.known, second.known, third.known, fourth.known))

@@ -1,4 +1,5 @@
-// Says which posting lists a place in a title is filed in, and which ones a pattern can look in.
+// Says which buckets a place in a title is filed in, and which ones a pattern can look in. A bucket
+// is a number, and `postings` keeps a list of places for each.
 //
 // A place is filed under its character, and under the openings of that and the next two. It also
 // has a signature for each, which tells a little about the characters around it. A pattern only
@@ -13,15 +14,15 @@ import ./pattern { Slot }
 import ./syllable
 import ./titles { block_size }
 
-part proofs/keys
+part proofs/buckets
 
-const character_keys = 12_288
-pub const key_count = character_keys + (1 << 15)
+const character_buckets = 12_288
+pub const bucket_count = character_buckets + (1 << 15)
 
-// A unit's key, and below that a byte for its tag. The key is the same for syllables whose endings
-// start with the same keystroke. The tag has a group in its high five bits, and a kind of vowel in
-// its low three. A syllable is in its opening's group.
-type Traits = u32 where it < character_keys << 8
+// A unit's bucket, and below that a byte for its tag. The bucket is the same for syllables whose
+// endings start with the same keystroke. The tag has a group in its high five bits, and a kind of
+// vowel in its low three. A syllable is in its opening's group.
+type Traits = u32 where it < character_buckets << 8
 
 const vowel_bits: u32 = 0b111
 
@@ -47,9 +48,9 @@ fn traits_of(unit: u16) -> Traits {
 
   if syllable.is_syllable(unit) {
     ending = syllable.ending_of(unit)
-    key = unit - syllable.first_syllable - ending + first_key_of_ending(ending)
+    bucket = unit - syllable.first_syllable - ending + first_key_of_ending(ending)
     tag = (syllable.opening_of(unit) << 3) | kind_of_vowel(syllable.vowel_of(unit))
-    return (u32(key) << 8) | tag
+    return (u32(bucket) << 8) | tag
   }
 
   c = Char.of(unit) else '\0'
@@ -63,8 +64,8 @@ fn traits_of(unit: u16) -> Traits {
     (first_other_group << 3) + Int(unit) * 9 % ((separator_group - first_other_group) << 3)
   }
 
-  key = syllable.count + unit % (character_keys - syllable.count)
-  (u32(key) << 8) | u8(tag)
+  bucket = syllable.count + unit % (character_buckets - syllable.count)
+  (u32(bucket) << 8) | u8(tag)
 }
 
 table first_key_of_ending(ending: u16) -> u16 {
@@ -87,18 +88,19 @@ table kind_of_vowel(vowel: u16) -> u8 {
   else    => 7
 }
 
-pub type Key = Int where 0 <= it < key_count
+pub type Bucket = Int where 0 <= it < bucket_count
 
 inline fn group_of(tag: u32) -> u32 { (tag >> 3) & 31 }
 
-inline fn openings_key(first: u32, second: u32, third: u32) -> u32 {
-  claim character_keys <= result < key_count
+inline fn openings_bucket(first: u32, second: u32, third: u32) -> u32 {
+  claim character_buckets <= result < bucket_count
 
-  character_keys + ((group_of(first) << 10) | (group_of(second) << 5) | group_of(third))
+  character_buckets + ((group_of(first) << 10) | (group_of(second) << 5) | group_of(third))
 }
 
-// A signature has what the key doesn't tell. The most telling bits are the highest, since a posting
-// list only has room for some. Both begin with a group that has lost its lowest bit, and a vowel.
+// A signature has what the bucket doesn't tell. The most telling bits are the highest, since a
+// posting list only has room for some. Both begin with a group that has lost its lowest bit, and a
+// vowel.
 inline fn signature(group_tag: u32, vowel_tag: u32, rest: u32) -> u32 {
   ((group_tag & 0xf0) << 24) | ((vowel_tag & vowel_bits) << 25) | (rest >> 7)
 }
@@ -116,14 +118,14 @@ inline fn hash_of(unit: u16) -> u32 { u32(unit) *% 0x9e37_79b1 }
 const reach = 3
 pub const step = block_size - reach
 
-// Where `step` places in a row are filed, under one of the two kinds of key. A place is only filed
+// Where `step` places in a row are filed, in one of the two kinds of bucket. A place is only filed
 // if its bit is set in `lanes`.
-pub data Filings { lanes: u64, keys: [LaneKey; block_size], signatures: [u32; block_size] }
+pub data Filings { lanes: u64, buckets: [LaneBucket; block_size], signatures: [u32; block_size] }
 
-type LaneKey = u32 where it < key_count
+type LaneBucket = u32 where it < bucket_count
 
 // Returns where the places from `at` on are filed by their characters, and by their openings. No
-// key takes in a separator.
+// bucket takes in a separator.
 pub inline fn filings(units: [u16], at: Size) -> (Filings, Filings) {
   require at + block_size <= units.size
 
@@ -139,19 +141,19 @@ pub inline fn filings(units: [u16], at: Size) -> (Filings, Filings) {
   prove every k in 0..block_size { tags[k] == traits_at(units, at + k) }
   prove every k in 0..block_size { hashes[k] == hash_before(units, at + k) }
 
-  var own_keys: [LaneKey; block_size] = [0; block_size], own_signatures = [u32(0); block_size]
-  var run_keys: [LaneKey; block_size] = [0; block_size], run_signatures = [u32(0); block_size]
+  var own_buckets: [LaneBucket; block_size] = [0; block_size], own_signatures = [u32(0); block_size]
+  var run_buckets: [LaneBucket; block_size] = [0; block_size], run_signatures = [u32(0); block_size]
   for k in 0..block_size {
     invariant every i in 0..min(k, step) {
-      own_keys[i] == key_for(units, at + i, false)
+      own_buckets[i] == bucket_for(units, at + i, false)
         and own_signatures[i] == signature_at(units, at + i, false)
-        and run_keys[i] == key_for(units, at + i, true)
+        and run_buckets[i] == bucket_for(units, at + i, true)
         and run_signatures[i] == signature_at(units, at + i, true)
     }
 
-    own_keys[k] = tags[k] >> 8
+    own_buckets[k] = tags[k] >> 8
     own_signatures[k] = character_signature(hashes[k], tags[k + 1])
-    run_keys[k] = openings_key(tags[k], tags[k + 1], tags[k + 2])
+    run_buckets[k] = openings_bucket(tags[k], tags[k + 1], tags[k + 2])
     run_signatures[k] = openings_signature(tags[k], tags[k + 1], tags[k + 2], tags[k + 3])
   }
 
@@ -160,14 +162,14 @@ pub inline fn filings(units: [u16], at: Size) -> (Filings, Filings) {
   runs = owned & (inside >> 1) & (inside >> 2)
 
   (
-    Filings { lanes: owned, keys: own_keys, signatures: own_signatures },
-    Filings { lanes: runs, keys: run_keys, signatures: run_signatures },
+    Filings { lanes: owned, buckets: own_buckets, signatures: own_signatures },
+    Filings { lanes: runs, buckets: run_buckets, signatures: run_signatures },
   )
 }
 
-// Wherever a pattern matches, the place `offset` units on is filed under `key`, and has the bits of
+// Wherever a pattern matches, the place `offset` units on is filed in `bucket`, and has the bits of
 // `signature` that are set in `known`.
-pub data Probe { offset: Size, key: Key, signature: u32, known: u32 }
+pub data Probe { offset: Size, bucket: Bucket, signature: u32, known: u32 }
 
 // The tag of a slot's units, and which of its bits they all share. Past the pattern, none is known.
 data Tag { bits: u32 = 0, known: u32 = 0 }
@@ -181,7 +183,7 @@ pub inline fn each_probe(slots: [Slot], visit: fn(Probe)) {
       and fourth == tag_at(slots, offset + 2)
 
     first = tag_of(slot)
-    if has_one_key(slot) {
+    if has_one_bucket(slot) {
       probe = character_probe(offset, slots[max(offset - 1, 0)], slot, second)
       prove probe.is_for(slots)
       visit(probe)
@@ -202,7 +204,7 @@ inline fn tag_of(slot: Slot) -> Tag {
   Tag { bits: traits.of[slot.typed], known: if has_one_kind { 0xff } else { 0xf8 } }
 }
 
-inline fn has_one_key(slot: Slot) -> Bool {
+inline fn has_one_bucket(slot: Slot) -> Bool {
   traits.of[slot.first] == traits.of[slot.typed] == traits.of[slot.last]
 }
 
@@ -211,7 +213,7 @@ inline fn character_probe(offset: Size, previous: Slot, slot: Slot, next: Tag) -
   is_previous_known = offset > 0 and previous.first == previous.typed == previous.last
   Probe {
     offset,
-    key: traits.of[slot.typed] >> 8,
+    bucket: traits.of[slot.typed] >> 8,
     signature: character_signature(hash_of(previous.typed), next.bits),
     known: character_signature(if is_previous_known { 0xffff_ffff } else { 0 }, next.known),
   }
@@ -220,7 +222,7 @@ inline fn character_probe(offset: Size, previous: Slot, slot: Slot, next: Tag) -
 inline fn openings_probe(offset: Size, first: Tag, second: Tag, third: Tag, fourth: Tag) -> Probe {
   Probe {
     offset,
-    key: openings_key(first.bits, second.bits, third.bits),
+    bucket: openings_bucket(first.bits, second.bits, third.bits),
     signature: openings_signature(first.bits, second.bits, third.bits, fourth.bits),
     known: openings_signature(first.known, second.known, third.known, fourth.known),
   }
@@ -229,8 +231,8 @@ inline fn openings_probe(offset: Size, first: Tag, second: Tag, third: Tag, four
 // Whether a pattern that matches at `at` is found by the probe.
 pub spec fn Probe.finds(self, units: [u16], at: Int) -> Bool {
   place = at + @offset
-  is_filed(units, place, @key)
-    and ((signature_at(units, place, is_run(@key)) ^ @signature) & @known) == 0
+  is_filed(units, place, @bucket)
+    and ((signature_at(units, place, is_run(@bucket)) ^ @signature) & @known) == 0
 }
 
 // Every character that a slot accepts has the traits that its probe asks for, so a probe misses no
@@ -240,7 +242,7 @@ pub proof fn a_probe_finds_every_match(probe: Probe, slots: [Slot], units: [u16]
 
   claim probe.finds(units, at)
 
-  if is_run(probe.key) {
+  if is_run(probe.bucket) {
     openings_probe_finds(slots, probe.offset, units, at)
   } else {
     character_probe_finds(slots, probe.offset, units, at)

@@ -11,7 +11,9 @@ fn filed_places(title: Str) -> List<(Int, Int, u32)> {
     (own, runs) = filings(all.units, at)
     for kind in [own, runs] {
       for k in 0..block_size {
-        if ((kind.lanes >> k) & 1) == 1 { filed.push((at + k, kind.keys[k], kind.signatures[k])) }
+        if ((kind.lanes >> k) & 1) == 1 {
+          filed.push((at + k, kind.buckets[k], kind.signatures[k]))
+        }
       }
     }
   }
@@ -24,9 +26,9 @@ fn is_found(title: Str, slots: [Slot], start: Int = 0) -> Bool {
   filed = filed_places(title)
   var is_everywhere = true
   each_probe(slots, probe => {
-    is_here = filed.any(((at, key, signature)) => {
+    is_here = filed.any(((at, bucket, signature)) => {
       at == start + probe.offset
-        and key == probe.key
+        and bucket == probe.bucket
         and ((signature ^ probe.signature) & probe.known) == 0
     })
 
