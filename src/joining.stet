@@ -4,7 +4,9 @@ import masks
 import ./blocks { Row, lane_count }
 import ./forms
 import ./pieces
-import ./proofs/join_bytes { is_loose_from, join_from, letters_size, starts_ending, starts_pair }
+import ./proofs/join_bytes {
+  has_leftover_from, join_from, letters_size, starts_ending, starts_pair,
+}
 import ./proofs/utf8
 import ./splitting
 import ./syllable
@@ -37,9 +39,9 @@ fn join_in_pieces(text: Str, size: Size) -> Text {
 fn join_piece(text: Str) -> Text {
   claim utf8_chars(result) == forms.join(utf8_chars(text))
 
-  (joined, has_loose_ending) = join_letters(text)
-  proof if not has_loose_ending { join_bytes.once_is_enough(utf8_chars(text)) }
-  if not has_loose_ending { return joined }
+  (joined, has_leftover_ending) = join_letters(text)
+  proof if not has_leftover_ending { join_bytes.once_is_enough(utf8_chars(text)) }
+  if not has_leftover_ending { return joined }
 
   // That ending may belong to a syllable that was already composed, as in 가 and U+11A8. Such text
   // is rare, so the blocks don't look for it, and it takes two more passes.
@@ -58,14 +60,14 @@ fn join_letters(text: Str) -> (Text, Bool) {
   claim result.1 or join_bytes.has_no_ending(utf8_chars(result.0))
 
   proof join_bytes.spells_join(text, 0)
-  var has_loose_ending = false
+  var has_leftover_ending = false
   joined = blocks.collect(text.size + blocks.compact_room, (edit out) => {
-    (written, is_loose) = write_joined(text, edit out)
-    has_loose_ending = is_loose
+    (written, has_leftover) = write_joined(text, edit out)
+    has_leftover_ending = has_leftover
     written
   })
 
-  (joined, has_loose_ending)
+  (joined, has_leftover_ending)
 }
 
 // A syllable's letters take up to nine bytes.
@@ -76,17 +78,19 @@ simd fn write_joined(text: Str, edit out: [u8]) -> (Size, Bool) {
 
   claim result.0 <= out.size
   claim out[..result.0] == join_from(text, 0)
-  claim result.1 or not is_loose_from(text, 0)
+  claim result.1 or not has_leftover_from(text, 0)
 
   spec var skipped = 0
 
   // `carried` has the lanes of a syllable that the block before has written.
-  var written: Size = 0, carried: u64 = 0, loose_endings: u64 = 0
+  var written: Size = 0, carried: u64 = 0, leftover_endings: u64 = 0
   blocks.each(text, lookahead, (_at, row, size) => {
     invariant can_skip(text, _at, skipped)
     invariant _at >= text.size or every k in 0..lane_count { has_bit(carried, k) == (k < skipped) }
     invariant out[..written] + join_from(text, _at + skipped) == join_from(text, 0)
-    invariant loose_endings != 0 or is_loose_from(text, _at + skipped) or not is_loose_from(text, 0)
+    invariant leftover_endings != 0
+      or has_leftover_from(text, _at + skipped)
+      or not has_leftover_from(text, 0)
 
     prove blocks.is_block(text, _at, row, size, lookahead)
     owned = blocks.first_lanes(size)
@@ -110,11 +114,11 @@ simd fn write_joined(text: Str, edit out: [u8]) -> (Size, Bool) {
     blocks.compact(block.bytes, kept, edit room)
     written += kept.count_ones()
     carried = covered >> (lane_count - lookahead)
-    loose_endings |= block.endings & kept
+    leftover_endings |= block.endings & kept
     spec skipped = stop(text, _at, size, skipped) - size
   })
 
-  (written, loose_endings != 0)
+  (written, leftover_endings != 0)
 }
 
 // Returns the lanes of the letters that are joined, and the lanes of their syllables.

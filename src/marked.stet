@@ -1,5 +1,6 @@
 // Holds a second copy of the titles that have marks, with those marks in. Titles are scanned and
-// looked up without them, so only a query that has a mark reads this.
+// looked up without them, so only a query that has a mark is compared with this copy. But the
+// suggestions for any query ask it how many marks a title has, to put the exact titles in order.
 
 import ./blocks
 import ./highlights

@@ -18,7 +18,7 @@ pub type Postings {
   entries: List<u32>,
   place_mask: u32,
 } where bounds.size == bucket_count + 1
-  claim every bound in @bounds { bound + lane_count <= @entries.size }
+  claim every bound in @bounds { bound + entries_per_row <= @entries.size }
 
 // Whether each bucket's list has just the places that are filed in it, in order.
 pub spec fn Postings.are_for(self, units: [u16]) -> Bool {
@@ -53,7 +53,7 @@ pub fn Postings.of(all: Titles) -> Postings? {
 
   place_mask = u32((1 << u64(all.size()).bit_width()) - 1)
   proof mask_keeps_places(all.size(), place_mask)
-  var entries = List.filled(Int(total) + lane_count, u32(0))
+  var entries = List.filled(Int(total) + entries_per_row, u32(0))
   file_places(all, place_mask, edit bounds[1..], edit entries)
   prove every bucket in 0..=bucket_count { bounds[bucket] == list_start(all.units, bucket) } by {
     prove bucket == 0 or bounds[bucket] == bounds[1..][bucket - 1]
@@ -205,11 +205,12 @@ inline fn Postings.list(self, probe: Probe) -> Reader {
   }
 }
 
-const lane_count = 32
+// A reader compares this many entries at once.
+const entries_per_row = 32
 
 // What's left of one list, and the signature to look for in it.
 data Reader { entries: [u32] = [], at: Size = 0, end: Size = 0, signature: u32 = 0, known: u32 = 0 }
-  where end == 0 or end + lane_count <= entries.size
+  where end == 0 or end + entries_per_row <= entries.size
 
 inline fn Reader.size(self) -> Int { @end - @at }
 
@@ -219,12 +220,12 @@ inline fn Reader.fitting(self) -> u64 {
 
   claim every k in 0..64 {
     has_bit(result, k)
-      == (k < min(@size(), lane_count) and ((@entries[@at + k] ^ @signature) & @known) == 0)
+      == (k < min(@size(), entries_per_row) and ((@entries[@at + k] ^ @signature) & @known) == 0)
   }
 
-  row = @entries[@at..@at + lane_count]
+  row = @entries[@at..@at + entries_per_row]
   fits = masks.bitmask_x32(k => ((row[k] ^ @signature) & @known) == 0)
-  u64(fits) & ((u64(1) << min(@size(), lane_count)) - 1)
+  u64(fits) & ((u64(1) << min(@size(), entries_per_row)) - 1)
 }
 
 // The probe to use for each of a query's patterns, and the size of their lists where it was made.
@@ -273,8 +274,8 @@ const place_cost = 64 * entry_cost
 // inside a common word, so a long list is judged mostly by its first entries.
 inline fn Reader.fitting_cost(self) -> Int {
   by_bits = place_cost >> (@known.count_ones() / 2)
-  if @size() < lane_count / 2 { return by_bits }
-  (@fitting().count_ones() * place_cost + by_bits) / lane_count
+  if @size() < entries_per_row / 2 { return by_bits }
+  (@fitting().count_ones() * place_cost + by_bits) / entries_per_row
 }
 
 // Starts to load where a plan's lists are.
@@ -418,12 +419,12 @@ type Finder {
   offset: Size = 0,
   place_mask: u32 = 0,
   // The matches in `found[next..count]` are waiting.
-  found: Batch = [0; batch_size + lane_count],
+  found: Batch = [0; batch_size + entries_per_row],
   next: Size = 0,
   count: Size = 0,
-} where next <= count <= batch_size + lane_count
+} where next <= count <= batch_size + entries_per_row
 
-type Batch = [u32; batch_size + lane_count]
+type Batch = [u32; batch_size + entries_per_row]
 
 // Returns the match that's waiting, or else a place that the next one can't come before.
 inline fn Finder.earliest(self) -> Int {
@@ -457,20 +458,20 @@ simd fn Finder.find_more(edit self, all: Titles, from: ProofOnly<Int>) {
   spec first = @first_place()
   var list = copy @list, candidates: Size = 0
   for row in 0..max_rows {
-    invariant list.end == @list.end and list.at == @list.at + row * lane_count
+    invariant list.end == @list.end and list.at == @list.at + row * entries_per_row
 
     // Every match among the entries that have been passed is a candidate.
     invariant lookup.has_candidates(@found[..candidates], first, list.at)
 
     if candidates >= batch_size or list.size() <= 0 { break }
 
-    list.entries.prefetch(list.at + 4 * lane_count)
-    list.entries.prefetch(list.at + 4 * lane_count + lane_count / 2)
+    list.entries.prefetch(list.at + 4 * entries_per_row)
+    list.entries.prefetch(list.at + 4 * entries_per_row + entries_per_row / 2)
     spec var lanes_done = 0
     var lanes = list.fitting()
     while lanes != 0 {
       invariant every k in 0..64 {
-        has_bit(lanes, k) == (lanes_done <= k < lane_count and lookup.is_fitting(list.at + k))
+        has_bit(lanes, k) == (lanes_done <= k < entries_per_row and lookup.is_fitting(list.at + k))
       }
 
       lane = masks.first_set_bit(lanes)
@@ -486,8 +487,16 @@ simd fn Finder.find_more(edit self, all: Titles, from: ProofOnly<Int>) {
       candidates += 1
     }
 
-    proof passes_lanes(lookup, @found[..candidates], first, list.at, lanes, lanes_done, lane_count)
-    list.at += lane_count
+    proof passes_lanes(
+      lookup,
+      @found[..candidates],
+      first,
+      list.at,
+      lanes,
+      lanes_done,
+      entries_per_row,
+    )
+    list.at += entries_per_row
   }
 
   count = keep_matches(

@@ -91,9 +91,9 @@ pub fn has_loose_letter(text: Str) -> Bool {
   false
 }
 
-// Returns the span to highlight if any of a grapheme matches. That's all of it, so it's a whole
-// syllable even if the text has that as separate letters, or with archaic ones.
-internal inline fn span_of(text: Str, start: Size, grapheme: Str) -> Span {
+// Returns the span of the grapheme at `start`, which is a whole syllable even if the text has that
+// as separate letters, or with archaic ones.
+internal inline fn grapheme_span(text: Str, start: Size, grapheme: Str) -> Span {
   proved require is_edge(text, start)
 
   claim result.start == start and is_whole(text, start, result.end) and is_edge(text, result.end)
@@ -104,8 +104,8 @@ internal inline fn span_of(text: Str, start: Size, grapheme: Str) -> Span {
   Span { start, end }
 }
 
-// Unicode makes U+200C part of the grapheme before it. But it counts as a space, so a highlight
-// doesn't end with one.
+// Returns the part of a grapheme's span to highlight if any of it matches. Unicode makes U+200C
+// part of the grapheme before it. But it counts as a space, so a highlight doesn't end with one.
 internal inline fn without_non_joiners(text: Str, span: Span) -> Span {
   proved require is_whole(text, span.start, span.end)
 

@@ -1,7 +1,7 @@
 fn described(text: Str) -> Text {
   var parts = List<Text>(), start: Size = 0
   for grapheme in unicode.graphemes(text) {
-    span = span_of(text, start, grapheme)
+    span = grapheme_span(text, start, grapheme)
     for c in Text.from_utf16(units_of(grapheme)).chars { parts.push("{c}{span.start}-{span.end}") }
     start = span.end
   }

@@ -29,7 +29,7 @@ pub inline fn may_match(query: Query, block: [u16], size: Size, starts: u64) -> 
 
 inline fn any_may_fit(query: Query, block: [u16], size: Size, starts: u64, is_half: Bool) -> Bool {
   require block.size == block_size, 0 < size <= block_size
-  proved require size <= lane_count(is_half)
+  proved require size <= lanes_in_use(is_half)
 
   claim result or not has_match(query, block[..size], starts)
 
@@ -46,7 +46,7 @@ inline fn may_fit(
   is_half: Bool,
 ) -> Bool {
   require block.size == block_size, 0 < size <= block_size
-  proved require size <= lane_count(is_half) and has_marks(passed, block[..size])
+  proved require size <= lanes_in_use(is_half) and has_marks(passed, block[..size])
 
   claim result or not fits_from(slots, block[..size], starts)
 
@@ -78,7 +78,7 @@ inline fn spread(lanes: u64, passed: u64) -> u64 {
 inline fn accepted(slot: Slot, block: [u16], is_half: Bool) -> u64 {
   require block.size == block_size
 
-  claim every k in 0..lane_count(is_half) { has_bit(result, k) == slot.has(block[k]) }
+  claim every k in 0..lanes_in_use(is_half) { has_bit(result, k) == slot.has(block[k]) }
 
   if slot.first == slot.typed == slot.last {
     lanes_where(block, is_half, unit => unit == slot.typed)

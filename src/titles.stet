@@ -340,7 +340,7 @@ fn append_any(
     invariant are_prefixes(old units, old starts, old spans, units, starts, spans)
     invariant is_title(units, starts, spans, first, title, start)
 
-    span = reading.span_of(title, start, grapheme)
+    span = reading.grapheme_span(title, start, grapheme)
     lit = reading.without_non_joiners(title, span)
     spec (earlier_units, earlier_starts, earlier_spans) = (units, starts, spans)
     reading.add_units(grapheme, keeps_marks, edit units, at => { after_spaces.add(at) })

@@ -101,7 +101,7 @@ proof fn passes_lanes(
   first: Int,
   last: Int,
 ) {
-  require lookup.has_candidates(places, from, at + first), 0 <= first <= last <= lane_count
+  require lookup.has_candidates(places, from, at + first), 0 <= first <= last <= entries_per_row
   require every k in first..last {
     not has_bit(lanes, k) and has_bit(lanes, k) == lookup.is_fitting(at + k)
   }

@@ -85,12 +85,12 @@ pub spec fn join_from(text: [u8], at: Int) -> [u8] {
 }
 
 // Whether an ending is left over from `at` on.
-pub spec fn is_loose_from(text: [u8], at: Int) -> Bool {
+pub spec fn has_leftover_from(text: [u8], at: Int) -> Bool {
   require 0 <= at
   decreases text.size - at
 
   at < text.size
-    and (starts_ending(text, at) or is_loose_from(text, at + max(letters_size(text, at), 1)))
+    and (starts_ending(text, at) or has_leftover_from(text, at + max(letters_size(text, at), 1)))
 }
 
 pub proof fn keeps_others(text: [u8], start: Int, end: Int) {
@@ -99,7 +99,7 @@ pub proof fn keeps_others(text: [u8], start: Int, end: Int) {
 
   claim join_from(text, start) == text[start..end] + join_from(text, end)
   claim if every at in start..end { not starts_ending(text, at) } {
-    is_loose_from(text, start) == is_loose_from(text, end)
+    has_leftover_from(text, start) == has_leftover_from(text, end)
   }
 
   if start < end { keeps_others(text, start + 1, end) }
@@ -109,7 +109,7 @@ pub spec fn spells_join_from(text: [u8], at: Int) -> Bool {
   require 0 <= at
 
   codes = join_once(chars_from(text, at))
-  spells(join_from(text, at), codes) and (is_loose_from(text, at) or has_no_ending(codes))
+  spells(join_from(text, at), codes) and (has_leftover_from(text, at) or has_no_ending(codes))
 }
 
 pub proof fn spells_join(text: [u8], at: Int) {

@@ -84,7 +84,7 @@ proof fn keeps_block(text: [u8], at: Int, row: Row, size: Int) {
     every k in 0..lane_count { row[k] != 0xe1 }
 
   claim join_from(text, at) == row[..size] + join_from(text, at + size)
-  claim is_loose_from(text, at) == is_loose_from(text, at + size)
+  claim has_leftover_from(text, at) == has_leftover_from(text, at + size)
 
   join_bytes.keeps_others(text, at, at + size)
 }
@@ -233,8 +233,8 @@ proof fn joins_lane(
   claim every i in k + 3..next { not has_bit(kept, i) }
   claim blocks.compacted(block.bytes, kept, k) + join_from(text, at + k)
     == blocks.compacted(block.bytes, kept, next) + join_from(text, at + next)
-  claim if is_loose_from(text, at + k) {
-    block.endings & kept != 0 or is_loose_from(text, at + next)
+  claim if has_leftover_from(text, at + k) {
+    block.endings & kept != 0 or has_leftover_from(text, at + next)
   }
 
   row_agrees(text, at, row, size, k)
@@ -289,8 +289,8 @@ spec fn is_joined_from(
     and blocks.compacted(block.bytes, kept, k) + join_from(text, at + k)
       == blocks.compacted(block.bytes, kept, lane_count) + join_from(text, at + end)
     and (block.endings & kept != 0
-      or is_loose_from(text, at + end)
-      or not is_loose_from(text, at + k))
+      or has_leftover_from(text, at + end)
+      or not has_leftover_from(text, at + k))
 }
 
 proof fn joins_lanes(
@@ -361,8 +361,8 @@ proof fn joins_block(
   claim every k in size..lane_count { has_bit(covered, k) == (k < end) }
   claim join_from(text, at + skipped)
     == blocks.compacted(block.bytes, kept, lane_count) + join_from(text, at + end)
-  claim if is_loose_from(text, at + skipped) {
-    block.endings & kept != 0 or is_loose_from(text, at + end)
+  claim if has_leftover_from(text, at + skipped) {
+    block.endings & kept != 0 or has_leftover_from(text, at + end)
   }
 
   prove every k in 0..lane_count {

@@ -102,7 +102,7 @@ spec fn has_room(units: [u16], place_mask: u32, entries: [u32]) -> Bool {
     and units.size - titles.block_size <= place_mask
     and (place_mask & (place_mask +% 1)) == 0
     and list_start(units, bucket_count) < 1 << 32
-    and entries.size == list_start(units, bucket_count) + lane_count
+    and entries.size == list_start(units, bucket_count) + entries_per_row
 }
 
 proof fn mask_keeps_places(size: Int, place_mask: u32) {

@@ -13,7 +13,7 @@ pub spec fn has_match(query: Query, units: [u16], lanes: u64) -> Bool {
   units.size > block_size or any slots in query.patterns { fits_from(slots, units, lanes) }
 }
 
-spec fn lane_count(is_half: Bool) -> Int {
+spec fn lanes_in_use(is_half: Bool) -> Int {
   if is_half { half_size } else { block_size }
 }
 

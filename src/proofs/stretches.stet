@@ -2,13 +2,14 @@
 
 part of skipping
 
-// How far a match reaches from a place, and its size if it has no mark that it could do without.
+// How far a match reaches from a place, including any marks that it passes over before it begins.
 pub spec fn reach_at(query: Query, units: [u16], is_loose: Bool, at: Int) -> Int {
   claim result == 0 or 0 <= at < at + result <= units.size
 
   if 0 <= at <= units.size { reach_of(query, units[at..], is_loose) } else { 0 }
 }
 
+// The same, but 0 if it starts at a mark that it could do without.
 pub spec fn size_at(query: Query, units: [u16], is_loose: Bool, at: Int) -> Int {
   claim result == 0 or result == reach_at(query, units, is_loose, at)
 
