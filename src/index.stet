@@ -6,6 +6,7 @@ import ./directory { Directory }
 import ./highlights
 import ./keystrokes
 import ./marked { Entry, Marked }
+import ./marked_results
 import ./marks { Kinds }
 import ./pattern { Query }
 import ./postings { Plan, Postings }
@@ -226,7 +227,7 @@ spec fn Segment.has_match(self, title: Int, typed: [Int]) -> Bool {
 
   letters = keystrokes.without_marks(typed)
   (letters.size == 0 or @has_bare_match(title, letters))
-    and @marked.has_match(title - @first_title, typed)
+    and marked_results.has_match(@marked, title - @first_title, typed)
 }
 
 spec fn Segment.has_bare_match(self, title: Int, typed: [Int]) -> Bool {
@@ -253,11 +254,23 @@ spec fn Index.is_hit(self, hit: Hit, query: Query) -> Bool {
   any segment in @segments { segment.is_hit(hit, query, segment.titles.size()) }
 }
 
+// Whether a hit's spans are whole syllables, and cover just what the matches before `end` do.
+spec fn Segment.is_hit(self, hit: Hit, query: Query, end: Int) -> Bool {
+  opaque
+
+  title = hit.title - @first_title
+  0 <= title < @titles.texts.size
+    and are_highlights(hit.spans, @titles.texts[title])
+    and every byte: Int {
+      highlights.covers(hit.spans, byte) == results.is_lit(@titles, query, title, byte, end)
+    }
+}
+
 spec fn Index.is_marked_hit(self, hit: Hit, query: Query) -> Bool {
   any segment in @segments {
     any entry in segment.marked.entries {
       hit.title == segment.first_title + entry.position
-        and segment.marked.are_lit(hit.spans, entry, query, entry.end)
+        and marked_results.are_lit(segment.marked, hit.spans, entry, query, entry.end)
     }
   }
 }

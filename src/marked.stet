@@ -5,6 +5,7 @@
 import ./blocks
 import ./highlights
 import ./keystrokes
+import ./marked_results { are_lit, has_match, is_lit, reach_of, rest, size_at, span_at, text_of }
 import ./marks { Kinds }
 import ./pattern { Query }
 import ./reading { Span }
@@ -179,7 +180,7 @@ pub fn Marked.highlights(self, entry: Entry, query: Query) -> List<Span> {
 
   spec is_own = @entries.has(entry)
   claim if is_own {
-    (result.size > 0) == @finds(entry, query) and @are_lit(result, entry, query, entry.end)
+    (result.size > 0) == @finds(entry, query) and are_lit(self, result, entry, query, entry.end)
   }
 
   proof if is_own { @has_units(entry, query) }

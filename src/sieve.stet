@@ -4,8 +4,8 @@
 import masks
 import ./blocks
 import ./keystrokes
+import ./marked_results { size_by_slots }
 import ./pattern { Query, Slot }
-import ./skipping
 import ./titles { block_size }
 
 part proofs/sieve

@@ -3,6 +3,7 @@
 
 import ./keyboard
 import ./keystrokes { size_by_keys_past_marks }
+import ./marked_results { after, longest, reach_of, size_by_slots, size_of }
 import ./marks { is_mark }
 import ./pattern { Query, Slot }
 

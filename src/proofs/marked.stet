@@ -1,4 +1,5 @@
-// Says how the titles with marks are kept, which of them a query matches, and what it highlights.
+// Says how the titles with marks are kept, and why a search finds and highlights in them just what
+// `marked_results` asks for.
 
 part of marked
 
@@ -38,13 +39,13 @@ proof fn Marked.is_ruled_out(self, entry: Entry, query: Query) {
   claim not @finds(entry, query)
 
   prove every at in entry.first..entry.end {
-    skipping.reach_of(query, @rest(entry, at), entry.is_loose) == 0
+    reach_of(query, rest(self, entry, at), entry.is_loose) == 0
   } by {
-    prove @rest(entry, at) == units[at - entry.first..]
+    prove rest(self, entry, at) == units[at - entry.first..]
     if skipping.is_longer(query, units.size) {
-      skipping.has_no_room(query, @rest(entry, at), entry.is_loose)
+      skipping.has_no_room(query, rest(self, entry, at), entry.is_loose)
     } else {
-      skipping.is_by_a_reading(query, @rest(entry, at), false)
+      skipping.is_by_a_reading(query, rest(self, entry, at), false)
     }
   }
 }
@@ -88,100 +89,54 @@ pub spec fn Marked.has_kinds(self, position: Int, wanted: Kinds) -> Bool {
     and every k in 0..32 { not has_bit(wanted, k) or has_bit(@kinds[position], k) }
 }
 
-// The units of an entry's title from `at` on.
-pub spec fn Marked.rest(self, entry: Entry, at: Int) -> [u16] {
-  if 0 <= at <= entry.end <= @titles.units.size { @titles.units[at..entry.end] } else { [] }
-}
-
-// Whether a title was read as having the query's marks, and matches with them, by the rules in
-// `keystrokes`.
-pub spec fn Marked.has_match(self, position: Int, typed: [Int]) -> Bool {
-  any entry in @entries {
-    entry.position == position
-      and marks.are_for(@kinds[entry.position], typed)
-      and any at in entry.first..entry.end {
-        keystrokes.matches_past_marks(typed, @rest(entry, at), entry.is_loose)
-      }
-  }
-}
-
 pub spec fn Marked.finds(self, entry: Entry, query: Query) -> Bool {
-  any at in entry.first..entry.end {
-    skipping.reach_of(query, @rest(entry, at), entry.is_loose) > 0
-  }
+  any at in entry.first..entry.end { reach_of(query, rest(self, entry, at), entry.is_loose) > 0 }
 }
 
 pub proof fn Marked.finds_as_typed(self, entry: Entry, query: Query, typed: [Int]) {
   require @entries.has(entry), query.is_for(typed)
 
-  claim @has_match(entry.position, typed)
+  claim has_match(self, entry.position, typed)
     == (marks.are_for(@kinds[entry.position], typed) and @finds(entry, query))
 
   prove every at in entry.first..entry.end {
-    (skipping.reach_of(query, @rest(entry, at), entry.is_loose) > 0)
-      == keystrokes.matches_past_marks(typed, @rest(entry, at), entry.is_loose)
+    (reach_of(query, rest(self, entry, at), entry.is_loose) > 0)
+      == keystrokes.matches_past_marks(typed, rest(self, entry, at), entry.is_loose)
   } by {
-    skipping.matches_as_typed(query, typed, @rest(entry, at), entry.is_loose)
+    skipping.matches_as_typed(query, typed, rest(self, entry, at), entry.is_loose)
   }
 }
 
 pub proof fn Marked.one_key_never_finds_more(self, position: Int, before: [Int], after: [Int]) {
   require keystrokes.is_next(before, after), every typed in before { typed >= 0 }
 
-  claim if @has_match(position, after) { @has_match(position, before) }
+  claim if has_match(self, position, after) { has_match(self, position, before) }
 
   prove every entry in @entries {
     every at in entry.first..entry.end {
-      not keystrokes.matches_past_marks(after, @rest(entry, at), entry.is_loose)
-        or keystrokes.matches_past_marks(before, @rest(entry, at), entry.is_loose)
+      not keystrokes.matches_past_marks(after, rest(self, entry, at), entry.is_loose)
+        or keystrokes.matches_past_marks(before, rest(self, entry, at), entry.is_loose)
     }
   } by {
-    keystrokes.one_key_never_finds_more_past_marks(before, after, @rest(entry, at), entry.is_loose)
+    keystrokes.one_key_never_finds_more_past_marks(
+      before,
+      after,
+      rest(self, entry, at),
+      entry.is_loose,
+    )
   }
-}
-
-spec fn Marked.size_at(self, entry: Entry, query: Query, at: Int) -> Int {
-  skipping.size_of(query, @rest(entry, at), entry.is_loose)
-}
-
-// The bytes of its title that the match at `at` covers.
-spec fn Marked.span_at(self, entry: Entry, query: Query, at: Int) -> (Int, Int) {
-  (@titles.origin(at).0, @titles.origin(at + @size_at(entry, query, at) - 1).1)
-}
-
-// Whether a match before `end` covers a byte of an entry's title.
-spec fn Marked.is_lit(self, entry: Entry, query: Query, byte: Int, end: Int) -> Bool {
-  if end <= entry.first { return false }
-
-  (start, stop) = @span_at(entry, query, end - 1)
-  @size_at(entry, query, end - 1) > 0 and start <= byte < stop
-    or @is_lit(entry, query, byte, end - 1)
-}
-
-pub spec fn Marked.text_of(self, entry: Entry) -> [u8] {
-  @titles.texts.get(title_of(@titles.units, entry.first)) else []
 }
 
 pub proof fn Marked.has_text(self, entry: Entry, bare: Titles) {
   require @is_for(bare), @entries.has(entry)
 
   claim bare.has_title(entry.position, entry.bare_first, entry.bare_end)
-  claim entry.position < bare.texts.size and @text_of(entry) == bare.texts[entry.position]
-  claim entry.is_loose == reading.is_loose(@text_of(entry))
-}
-
-// Whether the spans are whole syllables, in order and apart, and cover just what the matches before
-// `end` do.
-pub spec fn Marked.are_lit(self, spans: [Span], entry: Entry, query: Query, end: Int) -> Bool {
-  highlights.are_apart(spans)
-    and (every span in spans { reading.is_whole(@text_of(entry), span.start, span.end) })
-    and every byte: Int {
-      highlights.covers(spans, byte) == @is_lit(entry, query, byte, end)
-    }
+  claim entry.position < bare.texts.size and text_of(self, entry) == bare.texts[entry.position]
+  claim entry.is_loose == reading.is_loose(text_of(self, entry))
 }
 
 // An entry's title, with its marks.
-spec fn Marked.units_of(self, entry: Entry) -> [u16] { @rest(entry, entry.first) }
+spec fn Marked.units_of(self, entry: Entry) -> [u16] { rest(self, entry, entry.first) }
 
 proof fn Marked.has_units(self, entry: Entry, query: Query) {
   require @entries.has(entry)
@@ -189,7 +144,8 @@ proof fn Marked.has_units(self, entry: Entry, query: Query) {
   spec units = @units_of(entry)
   claim entry.first <= entry.end < @titles.size() and units == @titles.units[entry.first..entry.end]
   claim every at in entry.first..entry.end {
-    @size_at(entry, query, at) == skipping.size_at(query, units, entry.is_loose, at - entry.first)
+    size_at(self, entry, query, at)
+      == skipping.size_at(query, units, entry.is_loose, at - entry.first)
   }
 }
 
@@ -199,23 +155,24 @@ proof fn Marked.is_in_order(self, entry: Entry, first: Int, last: Int) {
 
   spec (early, late) = (@titles.origin(first), @titles.origin(last))
   claim early.0 <= late.0 and early.1 <= late.1
-  claim reading.is_whole(@text_of(entry), early.0, late.1)
+  claim reading.is_whole(text_of(self, entry), early.0, late.1)
 
   @titles.is_between(title_of(@titles.units, entry.first), entry.first, entry.end)
   @titles.run_is_whole(first, last)
 }
 
 spec fn Marked.covers(self, entry: Entry, query: Query, at: Int, byte: Int) -> Bool {
-  (start, stop) = @span_at(entry, query, at)
-  @size_at(entry, query, at) > 0 and start <= byte < stop
+  (start, stop) = span_at(self, entry, query, at)
+  size_at(self, entry, query, at) > 0 and start <= byte < stop
 }
 
 proof fn Marked.lights_between(self, entry: Entry, query: Query, byte: Int, from: Int, to: Int) {
   require entry.first <= from <= to
   decreases to - from
 
-  claim @is_lit(entry, query, byte, to)
-    == (@is_lit(entry, query, byte, from) or any at in from..to { @covers(entry, query, at, byte) })
+  claim is_lit(self, entry, query, byte, to)
+    == (is_lit(self, entry, query, byte, from)
+      or any at in from..to { @covers(entry, query, at, byte) })
 
   if from < to { @lights_between(entry, query, byte, from, to - 1) }
 }
@@ -231,10 +188,10 @@ spec fn Marked.is_next(
   end: Int,
 ) -> Bool {
   entry.first <= from <= first <= last < end <= entry.end
-    and (every at in from..first { @size_at(entry, query, at) == 0 })
-    and last < first + @size_at(entry, query, first)
-    and end == last + @size_at(entry, query, last)
-    and every at in first..=last { at + @size_at(entry, query, at) <= end }
+    and (every at in from..first { size_at(self, entry, query, at) == 0 })
+    and last < first + size_at(self, entry, query, first)
+    and end == last + size_at(self, entry, query, last)
+    and every at in first..=last { at + size_at(self, entry, query, at) <= end }
 }
 
 // The first and the last match of a stretch cover all of it, and no other reaches outside it.
@@ -251,14 +208,15 @@ proof fn Marked.lights_byte(
   require @entries.has(entry), @is_next(entry, query, from, first, last, end)
 
   spec is_inside = @titles.origin(first).0 <= byte < @titles.origin(end - 1).1
-  claim @is_lit(entry, query, byte, last + 1) == (@is_lit(entry, query, byte, from) or is_inside)
+  claim is_lit(self, entry, query, byte, last + 1)
+    == (is_lit(self, entry, query, byte, from) or is_inside)
 
   @lights_between(entry, query, byte, from, last + 1)
-  @is_in_order(entry, last, first + @size_at(entry, query, first) - 1)
+  @is_in_order(entry, last, first + size_at(self, entry, query, first) - 1)
   prove every at in from..=last { is_inside or not @covers(entry, query, at, byte) } by {
-    if @size_at(entry, query, at) > 0 {
+    if size_at(self, entry, query, at) > 0 {
       @is_in_order(entry, first, at)
-      @is_in_order(entry, at + @size_at(entry, query, at) - 1, end - 1)
+      @is_in_order(entry, at + size_at(self, entry, query, at) - 1, end - 1)
     }
   }
 }
@@ -266,8 +224,8 @@ proof fn Marked.lights_byte(
 // Whether these are the highlights of the matches that start before `end`.
 spec fn Marked.has_spans(self, spans: [Span], entry: Entry, query: Query, end: Int) -> Bool {
   entry.first <= end <= entry.end
-    and @are_lit(spans, entry, query, end)
-    and (spans.size > 0) == (any at in entry.first..end { @size_at(entry, query, at) > 0 })
+    and are_lit(self, spans, entry, query, end)
+    and (spans.size > 0) == (any at in entry.first..end { size_at(self, entry, query, at) > 0 })
     and (spans.size == 0 or spans[spans.size - 1].start <= @titles.origin(end - 1).0)
 }
 
@@ -285,7 +243,7 @@ proof fn Marked.comes_to(
     @has_spans(spans, entry, query, from),
     @is_next(entry, query, from, first, last, end)
 
-  claim reading.is_whole(@text_of(entry), @titles.origin(first).0, @titles.origin(end - 1).1)
+  claim reading.is_whole(text_of(self, entry), @titles.origin(first).0, @titles.origin(end - 1).1)
   claim spans.size == 0 or spans[spans.size - 1].start <= @titles.origin(first).0
 
   @is_in_order(entry, first, end - 1)
@@ -316,7 +274,7 @@ proof fn Marked.lights(
   @is_in_order(entry, first, end - 1)
   @is_in_order(entry, first, last)
   prove every byte: Int {
-    highlights.covers(after, byte) == @is_lit(entry, query, byte, last + 1)
+    highlights.covers(after, byte) == is_lit(self, entry, query, byte, last + 1)
   } by {
     @lights_byte(entry, query, byte, from, first, last, end)
   }
@@ -324,13 +282,13 @@ proof fn Marked.lights(
 
 proof fn Marked.finishes(self, spans: [Span], entry: Entry, query: Query, from: Int) {
   require @entries.has(entry), @has_spans(spans, entry, query, from)
-  require every at in from..entry.end { @size_at(entry, query, at) == 0 }
+  require every at in from..entry.end { size_at(self, entry, query, at) == 0 }
 
-  claim (spans.size > 0) == @finds(entry, query) and @are_lit(spans, entry, query, entry.end)
+  claim (spans.size > 0) == @finds(entry, query) and are_lit(self, spans, entry, query, entry.end)
 
   @finds_a_tight_match(entry, query, entry.first)
   prove every byte: Int {
-    highlights.covers(spans, byte) == @is_lit(entry, query, byte, entry.end)
+    highlights.covers(spans, byte) == is_lit(self, entry, query, byte, entry.end)
   } by {
     @lights_between(entry, query, byte, from, entry.end)
   }
@@ -341,13 +299,11 @@ proof fn Marked.finds_a_tight_match(self, entry: Entry, query: Query, from: Int)
   require 0 <= from <= entry.end <= @titles.units.size
   decreases entry.end - from
 
-  claim (any at in from..entry.end { @size_at(entry, query, at) > 0 })
-    == any at in from..entry.end {
-      skipping.reach_of(query, @rest(entry, at), entry.is_loose) > 0
-    }
+  claim (any at in from..entry.end { size_at(self, entry, query, at) > 0 })
+    == any at in from..entry.end { reach_of(query, rest(self, entry, at), entry.is_loose) > 0 }
 
   if from < entry.end {
-    prove @rest(entry, from)[1..] == @rest(entry, from + 1)
+    prove rest(self, entry, from)[1..] == rest(self, entry, from + 1)
     @finds_a_tight_match(entry, query, from + 1)
   }
 }

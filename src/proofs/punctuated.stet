@@ -156,12 +156,13 @@ proof fn Index.matches_in_segment(
 
   spec (title, typed) = (segment.first_title + position, query.typed())
   claim @has_match(title, typed)
-    == (segment.is_found(position, letters) and segment.marked.has_match(position, typed))
+    == (segment.is_found(position, letters)
+      and marked_results.has_match(segment.marked, position, typed))
   claim segment.marked.has_kinds(position, kinds)
     == marks.are_for(segment.marked.kinds[position], typed)
 
   prove every k, other in @segments {
-    k == number or not other.marked.has_match(title - other.first_title, typed)
+    k == number or not marked_results.has_match(other.marked, title - other.first_title, typed)
   } by {
     if k < number { @are_in_order(k + 1, number) }
     if k > number { @are_in_order(number + 1, k) }
@@ -222,7 +223,7 @@ proof fn Index.takes_title(
     segment.marked.has_kinds(entry.position, kinds),
     segment.is_found(entry.position, letters)
   require (spans.size > 0) == segment.marked.finds(entry, query),
-    spans.size == 0 or segment.marked.are_lit(spans, entry, query, entry.end)
+    spans.size == 0 or marked_results.are_lit(segment.marked, spans, entry, query, entry.end)
   require if spans.size == 0 {
     after == before
   } else {

@@ -7,18 +7,6 @@ spec fn Segment.matching(self, query: Query) -> [Int] {
   results.found(@titles, query, @titles.size()).map(title => @first_title + title)
 }
 
-// Whether a hit's spans are whole syllables, and cover just what the matches before `end` do.
-spec fn Segment.is_hit(self, hit: Hit, query: Query, end: Int) -> Bool {
-  opaque
-
-  title = hit.title - @first_title
-  0 <= title < @titles.texts.size
-    and are_highlights(hit.spans, @titles.texts[title])
-    and every byte: Int {
-      highlights.covers(hit.spans, byte) == results.is_lit(@titles, query, title, byte, end)
-    }
-}
-
 // Whether these are the segment's hits, or the first few of them.
 spec fn Segment.are_first_hits(self, hits: [Hit], query: Query) -> Bool {
   hits.size <= @matching(query).size and every i, hit in hits {

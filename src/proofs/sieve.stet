@@ -5,7 +5,7 @@ part of sieve
 // Whether a pattern matches a title from one of the lanes.
 spec fn fits_from(slots: [Slot], units: [u16], lanes: u64) -> Bool {
   any at in 0..min(units.size, block_size) {
-    has_bit(lanes, at) and skipping.size_by_slots(slots, units[at..]) > 0
+    has_bit(lanes, at) and size_by_slots(slots, units[at..]) > 0
   }
 }
 
@@ -50,12 +50,12 @@ proof fn follows_start(slots: [Slot], units: [u16], wider: u64, passed: u64, at:
     slots.size > 0,
     has_marks(passed, units),
     is_spread(0, passed, wider)
-  require has_bit(wider, at), skipping.size_by_slots(slots, units[at..]) > 0
+  require has_bit(wider, at), size_by_slots(slots, units[at..]) > 0
   decreases units.size - at
 
   spec lane = first_fit(slots[0], units, at)
   claim at <= lane < units.size and has_bit(wider, lane) and slots[0].has(units[lane])
-  claim slots.size == 1 or skipping.size_by_slots(slots[1..], units[lane + 1..]) > 0
+  claim slots.size == 1 or size_by_slots(slots[1..], units[lane + 1..]) > 0
 
   if not slots[0].has(units[at]) { follows_start(slots, units, wider, passed, at + 1) }
 }
@@ -77,10 +77,10 @@ proof fn follows_slot(
   }
 
   prove every at in 0..units.size {
-    not (has_bit(lanes, at) and skipping.size_by_slots(slots, units[at..]) > 0)
+    not (has_bit(lanes, at) and size_by_slots(slots, units[at..]) > 0)
       or fitting != 0 and (slots.size == 1 or fits_from(slots[1..], units, fitting <<% 1))
   } by {
-    if has_bit(lanes, at) and skipping.size_by_slots(slots, units[at..]) > 0 {
+    if has_bit(lanes, at) and size_by_slots(slots, units[at..]) > 0 {
       follows_start(slots, units, wider, passed, at)
     }
   }

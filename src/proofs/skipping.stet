@@ -1,55 +1,6 @@
-// Says how long a match that passes over marks is, and why it's there just when `keystrokes` says.
+// Why a match that passes over marks is there just when `keystrokes` says.
 
 part of skipping
-
-// The size of a match that has `count` units and then `more`, where 0 is no match.
-spec fn after(count: Int, more: Int) -> Int {
-  if more == 0 { 0 } else { count + more }
-}
-
-pub spec fn size_by_slots(slots: [Slot], units: [u16]) -> Int {
-  decreases units.size
-
-  claim 0 <= result <= units.size
-
-  if slots.size == 0 or units.size == 0 { return 0 }
-  if slots[0].has(units[0]) {
-    if slots.size == 1 { 1 } else { after(1, size_by_slots(slots[1..], units[1..])) }
-  } else {
-    if keystrokes.is_mark(units[0]) { after(1, size_by_slots(slots, units[1..])) } else { 0 }
-  }
-}
-
-// The longest match by the query's keys or by one of its first `count` patterns.
-spec fn longest(query: Query, units: [u16], is_loose: Bool, count: Int) -> Int {
-  claim 0 <= result <= units.size
-
-  if count > 0 {
-    max(longest(query, units, is_loose, count - 1), size_by_slots(query.slots(count - 1), units))
-  } else if is_loose {
-    size_by_keys_past_marks(query.keys, units)
-  } else {
-    0
-  }
-}
-
-pub spec fn reach_of(query: Query, units: [u16], is_loose: Bool) -> Int {
-  opaque
-
-  claim 0 <= result <= units.size
-
-  longest(query, units, is_loose, query.patterns.size)
-}
-
-// A match doesn't start at a mark if it would end in the same place without that.
-pub spec fn size_of(query: Query, units: [u16], is_loose: Bool) -> Int {
-  claim 0 <= result <= units.size
-
-  size = reach_of(query, units, is_loose)
-  is_padded =
-    size > 1 and keystrokes.is_mark(units[0]) and reach_of(query, units[1..], is_loose) == size - 1
-  if is_padded { 0 } else { size }
-}
 
 proof fn fits_as_typed(slots: [Slot], typed: [Int], units: [u16]) {
   require pattern.is_pattern_for(slots, typed)
