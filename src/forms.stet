@@ -75,15 +75,6 @@ proof fn letters_join(code: Int, rest: [Int]) {
   claim join(letters_of(code) + rest) == join([code] + rest)
 }
 
-pub proof fn join_first_two(first: Int, second: Int, rest: [Int]) {
-  claim join([first, second] + rest)
-    == if can_join(first, second) {
-      join([joined(first, second)] + rest)
-    } else {
-      [first] + join([second] + rest)
-    }
-}
-
 proof fn joins_alike_after(first: Int, codes: [Int]) {
   decreases codes.size
 

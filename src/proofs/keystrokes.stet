@@ -94,23 +94,6 @@ proof fn passes_marks_when_shorter(before: [Int], after: [Int], rest: [u16]) {
   }
 }
 
-// Says what `moved_out` leaves at each position.
-pub proof fn moves_out(typed: [Int]) {
-  spec (at, moved) = (last_syllable(typed), moved_out(typed))
-  claim moved.size == if at != nothing and has_ending(typed[at]) { typed.size + 1 } else { 0 }
-  claim if moved.size > 0 {
-    moved[at] == shorter(typed[at])
-      and moved[at + 1] == ending_key(typed[at])
-      and is_syllable(moved[at])
-      and moved[at] < typed[at]
-      and 0x3131 <= moved[at + 1] <= 0x314e
-      and (every i in 0..at { moved[i] == typed[i] })
-      and (every i in at + 2..moved.size { moved[i] == typed[i - 1] })
-  }
-
-  claim if moved.size > 0 { last_syllable(moved) == at }
-}
-
 // Says what `moved_in` leaves. A syllable with room for a consonant hasn't two to give up.
 pub proof fn moves_in(typed: [Int]) {
   spec (at, moved) = (typed.size - 2, moved_in(typed))

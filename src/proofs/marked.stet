@@ -127,14 +127,6 @@ pub proof fn Marked.one_key_never_finds_more(self, position: Int, before: [Int],
   }
 }
 
-pub proof fn Marked.has_text(self, entry: Entry, bare: Titles) {
-  require @is_for(bare), @entries.has(entry)
-
-  claim bare.has_title(entry.position, entry.bare_first, entry.bare_end)
-  claim entry.position < bare.texts.size and text_of(self, entry) == bare.texts[entry.position]
-  claim entry.is_loose == reading.is_loose(text_of(self, entry))
-}
-
 // An entry's title, with its marks.
 spec fn Marked.units_of(self, entry: Entry) -> [u16] { rest(self, entry, entry.first) }
 

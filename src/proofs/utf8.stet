@@ -93,9 +93,3 @@ pub proof fn row_is_whole(text: [u8], at: Int, row: Row) {
 
   claim is_whole(row)
 }
-
-pub proof fn row_has_codes(text: [u8], at: Int, row: Row) {
-  require 0 <= at, blocks.is_row_at(row, text, at)
-
-  claim every k in 0..lane_count - 2 { code_at(row, k) == code_at(text, at + k) }
-}
