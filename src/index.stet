@@ -1,4 +1,16 @@
 // Keeps a catalog's titles in segments, and searches those in order.
+//
+// A segment stores its titles without their spaces and marks (`titles`). It files each place in
+// them under its character and under the openings of three in a row (`buckets` and `postings`), so
+// a search only checks the few places that could match. A query that's too short for that, such as
+// ㄱ or 가, scans the titles instead (`scanning`). The places in titles with loose letters are also
+// listed by their keys, and only those are compared that way (`loose`).
+//
+// The titles that have marks are kept with them too (`marked`). A query that has a mark is looked
+// up without it, and the titles that are found are then compared with all of it (`punctuated`).
+//
+// For suggestions, a segment also notes where words start, and lists its titles by a hash of their
+// keys (`directory`). That's about a fifth of its size, and makes indexing a third slower.
 
 import parallel
 import ./comparing { BareTitle, MarkedTitle, Title }
