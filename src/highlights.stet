@@ -44,12 +44,19 @@ pub fn add(edit spans: List<Span>, span: Span) {
 }
 
 // Returns the highlights that cover what either of two lists of highlights does.
-pub fn union(take first: List<Span>, take second: List<Span>) -> List<Span> {
+pub fn union(first: [Span], take second: List<Span>) -> List<Span> {
   if first.is_empty() { return second }
 
-  first.append(second)
-  first.sort_by_int(span => span.start)
-  var merged = List<Span>()
-  for span in first { add(edit merged, span) }
+  var merged = List<Span>(), next: Size = 0
+  for span in first {
+    while next < second.size and second[next].start < span.start {
+      add(edit merged, second[next])
+      next += 1
+    }
+
+    add(edit merged, span)
+  }
+
+  for span in second[next..] { add(edit merged, span) }
   merged
 }
